@@ -1,0 +1,113 @@
+// What the committee enters: the kinds of gift, the gifts, the people and the budget.
+import ./words
+
+pub const max_count = 999
+pub const max_per_bag = 9
+
+pub type Money = Decimal(2)
+pub type Price = Money where 0 <= it <= 9_999.99, "Enter an amount from 0 to 9,999.99."
+pub type Budget = Money where 0 <= it <= 999_999.99, "Enter an amount from 0 to 999,999.99."
+pub type Count = Int where 0 <= it <= max_count, "Enter a whole number from 0 to 999."
+pub type PerBag = Int where 0 <= it <= max_per_bag
+
+pub type KindId = distinct Int
+pub type GiftId = distinct Int
+pub type PersonId = distinct Int
+
+// A sort of gift, such as tea. It's an essential if every bag should have one or more.
+pub data Kind { name: Text, emoji: Text = "🎁", per_bag: PerBag = 0 }
+
+pub data Gift {
+  name: Text,
+  kind: KindId,
+  value: Price,  // What one is worth, which is also what another would cost.
+  donated: Count = 0,
+  bought: Int = 0,
+  is_for_sale: Bool = true,
+  contains: List<Text> = [],  // Things that someone might decline, such as nuts or wool.
+} where bought >= 0
+
+// How many there are on the table.
+pub fn Gift.stock(self) -> Int { @donated + @bought }
+
+pub type Decline = kind(KindId) | gift(GiftId) | word(Text)
+
+pub data Person { name: Text, declines: List<Decline> = [] }
+
+pub data Setup {
+  occasion: Text = "",
+  budget: Budget = 0,
+  kinds: Map<KindId, Kind> = Map(),
+  gifts: Map<GiftId, Gift> = Map(),
+  people: Map<PersonId, Person> = Map(),
+}
+
+// Whether someone who declines this wants nothing at all of a kind.
+fn Setup.rules_out_kind(self, decline: Decline, id: KindId) -> Bool {
+  match decline {
+    :kind(declined) => declined == id
+    :gift(_) => false
+    :word(word) => @kinds.get(id) is some(kind) and words.is_name_of(kind.name, word)
+  }
+}
+
+pub fn Setup.rules_out(self, decline: Decline, id: GiftId) -> Bool {
+  gift = @gifts.get(id) else return false
+  if @rules_out_kind(decline, gift.kind) { return true }
+
+  match decline {
+    :kind(_) => false
+    :gift(declined) => declined == id
+    :word(word) => words.mentions(gift.name, word)
+      or gift.contains.any(part => words.mentions(part, word))
+      or (@kinds.get(gift.kind) is some(kind) and words.mentions(kind.name, word))
+  }
+}
+
+// Whether a gift may go in someone's bag.
+pub fn Setup.suits(self, who: PersonId, id: GiftId) -> Bool {
+  claim if result { @people.has(who) and @gifts.has(id) }
+  claim if result {
+    every decline in @people[who].declines {
+      decline != :gift(id) and decline != :kind(@gifts[id].kind)
+    }
+  }
+
+  claim if @people.has(who) and @gifts.has(id) and @people[who].declines.is_empty() { result }
+
+  person = @people.get(who) else return false
+  @gifts.has(id) and not person.declines.any(decline => @rules_out(decline, id))
+}
+
+// How many of a kind someone's bag should have. Nobody needs what they've declined.
+pub fn Setup.needed(self, who: PersonId, id: KindId) -> Int {
+  claim 0 <= result <= max_per_bag
+  claim if @people.has(who) and @kinds.has(id) and @people[who].declines.is_empty() {
+    result == @kinds[id].per_bag
+  }
+
+  person = @people.get(who) else return 0
+  kind = @kinds.get(id) else return 0
+  if person.declines.any(decline => @rules_out_kind(decline, id)) { 0 } else { kind.per_bag }
+}
+
+pub fn Setup.value_of(self, id: GiftId) -> Price { @gifts.get(id)?.value else 0 }
+
+pub fn Setup.is_of_kind(self, id: GiftId, kind: KindId) -> Bool { @gifts.get(id)?.kind == kind }
+
+// What has gone on things that were bought already.
+pub fn Setup.spent(self) -> Money {
+  claim result >= 0
+
+  var total: Money = 0
+  for _, gift in @gifts { total += gift.value * gift.bought }
+  total
+}
+
+// What the shopping list may cost.
+pub fn Setup.allowance(self) -> Money {
+  claim 0 <= result <= @budget
+  claim result == 0 or result + @spent() == @budget
+
+  max(@budget - @spent(), 0)
+}
