@@ -1,4 +1,5 @@
 // A small party that the rules' tests build on.
+import ./bag { Item }
 import ./setup { Gift, GiftId, Kind, KindId, Person, PersonId, Setup }
 
 pub const tea = KindId(1)
@@ -37,3 +38,7 @@ pub fn small_party() -> Setup {
     ]),
   }
 }
+
+pub fn loose(gifts: [GiftId]) -> List<Item> { gifts.map(gift => Item { gift }) }
+
+pub fn gifts_in(items: [Item]) -> List<GiftId> { items.map(item => item.gift) }

@@ -1,0 +1,39 @@
+// Bags and the things in them. These are plain data, which needn't keep any rule until they've been
+// made into a Plan.
+import ./setup { GiftId, KindId, Money, PersonId, Setup }
+
+// One thing. It's pinned if a volunteer put it where it is, and then the page leaves it there.
+pub data Item { gift: GiftId, is_pinned: Bool = false }
+
+pub data Bag {
+  key owner: PersonId,
+  items: List<Item> = [],   // Things from the table.
+  to_buy: List<Item> = [],  // Things from the shopping list.
+}
+
+pub data Layout { bags: List<Bag> = [], spare: List<Item> = [] }
+
+pub fn Layout.bag_of(self, owner: PersonId) -> Bag {
+  @bags.first_where(bag => bag.owner == owner) else Bag { owner }
+}
+
+pub fn copies(items: [Item], id: GiftId) -> Int { items.count(item => item.gift == id) }
+
+pub fn worth(setup: Setup, items: [Item]) -> Money {
+  items.sum(item => Money(setup.value_of(item.gift)))
+}
+
+// What the bag will be worth once the shopping is done.
+pub fn Bag.value(self, setup: Setup) -> Money { worth(setup, @items) + worth(setup, @to_buy) }
+
+// How many of a kind the bag will hold once the shopping is done.
+pub fn Bag.held(self, setup: Setup, kind: KindId) -> Int {
+  on_hand = @items.count(item => setup.is_of_kind(item.gift, kind))
+  on_hand + @to_buy.count(item => setup.is_of_kind(item.gift, kind))
+}
+
+// How many more of a kind the bag would need even then. It's negative if there are more than
+// enough.
+pub fn Bag.shortfall(self, setup: Setup, kind: KindId) -> Int {
+  setup.needed(@owner, kind) - @held(setup, kind)
+}
