@@ -20,7 +20,7 @@ pub fn Layout.bag_of(self, owner: PersonId) -> Bag {
 pub fn copies(items: [Item], id: GiftId) -> Int { items.count(item => item.gift == id) }
 
 pub fn worth(setup: Setup, items: [Item]) -> Money {
-  items.sum(item => Money(setup.value_of(item.gift)))
+  Money.units(items.sum(item => setup.value_of(item.gift).units))
 }
 
 // What the bag will be worth once the shopping is done.

@@ -95,19 +95,25 @@ pub fn Setup.value_of(self, id: GiftId) -> Price { @gifts.get(id)?.value else 0 
 
 pub fn Setup.is_of_kind(self, id: GiftId, kind: KindId) -> Bool { @gifts.get(id)?.kind == kind }
 
+pub spec fn Setup.cents_spent(self) -> Int {
+  @gifts.values().sum(gift => gift.value.units * gift.bought)
+}
+
+pub spec fn Setup.cents_allowed(self) -> Int { max(@budget.units - @cents_spent(), 0) }
+
 // What has gone on things that were bought already.
 pub fn Setup.spent(self) -> Money {
-  claim result >= 0
+  claim result.units == @cents_spent() and result >= 0
 
   var total: Money = 0
-  for _, gift in @gifts { total += gift.value * gift.bought }
+  for gift in @gifts.values() { total += gift.value * gift.bought }
   total
 }
 
 // What the shopping list may cost.
 pub fn Setup.allowance(self) -> Money {
+  claim result.units == @cents_allowed()
   claim 0 <= result <= @budget
-  claim result == 0 or result + @spent() == @budget
 
   max(@budget - @spent(), 0)
 }
