@@ -1,0 +1,103 @@
+// A layout in a form that's quick to try things on. Gifts and kinds go by their positions here, and
+// what suits whom is worked out once.
+import ./bag { Bag, Item, Layout }
+import ./setup { GiftId, Setup }
+
+pub data Thing { id: GiftId, at: Size, kind: Size, cents: Int }
+
+// One bag.
+pub type Hand {
+  fixed: Bag,                            // What mustn't be moved.
+  pub readonly loose: List<Thing> = [],  // What may be.
+  pub readonly cents: Int = 0,
+  suitable: List<Bool>,
+  needs: List<Int>,
+  by_gift: List<Int>,
+  by_kind: List<Int>,
+}
+
+pub data Board {
+  things: List<Thing>,
+  pile: List<Int>,  // How many of each thing are still to be given out.
+  hands: List<Hand>,
+  set_aside: List<Item>,
+}
+
+// The layout has to be of this setup's gifts, as a Plan's is.
+pub fn Board.new(setup: Setup, layout: Layout) -> Board {
+  var things = List<Thing>()
+  for id, gift in setup.gifts {
+    kind = setup.kinds.position(gift.kind) else panic("every gift has a kind")
+    things.push(Thing { id, at: things.size, kind, cents: gift.value.units })
+  }
+
+  Board {
+    things,
+    pile: things.map(thing => layout.spare.count(item => item == Item { gift: thing.id })),
+    hands: layout.bags.map(bag => Hand(setup, things, bag)),
+    set_aside: layout.spare.filter(item => item.is_pinned),
+  }
+}
+
+// What's still in the pile is left out, so a Plan will put it on the spare list.
+pub fn Board.layout(self) -> Layout {
+  bags = @hands.map(hand => {
+    Bag { ..hand.fixed, items: hand.fixed.items + hand.loose.map(thing => Item { gift: thing.id }) }
+  })
+
+  Layout { bags, spare: @set_aside }
+}
+
+// Gives a bag one thing from the pile.
+pub fn Board.deal(edit self, thing: Thing, to: Size) {
+  @pile[thing.at] -= 1
+  @hands[to].add(thing)
+}
+
+// Moves one thing from one bag to another.
+pub fn Board.pass(edit self, thing: Thing, from: Size, to: Size) {
+  @hands[from].remove(thing)
+  @hands[to].add(thing)
+}
+
+fn Hand.new(setup: Setup, things: [Thing], bag: Bag) -> Hand {
+  var hand = Hand {
+    fixed: Bag { ..bag, items: bag.items.filter(item => item.is_pinned) },
+    suitable: things.map(thing => setup.suits(bag.owner, thing.id)),
+    needs: setup.kinds.keys().map(kind => setup.needed(bag.owner, kind)),
+    by_gift: List.filled(things.size, 0),
+    by_kind: List.filled(setup.kinds.size, 0),
+  }
+
+  for at, item in bag.items + bag.to_buy {
+    thing = things[setup.gifts.position(item.gift) else panic("every item is a gift")]
+    if at < bag.items.size and not item.is_pinned { hand.add(thing) } else { hand.tally(thing, 1) }
+  }
+
+  hand
+}
+
+pub fn Hand.takes(self, thing: Thing) -> Bool { @suitable[thing.at] }
+
+pub fn Hand.copies_of(self, thing: Thing) -> Int { @by_gift[thing.at] }
+
+pub fn Hand.held(self, kind: Size) -> Int { @by_kind[kind] }
+
+// How many of a kind the bag could lose and still have its essentials.
+pub fn Hand.surplus(self, kind: Size) -> Int { @by_kind[kind] - @needs[kind] }
+
+fn Hand.add(edit self, thing: Thing) {
+  @loose.push(thing)
+  @tally(thing, 1)
+}
+
+fn Hand.remove(edit self, thing: Thing) {
+  _ = @loose.remove(@loose.find_last(thing) else panic("only a loose thing can be moved"))
+  @tally(thing, -1)
+}
+
+fn Hand.tally(edit self, thing: Thing, change: Int) {
+  @by_gift[thing.at] += change
+  @by_kind[thing.kind] += change
+  @cents += change * thing.cents
+}
