@@ -81,6 +81,11 @@ pub fn Hand.takes(self, thing: Thing) -> Bool { @suitable[thing.at] }
 
 pub fn Hand.copies_of(self, thing: Thing) -> Int { @by_gift[thing.at] }
 
+// Each different thing that may be moved, and how many of it.
+pub fn Hand.loose_counts(self) -> List<(Thing, Int)> {
+  @loose.group_by(thing => thing.at).map((_, same) => (same[0], same.size))
+}
+
 pub fn Hand.held(self, kind: Size) -> Int { @by_kind[kind] }
 
 // How many of a kind the bag could lose and still have its essentials.

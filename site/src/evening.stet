@@ -1,0 +1,123 @@
+// Sharing out the donations so that the bags are worth about the same. Finding the most even split
+// is a hard problem, so this deals the things out and then trades between bags while that helps.
+import ./bag { Layout }
+import ./board { Board, Hand, Thing }
+import ./setup { Setup }
+
+// Two things of one kind in a bag count as much against it as a gap of this many cents, and two of
+// the very same gift count double. Without that, someone might get nothing but crosswords.
+const repeat_cents = 50
+
+// Trading stops after this many trades have been weighed, so that a large party stays quick.
+const max_trades_weighed = 400_000
+
+// Gives out every spare thing that isn't pinned and that someone will take. No bag loses an
+// essential, and the purchases in `layout` count toward each bag's value.
+pub fn even_out(setup: Setup, layout: Layout) -> Layout {
+  var board = Board(setup, layout)
+  deal_the_pile(edit board)
+
+  var effort = max_trades_weighed
+  while effort > 0 and trade_all_round(edit board, edit effort) {}
+  board.layout()
+}
+
+// The dearest things go first, which leaves the small ones to make up the differences.
+fn deal_the_pile(edit board: Board) {
+  for thing in board.things.sorted_by(thing => -thing.cents) {
+    takers = positions(board).filter(at => board.hands[at].takes(thing))
+    while board.pile[thing.at] > 0 {
+      at = takers.min_by(at => (board.hands[at].cents, board.hands[at].held(thing.kind))) else break
+      board.deal(thing, at)
+    }
+  }
+}
+
+fn positions(board: Board) -> List<Size> { List.filled_by(board.hands.size, at => at) }
+
+// Tries each pair of bags, starting with the fullest and the thinnest. Returns whether any traded.
+fn trade_all_round(edit board: Board, edit effort: Int) -> Bool {
+  order = positions(board).sorted_by(at => board.hands[at].cents)
+  var has_traded = false
+  for distance in reverse 1..max(order.size, 1) {
+    for low in 0..order.size - distance {
+      if effort <= 0 { return has_traded }
+      (first, second) = (order[low], order[low + distance])
+      trade = best_trade(board.hands[first], board.hands[second], edit effort) else continue
+      for thing in trade.given { board.pass(thing, first, second) }
+      for thing in trade.taken { board.pass(thing, second, first) }
+      has_traded = true
+    }
+  }
+
+  has_traded
+}
+
+// What the first of two bags gives to the second, and takes from it.
+data Trade { given: List<Thing>, taken: List<Thing> }
+
+// Each trade lowers the sum of the squares of the bags' values plus the cost of their repeats, so
+// trading comes to an end.
+fn best_trade(first: Hand, second: Hand, edit effort: Int) -> Trade? {
+  gap = first.cents - second.cents
+  (offers, returns) = (handfuls(first, second), handfuls(second, first))
+  effort -= offers.size * returns.size
+
+  var best: Trade? = none, lowest = gap * gap
+  for given in offers {
+    for taken in returns {
+      new_gap = gap - 2 * (given.cents - taken.cents)
+      if new_gap.abs() > gap.abs() { continue }
+      repeats = (added_repeats(first, given.things, taken.things) else continue)
+        + (added_repeats(second, taken.things, given.things) else continue)
+      cost = new_gap * new_gap + repeats * repeat_cents * repeat_cents
+      if cost < lowest {
+        (best, lowest) = (Trade { given: given.things, taken: taken.things }, cost)
+      }
+    }
+  }
+
+  best
+}
+
+data Handful { things: List<Thing>, cents: Int }
+
+// Each different way to pick up to two things that one bag could give to another.
+fn handfuls(giver: Hand, taker: Hand) -> List<Handful> {
+  choices = giver.loose_counts().filter(((thing, _)) => taker.takes(thing))
+  var found: List<Handful> = [Handful { things: [], cents: 0 }]
+  for at, (thing, count) in choices {
+    found.push(Handful { things: [thing], cents: thing.cents })
+    for (other, _) in choices[..if count > 1 { at + 1 } else { at }] {
+      found.push(Handful { things: [other, thing], cents: other.cents + thing.cents })
+    }
+  }
+
+  found
+}
+
+// How many more pairs of like things a bag would hold, or none if it would lose an essential.
+fn added_repeats(hand: Hand, lost: [Thing], gained: [Thing]) -> Int? {
+  var repeats = 0
+  for at, thing in lost {
+    leaving = count_kind(lost, thing) - count_kind(gained, thing)
+    if leaving > 0 and leaving > hand.surplus(thing.kind) { return none }
+    repeats -= likes_in(hand, thing) - likes(lost[..=at], thing)
+  }
+
+  for at, thing in gained {
+    repeats += likes_in(hand, thing) - likes(lost, thing) + likes(gained[..at], thing)
+  }
+
+  repeats
+}
+
+fn count_kind(things: [Thing], like: Thing) -> Int {
+  things.count(thing => thing.kind == like.kind)
+}
+
+fn likes(things: [Thing], like: Thing) -> Int {
+  count_kind(things, like) + things.count(thing => thing.at == like.at)
+}
+
+fn likes_in(hand: Hand, like: Thing) -> Int { hand.held(like.kind) + hand.copies_of(like) }
