@@ -1,6 +1,6 @@
 // A layout in a form that's quick to try things on. Gifts and kinds go by their positions here, and
 // what suits whom is worked out once.
-import ./bag { Bag, Item, Layout }
+import ./bag { Bag, Item, Layout, copies }
 import ./setup { GiftId, Setup }
 
 pub data Thing { id: GiftId, at: Size, kind: Size, cents: Int }
@@ -48,6 +48,8 @@ pub fn Board.layout(self) -> Layout {
   Layout { bags, spare: @set_aside }
 }
 
+pub fn Board.positions(self) -> List<Size> { List.filled_by(@hands.size, at => at) }
+
 // Gives a bag one thing from the pile.
 pub fn Board.deal(edit self, thing: Thing, to: Size) {
   @pile[thing.at] -= 1
@@ -79,17 +81,23 @@ fn Hand.new(setup: Setup, things: [Thing], bag: Bag) -> Hand {
 
 pub fn Hand.takes(self, thing: Thing) -> Bool { @suitable[thing.at] }
 
-pub fn Hand.copies_of(self, thing: Thing) -> Int { @by_gift[thing.at] }
+// How much of the same a thing would be. Each of its kind counts once, and each copy of it twice.
+pub fn Hand.likes(self, thing: Thing) -> Int { @by_kind[thing.kind] + @by_gift[thing.at] }
+
+pub fn Hand.bought(self, thing: Thing) -> Int { copies(@fixed.to_buy, thing.id) }
 
 // Each different thing that may be moved, and how many of it.
 pub fn Hand.loose_counts(self) -> List<(Thing, Int)> {
   @loose.group_by(thing => thing.at).map((_, same) => (same[0], same.size))
 }
 
-pub fn Hand.held(self, kind: Size) -> Int { @by_kind[kind] }
-
 // How many of a kind the bag could lose and still have its essentials.
 pub fn Hand.surplus(self, kind: Size) -> Int { @by_kind[kind] - @needs[kind] }
+
+pub fn Hand.buy(edit self, thing: Thing) {
+  @fixed.to_buy.push(Item { gift: thing.id })
+  @tally(thing, 1)
+}
 
 fn Hand.add(edit self, thing: Thing) {
   @loose.push(thing)

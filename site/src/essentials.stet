@@ -60,7 +60,7 @@ fn urgency(gap: Gap, misses: Int) -> (Int, Int, Int, Int) {
 fn find_one(edit board: Board, at: Size, things: [Thing], edit tried: Set<Size>) -> Bool {
   suitable = things.filter(thing => board.hands[at].takes(thing) and not tried.has(thing.at))
   in_pile = suitable.filter(thing => board.pile[thing.at] > 0)
-  if in_pile.min_by(thing => (board.hands[at].copies_of(thing), -thing.cents)) is some(thing) {
+  if in_pile.min_by(thing => (board.hands[at].likes(thing), -thing.cents)) is some(thing) {
     board.deal(thing, at)
     return true
   }

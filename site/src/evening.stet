@@ -25,19 +25,17 @@ pub fn even_out(setup: Setup, layout: Layout) -> Layout {
 // The dearest things go first, which leaves the small ones to make up the differences.
 fn deal_the_pile(edit board: Board) {
   for thing in board.things.sorted_by(thing => -thing.cents) {
-    takers = positions(board).filter(at => board.hands[at].takes(thing))
+    takers = board.positions().filter(at => board.hands[at].takes(thing))
     while board.pile[thing.at] > 0 {
-      at = takers.min_by(at => (board.hands[at].cents, board.hands[at].held(thing.kind))) else break
+      at = takers.min_by(at => (board.hands[at].cents, board.hands[at].likes(thing))) else break
       board.deal(thing, at)
     }
   }
 }
 
-fn positions(board: Board) -> List<Size> { List.filled_by(board.hands.size, at => at) }
-
 // Tries each pair of bags, starting with the fullest and the thinnest. Returns whether any traded.
 fn trade_all_round(edit board: Board, edit effort: Int) -> Bool {
-  order = positions(board).sorted_by(at => board.hands[at].cents)
+  order = board.positions().sorted_by(at => board.hands[at].cents)
   var has_traded = false
   for distance in reverse 1..max(order.size, 1) {
     for low in 0..order.size - distance {
@@ -102,11 +100,11 @@ fn added_repeats(hand: Hand, lost: [Thing], gained: [Thing]) -> Int? {
   for at, thing in lost {
     leaving = count_kind(lost, thing) - count_kind(gained, thing)
     if leaving > 0 and leaving > hand.surplus(thing.kind) { return none }
-    repeats -= likes_in(hand, thing) - likes(lost[..=at], thing)
+    repeats -= hand.likes(thing) - likes(lost[..=at], thing)
   }
 
   for at, thing in gained {
-    repeats += likes_in(hand, thing) - likes(lost, thing) + likes(gained[..at], thing)
+    repeats += hand.likes(thing) - likes(lost, thing) + likes(gained[..at], thing)
   }
 
   repeats
@@ -119,5 +117,3 @@ fn count_kind(things: [Thing], like: Thing) -> Int {
 fn likes(things: [Thing], like: Thing) -> Int {
   count_kind(things, like) + things.count(thing => thing.at == like.at)
 }
-
-fn likes_in(hand: Hand, like: Thing) -> Int { hand.held(like.kind) + hand.copies_of(like) }

@@ -1,0 +1,54 @@
+import ./bag { Bag }
+import ./helpers {
+  ann, bob, brittle, cotton_socks, cy, gifts_in, mint_tea, small_party, wool_socks,
+}
+import ./model { Sketch }
+
+test "any party's bags keep the rules, and waste nothing" (sketch: Sketch) {
+  party = model.party_from(sketch)
+  plan = fill(party)
+  model.expect_rules_kept(plan)
+  model.expect_no_essential_wasted(plan)
+  for item in plan.spare {
+    expect party.people.all((who, _) => model.is_declined(party, who, item.gift))
+  }
+}
+
+test "a plan is made again exactly from its own layout" (sketch: Sketch) {
+  plan = fill(model.party_from(sketch))
+  expect Plan(plan.setup, plan.layout()) == plan
+}
+
+test "extras never take a bag past the fullest" (sketch: Sketch) {
+  plan = fill(model.party_from(sketch))
+  fullest = plan.bags.map(bag => bag.value(plan.setup)).max() else return
+  expect plan.bags.any(bag => {
+    bag.value(plan.setup) == fullest
+      and bag.to_buy.all(item => bag.shortfall(plan.setup, plan.setup.gifts[item.gift].kind) >= 0)
+  })
+}
+
+test "the rest is shared out around the essentials that have to be bought" {
+  var party = Setup { ..small_party(), budget: 10 }
+  party.gifts[mint_tea].donated = 3
+  party.gifts[wool_socks].donated = 1
+  party.gifts[brittle].donated = 2
+  plan = fill(party)
+  expect plan.bags.map(bag => gifts_in(bag.items + bag.to_buy).sorted()) == [
+    [mint_tea, wool_socks],
+    [mint_tea, cotton_socks, brittle],
+    [mint_tea, cotton_socks, brittle],
+  ]
+}
+
+test "what's pinned stays, until it's declined" {
+  var party = small_party()
+  party.gifts[brittle].donated = 3
+  items = List.filled(2, Item { gift: brittle, is_pinned: true })
+  earlier = Layout { bags: [Bag { owner: cy, items }], spare: items[..1].list() }
+  expect fill(party, earlier).bags.map(bag => bag.items.size) == [0, 0, 2]
+
+  party.people[cy].declines = [:gift(brittle)]
+  expect fill(party, earlier).bags.map(bag => (bag.owner, bag.items.size))
+    == [(ann, 1), (bob, 1), (cy, 0)]
+}
