@@ -1,0 +1,23 @@
+// Phrases that several screens use.
+import ./setup { Decline, GiftId, Money, Setup }
+
+pub fn dollars(amount: Money) -> Text {
+  "${(amount.units / 100).with_commas()}.{(amount.units % 100).zero_pad(2)}"
+}
+
+pub fn emoji_of(setup: Setup, id: GiftId) -> Text { setup.kinds[setup.gifts[id].kind].emoji }
+
+// "Jigsaw", or "Jigsaw × 2".
+pub fn counted(name: Str, count: Int) -> Text {
+  if count == 1 { name } else { "{name} × {count}" }
+}
+
+pub fn name_of(setup: Setup, decline: Decline) -> Text {
+  match decline {
+    :kind(id) => setup.kinds.get(id)?.name else ""
+    :gift(id) => setup.gifts.get(id)?.name else ""
+    :word(word) => word
+  }
+}
+
+expect dollars(1_204.05) == "$1,204.05" and dollars(0.5) == "$0.50"
