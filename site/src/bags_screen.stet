@@ -1,9 +1,11 @@
 // The bags, and the spare list under them.
 import ./bag_card { BagCard, Thing }
+import ./overview { Overview }
 import ./party
 import ./tally
 
 pub view BagsScreen() {
+  <Overview/>
   <ul class="bags" aria-label="Bags">
     for at, bag in party.plan.bags { <BagCard bag={bag} shade={at}/> }
   </ul>

@@ -3,7 +3,8 @@ import ./bag { Item, Layout }
 import ./essentials
 import ./evening
 import ./plan { Plan }
-import ./setup { Setup }
+import ./setup { Gift, GiftId, PersonId, Setup }
+import ./shopping
 import ./stock
 import ./top_up
 
@@ -18,6 +19,46 @@ pub fn fill(setup: Setup, earlier: Layout = Layout {}) -> Plan {
   // The essentials are settled first, so that the rest is shared out around what has to be bought.
   stocked = Plan(setup, essentials.give_essentials(setup, start))
   top_up.top_up(Plan(setup, evening.even_out(setup, stocked.layout())))
+}
+
+// The plan after something that was entered has changed. Slips may have been printed by now, so the
+// things on the table are moved only if the change could make a difference to them.
+pub fn refill(plan: Plan, setup: Setup) -> Plan {
+  if facts_of(setup) != facts_of(plan.setup) { return fill(setup, plan.layout()) }
+  if setup.budget == plan.setup.budget { return Plan(setup, plan.layout()) }
+
+  reshopped = shop_again(setup, plan.layout())
+  if is_short_of_money(plan) or is_short_of_money(reshopped) {
+    fill(setup, plan.layout())
+  } else {
+    reshopped
+  }
+}
+
+// Leaves the things on the table where they are, and works out the shopping list afresh.
+pub fn shop_again(setup: Setup, layout: Layout) -> Plan {
+  var kept = copy layout
+  for edit bag in kept.bags { bag.to_buy = pinned(bag.to_buy) }
+  top_up.top_up(Plan(setup, kept))
+}
+
+fn is_short_of_money(plan: Plan) -> Bool {
+  plan.setup.gifts.any(
+    (id, _) => plan.bags.any(bag => shopping.would_fill_gap(plan.setup, bag, id))
+  )
+}
+
+// All that filling the bags depends on, apart from the budget.
+data Facts { gifts: List<(GiftId, Gift)>, people: List<(PersonId, List<Bool>, List<Int>)> }
+
+fn facts_of(setup: Setup) -> Facts {
+  (gifts, kinds) = (setup.gifts.keys(), setup.kinds.keys())
+  Facts {
+    gifts: setup.gifts.map((id, gift) => (id, Gift { ..gift, name: "", contains: [] })),
+    people: setup.people.map((who, _) => {
+      (who, gifts.map(id => setup.suits(who, id)), kinds.map(id => setup.needed(who, id)))
+    }),
+  }
 }
 
 fn pinned(items: [Item]) -> List<Item> { items.filter(item => item.is_pinned) }

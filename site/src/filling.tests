@@ -1,6 +1,6 @@
 import ./bag { Bag }
 import ./helpers {
-  ann, bob, brittle, cotton_socks, cy, gifts_in, mint_tea, small_party, wool_socks,
+  ann, bob, brittle, cotton_socks, cy, gifts_in, loose, mint_tea, small_party, wool_socks,
 }
 import ./model { Sketch }
 
@@ -51,4 +51,17 @@ test "what's pinned stays, until it's declined" {
   party.people[cy].declines = [:gift(brittle)]
   expect fill(party, earlier).bags.map(bag => (bag.owner, bag.items.size))
     == [(ann, 1), (bob, 1), (cy, 0)]
+}
+
+test "a new name or a larger budget leaves the things on the table where they are" {
+  var party = Setup { ..small_party(), budget: 30 }
+  party.gifts[brittle].donated = 2
+  plan = Plan(party, Layout { bags: [Bag { owner: cy, items: loose([brittle, brittle]) }] })
+
+  party.people[ann].name = "Anne"
+  expect refill(plan, party).layout() == plan.layout()
+  party.budget = 40
+  expect refill(plan, party).bags.map(bag => bag.items.size) == [0, 0, 2]
+  party.gifts[brittle].donated = 3
+  expect refill(plan, party).bags.map(bag => bag.items.size) == [1, 1, 1]
 }

@@ -1,6 +1,46 @@
-// The party that's being planned.
+// The party that's being planned. It's saved in the browser, and each change can be undone.
+import storage
+import extra/undo
 import ./example
 import ./filling
+import ./plan { Plan }
+import ./setup { Setup }
 
-pub var plan = filling.fill(example.winter_social())
+var history = undo.History<Plan>.new(max_steps: 100)
+
+// Undoing past another tab's change would erase it.
+live store = storage.slot(
+  "gift-bags",
+  filling.fill(example.winter_social()),
+  on.outside_change: @history.clear(),
+)
+
+pub live plan = @store.value
 pub live setup = @plan.setup
+pub live can_undo = @history.can_undo()
+pub live can_redo = @history.can_redo()
+
+// Replaces the plan, as one step to undo.
+pub fn change<E>(next: pure fn(Plan) -> Plan fails E) fails E {
+  before = @store.change(plan => replace(edit plan, next(plan)))
+  if before != @plan { @history.record(before) }
+}
+
+// Changes what has been entered, and fills the bags to match.
+pub fn enter(make_change: pure fn(edit Setup)) {
+  change(plan => {
+    var entered = copy plan.setup
+    make_change(edit entered)
+    filling.refill(plan, entered)
+  })
+}
+
+pub fn undo() {
+  var shown = copy @plan
+  if @history.undo(edit shown) { @store.set(shown) }
+}
+
+pub fn redo() {
+  var shown = copy @plan
+  if @history.redo(edit shown) { @store.set(shown) }
+}

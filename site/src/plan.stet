@@ -1,5 +1,6 @@
 // A plan for the bags, which can't break the rules. The only way to make one is `Plan.new`, so the
 // code that evens out the bags, a volunteer's swap and a saved file can all only make suggestions.
+import json { Json }
 import ./bag { Bag, Item, Layout, worth }
 import ./setup { Money, Setup }
 import ./shopping
@@ -45,3 +46,18 @@ pub fn Plan.money_left(self) -> Money {
 
   @setup.allowance() - @cost()
 }
+
+// A plan is saved as what was entered and where things are. Reading it goes through `Plan.new`, so
+// a file that's been edited by hand can't break the rules either.
+pub data Saved { setup: Setup, layout: Layout }
+
+pub Plan is StandIn {
+  fn stand_in(self) -> Saved { Saved { setup: @setup, layout: @layout() } }
+
+  fn from_stand_in(take saved: Saved) -> Plan? {
+    if saved.setup.gifts.any((_, gift) => not saved.setup.kinds.has(gift.kind)) { return none }
+    Plan(saved.setup, saved.layout)
+  }
+}
+
+pub Plan is Json

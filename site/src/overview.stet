@@ -1,0 +1,118 @@
+// How well the bags match, and the budget that decides it.
+import icons { Icon }
+import ./bag { Bag, worth }
+import ./party
+import ./setup { Budget, Money }
+import ./tally { Summary }
+import ./wording { dollars }
+
+pub view Overview() {
+  live summary = tally.summary(party.plan)
+
+  <section class="panel overview" aria-label="Overview">
+    <div class="stack">
+      <h2>{headline(party.plan.bags.size, @summary)}</h2>
+      <Essentials summary={@summary}/>
+      <BudgetField/>
+    </div>
+    <Chart fullest={@summary.fullest}/>
+  </section>
+}
+
+fn headline(bags: Int, summary: Summary) -> Text {
+  if bags == 1 { return "1 bag, worth {dollars(summary.fullest)}" }
+  if summary.thinnest == summary.fullest {
+    return "{bags} bags, each worth {dollars(summary.fullest)}"
+  }
+
+  "{bags} bags, from {dollars(summary.thinnest)} to {dollars(summary.fullest)}"
+}
+
+// Says whether any essential is missing, and what would mend that.
+pub view Essentials(summary: Summary) {
+  live over_budget = summary.missing - summary.not_for_sale
+
+  if summary.missing == 0 {
+    <p class="verdict success"><Icon name={icons.circle_check}/>"No essential is missing."</p>
+  }
+  if @over_budget > 0 {
+    <p class="verdict warning">
+      <Icon name={icons.triangle_alert}/>
+      <span>
+        "The budget leaves {@over_budget.with_noun("essential", "essentials")} missing. "
+        if Budget.of(summary.budget_needed) is some(enough) {
+          <button class="link" on.click={party.enter(setup => setup.budget = enough)}>
+            "Raise it to {dollars(enough)}"
+          </button>
+        }
+      </span>
+    </p>
+  }
+  if summary.not_for_sale > 0 {
+    <p class="verdict warning">
+      <Icon name={icons.triangle_alert}/>
+      "There’s nothing suitable to buy for {summary.not_for_sale.with_noun("missing essential", "missing essentials")}."
+    </p>
+  }
+}
+
+pub view BudgetField() {
+  live spent = party.setup.spent()
+
+  <div class="budget">
+    <label>
+      "Budget"
+      <span class="input">
+        <span aria-hidden="true">"$"</span>
+        <input
+          inputmode="decimal"
+          aria-label="Budget"
+          value={party.setup.budget}
+          on.change={party.enter(setup => setup.budget = value)}
+        />
+      </span>
+    </label>
+    <dl>
+      if @spent > 0 { <div><dt>"Spent"</dt><dd>{dollars(@spent)}</dd></div> }
+      <div><dt>"To buy"</dt><dd>{dollars(party.plan.cost())}</dd></div>
+      if @spent > party.setup.budget {
+        <div class="danger">
+          <dt>"Overspent"</dt><dd>{dollars(@spent - party.setup.budget)}</dd>
+        </div>
+      } else {
+        <div><dt>"Left over"</dt><dd>{dollars(party.plan.money_left())}</dd></div>
+      }
+    </dl>
+  </div>
+}
+
+// Above this many bags, there's no room for a name under each column.
+const max_named_columns = 16
+
+view Chart(fullest: Money) {
+  <figure class="chart" class.crowded={party.plan.bags.size > max_named_columns}>
+    <div class="plot" role="img" aria-label="The bags’ values, side by side">
+      for bag in party.plan.bags { <Column bag={bag} fullest={fullest}/> }
+    </div>
+    <figcaption>
+      <span><i class="on-hand"></i>"On the table"</span>
+      <span><i class="to-buy"></i>"To buy"</span>
+    </figcaption>
+  </figure>
+}
+
+view Column(bag: Bag, fullest: Money) {
+  live name = party.setup.people[bag.owner].name
+
+  <div class="column" title="{@name}: {dollars(bag.value(party.setup))}">
+    <div class="bar">
+      <i class="to-buy" style.height="{percent(worth(party.setup, bag.to_buy), fullest)}%"></i>
+      <i class="on-hand" style.height="{percent(worth(party.setup, bag.items), fullest)}%"></i>
+    </div>
+    <span>{@name}</span>
+  </div>
+}
+
+fn percent(part: Money, whole: Money) -> F64 {
+  if whole == 0 { 0.0 } else { F64(part.units * 1000 / whole.units) / 10.0 }
+}

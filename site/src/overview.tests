@@ -1,0 +1,73 @@
+import test_tabs { css, open_tab }
+import ./helpers { cotton_socks, wool_socks }
+import ./visits { bag_values, contents, money_figures, open_with, set_budget, tea_party }
+
+with test_tabs
+
+test "the bags, the figures and the chart agree with a sum done by hand" {
+  tab = open_with(tea_party())
+  expect contents(tab, "Ann") == ["Earl Grey $4.00", "Wool socks $8.00"]
+  expect contents(tab, "Bob") == [
+    "Mint tea $3.00",
+    "Peanut brittle $2.00",
+    "Cotton socks to buy $5.00",
+    "Peanut brittle to buy $2.00",
+  ]
+  expect bag_values(tab) == ["$12.00", "$12.00", "$12.00"]
+  expect tab.texts(css(".overview h2")) == ["3 bags, each worth $12.00"]
+  expect money_figures(tab) == ["To buy $14.00", "Left over $6.00"]
+  expect tab.texts(css(".verdict")) == ["No essential is missing."]
+
+  height = (
+    tab.attribute(css(".column:nth-child(2) .on-hand"), "style"),
+    tab.attribute(css(".column:nth-child(2) .to-buy"), "style"),
+  )
+  expect height == ("height: 41.6%;", "height: 58.3%;")
+}
+
+test "a budget that's too small names what's missing, and what would be enough" {
+  tab = open_with(tea_party())
+  set_budget(tab, "9")
+  expect money_figures(tab) == ["To buy $5.00", "Left over $4.00"]
+  expect tab.texts(css(".gap")) == ["Missing: Socks The budget doesn’t stretch to it."]
+  expect tab.texts(css(".overview h2")) == ["3 bags, from $7.00 to $12.00"]
+  expect tab.has_text(css(".verdict"), "The budget leaves 1 essential missing.")
+
+  tab.click("Raise it to $10.00")
+  expect tab.count(css(".gap")) == 0 and tab.value("Budget") == "10.00"
+}
+
+test "an essential that can't be bought isn't blamed on the budget" {
+  var party = tea_party()
+  for id in [cotton_socks, wool_socks] { party.gifts[id].is_for_sale = false }
+  tab = open_with(party)
+  expect tab.texts(css(".verdict")) == ["There’s nothing suitable to buy for 2 missing essentials."]
+}
+
+test "a budget that isn't an amount changes nothing" {
+  tab = open_with(tea_party())
+  for typed in ["-5", "lots", "1.234", ""] {
+    set_budget(tab, typed)
+    expect money_figures(tab) == ["To buy $14.00", "Left over $6.00"]
+  }
+}
+
+test "a change can be undone and redone, and outlasts a reload" {
+  tab = open_with(tea_party())
+  expect tab.is_disabled("Undo")
+  set_budget(tab, "12")
+  tab.click("Undo")
+  expect tab.value("Budget") == "20.00" and tab.is_disabled("Undo")
+  tab.click("Redo")
+  tab.reload()
+  expect money_figures(tab) == ["To buy $12.00", "Left over $0.00"]
+}
+
+test "two tabs show the same plan, and one can't undo the other's work" {
+  first = open_with(tea_party())
+  second = open_tab("/")
+  set_budget(first, "12")
+  set_budget(second, "30")
+  expect money_figures(first) == ["To buy $14.00", "Left over $16.00"]
+  expect first.is_disabled("Undo")
+}

@@ -1,0 +1,44 @@
+// Ways to open the page and read it back, for the page tests.
+import json
+import test_tabs { BrowserTab, css, open_blank_tab }
+import ./filling
+import ./helpers { ann, bob, brittle, cy, earl_grey, mint_tea, small_party, wool_socks }
+import ./setup { Setup }
+
+pub fn open_with(party: Setup) -> BrowserTab {
+  tab = open_blank_tab()
+  tab.visit("/")
+  tab.store(:local, "gift-bags", json.encode(filling.fill(party)))
+  tab.reload()
+  tab
+}
+
+// Worked out by hand, the bags come to this, with $14 of the $20 on the shopping list.
+//   Ann  Earl Grey $4, Wool socks $8                                          $12
+//   Bob  Mint tea $3, Peanut brittle $2, and to buy Cotton socks $5, brittle  $12
+//   Cy   Mint tea $3, Peanut brittle $2, and to buy Cotton socks $5, brittle  $12
+pub fn tea_party() -> Setup {
+  var party = Setup { ..small_party(), occasion: "Tea Party", budget: 20 }
+  party.people[ann].declines = [:word("nuts")]
+  for who in [bob, cy] { party.people[who].declines = [:word("caffeine")] }
+  party.gifts[earl_grey].donated = 1
+  party.gifts[mint_tea].donated = 2
+  party.gifts[wool_socks].donated = 1
+  party.gifts[brittle].donated = 2
+  party
+}
+
+// Each row of someone's bag, without its picture.
+pub fn contents(tab: BrowserTab, name: Str) -> List<Text> {
+  rows = tab.texts(css("[aria-label=\"{name}’s bag\"] .thing"))
+  rows.map(row => Text(row.cut(' ').1 else row))
+}
+
+pub fn bag_values(tab: BrowserTab) -> List<Text> { tab.texts(css(".bag .value")) }
+
+pub fn money_figures(tab: BrowserTab) -> List<Text> { tab.texts(css(".budget dl div")) }
+
+pub fn set_budget(tab: BrowserTab, amount: Str) {
+  tab.type("Budget", amount)
+  tab.press("enter")
+}
