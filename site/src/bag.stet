@@ -17,6 +17,12 @@ pub fn Layout.bag_of(self, owner: PersonId) -> Bag {
   @bags.first_where(bag => bag.owner == owner) else Bag { owner }
 }
 
+pub fn Bag.add(edit self, item: Item, is_to_buy: Bool = false) {
+  if is_to_buy { @to_buy.push(item) } else { @items.push(item) }
+}
+
+pub fn pinned(items: [Item]) -> List<Item> { items.filter(item => item.is_pinned) }
+
 pub fn copies(items: [Item], id: GiftId) -> Int { items.count(item => item.gift == id) }
 
 pub fn worth(setup: Setup, items: [Item]) -> Money {

@@ -1,9 +1,9 @@
 // A layout in a form that's quick to try things on. Gifts and kinds go by their positions here, and
 // what suits whom is worked out once.
-import ./bag { Bag, Item, Layout, copies }
+import ./bag { Bag, Item, Layout, pinned }
 import ./setup { GiftId, Setup }
 
-pub data Thing { id: GiftId, at: Size, kind: Size, cents: Int }
+pub data Thing { id: GiftId, at: Size, kind: Size, cents: Int, is_to_buy: Bool = false }
 
 // One bag.
 pub type Hand {
@@ -35,14 +35,16 @@ pub fn Board.new(setup: Setup, layout: Layout) -> Board {
     things,
     pile: things.map(thing => layout.spare.count(item => item == Item { gift: thing.id })),
     hands: layout.bags.map(bag => Hand(setup, things, bag)),
-    set_aside: layout.spare.filter(item => item.is_pinned),
+    set_aside: pinned(layout.spare),
   }
 }
 
 // What's still in the pile is left out, so a Plan will put it on the spare list.
 pub fn Board.layout(self) -> Layout {
   bags = @hands.map(hand => {
-    Bag { ..hand.fixed, items: hand.fixed.items + hand.loose.map(thing => Item { gift: thing.id }) }
+    var bag = copy hand.fixed
+    for thing in hand.loose { bag.add(Item { gift: thing.id }, is_to_buy: thing.is_to_buy) }
+    bag
   })
 
   Layout { bags, spare: @set_aside }
@@ -64,7 +66,7 @@ pub fn Board.pass(edit self, thing: Thing, from: Size, to: Size) {
 
 fn Hand.new(setup: Setup, things: [Thing], bag: Bag) -> Hand {
   var hand = Hand {
-    fixed: Bag { ..bag, items: bag.items.filter(item => item.is_pinned) },
+    fixed: Bag { ..bag, items: pinned(bag.items), to_buy: pinned(bag.to_buy) },
     suitable: things.map(thing => setup.suits(bag.owner, thing.id)),
     needs: setup.kinds.keys().map(kind => setup.needed(bag.owner, kind)),
     by_gift: List.filled(things.size, 0),
@@ -72,8 +74,9 @@ fn Hand.new(setup: Setup, things: [Thing], bag: Bag) -> Hand {
   }
 
   for at, item in bag.items + bag.to_buy {
-    thing = things[setup.gifts.position(item.gift) else panic("every item is a gift")]
-    if at < bag.items.size and not item.is_pinned { hand.add(thing) } else { hand.tally(thing, 1) }
+    position = setup.gifts.position(item.gift) else panic("every item is a gift")
+    thing = Thing { ..things[position], is_to_buy: at >= bag.items.size }
+    if item.is_pinned { hand.tally(thing, 1) } else { hand.add(thing) }
   }
 
   hand
@@ -84,20 +87,19 @@ pub fn Hand.takes(self, thing: Thing) -> Bool { @suitable[thing.at] }
 // How much of the same a thing would be. Each of its kind counts once, and each copy of it twice.
 pub fn Hand.likes(self, thing: Thing) -> Int { @by_kind[thing.kind] + @by_gift[thing.at] }
 
-pub fn Hand.bought(self, thing: Thing) -> Int { copies(@fixed.to_buy, thing.id) }
+pub fn Hand.bought(self, thing: Thing) -> Int {
+  @loose.count(other => other.is_to_buy and other.at == thing.at)
+}
 
 // Each different thing that may be moved, and how many of it.
 pub fn Hand.loose_counts(self) -> List<(Thing, Int)> {
-  @loose.group_by(thing => thing.at).map((_, same) => (same[0], same.size))
+  @loose.group_by(thing => (thing.at, thing.is_to_buy)).map((_, same) => (same[0], same.size))
 }
 
 // How many of a kind the bag could lose and still have its essentials.
 pub fn Hand.surplus(self, kind: Size) -> Int { @by_kind[kind] - @needs[kind] }
 
-pub fn Hand.buy(edit self, thing: Thing) {
-  @fixed.to_buy.push(Item { gift: thing.id })
-  @tally(thing, 1)
-}
+pub fn Hand.buy(edit self, thing: Thing) { @add(Thing { ..thing, is_to_buy: true }) }
 
 fn Hand.add(edit self, thing: Thing) {
   @loose.push(thing)

@@ -1,5 +1,5 @@
 // Filling the bags, from start to finish.
-import ./bag { Item, Layout }
+import ./bag { Layout, pinned }
 import ./essentials
 import ./evening
 import ./plan { Plan }
@@ -11,7 +11,7 @@ import ./top_up
 // Fills the bags afresh, except that what's pinned in `earlier` stays where it is, if it still can.
 pub fn fill(setup: Setup, earlier: Layout = Layout {}) -> Plan {
   var kept = copy earlier
-  for edit bag in kept.bags { bag.items.retain(item => item.is_pinned) }
+  for edit bag in kept.bags { bag.items = pinned(bag.items) }
 
   var start = stock.hand_out(setup, kept)
   for edit bag in start.bags { bag.to_buy = pinned(earlier.bag_of(bag.owner).to_buy) }
@@ -60,5 +60,3 @@ fn facts_of(setup: Setup) -> Facts {
     }),
   }
 }
-
-fn pinned(items: [Item]) -> List<Item> { items.filter(item => item.is_pinned) }

@@ -1,6 +1,7 @@
-import ./bag { Bag }
+import ./bag { Bag, Item }
 import ./helpers {
-  ann, bob, brittle, cotton_socks, cy, gifts_in, loose, mint_tea, small_party, wool_socks,
+  ann, bob, brittle, cotton_socks, cy, earl_grey, gifts_in, loose, mint_tea, small_party,
+  wool_socks,
 }
 import ./model { Sketch }
 
@@ -64,4 +65,15 @@ test "a new name or a larger budget leaves the things on the table where they ar
   expect refill(plan, party).bags.map(bag => bag.items.size) == [0, 0, 2]
   party.gifts[brittle].donated = 3
   expect refill(plan, party).bags.map(bag => bag.items.size) == [1, 1, 1]
+}
+
+test "the bought socks go with the dear tea, and the donated ones with the cheap tea" {
+  var party = Setup { ..small_party(), budget: 5 }
+  party.people.retain((who, _) => who != cy)
+  party.people[bob].declines = [:word("caffeine")]
+  party.gifts[earl_grey].value = 6
+  for id in [earl_grey, mint_tea, wool_socks] { party.gifts[id].donated = 1 }
+  plan = fill(party)
+  expect plan.bags.map(bag => bag.value(party)) == [11, 11]
+  expect plan.bags.map(bag => gifts_in(bag.to_buy)) == [[cotton_socks], []]
 }

@@ -30,7 +30,10 @@ test "a budget that's too small names what's missing, and what would be enough" 
   set_budget(tab, "9")
   expect money_figures(tab) == ["To buy $5.00", "Left over $4.00"]
   expect tab.texts(css(".gap")) == ["Missing: Socks The budget doesn’t stretch to it."]
-  expect tab.texts(css(".overview h2")) == ["3 bags, from $7.00 to $12.00"]
+
+  // Ann has Earl Grey and the bought socks, Bob has the wool ones, and Cy has all the brittle.
+  expect bag_values(tab) == ["$9.00", "$11.00", "$7.00"]
+  expect tab.texts(css(".overview h2")) == ["3 bags, from $7.00 to $11.00"]
   expect tab.has_text(css(".verdict"), "The budget leaves 1 essential missing.")
 
   tab.click("Raise it to $10.00")
