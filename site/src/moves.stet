@@ -1,0 +1,96 @@
+// A volunteer's changes: moving one thing, or swapping two. What's moved is pinned, and the
+// shopping list is then worked out again to suit.
+import ./bag { Item, Layout }
+import ./filling
+import ./plan { Plan }
+import ./setup { GiftId, PersonId, Setup }
+
+pub type Place = bag(PersonId) | spare
+
+// One of the things in a place.
+pub data Pick { place: Place, gift: GiftId, is_to_buy: Bool = false }
+
+pub type Refusal =
+  | declined(who: PersonId, gift: GiftId)
+  | not_bought_yet(gift: GiftId)    // Only a thing that's on the table can be spare.
+  | essentials_first(gift: GiftId)  // It would become an extra that there's no money for.
+  | gone                            // Another tab has changed the plan.
+
+// Why a thing can't go to a place, if that's because of what someone has declined.
+pub fn objection(setup: Setup, gift: GiftId, to: Place) -> Refusal? {
+  if to is :bag(who) and not setup.suits(who, gift) { Refusal.declined(who, gift) } else { none }
+}
+
+pub fn move(plan: Plan, pick: Pick, to: Place) -> Plan {
+  if pick.is_to_buy and to == :spare { fail Refusal.not_bought_yet(pick.gift) }
+  carry(plan, [(pick, to)])
+}
+
+// A purchase that's swapped for a spare thing just comes off the shopping list.
+pub fn swap(plan: Plan, first: Pick, second: Pick) -> Plan {
+  carry(plan, [(first, second.place), (second, first.place)])
+}
+
+fn carry(plan: Plan, trips: [(Pick, Place)]) -> Plan {
+  var layout = plan.layout()
+  for (pick, to) in trips {
+    if objection(plan.setup, pick.gift, to) is some(refusal) { fail refusal }
+    take_out(edit layout, pick)
+  }
+
+  for (pick, to) in trips { put_in(edit layout, Pick { ..pick, place: to }) }
+
+  after = filling.shop_again(plan.setup, layout)
+  for (pick, to) in trips {
+    arrived = Pick { ..pick, place: to }
+    if pinned_count(after.layout(), arrived) < pinned_count(layout, arrived) {
+      fail Refusal.essentials_first(pick.gift)
+    }
+  }
+
+  after
+}
+
+fn pinned_count(layout: Layout, pick: Pick) -> Int {
+  items_at(layout, pick).count(item => item == Item { gift: pick.gift, is_pinned: true })
+}
+
+// The list that a pick is from.
+fn items_at(layout: Layout, pick: Pick) -> List<Item> {
+  :bag(who) = pick.place else return layout.spare
+  bag = layout.bag_of(who)
+  if pick.is_to_buy { bag.to_buy } else { bag.items }
+}
+
+fn take_out(edit layout: Layout, pick: Pick) {
+  :bag(who) = pick.place else return remove_one(edit layout.spare, pick.gift)
+  at = layout.bags.find_where(bag => bag.owner == who) else fail Refusal.gone
+  edit items = if pick.is_to_buy { layout.bags[at].to_buy } else { layout.bags[at].items }
+  remove_one(edit items, pick.gift)
+}
+
+// A pinned copy goes first, so that moving a thing on leaves no pin behind.
+fn remove_one(edit items: List<Item>, gift: GiftId) {
+  at = items.find(Item { gift, is_pinned: true })
+    else items.find(Item { gift })
+    else fail Refusal.gone
+  _ = items.remove(at)
+}
+
+fn put_in(edit layout: Layout, pick: Pick) {
+  item = Item { gift: pick.gift, is_pinned: true }
+  match pick.place {
+    :spare => if not pick.is_to_buy { layout.spare.push(item) }
+    :bag(who) => {
+      at = layout.bags.find_where(bag => bag.owner == who) else fail Refusal.gone
+      layout.bags[at].add(item, is_to_buy: pick.is_to_buy)
+    }
+  }
+}
+
+pub fn count_pins(plan: Plan) -> Int {
+  (plan.bags.flat_map(bag => bag.items + bag.to_buy) + plan.spare).count(item => item.is_pinned)
+}
+
+// Forgets every volunteer's change, and fills the bags afresh.
+pub fn unpin_all(plan: Plan) -> Plan { filling.fill(plan.setup) }
