@@ -40,3 +40,6 @@ h2 { font-size: 1.45rem; line-height: 1.2 }
   border-radius: 0.9rem;
 }
 .panel h2, .panel p { margin: 0 }
+
+/* News goes at the top, clear of the bar that shows what's in hand. */
+.toasts { --toasts-inset: 1rem 1rem auto auto }

@@ -1,10 +1,12 @@
 // Gift Bags That Match: the frame of the page.
 import icons { Icon }
+import widgets/toasts
 import ./bags_screen { BagsScreen }
+import ./holding
 import ./party
 
 view Page() {
-  <div class="app">
+  <div class="app" on.keydown.escape={holding.let_go()}>
     <header class="masthead">
       <h1><Icon name={icons.gift}/>"Gift Bags That Match"</h1>
       <div class="row">
@@ -17,5 +19,6 @@ view Page() {
       </div>
     </header>
     <main class="screen"><BagsScreen/></main>
+    <toasts.ToastList/>
   </div>
 }

@@ -68,6 +68,21 @@ h3 { margin: 0; min-width: 0; color: inherit; font-size: 1.45rem; line-height: 1
   text-align: start;
 }
 .thing.to-buy { background: var(--to-buy-wash) padding-box; border: 2px dashed var(--to-buy-wash) }
+.thing:hover { border-color: #2d2019 }
+.thing:focus-visible, .drop:focus-visible { outline: 3px solid #fff; outline-offset: 0; box-shadow: 0 0 0 5px #2d2019 }
+.thing[aria-pressed="true"] {
+  position: relative;
+  color: #fff;
+  background: #2d2019;
+  border: 2px solid #fff;
+  box-shadow: 0 0.4rem 0.8rem #0007;
+  rotate: -2deg;
+  scale: 1.06;
+}
+.thing[aria-pressed="true"] span { color: inherit }
+@media (prefers-reduced-motion: no-preference) { .thing { transition: rotate 0.15s, scale 0.15s, opacity 0.15s } }
+.barred { opacity: 0.4 }
+.pin { flex: none; width: 0.9rem; rotate: 30deg }
 .emoji { font-size: 1.1rem }
 .name { flex: 1; min-width: 0; overflow-wrap: anywhere }
 .price { color: #65554a; font-size: 0.85rem; font-variant-numeric: tabular-nums }
@@ -85,3 +100,9 @@ h3 { margin: 0; min-width: 0; color: inherit; font-size: 1.45rem; line-height: 1
 }
 .gap :global(svg) { flex: none; color: #ffd66b }
 .gap small { display: block; color: inherit; font-size: 0.78rem }
+
+/* The footer keeps its height when it's empty, so that nothing shifts under a finger. */
+footer { display: grid; height: 2.9rem; margin-top: auto; padding-top: 0.5rem }
+.drop { display: block; overflow: hidden; color: inherit; border: 2px dashed #fff; border-radius: 0.45rem; font-weight: 700; text-align: center; text-overflow: ellipsis; white-space: nowrap }
+.drop:hover { background: #fff3 }
+.drop.barred { border-color: #0000; opacity: 0.85; font-weight: 400 }

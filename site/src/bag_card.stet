@@ -1,6 +1,8 @@
 // One bag, drawn as a paper gift bag with what's in it.
 import icons { Icon }
 import ./bag { Bag }
+import ./holding
+import ./moves { Pick, Place }
 import ./party
 import ./tally { Line, Missing }
 import ./wording { counted, dollars }
@@ -8,9 +10,10 @@ import ./wording { counted, dollars }
 // `shade` picks the color of the paper.
 pub view BagCard(bag: Bag, shade: Int) {
   live person = party.setup.people[bag.owner]
+  live place = Place.bag(bag.owner)
   live missing = tally.missing_from(party.setup, bag)
 
-  <li class="bag shade-{shade % 6}" aria-label="{@person.name}’s bag">
+  <li class="bag shade-{shade % 6}" aria-label="{@person.name}’s bag" tabindex="-1">
     <div class="top" aria-hidden="true"><i></i><i></i><i></i></div>
     <div class="paper">
       <header>
@@ -24,24 +27,51 @@ pub view BagCard(bag: Bag, shade: Int) {
         }
       </p>
       <ul class="things">
-        for line in tally.lines(party.setup, bag.items) { <Thing line={line} is_to_buy={false}/> }
-        for line in tally.lines(party.setup, bag.to_buy) { <Thing line={line} is_to_buy={true}/> }
+        for line in tally.lines(party.setup, bag.items) { <Thing line={line} place={@place}/> }
+        for line in tally.lines(party.setup, bag.to_buy) {
+          <Thing line={line} place={@place} is_to_buy={true}/>
+        }
         for gap in @missing { <Gap gap={gap}/> }
       </ul>
+      <footer>
+        if holding.held is some(held) and held.place != @place {
+          <button
+            class="plain drop"
+            class.barred={holding.is_barred_from(@place)}
+            aria-label="Put it in {@person.name}’s bag"
+            on.click={holding.put(@place)}
+          >
+            if holding.is_barred_from(@place) {
+              "Not for {@person.name}"
+            } else {
+              "Put it in this bag"
+            }
+          </button>
+        }
+      </footer>
     </div>
   </li>
 }
 
-pub view Thing(line: Line, is_to_buy: Bool) {
+pub view Thing(line: Line, place: Place, is_to_buy: Bool = false) {
   live gift = party.setup.gifts[line.gift]
+  live pick = Pick { place, gift: line.gift, is_to_buy }
 
   <li>
-    <div class="thing" class.to-buy={is_to_buy}>
+    <button
+      class="plain thing"
+      class.to-buy={is_to_buy}
+      class.barred={holding.is_barred(@pick)}
+      aria-label={counted(holding.describe(@pick), line.count)}
+      aria-pressed={holding.held == @pick}
+      on.click={holding.tap(@pick)}
+    >
       <span class="emoji" aria-hidden="true">{wording.emoji_of(party.setup, line.gift)}</span>
       <span class="name">{counted(@gift.name, line.count)}</span>
+      if line.is_pinned { <Icon name={icons.pin} class="pin"/> }
       if is_to_buy { <span class="tag">"to buy"</span> }
       <span class="price">{dollars(@gift.value * line.count)}</span>
-    </div>
+    </button>
   </li>
 }
 

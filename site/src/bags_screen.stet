@@ -1,28 +1,68 @@
 // The bags, and the spare list under them.
+import icons { Icon }
 import ./bag_card { BagCard, Thing }
+import ./holding
+import ./moves { Pick }
 import ./overview { Overview }
 import ./party
 import ./tally
 
 pub view BagsScreen() {
   <Overview/>
+  <Hint/>
   <ul class="bags" aria-label="Bags">
     for at, bag in party.plan.bags { <BagCard bag={bag} shade={at}/> }
   </ul>
   <SpareList/>
+  if holding.held is some(held) { <InHand held={held}/> }
+}
+
+view Hint() {
+  live pins = moves.count_pins(party.plan)
+
+  <div class="hint">
+    <p><Icon name={icons.pointer}/>" To swap two things, tap one and then the other."</p>
+    if @pins > 0 {
+      <p>
+        <Icon name={icons.pin}/>" {@pins} pinned by hand "
+        <button class="small" on.click={party.change(plan => moves.unpin_all(plan))}>
+          "Unpin and even out"
+        </button>
+      </p>
+    }
+  </div>
 }
 
 view SpareList() {
-  <section class="spare panel" aria-label="Spare list">
+  <section class="spare panel" aria-label="Spare list" tabindex="-1">
     <h2>"Spare list"</h2>
     if party.plan.spare.is_empty() {
-      <p class="muted">"Nothing is spare."</p>
+      <p class="muted">
+        "Nothing is spare. What nobody wants, or what you set aside, will show here."
+      </p>
     } else {
       <ul>
         for line in tally.lines(party.setup, party.plan.spare) {
-          <Thing line={line} is_to_buy={false}/>
+          <Thing line={line} place={:spare}/>
         }
       </ul>
     }
   </section>
+}
+
+view InHand(held: Pick) {
+  <aside class="in-hand" aria-label="In hand">
+    <div role="status">
+      <strong>{holding.describe(held)}</strong>
+      if holding.problem is some(problem) {
+        <p class="problem"><Icon name={icons.ban}/>" {problem}"</p>
+      } else {
+        <p>"Now tap something to swap it with, or put it in another bag."</p>
+      }
+    </div>
+    if held.place != :spare and not held.is_to_buy {
+      <button on.click={holding.put(:spare)}>"Make it spare"</button>
+    }
+    <button on.click={holding.let_go()}>"Never mind"</button>
+  </aside>
 }

@@ -1,0 +1,81 @@
+import test_tabs { css, open_tab }
+import ./visits { bag_values, contents, money_figures, open_with, set_budget, tea_party }
+
+with test_tabs
+
+test "two taps swap two things, and the shopping follows" {
+  tab = open_with(tea_party())
+  tab.click("Wool socks in Ann’s bag")
+  expect tab.texts(css(".in-hand strong")) == ["Wool socks in Ann’s bag"]
+  tab.click("Cotton socks to buy for Bob’s bag")
+
+  // Bob now has $13. Ann is topped up with $4 of tea, and Cy with $3.
+  expect contents(tab, "Bob") == ["Mint tea $3.00", "Wool socks $8.00", "Peanut brittle $2.00"]
+  expect contents(tab, "Ann")
+    == ["Earl Grey $4.00", "Earl Grey to buy $4.00", "Cotton socks to buy $5.00"]
+  expect bag_values(tab) == ["$13.00", "$13.00", "$13.00"]
+  expect tab.has_text(css(".toast"), "The shopping is now $17.00.")
+  expect tab.count(css(".in-hand")) == 0 and tab.count(css(".pin")) == 2
+
+  tab.click("Unpin and even out")
+  expect bag_values(tab) == ["$12.00", "$12.00", "$12.00"] and tab.count(css(".pin")) == 0
+}
+
+test "a declined thing is marked, refused with a reason, and stays in hand" {
+  tab = open_with(tea_party())
+  tab.click("Peanut brittle in Bob’s bag")
+  expect tab.count(css(".thing.barred")) == 2 and tab.is_visible("Not for Ann")
+  for target in ["Wool socks in Ann’s bag", "Put it in Ann’s bag"] {
+    tab.click(target)
+    expect tab.texts(css(".problem")) == ["Ann would rather not get Peanut brittle."]
+    expect tab.is_disabled("Undo")
+  }
+
+  tab.click("Put it in Cy’s bag")
+  expect contents(tab, "Cy").has("Peanut brittle × 2 $4.00")
+}
+
+test "something can be made spare and brought back" {
+  tab = open_with(tea_party())
+  tab.click("Wool socks in Ann’s bag")
+  tab.click("Make it spare")
+  expect tab.texts(css(".spare .name")) == ["Wool socks"]
+  expect contents(tab, "Ann") == ["Earl Grey $4.00", "Cotton socks to buy $5.00"]
+
+  tab.click("Wool socks on the spare list")
+  tab.click("Cotton socks to buy for Ann’s bag")
+  expect tab.count(css(".spare .name")) == 0
+  expect money_figures(tab) == ["To buy $14.00", "Left over $6.00"]
+}
+
+test "a second tap, Escape and Never mind all put the thing down" {
+  tab = open_with(tea_party())
+  for way in 0..3 {
+    tab.click("Mint tea in Bob’s bag")
+    expect tab.count(css(".in-hand")) == 1
+    match way {
+      0 => tab.click("Mint tea in Bob’s bag")
+      1 => tab.press("escape")
+      else => tab.click("Never mind")
+    }
+
+    expect tab.count(css(".in-hand")) == 0 and tab.is_disabled("Undo")
+  }
+}
+
+test "a tap in the same bag, or on the same gift, picks that up instead" {
+  tab = open_with(tea_party())
+  for target in ["Peanut brittle in Bob’s bag", "Mint tea in Bob’s bag", "Mint tea in Cy’s bag"] {
+    tab.click(target)
+    expect tab.texts(css(".in-hand strong")) == [target] and tab.is_disabled("Undo")
+  }
+}
+
+test "what's in hand is put down when another tab changes the plan" {
+  first = open_with(tea_party())
+  second = open_tab("/")
+  first.click("Peanut brittle to buy for Bob’s bag")
+  expect first.count(css(".in-hand")) == 1
+  set_budget(second, "10")
+  expect first.count(css(".in-hand")) == 0
+}
