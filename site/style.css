@@ -27,6 +27,30 @@ h2 { font-size: 1.45rem; line-height: 1.2 }
 .masthead h1 { display: flex; align-items: center; gap: 0.5rem; margin: 0 auto 0 0; font-size: clamp(1.3rem, 4vw, 1.8rem) }
 .masthead h1 svg { color: var(--primary-text) }
 
+.steps { display: flex; gap: 0.3rem; margin-bottom: 1rem; padding: 0.3rem; background: var(--edge); border: 0; border-radius: 0.9rem; box-shadow: none }
+.steps [role="tab"] {
+  flex: 1;
+  justify-content: center;
+  gap: 0.5rem;
+  height: auto;
+  min-height: 2.6rem;
+  margin: 0;
+  padding: 0.2rem 0.3rem;
+  color: var(--foreground);
+  border: 0;
+  border-radius: 0.65rem;
+  box-shadow: none;
+  font-size: 1.05rem;
+  font-weight: 700;
+}
+.steps [aria-selected="true"] { background: var(--panel); box-shadow: 0 1px 3px #0003 }
+.step { display: grid; place-items: center; width: 1.5rem; height: 1.5rem; background: var(--tablecloth); border-radius: 50%; font-size: 0.85rem }
+[aria-selected="true"] .step { color: var(--primary-foreground); background: var(--primary) }
+@media (max-width: 40rem) {
+  .steps { gap: 0 }
+  .steps [role="tab"] { flex: auto; flex-direction: column; gap: 0.1rem; font-size: 0.85rem }
+}
+
 .screen { display: grid; grid-template-columns: minmax(0, 1fr); gap: 1.1rem }
 
 .panel {

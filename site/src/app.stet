@@ -1,9 +1,12 @@
 // Gift Bags That Match: the frame of the page.
 import icons { Icon }
+import widgets/tabs
 import widgets/toasts
 import ./bags_screen { BagsScreen }
 import ./holding
 import ./party
+import ./people_screen { PeopleScreen }
+import ./screens { Screen }
 
 view Page() {
   <div class="app" on.keydown.escape={holding.let_go()}>
@@ -18,7 +21,26 @@ view Page() {
         </button>
       </div>
     </header>
-    <main class="screen"><BagsScreen/></main>
+    <tabs.Tabs
+      id="steps"
+      class="steps"
+      aria-label="Steps"
+      items={Screen.all}
+      selected={screens.current}
+      on.select={screens.show(value)}
+    >
+      view label(screen) {
+        <span class="step" aria-hidden="true">"{Int(screen) + 1}"</span> {screen.label}
+      }
+    </tabs.Tabs>
+    <main>
+      <tabs.Panel id="steps" class="screen">
+        match screens.current {
+          :people => <PeopleScreen/>
+          :bags => <BagsScreen/>
+        }
+      </tabs.Panel>
+    </main>
     <toasts.ToastList/>
   </div>
 }

@@ -22,17 +22,23 @@ pub live can_redo = @history.can_redo()
 
 // Replaces the plan, as one step to undo.
 pub fn change<E>(next: pure fn(Plan) -> Plan fails E) fails E {
-  before = @store.change(plan => replace(edit plan, next(plan)))
-  if before != @plan { @history.record(before) }
+  remember(@store.change(plan => replace(edit plan, next(plan))))
 }
 
-// Changes what has been entered, and fills the bags to match.
-pub fn enter(make_change: pure fn(edit Setup)) {
-  change(plan => {
+// Changes what has been entered, and fills the bags to match. Returns what `make_change` does.
+pub fn enter<R: Owned>(make_change: pure fn(edit Setup) -> R) -> R {
+  (before, answer) = @store.change(plan => {
     var entered = copy plan.setup
-    make_change(edit entered)
-    filling.refill(plan, entered)
+    outcome = make_change(edit entered)
+    (replace(edit plan, filling.refill(plan, entered)), outcome)
   })
+
+  remember(before)
+  answer
+}
+
+fn remember(take before: Plan) {
+  if before != @plan { @history.record(before) }
 }
 
 pub fn undo() {

@@ -1,6 +1,6 @@
 // Ways to open the page and read it back, for the page tests.
 import json
-import test_tabs { BrowserTab, css, open_blank_tab }
+import test_tabs { BrowserTab, css, open_blank_tab, role }
 import ./filling
 import ./helpers { ann, bob, brittle, cy, earl_grey, mint_tea, small_party, wool_socks }
 import ./setup { Setup }
@@ -38,7 +38,12 @@ pub fn bag_values(tab: BrowserTab) -> List<Text> { tab.texts(css(".bag .value"))
 
 pub fn money_figures(tab: BrowserTab) -> List<Text> { tab.texts(css(".budget dl div")) }
 
-pub fn set_budget(tab: BrowserTab, amount: Str) {
-  tab.type("Budget", amount)
+pub fn set_budget(tab: BrowserTab, amount: Str) { enter(tab, "Budget", amount) }
+
+pub fn go_to(tab: BrowserTab, screen: Str) { tab.click(role(:tab, screen)) }
+
+// Types into a field and presses Enter.
+pub fn enter(tab: BrowserTab, field: Str, text: Str) {
+  tab.type(field, text)
   tab.press("enter")
 }

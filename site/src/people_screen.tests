@@ -1,0 +1,81 @@
+import test_tabs { BrowserTab, css, role }
+import ./visits { contents, enter, go_to, open_with, tea_party }
+
+with test_tabs
+
+fn open_people() -> BrowserTab {
+  tab = open_with(tea_party())
+  go_to(tab, "People")
+  tab
+}
+
+fn bag_names(tab: BrowserTab) -> List<Text> {
+  go_to(tab, "Bags")
+  tab.texts(css(".bag h3"))
+}
+
+test "a pasted list adds everyone, apart from a name that's already there" {
+  tab = open_people()
+  tab.click("Add")
+  expect tab.is_visible("Type a name first.")
+  enter(tab, "Add names", "Dee\nANN\n\nEd\ndee")
+  expect tab.has_text(css("p.danger"), "Already on the list: ANN, dee.")
+  expect tab.value("Add names") == "ANN\ndee"
+  expect bag_names(tab) == ["Ann", "Bob", "Cy", "Dee", "Ed"]
+}
+
+test "a name can be corrected, but not to a blank or to someone else's" {
+  tab = open_people()
+  for name in [" ", "bob"] {
+    enter(tab, "Name of Ann", name)
+    expect tab.value("Name of Ann") == "Ann"
+  }
+
+  enter(tab, "Name of Ann", " Anne ")
+  expect bag_names(tab) == ["Anne", "Bob", "Cy"]
+}
+
+test "someone's gifts are shared out again when they're removed" {
+  tab = open_people()
+  tab.click("Remove Ann")
+  expect bag_names(tab) == ["Bob", "Cy"]
+  expect tab.texts(css(".spare .name")) == ["Earl Grey"]
+  tab.click("Undo")
+  expect contents(tab, "Ann") == ["Earl Grey $4.00", "Wool socks $8.00"]
+}
+
+test "a word that's declined takes the gift out of the bag, even if it was pinned there" {
+  tab = open_with(tea_party())
+  tab.click("Wool socks in Ann’s bag")
+  tab.click("Put it in Cy’s bag")
+  go_to(tab, "People")
+  enter(tab, "Cy would rather not get", "Wool")
+  expect tab.is_visible("Won’t get: Earl Grey, Wool socks")
+
+  // Enter keeps the word, which covers more than the one gift that the list offered.
+  expect tab.count(css(".chip"), showing: "Wool") == 1
+  expect tab.count(css(".chip"), showing: "Wool socks") == 0
+  go_to(tab, "Bags")
+  expect not contents(tab, "Cy").has("Wool socks $8.00") and tab.count(css(".pin")) == 0
+}
+
+test "a whole kind can be picked from the list, and is then not missed" {
+  tab = open_people()
+  tab.type("Bob would rather not get", "sock")
+  expect tab.texts(role(:option))
+    == ["Anything with “sock”", "Socks (any)", "Wool socks", "Cotton socks"]
+  tab.click(role(:option, "Socks (any)"))
+  expect tab.is_visible("Won’t get: Earl Grey, Wool socks, Cotton socks")
+  go_to(tab, "Bags")
+  expect contents(tab, "Bob").all(row => not row.contains("socks"))
+  expect tab.is_visible("No essential is missing.")
+}
+
+test "a word that's typed and left still counts, and one that matches nothing is pointed out" {
+  tab = open_people()
+  enter(tab, "Ann would rather not get", "woool")
+  expect tab.is_visible("No gift mentions “woool” so far.")
+  tab.type("Ann would rather not get", "wool")
+  go_to(tab, "Bags")
+  expect not contents(tab, "Ann").has("Wool socks $8.00")
+}

@@ -1,0 +1,14 @@
+// Which screen is showing. They're in the order that the work is done.
+import ./holding
+
+pub table Screen | label: Str {
+  people         | "People"
+  bags           | "Bags"
+}
+
+pub var current = Screen.bags
+
+pub fn show(screen: Screen) {
+  holding.let_go()
+  @current = screen
+}
