@@ -67,3 +67,5 @@ h2 { font-size: 1.45rem; line-height: 1.2 }
 
 /* News goes at the top, clear of the bar that shows what's in hand. */
 .toasts { --toasts-inset: 1rem 1rem auto auto }
+
+.panel-top { display: flex; flex-wrap: wrap; align-items: center; justify-content: space-between; gap: 0.6rem 1rem }

@@ -3,6 +3,7 @@ import icons { Icon }
 import widgets/tabs
 import widgets/toasts
 import ./bags_screen { BagsScreen }
+import ./gifts_screen { GiftsScreen }
 import ./holding
 import ./party
 import ./people_screen { PeopleScreen }
@@ -37,6 +38,7 @@ view Page() {
       <tabs.Panel id="steps" class="screen">
         match screens.current {
           :people => <PeopleScreen/>
+          :gifts => <GiftsScreen/>
           :bags => <BagsScreen/>
         }
       </tabs.Panel>

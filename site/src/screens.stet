@@ -3,6 +3,7 @@ import ./holding
 
 pub table Screen | label: Str {
   people         | "People"
+  gifts          | "Gifts"
   bags           | "Bags"
 }
 

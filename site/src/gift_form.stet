@@ -1,0 +1,175 @@
+// The form for adding a gift or changing one.
+import unicode
+import widgets/dialog
+import widgets/toasts
+import ./catalog
+import ./party
+import ./setup { Count, Gift, GiftId, KindId, Money, Price }
+
+// The form's fields, as they were typed.
+data Draft {
+  name: Text = "",
+  kind: Text = "",
+  count: Text = "1",
+  value: Text = "",
+  contains: Text = "",
+  is_for_sale: Bool = true,
+}
+
+// What's wrong with a draft, and the id of the field to mend.
+data Problem { field: Text, message: Text }
+
+fn draft_of(gift: Gift) -> Draft {
+  Draft {
+    name: gift.name,
+    kind: "{Int(gift.kind)}",
+    count: "{gift.donated}",
+    value: "{gift.value}",
+    contains: gift.contains.join(", "),
+    is_for_sale: gift.is_for_sale,
+  }
+}
+
+fn read_draft(draft: Draft, id: GiftId?) -> Gift {
+  name = Text(unicode.trim(draft.name))
+  if name.is_empty() {
+    fail Problem { field: "gift-name", message: "Say what the gift is." }
+  }
+
+  if catalog.is_gift_name_taken(party.setup, name, id) {
+    fail Problem {
+      field: "gift-name",
+      message: "{name} is on the list already. Change that one, or use another name.",
+    }
+  }
+
+  kind = read_kind(draft.kind) else fail Problem { field: "gift-kind", message: "Choose a kind." }
+  donated = read_count(draft.count) else fail Problem {
+    field: "gift-count",
+    message: "Enter how many, as a whole number from 0 to 999.",
+  }
+
+  value = read_price(draft.value) else fail Problem {
+    field: "gift-value",
+    message: "Enter what one is worth, such as 4.50, up to 9999.99.",
+  }
+
+  contains = draft.contains.split(',')
+    .list()
+    .map(part => Text(unicode.trim(part)))
+    .filter(part => not part.is_empty())
+  Gift { name, kind, donated, value, contains, is_for_sale: draft.is_for_sale }
+}
+
+fn read_kind(text: Str) -> KindId? {
+  party.setup.kinds.keys().first_where(id => "{Int(id)}" == text)
+}
+
+fn read_count(text: Str) -> Count? { Count.of(try text.trim().to_int()) }
+
+// Takes "4", "$4.50" and ".50".
+fn read_price(text: Str) -> Price? {
+  digits = (text.trim().strip_prefix("$") else text).trim()
+  Price.of(try Money.read(if digits.starts_with(".") { "0{digits}" } else { Text(digits) }))
+}
+
+fn save(id: GiftId?, gift: Gift) {
+  party.enter(entered => catalog.save_gift(edit entered, id, gift))
+}
+
+fn remove(id: GiftId) {
+  party.enter(entered => catalog.remove_gift(edit entered, id))
+}
+
+// With no `id`, it adds a gift, and then stays open for the next.
+pub view GiftForm(id: GiftId?, on.close) {
+  var draft = if id is some(known) and party.setup.gifts.get(known) is some(gift) {
+    draft_of(gift)
+  } else {
+    Draft {}
+  }
+
+  var problem: Text? = none
+  var last_added: Text? = none
+  live title = if id is none { "Add gifts" } else { "Change this gift" }
+
+  fn submit() {
+    gift = read_draft(@draft, id) catch mistake {
+      (@problem, @last_added) = (mistake.message, none)
+      Window.focus(mistake.field)
+      return
+    }
+
+    save(id, gift)
+    if id is not none { return on.close() }
+    (@draft, @problem, @last_added) = (Draft {}, none, gift.name)
+    Window.focus("gift-name")
+  }
+
+  // A stray tap outside shouldn't lose a half-filled form, as it would with a plain Dialog.
+  <dialog.AlertDialog aria-label={@title} on.close={on.close()}>
+    <form on.submit={submit()}>
+      <h2>{@title}</h2>
+      <Fields draft={edit @draft}/>
+      if @problem is some(message) { <p class="danger" role="alert">{message}</p> }
+      if @last_added is some(name) {
+        <p class="success" role="status">"Added {name}. What’s next?"</p>
+      }
+      <footer>
+        if id is some(known) {
+          <button
+            type="button"
+            class="ghost remove"
+            on.click={
+              toasts.show("Removed the gift. Undo will bring it back.")
+              remove(known)
+              on.close()
+            }
+          >
+            "Remove"
+          </button>
+        }
+        <button type="button" on.click={on.close()}>
+          if id is none { "Close" } else { "Cancel" }
+        </button>
+        <button class="primary">
+          if id is none { "Add this gift" } else { "Save" }
+        </button>
+      </footer>
+    </form>
+  </dialog.AlertDialog>
+}
+
+view Fields(edit draft: Draft) {
+  <label>
+    "What is it?" <input id="gift-name" autofocus autocomplete="off" value={edit @draft.name}/>
+  </label>
+  <div class="trio">
+    <label>
+      "Kind"
+      <select id="gift-kind" value={edit @draft.kind}>
+        <option value="">"Choose…"</option>
+        for id, kind in party.setup.kinds key id {
+          <option value="{Int(id)}">"{kind.emoji} {kind.name}"</option>
+        }
+      </select>
+    </label>
+    <label>
+      "Number donated"
+      <input id="gift-count" inputmode="numeric" autocomplete="off" value={edit @draft.count}/>
+    </label>
+    <label>
+      "Worth each ($)"
+      <input id="gift-value" inputmode="decimal" autocomplete="off" value={edit @draft.value}/>
+    </label>
+  </div>
+  <label>
+    "Contains"
+    <input aria-label="Contains" autocomplete="off" value={edit @draft.contains}/>
+    <small>"Anything that someone might decline, such as nuts, sugar, wool."</small>
+  </label>
+  <label>
+    <input type="checkbox" checked={edit @draft.is_for_sale}/>
+    "We could buy more at this price"
+  </label>
+}

@@ -1,0 +1,92 @@
+import test_tabs { BrowserTab, css }
+import ./helpers
+import ./visits { contents, go_to, open_with, tea_party }
+
+with test_tabs
+
+fn open_gifts() -> BrowserTab {
+  tab = open_with(tea_party())
+  go_to(tab, "Gifts")
+  tab
+}
+
+fn add_gift(tab: BrowserTab, name: Str, kind: Str, count: Str, value: Str) {
+  tab.type("What is it?", name)
+  tab.type("Kind", kind)
+  tab.type("Number donated", count)
+  tab.type("Worth each ($)", value)
+  tab.click("Add this gift")
+}
+
+test "the table lists what was entered, and adds it up" {
+  tab = open_gifts()
+  expect tab.texts(css(".total")) == ["6 things donated, worth about $22.00."]
+  expect tab.texts(css("tbody tr", showing: "Earl Grey"))
+    == ["Earl Grey with caffeine 🎁 Tea 1 $4.00 Yes"]
+}
+
+test "several gifts can be added in a row, and what they contain is respected" {
+  tab = open_gifts()
+  tab.click("Add gifts")
+  tab.type("Contains", "sugar, Nuts,")
+  add_gift(tab, "Fudge", "🎁 Sweets", "2", " $1.50")
+  expect tab.value("Contains") == "" and tab.is_focused("What is it?")
+  add_gift(tab, "Mint", "🎁 Sweets", "0", ".25")
+  tab.click("Close")
+  expect tab.texts(css(".total")) == ["8 things donated, worth about $25.00."]
+
+  go_to(tab, "People")
+  expect tab.is_visible("Won’t get: Peanut brittle, Fudge")
+}
+
+test "each mistake in the form is named, and nothing is added" {
+  set_time_limit(120s)
+  tab = open_gifts()
+  tab.click("Add gifts")
+  for (name, kind, count, value, field) in [
+    (" ", "🎁 Tea", "1", "2", "What is it?"),
+    ("mint TEA", "🎁 Tea", "1", "2", "What is it?"),
+    ("Cocoa", "Choose…", "1", "2", "Kind"),
+    ("Cocoa", "🎁 Tea", "1.5", "2", "Number donated"),
+    ("Cocoa", "🎁 Tea", "1000", "2", "Number donated"),
+    ("Cocoa", "🎁 Tea", "1", "", "Worth each ($)"),
+    ("Cocoa", "🎁 Tea", "1", "-2", "Worth each ($)"),
+  ] {
+    add_gift(tab, name, kind, count, value)
+    expect tab.count(css("form .danger")) == 1 and tab.is_focused(field)
+  }
+
+  tab.press("escape")
+  expect tab.is_disabled("Undo")
+}
+
+test "a change to a gift reaches the bags, unless it's canceled" {
+  tab = open_gifts()
+  tab.click("Change Wool socks")
+  tab.type("Number donated", "9")
+  tab.click("Cancel")
+  tab.click("Change Wool socks")
+  expect tab.value("Number donated") == "1" and tab.value("Worth each ($)") == "8.00"
+  tab.type("Number donated", "3")
+  tab.click("Save")
+  go_to(tab, "Bags")
+  expect ["Ann", "Bob", "Cy"].all(name => contents(tab, name).has("Wool socks $8.00"))
+}
+
+test "a declined gift stays declined when it's renamed, or removed and entered again" {
+  var party = tea_party()
+  party.people[helpers.ann].declines = [:gift(helpers.brittle)]
+  tab = open_with(party)
+  go_to(tab, "Gifts")
+  tab.click("Change Peanut brittle")
+  tab.type("What is it?", "Toffee")
+  tab.click("Save")
+  tab.click("Change Toffee")
+  tab.click("Remove")
+  tab.click("Add gifts")
+  add_gift(tab, "Fudge", "🎁 Sweets", "1", "1")
+  add_gift(tab, "Toffee", "🎁 Sweets", "9", "1")
+  tab.click("Close")
+  go_to(tab, "People")
+  expect tab.is_visible("Won’t get: Toffee")
+}
