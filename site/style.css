@@ -69,3 +69,4 @@ h2 { font-size: 1.45rem; line-height: 1.2 }
 .toasts { --toasts-inset: 1rem 1rem auto auto }
 
 .panel-top { display: flex; flex-wrap: wrap; align-items: center; justify-content: space-between; gap: 0.6rem 1rem }
+@media (min-width: 66rem) { .screen.screen-gifts { grid-template-columns: minmax(0, 1fr) 23.5rem; align-items: start } }

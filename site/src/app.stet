@@ -35,7 +35,7 @@ view Page() {
       }
     </tabs.Tabs>
     <main>
-      <tabs.Panel id="steps" class="screen">
+      <tabs.Panel id="steps" class="screen screen-{screens.current.name}">
         match screens.current {
           :people => <PeopleScreen/>
           :gifts => <GiftsScreen/>

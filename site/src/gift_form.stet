@@ -144,16 +144,16 @@ view Fields(edit draft: Draft) {
   <label>
     "What is it?" <input id="gift-name" autofocus autocomplete="off" value={edit @draft.name}/>
   </label>
-  <div class="trio">
-    <label>
-      "Kind"
-      <select id="gift-kind" value={edit @draft.kind}>
-        <option value="">"Choose…"</option>
-        for id, kind in party.setup.kinds key id {
-          <option value="{Int(id)}">"{kind.emoji} {kind.name}"</option>
-        }
-      </select>
-    </label>
+  <label>
+    "Kind"
+    <select id="gift-kind" value={edit @draft.kind}>
+      <option value="">"Choose…"</option>
+      for id, kind in party.setup.kinds key id {
+        <option value="{Int(id)}">"{kind.emoji} {kind.name}"</option>
+      }
+    </select>
+  </label>
+  <div class="pair">
     <label>
       "Number donated"
       <input id="gift-count" inputmode="numeric" autocomplete="off" value={edit @draft.count}/>

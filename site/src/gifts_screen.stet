@@ -3,6 +3,7 @@ import fields
 import icons { Icon }
 import extra/data_table
 import ./gift_form { GiftForm }
+import ./kinds_panel { KindsPanel }
 import ./party
 import ./setup { GiftId, Money, Setup }
 import ./wording { dollars }
@@ -59,6 +60,7 @@ pub view GiftsScreen() {
     }
     <p class="muted">"For something that you’d buy but nobody has given, add it with 0 donated."</p>
   </section>
+  <KindsPanel/>
   match @editing {
     :nothing => {}
     :new_gift => <GiftForm id={none} on.close={@editing = :nothing}/>
@@ -75,7 +77,7 @@ view GiftTable(rows: List<Row>, on.change: GiftId) {
     data_table.column("is_for_sale", "Can buy"),
     data_table.actions_column("Change", width: 64),
   ]
-  live table = data_table.table(rows, row => "{row.id}", @columns, is_paged: false)
+  live table = data_table.table(rows, row => "{row.id}", @columns)
 
   <data_table.Table table={@table} label="Gifts">
     view cell(row, field) {
@@ -102,4 +104,5 @@ view GiftTable(rows: List<Row>, on.change: GiftId) {
       }
     }
   </data_table.Table>
+  if @table.page_count > 1 { <data_table.Footer table={@table}/> }
 }

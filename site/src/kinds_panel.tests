@@ -1,0 +1,48 @@
+import test_tabs { BrowserTab, css }
+import ./helpers
+import ./visits { contents, enter, go_to, open_with, tea_party }
+
+with test_tabs
+
+fn open_kinds() -> BrowserTab {
+  tab = open_with(tea_party())
+  go_to(tab, "Gifts")
+  tab
+}
+
+test "asking for more of a kind changes what's needed, and what's bought" {
+  tab = open_kinds()
+  expect tab.texts(css(".supply"))
+    == ["3 on the table, 3 needed", "1 on the table, 3 needed", "2 on the table"]
+  expect tab.is_disabled("Fewer Sweets")
+  tab.click("More Tea")
+  tab.click("Fewer Socks")
+  expect tab.texts(css("output")) == ["2", "0", "0"]
+  expect tab.texts(css(".supply"))
+    == ["3 on the table, 6 needed", "1 on the table", "2 on the table"]
+
+  go_to(tab, "Bags")
+  expect contents(tab, "Ann").any(row => row.contains("to buy"))
+  expect tab.is_visible("No essential is missing.")
+}
+
+test "a kind can be added once, and removed only while it has no gifts" {
+  tab = open_kinds()
+  for name in ["Books", "books ", " "] { enter(tab, "Another kind", name) }
+  expect tab.count(css(".supply")) == 4
+  expect tab.is_visible("Remove Books") and not tab.is_visible("Remove Tea")
+  tab.click("Remove Books")
+  expect tab.count(css(".supply")) == 3
+}
+
+test "a kind that was declined by name stays declined under a new name and picture" {
+  var party = tea_party()
+  party.people[helpers.ann].declines = [:word("sweets")]
+  tab = open_with(party)
+  go_to(tab, "Gifts")
+  enter(tab, "Name of Sweets", "Candy")
+  tab.type("Picture for Candy", "🍫")
+  expect tab.count(css("td", text: "🍫 Candy")) == 1
+  go_to(tab, "People")
+  expect tab.is_visible("Won’t get: Peanut brittle")
+}
