@@ -65,8 +65,8 @@ h2 { font-size: 1.45rem; line-height: 1.2 }
 }
 .panel h2, .panel p { margin: 0 }
 
-/* News goes at the top, clear of the bar that shows what's in hand. */
-.toasts { --toasts-inset: 1rem 1rem auto auto }
+/* News stays clear of the bar that shows what's in hand. */
+:root:has(.in-hand) .toasts { --toasts-inset: 1rem 1rem auto auto }
 
 .panel-top { display: flex; flex-wrap: wrap; align-items: center; justify-content: space-between; gap: 0.6rem 1rem }
-@media (min-width: 66rem) { .screen.screen-gifts { grid-template-columns: minmax(0, 1fr) 23.5rem; align-items: start } }
+@media (min-width: 66rem) { .screen:is(.screen-gifts, .screen-shopping) { grid-template-columns: minmax(0, 1fr) 23.5rem; align-items: start } }

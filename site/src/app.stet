@@ -8,6 +8,7 @@ import ./holding
 import ./party
 import ./people_screen { PeopleScreen }
 import ./screens { Screen }
+import ./shopping_screen { ShoppingScreen }
 
 view Page() {
   <div class="app" on.keydown.escape={holding.let_go()}>
@@ -40,6 +41,7 @@ view Page() {
           :people => <PeopleScreen/>
           :gifts => <GiftsScreen/>
           :bags => <BagsScreen/>
+          :shopping => <ShoppingScreen/>
         }
       </tabs.Panel>
     </main>

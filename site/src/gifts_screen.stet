@@ -84,7 +84,9 @@ view GiftTable(rows: List<Row>, on.change: GiftId) {
       match field {
         "name" => <div>
           <b>{row.name}</b>
-          if not row.contains.is_empty() { <small class="muted">" with {row.contains}"</small> }
+          if not row.contains.is_empty() {
+            <div class="muted"><small>"with {row.contains}"</small></div>
+          }
         </div>
         "kind" => "{row.emoji} {row.kind}"
         "donated" => if row.bought > 0 {

@@ -5,6 +5,7 @@ pub table Screen | label: Str {
   people         | "People"
   gifts          | "Gifts"
   bags           | "Bags"
+  shopping       | "Shopping"
 }
 
 pub var current = Screen.bags

@@ -1,0 +1,52 @@
+// The shopping list as the shopper sees it, and ticking things off it.
+import ./bag { Bag, copies }
+import ./plan { Plan }
+import ./setup { GiftId, Money, PersonId, Setup }
+
+pub data Purchase {
+  key gift: GiftId,
+  count: Int,
+  essential: Int,  // How many of them fill a gap. The rest even out value.
+  total: Money,
+  shares: List<(PersonId, Int)>,
+}
+
+// One row for each gift to buy, with the essentials at the top.
+pub fn list(plan: Plan) -> List<Purchase> {
+  essentials = plan.bags.flat_map(bag => essentials_for(plan.setup, bag))
+  var rows = List<Purchase>()
+  for id, gift in plan.setup.gifts {
+    shares = plan.bags.map(bag => (bag.owner, copies(bag.to_buy, id))).filter(share => share.1 > 0)
+    count = shares.sum(share => share.1)
+    if count == 0 { continue }
+    essential = essentials.count(other => other == id)
+    rows.push(Purchase { gift: id, count, essential, total: gift.value * count, shares })
+  }
+
+  rows.sorted_by(row => row.essential == 0)
+}
+
+// The purchases that a bag can't do without. Of two that would do, that's the cheaper.
+fn essentials_for(setup: Setup, bag: Bag) -> List<GiftId> {
+  var so_far = Bag { ..bag, to_buy: [] }
+  for item in bag.to_buy.sorted_by(item => setup.value_of(item.gift)) {
+    if so_far.shortfall(setup, setup.gifts[item.gift].kind) > 0 { so_far.to_buy.push(item) }
+  }
+
+  so_far.to_buy.map(item => item.gift)
+}
+
+// Each one goes into the bag that it was bought for, and the rest of the list stays as it is.
+pub fn mark_bought(plan: Plan, id: GiftId) -> Plan {
+  if not plan.setup.gifts.has(id) { return plan }
+
+  var setup = copy plan.setup, layout = plan.layout()
+  for edit bag in layout.bags {
+    arrived = bag.to_buy.filter(item => item.gift == id)
+    setup.gifts[id].bought += arrived.size
+    bag.items += arrived
+    bag.to_buy.retain(item => item.gift != id)
+  }
+
+  Plan(setup, layout)
+}

@@ -1,0 +1,34 @@
+import ./filling
+import ./helpers { bob, brittle, cotton_socks, cy }
+import ./model { Sketch }
+import ./visits { tea_party }
+
+test "the list says how many to buy, why, and for whom" {
+  expect list(filling.fill(tea_party())) == [
+    Purchase { gift: cotton_socks, count: 2, essential: 2, total: 10, shares: [(bob, 1), (cy, 1)] },
+    Purchase { gift: brittle, count: 2, essential: 0, total: 4, shares: [(bob, 1), (cy, 1)] },
+  ]
+}
+
+fn contents(plan: Plan) -> List<List<GiftId>> {
+  plan.bags.map(bag => (bag.items + bag.to_buy).map(item => item.gift).sorted())
+}
+
+test "ticking off a row, in any order, changes no bag and no other row" (
+  sketch: Sketch,
+  ticks: List<u8>,
+) {
+  var plan = filling.fill(model.party_from(sketch))
+  (planned, cost) = (contents(plan), plan.cost())
+  for tick in ticks {
+    var rows = list(plan)
+    expect rows.sum(row => row.total) == plan.cost()
+    if rows.is_empty() { return }
+
+    plan = mark_bought(plan, rows.remove(Int(tick) % rows.size).gift)
+    expect Set.of(list(plan).map(row => (row.gift, row.count)))
+      == Set.of(rows.map(row => (row.gift, row.count)))
+    expect contents(plan) == planned and plan.setup.spent() + plan.cost() == cost
+    model.expect_rules_kept(plan)
+  }
+}

@@ -1,0 +1,142 @@
+// What to buy, and what has been bought.
+import fields
+import icons { Icon }
+import extra/data_table
+import widgets/toasts
+import ./clicks { is_first_click }
+import ./overview { BudgetField, Essentials }
+import ./party
+import ./plan { Plan }
+import ./purchases { Purchase }
+import ./setup { GiftId, Money }
+import ./tally
+import ./wording { counted, dollars }
+
+data Row {
+  id: Int,
+  name: Text,
+  people: Text,
+  reason: Text,
+  is_essential: Bool,
+  count: Int,
+  each: Money,
+  total: Money,
+}
+
+Row is fields.Fields
+
+fn rows_of(plan: Plan) -> List<Row> {
+  purchases.list(plan).map(purchase => Row {
+    id: Int(purchase.gift),
+    name: plan.setup.gifts[purchase.gift].name,
+    people: purchase.shares
+      .map(((who, count)) => counted(plan.setup.people[who].name, count))
+      .join(", "),
+    reason: reason_for(purchase),
+    is_essential: purchase.essential > 0,
+    count: purchase.count,
+    each: plan.setup.value_of(purchase.gift),
+    total: purchase.total,
+  })
+}
+
+pub fn reason_for(purchase: Purchase) -> Text {
+  if purchase.essential == purchase.count { return "Essential" }
+  if purchase.essential == 0 { return "To even out" }
+  "{purchase.essential} essential, {purchase.count - purchase.essential} to even out"
+}
+
+pub view ShoppingScreen() {
+  live rows = rows_of(party.plan)
+
+  <section class="panel" tabindex="-1">
+    <div>
+      <h2>"Shopping list"</h2>
+      <p class="muted">
+        "Tick things off as they’re bought, and they’ll join the rest on the table."
+      </p>
+    </div>
+    if @rows.is_empty() {
+      <p class="empty">"There’s nothing on the shopping list."</p>
+    } else {
+      <ShoppingTable rows={@rows}/>
+      <p class="total">"Total " <b>{dollars(party.plan.cost())}</b></p>
+    }
+  </section>
+  <div class="stack">
+    <section class="panel">
+      <h2>"Money"</h2>
+      <BudgetField/>
+      <Essentials summary={tally.summary(party.plan)}/>
+      <p class="muted">
+        "Essentials are bought first. What’s left brings the thinner bags up toward the fullest."
+      </p>
+    </section>
+    if party.setup.gifts.any((_, gift) => gift.bought > 0) { <Bought/> }
+  </div>
+}
+
+view ShoppingTable(rows: List<Row>) {
+  live columns = [
+    data_table.column("name", "Gift", cell_class: "wrap"),
+    data_table.column("count", "How many"),
+    data_table.column("each", "Each"),
+    data_table.column("total", "Cost"),
+    data_table.actions_column("Tick off", width: 132),
+  ]
+  live table = data_table.table(rows, row => "{row.id}", @columns)
+
+  <data_table.Table table={@table} label="Shopping list">
+    view cell(row, field) {
+      match field {
+        "name" => <div class="what">
+          <b>{row.name}</b>
+          <span class="badge" class.success={row.is_essential}>{row.reason}</span>
+          <small class="muted">"For {row.people}"</small>
+        </div>
+        "count" => "{row.count}"
+        "each" => "{dollars(row.each)}"
+        "total" => "{dollars(row.total)}"
+        else => <button
+          aria-label="Tick off {row.name}"
+          on.click={if is_first_click(event) { mark_bought(GiftId(row.id), row.name) }}
+        >
+          <Icon name={icons.check}/>"Tick off"
+        </button>
+      }
+    }
+  </data_table.Table>
+  if @table.page_count > 1 { <data_table.Footer table={@table}/> }
+}
+
+view Bought() {
+  <section class="panel" tabindex="-1">
+    <h2>"Already bought"</h2>
+    <ul class="list bought">
+      for id, gift in party.setup.gifts key id {
+        if gift.bought == 0 { continue }
+        <li>
+          <div>
+            {counted(gift.name, gift.bought)}<small>{dollars(gift.value * gift.bought)}</small>
+          </div>
+          <button
+            class="small"
+            aria-label="{gift.name} wasn’t bought"
+            on.click={if is_first_click(event) { mark_not_bought(id) }}
+          >
+            "Not bought after all"
+          </button>
+        </li>
+      }
+    </ul>
+  </section>
+}
+
+fn mark_bought(id: GiftId, name: Str) {
+  toasts.show("Ticked off {name}.", kind: :success, duration: 2s)
+  party.change(plan => purchases.mark_bought(plan, id))
+}
+
+fn mark_not_bought(id: GiftId) {
+  party.enter(setup => if edit setup.gifts.get(id) is some(gift) { gift.bought = 0 })
+}

@@ -1,0 +1,58 @@
+import test_tabs { browser_only, css }
+import ./visits { bag_values, contents, go_to, money_figures, open_with, set_budget, tea_party }
+
+with test_tabs
+
+test "the list has the essentials first, and adds up" {
+  tab = open_with(tea_party())
+  go_to(tab, "Shopping")
+  expect tab.texts(css("tbody tr")) == [
+    "Cotton socks Essential For Bob, Cy 2 $5.00 $10.00 Tick off",
+    "Peanut brittle To even out For Bob, Cy 2 $2.00 $4.00 Tick off",
+  ]
+  expect tab.texts(css(".total b")) == ["$14.00"]
+
+  set_budget(tab, "4")
+  expect tab.is_visible("There’s nothing on the shopping list.")
+    and tab.is_visible("Raise it to $10.00")
+}
+
+test "what's ticked off goes into its bags, and counts as spent until it's taken back" {
+  tab = open_with(tea_party())
+  go_to(tab, "Shopping")
+  tab.click("Tick off Cotton socks")
+  expect money_figures(tab) == ["Spent $10.00", "To buy $4.00", "Left over $6.00"]
+  expect tab.texts(css(".bought li")) == ["Cotton socks × 2 $10.00 Not bought after all"]
+
+  go_to(tab, "Bags")
+  expect contents(tab, "Bob").has("Cotton socks $5.00")
+  expect bag_values(tab) == ["$12.00", "$12.00", "$12.00"]
+  set_budget(tab, "7")
+  expect money_figures(tab) == ["Spent $10.00", "To buy $0.00", "Overspent $3.00"]
+
+  set_budget(tab, "20")
+  go_to(tab, "Shopping")
+  tab.click("Cotton socks wasn’t bought")
+  expect money_figures(tab) == ["To buy $14.00", "Left over $6.00"]
+}
+
+test "correcting a price keeps what was bought, and changes what was spent" {
+  tab = open_with(tea_party())
+  go_to(tab, "Shopping")
+  tab.click("Tick off Cotton socks")
+  go_to(tab, "Gifts")
+  tab.click("Change Cotton socks")
+  tab.type("Worth each ($)", "6")
+  tab.click("Save")
+  expect tab.count(css("td", text: "0 (+2 bought)")) == 1
+  go_to(tab, "Shopping")
+  expect money_figures(tab)[0] == "Spent $12.00"
+}
+
+test "a double click ticks off one row, and not the next one too" {
+  browser_only()
+  tab = open_with(tea_party())
+  go_to(tab, "Shopping")
+  tab.double_click("Tick off Cotton socks")
+  expect money_figures(tab) == ["Spent $10.00", "To buy $4.00", "Left over $6.00"]
+}
