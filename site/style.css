@@ -70,3 +70,11 @@ h2 { font-size: 1.45rem; line-height: 1.2 }
 
 .panel-top { display: flex; flex-wrap: wrap; align-items: center; justify-content: space-between; gap: 0.6rem 1rem }
 @media (min-width: 66rem) { .screen:is(.screen-gifts, .screen-shopping) { grid-template-columns: minmax(0, 1fr) 23.5rem; align-items: start } }
+
+@page { margin: 12mm }
+@media print {
+  body { background: none }
+  .app { max-width: none; padding: 0 }
+  .masthead, .steps, .in-hand { display: none }
+  .screen { display: block }
+}

@@ -7,6 +7,7 @@ import ./gifts_screen { GiftsScreen }
 import ./holding
 import ./party
 import ./people_screen { PeopleScreen }
+import ./print_screen { PrintScreen }
 import ./screens { Screen }
 import ./shopping_screen { ShoppingScreen }
 
@@ -42,6 +43,7 @@ view Page() {
           :gifts => <GiftsScreen/>
           :bags => <BagsScreen/>
           :shopping => <ShoppingScreen/>
+          :print => <PrintScreen/>
         }
       </tabs.Panel>
     </main>

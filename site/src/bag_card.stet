@@ -23,7 +23,7 @@ pub view BagCard(bag: Bag, shade: Int) {
       <p class="declines">
         if not @person.declines.is_empty() {
           <Icon name={icons.ban}/>
-          "No {@person.declines.map(decline => wording.name_of(party.setup, decline)).join(", ")}"
+          "No {wording.declines_of(party.setup, @person)}"
         }
       </p>
       <ul class="things">

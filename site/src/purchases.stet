@@ -11,6 +11,12 @@ pub data Purchase {
   shares: List<(PersonId, Int)>,
 }
 
+pub fn Purchase.reason(self) -> Text {
+  if @essential == @count { return "Essential" }
+  if @essential == 0 { return "To even out" }
+  "{@essential} essential, {@count - @essential} to even out"
+}
+
 // One row for each gift to buy, with the essentials at the top.
 pub fn list(plan: Plan) -> List<Purchase> {
   essentials = plan.bags.flat_map(bag => essentials_for(plan.setup, bag))

@@ -6,6 +6,7 @@ pub table Screen | label: Str {
   gifts          | "Gifts"
   bags           | "Bags"
   shopping       | "Shopping"
+  print          | "Print"
 }
 
 pub var current = Screen.bags

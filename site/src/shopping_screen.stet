@@ -7,7 +7,7 @@ import ./clicks { is_first_click }
 import ./overview { BudgetField, Essentials }
 import ./party
 import ./plan { Plan }
-import ./purchases { Purchase }
+import ./purchases
 import ./setup { GiftId, Money }
 import ./tally
 import ./wording { counted, dollars }
@@ -32,18 +32,12 @@ fn rows_of(plan: Plan) -> List<Row> {
     people: purchase.shares
       .map(((who, count)) => counted(plan.setup.people[who].name, count))
       .join(", "),
-    reason: reason_for(purchase),
+    reason: purchase.reason(),
     is_essential: purchase.essential > 0,
     count: purchase.count,
     each: plan.setup.value_of(purchase.gift),
     total: purchase.total,
   })
-}
-
-pub fn reason_for(purchase: Purchase) -> Text {
-  if purchase.essential == purchase.count { return "Essential" }
-  if purchase.essential == 0 { return "To even out" }
-  "{purchase.essential} essential, {purchase.count - purchase.essential} to even out"
 }
 
 pub view ShoppingScreen() {

@@ -1,4 +1,4 @@
-import test_tabs { browser_only, css }
+import test_tabs { css }
 import ./visits { bag_values, contents, go_to, money_figures, open_with, set_budget, tea_party }
 
 with test_tabs
@@ -50,9 +50,10 @@ test "correcting a price keeps what was bought, and changes what was spent" {
 }
 
 test "a double click ticks off one row, and not the next one too" {
-  browser_only()
   tab = open_with(tea_party())
   go_to(tab, "Shopping")
+  place = tab.bounding_box("Tick off Cotton socks")
   tab.double_click("Tick off Cotton socks")
+  expect tab.bounding_box("Tick off Peanut brittle").overlaps(place)
   expect money_figures(tab) == ["Spent $10.00", "To buy $4.00", "Left over $6.00"]
 }

@@ -1,5 +1,5 @@
 // Phrases that several screens use.
-import ./setup { Decline, GiftId, Money, Setup }
+import ./setup { Decline, GiftId, Money, Person, Setup }
 
 pub fn dollars(amount: Money) -> Text {
   "${(amount.units / 100).with_commas()}.{(amount.units % 100).zero_pad(2)}"
@@ -18,6 +18,10 @@ pub fn name_of(setup: Setup, decline: Decline) -> Text {
     :gift(id) => setup.gifts.get(id)?.name else ""
     :word(word) => word
   }
+}
+
+pub fn declines_of(setup: Setup, person: Person) -> Text {
+  person.declines.map(decline => name_of(setup, decline)).join(", ")
 }
 
 expect dollars(1_204.05) == "$1,204.05" and dollars(0.5) == "$0.50"
