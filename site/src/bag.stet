@@ -9,6 +9,8 @@ pub data Bag {
   key owner: PersonId,
   items: List<Item> = [],   // Things from the table.
   to_buy: List<Item> = [],  // Things from the shopping list.
+  // Whether `items` are really in the bag, so the page mustn't change them.
+  is_packed: Bool = false,
 }
 
 pub data Layout { bags: List<Bag> = [], spare: List<Item> = [] }
@@ -22,6 +24,11 @@ pub fn Bag.add(edit self, item: Item, is_to_buy: Bool = false) {
 }
 
 pub fn pinned(items: [Item]) -> List<Item> { items.filter(item => item.is_pinned) }
+
+// The things that only a volunteer may move.
+pub fn Bag.settled_items(self) -> List<Item> {
+  if @is_packed { @items } else { pinned(@items) }
+}
 
 pub fn copies(items: [Item], id: GiftId) -> Int { items.count(item => item.gift == id) }
 

@@ -101,8 +101,14 @@ h3 { margin: 0; min-width: 0; color: inherit; font-size: 1.45rem; line-height: 1
 .gap :global(svg) { flex: none; color: #ffd66b }
 .gap small { display: block; color: inherit; font-size: 0.78rem }
 
-/* The footer keeps its height when it's empty, so that nothing shifts under a finger. */
+/* The footer has one height whatever is in it, so that nothing shifts under a finger. */
 footer { display: grid; height: 2.9rem; margin-top: auto; padding-top: 0.5rem }
 .drop { display: block; overflow: hidden; color: inherit; border: 2px dashed #fff; border-radius: 0.45rem; font-weight: 700; text-align: center; text-overflow: ellipsis; white-space: nowrap }
 .drop:hover { background: #fff3 }
 .drop.barred { border-color: #0000; opacity: 0.85; font-weight: 400 }
+
+.packed { display: flex; align-items: center; justify-content: center; gap: 0.5rem; color: inherit; border-radius: 0.45rem; cursor: pointer }
+.packed:hover { background: #fff2 }
+.packed input { margin: 0 }
+.tied .packed { color: #2d2019; background: var(--tissue); font-weight: 700 }
+.tied .top::before { content: "🎀"; position: absolute; inset: auto 0 -1.1rem; z-index: 2; font-size: 2.3rem; line-height: 1; text-align: center }

@@ -4,6 +4,7 @@ import ./bag { Bag }
 import ./holding
 import ./moves { Pick, Place }
 import ./party
+import ./setup { PersonId }
 import ./tally { Line, Missing }
 import ./wording { counted, dollars }
 
@@ -13,7 +14,12 @@ pub view BagCard(bag: Bag, shade: Int) {
   live place = Place.bag(bag.owner)
   live missing = tally.missing_from(party.setup, bag)
 
-  <li class="bag shade-{shade % 6}" aria-label="{@person.name}’s bag" tabindex="-1">
+  <li
+    class="bag shade-{shade % 6}"
+    class.tied={bag.is_packed}
+    aria-label="{@person.name}’s bag"
+    tabindex="-1"
+  >
     <div class="top" aria-hidden="true"><i></i><i></i><i></i></div>
     <div class="paper">
       <header>
@@ -47,10 +53,24 @@ pub view BagCard(bag: Bag, shade: Int) {
               "Put it in this bag"
             }
           </button>
+        } else {
+          <label class="packed">
+            <input
+              type="checkbox"
+              aria-label="{@person.name}’s bag is packed"
+              checked={bag.is_packed}
+              on.change={set_packed(bag.owner, checked)}
+            />
+            "Packed"
+          </label>
         }
       </footer>
     </div>
   </li>
+}
+
+fn set_packed(who: PersonId, is_packed: Bool) {
+  party.change(plan => moves.set_packed(plan, who, is_packed))
 }
 
 pub view Thing(line: Line, place: Place, is_to_buy: Bool = false) {

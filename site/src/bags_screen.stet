@@ -18,10 +18,18 @@ pub view BagsScreen() {
 }
 
 view Hint() {
+  live packed = party.plan.bags.count(bag => bag.is_packed)
   live pins = moves.count_pins(party.plan)
 
   <div class="hint">
     <p><Icon name={icons.pointer}/>" To swap two things, tap one and then the other."</p>
+    <p class="progress">
+      if @packed == 0 {
+        "Tick “Packed” to keep a bag as it is."
+      } else {
+        "{@packed} of {party.plan.bags.size} packed"
+      }
+    </p>
     if @pins > 0 {
       <p>
         <Icon name={icons.pin}/>" {@pins} pinned by hand "

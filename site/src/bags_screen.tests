@@ -1,5 +1,7 @@
 import test_tabs { css, open_tab }
-import ./visits { bag_values, contents, money_figures, open_with, set_budget, tea_party }
+import ./visits {
+  bag_values, contents, enter, go_to, money_figures, open_with, set_budget, tea_party,
+}
 
 with test_tabs
 
@@ -78,4 +80,40 @@ test "what's in hand is put down when another tab changes the plan" {
   expect first.count(css(".in-hand")) == 1
   set_budget(second, "10")
   expect first.count(css(".in-hand")) == 0
+}
+
+test "a packed bag is left alone when more is donated" {
+  tab = open_with(tea_party())
+  tab.click("Bob’s bag is packed")
+  expect tab.texts(css(".progress")) == ["1 of 3 packed"]
+  go_to(tab, "Gifts")
+  tab.click("Change Wool socks")
+  tab.type("Number donated", "3")
+  tab.click("Save")
+  go_to(tab, "Bags")
+  expect tab.is_checked("Bob’s bag is packed")
+  expect contents(tab, "Bob").filter(row => not row.contains("to buy"))
+    == ["Mint tea $3.00", "Peanut brittle $2.00"]
+}
+
+test "a packed bag still loses what's declined, and the page says to repack it" {
+  tab = open_with(tea_party())
+  for name in ["Ann", "Bob"] { tab.click("{name}’s bag is packed") }
+  go_to(tab, "People")
+  enter(tab, "Ann would rather not get", "wool")
+  expect tab.is_visible("Packed bags have changed. Please repack for Ann.")
+  go_to(tab, "Bags")
+  expect not tab.is_checked("Ann’s bag is packed") and tab.is_checked("Bob’s bag is packed")
+  expect not contents(tab, "Ann").has("Wool socks $8.00")
+}
+
+test "a bag is unticked when something is moved from it, or bought for it" {
+  tab = open_with(tea_party())
+  for name in ["Ann", "Bob", "Cy"] { tab.click("{name}’s bag is packed") }
+  tab.click("Earl Grey in Ann’s bag")
+  tab.click("Make it spare")
+  expect tab.texts(css(".progress")) == ["2 of 3 packed"]
+  go_to(tab, "Shopping")
+  tab.click("Tick off Cotton socks")
+  expect tab.is_visible("Packed bags have changed. Please repack for Bob, Cy.")
 }

@@ -66,7 +66,7 @@ pub fn Board.pass(edit self, thing: Thing, from: Size, to: Size) {
 
 fn Hand.new(setup: Setup, things: [Thing], bag: Bag) -> Hand {
   var hand = Hand {
-    fixed: Bag { ..bag, items: pinned(bag.items), to_buy: pinned(bag.to_buy) },
+    fixed: Bag { ..bag, items: bag.settled_items(), to_buy: pinned(bag.to_buy) },
     suitable: things.map(thing => setup.suits(bag.owner, thing.id)),
     needs: setup.kinds.keys().map(kind => setup.needed(bag.owner, kind)),
     by_gift: List.filled(things.size, 0),
@@ -76,13 +76,17 @@ fn Hand.new(setup: Setup, things: [Thing], bag: Bag) -> Hand {
   for at, item in bag.items + bag.to_buy {
     position = setup.gifts.position(item.gift) else panic("every item is a gift")
     thing = Thing { ..things[position], is_to_buy: at >= bag.items.size }
-    if item.is_pinned { hand.tally(thing, 1) } else { hand.add(thing) }
+    is_settled = item.is_pinned or (bag.is_packed and not thing.is_to_buy)
+    if is_settled { hand.tally(thing, 1) } else { hand.add(thing) }
   }
 
   hand
 }
 
-pub fn Hand.takes(self, thing: Thing) -> Bool { @suitable[thing.at] }
+// A packed bag takes nothing more from the table, but things may still be bought for it.
+pub fn Hand.takes(self, thing: Thing) -> Bool {
+  @suitable[thing.at] and (thing.is_to_buy or not @fixed.is_packed)
+}
 
 // How much of the same a thing would be. Each of its kind counts once, and each copy of it twice.
 pub fn Hand.likes(self, thing: Thing) -> Int { @by_kind[thing.kind] + @by_gift[thing.at] }
@@ -99,9 +103,7 @@ pub fn Hand.loose_counts(self) -> List<(Thing, Int)> {
 // How many of a kind the bag could lose and still have its essentials.
 pub fn Hand.surplus(self, kind: Size) -> Int { @by_kind[kind] - @needs[kind] }
 
-pub fn Hand.buy(edit self, thing: Thing) { @add(Thing { ..thing, is_to_buy: true }) }
-
-fn Hand.add(edit self, thing: Thing) {
+pub fn Hand.add(edit self, thing: Thing) {
   @loose.push(thing)
   @tally(thing, 1)
 }

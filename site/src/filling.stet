@@ -8,10 +8,11 @@ import ./shopping
 import ./stock
 import ./top_up
 
-// Fills the bags afresh, except that what's pinned in `earlier` stays where it is, if it still can.
+// Fills the bags afresh, except that what's pinned or packed in `earlier` stays where it is, if it
+// still can.
 pub fn fill(setup: Setup, earlier: Layout = Layout {}) -> Plan {
   var kept = copy earlier
-  for edit bag in kept.bags { bag.items = pinned(bag.items) }
+  for edit bag in kept.bags { bag.items = bag.settled_items() }
 
   var start = stock.hand_out(setup, kept)
   for edit bag in start.bags { bag.to_buy = pinned(earlier.bag_of(bag.owner).to_buy) }

@@ -1,6 +1,6 @@
 // A volunteer's changes: moving one thing, or swapping two. What's moved is pinned, and the
 // shopping list is then worked out again to suit.
-import ./bag { Item, Layout }
+import ./bag { Bag, Item, Layout }
 import ./filling
 import ./plan { Plan }
 import ./setup { GiftId, PersonId, Setup }
@@ -39,6 +39,12 @@ fn carry(plan: Plan, trips: [(Pick, Place)]) -> Plan {
   }
 
   for (pick, to) in trips { put_in(edit layout, Pick { ..pick, place: to }) }
+
+  for edit bag in layout.bags {
+    is_disturbed =
+      trips.any(((pick, to)) => not pick.is_to_buy and [pick.place, to].has(:bag(bag.owner)))
+    if is_disturbed { bag.is_packed = false }
+  }
 
   after = filling.shop_again(plan.setup, layout)
   for (pick, to) in trips {
@@ -92,5 +98,31 @@ pub fn count_pins(plan: Plan) -> Int {
   (plan.bags.flat_map(bag => bag.items + bag.to_buy) + plan.spare).count(item => item.is_pinned)
 }
 
-// Forgets every volunteer's change, and fills the bags afresh.
-pub fn unpin_all(plan: Plan) -> Plan { filling.fill(plan.setup) }
+// Takes out every pin, and fills the bags afresh, apart from those that are packed.
+pub fn unpin_all(plan: Plan) -> Plan {
+  packed = plan.bags.filter(bag => bag.is_packed).map(bag => {
+    Bag { ..bag, items: bag.items.map(item => Item { gift: item.gift }), to_buy: [] }
+  })
+
+  filling.fill(plan.setup, Layout { bags: packed })
+}
+
+pub fn set_packed(plan: Plan, who: PersonId, is_packed: Bool) -> Plan {
+  var layout = plan.layout()
+  if edit layout.bags.first_where(bag => bag.owner == who) is some(bag) {
+    bag.is_packed = is_packed
+  }
+
+  Plan(plan.setup, layout)
+}
+
+// Whose bags were packed, and now need something taken out or put in.
+pub fn to_repack(before: Plan, after: Plan) -> List<PersonId> {
+  packed = before.bags.filter(bag => bag.is_packed)
+  changed = after.bags.filter(bag => {
+    not bag.is_packed
+      and packed.any(earlier => earlier.owner == bag.owner and earlier.items != bag.items)
+  })
+
+  changed.map(bag => bag.owner)
+}

@@ -1,5 +1,6 @@
 import ./helpers { ann, bob, brittle, cotton_socks, cy, earl_grey, gifts_in, mint_tea, wool_socks }
 import ./model { Sketch }
+import ./setup { Person }
 import ./visits { tea_party }
 
 fn on_hand(plan: Plan) -> List<List<GiftId>> { plan.bags.map(bag => gifts_in(bag.items).sorted()) }
@@ -81,4 +82,17 @@ test "a swap exchanges just those two things, and keeps the rules" (
 
     model.expect_rules_kept(plan)
   }
+}
+
+test "a packed bag keeps its things when another person joins, and when the pins come out" (
+  sketch: Sketch,
+) {
+  plan = filling.fill(model.party_from(sketch))
+  bag = plan.bags.last() else return
+  var larger = copy plan.setup
+  larger.people[PersonId(99)] = Person { name: "Newcomer" }
+  after = unpin_all(filling.refill(set_packed(plan, bag.owner, true), larger))
+  expect after.layout().bag_of(bag.owner).items == bag.items
+  expect after.layout().bag_of(bag.owner).is_packed
+  model.expect_rules_kept(after)
 }

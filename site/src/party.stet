@@ -1,8 +1,10 @@
 // The party that's being planned. It's saved in the browser, and each change can be undone.
 import storage
 import extra/undo
+import widgets/toasts
 import ./example
 import ./filling
+import ./moves
 import ./plan { Plan }
 import ./setup { Setup }
 
@@ -38,6 +40,15 @@ pub fn enter<R: Owned>(make_change: pure fn(edit Setup) -> R) -> R {
 }
 
 fn remember(take before: Plan) {
+  names = moves.to_repack(before, @plan).map(who => copy @setup.people[who].name)
+  if not names.is_empty() {
+    toasts.show(
+      "Packed bags have changed. Please repack for {names.join(", ")}.",
+      kind: :warning,
+      duration: 10s,
+    )
+  }
+
   if before != @plan { @history.record(before) }
 }
 

@@ -51,6 +51,7 @@ pub fn mark_bought(plan: Plan, id: GiftId) -> Plan {
     arrived = bag.to_buy.filter(item => item.gift == id)
     setup.gifts[id].bought += arrived.size
     bag.items += arrived
+    bag.is_packed = bag.is_packed and arrived.is_empty()
     bag.to_buy.retain(item => item.gift != id)
   }
 

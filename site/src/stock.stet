@@ -36,7 +36,9 @@ pub fn hand_out(setup: Setup, wished: Layout) -> Layout {
       left.has(id) and in_bags(bags, id) + left[id] == gift.donated + gift.bought
     }
 
-    bags.push(Bag { owner, items: draw(setup, owner, wished.bag_of(owner).items, edit left) })
+    wish = wished.bag_of(owner)
+    items = draw(setup, owner, wish.items, edit left)
+    bags.push(Bag { owner, items, is_packed: wish.is_packed and items.size == wish.items.size })
   }
 
   Layout { bags, spare: spare_list(left, wished.spare) }

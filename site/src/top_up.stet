@@ -12,14 +12,15 @@ const repeat_cents = 50
 // that would only open a new gap.
 pub fn top_up(plan: Plan) -> Plan {
   var board = Board(plan.setup, plan.layout()), money = plan.money_left().units
-  for_sale =
-    board.things.filter(thing => thing.cents > 0 and plan.setup.gifts[thing.id].is_for_sale)
+  for_sale = board.things
+    .filter(thing => thing.cents > 0 and plan.setup.gifts[thing.id].is_for_sale)
+    .map(thing => Thing { ..thing, is_to_buy: true })
   fullest = board.hands.map(hand => hand.cents).max() else return plan
   level = reachable_level(board.hands, money, fullest)
 
   for edit hand in board.hands {
     while best_fit(hand, for_sale, level - hand.cents) is some(thing) {
-      hand.buy(thing)
+      hand.add(thing)
       money -= thing.cents
     }
   }
@@ -65,7 +66,7 @@ fn spend_the_change(edit board: Board, for_sale: [Thing], change: Int, fullest: 
     edit hand = board.hands[waiting[turn]]
     fitting = choices(hand, for_sale, min(money, fullest - hand.cents))
     if fitting.min_by(thing => thing.cents + repeat_cents * hand.likes(thing)) is some(thing) {
-      hand.buy(thing)
+      hand.add(thing)
       money -= thing.cents
     } else {
       _ = waiting.remove(turn)
