@@ -5,7 +5,6 @@ import text_search
 import unicode
 import widgets/combobox { MultiSelect, Option }
 import widgets/toasts
-import ./clicks { is_first_click }
 import ./party
 import ./roster
 import ./setup { Decline, Person, PersonId }
@@ -98,7 +97,7 @@ view PersonRow(who: PersonId, person: Person) {
     <button
       class="ghost icon"
       aria-label="Remove {person.name}"
-      on.click={if is_first_click(event) { remove(who, person.name) }}
+      on.click={remove(who, person.name)}
     >
       <Icon name={icons.trash_2}/>
     </button>

@@ -3,7 +3,6 @@ import fields
 import icons { Icon }
 import extra/data_table
 import widgets/toasts
-import ./clicks { is_first_click }
 import ./overview { BudgetField, Essentials }
 import ./party
 import ./plan { Plan }
@@ -93,7 +92,7 @@ view ShoppingTable(rows: List<Row>) {
         "total" => "{dollars(row.total)}"
         else => <button
           aria-label="Tick off {row.name}"
-          on.click={if is_first_click(event) { mark_bought(GiftId(row.id), row.name) }}
+          on.click={mark_bought(GiftId(row.id), row.name)}
         >
           <Icon name={icons.check}/>"Tick off"
         </button>
@@ -116,7 +115,7 @@ view Bought() {
           <button
             class="small"
             aria-label="{gift.name} wasn’t bought"
-            on.click={if is_first_click(event) { mark_not_bought(id) }}
+            on.click={mark_not_bought(id)}
           >
             "Not bought after all"
           </button>
