@@ -11,6 +11,7 @@
   --tablecloth: light-dark(#faf3e7, #1e1916);
   --panel: light-dark(#fffdf8, #2a2420);
   --edge: light-dark(#e6d8c3, #453b34);
+  --notice: light-dark(#f8e0da, #43282a);
   --cord: light-dark(#8a6a48, #c4a47e);
   --on-hand: light-dark(#2c6a5c, #5fb39f);
   --to-buy: #e9a825;

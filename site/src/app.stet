@@ -1,5 +1,6 @@
 // Gift Bags That Match: the frame of the page.
 import icons { Icon }
+import widgets/dialog
 import widgets/tabs
 import widgets/toasts
 import ./bags_screen { BagsScreen }
@@ -7,6 +8,7 @@ import ./gifts_screen { GiftsScreen }
 import ./holding
 import ./party
 import ./people_screen { PeopleScreen }
+import ./plan_menu { Notices, PlanMenu }
 import ./print_screen { PrintScreen }
 import ./screens { Screen }
 import ./shopping_screen { ShoppingScreen }
@@ -22,6 +24,7 @@ view Page() {
         <button class="ghost" disabled={not party.can_redo} on.click={party.redo()}>
           <Icon name={icons.redo_2}/>"Redo"
         </button>
+        <PlanMenu/>
       </div>
     </header>
     <tabs.Tabs
@@ -37,6 +40,7 @@ view Page() {
       }
     </tabs.Tabs>
     <main>
+      <Notices/>
       <tabs.Panel id="steps" class="screen screen-{screens.current.name}">
         match screens.current {
           :people => <PeopleScreen/>
@@ -48,5 +52,6 @@ view Page() {
       </tabs.Panel>
     </main>
     <toasts.ToastList/>
+    <dialog.ConfirmDialog/>
   </div>
 }

@@ -35,3 +35,5 @@
 .in-hand p { margin: 0; font-size: 0.9rem }
 .in-hand .problem { color: #ffd66b; font-weight: 700 }
 .in-hand button { color: #2d2019; background: #fffdf8 }
+
+.next-step { justify-items: center; padding-block: 2.2rem; text-align: center }

@@ -5,16 +5,36 @@ import ./holding
 import ./moves { Pick }
 import ./overview { Overview }
 import ./party
+import ./screens { Screen }
 import ./tally
 
 pub view BagsScreen() {
-  <Overview/>
-  <Hint/>
-  <ul class="bags" aria-label="Bags">
-    for at, bag in party.plan.bags { <BagCard bag={bag} shade={at}/> }
-  </ul>
+  if party.setup.people.is_empty() {
+    <NextStep screen={:people} button="Add people">
+      "There are no bags yet, because nobody is on the list."
+    </NextStep>
+  } else {
+    if party.setup.gifts.is_empty() {
+      <NextStep screen={:gifts} button="Enter the gifts">
+        "The bags are ready, but there’s nothing to put in them yet."
+      </NextStep>
+    } else {
+      <Overview/>
+      <Hint/>
+    }
+    <ul class="bags" aria-label="Bags">
+      for at, bag in party.plan.bags { <BagCard bag={bag} shade={at}/> }
+    </ul>
+  }
   <SpareList/>
   if holding.held is some(held) { <InHand held={held}/> }
+}
+
+view NextStep(screen: Screen, button: Str, children: view()) {
+  <section class="panel next-step">
+    <h2>children()</h2>
+    <button class="primary" on.click={screens.show(screen)}>{button}</button>
+  </section>
 }
 
 view Hint() {

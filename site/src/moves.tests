@@ -65,9 +65,9 @@ test "a swap exchanges just those two things, and keeps the rules" (
     if first.place == second.place { continue }
 
     plan = swap(plan, first, second) catch refusal {
-      match refusal {
-        :declined(who, gift) => expect model.is_declined(plan.setup, who, gift)
-        else => expect refusal is :essentials_first(_) and (first.is_to_buy or second.is_to_buy)
+      expect match refusal {
+        :declined(who, gift) => model.is_declined(plan.setup, who, gift)
+        else => refusal is :essentials_first(_) and (first.is_to_buy or second.is_to_buy)
       }
 
       continue

@@ -19,12 +19,20 @@ live store = storage.slot(
 
 pub live plan = @store.value
 pub live setup = @plan.setup
+pub live is_unreadable = @store.is_unreadable
 pub live can_undo = @history.can_undo()
 pub live can_redo = @history.can_redo()
 
 // Replaces the plan, as one step to undo.
 pub fn change<E>(next: pure fn(Plan) -> Plan fails E) fails E {
   remember(@store.change(plan => replace(edit plan, next(plan))))
+}
+
+// Puts another party in this one's place.
+pub fn switch_to(other: Plan) {
+  before = copy @plan
+  @store.set(other)
+  @history.record(before)
 }
 
 // Changes what has been entered, and fills the bags to match. Returns what `make_change` does.
