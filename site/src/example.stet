@@ -45,6 +45,14 @@ fn gifts() -> List<Gift> {
       contains: ["sugar", "gluten"],
     },
     Gift { name: "Sugar-free mints", kind: sweets, value: 2, donated: 1 },
+    Gift {
+      name: "Knitted scarf",
+      kind: treats,
+      value: 12,
+      donated: 1,
+      is_for_sale: false,
+      contains: ["wool"],
+    },
     Gift { name: "Lavender soap", kind: treats, value: 3.50, donated: 3, contains: ["fragrance"] },
     Gift { name: "Note cards", kind: treats, value: 2.50, donated: 1 },
     Gift { name: "Lip balm", kind: treats, value: 1.50 },

@@ -3,6 +3,7 @@ import icons { Icon }
 import ./bag { Bag, worth }
 import ./party
 import ./setup { Budget, Money }
+import ./standout { Standout }
 import ./tally { Summary }
 import ./wording { dollars }
 
@@ -13,6 +14,7 @@ pub view Overview() {
     <div class="stack">
       <h2>{headline(party.plan.bags.size, @summary)}</h2>
       <Essentials summary={@summary}/>
+      if standout.find(party.plan) is some(found) { <Suggestion found={found}/> }
       <BudgetField/>
     </div>
     <Chart fullest={@summary.fullest}/>
@@ -54,6 +56,23 @@ pub view Essentials(summary: Summary) {
       "There’s nothing suitable to buy for {summary.not_for_sale.with_noun("missing essential", "missing essentials")}."
     </p>
   }
+}
+
+view Suggestion(found: Standout) {
+  <p class="verdict standout">
+    <Icon name={icons.lightbulb}/>
+    <span>
+      "{party.setup.people[found.who].name}’s bag is {dollars(found.lead)} ahead of the middle one. "
+      <button class="link" on.click={set_aside(found)}>
+        "Keep {party.setup.gifts[found.gift].name} spare"
+      </button>
+    </span>
+  </p>
+}
+
+fn set_aside(found: Standout) {
+  // This is refused only if another tab has just moved the thing, and then the suggestion goes too.
+  party.change(plan => standout.set_aside(plan, found)) catch _ {}
 }
 
 pub view BudgetField() {
