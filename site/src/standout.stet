@@ -12,6 +12,9 @@ pub data Standout { who: PersonId, gift: GiftId, lead: Money }
 // The fullest bag, if it stands out even after the shopping, and the thing whose removal would
 // bring it nearest the others. It's only a suggestion, since a donation is meant to be given.
 pub fn find(plan: Plan) -> Standout? {
+  // After a move by hand, the cure for an uneven bag is to share things out again.
+  if plan.bags.any(bag => bag.items.any(item => item.is_pinned)) { return none }
+
   setup = plan.setup
   fullest = try plan.bags.max_by(bag => bag.value(setup))
   middle = plan.bags.map(bag => bag.value(setup)).sorted()[(plan.bags.size - 1) / 2]
@@ -21,7 +24,7 @@ pub fn find(plan: Plan) -> Standout? {
   // Taking out something worth twice the lead would leave the bag as far behind as it was ahead.
   removable = fullest.items.filter(item => {
     gift = setup.gifts[item.gift]
-    not item.is_pinned and fullest.shortfall(setup, gift.kind) < 0 and 0 < gift.value < lead * 2
+    fullest.shortfall(setup, gift.kind) < 0 and 0 < gift.value < lead * 2
   })
 
   item = try removable.min_by(item => (lead - setup.value_of(item.gift)).abs())

@@ -1,5 +1,5 @@
 import test_tabs { css }
-import ./helpers { sweets, wool_socks }
+import ./helpers { ann, bob, sweets, wool_socks }
 import ./setup { Gift, Setup }
 import ./visits { bag_values, open_with, tea_party }
 
@@ -22,6 +22,12 @@ test "bags that match, or differ only in an essential, get no suggestion" {
   party.gifts[wool_socks].value = 40
   expect find(filling.fill(party)) is none
   expect find(filling.fill(Setup {})) is none
+}
+
+test "a bag that a volunteer has made fuller gets no suggestion" {
+  plan = filling.fill(tea_party())
+  moved = moves.move(plan, Pick { place: :bag(ann), gift: wool_socks }, :bag(bob))
+  expect find(moved) is none
 }
 
 test "the page offers to keep a very large donation spare" with test_tabs {
