@@ -22,7 +22,7 @@ body { background: var(--tablecloth) }
 h1, h2, h3 { font-family: var(--font-heading); font-weight: 700 }
 h2 { font-size: 1.45rem; line-height: 1.2 }
 
-.app { max-width: 74rem; margin-inline: auto; padding: 0.9rem clamp(0.7rem, 2.5vw, 1.6rem) 8rem }
+.app { max-width: 74rem; margin-inline: auto; padding: 0.9rem clamp(0.7rem, 2.5vw, 1.6rem) 10rem }
 
 .masthead { display: flex; flex-wrap: wrap; align-items: center; gap: 0.5rem 1rem; margin-bottom: 0.8rem }
 .masthead h1 { display: flex; align-items: center; gap: 0.5rem; margin: 0 auto 0 0; font-size: clamp(1.3rem, 4vw, 1.8rem) }
@@ -48,7 +48,8 @@ h2 { font-size: 1.45rem; line-height: 1.2 }
 .step { display: grid; place-items: center; width: 1.5rem; height: 1.5rem; background: var(--tablecloth); border-radius: 50%; font-size: 0.85rem }
 [aria-selected="true"] .step { color: var(--primary-foreground); background: var(--primary) }
 @media (max-width: 40rem) {
-  .steps { gap: 0 }
+  .masthead { row-gap: 0.1rem; margin-bottom: 0.4rem }
+  .steps { gap: 0; margin-bottom: 0.7rem }
   .steps [role="tab"] { flex: auto; flex-direction: column; gap: 0.1rem; font-size: 0.85rem }
 }
 
@@ -67,7 +68,7 @@ h2 { font-size: 1.45rem; line-height: 1.2 }
 .panel h2, .panel p { margin: 0 }
 
 /* News stays clear of the bar that shows what's in hand. */
-:root:has(.in-hand) .toasts { --toasts-inset: 1rem 1rem auto auto }
+.toasts.raised { --toasts-inset: 1rem 1rem auto auto }
 
 .panel-top { display: flex; flex-wrap: wrap; align-items: center; justify-content: space-between; gap: 0.6rem 1rem }
 @media (min-width: 66rem) { .screen:is(.screen-gifts, .screen-shopping) { grid-template-columns: minmax(0, 1fr) 23.5rem; align-items: start } }

@@ -51,7 +51,7 @@ view Page() {
         }
       </tabs.Panel>
     </main>
-    <toasts.ToastList/>
+    <toasts.ToastList class.raised={holding.held is not none}/>
     <dialog.ConfirmDialog/>
   </div>
 }

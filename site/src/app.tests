@@ -1,4 +1,7 @@
 import test_tabs { css, open_tab }
+import ./helpers { ann, cotton_socks }
+import ./setup { Setup }
+import ./visits { go_to, open_with, tea_party }
 
 with test_tabs
 
@@ -7,4 +10,30 @@ test "a first visit shows the example's bags" {
   expect tab.texts(css(".bag h3"))
     == ["Ruth", "Walter", "Mei", "Harold", "Dolores", "Amos", "Pearl", "Ignacio"]
   expect tab.has_text(css(".bag", showing: "Dolores"), "No caffeine, wool")
+}
+
+test "every screen fits a phone, even with long names" {
+  set_time_limit(120s)
+  var party = tea_party()
+  party.people[ann].name = "Wilhelmina Featherstonehaugh-Cholmondeley"
+  party.gifts[cotton_socks].name = "Extraordinarily-comfortable-non-slip-bed-socks"
+  tab = open_with(party)
+  tab.resize(360, 740)
+  for screen in Screen.all {
+    go_to(tab, screen.label)
+    expect not tab.overflows_horizontally(css("html"))
+  }
+}
+
+test "every screen can be drawn when nothing has been entered" {
+  tab = open_with(Setup {})
+  for screen in Screen.all {
+    go_to(tab, screen.label)
+    expect tab.count(css("h2")) > 0
+  }
+}
+
+test "tapping and typing at random never breaks the page" {
+  set_time_limit(120s)
+  open_with(tea_party()).run_random_steps(120)
 }

@@ -1,9 +1,12 @@
+import random
 import ./bag { Bag, Item }
 import ./helpers {
   ann, bob, brittle, cotton_socks, cy, earl_grey, gifts_in, loose, mint_tea, small_party,
   wool_socks,
 }
 import ./model { Sketch }
+import ./setup { Decline, Money, Person }
+import ./tally
 
 test "any party's bags keep the rules, and waste nothing" (sketch: Sketch) {
   party = model.party_from(sketch)
@@ -76,4 +79,35 @@ test "the bought socks go with the dear tea, and the donated ones with the cheap
   plan = fill(party)
   expect plan.bags.map(bag => bag.value(party)) == [11, 11]
   expect plan.bags.map(bag => gifts_in(bag.to_buy)) == [[cotton_socks], []]
+}
+
+test "the budget that's offered does buy every essential that's for sale" (sketch: Sketch) {
+  plan = fill(model.party_from(Sketch { ..sketch, dollars: sketch.dollars % 16 }))
+  raised = refill(plan, Setup { ..plan.setup, budget: tally.summary(plan).budget_needed })
+  expect tally.summary(raised).missing == tally.summary(raised).not_for_sale
+}
+
+test "a party of 150 keeps the rules, and its bags come within two dollars of each other" {
+  set_time_limit(120s)
+  var rng = random.new(7), party = Setup { ..small_party(), budget: 900 }
+  party.gifts.clear()
+  for at in 0..40 {
+    party.gifts[GiftId(at)] = Gift {
+      name: "Gift {at}",
+      kind: party.kinds.key_at(at % 3),
+      value: Money.units(100 + 50 * rng.below(20)),
+      donated: rng.below(35),
+      contains: if at % 5 == 0 { ["nuts"] } else { [] },
+    }
+  }
+
+  for at in 0..150 {
+    declines: List<Decline> = if at % 4 == 0 { [:word("Nuts"), :gift(GiftId(at % 40))] } else { [] }
+    party.people[PersonId(at)] = Person { name: "Person {at}", declines }
+  }
+
+  plan = fill(party)
+  model.expect_rules_kept(plan)
+  summary = tally.summary(plan)
+  expect summary.missing == 0 and summary.fullest - summary.thinnest <= 2
 }

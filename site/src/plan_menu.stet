@@ -38,7 +38,8 @@ pub view Notices() {
   } else if @is_example {
     <p class="notice">
       <span>
-        <b>"This is an example. "</b>"Try it out, and then enter your own people and donations."
+        <b>"This is an example. "</b>
+        <span class="wide-only">"Try it out, and then enter your own people and donations."</span>
       </span>
       <button class="primary" on.click={start_afresh()}>"Start our own"</button>
     </p>
