@@ -69,11 +69,21 @@ pub fn Setup.suits(self, who: PersonId, id: GiftId) -> Bool {
   claim if result { @people.has(who) and @gifts.has(id) }
   claim if result {
     every decline in @people[who].declines {
-      decline != :gift(id) and decline != :kind(@gifts[id].kind)
+      match decline {
+        :kind(kind) => kind != @gifts[id].kind
+        :gift(gift) => gift != id
+        :word(word) => not words.mentions(@gifts[id].name, word)
+          and every part in @gifts[id].contains { not words.mentions(part, word) }
+      }
     }
   }
 
-  claim if @people.has(who) and @gifts.has(id) and @people[who].declines.is_empty() { result }
+  // Nothing is withheld without a reason.
+  claim if not result and @people.has(who) and @gifts.has(id) {
+    any decline in @people[who].declines {
+      decline is :word(_) or decline == :gift(id) or decline == :kind(@gifts[id].kind)
+    }
+  }
 
   person = @people.get(who) else return false
   @gifts.has(id) and not person.declines.any(decline => @rules_out(decline, id))
@@ -82,8 +92,9 @@ pub fn Setup.suits(self, who: PersonId, id: GiftId) -> Bool {
 // How many of a kind someone's bag should have. Nobody needs what they've declined.
 pub fn Setup.needed(self, who: PersonId, id: KindId) -> Int {
   claim 0 <= result <= max_per_bag
-  claim if @people.has(who) and @kinds.has(id) and @people[who].declines.is_empty() {
-    result == @kinds[id].per_bag
+  claim if @people.has(who) and @kinds.has(id) and result != @kinds[id].per_bag {
+    result == 0
+      and any decline in @people[who].declines { decline is :word(_) or decline == :kind(id) }
   }
 
   person = @people.get(who) else return 0
