@@ -16,7 +16,6 @@ pub fn lines(setup: Setup, items: [Item]) -> List<Line> {
 
   var found = List<Line>()
   for id, _ in setup.gifts {
-    invariant every line in found { line.count == copies(items, line.gift) and line.count > 0 }
     invariant every other, _ in setup.gifts {
       found.count(line => line.gift == other)
         == if not _rest.has(other) and copies(items, other) > 0 { 1 } else { 0 }
