@@ -117,3 +117,9 @@ test "a bag is unticked when something is moved from it, or bought for it" {
   tab.click("Tick off Cotton socks")
   expect tab.is_visible("Packed bags have changed. Please repack for Bob, Cy.")
 }
+
+test "what couldn't come back in exchange is marked too" {
+  tab = open_with(tea_party())
+  tab.click("Wool socks in Ann’s bag")
+  expect tab.texts(css(".barred .name")) == List.filled(4, Text("Peanut brittle"))
+}

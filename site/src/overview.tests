@@ -1,5 +1,6 @@
 import test_tabs { css, open_tab }
-import ./helpers { cotton_socks, wool_socks }
+import ./helpers { cotton_socks, socks, wool_socks }
+import ./setup { Setup }
 import ./visits { bag_values, contents, money_figures, open_with, set_budget, tea_party }
 
 with test_tabs
@@ -73,4 +74,17 @@ test "two tabs show the same plan, and one can't undo the other's work" {
   set_budget(second, "30")
   expect money_figures(first) == ["To buy $14.00", "Left over $16.00"]
   expect first.is_disabled("Undo")
+}
+
+test "what's missing is counted, and the budget that's offered covers what was spent" {
+  var party = Setup { ..tea_party(), budget: 5 }
+  party.gifts[cotton_socks].bought = 1
+  party.kinds[socks].per_bag = 2
+  tab = open_with(party)
+
+  // Six pairs are needed and two are on the table, so $20 is wanted on top of the $5.
+  expect tab.texts(css(".verdict.warning"))
+    == ["The budget leaves 4 essentials missing. Raise it to $25.00"]
+  expect tab.texts(css(".gap b")).sorted()
+    == ["Missing: Socks", "Missing: Socks", "Missing: Socks × 2"]
 }

@@ -43,3 +43,13 @@ test "either part can be printed alone, and the controls stay off the paper" {
     and not tab.is_visible("Print these")
     and not tab.is_visible("Undo")
 }
+
+test "after some of the shopping, the paper lists the rest and says what was spent" {
+  tab = open_with(tea_party())
+  go_to(tab, "Shopping")
+  tab.click("Tick off Cotton socks")
+  go_to(tab, "Print")
+  expect tab.texts(css(".shopping .total")) == ["Shopping total $4.00"]
+  expect tab.texts(css(".shopping .note"))
+    == ["The budget is $20.00, and $10.00 has been spent already."]
+}

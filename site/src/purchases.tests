@@ -1,5 +1,6 @@
+import ./bag { Layout }
 import ./filling
-import ./helpers { bob, brittle, cotton_socks, cy }
+import ./helpers { bob, brittle, cotton_socks, cy, earl_grey, loose, small_party, tea }
 import ./model { Sketch }
 import ./visits { tea_party }
 
@@ -31,4 +32,13 @@ test "ticking off a row, in any order, changes no bag and no other row" (
     expect contents(plan) == planned and plan.setup.spent() + plan.cost() == cost
     model.expect_rules_kept(plan)
   }
+}
+
+test "a row that's partly essential says so, and comes before one that isn't" {
+  var party = Setup { ..small_party(), budget: 99 }
+  party.kinds[tea].per_bag = 0
+  wishes = loose([earl_grey, cotton_socks, cotton_socks])
+  rows = list(Plan(party, Layout { bags: [Bag { owner: bob, to_buy: wishes }] }))
+  expect rows.map(row => (row.gift, row.reason()))
+    == [(cotton_socks, "3 essential, 1 to even out"), (earl_grey, "To even out")]
 }
