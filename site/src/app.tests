@@ -1,7 +1,7 @@
 import test_tabs { css, open_tab }
 import ./helpers { ann, cotton_socks }
 import ./setup { Setup }
-import ./visits { go_to, open_with, tea_party }
+import ./visits { contents, go_to, open_with, tea_party }
 
 with test_tabs
 
@@ -10,6 +10,24 @@ test "a first visit shows the example's bags" {
   expect tab.texts(css(".bag h3"))
     == ["Ruth", "Walter", "Mei", "Harold", "Dolores", "Amos", "Pearl", "Ignacio"]
   expect tab.has_text(css(".bag", showing: "Dolores"), "No caffeine, wool")
+}
+
+test "the example's bags hold what they always have" {
+  tab = open_tab("/")
+  bags = tab.texts(css(".bag h3")).map(name => {
+    contents(tab, name).map(row => Text(row.cut_text(" $").0)).join(", ")
+  })
+
+  expect bags == [
+    "Chamomile, Wool socks, Crossword book, Shortbread, Lip balm to buy",
+    "Earl Grey, Wool socks, Word search, Sugar-free mints, Lavender soap, Lip balm to buy",
+    "Earl Grey, Slipper socks, Word search, Peanut brittle, Lavender soap, Note cards",
+    "Slipper socks, Knitted scarf, Chamomile to buy, Sugar-free mints to buy",
+    "Chamomile, Jigsaw, Peanut brittle, Slipper socks to buy",
+    "Earl Grey, Slipper socks, Crossword book, Shortbread, Lavender soap",
+    "Earl Grey, Wool socks, Crossword book, Shortbread",
+    "Jigsaw, Peanut brittle, Chamomile to buy, Slipper socks to buy",
+  ]
 }
 
 test "every screen fits a phone, even with long names" {

@@ -1,6 +1,6 @@
 import test_tabs { BrowserTab, css }
 import ./helpers
-import ./visits { contents, go_to, open_with, tea_party }
+import ./visits { add_gift, contents, go_to, open_with, tea_party }
 
 with test_tabs
 
@@ -8,14 +8,6 @@ fn open_gifts() -> BrowserTab {
   tab = open_with(tea_party())
   go_to(tab, "Gifts")
   tab
-}
-
-fn add_gift(tab: BrowserTab, name: Str, kind: Str, count: Str, value: Str) {
-  tab.type("What is it?", name)
-  tab.type("Kind", kind)
-  tab.type("Number donated", count)
-  tab.type("Worth each ($)", value)
-  tab.click("Add this gift")
 }
 
 test "the table lists what was entered, and adds it up" {

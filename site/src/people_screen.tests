@@ -1,11 +1,19 @@
-import test_tabs { BrowserTab, css, role }
-import ./visits { contents, enter, go_to, open_with, tea_party }
+import test_tabs { BrowserTab, css, open_tab, role }
+import ./visits { add_gift, contents, enter, go_to, open_with, remarks, tea_party }
 
 with test_tabs
 
 fn open_people() -> BrowserTab {
   tab = open_with(tea_party())
   go_to(tab, "People")
+  tab
+}
+
+// The example, in which Mei now declines something.
+fn open_with_mei_declining(entry: Str) -> BrowserTab {
+  tab = open_tab("/")
+  go_to(tab, "People")
+  enter(tab, "Mei would rather not get", entry)
   tab
 }
 
@@ -78,4 +86,44 @@ test "a word that's typed and left still counts, and one that matches nothing is
   tab.type("Ann would rather not get", "wool")
   go_to(tab, "Bags")
   expect not contents(tab, "Ann").has("Wool socks $8.00")
+}
+
+test "two things in one entry both stay out of the bag, and off its slip" {
+  tab = open_tab("/")
+  tab.click("Start our own")
+  enter(tab, "Add names", "Ann, Bob")
+  enter(tab, "Ann would rather not get", "nuts or wool")
+  enter(tab, "Bob would rather not get", "wool")
+  go_to(tab, "Gifts")
+  tab.click("Add gifts")
+  add_gift(tab, "Peanut brittle", "🍬 Sweets", "2", "4")
+  add_gift(tab, "Wool socks", "🧦 Socks", "1", "9")
+  tab.click("Close")
+
+  go_to(tab, "Bags")
+  expect contents(tab, "Ann") == [] and contents(tab, "Bob") == ["Peanut brittle × 2 $8.00"]
+  expect tab.texts(css(".spare .name")) == ["Wool socks"]
+  go_to(tab, "Print")
+  expect tab.texts(css(".slip li")) == ["Peanut brittle × 2"]
+  expect tab.has_text(css(".slip", showing: "Ann"), "Please leave out: nuts or wool")
+}
+
+test "“and”, & and / separate things too, and each may begin with “no”" {
+  tab = open_with_mei_declining(
+    each("nuts and caffeine", "nuts & caffeine", "nuts/caffeine", "No nuts and no caffeine")
+  )
+  expect remarks(tab, "Mei") == ["Won’t get: Earl Grey, Peanut brittle"]
+}
+
+test "two kinds that are named in one entry are both declined, and neither is missed" {
+  tab = open_with_mei_declining("tea or sweets")
+  expect remarks(tab, "Mei")
+    == ["Won’t get: Earl Grey, Chamomile, Peanut brittle, Shortbread, Sugar-free mints"]
+  go_to(tab, "Bags")
+  expect tab.is_visible("No essential is missing.")
+}
+
+test "words with only spaces between them are one phrase" {
+  (entry, gift) = each(("wool socks", "Wool socks"), ("shortbread", "Shortbread"))
+  expect remarks(open_with_mei_declining(entry), "Mei") == ["Won’t get: {gift}"]
 }

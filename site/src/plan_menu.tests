@@ -5,6 +5,22 @@ import ./visits {
 
 with test_tabs
 
+// As it was saved when an entry could only name one thing. Ann's bag is packed, with both gifts.
+const early_plan = `{"setup":{"occasion":"","budget":0.00,"kinds":[`
+  + `[1,{"name":"Tea","emoji":"🍵","per_bag":1}],[2,{"name":"Socks","emoji":"🧦","per_bag":1}],`
+  + `[3,{"name":"Puzzles","emoji":"🧩","per_bag":1}],[4,{"name":"Sweets","emoji":"🍬","per_bag":1}],`
+  + `[5,{"name":"Other treats","emoji":"🎁","per_bag":0}]],"gifts":[`
+  + `[1,{"name":"Peanut brittle","kind":4,"value":4.00,"donated":2,"bought":0,`
+  + `"is_for_sale":true,"contains":[]}],`
+  + `[2,{"name":"Wool socks","kind":2,"value":9.00,"donated":1,"bought":0,`
+  + `"is_for_sale":true,"contains":[]}]],"people":[`
+  + `[1,{"name":"Ann","declines":[{"word":"nuts or wool"}]}],`
+  + `[2,{"name":"Bob","declines":[{"word":"wool"}]}]]},"layout":{"bags":[`
+  + `{"owner":1,"items":[{"gift":2,"is_pinned":false},{"gift":1,"is_pinned":false}],`
+  + `"to_buy":[],"is_packed":true},`
+  + `{"owner":2,"items":[{"gift":1,"is_pinned":false}],"to_buy":[],"is_packed":false}],`
+  + `"spare":[]}}`
+
 fn choose(tab: BrowserTab, item: Str) {
   tab.click("Plan")
   tab.click(role(:menuitem, item))
@@ -56,6 +72,22 @@ test "a saved copy opens on another computer, with its swaps" {
   other.type(css("input[type=file]"), "plan.json")
   expect ["Ann", "Bob", "Cy"].all(name => contents(other, name) == contents(tab, name))
   expect other.count(css(".pin")) == 1 and other.count(css("dialog")) == 0
+}
+
+test "a saved plan loses what's declined as it's opened, from the browser or from a file" {
+  tab = open_tab("/")
+  if each("browser", "file") == "browser" {
+    tab.store(:local, "gift-bags", early_plan)
+    tab.reload()
+  } else {
+    tab.add_file("plan.json", "application/json", early_plan.bytes)
+    choose(tab, "Open a saved copy")
+    tab.type(css("input[type=file]"), "plan.json")
+  }
+
+  expect contents(tab, "Ann") == [] and not tab.is_checked("Ann’s bag is packed")
+  expect contents(tab, "Bob") == ["Peanut brittle $4.00"]
+  expect tab.texts(css(".spare .name")) == ["Wool socks", "Peanut brittle"]
 }
 
 test "the wrong file changes nothing" {

@@ -34,6 +34,11 @@ pub fn contents(tab: BrowserTab, name: Str) -> List<Text> {
   rows.map(row => Text(row.cut(' ').1 else row))
 }
 
+// What the People screen says under someone's field.
+pub fn remarks(tab: BrowserTab, name: Str) -> List<Text> {
+  tab.texts(css("li:has([aria-label=\"Name of {name}\"]) small"))
+}
+
 pub fn bag_values(tab: BrowserTab) -> List<Text> { tab.texts(css(".bag .value")) }
 
 pub fn money_figures(tab: BrowserTab) -> List<Text> { tab.texts(css(".budget dl div")) }
@@ -41,6 +46,15 @@ pub fn money_figures(tab: BrowserTab) -> List<Text> { tab.texts(css(".budget dl 
 pub fn set_budget(tab: BrowserTab, amount: Str) { enter(tab, "Budget", amount) }
 
 pub fn go_to(tab: BrowserTab, screen: Str) { tab.click(role(:tab, screen)) }
+
+// The form has to be open.
+pub fn add_gift(tab: BrowserTab, name: Str, kind: Str, count: Str, value: Str) {
+  tab.type("What is it?", name)
+  tab.type("Kind", kind)
+  tab.type("Number donated", count)
+  tab.type("Worth each ($)", value)
+  tab.click("Add this gift")
+}
 
 // Types into a field and presses Enter.
 pub fn enter(tab: BrowserTab, field: Str, text: Str) {
