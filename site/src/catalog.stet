@@ -33,10 +33,10 @@ pub fn add_kind(edit setup: Setup, name: Str) {
 
 // Someone who declined the kind by its old name goes on declining it.
 pub fn rename_kind(edit setup: Setup, id: KindId, name: Str) {
-  earlier = copy (setup.kinds.get(id)?.name else return)
+  earlier = copy (setup.kinds.get(id) else return)
   for who in setup.people.keys() {
     edit declines = setup.people[who].declines
-    is_named = declines.any(decline => decline is :word(word) and words.is_name_of(earlier, word))
+    is_named = declines.any(decline => decline.names(earlier))
     if is_named and not declines.has(:kind(id)) { declines.push(:kind(id)) }
   }
 
@@ -55,10 +55,12 @@ pub fn remove_kind(edit setup: Setup, id: KindId) {
 
 // Someone who declined a thing still doesn't want it if it's removed and then entered again.
 fn keep_as_word(edit setup: Setup, removed: Decline, name: Str) {
+  // As a typed entry, "Tea and biscuits" would rule out all the tea.
+  kept: Decline = if words.things_in(name) == [name] { :word(name) } else { :phrase(name) }
   for who in setup.people.keys() {
     edit declines = setup.people[who].declines
     if not declines.has(removed) { continue }
-    declines.retain(decline => decline != removed and decline != :word(name))
-    declines.push(:word(name))
+    declines.retain(decline => decline != removed and decline != kept)
+    declines.push(kept)
   }
 }

@@ -1,6 +1,6 @@
 import test_tabs { BrowserTab, css }
 import ./helpers
-import ./visits { add_gift, contents, go_to, open_with, tea_party }
+import ./visits { add_gift, contents, enter, go_to, open_with, remarks, tea_party }
 
 with test_tabs
 
@@ -81,4 +81,18 @@ test "a declined gift stays declined when it's renamed, or removed and entered a
   tab.click("Close")
   go_to(tab, "People")
   expect tab.is_visible("Won’t get: Toffee")
+}
+
+test "a declined gift with “and” in its name stays one thing after it's removed" {
+  var party = tea_party()
+  party.gifts[helpers.brittle].name = "Tea and biscuits"
+  party.people[helpers.ann].declines = [:gift(helpers.brittle)]
+  tab = open_with(party)
+  go_to(tab, "Gifts")
+  tab.click("Change Tea and biscuits")
+  tab.click("Remove")
+  go_to(tab, "People")
+  enter(tab, "Ann would rather not get", "wool")
+  expect remarks(tab, "Ann")
+    == ["Won’t get: Wool socks", "No gift mentions “Tea and biscuits” so far."]
 }

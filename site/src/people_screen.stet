@@ -79,8 +79,8 @@ fn remove(who: PersonId, name: Str) {
   party.enter(setup => setup.people.retain((other, _) => other != who))
 }
 
-fn set_declines(who: PersonId, options: [Option]) {
-  declines = options.map(decline_for)
+fn set_declines(who: PersonId, earlier: [Decline], options: [Option]) {
+  declines = options.map(option => decline_for(option, earlier))
   party.enter(setup => if edit setup.people.get(who) is some(person) { person.declines = declines })
 }
 
@@ -119,7 +119,7 @@ view Declines(who: PersonId, person: Person) {
       chosen={person.declines.map(option_for)}
       options={@offered}
       on.search={@search = value}
-      on.change={set_declines(who, value)}
+      on.change={set_declines(who, person.declines, value)}
     >
       view row(option) {
         if option.value == option.label { "Anything with “{option.label}”" } else { {option.label} }
@@ -149,10 +149,12 @@ fn option_for(decline: Decline) -> Option {
     :kind(id) => Option { value: "kind:{Int(id)}", label: "{label} (any)" }
     :gift(id) => Option { value: "gift:{Int(id)}", label }
     :word(word) => Option { value: word, label }
+    :phrase(name) => Option { value: "phrase:{name}", label }
   }
 }
 
-fn decline_for(option: Option) -> Decline {
-  @possible.first_where(decline => option_for(decline) == option)
+fn decline_for(option: Option, earlier: [Decline]) -> Decline {
+  earlier.first_where(decline => option_for(decline) == option)
+    else @possible.first_where(decline => option_for(decline) == option)
     else :word(roster.without_no(option.label))
 }

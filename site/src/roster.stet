@@ -58,10 +58,15 @@ pub fn ruled_out(setup: Setup, who: PersonId) -> List<Text> {
 
 // The words that someone has declined but that no gift answers to, which may be misspelled.
 pub fn unmatched_words(setup: Setup, who: PersonId) -> List<Text> {
-  setup.people[who].declines.filter_map(decline => {
-    :word(word) = decline else return none
-    if setup.gifts.any((id, _) => setup.rules_out(decline, id)) { none } else { some(copy word) }
-  })
+  var unmatched = List<Text>()
+  for decline in setup.people[who].declines {
+    for thing in decline.things() {
+      is_matched = setup.gifts.any((_, gift) => setup.mentions(gift, thing))
+      if not is_matched and not unmatched.has(thing) { unmatched.push(thing) }
+    }
+  }
+
+  unmatched
 }
 
 expect names_in(" Ann, Bob ,, Cy\n") == ["Ann", "Bob", "Cy"]

@@ -30,7 +30,26 @@ pub data Gift {
 // How many there are on the table.
 pub fn Gift.stock(self) -> Int { @donated + @bought }
 
-pub type Decline = kind(KindId) | gift(GiftId) | word(Text)
+pub type Decline =
+  | kind(KindId)
+  | gift(GiftId)
+  | word(Text)    // An entry as it was typed, which may name several things.
+  | phrase(Text)  // One thing, whatever is in its name, such as a gift that has been removed.
+
+// The words and phrases to look for in the gifts.
+pub fn Decline.things(self) -> List<Text> {
+  match self {
+    :kind(_) | :gift(_) => []
+    :word(entry) => words.things_in(entry)
+    :phrase(name) => [name]
+  }
+}
+
+// Whether this spells out a kind's name, as a whole or as one of its things.
+pub fn Decline.names(self, kind: Kind) -> Bool {
+  (self is :word(entry) and words.is_name_of(kind.name, entry))
+    or @things().any(thing => words.is_name_of(kind.name, thing))
+}
 
 pub data Person { name: Text, declines: List<Decline> = [] }
 
@@ -44,24 +63,22 @@ pub data Setup {
 
 // Whether someone who declines this wants nothing at all of a kind.
 fn Setup.rules_out_kind(self, decline: Decline, id: KindId) -> Bool {
-  match decline {
-    :kind(declined) => declined == id
-    :gift(_) => false
-    :word(word) => @kinds.get(id) is some(kind) and words.is_name_of(kind.name, word)
-  }
+  decline == :kind(id) or (@kinds.get(id) is some(kind) and decline.names(kind))
 }
 
-pub fn Setup.rules_out(self, decline: Decline, id: GiftId) -> Bool {
-  gift = @gifts.get(id) else return false
-  if @rules_out_kind(decline, gift.kind) { return true }
+// Whether a word or phrase is in a gift's name, its contents or its kind's name.
+pub fn Setup.mentions(self, gift: Gift, thing: Str) -> Bool {
+  words.mentions(gift.name, thing)
+    or gift.contains.any(part => words.mentions(part, thing))
+    or (@kinds.get(gift.kind) is some(kind)
+      and (words.mentions(kind.name, thing) or words.is_name_of(kind.name, thing)))
+}
 
-  match decline {
-    :kind(_) => false
-    :gift(declined) => declined == id
-    :word(word) => words.mentions(gift.name, word)
-      or gift.contains.any(part => words.mentions(part, word))
-      or (@kinds.get(gift.kind) is some(kind) and words.mentions(kind.name, word))
-  }
+fn Setup.rules_out(self, decline: Decline, id: GiftId) -> Bool {
+  gift = @gifts.get(id) else return false
+  decline == :gift(id)
+    or @rules_out_kind(decline, gift.kind)
+    or decline.things().any(thing => @mentions(gift, thing))
 }
 
 // Whether a gift may go in someone's bag.
@@ -72,8 +89,10 @@ pub fn Setup.suits(self, who: PersonId, id: GiftId) -> Bool {
       match decline {
         :kind(kind) => kind != @gifts[id].kind
         :gift(gift) => gift != id
-        :word(word) => not words.mentions(@gifts[id].name, word)
-          and every part in @gifts[id].contains { not words.mentions(part, word) }
+        :word(_) | :phrase(_) => every thing in decline.things() {
+          not words.mentions(@gifts[id].name, thing)
+            and every part in @gifts[id].contains { not words.mentions(part, thing) }
+        }
       }
     }
   }
@@ -81,7 +100,7 @@ pub fn Setup.suits(self, who: PersonId, id: GiftId) -> Bool {
   // Nothing is withheld without a reason.
   claim if not result and @people.has(who) and @gifts.has(id) {
     any decline in @people[who].declines {
-      decline is :word(_) or decline == :gift(id) or decline == :kind(@gifts[id].kind)
+      decline is :word(_) | :phrase(_) or decline == :gift(id) or decline == :kind(@gifts[id].kind)
     }
   }
 
@@ -93,8 +112,9 @@ pub fn Setup.suits(self, who: PersonId, id: GiftId) -> Bool {
 pub fn Setup.needed(self, who: PersonId, id: KindId) -> Int {
   claim 0 <= result <= max_per_bag
   claim if @people.has(who) and @kinds.has(id) and result != @kinds[id].per_bag {
-    result == 0
-      and any decline in @people[who].declines { decline is :word(_) or decline == :kind(id) }
+    result == 0 and any decline in @people[who].declines {
+      decline is :word(_) | :phrase(_) or decline == :kind(id)
+    }
   }
 
   person = @people.get(who) else return 0

@@ -16,7 +16,7 @@ pub fn name_of(setup: Setup, decline: Decline) -> Text {
   match decline {
     :kind(id) => setup.kinds.get(id)?.name else ""
     :gift(id) => setup.gifts.get(id)?.name else ""
-    :word(word) => word
+    :word(text) | :phrase(text) => text
   }
 }
 

@@ -1,9 +1,58 @@
 // Finding a word that someone has declined, such as "nuts", in what's written about a gift.
 import text_search
+import unicode
+
+const separators: List<Text> = ["and", "or", "&", "/", ",", ";"]
 
 const endings: List<(Text, Text)> = [
   ("s", ""), ("ies", "y"), ("y", "ies"), ("ches", "ch"), ("shes", "sh"), ("xes", "x"),
 ]
+
+// The things that one entry names, as they were typed: "nuts or no wool" names nuts and wool. An
+// entry that's nothing but separators stands for itself, so that it can be pointed out.
+pub fn things_in(entry: Str) -> List<Text> {
+  var pieces = List<Text>(), piece = ""
+  for token in tokens_of(entry) {
+    if separators.any(separator => token.equals_no_case_ascii(separator)) {
+      pieces.push(replace(edit piece, ""))
+    } else {
+      piece.add(token)
+    }
+  }
+
+  pieces.push(piece)
+  things = pieces.map(thing_in).filter(thing => not thing.is_empty())
+  if things.is_empty() { [entry] } else { things }
+}
+
+// Drops a leading "no", unless that's all there is.
+fn thing_in(piece: Str) -> Text {
+  (_, from_first_word) = unicode.split_prefix_where(piece, c => not unicode.is_word_char(c))
+  (first, rest) = unicode.split_prefix_where(from_first_word, unicode.is_word_char)
+  has_no = first.equals_no_case_ascii("no") and not trimmed(rest).is_empty()
+  trimmed(if has_no { rest } else { piece })
+}
+
+// "Salt-and-vinegar" and "No: nuts" leave a mark where they're cut.
+fn trimmed(piece: Str) -> Str {
+  unicode.trim_where(piece, c => c.is_space() or c is '-' | ':')
+}
+
+// Cuts text into its words, and the single spaces and marks around them.
+fn tokens_of(text: Str) -> List<Text> {
+  var tokens = List<Text>(), word = ""
+  for c in text.chars {
+    if unicode.is_word_char(c) {
+      word.push_char(c)
+    } else {
+      if not word.is_empty() { tokens.push(replace(edit word, "")) }
+      tokens.push("{c}")
+    }
+  }
+
+  if not word.is_empty() { tokens.push(word) }
+  tokens
+}
 
 // Whether `text` speaks of `word`, in the singular or the plural, whatever the capitals and
 // accents. The word may begin or end a longer one, as in "woolen" or "peanut", because keeping a
@@ -69,6 +118,9 @@ test "a gift that's free of something doesn't mention it" {
   expect mentions("Sugar-free mints", "mints") and mentions("Nut-free sugar mice", "sugar")
 }
 
+expect things_in("No salt-and-vinegar, no: nuts") == ["salt", "vinegar", "nuts"]
+expect things_in("candy oranges or note cards") == ["candy oranges", "note cards"]
+expect things_in("no") == ["no"] and things_in("and/or") == ["and/or"]
 expect not mentions("Tea", " ")
 expect are_alike("Mary-Ann ", "mary ann") and not are_alike("Mary", "Marty")
 expect is_name_of("Puzzles", "puzzle") and not is_name_of("Tea and cocoa", "tea")
