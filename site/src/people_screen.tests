@@ -17,6 +17,16 @@ fn open_with_mei_declining(entry: Str) -> BrowserTab {
   tab
 }
 
+// The example, in which Shortbread now contains something else.
+fn open_with_shortbread_of(ingredients: Str) -> BrowserTab {
+  tab = open_tab("/")
+  go_to(tab, "Gifts")
+  tab.click("Change Shortbread")
+  enter(tab, "Contains", ingredients)
+  go_to(tab, "People")
+  tab
+}
+
 fn bag_names(tab: BrowserTab) -> List<Text> {
   go_to(tab, "Bags")
   tab.texts(css(".bag h3"))
@@ -126,4 +136,23 @@ test "two kinds that are named in one entry are both declined, and neither is mi
 test "words with only spaces between them are one phrase" {
   (entry, gift) = each(("wool socks", "Wool socks"), ("shortbread", "Shortbread"))
   expect remarks(open_with_mei_declining(entry), "Mei") == ["Won’t get: {gift}"]
+}
+
+test "a mark in what a gift contains doesn't hide the word beside it" {
+  tab = open_with_shortbread_of(
+    each("sugar; peanuts; gluten", "milk;nuts;egg", "walnuts!", "walnuts; free-range eggs")
+  )
+  expect remarks(tab, "Ruth") == ["Won’t get: Peanut brittle, Shortbread"]
+  go_to(tab, "Bags")
+  expect contents(tab, "Ruth").all(row => not row.contains("Shortbread"))
+}
+
+test "a mark in what's declined doesn't hide the word beside it" {
+  expect remarks(open_with_mei_declining("nuts!"), "Mei") == ["Won’t get: Peanut brittle"]
+}
+
+test "“free” cancels the word before it, and not the one after" {
+  tab = open_with_shortbread_of("nut-free; sugar")
+  expect remarks(tab, "Ruth") == ["Won’t get: Peanut brittle"]
+  expect remarks(tab, "Walter") == ["Won’t get: Peanut brittle, Shortbread"]
 }
