@@ -32,3 +32,74 @@ test "what's been bought comes out of the budget" {
   party.gifts[wool_socks].bought = 1
   expect party.spent() == 23 and party.allowance() == 0
 }
+
+// Every mark on a keyboard, and some that come by pasting or from a phone.
+const marks: List<Text> = "!\"#$%&'()*+,-./:;<=>?@[\\]^_`\{|}~ “”‘’«»…•·†®™¿、。🥜".chars.map(
+  c => "{c}"
+) + ["\u{2013}", "\u{2014}", "\u{a0}", "\u{2764}\u{fe0f}"]
+
+// What's typed on either side of a word.
+data Around { before: List<u8>, after: List<u8> }
+
+fn marks_from(picks: [u8]) -> Text {
+  picks.first_items(3).map(pick => copy marks[pick % marks.size]).join("")
+}
+
+fn Around.put(self, word: Str) -> Text { "{marks_from(@before)}{word}{marks_from(@after)}" }
+
+type Field = name | contents | kind_name
+
+// Whether Ann could get the mint tea, if this was written about it.
+fn is_given(field: Field, written: Str, declined: Str) -> Bool {
+  var party = small_party()
+  party.people[ann].declines = [:word(declined)]
+  match field {
+    :name => party.gifts[mint_tea].name = written
+    :contents => party.gifts[mint_tea].contains = [written]
+    :kind_name => party.kinds[tea].name = written
+  }
+
+  party.suits(ann, mint_tea)
+}
+
+test "no marks hide a word, wherever it's written" (field: Field, written: Around, typed: Around) {
+  declined = typed.put(each("nuts", "no nut"))
+  for word in ["nuts", "peanuts", "walnut", "nutty"] {
+    expect not is_given(field, "milk {written.put(word)} egg", declined)
+  }
+
+  expect not is_given(field, "milk;{written.put("nuts")}!egg", declined)
+  expect is_given(field, "milk {written.put("minutes")} egg", "nuts")
+}
+
+test "no marks hide a phrase" (field: Field, written: Around, typed: Around) {
+  phrase = "{written.put("Dark")} {written.put("chocolate")}"
+  expect not is_given(field, phrase, typed.put("dark chocolate"))
+}
+
+test "no marks hide the name of a kind" (written: Around, typed: Around) {
+  var party = small_party()
+  party.kinds[tea].name = written.put("Teas")
+  party.people[ann].declines = [:word(typed.put("tea"))]
+  expect party.needed(ann, tea) == 0 and party.needed(ann, socks) == 1
+}
+
+test "only a hyphen or spaces let “free” cancel a word" (
+  field: Field,
+  around: Around,
+  picks: List<u8>,
+) {
+  for between in [marks_from(picks), "-", " ", "  ", " - ", "--", ", ", "\u{2014}"] {
+    if between.is_empty() { continue }
+    is_canceled = between == "-" or between.chars.all(c => c is ' ' | '\u{a0}')
+    written = around.put("Walnut{between}Free")
+    expect is_given(field, written, "nuts") == is_canceled
+    expect not is_given(field, "{written} nuts", "nuts")
+    expect not is_given(field, written, "walnut-free")
+  }
+}
+
+test "a picture that's declined is still found, and a mark alone declines nothing" (field: Field) {
+  expect not is_given(field, "Bar with 🥜", "🥜") and not is_given(field, "🥜", "wool or no 🥜")
+  expect is_given(field, "🍫", "🥜") and is_given(field, "Sugar-free!", each("-", "!"))
+}
