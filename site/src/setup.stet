@@ -77,7 +77,7 @@ pub fn Setup.mentions(self, gift: Gift, thing: Str) -> Bool {
 fn Setup.rules_out(self, decline: Decline, id: GiftId) -> Bool {
   gift = @gifts.get(id) else return false
   decline == :gift(id)
-    or @rules_out_kind(decline, gift.kind)
+    or decline == :kind(gift.kind)
     or decline.things().any(thing => @mentions(gift, thing))
 }
 

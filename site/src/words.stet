@@ -27,8 +27,8 @@ pub fn things_in(entry: Str) -> List<Text> {
 
 // Drops a leading "no", unless that's all there is.
 fn thing_in(piece: Str) -> Text {
-  (_, from_first_word) = unicode.split_prefix_where(piece, c => not unicode.is_word_char(c))
-  (first, rest) = unicode.split_prefix_where(from_first_word, unicode.is_word_char)
+  (_, from_first_word) = unicode.split_prefix_where(piece, c => not is_in_word(c))
+  (first, rest) = unicode.split_prefix_where(from_first_word, is_in_word)
   has_no = first.equals_no_case_ascii("no") and not trimmed(rest).is_empty()
   trimmed(if has_no { rest } else { piece })
 }
@@ -42,7 +42,7 @@ fn trimmed(piece: Str) -> Str {
 fn tokens_of(text: Str) -> List<Text> {
   var tokens = List<Text>(), word = ""
   for c in text.chars {
-    if unicode.is_word_char(c) {
+    if is_in_word(c) {
       word.push_char(c)
     } else {
       if not word.is_empty() { tokens.push(replace(edit word, "")) }
@@ -54,33 +54,74 @@ fn tokens_of(text: Str) -> List<Text> {
   tokens
 }
 
-// Whether `text` speaks of `word`, in the singular or the plural, whatever the capitals and
-// accents. The word may begin or end a longer one, as in "woolen" or "peanut", because keeping a
+// All but letters and digits are marks, even the unseen character that colors an emoji.
+fn is_in_word(c: Char) -> Bool {
+  unicode.is_word_char(c) and not unicode.is_default_ignorable(c)
+}
+
+// Whether `text` speaks of `word`, in the singular or the plural, whatever the capitals, accents
+// and marks. The word may begin or end a longer one, as in "woolen" or "peanut", because keeping a
 // gift from someone by mistake does less harm than giving it by mistake. "Sugar-free" doesn't speak
 // of sugar.
 pub fn mentions(text: Str, word: Str) -> Bool {
   sought = plain_words(word)
-  if sought.is_empty() { return false }
+  if sought.is_empty() {
+    return word.chars.any(c => is_picture(c) and text.contains("{c}"))
+  }
 
-  padded = " {plain_words(text)} "
+  folded = text_search.fold(text)
   forms_of(sought).any(form => {
-    rest = padded.replace("{form} free ", " ")
+    // This only saves time, as most gifts don't mention most things.
+    if not folded.contains(form.cut(' ').0) { return false }
+    rest = without_free(text, form)
     rest.contains(" {form}") or rest.contains("{form} ") or rest.contains("{form}s ")
   })
 }
 
+fn is_picture(c: Char) -> Bool { unicode.category(c) == :other_symbol }
+
+// The plain words of `text`, padded with spaces, leaving out `form` wherever "free" cancels it.
+fn without_free(text: Str, form: Str) -> Text {
+  // Folding would turn a dash into a hyphen.
+  undashed = unicode.split_where(text, is_dash).join(";")
+
+  // A bar stands before each "free" that has nothing to do with the word before it.
+  var padded = " ", gap = ""
+  for token in tokens_of(text_search.fold(undashed)) {
+    if token.chars.all(is_in_word) {
+      is_joined = gap == "-" or gap.chars.all(c => c.is_space())
+      padded.add(if token == "free" and not is_joined { "|free " } else { "{token} " })
+      gap = ""
+    } else {
+      gap.add(token)
+    }
+  }
+
+  padded.replace("{form} free ", " ").replace("|", "")
+}
+
+// The figure, en and em dashes, the horizontal bar and the minus sign.
+fn is_dash(c: Char) -> Bool { c is '\u{2012}'..='\u{2015}' | '\u{2212}' }
+
 // Whether `word` is the whole of `name`, in the singular or the plural.
 pub fn is_name_of(name: Str, word: Str) -> Bool {
   (whole, sought) = (plain_words(name), plain_words(word))
+  if sought.is_empty() { return are_alike(name, word) }
   forms_of(whole).has(sought) or forms_of(sought).has(whole)
 }
 
-// Whether two names differ only in their capitals, accents, spaces or punctuation.
-pub fn are_alike(first: Str, second: Str) -> Bool { plain_words(first) == plain_words(second) }
-
 // Lowercase words with one space between them.
 fn plain_words(text: Str) -> Text {
-  var spaced = text_search.fold(text)
+  folded = text_search.fold(text)
+  unicode.split_where(folded, c => not is_in_word(c)).filter(word => not word.is_empty()).join(" ")
+}
+
+// Whether two names differ only in their capitals, accents, spaces or plainest punctuation. Other
+// marks tell names apart, as in "Ann" and "Ann*".
+pub fn are_alike(first: Str, second: Str) -> Bool { plain_name(first) == plain_name(second) }
+
+fn plain_name(name: Str) -> Text {
+  var spaced = text_search.fold(name)
   for mark in ["-", ",", ".", "/", "(", ")"] { spaced = spaced.replace(mark, " ") }
 
   var kept = List<Text>()
@@ -118,9 +159,27 @@ test "a gift that's free of something doesn't mention it" {
   expect mentions("Sugar-free mints", "mints") and mentions("Nut-free sugar mice", "sugar")
 }
 
+test "a plural before “free” still counts, since it's more likely to be in a list" {
+  expect mentions("walnuts free-range eggs", "nuts")
+}
+
+test "no mark in Unicode hides a word, and only a hyphen joins it to “free”" {
+  var joining = List<Int>()
+  for code in 0..0x20000 {
+    mark = Char.of(code) else continue
+    if not unicode.is_punctuation_or_symbol(mark) { continue }
+    expect mentions("egg{mark}nuts{mark}milk", "{mark}nut{mark}")
+    if not mentions("nut{mark}free", "nut") { joining.push(code) }
+  }
+
+  // The plain hyphen, the typeset one, the non-breaking one and the wide one.
+  expect joining == [0x2d, 0x2010, 0x2011, 0xff0d]
+}
+
 expect things_in("No salt-and-vinegar, no: nuts") == ["salt", "vinegar", "nuts"]
 expect things_in("candy oranges or note cards") == ["candy oranges", "note cards"]
 expect things_in("no") == ["no"] and things_in("and/or") == ["and/or"]
 expect not mentions("Tea", " ")
 expect are_alike("Mary-Ann ", "mary ann") and not are_alike("Mary", "Marty")
+expect not are_alike("Ann", "Ann*") and not is_name_of("🍵", "🥜")
 expect is_name_of("Puzzles", "puzzle") and not is_name_of("Tea and cocoa", "tea")
