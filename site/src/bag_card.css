@@ -50,6 +50,22 @@ h3 { margin: 0; min-width: 0; color: inherit; font-size: 1.45rem; line-height: 1
 .declines { min-height: 1.4rem; margin: 0 0.2rem 0.45rem; font-size: 0.85rem; overflow-wrap: anywhere }
 .declines :global(svg) { margin-right: 0.3rem }
 
+.by-hand {
+  display: flex;
+  align-items: center;
+  gap: 0.5rem;
+  margin: 0 0 0.45rem;
+  padding: 0.35rem 0.6rem;
+  color: #2d2019;
+  background: #ffd66b;
+  border-radius: 0.45rem;
+  font-size: 0.9rem;
+  line-height: 1.25;
+  overflow-wrap: anywhere;
+}
+.by-hand :global(svg) { flex: none }
+@media print { .by-hand { display: none } }
+
 .things { display: grid; grid-template-columns: minmax(0, 1fr); gap: 0.3rem; margin: 0; padding: 0; list-style: none }
 
 .thing {

@@ -4,6 +4,7 @@ import ./bag { Bag }
 import ./holding
 import ./moves { Pick, Place }
 import ./party
+import ./roster
 import ./setup { PersonId }
 import ./tally { Line, Missing }
 import ./wording { counted, dollars }
@@ -13,6 +14,7 @@ pub view BagCard(bag: Bag, shade: Int) {
   live person = party.setup.people[bag.owner]
   live place = Place.bag(bag.owner)
   live missing = tally.missing_from(party.setup, bag)
+  live unmatched = roster.unmatched_words(party.setup, bag.owner)
 
   <li
     class="bag shade-{shade % 6}"
@@ -32,6 +34,12 @@ pub view BagCard(bag: Bag, shade: Int) {
           "No {wording.declines_of(party.setup, @person)}"
         }
       </p>
+      for word in @unmatched {
+        <p class="by-hand">
+          <Icon name={icons.search}/>
+          <span><b>"Check by hand:"</b>" no gift mentions “{word}”"</span>
+        </p>
+      }
       <ul class="things">
         for line in tally.lines(party.setup, bag.items) { <Thing line={line} place={@place}/> }
         for line in tally.lines(party.setup, bag.to_buy) {

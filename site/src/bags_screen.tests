@@ -1,6 +1,7 @@
 import test_tabs { css, open_tab }
+import ./helpers { ann }
 import ./visits {
-  bag_values, contents, enter, go_to, money_figures, open_with, set_budget, tea_party,
+  bag_values, contents, enter, go_to, money_figures, open_with, remarks, set_budget, tea_party,
 }
 
 with test_tabs
@@ -122,4 +123,45 @@ test "what couldn't come back in exchange is marked too" {
   tab = open_with(tea_party())
   tab.click("Wool socks in Ann’s bag")
   expect tab.texts(css(".barred .name")) == List.filled(4, Text("Peanut brittle"))
+}
+
+test "something declined that matches no gift is pointed out on that bag alone" {
+  (entry, word, first_remark) = each(
+    ("nut allergy", "nut allergy", "No gift mentions “nut allergy” so far."),
+    ("nuts or lilies", "lilies", "Won’t get: Peanut brittle"),
+  )
+
+  tab = open_tab("/")
+  expect not tab.screen().contains("Check by hand")
+  go_to(tab, "People")
+  enter(tab, "Mei would rather not get", entry)
+  expect remarks(tab, "Mei")[0] == first_remark
+  go_to(tab, "Bags")
+  expect tab.texts(css(".by-hand")) == ["Check by hand: no gift mentions “{word}”"]
+  expect tab.count(css("[aria-label=\"Mei’s bag\"] .by-hand")) == 1
+}
+
+test "each unmatched thing has its own line, until a gift mentions it" {
+  var party = tea_party()
+  party.people[ann].declines = [:word("lilies & soap"), :word("lilies"), :word("nuts")]
+  tab = open_with(party)
+  expect tab.texts(css(".by-hand"))
+    == ["Check by hand: no gift mentions “lilies”", "Check by hand: no gift mentions “soap”"]
+  go_to(tab, "Gifts")
+  tab.click("Change Mint tea")
+  enter(tab, "Contains", "lily petals")
+  go_to(tab, "Bags")
+  expect tab.texts(css(".by-hand")) == ["Check by hand: no gift mentions “soap”"]
+}
+
+test "the line about checking by hand isn't printed, from either screen" {
+  var party = tea_party()
+  party.people[ann].declines = [:word("nut allergy")]
+  tab = open_with(party)
+  expect tab.is_visible(css(".by-hand"))
+  tab.set_printing(true)
+  expect tab.is_visible("No nut allergy") and not tab.is_visible(css(".by-hand"))
+  tab.set_printing(false)
+  go_to(tab, "Print")
+  expect tab.screen().contains("nut allergy") and not tab.screen().contains("Check by hand")
 }

@@ -58,12 +58,27 @@ pub fn ruled_out(setup: Setup, who: PersonId) -> List<Text> {
 
 // The words that someone has declined but that no gift answers to, which may be misspelled.
 pub fn unmatched_words(setup: Setup, who: PersonId) -> List<Text> {
-  var unmatched = List<Text>()
-  for decline in setup.people[who].declines {
-    for thing in decline.things() {
-      is_matched = setup.gifts.any((_, gift) => setup.mentions(gift, thing))
-      if not is_matched and not unmatched.has(thing) { unmatched.push(thing) }
+  require setup.people.has(who)
+  claim every thing in result {
+    every _, gift in setup.gifts { not setup.mentions(gift, thing) }
+  }
+
+  // Nothing is passed over in silence. Either it's listed here, or `suits` withholds a gift for it.
+  claim every decline in setup.people[who].declines {
+    every thing in decline.things() {
+      result.has(thing) or any _, gift in setup.gifts { setup.mentions(gift, thing) }
     }
+  }
+
+  things = setup.people[who].declines.flat_map(decline => decline.things())
+  var unmatched = List<Text>()
+  for at, thing in things {
+    invariant every earlier in things[..at] {
+      unmatched.has(earlier) or any _, gift in setup.gifts { setup.mentions(gift, earlier) }
+    }
+
+    is_matched = setup.gifts.any((_, gift) => setup.mentions(gift, thing))
+    if not is_matched and not unmatched.has(thing) { unmatched.push(thing) }
   }
 
   unmatched

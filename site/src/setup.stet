@@ -90,7 +90,8 @@ pub fn Setup.suits(self, who: PersonId, id: GiftId) -> Bool {
         :kind(kind) => kind != @gifts[id].kind
         :gift(gift) => gift != id
         :word(_) | :phrase(_) => every thing in decline.things() {
-          not words.mentions(@gifts[id].name, thing)
+          not @mentions(@gifts[id], thing)
+            and not words.mentions(@gifts[id].name, thing)
             and every part in @gifts[id].contains { not words.mentions(part, thing) }
         }
       }
