@@ -1,4 +1,4 @@
-import test_tabs { BrowserTab, css }
+import test_tabs { BrowserTab, css, open_tab }
 import ./helpers
 import ./visits { add_gift, contents, enter, go_to, open_with, remarks, tea_party }
 
@@ -95,4 +95,14 @@ test "a declined gift with “and” in its name stays one thing after it's remo
   enter(tab, "Ann would rather not get", "wool")
   expect remarks(tab, "Ann")
     == ["Won’t get: Wool socks", "No gift mentions “Tea and biscuits” so far."]
+}
+
+test "the pencils are whole in a window 1280 pixels wide" {
+  tab = open_tab("/")
+  tab.resize(1280, 800)
+  go_to(tab, "Gifts")
+  table = tab.bounding_box(css(".data-table"))
+  pencils = tab.bounding_boxes(css("tbody button"))
+  expect pencils.size == 14
+  for pencil in pencils { expect pencil.x + pencil.width <= table.x + table.width }
 }
