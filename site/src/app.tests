@@ -1,5 +1,6 @@
 import test_tabs { css, open_tab }
-import ./helpers { ann, cotton_socks }
+import ./example
+import ./helpers { ann, cotton_socks, earl_grey, socks }
 import ./setup { Setup }
 import ./visits { contents, go_to, open_with, tea_party }
 
@@ -41,6 +42,35 @@ test "every screen fits a phone, even with long names" {
     go_to(tab, screen.label)
     expect not tab.overflows_horizontally(css("html"))
   }
+}
+
+test "no table is cut off at any width, even with long names and large figures" {
+  set_time_limit(120s)
+  var long = Setup { ..tea_party(), budget: 99_999 }
+  long.people[ann].name = "Wilhelmina Featherstonehaugh-Cholmondeley"
+  long.kinds[socks].name = "Socks, slippers and other warm things"
+  long.gifts[cotton_socks].name = "Extraordinarilycomfortable non-slip bed socks"
+  long.gifts[cotton_socks].value = 9_999.99
+  long.gifts[earl_grey].bought = 12
+
+  var cut_off = List<Text>()
+  for party in [example.winter_social(), long] {
+    tab = open_with(party)
+    for screen in ["Gifts", "Shopping"] {
+      go_to(tab, screen)
+
+      // Each width is just past a multiple of 32, which is where layouts change and have least
+      // room.
+      for width in 321..1600 by 32 {
+        tab.resize(width, 800)
+        if tab.overflows_horizontally(css(".data-table")) { cut_off.push("{screen} {width}") }
+      }
+    }
+
+    tab.close()
+  }
+
+  expect cut_off == []
 }
 
 test "every screen can be drawn when nothing has been entered" {
