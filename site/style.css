@@ -67,11 +67,16 @@ h2 { font-size: 1.45rem; line-height: 1.2 }
 }
 .panel h2, .panel p { margin: 0 }
 
+/* A table wraps its words to fit the panel, so that the buttons in its last column stay whole. */
+.panel .data-table td { white-space: normal }
+.panel .data-table .wrap { min-width: 6rem; overflow-wrap: anywhere }
+
 /* News stays clear of the bar that shows what's in hand. */
 .toasts.raised { --toasts-inset: 1rem 1rem auto auto }
 
 .panel-top { display: flex; flex-wrap: wrap; align-items: center; justify-content: space-between; gap: 0.6rem 1rem }
-@media (min-width: 66rem) { .screen:is(.screen-gifts, .screen-shopping) { grid-template-columns: minmax(0, 1fr) 23.5rem; align-items: start } }
+/* In a narrower window, a panel beside the table wouldn't leave it room. */
+@media (min-width: 78rem) { .screen:is(.screen-gifts, .screen-shopping) { grid-template-columns: minmax(0, 1fr) 23.5rem; align-items: start } }
 
 @page { margin: 12mm }
 @media print {

@@ -71,7 +71,7 @@ pub view GiftsScreen() {
 view GiftTable(rows: List<Row>, on.change: GiftId) {
   live columns = [
     data_table.column("name", "Gift", cell_class: "wrap"),
-    data_table.column("kind", "Kind"),
+    data_table.column("kind", "Kind", cell_class: "wrap"),
     data_table.column("donated", "Donated"),
     data_table.column("value", "Worth each"),
     data_table.column("is_for_sale", "Can buy"),
