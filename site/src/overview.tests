@@ -1,7 +1,7 @@
 import test_tabs { css, open_tab }
 import ./helpers { cotton_socks, socks, wool_socks }
 import ./setup { Setup }
-import ./visits { bag_values, contents, money_figures, open_with, set_budget, tea_party }
+import ./visits { bag_values, contents, go_to, money_figures, open_with, set_budget, tea_party }
 
 with test_tabs
 
@@ -54,6 +54,24 @@ test "a budget that isn't an amount changes nothing" {
     set_budget(tab, typed)
     expect money_figures(tab) == ["To buy $14.00", "Left over $6.00"]
   }
+}
+
+test "a budget may have a dollar sign, or commas" {
+  (typed, left_over) = each(("$75", "$53.00"), ("1,000", "$978.00"))
+  tab = open_tab("/")
+  set_budget(tab, typed)
+  expect money_figures(tab) == ["To buy $22.00", "Left over {left_over}"]
+}
+
+test "a budget that's refused says what to enter, until one is taken" {
+  tab = open_tab("/")
+  go_to(tab, each("Bags", "Shopping"))
+  set_budget(tab, "abc")
+  expect tab.texts(css(".budget [role=alert]"))
+    == ["Enter the budget in dollars, such as 75 or 75.50, up to 999999.99."]
+  expect tab.value("Budget") == "50.00" and tab.is_disabled("Undo")
+  set_budget(tab, "60")
+  expect tab.count(css(".budget [role=alert]")) == 0
 }
 
 test "a change can be undone and redone, and outlasts a reload" {
