@@ -1,4 +1,4 @@
-import test_tabs { css, open_tab }
+import test_tabs { css, open_blank_tab, open_tab }
 import ./helpers { cotton_socks, socks, wool_socks }
 import ./setup { Setup }
 import ./visits { bag_values, contents, go_to, money_figures, open_with, set_budget, tea_party }
@@ -72,6 +72,53 @@ test "a budget that's refused says what to enter, until one is taken" {
   expect tab.value("Budget") == "50.00" and tab.is_disabled("Undo")
   set_budget(tab, "60")
   expect tab.count(css(".budget [role=alert]")) == 0
+}
+
+// What a budget comes to in a browser that's set to a language, with or without a dollar sign.
+fn expect_read_as(language: Str, spellings: [(Str, Str)]) {
+  sign = each("", "$", " $ ")
+  tab = open_blank_tab()
+  tab.set_language(language)
+  tab.visit("/")
+  for (typed, amount) in spellings {
+    set_budget(tab, "42")
+    set_budget(tab, "{sign}{typed}")
+    tab.reload()
+    expect (typed, tab.value("Budget")) == (typed, Text(amount))
+  }
+}
+
+// The budget was 42 before each of these.
+const refused = "42.00"
+
+test "each way to write a budget in English is taken, and what's unclear isn't" {
+  set_time_limit(120s)
+  expect_read_as("en-US", [
+    (" 75 ", "75.00"),
+    ("+75.", "75.00"),
+    (".5", "0.50"),
+    ("0", "0.00"),
+    ("007", "7.00"),
+    ("1e2", "100.00"),
+    ("1,234.5", "1234.50"),
+    ("999,999.99", "999999.99"),
+    ("1,00,000", "100000.00"),
+    ("\u{ff17}\u{ff15}\u{ff0e}\u{ff15}", "75.50"),
+    ("\u{667}\u{665}\u{66b}\u{665}", "75.50"),
+    ("", refused),
+    ("-5", refused),
+    ("1,000,000", refused),
+    ("7,50", refused),
+    ("1,0000", refused),
+    ("0,500", refused),
+    ("1.000", refused),
+    ("7 5", refused),
+  ])
+}
+
+test "a budget may have a decimal comma where the browser's language does" {
+  set_time_limit(120s)
+  expect_read_as("de", [("7,5", "7.50"), ("7.5", "7.50"), ("1,000", refused), ("1.000", refused)])
 }
 
 test "a change can be undone and redone, and outlasts a reload" {
