@@ -1,6 +1,8 @@
 // How well the bags match, and the budget that decides it.
+import browser
 import icons { Icon }
 import ./bag { Bag, worth }
+import ./budget_text
 import ./party
 import ./setup { Budget, Money }
 import ./standout { Standout }
@@ -76,7 +78,14 @@ fn set_aside(found: Standout) {
 }
 
 pub view BudgetField() {
+  var is_refused = false
   live spent = party.setup.spent()
+
+  fn set_budget(typed: Str) {
+    budget = budget_text.read(typed, has_decimal_comma())
+    @is_refused = budget is none
+    if budget is some(amount) { party.enter(setup => setup.budget = amount) }
+  }
 
   <div class="budget">
     <label>
@@ -86,8 +95,8 @@ pub view BudgetField() {
         <input
           inputmode="decimal"
           aria-label="Budget"
-          value={party.setup.budget}
-          on.change={party.enter(setup => setup.budget = value)}
+          value="{party.setup.budget}"
+          on.change={set_budget(value)}
         />
       </span>
     </label>
@@ -102,7 +111,18 @@ pub view BudgetField() {
         <div><dt>"Left over"</dt><dd>{dollars(party.plan.money_left())}</dd></div>
       }
     </dl>
+    if @is_refused {
+      <p class="danger" role="alert">
+        "Enter the budget in dollars, such as 75 or 75.50, up to 999999.99."
+      </p>
+    }
   </div>
+}
+
+// This goes by the browser's language, where `locale` would go by the page's.
+fn has_decimal_comma() -> Bool {
+  // Chromium can say "en-US@posix", which its own NumberFormat refuses.
+  NumberFormat(navigator.language.cut('@').0).format(0.5).has(',')
 }
 
 // Above this many bags, there's no room for a name under each column.

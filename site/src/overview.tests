@@ -83,7 +83,6 @@ fn expect_read_as(language: Str, spellings: [(Str, Str)]) {
   for (typed, amount) in spellings {
     set_budget(tab, "42")
     set_budget(tab, "{sign}{typed}")
-    tab.reload()
     expect (typed, tab.value("Budget")) == (typed, Text(amount))
   }
 }
