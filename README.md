@@ -21,14 +21,38 @@ someone else to open. There's no server. It's written in Stet, whose pages are e
     stet prove          # proves the claims
     stet release        # writes the site to site/dist
 
+## What someone declines
+
+- **One entry can name several things.** The whole words "and" and "or", the marks & and /, commas
+  and semicolons all separate them. Each is declined as if it had been entered alone, without its
+  leading "no". Words with only spaces between them stay one phrase, as in "wool socks".
+- **A gift or kind that's chosen from the list is just that,** whatever its name. If it's removed,
+  its whole name stays declined as one phrase.
+- **A word is looked for in a gift's name, its contents and its kind's name,** and no mark beside it
+  hides it, there or in the entry.
+- **"Free" cancels the word before it** only when just a hyphen or spaces come between them. So
+  "sugar" doesn't rule out "Sugar-free mints", but "nuts" does rule out "walnuts; free-range eggs".
+- **It errs toward caution.** "Salt and vinegar" rules out both. "Nuts" rules out "Peanut brittle",
+  "Doughnuts" too, and even "nuts-free" in the plural. A single letter, as in "M&M" or "n/a", rules
+  out much more than was meant. The People screen lists what each person won't get.
+- **The page doesn't guess at other wording.** "Nut allergy" and "nuts + wool" are each one phrase,
+  and won't keep peanuts out of a bag. Whenever a declined word or phrase matches no gift, the People
+  screen says so, and so does that person's bag: Check by hand: no gift mentions “nut allergy”. That
+  line isn't printed.
+- **A saved plan follows these rules when it's opened.** What has to come out of a bag becomes spare,
+  and that bag loses its Packed tick, without a notice.
+
 ## The rules, and what's proved
 
 The page only ever shows a `Plan` (site/src/plan.stet), and these are proved of every one, whether
 it came from the page's own sharing, a swap or a file.
 
 - **Nobody's bag contains something they have declined,** whether it's donated or still to buy. For
-  a declined word, that's any gift whose name or contents were found to mention it. Finding a word
-  in text is only tested, and the page can't know of an ingredient that nobody entered.
+  a typed entry, that's any gift that was found to mention one of its things. Taking an entry apart
+  and finding a word in text are only tested, on generated entries and marks, and the page can't
+  know of an ingredient that nobody entered.
+- **Every thing in an entry either keeps a gift out of that bag, or is listed to check by hand.**
+  Drawing that list on the bag is only tested.
 - **Every donated or bought item is in exactly one bag or on the spare list.** For each gift, the
   bags and the spare list together hold just as many as were donated and bought.
 - **Missing essentials are bought first.** Nothing that only evens out value is suggested while a
@@ -48,19 +72,19 @@ against a separate, plain statement of the rules (model.tests), on generated par
 - That extras never take a bag past the fullest.
 - That a swap exchanges just the two things, that pins and packed bags stay put, and that ticking off
   one purchase changes no other.
+- Reading a budget as it was typed.
 - All that's drawn or printed, and saving, undo and files. The tests check the sheets under print
   styles, but not that the Print button opens the browser's dialog.
 
 ## What the brief left open
 
 - A gift's value is also its price. Anything can be bought again unless you say otherwise, and
-  something that only a shop has is entered with 0 donated. Amounts are in dollars.
+  something that only a shop has is entered with 0 donated. Amounts are in dollars, and may be
+  typed with the sign.
 - If an essential is too dear for what's left, that money stays unspent. But an essential that can't
   be bought at all doesn't hold up the extras. Both are shown on the bag and its slip.
 - When money is short, the cheapest essentials are bought first, so that the most gaps are filled.
 - Someone who declines a whole kind isn't missing it, and gets other things to make up the value.
-- A word errs toward caution: "nuts" rules out "Peanut brittle", and "Doughnuts" too. "Sugar" doesn't
-  rule out "Sugar-free mints". The People screen lists what each person won't get.
 - A donation is held back only if no bag can take it, or a volunteer says so. If one large gift
   unbalances the bags, the page offers to keep it spare.
 - Sharing gives up a little evenness for variety, and extras stop at six of one gift in a bag.
@@ -75,7 +99,7 @@ It's all in site/src, with each file's tests and styles beside it.
 
 | For | Files |
 |-|-|
-| What's entered | setup, words, roster, catalog, example |
+| What's entered | setup, words, budget_text, roster, catalog, example |
 | The proved rules | bag, plan, stock, shopping |
 | Proposing a good plan | filling, which runs essentials, evening and top_up on a board |
 | Changes by hand, and figures | moves, purchases, standout, tally, wording |
