@@ -79,7 +79,7 @@ test "each thing that matches no gift is named, once" (first: Part, others: List
   expect unmatched.all(word => Thing.all.any(thing => thing.typed == word))
 }
 
-test "a gift from the list is just that gift, even once it's removed and entered again" (
+test "a gift from the list is just that gift, and its name stays whole once it's removed" (
   first: Part,
   second: Part,
 ) {
@@ -90,10 +90,21 @@ test "a gift from the list is just that gift, even once it's removed and entered
   party.people[ann].declines = [:gift(id)]
   expect ruled_out(party, ann) == [gift.name]
 
+  // Its name is then declined as a phrase, and "cotton & sock" is one that another gift mentions.
+  letters = gift.name.chars.filter(c => c is 'a'..='z' | 'A'..='Z').map(c => "{c}").join("")
+  others: List<Text> = if letters == "cottonsock" { ["Cotton socks"] } else { [] }
   catalog.remove_gift(edit party, id)
-  expect ruled_out(party, ann) == [] and party.needed(ann, tea) == 1
+  expect ruled_out(party, ann) == others and party.needed(ann, tea) == 1
   catalog.save_gift(edit party, none, gift)
-  expect ruled_out(party, ann) == [gift.name]
+  expect ruled_out(party, ann) == others + [gift.name]
+}
+
+test "a removed gift's name rules out the gifts that mention the whole of it" {
+  var party = small_party()
+  party.gifts[brittle].name = "cotton & sock"
+  party.people[ann].declines = [:gift(brittle)]
+  catalog.remove_gift(edit party, brittle)
+  expect ruled_out(party, ann) == ["Cotton socks"]
 }
 
 test "a kind from the list is just that kind, even once it's removed and entered again" {
