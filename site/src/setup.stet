@@ -38,6 +38,12 @@ pub type Decline =
 
 // The words and phrases to look for in the gifts.
 pub fn Decline.things(self) -> List<Text> {
+  claim match self {
+    :kind(_) | :gift(_) => result.is_empty()
+    :word(entry) => result == words.things_in(entry) and not result.is_empty()
+    :phrase(name) => result == [name]
+  }
+
   match self {
     :kind(_) | :gift(_) => []
     :word(entry) => words.things_in(entry)
@@ -47,8 +53,19 @@ pub fn Decline.things(self) -> List<Text> {
 
 // Whether this spells out a kind's name, as a whole or as one of its things.
 pub fn Decline.names(self, kind: Kind) -> Bool {
-  (self is :word(entry) and words.is_name_of(kind.name, entry))
-    or @things().any(thing => words.is_name_of(kind.name, thing))
+  claim if any thing in @things() { words.is_name_of(kind.name, thing) } { result }
+  claim if result {
+    (self is :word(entry) and words.is_name_of(kind.name, entry))
+      or any thing in @things() { words.is_name_of(kind.name, thing) }
+  }
+
+  things = @things()
+  if things.any(thing => words.is_name_of(kind.name, thing)) { return true }
+
+  // Gifts are withheld for an entry's things, so one of those has to be found in the name too.
+  self is :word(entry)
+    and words.is_name_of(kind.name, entry)
+    and things.any(thing => words.mentions(kind.name, thing))
 }
 
 pub data Person { name: Text, declines: List<Decline> = [] }
@@ -68,6 +85,8 @@ fn Setup.rules_out_kind(self, decline: Decline, id: KindId) -> Bool {
 
 // Whether a word or phrase is in a gift's name, its contents or its kind's name.
 pub fn Setup.mentions(self, gift: Gift, thing: Str) -> Bool {
+  claim result == @is_written_of(gift, thing)
+
   words.mentions(gift.name, thing)
     or gift.contains.any(part => words.mentions(part, thing))
     or (@kinds.get(gift.kind) is some(kind)
@@ -79,6 +98,23 @@ fn Setup.rules_out(self, decline: Decline, id: GiftId) -> Bool {
   decline == :gift(id)
     or decline == :kind(gift.kind)
     or decline.things().any(thing => @mentions(gift, thing))
+}
+
+// Whether a decline covers a gift. A word covers only those that have it written about them.
+pub spec fn Setup.covers(self, decline: Decline, id: GiftId) -> Bool {
+  gift = @gifts[id]
+  match decline {
+    :kind(kind) => kind == gift.kind
+    :gift(other) => other == id
+    :word(_) | :phrase(_) => any thing in decline.things() { @is_written_of(gift, thing) }
+  }
+}
+
+pub spec fn Setup.is_written_of(self, gift: Gift, thing: Str) -> Bool {
+  if words.mentions(gift.name, thing) { return true }
+  if any part in gift.contains { words.mentions(part, thing) } { return true }
+  kind = @kinds.get(gift.kind) else return false
+  words.mentions(kind.name, thing) or words.is_name_of(kind.name, thing)
 }
 
 // Whether a gift may go in someone's bag.
@@ -98,11 +134,9 @@ pub fn Setup.suits(self, who: PersonId, id: GiftId) -> Bool {
     }
   }
 
-  // Nothing is withheld without a reason.
-  claim if not result and @people.has(who) and @gifts.has(id) {
-    any decline in @people[who].declines {
-      decline is :word(_) | :phrase(_) or decline == :gift(id) or decline == :kind(@gifts[id].kind)
-    }
+  // A gift is withheld exactly when something that they've declined covers that very gift.
+  claim if @people.has(who) and @gifts.has(id) {
+    result == not any decline in @people[who].declines { @covers(decline, id) }
   }
 
   person = @people.get(who) else return false
@@ -112,10 +146,17 @@ pub fn Setup.suits(self, who: PersonId, id: GiftId) -> Bool {
 // How many of a kind someone's bag should have. Nobody needs what they've declined.
 pub fn Setup.needed(self, who: PersonId, id: KindId) -> Int {
   claim 0 <= result <= max_per_bag
-  claim if @people.has(who) and @kinds.has(id) and result != @kinds[id].per_bag {
-    result == 0 and any decline in @people[who].declines {
-      decline is :word(_) | :phrase(_) or decline == :kind(id)
+  claim if @people.has(who) and @kinds.has(id) {
+    is_declined = any decline in @people[who].declines {
+      decline == :kind(id) or decline.names(@kinds[id])
     }
+
+    result == if is_declined { 0 } else { @kinds[id].per_bag }
+  }
+
+  // Nobody is done out of an essential while there's a gift of that kind that they would take.
+  claim every gift_id, gift in @gifts {
+    if gift.kind == id and @kinds.has(id) and @suits(who, gift_id) { result == @kinds[id].per_bag }
   }
 
   person = @people.get(who) else return 0

@@ -24,6 +24,20 @@ test "an essential isn't needed by someone who declines all of its kind" {
   expect [tea, socks, sweets].map(kind => party.needed(bob, kind)) == [1, 0, 0]
 }
 
+test "a word that no gift mentions withholds nothing, and drops no essential" {
+  var party = small_party()
+  party.people[ann].declines = [each(Decline.word("lilies"), Decline.phrase("tea and lilies"))]
+  expect party.gifts.all((id, _) => party.suits(ann, id))
+  expect [tea, socks].map(kind => party.needed(ann, kind)) == [1, 1]
+}
+
+test "an entry that's like a kind's name, but withholds none of its gifts, leaves it needed" {
+  var party = small_party()
+  party.kinds[tea].name = "No fries"
+  party.people[ann].declines = [:word("no fry")]
+  expect party.suits(ann, mint_tea) and party.needed(ann, tea) == 1
+}
+
 test "what's been bought comes out of the budget" {
   var party = small_party()
   party.budget = 20

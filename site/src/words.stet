@@ -11,6 +11,8 @@ const endings: List<(Text, Text)> = [
 // The things that one entry names, as they were typed: "nuts or no wool" names nuts and wool. An
 // entry that's nothing but separators stands for itself, so that it can be pointed out.
 pub fn things_in(entry: Str) -> List<Text> {
+  claim not result.is_empty()
+
   var pieces = List<Text>(), piece = ""
   for token in tokens_of(entry) {
     if separators.any(separator => token.equals_no_case_ascii(separator)) {
@@ -64,6 +66,12 @@ fn is_in_word(c: Char) -> Bool {
 // gift from someone by mistake does less harm than giving it by mistake. "Sugar-free" doesn't speak
 // of sugar.
 pub fn mentions(text: Str, word: Str) -> Bool {
+  // Nothing is found that isn't there. For a phrase, this only speaks of its first word.
+  claim if result {
+    (any form in forms_of(plain_words(word)) { text_search.fold(text).contains(form.cut(' ').0) })
+      or word.chars.any(c => is_picture(c) and text.contains("{c}"))
+  }
+
   sought = plain_words(word)
   if sought.is_empty() {
     return word.chars.any(c => is_picture(c) and text.contains("{c}"))
