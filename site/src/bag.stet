@@ -30,17 +30,40 @@ pub fn Bag.settled_items(self) -> List<Item> {
   if @is_packed { @items } else { pinned(@items) }
 }
 
-pub fn copies(items: [Item], id: GiftId) -> Int { items.count(item => item.gift == id) }
+pub fn copies(items: [Item], id: GiftId) -> Int {
+  claim result
+    == items.count(item => item == Item { gift: id })
+      + items.count(item => item == Item { gift: id, is_pinned: true })
+
+  items.count(item => item.gift == id)
+}
+
+// The claims below count from the gifts as they were entered, and share no helper with the code.
+pub spec fn cents_in(setup: Setup, items: [Item]) -> Int {
+  items.sum(item => if setup.gifts.get(item.gift) is some(gift) { gift.value.units } else { 0 })
+}
+
+pub spec fn count_of_kind(setup: Setup, items: [Item], kind: KindId) -> Int {
+  items.count(item => setup.gifts.get(item.gift) is some(gift) and gift.kind == kind)
+}
 
 pub fn worth(setup: Setup, items: [Item]) -> Money {
+  claim result.units == cents_in(setup, items)
+
   Money.units(items.sum(item => setup.value_of(item.gift).units))
 }
 
 // What the bag will be worth once the shopping is done.
-pub fn Bag.value(self, setup: Setup) -> Money { worth(setup, @items) + worth(setup, @to_buy) }
+pub fn Bag.value(self, setup: Setup) -> Money {
+  claim result.units == cents_in(setup, @items + @to_buy)
+
+  worth(setup, @items) + worth(setup, @to_buy)
+}
 
 // How many of a kind the bag will hold once the shopping is done.
 pub fn Bag.held(self, setup: Setup, kind: KindId) -> Int {
+  claim result == count_of_kind(setup, @items + @to_buy, kind)
+
   on_hand = @items.count(item => setup.is_of_kind(item.gift, kind))
   on_hand + @to_buy.count(item => setup.is_of_kind(item.gift, kind))
 }
@@ -48,5 +71,7 @@ pub fn Bag.held(self, setup: Setup, kind: KindId) -> Int {
 // How many more of a kind the bag would need even then. It's negative if there are more than
 // enough.
 pub fn Bag.shortfall(self, setup: Setup, kind: KindId) -> Int {
+  claim count_of_kind(setup, @items + @to_buy, kind) + result == setup.needed(@owner, kind)
+
   setup.needed(@owner, kind) - @held(setup, kind)
 }

@@ -1,8 +1,8 @@
 // A plan for the bags, which can't break the rules. The only way to make one is `Plan.new`, so the
 // code that evens out the bags, a volunteer's swap and a saved file can all only make suggestions.
 import json { Json }
-import ./bag { Bag, Item, Layout, worth }
-import ./setup { Money, Setup }
+import ./bag { Bag, Item, Layout, cents_in, count_of_kind, worth }
+import ./setup { GiftId, Money, Setup }
 import ./shopping
 import ./stock
 
@@ -45,6 +45,48 @@ pub fn Plan.money_left(self) -> Money {
   claim @cost() == 0 or @setup.spent() + @cost() + result == @setup.budget
 
   @setup.allowance() - @cost()
+}
+
+// The two rules about money again, in terms of what was entered, so that they don't rest on what
+// `needed`, `shortfall` or `worth` say. `returns _` only supposes that memory doesn't run out.
+pub proof fn essentials_come_first(plan: Plan, short: Bag, id: GiftId) {
+  spec setup = plan.setup
+
+  require plan.bags.has(short) and is_going_without(setup, short, id)
+  require shopping.would_fill_gap(setup, short, id) returns _
+
+  // No purchase takes any bag past what every bag should contain.
+  claim every bag in plan.bags {
+    every item in bag.to_buy {
+      kind = setup.gifts[item.gift].kind
+      if bag.shortfall(setup, kind) returns _ {
+        count_of_kind(setup, bag.items + bag.to_buy, kind)
+          <= (setup.kinds.get(kind)?.per_bag else 0)
+      }
+    }
+  }
+
+  // And buying one more for that bag would go over the budget.
+  claim setup.cents_spent() + cents_to_buy(plan) + setup.gifts[id].value.units > setup.budget.units
+
+  prove shopping.would_fill_gap(setup, short, id)
+  prove cents_to_buy(plan) == shopping.cents_of(setup, plan.bags)
+}
+
+pub proof fn stays_within_budget(plan: Plan) {
+  claim cents_to_buy(plan) == 0
+    or plan.setup.cents_spent() + cents_to_buy(plan) <= plan.setup.budget.units
+}
+
+spec fn cents_to_buy(plan: Plan) -> Int { plan.bags.sum(bag => cents_in(plan.setup, bag.to_buy)) }
+
+// Whether a bag has too few of a gift's kind, though that gift is for sale and would suit.
+spec fn is_going_without(setup: Setup, bag: Bag, id: GiftId) -> Bool {
+  gift = setup.gifts.get(id) else return false
+  kind = setup.kinds.get(gift.kind) else return false
+  gift.is_for_sale
+    and setup.suits(bag.owner, id)
+    and count_of_kind(setup, bag.items + bag.to_buy, gift.kind) < kind.per_bag
 }
 
 // A plan is saved as what was entered and where things are. Reading it goes through `Plan.new`, so

@@ -145,7 +145,7 @@ pub fn Setup.suits(self, who: PersonId, id: GiftId) -> Bool {
 
 // How many of a kind someone's bag should have. Nobody needs what they've declined.
 pub fn Setup.needed(self, who: PersonId, id: KindId) -> Int {
-  claim 0 <= result <= max_per_bag
+  claim 0 <= result <= (@kinds.get(id)?.per_bag else 0)
   claim if @people.has(who) and @kinds.has(id) {
     is_declined = any decline in @people[who].declines {
       decline == :kind(id) or decline.names(@kinds[id])
@@ -164,9 +164,17 @@ pub fn Setup.needed(self, who: PersonId, id: KindId) -> Int {
   if person.declines.any(decline => @rules_out_kind(decline, id)) { 0 } else { kind.per_bag }
 }
 
-pub fn Setup.value_of(self, id: GiftId) -> Price { @gifts.get(id)?.value else 0 }
+pub fn Setup.value_of(self, id: GiftId) -> Price {
+  claim if @gifts.has(id) { result == @gifts[id].value }
 
-pub fn Setup.is_of_kind(self, id: GiftId, kind: KindId) -> Bool { @gifts.get(id)?.kind == kind }
+  @gifts.get(id)?.value else 0
+}
+
+pub fn Setup.is_of_kind(self, id: GiftId, kind: KindId) -> Bool {
+  claim result == (@gifts.has(id) and @gifts[id].kind == kind)
+
+  @gifts.get(id)?.kind == kind
+}
 
 pub spec fn Setup.cents_spent(self) -> Int {
   @gifts.values().sum(gift => gift.value.units * gift.bought)

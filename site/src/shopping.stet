@@ -4,6 +4,8 @@ import ./bag { Bag, Item, Layout }
 import ./setup { GiftId, KindId, Money, PersonId, Setup }
 
 pub fn can_buy(setup: Setup, owner: PersonId, id: GiftId) -> Bool {
+  claim result == (setup.suits(owner, id) and setup.gifts[id].is_for_sale)
+
   setup.gifts.get(id) is some(gift) and gift.is_for_sale and setup.suits(owner, id)
 }
 

@@ -35,6 +35,14 @@ pub type Cause = over_budget | not_for_sale
 pub data Missing { key kind: KindId, count: Int, cause: Cause }
 
 pub fn missing_from(setup: Setup, bag: Bag) -> List<Missing> {
+  claim every gap in result {
+    gap.count == bag.shortfall(setup, gap.kind) and gap.count > 0
+  }
+
+  claim every kind, _ in setup.kinds {
+    bag.shortfall(setup, kind) <= 0 or any gap in result { gap.kind == kind }
+  }
+
   setup.kinds.keys().filter(kind => bag.shortfall(setup, kind) > 0).map(kind => Missing {
     kind,
     count: bag.shortfall(setup, kind),
