@@ -5,17 +5,28 @@ import ./helpers {
   wool_socks,
 }
 import ./model { Sketch }
+import ./purchases
 import ./setup { Decline, Money, Person }
 import ./tally
 
-test "any party's bags keep the rules, and waste nothing" (sketch: Sketch) {
-  party = model.party_from(sketch)
-  plan = fill(party)
-  model.expect_rules_kept(plan)
-  model.expect_no_essential_wasted(plan)
-  for item in plan.spare {
-    expect party.people.all((who, _) => model.is_declined(party, who, item.gift))
+test "any party's bags keep the rules, and waste nothing" (sketch: Sketch, seed: u32) {
+  for party in [sketch, model.busy_sketch(seed)].map(model.party_from) {
+    plan = fill(party)
+    model.expect_rules_kept(plan)
+    model.expect_no_essential_wasted(plan)
+    for item in plan.spare {
+      expect party.people.all((who, _) => model.is_declined(party, who, item.gift))
+    }
   }
+}
+
+test "busy parties have declines of every sort, extras to buy, and too little money" {
+  plans = List.filled_by(100, seed => fill(model.party_from(model.busy_sketch(u32(seed)))))
+  declines = plans.flat_map(plan => plan.setup.people.values()).flat_map(person => person.declines)
+  expect declines.count(decline => decline is :phrase(_)) >= 50
+  expect declines.count(decline => decline.things().size > 1) >= 50
+  expect plans.count(is_short_of_money) >= 15
+  expect plans.count(plan => purchases.list(plan).any(row => row.essential < row.count)) >= 15
 }
 
 test "a plan is made again exactly from its own layout" (sketch: Sketch) {

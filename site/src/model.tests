@@ -1,20 +1,51 @@
 // Generated parties, and the brief's rules in the plainest form, to check any plan against. This
 // shares no code with the rules that it checks.
+import random
 import ./bag { Bag }
 import ./plan { Plan }
 import ./setup { Decline, Gift, GiftId, Kind, KindId, Money, Person, PersonId, Setup }
 
 pub type Small = Int where 0 <= it <= 7
 
+// All that's written about a generated gift. Its name is a label and a number.
+const kind_names: List<Text> = ["Tea", "Socks", "Sweet treats"]
+const ingredients: List<Text> = ["nuts", "wool", "sugar", "(dark chocolate)"]
+
+const labels: List<Text> = [
+  "Gift", "Peanut bar", "Wool and silk wrap", "Silk and wool mat", "Dark-chocolate tin",
+  "Dark rum chocolate", "Sugar-free mint", "Tea towel",
+]
+
+// What someone might type, with where it's found and the kind that it names, worked out by hand.
+pub table Word | typed: Str       | found_in: List<Text>                       | kind: Str {
+  lilies       | "lilies"         | []                                         | ""
+  nuts         | "Nuts"           | ["nuts", "Peanut bar"]                     | ""
+  wool         | "wool"           | ["wool", "Wool and silk wrap", "Silk and wool mat"] | ""
+  sugar        | "sugar"          | ["sugar"]                                  | ""
+  chocolate    | "dark chocolate" | ["(dark chocolate)", "Dark-chocolate tin"] | ""
+  allergy      | "nut allergy"    | []                                         | ""
+  tea          | "tea"            | ["Tea", "Tea towel"]                       | "Tea"
+  sock         | "SOCK"           | ["Socks"]                                  | "Socks"
+  treats       | "treats"         | ["Sweet treats"]                           | ""
+  sweet_treat  | "sweet treat"    | ["Sweet treats"]                           | "Sweet treats"
+}
+
+const joints: List<Text> = [" or no ", " and ", " or ", " & ", "/", ", ", "; "]
+
 pub data GiftSketch {
   kind: Small,
   half_dollars: u8,
   donated: Small,
   is_for_sale: Bool,
-  has_nuts: Bool,
+  label: Small,
+  contains: List<Small>,
 }
 
-pub data PersonSketch { kind: Small?, gift: Small?, avoids_nuts: Bool }
+pub type EntrySketch =
+  | typed(first: Word, others: List<(Small, Word)>)
+  | phrase(label: Small)  // As the name of a removed gift is kept.
+
+pub data PersonSketch { kind: Small?, gift: Small?, entries: List<EntrySketch> }
 
 pub data Sketch {
   per_bag: (Small, Small, Small),
@@ -23,46 +54,112 @@ pub data Sketch {
   dollars: u8,
 }
 
+// A generated Sketch is usually tiny. This one has a full table, and often too little money.
+pub fn busy_sketch(seed: u32) -> Sketch {
+  var rng = random.new(seed)
+  gifts = List.filled_by(4 + rng.below(5), _ => GiftSketch {
+    kind: Small(rng.below(3)),
+    half_dollars: u8(rng.below(16)),
+    donated: Small(rng.below(5)),
+    is_for_sale: rng.below(4) > 0,
+    label: Small(rng.below(8)),
+    contains: List.filled_by(rng.below(2), _ => Small(rng.below(4))),
+  })
+
+  people = List.filled_by(3 + rng.below(4), _ => {
+    words = List.filled_by(3, _ => (Small(rng.below(7)), Word.all[rng.below(Word.all.size)]))
+    PersonSketch {
+      kind: Small.of(rng.below(64)),
+      gift: Small.of(rng.below(12)),
+      entries: match rng.below(4) {
+        0 => []
+        1 => [:phrase(Small(rng.below(8)))]
+        else => [:typed(words[0].1, words[1..=rng.below(3)].list())]
+      },
+    }
+  })
+
+  per_bag = (Small(rng.below(3)), Small(1 + rng.below(2)), Small(rng.below(3)))
+  Sketch { per_bag, gifts, people, dollars: u8(rng.below(60)) }
+}
+
 pub fn party_from(sketch: Sketch) -> Setup {
   var party = Setup { budget: Money.units(Int(sketch.dollars) * 100) }
   for at, count in [sketch.per_bag.0, sketch.per_bag.1, sketch.per_bag.2] {
-    party.kinds[KindId(at)] = Kind { name: "Kind {at}", per_bag: count % 3 }
+    party.kinds[KindId(at)] = Kind { name: kind_names[at], per_bag: count % 3 }
   }
 
-  for at, gift in sketch.gifts.first_items(8) {
-    party.gifts[GiftId(at)] = Gift {
-      name: "Gift {at}",
-      kind: KindId(gift.kind % 3),
-      value: Money.units(Int(gift.half_dollars % 32) * 50),
-      donated: gift.donated,
-      is_for_sale: gift.is_for_sale,
-      contains: if gift.has_nuts { ["nuts"] } else { [] },
-    }
-  }
-
+  for at, gift in sketch.gifts.first_items(8) { party.gifts[GiftId(at)] = gift_from(gift, at) }
   for at, person in sketch.people.first_items(6) {
-    var declines = List<Decline>()
-    if person.kind is some(kind) { declines.push(:kind(KindId(kind % 3))) }
-    if person.gift is some(gift) { declines.push(:gift(GiftId(gift))) }
-    if person.avoids_nuts { declines.push(:word("Nuts")) }
-    party.people[PersonId(at)] = Person { name: "Person {at}", declines }
+    party.people[PersonId(at)] = Person { name: "Person {at}", declines: declines_from(person) }
   }
 
   party
 }
 
+pub fn gift_from(sketch: GiftSketch, number: Int) -> Gift {
+  Gift {
+    name: "{labels[sketch.label]} #{number.zero_pad(3)}",
+    kind: KindId(sketch.kind % 3),
+    value: Money.units(Int(sketch.half_dollars % 32) * 50),
+    donated: sketch.donated,
+    is_for_sale: sketch.is_for_sale,
+    contains: sketch.contains.first_items(2).map(pick => copy ingredients[pick % 4]),
+  }
+}
+
+pub fn declines_from(sketch: PersonSketch) -> List<Decline> {
+  var declines = List<Decline>()
+  if sketch.kind is some(kind) { declines.push(:kind(KindId(kind % 3))) }
+  if sketch.gift is some(gift) { declines.push(:gift(GiftId(gift))) }
+  for entry in sketch.entries.first_items(2) {
+    declines.push(match entry {
+      :phrase(label) => :phrase(labels[label])
+      :typed(first, others) => {
+        rest = others.first_items(2).map(((joint, word)) => "{joints[joint % 7]}{word.typed}")
+        :word("{first.typed}{rest.join("")}")
+      }
+    })
+  }
+
+  declines
+}
+
+fn words_in(entry: Str) -> List<Word> {
+  var barred = Text(entry)
+  for joint in joints { barred = barred.replace(joint, "|") }
+  things = barred.split('|').list()
+  Word.all.filter(word => things.has(word.typed))
+}
+
 pub fn is_declined(party: Setup, who: PersonId, id: GiftId) -> Bool {
-  (declines, gift) = (party.people[who].declines, party.gifts[id])
-  declines.has(:gift(id))
-    or declines.has(:kind(gift.kind))
-    or (declines.has(:word("Nuts")) and gift.contains.has("nuts"))
+  gift = party.gifts[id]
+  label = Text(gift.name.cut_text(" #").0)
+  written = [label, party.kinds[gift.kind].name] + gift.contains
+  party.people[who].declines.any(decline => match decline {
+    :kind(kind) => kind == gift.kind
+    :gift(other) => other == id
+    :phrase(name) => name == gift.name or name == label
+    :word(entry) => entry == gift.name
+      or words_in(entry).any(word => word.found_in.any(text => written.has(text)))
+  })
+}
+
+pub fn needs(party: Setup, who: PersonId, id: KindId) -> Int {
+  is_excused = party.people[who].declines.any(decline => {
+    decline == :kind(id)
+      or (decline is :word(entry)
+        and words_in(entry).any(word => word.kind == party.kinds[id].name))
+  })
+
+  if is_excused { 0 } else { party.kinds[id].per_bag }
 }
 
 // How many more of this gift's kind the bag holds than it should.
 fn surplus(party: Setup, bag: Bag, id: GiftId) -> Int {
   kind = party.gifts[id].kind
   (bag.items + bag.to_buy).count(item => party.gifts[item.gift].kind == kind)
-    - party.kinds[kind].per_bag
+    - needs(party, bag.owner, kind)
 }
 
 pub fn expect_rules_kept(plan: Plan) {
@@ -74,6 +171,8 @@ pub fn expect_rules_kept(plan: Plan) {
   buys_extras = plan.bags.any(bag => bag.to_buy.any(item => surplus(party, bag, item.gift) > 0))
 
   expect left >= 0
+  expect plan.bags.map(bag => bag.owner) == party.people.keys()
+  expect plan.bags.all(bag => bag.to_buy.all(item => party.gifts[item.gift].is_for_sale))
   for id, gift in party.gifts {
     expect on_hand.count(item => item.gift == id) == gift.donated + gift.bought
     for bag in plan.bags {
@@ -97,6 +196,44 @@ pub fn expect_no_essential_wasted(plan: Plan) {
     for bag in plan.bags {
       expect is_declined(party, bag.owner, item.gift)
         or surplus(party, Bag { ..bag, to_buy: [] }, item.gift) >= 0
+    }
+  }
+}
+
+test "each person is refused just the gifts that they declined, and needs all the other kinds" (
+  sketch: Sketch,
+) {
+  party = party_from(sketch)
+  for who, _ in party.people {
+    for id, _ in party.gifts { expect party.suits(who, id) != is_declined(party, who, id) }
+    for id, _ in party.kinds { expect party.needed(who, id) == needs(party, who, id) }
+  }
+}
+
+test "each word and phrase is found just where the model says" {
+  gift = GiftSketch {
+    kind: 0,
+    half_dollars: 0,
+    donated: 1,
+    is_for_sale: true,
+    label: 0,
+    contains: [],
+  }
+
+  entries = Word.all.map(word => EntrySketch.typed(word, []))
+    + List.filled_by(labels.size, at => EntrySketch.phrase(Small(at)))
+  for entry in entries {
+    person = PersonSketch { kind: none, gift: none, entries: [entry] }
+    for pick in 0..=7 {
+      gifts: List<GiftSketch> = [
+        GiftSketch { ..gift, label: pick, kind: 1 },
+        GiftSketch { ..gift, contains: [pick], kind: 2 },
+        GiftSketch { ..gift, kind: pick },
+      ]
+      party = party_from(Sketch { per_bag: (1, 1, 1), gifts, people: [person], dollars: 0 })
+      who = PersonId(0)
+      for id, _ in party.gifts { expect party.suits(who, id) != is_declined(party, who, id) }
+      for id, _ in party.kinds { expect party.needed(who, id) == needs(party, who, id) }
     }
   }
 }
