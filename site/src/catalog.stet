@@ -8,18 +8,49 @@ pub fn is_gift_name_taken(setup: Setup, name: Str, except: GiftId?) -> Bool {
 
 // Adds a gift, or replaces the one that has this id. What has been bought stays bought.
 pub fn save_gift(edit setup: Setup, id: GiftId?, gift: Gift) {
+  claim setup.budget == (old setup).budget and identical(setup.people, (old setup).people)
+  claim every other, earlier in (old setup).gifts {
+    setup.gifts.get(other)
+      == if other == id { Gift { ..gift, bought: earlier.bought } } else { earlier }
+  }
+
+  // Only correcting the price of something that was bought changes what has been spent.
+  claim setup.cents_spent() - (old setup).cents_spent()
+    == if id is some(known) and (old setup).gifts.get(known) is some(earlier) {
+      (gift.value.units - earlier.value.units) * earlier.bought
+    } else {
+      0
+    }
+
   if id is some(known) and setup.gifts.get(known) is some(earlier) {
     setup.gifts[known] = Gift { ..gift, bought: earlier.bought }
   } else {
     last = setup.gifts.map((other, _) => Int(other)).max() else 0
-    setup.gifts[GiftId(last + 1)] = gift
+    setup.gifts[GiftId(last + 1)] = Gift { ..gift, bought: 0 }
   }
 }
 
-pub fn remove_gift(edit setup: Setup, id: GiftId) {
-  name = copy (setup.gifts.get(id)?.name else return)
-  keep_as_word(edit setup, :gift(id), name)
+// Returns false if some have been bought. The gift then stays, or the money that went on it would
+// be offered again.
+pub fn remove_gift(edit setup: Setup, id: GiftId) -> Bool {
+  claim result == (((old setup).gifts.get(id)?.bought else 0) == 0)
+  claim if result { not setup.gifts.has(id) } else { identical(setup, old setup) }
+  claim every other: GiftId {
+    other == id or setup.gifts.get(other) == (old setup).gifts.get(other)
+  }
+
+  claim setup.cents_allowed() == (old setup).cents_allowed()
+  claim setup.cents_spent() == (old setup).cents_spent()
+
+  gift = copy (setup.gifts.get(id) else return true)
+  if gift.bought > 0 { return false }
+  keep_as_word(edit setup, :gift(id), gift.name)
   setup.gifts.retain((other, _) => other != id)
+  true
+}
+
+pub spec fn has_same_gifts_and_budget(after: Setup, before: Setup) -> Bool {
+  identical(after.gifts, before.gifts) and after.budget == before.budget
 }
 
 pub fn is_kind_name_taken(setup: Setup, name: Str, except: KindId?) -> Bool {
@@ -27,12 +58,16 @@ pub fn is_kind_name_taken(setup: Setup, name: Str, except: KindId?) -> Bool {
 }
 
 pub fn add_kind(edit setup: Setup, name: Str) {
+  claim has_same_gifts_and_budget(setup, old setup)
+
   last = setup.kinds.map((id, _) => Int(id)).max() else 0
   setup.kinds[KindId(last + 1)] = Kind { name }
 }
 
 // Someone who declined the kind by its old name goes on declining it.
 pub fn rename_kind(edit setup: Setup, id: KindId, name: Str) {
+  claim has_same_gifts_and_budget(setup, old setup)
+
   earlier = copy (setup.kinds.get(id) else return)
   for who in setup.people.keys() {
     edit declines = setup.people[who].declines
@@ -47,6 +82,8 @@ pub fn has_gifts(setup: Setup, id: KindId) -> Bool { setup.gifts.any((_, gift) =
 
 // A kind that still has gifts stays.
 pub fn remove_kind(edit setup: Setup, id: KindId) {
+  claim has_same_gifts_and_budget(setup, old setup)
+
   name = copy (setup.kinds.get(id)?.name else return)
   if has_gifts(setup, id) { return }
   keep_as_word(edit setup, :kind(id), name)
@@ -55,6 +92,8 @@ pub fn remove_kind(edit setup: Setup, id: KindId) {
 
 // Someone who declined a thing still doesn't want it if it's removed and then entered again.
 fn keep_as_word(edit setup: Setup, removed: Decline, name: Str) {
+  claim has_same_gifts_and_budget(setup, old setup)
+
   // As a typed entry, "Tea and biscuits" would rule out all the tea.
   kept: Decline = if words.things_in(name) == [name] { :word(name) } else { :phrase(name) }
   for who in setup.people.keys() {

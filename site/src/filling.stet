@@ -11,6 +11,8 @@ import ./top_up
 // Fills the bags afresh, except that what's pinned or packed in `earlier` stays where it is, if it
 // still can.
 pub fn fill(setup: Setup, earlier: Layout = Layout {}) -> Plan {
+  claim identical(result.setup, setup)
+
   var kept = copy earlier
   for edit bag in kept.bags { bag.items = bag.settled_items() }
 
@@ -25,6 +27,8 @@ pub fn fill(setup: Setup, earlier: Layout = Layout {}) -> Plan {
 // The plan after something that was entered has changed. Slips may have been printed by now, so the
 // things on the table are moved only if the change could make a difference to them.
 pub fn refill(plan: Plan, setup: Setup) -> Plan {
+  claim identical(result.setup, setup)
+
   if facts_of(setup) != facts_of(plan.setup) { return fill(setup, plan.layout()) }
   if setup.budget == plan.setup.budget { return Plan(setup, plan.layout()) }
 

@@ -77,10 +77,6 @@ fn save(id: GiftId?, gift: Gift) {
   party.enter(entered => catalog.save_gift(edit entered, id, gift))
 }
 
-fn remove(id: GiftId) {
-  party.enter(entered => catalog.remove_gift(edit entered, id))
-}
-
 // With no `id`, it adds a gift, and then stays open for the next.
 pub view GiftForm(id: GiftId?, on.close) {
   var draft = if id is some(known) and party.setup.gifts.get(known) is some(gift) {
@@ -106,28 +102,32 @@ pub view GiftForm(id: GiftId?, on.close) {
     Window.focus("gift-name")
   }
 
+  fn remove(known: GiftId) {
+    if not party.enter(entered => catalog.remove_gift(edit entered, known)) {
+      @problem = "Money has been spent on this, so it stays. If it wasn’t bought after all, say so "
+        + "on the Shopping screen first."
+      return
+    }
+
+    toasts.show("Removed the gift. Undo will bring it back.")
+    on.close()
+  }
+
   // A stray tap outside shouldn't lose a half-filled form, as it would with a plain Dialog.
   <dialog.AlertDialog aria-label={@title} on.close={on.close()}>
     <form on.submit={submit()}>
       <h2>{@title}</h2>
       <Fields draft={edit @draft}/>
+      if id is some(known) and party.setup.gifts.get(known) is some(gift) and gift.bought > 0 {
+        <p class="muted">"{gift.bought} bought so far, so a new worth changes what was spent."</p>
+      }
       if @problem is some(message) { <p class="danger" role="alert">{message}</p> }
       if @last_added is some(name) {
         <p class="success" role="status">"Added {name}. What’s next?"</p>
       }
       <footer>
         if id is some(known) {
-          <button
-            type="button"
-            class="ghost remove"
-            on.click={
-              toasts.show("Removed the gift. Undo will bring it back.")
-              remove(known)
-              on.close()
-            }
-          >
-            "Remove"
-          </button>
+          <button type="button" class="ghost remove" on.click={remove(known)}>"Remove"</button>
         }
         <button type="button" on.click={on.close()}>
           if id is none { "Close" } else { "Cancel" }

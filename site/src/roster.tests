@@ -93,7 +93,7 @@ test "a gift from the list is just that gift, and its name stays whole once it's
   // Its name is then declined as a phrase, and "cotton & sock" is one that another gift mentions.
   letters = gift.name.chars.filter(c => c is 'a'..='z' | 'A'..='Z').map(c => "{c}").join("")
   others: List<Text> = if letters == "cottonsock" { ["Cotton socks"] } else { [] }
-  catalog.remove_gift(edit party, id)
+  expect catalog.remove_gift(edit party, id)
   expect ruled_out(party, ann) == others and party.needed(ann, tea) == 1
   catalog.save_gift(edit party, none, gift)
   expect ruled_out(party, ann) == others + [gift.name]
@@ -103,7 +103,7 @@ test "a removed gift's name rules out the gifts that mention the whole of it" {
   var party = small_party()
   party.gifts[brittle].name = "cotton & sock"
   party.people[ann].declines = [:gift(brittle)]
-  catalog.remove_gift(edit party, brittle)
+  expect catalog.remove_gift(edit party, brittle)
   expect ruled_out(party, ann) == ["Cotton socks"]
 }
 

@@ -1,4 +1,4 @@
-import test_tabs { css }
+import test_tabs { css, open_tab }
 import ./visits { bag_values, contents, go_to, money_figures, open_with, set_budget, tea_party }
 
 with test_tabs
@@ -42,11 +42,44 @@ test "correcting a price keeps what was bought, and changes what was spent" {
   tab.click("Tick off Cotton socks")
   go_to(tab, "Gifts")
   tab.click("Change Cotton socks")
+  expect tab.is_visible("2 bought so far, so a new worth changes what was spent.")
   tab.type("Worth each ($)", "6")
   tab.click("Save")
   expect tab.count(css("td", text: "0 (+2 bought)")) == 1
   go_to(tab, "Shopping")
   expect money_figures(tab)[0] == "Spent $12.00"
+}
+
+test "a gift that was bought can be removed only once that's been taken back" {
+  tab = open_with(tea_party())
+  go_to(tab, "Shopping")
+  tab.click("Tick off Cotton socks")
+  go_to(tab, "Gifts")
+  tab.click("Change Cotton socks")
+  tab.click("Remove")
+  expect tab.has_text(css("form .danger"), "Money has been spent on this, so it stays.")
+  tab.click("Cancel")
+  go_to(tab, "Shopping")
+  expect money_figures(tab) == ["Spent $10.00", "To buy $4.00", "Left over $6.00"]
+
+  tab.click("Cotton socks wasn’t bought")
+  go_to(tab, "Gifts")
+  tab.click("Change Cotton socks")
+  tab.click("Remove")
+  expect tab.is_visible("Removed the gift. Undo will bring it back.")
+  expect tab.count(css("dialog")) == 0 and tab.count(css("tbody tr")) == 4
+}
+
+test "what one tab ticks off stays spent, whatever another does with a form that it had open" {
+  shopper = open_with(tea_party())
+  editor = open_tab("/")
+  go_to(editor, "Gifts")
+  editor.click("Change Cotton socks")
+  editor.type("What is it?", "Bed socks")
+  go_to(shopper, "Shopping")
+  shopper.click("Tick off Cotton socks")
+  editor.click(each("Save", "Remove"))
+  expect money_figures(shopper) == ["Spent $10.00", "To buy $4.00", "Left over $6.00"]
 }
 
 test "a double click ticks off one row, and not the next one too" {

@@ -1,0 +1,18 @@
+import ./filling
+import ./helpers { brittle, cotton_socks }
+import ./purchases
+import ./visits { tea_party }
+
+test "a gift that has been bought can't be removed, so its money isn't spent twice" {
+  plan = purchases.mark_bought(filling.fill(tea_party()), cotton_socks)
+  var party = copy plan.setup
+  expect not remove_gift(edit party, cotton_socks)
+  after = filling.refill(plan, party)
+  expect after.setup.spent() == 10 and after.cost() == 4 and after == plan
+}
+
+test "a gift that's only on the shopping list can be removed" {
+  var party = purchases.mark_bought(filling.fill(tea_party()), cotton_socks).setup
+  expect remove_gift(edit party, brittle)
+  expect not party.gifts.has(brittle) and party.spent() == 10
+}
