@@ -1,12 +1,12 @@
 import random
 import ./bag { Bag, Item }
 import ./helpers {
-  ann, bob, brittle, cotton_socks, cy, earl_grey, gifts_in, loose, mint_tea, small_party,
-  wool_socks,
+  ann, bob, brittle, cotton_socks, cy, earl_grey, gifts_in, loose, mint_tea, small_party, socks,
+  tea, wool_socks,
 }
 import ./model { Sketch }
 import ./purchases
-import ./setup { Decline, Money, Person }
+import ./setup { Budget, Decline, Money, Person }
 import ./tally
 
 test "any party's bags keep the rules, and waste nothing" (sketch: Sketch, seed: u32) {
@@ -96,6 +96,77 @@ test "the budget that's offered does buy every essential that's for sale" (sketc
   plan = fill(model.party_from(Sketch { ..sketch, dollars: sketch.dollars % 16 }))
   raised = refill(plan, Setup { ..plan.setup, budget: tally.summary(plan).budget_needed })
   expect tally.summary(raised).missing == tally.summary(raised).not_for_sale
+}
+
+// Each needs two pairs of socks, and two of Wool socks at $5 have been donated. Bob won't have the
+// Cotton socks at $3.
+fn socks_party(budget: Budget) -> Setup {
+  var party = Setup { ..small_party(), budget }
+  party.people.retain((who, _) => who != cy)
+  party.people[bob].declines = [:gift(cotton_socks)]
+  party.kinds[tea].per_bag = 0
+  party.kinds[socks].per_bag = 2
+  party.gifts[wool_socks] = Gift { ..party.gifts[wool_socks], value: 5, donated: 2 }
+  party.gifts[cotton_socks].value = 3
+  party
+}
+
+fn contents(plan: Plan) -> List<List<GiftId>> {
+  plan.bags.map(bag => gifts_in(bag.items + bag.to_buy).sorted())
+}
+
+test "one bag gets both donations, if that's how the money fills every gap" {
+  both: List<List<GiftId>> = [[cotton_socks, cotton_socks], [wool_socks, wool_socks]]
+  expect contents(fill(socks_party(6))) == both
+  expect contents(refill(fill(socks_party(each(0, 8, 99))), socks_party(6))) == both
+}
+
+test "each bag gets one donation, if giving both to one would fill no more gaps" {
+  expect contents(fill(socks_party(0))) == [[wool_socks], [wool_socks]]
+  expect contents(fill(socks_party(3))) == [[wool_socks, cotton_socks], [wool_socks]]
+}
+
+fn expect_most_gaps_filled(plan: Plan) {
+  party = plan.setup
+  empty = party.people.keys().map(owner => Bag { owner })
+  table = party.gifts.keys().flat_map(id => List.filled(party.gifts[id].stock(), id))
+  expect model.count_missing(party, plan.bags) == model.fewest_missing(party, empty, table)
+}
+
+test "no way of sharing and shopping fills more gaps, before or after the budget changes" (
+  seed: u32,
+  dollars: u8,
+) {
+  plan = fill(model.party_from(model.busy_sketch(seed)))
+  expect_most_gaps_filled(plan)
+  budget = Money.units(Int(dollars % 32) * 100)
+  expect_most_gaps_filled(refill(plan, Setup { ..plan.setup, budget }))
+}
+
+// Few busy parties are as tight as these, where each donation and each dollar matters.
+test "the most gaps are filled for any three people and three gifts of a kind" {
+  set_time_limit(120s)
+  (cheap, middling, dear) = (brittle, cotton_socks, wool_socks)
+  refusals: List<List<GiftId>> = [
+    [],
+    [cheap],
+    [middling],
+    [dear],
+    [cheap, middling],
+    [cheap, dear],
+    [middling, dear],
+  ]
+  for tastes in 0..7 * 7 * 7 {
+    var party = Setup { ..socks_party(0), people: small_party().people }
+    party.gifts[brittle] = Gift { ..party.gifts[brittle], kind: socks, donated: tastes % 2 }
+    for at, who in [ann, bob, cy] {
+      party.people[who].declines = refusals[tastes / 7.pow(at) % 7].map(id => Decline.gift(id))
+    }
+
+    for budget in [0, 3, 6, 9, 12, 15] {
+      expect_most_gaps_filled(fill(Setup { ..party, budget: Money.units(budget * 100) }))
+    }
+  }
 }
 
 test "a party of 150 keeps the rules, and its bags come within two dollars of each other" {

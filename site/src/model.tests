@@ -200,6 +200,59 @@ pub fn expect_no_essential_wasted(plan: Plan) {
   }
 }
 
+// How many essentials the bags will be without.
+pub fn count_missing(party: Setup, bags: [Bag]) -> Int {
+  bags.sum(bag => party.kinds.keys().sum(kind => gaps(party, bag, kind)))
+}
+
+fn gaps(party: Setup, bag: Bag, kind: KindId) -> Int {
+  held = (bag.items + bag.to_buy).count(item => party.gifts[item.gift].kind == kind)
+  max(needs(party, bag.owner, kind) - held, 0)
+}
+
+// The donations of one kind that have been used, and how many gaps have been filled so far.
+data Way { used: List<GiftId>, filled: Int }
+
+// The fewest essentials that could be missing if `bags` were added to, by trying every donation and
+// every purchase in every gap. `free` is what's left on the table.
+pub fn fewest_missing(party: Setup, bags: [Bag], free: [GiftId]) -> Int {
+  spent = party.gifts.values().sum(gift => gift.value.units * gift.bought)
+  money = max(party.budget.units - spent, 0)
+  var costs = Map.of_pairs([(Way { used: [], filled: 0 }, 0)])
+  for kind in party.kinds.keys() {
+    for bag in bags {
+      suitable = party.gifts.keys()
+        .filter(id => party.gifts[id].kind == kind and not is_declined(party, bag.owner, id))
+      for _ in 0..gaps(party, bag, kind) {
+        for way, cost in copy costs {
+          for id in suitable {
+            (gift, filled) = (party.gifts[id], way.filled + 1)
+            if gift.is_for_sale and cost + gift.value.units <= money {
+              keep_cheaper(edit costs, Way { ..way, filled }, cost + gift.value.units)
+            }
+
+            is_left = way.used.count(other => other == id) < free.count(other => other == id)
+            if is_left and not bag.is_packed {
+              keep_cheaper(edit costs, Way { used: (way.used + [id]).sorted(), filled }, cost)
+            }
+          }
+        }
+      }
+    }
+
+    // What was used of this kind makes no difference to the next.
+    for way, cost in replace(edit costs, Map()) {
+      keep_cheaper(edit costs, Way { ..way, used: [] }, cost)
+    }
+  }
+
+  count_missing(party, bags) - (costs.keys().map(way => way.filled).max() else 0)
+}
+
+fn keep_cheaper(edit costs: Map<Way, Int>, way: Way, cost: Int) {
+  costs[way] = min(cost, costs.get(way) else cost)
+}
+
 test "each person is refused just the gifts that they declined, and needs all the other kinds" (
   sketch: Sketch,
 ) {
