@@ -1,0 +1,268 @@
+// Whole sittings at the page, as lists of steps. Each step is checked against what the volunteers
+// would remember: what they paid, what they packed and what they pinned.
+import json
+import random
+import ./bag { Bag, Item }
+import ./catalog
+import ./filling
+import ./model { GiftSketch, PersonSketch, Small }
+import ./moves { Pick, Place }
+import ./plan { Plan }
+import ./purchases
+import ./roster
+import ./setup { GiftId, KindId, Money, PersonId, Setup }
+import ./tally
+
+// A number picks one of the things, people or gifts that there are by then.
+type Step =
+  | move(thing: u8, to: u8)
+  | swap(first: u8, second: u8)
+  | pack(who: u8, is_packed: Bool)
+  | tick_off(gift: u8)
+  | reopen
+  | enter(Entry)
+
+type Entry =
+  | budget(dollars: u8)
+  | per_bag(kind: u8, count: Small)
+  | add_gift(GiftSketch)
+  | change_gift(gift: u8, to: GiftSketch)
+  | remove_gift(gift: u8)
+  | not_bought(gift: u8)
+  | add_person
+  | remove_person(who: u8)
+  | decline(who: u8, what: PersonSketch)
+
+fn one_of<T: Copy>(choices: [T], pick: u8) -> T? {
+  if choices.is_empty() { none } else { choices[pick % choices.size] }
+}
+
+fn make_entry(edit party: Setup, entry: Entry, turn: Int) {
+  (gifts, people) = (party.gifts.keys(), party.people.keys())
+  match entry {
+    :budget(dollars) => party.budget = Money.units(Int(dollars % 64) * 100)
+    :per_bag(kind, count) => party.kinds[KindId(kind % 3)].per_bag = count % 3
+    :add_gift(gift) => catalog.save_gift(edit party, none, model.gift_from(gift, 100 + turn))
+    :change_gift(pick, gift) =>
+      catalog.save_gift(edit party, one_of(gifts, pick), model.gift_from(gift, 100 + turn))
+    :remove_gift(pick) => _ = catalog.remove_gift(edit party, one_of(gifts, pick) else return)
+    :not_bought(pick) => party.gifts[one_of(gifts, pick) else return].bought = 0
+    :add_person => _ = roster.add_people(edit party, ["Guest {turn}"])
+    :remove_person(pick) => party.people.retain((who, _) => who != one_of(people, pick))
+    :decline(pick, what) =>
+      party.people[one_of(people, pick) else return].declines = model.declines_from(what)
+  }
+}
+
+fn picks_in(plan: Plan) -> List<Pick> {
+  var picks = plan.spare.map(item => Pick { place: :spare, gift: item.gift })
+  for bag in plan.bags {
+    for at, item in bag.items + bag.to_buy {
+      picks.push(Pick { place: :bag(bag.owner), gift: item.gift, is_to_buy: at >= bag.items.size })
+    }
+  }
+
+  picks
+}
+
+// What's picked up in a step, and where it goes.
+fn trips_of(plan: Plan, step: Step) -> List<(Pick, Place)> {
+  picks = picks_in(plan)
+  match step {
+    :move(thing, to) => {
+      pick = one_of(picks, thing) else return []
+      places = plan.bags.map(bag => Place.bag(bag.owner)) + [Place.spare]
+      [(pick, one_of(places.filter(place => place != pick.place), to) else return [])]
+    }
+    :swap(a, b) => {
+      first = one_of(picks, a) else return []
+      others = picks.filter(pick => pick.place != first.place and pick.gift != first.gift)
+      second = one_of(others, b) else return []
+      [(first, second.place), (second, first.place)]
+    }
+    else => []
+  }
+}
+
+fn take_step(plan: Plan, step: Step, turn: Int) -> Plan {
+  match step {
+    :move(_, _) | :swap(_, _) => match trips_of(plan, step) {
+      [(pick, to)] => moves.move(plan, pick, to) catch _ { plan }
+      [(first, _), (second, _)] => moves.swap(plan, first, second) catch _ { plan }
+      else => plan
+    }
+    :pack(pick, is_packed) =>
+      moves.set_packed(plan, one_of(plan.setup.people.keys(), pick) else return plan, is_packed)
+    :tick_off(pick) =>
+      purchases.mark_bought(plan, one_of(purchases.list(plan), pick)?.gift else return plan)
+    :reopen => json.try_decode<Plan>(json.encode(plan)) else panic("a saved plan can be read")
+    :enter(entry) => {
+      var party = copy plan.setup
+      make_entry(edit party, entry, turn)
+      filling.refill(plan, party)
+    }
+  }
+}
+
+// Money is spent by ticking off, and comes back only if someone says that it was never spent, or
+// corrects the price.
+fn expect_money_remembered(before: Plan, step: Step, after: Plan) {
+  gifts = before.setup.gifts
+  change = match step {
+    :tick_off(pick) => one_of(purchases.list(before), pick)?.total.units else 0
+    :enter(:not_bought(pick)) if one_of(gifts.keys(), pick) is some(id) =>
+      -gifts[id].value.units * gifts[id].bought
+    :enter(:change_gift(pick, to)) if one_of(gifts.keys(), pick) is some(id) =>
+      (model.gift_from(to, 0).value - gifts[id].value).units * gifts[id].bought
+    else => 0
+  }
+
+  expect (after.setup.spent() - before.setup.spent()).units == change
+}
+
+// A bag keeps its tick only with the same things in it, and never loses it without a notice.
+fn expect_ticks_true(before: Plan, after: Plan) {
+  for bag in after.bags {
+    earlier = before.layout().bag_of(bag.owner)
+    if bag.is_packed { expect earlier.is_packed and bag.items == earlier.items }
+    expect moves.to_repack(before, after).has(bag.owner)
+      == (earlier.is_packed and not bag.is_packed)
+  }
+}
+
+fn count(items: [Item], item: Item) -> Int { items.count(other => other == item) }
+
+fn settled(bag: Bag) -> List<Item> { bag.items.filter(item => bag.is_packed or item.is_pinned) }
+
+// What's pinned or packed stays unless it's declined, or there are now too few of it to go round.
+fn expect_settled_kept(before: Plan, after: Plan) {
+  party = after.setup
+  set_aside = before.spare.filter(item => item.is_pinned)
+  all = before.bags.flat_map(settled) + set_aside
+  enough = party.gifts.keys().filter(id => {
+    all.count(item => item.gift == id) <= party.gifts[id].donated + party.gifts[id].bought
+  })
+
+  for item in set_aside {
+    if enough.has(item.gift) { expect count(after.spare, item) == count(set_aside, item) }
+  }
+
+  for bag in after.bags {
+    earlier = before.layout().bag_of(bag.owner)
+    staying = settled(earlier).filter(item => {
+      enough.has(item.gift) and not model.is_declined(party, bag.owner, item.gift)
+    })
+
+    // A bag that has lost its tick is shared out again, apart from its pins.
+    for item in staying.filter(item => item.is_pinned) {
+      expect count(bag.items, item) == count(staying, item)
+    }
+
+    if earlier.is_packed and staying == earlier.items { expect bag.is_packed }
+    for item in earlier.to_buy {
+      if item.is_pinned and count(bag.to_buy, item) < count(earlier.to_buy, item) {
+        expect is_out_of_reach(after, bag.owner, item.gift)
+      }
+    }
+  }
+}
+
+// Whether a purchase would break a rule, even if the page gave up the extras that it chose itself.
+fn is_out_of_reach(plan: Plan, who: PersonId, id: GiftId) -> Bool {
+  party = plan.setup
+  gift = party.gifts.get(id) else return true
+  var bare = plan.layout()
+  for edit bag in bare.bags { bag.to_buy.retain(item => item.is_pinned) }
+  without_extras = Plan(party, bare)
+  not gift.is_for_sale
+    or model.is_declined(party, who, id)
+    or gift.value > without_extras.money_left()
+    or purchases_wait(plan)
+}
+
+fn purchases_wait(plan: Plan) -> Bool {
+  summary = tally.summary(plan)
+  summary.missing > summary.not_for_sale
+}
+
+// Every place holds what it did, but for the things that were carried.
+fn expect_only_carried(before: Plan, trips: [(Pick, Place)], after: Plan) {
+  var expected = picks_in(before)
+  for (pick, to) in trips {
+    expected[expected.find(pick) else panic("it was picked")].place = to
+  }
+
+  found = picks_in(after)
+  for pick in found + expected {
+    expect pick.is_to_buy or found.count(p => p == pick) == expected.count(p => p == pick)
+  }
+
+  for bag in after.bags {
+    is_touched = trips.any(((pick, to)) => {
+      not pick.is_to_buy and (pick.place == :bag(bag.owner) or to == :bag(bag.owner))
+    })
+
+    expect bag.is_packed == (before.layout().bag_of(bag.owner).is_packed and not is_touched)
+  }
+}
+
+fn expect_same_things(before: Plan, after: Plan) {
+  expect after.setup == before.setup and after.spare == before.spare
+  for at, bag in after.bags {
+    expect bag.items == before.bags[at].items
+    expect sorted(bag.to_buy) == sorted(before.bags[at].to_buy)
+  }
+}
+
+fn sorted(items: [Item]) -> List<Item> { items.sorted_by(item => (item.gift, item.is_pinned)) }
+
+// Sharing out afresh fills the most gaps that it can around what's pinned and packed.
+fn expect_best_around_settled(plan: Plan) {
+  if plan.bags.any(bag => bag.to_buy.any(item => item.is_pinned)) { return }
+  party = plan.setup
+  bags = plan.bags.map(bag => Bag { ..bag, items: settled(bag), to_buy: [] })
+  free = (
+    plan.bags.filter(bag => not bag.is_packed).flat_map(bag => bag.items) + plan.spare
+  ).filter(item => not item.is_pinned)
+  expect model.count_missing(party, filling.fill(party, plan.layout()).bags)
+    == model.fewest_missing(party, bags, free.map(item => item.gift))
+}
+
+fn sit_through(seed: u32, steps: [Step]) {
+  var plan = filling.fill(model.party_from(model.busy_sketch(seed)))
+  for turn, step in steps {
+    after = take_step(plan, step, turn)
+    model.expect_rules_kept(after)
+    expect_money_remembered(plan, step, after)
+    if step is not :pack(_, _) { expect_ticks_true(plan, after) }
+    match step {
+      :move(_, _) | :swap(_, _) => if after != plan {
+        expect_only_carried(plan, trips_of(plan, step), after)
+      }
+      :pack(_, _) | :reopen => expect_same_things(plan, after)
+      :enter(_) => expect_settled_kept(plan, after)
+      :tick_off(_) => expect after.setup.spent() + after.cost() == plan.setup.spent() + plan.cost()
+    }
+
+    plan = after
+  }
+
+  expect_best_around_settled(plan)
+}
+
+// Some pins, ticks and purchases, so that the steps that follow have something to disturb.
+fn warm_up(seed: u32) -> List<Step> {
+  var rng = random.new(seed)
+  List.filled_by(6, _ => {
+    (a, b) = (u8(rng.below(256)), u8(rng.below(256)))
+    [Step.move(a, b), Step.swap(a, b), Step.pack(a, true), Step.tick_off(a)][rng.below(4)]
+  })
+}
+
+test "no sitting breaks a rule, or forgets what was spent, packed or pinned" (
+  seed: u32,
+  steps: List<Step>,
+) {
+  set_time_limit(120s)
+  sit_through(seed, warm_up(seed) + steps.first_items(10))
+}
