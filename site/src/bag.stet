@@ -19,6 +19,15 @@ pub fn Layout.bag_of(self, owner: PersonId) -> Bag {
   @bags.first_where(bag => bag.owner == owner) else Bag { owner }
 }
 
+// Whether two lists of bags are the same, apart from what's still to buy.
+pub spec fn differ_only_in_purchases(after: [Bag], before: [Bag]) -> Bool {
+  after.size == before.size and every at in 0..after.size {
+    after[at].owner == before[at].owner
+      and after[at].items == before[at].items
+      and after[at].is_packed == before[at].is_packed
+  }
+}
+
 pub fn Bag.add(edit self, item: Item, is_to_buy: Bool = false) {
   if is_to_buy { @to_buy.push(item) } else { @items.push(item) }
 }
@@ -36,6 +45,10 @@ pub fn copies(items: [Item], id: GiftId) -> Int {
       + items.count(item => item == Item { gift: id, is_pinned: true })
 
   items.count(item => item.gift == id)
+}
+
+pub fn pins(items: [Item], id: GiftId) -> Int {
+  items.count(item => item.gift == id and item.is_pinned)
 }
 
 // The claims below count from the gifts as they were entered, and share no helper with the code.

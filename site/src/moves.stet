@@ -108,6 +108,12 @@ pub fn unpin_all(plan: Plan) -> Plan {
 }
 
 pub fn set_packed(plan: Plan, who: PersonId, is_packed: Bool) -> Plan {
+  claim identical(result.setup, plan.setup) and result.bags.size == plan.bags.size
+  claim every at, bag in plan.bags {
+    result.bags[at].items == bag.items
+      and result.bags[at].is_packed == if bag.owner == who { is_packed } else { bag.is_packed }
+  }
+
   var layout = plan.layout()
   if edit layout.bags.first_where(bag => bag.owner == who) is some(bag) {
     bag.is_packed = is_packed
@@ -118,6 +124,14 @@ pub fn set_packed(plan: Plan, who: PersonId, is_packed: Bool) -> Plan {
 
 // Whose bags were packed, and now need something taken out or put in.
 pub fn to_repack(before: Plan, after: Plan) -> List<PersonId> {
+  claim every who: PersonId {
+    result.has(who) == any bag in after.bags {
+      bag.owner == who and not bag.is_packed and any earlier in before.bags {
+        earlier.owner == who and earlier.is_packed and earlier.items != bag.items
+      }
+    }
+  }
+
   packed = before.bags.filter(bag => bag.is_packed)
   changed = after.bags.filter(bag => {
     not bag.is_packed

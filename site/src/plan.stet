@@ -1,7 +1,7 @@
 // A plan for the bags, which can't break the rules. The only way to make one is `Plan.new`, so the
 // code that evens out the bags, a volunteer's swap and a saved file can all only make suggestions.
 import json { Json }
-import ./bag { Bag, Item, Layout, cents_in, count_of_kind, worth }
+import ./bag { Bag, Item, Layout, cents_in, count_of_kind, differ_only_in_purchases, pins, worth }
 import ./setup { GiftId, Money, Setup }
 import ./shopping
 import ./stock
@@ -25,12 +25,18 @@ pub type Plan {
 // Follows `wished` as far as the rules allow.
 pub fn Plan.new(setup: Setup, wished: Layout) -> Plan {
   claim identical(result.setup, setup)
+  claim stock.grants(setup, wished, result.bags, result.spare)
+  claim if stock.fits(setup, wished) { differ_only_in_purchases(result.bags, wished.bags) }
 
   Layout { bags, spare } = stock.hand_out(setup, wished)
   Plan { setup, bags: shopping.shop(setup, bags, wished), spare }
 }
 
-pub fn Plan.layout(self) -> Layout { Layout { bags: @bags, spare: @spare } }
+pub fn Plan.layout(self) -> Layout {
+  claim result.bags == @bags and result.spare == @spare and stock.fits(@setup, result)
+
+  Layout { bags: @bags, spare: @spare }
+}
 
 // What the shopping list comes to.
 pub fn Plan.cost(self) -> Money {
@@ -103,3 +109,11 @@ pub Plan is StandIn {
 }
 
 pub Plan is Json
+
+// Opening a saved plan moves nothing, and takes out no pin and no tick.
+pub proof fn reopens_as_it_was(plan: Plan) {
+  claim if Plan.new(plan.setup, plan.layout()) returns reopened {
+    differ_only_in_purchases(reopened.bags, plan.bags)
+      and every id, _ in plan.setup.gifts { pins(reopened.spare, id) == pins(plan.spare, id) }
+  }
+}

@@ -1,6 +1,6 @@
 // The shopping list. Whatever purchases are asked for, missing essentials come first, and the list
 // stays within the budget.
-import ./bag { Bag, Item, Layout }
+import ./bag { Bag, Item, Layout, differ_only_in_purchases }
 import ./setup { GiftId, KindId, Money, PersonId, Setup }
 
 pub fn can_buy(setup: Setup, owner: PersonId, id: GiftId) -> Bool {
@@ -45,12 +45,6 @@ pub spec fn puts_essentials_first(setup: Setup, bags: [Bag]) -> Bool {
     no_gap_for(setup, bags, id)
       or (buys_only_essentials(setup, bags)
         and cents_of(setup, bags) + gift.value.units > setup.cents_allowed())
-  }
-}
-
-spec fn differ_only_in_purchases(after: [Bag], before: [Bag]) -> Bool {
-  after.size == before.size and every at in 0..after.size {
-    after[at].owner == before[at].owner and after[at].items == before[at].items
   }
 }
 
