@@ -32,6 +32,22 @@ pub fn Bag.add(edit self, item: Item, is_to_buy: Bool = false) {
   if is_to_buy { @to_buy.push(item) } else { @items.push(item) }
 }
 
+// The bag once all that was to buy of one gift has come. It then has to be packed again.
+pub fn Bag.with_bought(self, id: GiftId) -> Bag {
+  claim result.owner == @owner
+  claim result.items == @items + @to_buy.filter(item => item.gift == id)
+  claim result.to_buy == @to_buy.filter(item => item.gift != id)
+  claim result.is_packed == (@is_packed and copies(@to_buy, id) == 0)
+
+  arrived = @to_buy.filter(item => item.gift == id)
+  Bag {
+    owner: @owner,
+    items: @items + arrived,
+    to_buy: @to_buy.filter(item => item.gift != id),
+    is_packed: @is_packed and arrived.is_empty(),
+  }
+}
+
 pub fn pinned(items: [Item]) -> List<Item> { items.filter(item => item.is_pinned) }
 
 // The things that only a volunteer may move.

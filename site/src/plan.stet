@@ -1,10 +1,14 @@
-// A plan for the bags, which can't break the rules. The only way to make one is `Plan.new`, so the
-// code that evens out the bags, a volunteer's swap and a saved file can all only make suggestions.
+// A plan for the bags, which can't break the rules. Only this module can make one, so the code that
+// evens out the bags, a volunteer's swap and a saved file can all only make suggestions.
 import json { Json }
-import ./bag { Bag, Item, Layout, cents_in, count_of_kind, differ_only_in_purchases, pins, worth }
-import ./setup { GiftId, Money, Setup }
+import ./bag {
+  Bag, Item, Layout, cents_in, copies, count_of_kind, differ_only_in_purchases, pins, worth,
+}
+import ./setup { GiftId, KindId, Money, PersonId, Setup, needs_what_suits }
 import ./shopping
 import ./stock
+
+part plan_proofs
 
 pub type Plan {
   pub readonly setup: Setup,
@@ -38,6 +42,25 @@ pub fn Plan.layout(self) -> Layout {
   Layout { bags: @bags, spare: @spare }
 }
 
+// Ticks one gift off the shopping list.
+pub fn Plan.with_bought(self, id: GiftId) -> Plan {
+  require @setup.gifts.has(id)
+  claim result.bags == @bags.map(bag => bag.with_bought(id)) and result.spare == @spare
+
+  // What comes off the list is just what's added to the money spent.
+  claim @setup.differs_only_in_bought(result.setup) and result.setup.budget == @setup.budget
+  claim result.setup.cents_spent() + shopping.cents_of(result.setup, result.bags)
+    == @setup.cents_spent() + shopping.cents_of(@setup, @bags)
+
+  var setup = copy @setup
+  count = @bags.sum(bag => copies(bag.to_buy, id))
+  setup.gifts[id].bought += count
+  bags = @bags.map(bag => bag.with_bought(id))
+  prove setup.cents_spent() == @setup.cents_spent() + @setup.gifts[id].value.units * count
+  proof buying_keeps_the_rules(self, setup, bags, id)
+  Plan { setup, bags, spare: @spare }
+}
+
 // What the shopping list comes to.
 pub fn Plan.cost(self) -> Money {
   claim result.units == shopping.cents_of(@setup, @bags)
@@ -59,7 +82,8 @@ pub proof fn essentials_come_first(plan: Plan, short: Bag, id: GiftId) {
   spec setup = plan.setup
 
   require plan.bags.has(short) and is_going_without(setup, short, id)
-  require shopping.would_fill_gap(setup, short, id) returns _
+  require setup.suits(short.owner, id) returns _
+    and shopping.would_fill_gap(setup, short, id) returns _
 
   // No purchase takes any bag past what every bag should contain.
   claim every bag in plan.bags {
@@ -75,8 +99,15 @@ pub proof fn essentials_come_first(plan: Plan, short: Bag, id: GiftId) {
   // And buying one more for that bag would go over the budget.
   claim setup.cents_spent() + cents_to_buy(plan) + setup.gifts[id].value.units > setup.budget.units
 
+  prove if setup.needed(short.owner, setup.gifts[id].kind) returns count {
+    count == setup.kinds[setup.gifts[id].kind].per_bag
+  } by {
+    needs_what_suits(setup, short.owner, id)
+  }
+
   prove shopping.would_fill_gap(setup, short, id)
-  prove cents_to_buy(plan) == shopping.cents_of(setup, plan.bags)
+  prove shopping.buys_only_essentials(setup, plan.bags)
+  adds_up_the_same(setup, plan.bags)
 }
 
 pub proof fn stays_within_budget(plan: Plan) {
@@ -85,6 +116,10 @@ pub proof fn stays_within_budget(plan: Plan) {
 }
 
 spec fn cents_to_buy(plan: Plan) -> Int { plan.bags.sum(bag => cents_in(plan.setup, bag.to_buy)) }
+
+proof fn adds_up_the_same(setup: Setup, bags: [Bag]) {
+  claim bags.sum(bag => cents_in(setup, bag.to_buy)) == shopping.cents_of(setup, bags)
+}
 
 // Whether a bag has too few of a gift's kind, though that gift is for sale and would suit.
 spec fn is_going_without(setup: Setup, bag: Bag, id: GiftId) -> Bool {

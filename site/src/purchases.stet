@@ -44,16 +44,5 @@ fn essentials_for(setup: Setup, bag: Bag) -> List<GiftId> {
 
 // Each one goes into the bag that it was bought for, and the rest of the list stays as it is.
 pub fn mark_bought(plan: Plan, id: GiftId) -> Plan {
-  if not plan.setup.gifts.has(id) { return plan }
-
-  var setup = copy plan.setup, layout = plan.layout()
-  for edit bag in layout.bags {
-    arrived = bag.to_buy.filter(item => item.gift == id)
-    setup.gifts[id].bought += arrived.size
-    bag.items += arrived
-    bag.is_packed = bag.is_packed and arrived.is_empty()
-    bag.to_buy.retain(item => item.gift != id)
-  }
-
-  Plan(setup, layout)
+  if plan.setup.gifts.has(id) { plan.with_bought(id) } else { plan }
 }

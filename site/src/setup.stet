@@ -93,11 +93,12 @@ pub fn Setup.mentions(self, gift: Gift, thing: Str) -> Bool {
       and (words.mentions(kind.name, thing) or words.is_name_of(kind.name, thing)))
 }
 
-fn Setup.rules_out(self, decline: Decline, id: GiftId) -> Bool {
-  gift = @gifts.get(id) else return false
-  decline == :gift(id)
-    or decline == :kind(gift.kind)
-    or decline.things().any(thing => @mentions(gift, thing))
+fn Setup.has_declined(self, person: Person, id: GiftId, gift: Gift) -> Bool {
+  person.declines.any(decline => {
+    decline == :gift(id)
+      or decline == :kind(gift.kind)
+      or decline.things().any(thing => @mentions(gift, thing))
+  })
 }
 
 // Whether a decline covers a gift. A word covers only those that have it written about them.
@@ -140,7 +141,8 @@ pub fn Setup.suits(self, who: PersonId, id: GiftId) -> Bool {
   }
 
   person = @people.get(who) else return false
-  @gifts.has(id) and not person.declines.any(decline => @rules_out(decline, id))
+  gift = @gifts.get(id) else return false
+  not @has_declined(person, id, gift)
 }
 
 // How many of a kind someone's bag should have. Nobody needs what they've declined.
@@ -154,14 +156,17 @@ pub fn Setup.needed(self, who: PersonId, id: KindId) -> Int {
     result == if is_declined { 0 } else { @kinds[id].per_bag }
   }
 
-  // Nobody is done out of an essential while there's a gift of that kind that they would take.
-  claim every gift_id, gift in @gifts {
-    if gift.kind == id and @kinds.has(id) and @suits(who, gift_id) { result == @kinds[id].per_bag }
-  }
-
   person = @people.get(who) else return 0
   kind = @kinds.get(id) else return 0
   if person.declines.any(decline => @rules_out_kind(decline, id)) { 0 } else { kind.per_bag }
+}
+
+// Nobody is done out of an essential while there's a gift of that kind that they would take.
+pub proof fn needs_what_suits(setup: Setup, who: PersonId, id: GiftId) {
+  require setup.suits(who, id) and setup.kinds.has(setup.gifts[id].kind)
+  claim if setup.needed(who, setup.gifts[id].kind) returns count {
+    count == setup.kinds[setup.gifts[id].kind].per_bag
+  }
 }
 
 pub fn Setup.value_of(self, id: GiftId) -> Price {
@@ -197,4 +202,20 @@ pub fn Setup.allowance(self) -> Money {
   claim 0 <= result <= @budget
 
   max(@budget - @spent(), 0)
+}
+
+pub spec fn Setup.differs_only_in_bought(self, other: Setup) -> Bool {
+  identical(@people, other.people) and identical(@kinds, other.kinds) and every id: GiftId {
+    @gifts.has(id) == other.gifts.has(id)
+      and (not @gifts.has(id)
+        or other.gifts[id] == Gift { ..@gifts[id], bought: other.gifts[id].bought })
+  }
+}
+
+// Buying something changes nothing about who would take it.
+pub proof fn buying_changes_no_taste(was: Setup, now: Setup, who: PersonId, id: GiftId) {
+  require was.differs_only_in_bought(now)
+  claim if was.suits(who, id) returns _ { now.suits(who, id) returns _ }
+  claim if now.suits(who, id) returns _ { was.suits(who, id) returns _ }
+  claim if now.suits(who, id) returns answer { was.suits(who, id) == answer }
 }
