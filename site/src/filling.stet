@@ -1,5 +1,5 @@
 // Filling the bags, from start to finish.
-import ./bag { Layout, pinned }
+import ./bag { Bag, Layout, differ_only_in_purchases, pinned, pins }
 import ./essentials
 import ./evening
 import ./plan { Plan }
@@ -42,8 +42,18 @@ pub fn refill(plan: Plan, setup: Setup) -> Plan {
 
 // Leaves the things on the table where they are, and works out the shopping list afresh.
 pub fn shop_again(setup: Setup, layout: Layout) -> Plan {
-  var kept = copy layout
-  for edit bag in kept.bags { bag.to_buy = pinned(bag.to_buy) }
+  claim identical(result.setup, setup)
+  claim if stock.fits(setup, layout) {
+    differ_only_in_purchases(result.bags, layout.bags)
+      and every id, _ in setup.gifts { pins(result.spare, id) == pins(layout.spare, id) }
+  }
+
+  kept = Layout {
+    ..layout,
+    bags: layout.bags.map(bag => Bag { ..bag, to_buy: pinned(bag.to_buy) }),
+  }
+
+  proof stock.purchases_take_no_stock(setup, kept, layout)
   top_up.top_up(Plan(setup, kept))
 }
 

@@ -38,6 +38,10 @@ test "a purchase can't be spare, or become an extra while an essential goes with
 
 test "something that isn't there can't be moved" {
   expect move(filling.fill(tea_party()), from(cy, wool_socks), :spare) fails :gone
+
+  // Nothing on the spare list is ever to buy.
+  plan = move(filling.fill(tea_party()), from(ann, wool_socks), :spare)
+  expect move(plan, Pick { place: :spare, gift: wool_socks, is_to_buy: true }, :bag(cy)) fails :gone
 }
 
 fn all_picks(plan: Plan) -> List<Pick> {

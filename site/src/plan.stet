@@ -42,6 +42,15 @@ pub fn Plan.layout(self) -> Layout {
   Layout { bags: @bags, spare: @spare }
 }
 
+// Works out the shopping list from the purchases in `wished`, and moves nothing.
+pub fn Plan.with_purchases(self, wished: Layout) -> Plan {
+  claim identical(result.setup, @setup) and result.spare == @spare
+  claim differ_only_in_purchases(result.bags, @bags)
+
+  bags = @bags.map(bag => Bag { ..bag, to_buy: [] })
+  Plan { setup: @setup, bags: shopping.shop(@setup, bags, wished), spare: @spare }
+}
+
 // Ticks one gift off the shopping list.
 pub fn Plan.with_bought(self, id: GiftId) -> Plan {
   require @setup.gifts.has(id)

@@ -221,3 +221,9 @@ pub proof fn finds_each_bag(setup: Setup, layout: Layout) {
   require has_a_bag_each(setup, layout.bags)
   claim every bag in layout.bags { layout.bag_of(bag.owner) == bag }
 }
+
+pub proof fn purchases_take_no_stock(setup: Setup, after: Layout, before: Layout) {
+  require differ_only_in_purchases(after.bags, before.bags) and after.spare == before.spare
+  claim every id: GiftId { in_bags(after.bags, id) == in_bags(before.bags, id) }
+  claim if fits(setup, before) { fits(setup, after) }
+}

@@ -1,4 +1,5 @@
 // Choosing extras to buy, which bring the thinner bags up toward the fullest.
+import ./bag { differ_only_in_purchases }
 import ./board { Board, Hand, Thing }
 import ./plan { Plan }
 
@@ -11,6 +12,9 @@ const repeat_cents = 50
 // Adds to the shopping list with the money that's left. No bag is taken past the fullest, since
 // that would only open a new gap.
 pub fn top_up(plan: Plan) -> Plan {
+  claim identical(result.setup, plan.setup) and result.spare == plan.spare
+  claim differ_only_in_purchases(result.bags, plan.bags)
+
   var board = Board(plan.setup, plan.layout()), money = plan.money_left().units
   for_sale = board.things
     .filter(thing => thing.cents > 0 and plan.setup.gifts[thing.id].is_for_sale)
@@ -26,7 +30,7 @@ pub fn top_up(plan: Plan) -> Plan {
   }
 
   spend_the_change(edit board, for_sale, money, fullest)
-  Plan(plan.setup, board.layout())
+  plan.with_purchases(board.layout())
 }
 
 // The highest value that the money could bring every bag up to, if gifts came at every price.
