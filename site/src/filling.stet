@@ -12,32 +12,39 @@ import ./top_up
 // still can.
 pub fn fill(setup: Setup, earlier: Layout = Layout {}) -> Plan {
   claim identical(result.setup, setup)
+  claim stock.keeps_settled(setup, earlier, result.bags, result.spare)
 
-  var kept = copy earlier
-  for edit bag in kept.bags { bag.items = bag.settled_items() }
-
-  var start = stock.hand_out(setup, kept)
-  for edit bag in start.bags { bag.to_buy = pinned(earlier.bag_of(bag.owner).to_buy) }
+  start = stock.hand_out_settled(setup, earlier)
+  var asked = copy start
+  for edit bag in asked.bags { bag.to_buy = pinned(earlier.bag_of(bag.owner).to_buy) }
 
   // The essentials are settled first, so that the rest is shared out around what has to be bought.
-  stocked = Plan(setup, essentials.give_essentials(setup, start))
-  top_up.top_up(Plan(setup, evening.even_out(setup, stocked.layout())))
+  stocked = Plan(setup, essentials.give_essentials(setup, asked))
+  shared = stock.share_around(setup, start, evening.even_out(setup, stocked.layout()))
+  plan = top_up.top_up(Plan(setup, shared))
+  prove stock.stays(setup, start, plan.bags, plan.spare)
+  proof stock.stays_kept(setup, earlier, start, plan.bags, plan.spare)
+  plan
 }
 
 // The plan after something that was entered has changed. Slips may have been printed by now, so the
 // things on the table are moved only if the change could make a difference to them.
 pub fn refill(plan: Plan, setup: Setup) -> Plan {
   claim identical(result.setup, setup)
+  claim stock.keeps_settled(setup, plan.layout(), result.bags, result.spare)
 
-  if facts_of(setup) != facts_of(plan.setup) { return fill(setup, plan.layout()) }
-  if setup.budget == plan.setup.budget { return Plan(setup, plan.layout()) }
+  layout = plan.layout()
+  if not have_same_facts(plan.setup, setup) { return fill(setup, layout) }
+  prove stock.fits(setup, layout)
 
-  reshopped = shop_again(setup, plan.layout())
-  if is_short_of_money(plan) or is_short_of_money(reshopped) {
-    fill(setup, plan.layout())
-  } else {
-    reshopped
+  is_same_budget = setup.budget == plan.setup.budget
+  unmoved = if is_same_budget { Plan(setup, layout) } else { shop_again(setup, layout) }
+  if not is_same_budget and (is_short_of_money(plan) or is_short_of_money(unmoved)) {
+    return fill(setup, layout)
   }
+
+  proof stock.unmoved_is_kept(setup, layout, unmoved.bags, unmoved.spare)
+  unmoved
 }
 
 // Leaves the things on the table where they are, and works out the shopping list afresh.
@@ -63,15 +70,33 @@ fn is_short_of_money(plan: Plan) -> Bool {
   )
 }
 
-// All that filling the bags depends on, apart from the budget.
-data Facts { gifts: List<(GiftId, Gift)>, people: List<(PersonId, List<Bool>, List<Int>)> }
-
-fn facts_of(setup: Setup) -> Facts {
-  (gifts, kinds) = (setup.gifts.keys(), setup.kinds.keys())
-  Facts {
-    gifts: setup.gifts.map((id, gift) => (id, Gift { ..gift, name: "", contains: [] })),
-    people: setup.people.map((who, _) => {
-      (who, gifts.map(id => setup.suits(who, id)), kinds.map(id => setup.needed(who, id)))
-    }),
+// Whether two setups agree on all that filling the bags depends on, apart from the budget.
+fn have_same_facts(was: Setup, now: Setup) -> Bool {
+  claim if result {
+    now.people.keys() == was.people.keys() and every id, gift in now.gifts {
+      was.gifts.has(id)
+        and was.gifts[id].donated == gift.donated
+        and was.gifts[id].bought == gift.bought
+    }
   }
+
+  claim if result {
+    every who: PersonId {
+      every id: GiftId {
+        if was.suits(who, id) { now.suits(who, id) returns _ and now.suits(who, id) }
+      }
+    }
+  }
+
+  (people, gifts, kinds) = (now.people.keys(), now.gifts.keys(), now.kinds.keys())
+  people == was.people.keys()
+    and gifts == was.gifts.keys()
+    and kinds == was.kinds.keys()
+    and gifts.all(id => without_words(now.gifts[id]) == without_words(was.gifts[id]))
+    and people.all(who => {
+      gifts.all(id => now.suits(who, id) == was.suits(who, id))
+        and kinds.all(id => now.needed(who, id) == was.needed(who, id))
+    })
 }
+
+fn without_words(gift: Gift) -> Gift { Gift { ..gift, name: "", contains: [] } }

@@ -224,11 +224,36 @@ pub fn count_pins(plan: Plan) -> Int {
 
 // Takes out every pin, and fills the bags afresh, apart from those that are packed.
 pub fn unpin_all(plan: Plan) -> Plan {
-  packed = plan.bags.filter(bag => bag.is_packed).map(bag => {
-    Bag { ..bag, items: bag.items.map(item => Item { gift: item.gift }), to_buy: [] }
+  claim identical(result.setup, plan.setup) and result.bags.size == plan.bags.size
+  claim every at, bag in plan.bags {
+    result.bags[at].is_packed == bag.is_packed
+      and (not bag.is_packed or result.bags[at].items == unpinned(bag.items))
+  }
+
+  bags = plan.bags.map(bag => Bag {
+    owner: bag.owner,
+    items: if bag.is_packed { unpinned(bag.items) } else { [] },
+    is_packed: bag.is_packed,
   })
 
-  filling.fill(plan.setup, Layout { bags: packed })
+  prove every at, bag in plan.bags {
+    every id: GiftId { copies(bags[at].items, id) <= copies(bag.items, id) }
+  }
+
+  prove every id: GiftId { stock.in_bags(bags, id) <= stock.in_bags(plan.bags, id) }
+  layout = Layout { bags }
+  prove stock.fits(plan.setup, layout)
+  after = filling.fill(plan.setup, layout)
+  proof stock.packed_bags_stay(plan.setup, layout, after.bags, after.spare)
+  after
+}
+
+fn unpinned(items: [Item]) -> List<Item> {
+  claim result.size == items.size
+    and every at, item in items { result[at] == Item { gift: item.gift } }
+  claim every id: GiftId { copies(result, id) == copies(items, id) }
+
+  items.map(item => Item { gift: item.gift })
 }
 
 pub fn set_packed(plan: Plan, who: PersonId, is_packed: Bool) -> Plan {

@@ -1,7 +1,9 @@
 // Handing out what's on the table. Whatever layout is asked for, nobody gets something that they've
 // declined, and nothing is lost or handed out twice.
-import ./bag { Bag, Item, Layout, copies, differ_only_in_purchases, pins }
+import ./bag { Bag, Item, Layout, copies, differ_only_in_purchases, pinned, pins }
 import ./setup { GiftId, PersonId, Setup }
+
+part settled
 
 pub spec fn has_a_bag_each(setup: Setup, bags: [Bag]) -> Bool {
   bags.map(bag => bag.owner) == setup.people.keys()
