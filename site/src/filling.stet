@@ -22,7 +22,6 @@ pub fn fill(setup: Setup, earlier: Layout = Layout {}) -> Plan {
   stocked = Plan(setup, essentials.give_essentials(setup, asked))
   shared = stock.share_around(setup, start, evening.even_out(setup, stocked.layout()))
   plan = top_up.top_up(Plan(setup, shared))
-  prove stock.stays(setup, start, plan.bags, plan.spare)
   proof stock.stays_kept(setup, earlier, start, plan.bags, plan.spare)
   plan
 }

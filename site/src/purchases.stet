@@ -44,5 +44,7 @@ fn essentials_for(setup: Setup, bag: Bag) -> List<GiftId> {
 
 // Each one goes into the bag that it was bought for, and the rest of the list stays as it is.
 pub fn mark_bought(plan: Plan, id: GiftId) -> Plan {
+  claim if plan.setup.gifts.has(id) { identical(result, plan.with_bought(id)) }
+
   if plan.setup.gifts.has(id) { plan.with_bought(id) } else { plan }
 }

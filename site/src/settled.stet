@@ -140,8 +140,6 @@ pub proof fn unmoved_is_kept(setup: Setup, earlier: Layout, bags: [Bag], spare: 
   require has_a_bag_each(setup, earlier.bags) and differ_only_in_purchases(bags, earlier.bags)
   require every id, _ in setup.gifts { pins(spare, id) == pins(earlier.spare, id) }
   claim keeps_settled(setup, earlier, bags, spare)
-
-  finds_each_bag(setup, earlier)
 }
 
 // While nothing more is declined and nothing has run short, no tick is lost at all.
@@ -154,7 +152,6 @@ pub proof fn packed_bags_stay(setup: Setup, earlier: Layout, bags: [Bag], spare:
     bags[at].is_packed == bag.is_packed and (not bag.is_packed or bags[at].items == bag.items)
   }
 
-  finds_each_bag(setup, earlier)
   prove every id, _ in setup.gifts { is_enough_for_settled(setup, earlier, id) }
   prove every at, bag in earlier.bags { bags[at].owner == bag.owner }
 }

@@ -219,6 +219,7 @@ proof fn one_more_asks(people: [PersonId], who: PersonId, wished: Layout, id: Gi
   claim asked_by(people + [who], wished.bags, id) <= in_bags(wished.bags, id)
 }
 
+// The claims about pins and ticks look bags up by their owners, and so rely on this.
 pub proof fn finds_each_bag(setup: Setup, layout: Layout) {
   require has_a_bag_each(setup, layout.bags)
   claim every bag in layout.bags { layout.bag_of(bag.owner) == bag }
