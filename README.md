@@ -21,6 +21,12 @@ someone else to open. There's no server. It's written in Stet, whose pages are e
     stet prove          # proves the claims
     stet release        # writes the site to site/dist
 
+## An open question
+
+Should a new worth for a gift change what was spent on it? Today it does, and the form says so,
+since that's the only way to correct a guessed price from the receipt. So lowering the worth of
+something that's been bought frees that money for the shopping list.
+
 ## What someone declines
 
 - **One entry can name several things.** The whole words "and" and "or", the marks & and /, commas
@@ -45,36 +51,59 @@ someone else to open. There's no server. It's written in Stet, whose pages are e
 ## The rules, and what's proved
 
 The page only ever shows a `Plan` (site/src/plan.stet), and these are proved of every one, whether
-it came from the page's own sharing, a swap or a file.
+it came from the page's own sharing, a swap or a file. No proof speaks of a call that panics or never
+ends.
 
 - **Nobody's bag contains something they have declined,** whether it's donated or still to buy. For
   a typed entry, that's any gift that was found to mention one of its things. Taking an entry apart
   and finding a word in text are only tested, on generated entries and marks, and the page can't
   know of an ingredient that nobody entered.
+- **Nothing else is ruled out.** A word rules out only the gifts that it was found in, so "lilies"
+  rules out nothing if no gift mentions it. An essential is dropped only for someone who declined
+  its kind, from the list or by name, and never while a gift of that kind would suit them.
 - **Every thing in an entry either keeps a gift out of that bag, or is listed to check by hand.**
-  Drawing that list on the bag is only tested.
 - **Every donated or bought item is in exactly one bag or on the spare list.** For each gift, the
   bags and the spare list together hold just as many as were donated and bought.
 - **Missing essentials are bought first.** Nothing that only evens out value is suggested while a
   bag is missing an essential that's for sale and would suit. Such an essential goes unbought only
-  if it costs more than the money that remains.
+  if it costs more than the money that remains. What a bag holds, lacks and is worth is proved from
+  the gifts as they were entered.
 - **Suggested purchases stay within the budget,** less what has been spent already.
 
-The proofs take a plan's own counts of what a bag holds and is worth as given. Tests check those
-against a separate, plain statement of the rules (model.tests), on generated parties.
+These are proved of each change. They speak of things on the table, and not of things still to buy,
+unless they say so.
 
-**Only tested:**
+- **A swap or a move carries just the things that were tapped, and pins them.** A bag that something
+  leaves or enters loses its Packed tick, and every other keeps its things and its tick. It's never
+  refused if the things are there and would suit where they're going.
+- **Pins and packed bags stay put** when the people, the gifts or the budget change, unless a gift
+  is now declined, or there are fewer of it than were pinned and packed. A bag that's still ticked
+  holds just what it did. **Unpin and even out** leaves packed bags packed, with the same gifts.
+- **Ticking off a gift** puts each one in the bag that it was for, and leaves the rest of the
+  shopping list exactly as it was. What comes off the list's total is added to what's been spent.
+- **Money that was spent stays spent** when a gift or a kind is added, changed or removed. The one
+  exception is a new worth for a gift that was bought, which changes it by just the difference.
+- **Ticking Packed moves nothing,** and nor does making a plan again from what it saves.
+
+**Checked on every call:** a thing to buy that's moved to another bag arrives there, or the move is
+refused.
+
+**Only tested.** Most of these are checked against a separate, plain statement of the rules
+(model.tests), on generated parties and on whole sittings of changes (sessions.tests).
 
 - That everything somebody will take is given out, and that donations fill as many essentials as
   they can.
+- That sharing and shopping together fill the most gaps, against a search of every way to do it.
 - How even the bags are. The search isn't exhaustive. In a test of 200 small tables it has to find
   the most even split for at least 190, and come within $2 for the rest.
 - That extras never take a bag past the fullest.
-- That a swap exchanges just the two things, that pins and packed bags stay put, and that ticking off
-  one purchase changes no other.
+- That a pinned purchase outlasts a changed entry while the rules allow it, and that ticking Packed
+  or opening a saved plan leaves the shopping list as it was.
+- That changing the people leaves what was spent alone.
 - Reading a budget as it was typed.
-- All that's drawn or printed, and saving, undo and files. The tests check the sheets under print
-  styles, but not that the Print button opens the browser's dialog.
+- That each control calls the right rule, all that's drawn or printed, and saving, undo and files.
+  The tests check the sheets under print styles, but not that the Print button opens the browser's
+  dialog.
 
 ## What the brief left open
 
@@ -83,15 +112,21 @@ against a separate, plain statement of the rules (model.tests), on generated par
   typed with the sign.
 - If an essential is too dear for what's left, that money stays unspent. But an essential that can't
   be bought at all doesn't hold up the extras. Both are shown on the bag and its slip.
-- When money is short, the cheapest essentials are bought first, so that the most gaps are filled.
-- Someone who declines a whole kind isn't missing it, and gets other things to make up the value.
+- When money is short, sharing out fills the most gaps that it can around what's pinned and packed.
+  The cheapest essentials are bought first. Donations go round all the bags before any gets a second
+  of a kind, unless more gaps can be filled if they don't. A swap or a pinned purchase is followed
+  even if that leaves more gaps.
+- Someone who declines a whole kind isn't missing it, and gets other things to make up the value. A
+  word that's only part of the kind's name rules out its gifts, but the bag still shows it missing.
+- A gift that has been bought can't be removed, until it's marked **Not bought after all**.
 - A donation is held back only if no bag can take it, or a volunteer says so. If one large gift
   unbalances the bags, the page offers to keep it spare.
 - Sharing gives up a little evenness for variety, and extras stop at six of one gift in a bag.
 - A swap works out the shopping list again. Changing the people, the gifts or the essentials, or a
   budget that's too small for them, shares out afresh whatever isn't pinned or packed.
 - A packed bag may still have things bought for it. It loses its tick, with a notice, when they
-  arrive or when something has to come out.
+  arrive or when something has to come out. If a changed entry is why, the rest of that bag is shared
+  out again, apart from its pins.
 
 ## The code
 
@@ -100,7 +135,8 @@ It's all in site/src, with each file's tests and styles beside it.
 | For | Files |
 |-|-|
 | What's entered | setup, words, budget_text, roster, catalog, example |
-| The proved rules | bag, plan, stock, shopping |
+| The proved rules | bag, plan, stock, settled, shopping |
+| Their longer proofs | plan_proofs, moves_proofs |
 | Proposing a good plan | filling, which runs essentials, evening and top_up on a board |
 | Changes by hand, and figures | moves, purchases, standout, tally, wording |
 | State | party, holding, screens |
