@@ -156,3 +156,7 @@ test "“free” cancels the word before it, and not the one after" {
   expect remarks(tab, "Ruth") == ["Won’t get: Peanut brittle"]
   expect remarks(tab, "Walter") == ["Won’t get: Peanut brittle, Shortbread"]
 }
+
+test "someone who declines scarves isn't given the scarf" {
+  expect remarks(open_with_mei_declining("scarves"), "Mei") == ["Won’t get: Knitted scarf"]
+}
