@@ -86,6 +86,35 @@ test "no marks hide a word, wherever it's written" (field: Field, written: Aroun
   expect is_given(field, "milk {written.put("minutes")} egg", "nuts")
 }
 
+// Things that turn up on a gift table, with each way that English makes their plurals.
+const nouns: List<(Text, Text)> = [
+  ("nut", "nuts"), ("pie", "pies"), ("cookie", "cookies"), ("berry", "berries"), ("toy", "toys"),
+  ("peach", "peaches"), ("quiche", "quiches"), ("brush", "brushes"), ("box", "boxes"),
+  ("glass", "glasses"), ("mousse", "mousses"), ("quiz", "quizzes"), ("shoe", "shoes"),
+  ("mango", "mangoes"), ("tomato", "tomatoes"), ("potato", "potatoes"), ("domino", "dominoes"),
+  ("pistachio", "pistachios"), ("scarf", "scarves"), ("loaf", "loaves"), ("leaf", "leaves"),
+  ("half", "halves"), ("knife", "knives"), ("glove", "gloves"), ("mouse", "mice"),
+  ("cactus", "cacti"),
+]
+
+test "a thing is declined in either number, even at the end of a longer word" (
+  field: Field,
+  around: Around,
+) {
+  for (one, many) in nouns {
+    for (written, declined) in [(one, many), (many, one)] {
+      expect not is_given(field, around.put(written), declined)
+      expect not is_given(field, around.put("mini{written}"), declined)
+      expect not is_given(field, around.put("red {written}"), "red {declined}")
+    }
+  }
+}
+
+test "a plural isn't cut down to the start of some other word" (field: Field) {
+  expect is_given(field, "Shortbread", "shoes") and is_given(field, "Toffee", "toes")
+  expect is_given(field, "Chiffon wrap", "chives") and is_given(field, "Cafe mug", "caves")
+}
+
 test "no marks hide a phrase" (field: Field, written: Around, typed: Around) {
   phrase = "{written.put("Dark")} {written.put("chocolate")}"
   expect not is_given(field, phrase, typed.put("dark chocolate"))
