@@ -4,8 +4,16 @@ import unicode
 
 const separators: List<Text> = ["and", "or", "&", "/", ",", ";"]
 
-const endings: List<(Text, Text)> = [
-  ("s", ""), ("ies", "y"), ("y", "ies"), ("ches", "ch"), ("shes", "sh"), ("xes", "x"),
+// An ending, and what may take its place in the other number.
+const endings: List<(Text, Text)> = [("s", ""), ("ies", "y"), ("y", "ies")]
+
+// How other words end, in the singular and the plural. Most are spelled out, since a rule for every
+// "oes" would find "shoes" in "shortbread".
+const plurals: List<(Text, Text)> = [
+  ("ch", "ches"), ("sh", "shes"), ("ss", "sses"), ("x", "xes"), ("quiz", "quizzes"),
+  ("domino", "dominoes"), ("mango", "mangoes"), ("potato", "potatoes"), ("tomato", "tomatoes"),
+  ("half", "halves"), ("knife", "knives"), ("leaf", "leaves"), ("loaf", "loaves"),
+  ("scarf", "scarves"), ("cactus", "cacti"), ("mouse", "mice"),
 ]
 
 // The things that one entry names, as they were typed: "nuts or no wool" names nuts and wool. An
@@ -140,8 +148,12 @@ fn plain_name(name: Str) -> Text {
 // The word, and guesses at its other number. A wrong guess, such as "cooky", finds nothing.
 fn forms_of(word: Str) -> List<Text> {
   var forms: List<Text> = [word]
-  if word.size <= 3 { return forms }
+  for (one, many) in plurals {
+    if word.strip_suffix(one) is some(stem) { forms.push("{stem}{many}") }
+    if word.strip_suffix(many) is some(stem) { forms.push("{stem}{one}") }
+  }
 
+  if word.size <= 3 { return forms }
   for (ending, other) in endings {
     if word.strip_suffix(ending) is some(stem) { forms.push("{stem}{other}") }
   }
