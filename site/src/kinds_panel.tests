@@ -1,6 +1,6 @@
 import test_tabs { BrowserTab, css }
 import ./helpers
-import ./visits { contents, enter, go_to, open_with, tea_party }
+import ./visits { contents, enter, go_to, open_with, remarks, tea_party }
 
 with test_tabs
 
@@ -45,4 +45,15 @@ test "a kind that was declined by name stays declined under a new name and pictu
   expect tab.count(css("td", text: "🍫 Candy")) == 1
   go_to(tab, "People")
   expect tab.is_visible("Won’t get: Peanut brittle")
+}
+
+test "a kind that was declined by part of its name stays declined under a new name" {
+  var party = tea_party()
+  party.kinds[helpers.sweets].name = "Nuts and seeds"
+  party.gifts[helpers.brittle].name = "Almonds"
+  tab = open_with(party)
+  go_to(tab, "Gifts")
+  enter(tab, "Name of Nuts and seeds", "Snacks")
+  go_to(tab, "People")
+  expect remarks(tab, "Ann").has("Won’t get: Almonds")
 }
