@@ -1,5 +1,5 @@
 // Adding, changing and removing gifts and their kinds.
-import ./setup { Decline, Gift, GiftId, Kind, KindId, Setup }
+import ./setup { Decline, Gift, GiftId, Kind, KindId, PersonId, Setup }
 import ./words
 
 pub fn is_gift_name_taken(setup: Setup, name: Str, except: GiftId?) -> Bool {
@@ -67,6 +67,13 @@ pub fn add_kind(edit setup: Setup, name: Str) {
 // Someone who declined the kind by its old name goes on declining it.
 pub fn rename_kind(edit setup: Setup, id: KindId, name: Str) {
   claim has_same_gifts_and_budget(setup, old setup)
+
+  // A new name lets nothing into a bag that was kept out of it.
+  claim every who: PersonId {
+    every gift: GiftId {
+      if setup.suits(who, gift) and (old setup).suits(who, gift) returns did_suit { did_suit }
+    }
+  }
 
   earlier = copy (setup.kinds.get(id) else return)
   for who in setup.people.keys() {
