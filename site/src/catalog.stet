@@ -1,6 +1,8 @@
 // Adding, changing and removing gifts and their kinds.
-import ./setup { Decline, Gift, GiftId, Kind, KindId, PersonId, Setup }
+import ./setup { Decline, Gift, GiftId, Kind, KindId, Person, PersonId, Setup }
 import ./words
+
+part catalog_proofs
 
 pub fn is_gift_name_taken(setup: Setup, name: Str, except: GiftId?) -> Bool {
   setup.gifts.any((id, gift) => id != except and words.are_alike(gift.name, name))
@@ -64,9 +66,11 @@ pub fn add_kind(edit setup: Setup, name: Str) {
   setup.kinds[KindId(last + 1)] = Kind { name }
 }
 
-// Someone who declined the kind by its old name goes on declining it.
+// Someone who declined the kind by its old name, or by a word that the new one drops, goes on
+// declining it.
 pub fn rename_kind(edit setup: Setup, id: KindId, name: Str) {
   claim has_same_gifts_and_budget(setup, old setup)
+  claim if (old setup).kinds.has(id) { setup.kinds[id].name == name }
 
   // A new name lets nothing into a bag that was kept out of it.
   claim every who: PersonId {
@@ -76,13 +80,40 @@ pub fn rename_kind(edit setup: Setup, id: KindId, name: Str) {
   }
 
   earlier = copy (setup.kinds.get(id) else return)
-  for who in setup.people.keys() {
-    edit declines = setup.people[who].declines
-    is_named = declines.any(decline => decline.names(earlier))
-    if is_named and not declines.has(:kind(id)) { declines.push(:kind(id)) }
+  people = copy setup.people
+  for who, person in people {
+    invariant identical(setup, Setup { ..old setup, people: setup.people })
+    invariant every other: PersonId { setup.people.has(other) == people.has(other) }
+    invariant every other, was in people {
+      if _rest.has(other) {
+        setup.people[other] == was
+      } else {
+        still_declines(was, setup.people[other], id, earlier, name)
+      }
+    }
+
+    is_named = person.declines.any(decline => rests_on_name(decline, earlier, name))
+    if is_named and not person.declines.has(:kind(id)) {
+      setup.people[who].declines.push(:kind(id))
+    }
   }
 
   setup.kinds[id].name = name
+  prove every who: PersonId {
+    every gift: GiftId {
+      if setup.suits(who, gift) and (old setup).suits(who, gift) returns _ {
+        (old setup).suits(who, gift)
+      }
+    }
+  } by {
+    suited_before(old setup, setup, id, who, gift)
+  }
+}
+
+fn rests_on_name(decline: Decline, kind: Kind, new_name: Str) -> Bool {
+  decline.names(kind) or decline.things().any(thing => {
+    words.mentions(kind.name, thing) and not words.mentions(new_name, thing)
+  })
 }
 
 pub fn has_gifts(setup: Setup, id: KindId) -> Bool { setup.gifts.any((_, gift) => gift.kind == id) }

@@ -1,5 +1,5 @@
 import ./filling
-import ./helpers { brittle, cotton_socks }
+import ./helpers { brittle, cotton_socks, sweets }
 import ./purchases
 import ./visits { tea_party }
 
@@ -15,4 +15,11 @@ test "a gift that's only on the shopping list can be removed" {
   var party = purchases.mark_bought(filling.fill(tea_party()), cotton_socks).setup
   expect remove_gift(edit party, brittle)
   expect not party.gifts.has(brittle) and party.spent() == 10
+}
+
+test "a new name that still has the declined word adds nothing to what's declined" {
+  var party = tea_party()
+  party.kinds[sweets].name = "Nuts and seeds"
+  rename_kind(edit party, sweets, "Seeds and nuts")
+  expect party.people == tea_party().people
 }
