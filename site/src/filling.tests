@@ -193,3 +193,16 @@ test "a party of 150 keeps the rules, and its bags come within two dollars of ea
   summary = tally.summary(plan)
   expect summary.missing == 0 and summary.fullest - summary.thinnest <= 2
 }
+
+test "a packed bag that has to be opened gives up its second tea to someone who has none" {
+  var party = Setup { ..small_party(), budget: each(0, 3) }
+  party.kinds[socks].per_bag = 0
+  party.people.retain((who, _) => who != cy)
+  party.gifts[mint_tea].donated = 2
+  for id in [brittle, wool_socks] { party.gifts[id].donated = 1 }
+  packed = Bag { owner: ann, items: loose([mint_tea, mint_tea, brittle]), is_packed: true }
+  plan = fill(party, Layout { bags: [packed] })
+
+  party.people[ann].declines = [:word("nuts")]
+  expect refill(plan, party).bags.all(bag => gifts_in(bag.items).has(mint_tea))
+}
