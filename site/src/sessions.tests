@@ -217,14 +217,14 @@ fn expect_same_things(before: Plan, after: Plan) {
 fn sorted(items: [Item]) -> List<Item> { items.sorted_by(item => (item.gift, item.is_pinned)) }
 
 // Sharing out afresh fills the most gaps that it can around what's pinned and packed.
-fn expect_best_around_settled(plan: Plan) {
-  if plan.bags.any(bag => bag.to_buy.any(item => item.is_pinned)) { return }
-  party = plan.setup
+fn expect_best_around_settled(earlier: Plan, party: Setup) {
+  if earlier.bags.any(bag => bag.to_buy.any(item => item.is_pinned)) { return }
+  plan = filling.fill(party, earlier.layout())
   bags = plan.bags.map(bag => Bag { ..bag, items: settled(bag), to_buy: [] })
   free = (
     plan.bags.filter(bag => not bag.is_packed).flat_map(bag => bag.items) + plan.spare
   ).filter(item => not item.is_pinned)
-  expect model.count_missing(party, filling.fill(party, plan.layout()).bags)
+  expect model.count_missing(party, plan.bags)
     == model.fewest_missing(party, bags, free.map(item => item.gift))
 }
 
@@ -247,7 +247,7 @@ fn sit_through(seed: u32, steps: [Step]) {
     plan = after
   }
 
-  expect_best_around_settled(plan)
+  expect_best_around_settled(plan, plan.setup)
 }
 
 // Some pins, ticks and purchases, so that the steps that follow have something to disturb.
@@ -265,4 +265,18 @@ test "no sitting breaks a rule, or forgets what was spent, packed or pinned" (
 ) {
   set_time_limit(120s)
   sit_through(seed, warm_up(seed) + steps.first_items(10))
+}
+
+test "the most gaps are filled when packed bags have to be opened" (seed: u32, pick: u8) {
+  set_time_limit(120s)
+  var plan = filling.fill(model.party_from(model.busy_sketch(seed)))
+  for who in plan.setup.people.keys() { plan = moves.set_packed(plan, who, true) }
+
+  // A newcomer lacks everything, and so has a use for whatever comes free.
+  fussy = PersonSketch { kind: Small(pick % 3), gift: none, entries: [] }
+  for entry in [Entry.remove_gift(pick), Entry.decline(pick, fussy)] {
+    var party = copy plan.setup
+    for turn, change in [Entry.add_person, entry] { make_entry(edit party, change, turn) }
+    expect_best_around_settled(plan, party)
+  }
 }
