@@ -15,7 +15,9 @@ pub fn fill(setup: Setup, earlier: Layout = Layout {}) -> Plan {
   claim stock.keeps_settled(setup, earlier, result.bags, result.spare)
 
   start = stock.hand_out_settled(setup, earlier)
-  var asked = copy start
+
+  // A bag that has just lost its tick now gives up the rest of its things too, apart from its pins.
+  var asked = stock.hand_out_settled(setup, start)
   for edit bag in asked.bags { bag.to_buy = pinned(earlier.bag_of(bag.owner).to_buy) }
 
   // The essentials are settled first, so that the rest is shared out around what has to be bought.
