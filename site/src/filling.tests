@@ -206,3 +206,12 @@ test "a packed bag that has to be opened gives up its second tea to someone who 
   party.people[ann].declines = [:word("nuts")]
   expect refill(plan, party).bags.all(bag => gifts_in(bag.items).has(mint_tea))
 }
+
+test "a pinned purchase counts at its own price when the donations are shared" {
+  var party = socks_party(15)
+  party.kinds[tea].per_bag = 1
+  party.gifts[earl_grey].value = 6
+  chosen = Bag { owner: ann, to_buy: [Item { gift: earl_grey, is_pinned: true }] }
+  expect contents(fill(party, Layout { bags: [chosen] }))
+    == [[earl_grey, cotton_socks, cotton_socks], [mint_tea, wool_socks, wool_socks]]
+}
