@@ -128,7 +128,7 @@ test "each bag gets one donation, if giving both to one would fill no more gaps"
 
 fn expect_most_gaps_filled(plan: Plan) {
   party = plan.setup
-  empty = party.people.keys().map(owner => Bag { owner })
+  empty = plan.bags.map(bag => Bag { owner: bag.owner, to_buy: pinned(bag.to_buy) })
   table = party.gifts.keys().flat_map(id => List.filled(party.gifts[id].stock(), id))
   expect model.count_missing(party, plan.bags) == model.fewest_missing(party, empty, table)
 }
@@ -143,9 +143,9 @@ test "no way of sharing and shopping fills more gaps, before or after the budget
   expect_most_gaps_filled(refill(plan, Setup { ..plan.setup, budget }))
 }
 
-// Few busy parties are as tight as these, where each donation and each dollar matters.
-test "the most gaps are filled for any three people and three gifts of a kind" {
-  set_time_limit(120s)
+// Three people and three gifts of a kind. Few busy parties are as tight as these, where each
+// donation and each dollar matters.
+fn tight_party(tastes: Int, dollars: Int) -> Setup {
   (cheap, middling, dear) = (brittle, cotton_socks, wool_socks)
   refusals: List<List<GiftId>> = [
     [],
@@ -156,16 +156,37 @@ test "the most gaps are filled for any three people and three gifts of a kind" {
     [cheap, dear],
     [middling, dear],
   ]
-  for tastes in 0..7 * 7 * 7 {
-    var party = Setup { ..socks_party(0), people: small_party().people }
-    party.gifts[brittle] = Gift { ..party.gifts[brittle], kind: socks, donated: tastes % 2 }
-    for at, who in [ann, bob, cy] {
-      party.people[who].declines = refusals[tastes / 7.pow(at) % 7].map(id => Decline.gift(id))
-    }
+  var party = Setup { ..socks_party(Money.units(dollars * 100)), people: small_party().people }
+  party.gifts[brittle] = Gift { ..party.gifts[brittle], kind: socks, donated: tastes % 2 }
+  for at, who in [ann, bob, cy] {
+    party.people[who].declines = refusals[tastes / 7.pow(at) % 7].map(id => Decline.gift(id))
+  }
 
-    for budget in [0, 3, 6, 9, 12, 15] {
-      expect_most_gaps_filled(fill(Setup { ..party, budget: Money.units(budget * 100) }))
+  party
+}
+
+test "the most gaps are filled for any three people and three gifts of a kind" {
+  set_time_limit(120s)
+  for tastes in 0..7 * 7 * 7 {
+    for dollars in [0, 3, 6, 9, 12, 15] {
+      expect_most_gaps_filled(fill(tight_party(tastes, dollars)))
     }
+  }
+}
+
+test "the most gaps are filled around whatever purchases are pinned" (
+  tastes: u16,
+  picks: List<(u8, u8)>,
+) {
+  set_time_limit(120s)
+  var bags = [ann, bob, cy].map(owner => Bag { owner })
+  for (who, gift) in picks.first_items(3) {
+    item = Item { gift: [brittle, cotton_socks, wool_socks][gift % 3], is_pinned: true }
+    bags[who % 3].to_buy.push(item)
+  }
+
+  for dollars in 0..18 {
+    expect_most_gaps_filled(fill(tight_party(tastes, dollars), Layout { bags }))
   }
 }
 

@@ -217,7 +217,8 @@ data Way { used: List<GiftId>, filled: Int }
 // every purchase in every gap. `free` is what's left on the table.
 pub fn fewest_missing(party: Setup, bags: [Bag], free: [GiftId]) -> Int {
   spent = party.gifts.values().sum(gift => gift.value.units * gift.bought)
-  money = max(party.budget.units - spent, 0)
+  promised = bags.sum(bag => bag.to_buy.sum(item => party.gifts[item.gift].value.units))
+  money = max(party.budget.units - spent, 0) - promised
   var costs = Map.of_pairs([(Way { used: [], filled: 0 }, 0)])
   for kind in party.kinds.keys() {
     for bag in bags {

@@ -2,7 +2,7 @@
 // would remember: what they paid, what they packed and what they pinned.
 import json
 import random
-import ./bag { Bag, Item }
+import ./bag { Bag, Item, pinned }
 import ./catalog
 import ./filling
 import ./model { GiftSketch, PersonSketch, Small }
@@ -218,9 +218,8 @@ fn sorted(items: [Item]) -> List<Item> { items.sorted_by(item => (item.gift, ite
 
 // Sharing out afresh fills the most gaps that it can around what's pinned and packed.
 fn expect_best_around_settled(earlier: Plan, party: Setup) {
-  if earlier.bags.any(bag => bag.to_buy.any(item => item.is_pinned)) { return }
   plan = filling.fill(party, earlier.layout())
-  bags = plan.bags.map(bag => Bag { ..bag, items: settled(bag), to_buy: [] })
+  bags = plan.bags.map(bag => Bag { ..bag, items: settled(bag), to_buy: pinned(bag.to_buy) })
   free = (
     plan.bags.filter(bag => not bag.is_packed).flat_map(bag => bag.items) + plan.spare
   ).filter(item => not item.is_pinned)
