@@ -1,8 +1,10 @@
 // Giving out the donated essentials, so that as few as possible are left to buy.
-import ./bag { Bag, Layout }
+import ./bag { Bag, Layout, pinned }
 import ./board { Board, Thing }
+import ./plan { Plan }
 import ./setup { KindId, Setup }
 import ./shopping
+import ./tally
 
 // One essential that the bag at a position is missing.
 data Gap {
@@ -17,31 +19,31 @@ type Aim =
   | go_round    // Every bag gets one before any gets a second.
   | save_money  // The dearest gaps are filled, which leaves the cheapest to buy for.
 
-// One way of giving out the donations, and the gaps that it leaves.
-data Sharing { board: Board, unfilled: List<Gap> }
-
-// Fills what gaps it can from the spare things that aren't pinned. They go round all the bags,
-// unless the money would fill more gaps if they didn't.
-pub fn give_essentials(setup: Setup, layout: Layout) -> Layout {
+// Fills what gaps it can from the spare things that aren't pinned, and shops for the rest. They go
+// round all the bags, unless the money would fill more gaps if they didn't.
+pub fn give_essentials(setup: Setup, layout: Layout) -> Plan {
   // A purchase may turn out not to be affordable, so here it doesn't count as being in the bag.
   board = Board(setup, Layout { ..layout, bags: layout.bags.map(bag => Bag { ..bag, to_buy: [] }) })
-  gaps = setup.kinds.keys().map(kind => gaps_in(setup, layout, kind))
+  fair = shop_for(setup, share(setup, board, layout, :go_round), layout)
+  short = tally.summary(fair)
+  if short.missing == short.not_for_sale { return fair }
 
-  var best = share(board, gaps, :go_round)
-  short = count_too_dear(setup, best.unfilled)
-  if short > 0 {
-    thrifty = share(board, gaps, :save_money)
-    if count_too_dear(setup, thrifty.unfilled) < short { best = thrifty }
-  }
-
-  var given = best.board.layout()
-  for at, bag in layout.bags { given.bags[at].to_buy = bag.to_buy }
-  given
+  // A pinned purchase that was turned down leaves a gap like any other.
+  var granted = copy layout
+  for at, bag in fair.bags { granted.bags[at].to_buy = pinned(bag.to_buy) }
+  thrifty = shop_for(setup, share(setup, board, granted, :save_money), layout)
+  if tally.summary(thrifty).missing < short.missing { thrifty } else { fair }
 }
 
-fn share(take board: Board, gaps_by_kind: [List<Gap>], aim: Aim) -> Sharing {
-  var unfilled = List<Gap>(), misses = List.filled(board.hands.size, 0)
-  for kind, gaps in gaps_by_kind {
+fn shop_for(setup: Setup, take given: Layout, wished: Layout) -> Plan {
+  for at, bag in wished.bags { given.bags[at].to_buy = bag.to_buy }
+  Plan(setup, given)
+}
+
+fn share(setup: Setup, take board: Board, layout: Layout, aim: Aim) -> Layout {
+  var misses = List.filled(board.hands.size, 0)
+  for kind, id in setup.kinds.keys() {
+    gaps = gaps_in(setup, layout, id)
     things = board.things.filter(thing => thing.kind == kind)
 
     // What a failed search couldn't free, no later one can.
@@ -51,24 +53,11 @@ fn share(take board: Board, gaps_by_kind: [List<Gap>], aim: Aim) -> Sharing {
       if not find_one(edit board, gap.at, things, edit tried) {
         used_up = tried
         misses[gap.at] += 1
-        unfilled.push(gap)
       }
     }
   }
 
-  Sharing { board, unfilled }
-}
-
-// How many of the gaps that a shop could fill are left when the money runs out, cheapest first.
-fn count_too_dear(setup: Setup, gaps: [Gap]) -> Int {
-  prices = gaps.filter_map(gap => gap.cents).sorted()
-  var money = setup.allowance().units
-  for bought, cents in prices {
-    if cents > money { return prices.size - bought }
-    money -= cents
-  }
-
-  0
+  board.layout()
 }
 
 fn gaps_in(setup: Setup, layout: Layout, kind: KindId) -> List<Gap> {
@@ -78,8 +67,9 @@ fn gaps_in(setup: Setup, layout: Layout, kind: KindId) -> List<Gap> {
     on_hand = bag.items.count(item => setup.is_of_kind(item.gift, kind))
     for_sale = gifts.filter(id => shopping.can_buy(setup, bag.owner, id))
     cents = for_sale.map(id => setup.value_of(id).units).min()
+    chosen = bag.to_buy.count(item => for_sale.has(item.gift))
     for held in on_hand..max(on_hand, setup.needed(bag.owner, kind)) {
-      gaps.push(Gap { at, held, cents, is_chosen: held < bag.held(setup, kind) })
+      gaps.push(Gap { at, held, cents, is_chosen: held < on_hand + chosen })
     }
   }
 

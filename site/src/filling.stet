@@ -21,7 +21,7 @@ pub fn fill(setup: Setup, earlier: Layout = Layout {}) -> Plan {
   for edit bag in asked.bags { bag.to_buy = pinned(earlier.bag_of(bag.owner).to_buy) }
 
   // The essentials are settled first, so that the rest is shared out around what has to be bought.
-  stocked = Plan(setup, essentials.give_essentials(setup, asked))
+  stocked = essentials.give_essentials(setup, asked)
   shared = stock.share_around(setup, start, evening.even_out(setup, stocked.layout()))
   plan = top_up.top_up(Plan(setup, shared))
   proof stock.stays_kept(setup, earlier, start, plan.bags, plan.spare)

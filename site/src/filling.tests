@@ -236,3 +236,17 @@ test "a pinned purchase counts at its own price when the donations are shared" {
   expect contents(fill(party, Layout { bags: [chosen] }))
     == [[earl_grey, cotton_socks, cotton_socks], [mint_tea, wool_socks, wool_socks]]
 }
+
+test "a pinned purchase that's now declined doesn't send its bag to the back of the queue" {
+  (cheap, middling) =
+    (Item { gift: brittle, is_pinned: true }, Item { gift: cotton_socks, is_pinned: true })
+  alone = Layout { bags: [Bag { owner: cy, to_buy: [cheap] }] }
+  with_another = Layout {
+    bags: [Bag { owner: bob, to_buy: [cheap, cheap] }, Bag { owner: cy, to_buy: [middling] }],
+  }
+
+  for dollars in 0..18 {
+    expect_most_gaps_filled(fill(tight_party(49, dollars), alone))
+    expect_most_gaps_filled(fill(tight_party(33, dollars), with_another))
+  }
+}
