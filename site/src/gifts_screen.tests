@@ -106,3 +106,15 @@ test "the pencils are whole in a window 1280 pixels wide" {
   expect pencils.size == 14
   for pencil in pencils { expect pencil.x + pencil.width <= table.x + table.width }
 }
+
+test "a form that was left open doesn't erase the nuts that another tab has entered" {
+  first = open_gifts()
+  first.click("Change Wool socks")
+  second = open_tab("/")
+  go_to(second, "Gifts")
+  second.click("Change Wool socks")
+  enter(second, "Contains", "nuts")
+  enter(first, "Worth each ($)", "9")
+  go_to(second, "People")
+  expect remarks(second, "Ann") == ["Won’t get: Wool socks, Peanut brittle"]
+}
