@@ -118,3 +118,39 @@ test "a form that was left open doesn't erase the nuts that another tab has ente
   go_to(second, "People")
   expect remarks(second, "Ann") == ["Won’t get: Wool socks, Peanut brittle"]
 }
+
+test "whatever one tab does to a gift outlasts a form that was left open in another" {
+  set_time_limit(120s)
+  first = open_gifts()
+  first.click("Change Peanut brittle")
+  second = open_tab("/")
+  go_to(second, "Gifts")
+  second.click("Change Peanut brittle")
+  match each(0..7) {
+    0 => second.type("What is it?", "Toffee")
+    1 => second.type("Kind", "🎁 Tea")
+    2 => second.type("Number donated", "7")
+    3 => second.type("Worth each ($)", "7")
+    4 => second.type("Contains", "sugar")
+    5 => second.click("We could buy more at this price")
+    else => {
+      // The next gift to be added gets the removed one's id.
+      second.click("Remove")
+      second.click("Add gifts")
+      second.type("What is it?", "Fudge")
+      second.type("Kind", "🎁 Sweets")
+      second.type("Worth each ($)", "1")
+    }
+  }
+
+  second.click(css("form .primary"))
+  saved = second.stored(:local, "gift-bags")
+  first.click(each("Save", "Remove"))
+  expect second.stored(:local, "gift-bags") == saved
+  expect first.has_text(css("form .danger"), "changed in another window")
+
+  first.click("Cancel")
+  first.click(css("tbody tr:last-child button"))
+  enter(first, "What is it?", "Nougat")
+  expect second.is_visible("Change Nougat")
+}
