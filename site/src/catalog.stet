@@ -8,6 +8,14 @@ pub fn is_gift_name_taken(setup: Setup, name: Str, except: GiftId?) -> Bool {
   setup.gifts.any((id, gift) => id != except and words.are_alike(gift.name, name))
 }
 
+// Whether the gift with this id was entered differently when it was seen. It may even be another
+// gift, since a removed one's id can be used again.
+pub fn has_changed(setup: Setup, id: GiftId?, seen: Gift?) -> Bool {
+  earlier = seen else return false
+  gift = setup.gifts.get(id else return false) else return false
+  gift != Gift { ..earlier, bought: gift.bought }
+}
+
 // Adds a gift, or replaces the one that has this id. What has been bought stays bought.
 pub fn save_gift(edit setup: Setup, id: GiftId?, gift: Gift) {
   claim setup.budget == (old setup).budget and identical(setup.people, (old setup).people)

@@ -73,18 +73,31 @@ fn read_price(text: Str) -> Price? {
   Price.of(try Money.read(if digits.starts_with(".") { "0{digits}" } else { Text(digits) }))
 }
 
-fn save(id: GiftId?, gift: Gift) {
-  party.enter(entered => catalog.save_gift(edit entered, id, gift))
+const changed_elsewhere = "This gift has been changed in another window. Cancel, and open it again."
+
+// Returns why not, if it wasn't saved.
+fn save(id: GiftId?, seen: Gift?, gift: Gift) -> Text? {
+  party.enter(entered => {
+    if catalog.has_changed(entered, id, seen) { return some(Text(changed_elsewhere)) }
+    catalog.save_gift(edit entered, id, gift)
+    none
+  })
+}
+
+// Returns why not, if it wasn't removed.
+fn remove_gift(id: GiftId, seen: Gift?) -> Text? {
+  party.enter(entered => {
+    if catalog.has_changed(entered, id, seen) { return some(Text(changed_elsewhere)) }
+    if catalog.remove_gift(edit entered, id) { return none }
+    "Money has been spent on this, so it stays. If it wasn’t bought after all, say so "
+      + "on the Shopping screen first."
+  })
 }
 
 // With no `id`, it adds a gift, and then stays open for the next.
 pub view GiftForm(id: GiftId?, on.close) {
-  var draft = if id is some(known) and party.setup.gifts.get(known) is some(gift) {
-    draft_of(gift)
-  } else {
-    Draft {}
-  }
-
+  var seen: Gift? = if id is some(known) { party.setup.gifts.get(known) } else { none }
+  var draft = @seen.map(draft_of) else Draft {}
   var problem: Text? = none
   var last_added: Text? = none
   live title = if id is none { "Add gifts" } else { "Change this gift" }
@@ -96,19 +109,16 @@ pub view GiftForm(id: GiftId?, on.close) {
       return
     }
 
-    save(id, gift)
+    @problem = save(id, @seen, gift)
+    if @problem is not none { return }
     if id is not none { return on.close() }
-    (@draft, @problem, @last_added) = (Draft {}, none, gift.name)
+    (@draft, @last_added) = (Draft {}, gift.name)
     Window.focus("gift-name")
   }
 
   fn remove(known: GiftId) {
-    if not party.enter(entered => catalog.remove_gift(edit entered, known)) {
-      @problem = "Money has been spent on this, so it stays. If it wasn’t bought after all, say so "
-        + "on the Shopping screen first."
-      return
-    }
-
+    @problem = remove_gift(known, @seen)
+    if @problem is not none { return }
     toasts.show("Removed the gift. Undo will bring it back.")
     on.close()
   }
