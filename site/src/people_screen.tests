@@ -160,3 +160,9 @@ test "“free” cancels the word before it, and not the one after" {
 test "someone who declines scarves isn't given the scarf" {
   expect remarks(open_with_mei_declining("scarves"), "Mei") == ["Won’t get: Knitted scarf"]
 }
+
+test "Enter after a comma declines what was typed, and not the tea too" {
+  tab = open_people()
+  enter(tab, "Ann would rather not get", "wool,")
+  expect remarks(tab, "Ann") == ["Won’t get: Wool socks, Peanut brittle"]
+}
