@@ -166,3 +166,22 @@ test "Enter after a comma declines what was typed, and not the tea too" {
   enter(tab, "Ann would rather not get", "wool,")
   expect remarks(tab, "Ann") == ["Won’t get: Wool socks, Peanut brittle"]
 }
+
+test "someone declines just what was typed, once each, however it's ended or repeated" (
+  entries: List<(u8, u8, Bool)>,
+) {
+  set_time_limit(120s)
+  tab = open_people()
+  var declined: List<Text> = ["caffeine"]
+  for (pick, ending, is_entered) in entries.first_items(4) {
+    typed = ["wool", "no wool", "mint", "caffeine", "No caffeine", ""][pick % 6]
+    tab.type("Bob would rather not get", "{typed}{["", " ", ",", "; "][ending % 4]}")
+    if is_entered { tab.press("enter") } else { tab.click("Name of Bob") }
+
+    word = Text(typed.cut(' ').1 else typed)
+    if not word.is_empty() and not declined.has(word) { declined.push(word) }
+  }
+
+  go_to(tab, "Bags")
+  expect tab.texts(css(".bag .declines"))[1] == "No {declined.join(", ")}"
+}
