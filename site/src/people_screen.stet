@@ -80,7 +80,12 @@ fn remove(who: PersonId, name: Str) {
 }
 
 fn set_declines(who: PersonId, earlier: [Decline], options: [Option]) {
-  declines = options.map(option => decline_for(option, earlier))
+  var declines = List<Decline>()
+  for option in options {
+    decline = decline_for(option, earlier)
+    if option != nothing_more and not declines.has(decline) { declines.push(decline) }
+  }
+
   party.enter(setup => if edit setup.people.get(who) is some(person) { person.declines = declines })
 }
 
@@ -122,7 +127,8 @@ view Declines(who: PersonId, person: Person) {
       on.change={set_declines(who, person.declines, value)}
     >
       view row(option) {
-        if option.value == option.label { "Anything with “{option.label}”" } else { {option.label} }
+        is_word = option.value == option.label or option == as_typed(option.label)
+        if is_word { "Anything with “{option.label}”" } else { {option.label} }
       }
     </MultiSelect>
     if not @ruled_out.is_empty() { <small>"Won’t get: {@ruled_out.join(", ")}"</small> }
@@ -132,15 +138,20 @@ view Declines(who: PersonId, person: Person) {
   </div>
 }
 
-// Enter picks the first option, so that's the word as it was typed. Otherwise "nut" would decline
-// only the first gift that has nuts.
+// Enter picks the first option, so that's the word as it was typed, or nothing. Otherwise "nut"
+// would decline only the first gift that has nuts, and an empty field would decline the first kind.
 fn options_for(search: Str) -> List<Option> {
   known = @possible.map(option_for).filter(option => text_search.contains(option.label, search))
-  if search.is_blank() { return known }
+  if search.is_blank() { return [nothing_more] + known }
 
-  typed = option_for(:word(roster.without_no(search.trim())))
-  [copy typed] + known.filter(option => option != typed)
+  word = roster.without_no(search.trim())
+  [as_typed(word)] + known.filter(option => option != option_for(:word(word)))
 }
+
+const nothing_more = Option { value: "nothing:", label: "Nothing more" }
+
+// This has a value of its own, or the field would leave it out once the word had been chosen.
+fn as_typed(word: Str) -> Option { Option { value: "typed:{word}", label: word } }
 
 // A word is its own value, as the field expects of something that was typed.
 fn option_for(decline: Decline) -> Option {

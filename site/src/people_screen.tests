@@ -1,4 +1,5 @@
 import test_tabs { BrowserTab, css, open_tab, role }
+import ./helpers
 import ./visits { add_gift, contents, enter, go_to, open_with, remarks, tea_party }
 
 with test_tabs
@@ -184,4 +185,16 @@ test "someone declines just what was typed, once each, however it's ended or rep
 
   go_to(tab, "Bags")
   expect tab.texts(css(".bag .declines"))[1] == "No {declined.join(", ")}"
+}
+
+test "a word that's opened for correction can be kept, changed or emptied" {
+  (correction, shown) = each(("caffeine", "No caffeine"), ("wool", "No wool"), ("", ""))
+  var party = tea_party()
+  party.people[helpers.cy].declines = []
+  tab = open_with(party)
+  go_to(tab, "People")
+  tab.click(role(:button, "caffeine"))
+  enter(tab, "Bob would rather not get", correction)
+  go_to(tab, "Bags")
+  expect tab.texts(css("[aria-label=\"Bob’s bag\"] .declines")).join("") == shown
 }
