@@ -198,3 +198,10 @@ test "a word that's opened for correction can be kept, changed or emptied" {
   go_to(tab, "Bags")
   expect tab.texts(css("[aria-label=\"Bob’s bag\"] .declines")).join("") == shown
 }
+
+test "names that haven't been added yet are still there after a look at another screen" {
+  tab = open_people()
+  tab.type("Add names", "Dee\nEd")
+  for screen in ["Gifts", "People"] { go_to(tab, screen) }
+  expect tab.value("Add names") == "Dee\nEd"
+}
