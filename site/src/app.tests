@@ -85,3 +85,20 @@ test "tapping and typing at random never breaks the page" {
   set_time_limit(120s)
   open_with(tea_party()).run_random_steps(120)
 }
+
+test "what's typed in any screen's field is still there after a look at the others" {
+  (screen, field, typed) = each(
+    ("People", "Add names", "Dee"),
+    ("Gifts", "Another kind", "Books"),
+    ("Bags", "Budget", "31.00"),
+    ("Shopping", "Budget", "32.00"),
+    ("Print", "Occasion", "May Day"),
+  )
+
+  tab = open_with(tea_party())
+  go_to(tab, screen)
+  tab.type(field, typed)
+  for other in Screen.all { go_to(tab, other.label) }
+  go_to(tab, screen)
+  expect tab.value(field) == typed
+}
