@@ -11,13 +11,14 @@ const pictures: List<Text> = [
   "🕯️", "✉️", "🌷", "🧶",
 ]
 
-pub view KindsPanel() {
-  var name = ""
+// This is outside its view, so that it outlasts a look at another screen.
+var new_kind = ""
 
+pub view KindsPanel() {
   fn add() {
-    typed = usable_name(@name, none) else return
+    typed = usable_name(@new_kind, none) else return
     party.enter(entered => catalog.add_kind(edit entered, typed))
-    @name = ""
+    @new_kind = ""
   }
 
   <section class="panel">
@@ -32,7 +33,7 @@ pub view KindsPanel() {
       <input
         aria-label="Another kind"
         placeholder="Another kind, such as Books"
-        value={edit @name}
+        value={edit @new_kind}
       />
       <button>"Add kind"</button>
     </form>

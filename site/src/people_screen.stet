@@ -25,19 +25,21 @@ pub view PeopleScreen() {
   </section>
 }
 
+// This is outside its view, so that it outlasts a look at another screen.
+var new_names = ""
+
 view AddPeople() {
-  var typed = ""
   var problem: Text? = none
 
   fn add() {
-    names = roster.names_in(@typed)
+    names = roster.names_in(@new_names)
     if names.is_empty() {
       @problem = "Type a name first."
       return
     }
 
     taken = party.enter(setup => roster.add_people(edit setup, names))
-    @typed = taken.join("\n")
+    @new_names = taken.join("\n")
     @problem = if taken.is_empty() { none } else { already_listed(taken.join(", ")) }
     if taken.size < names.size {
       toasts.show("Added {(names.size - taken.size).with_noun("person", "people")}.", duration: 2s)
@@ -50,7 +52,7 @@ view AddPeople() {
       <textarea
         rows="1"
         aria-label="Add names"
-        value={edit @typed}
+        value={edit @new_names}
         on.keydown.enter.prevent={add()}
       ></textarea>
       <small>"Type one and press Enter, or paste a whole list."</small>
