@@ -165,3 +165,19 @@ test "the line about checking by hand isn't printed, from either screen" {
   go_to(tab, "Print")
   expect tab.screen().contains("nut allergy") and not tab.screen().contains("Check by hand")
 }
+
+// Picks something up by keyboard, and tabs through all that it could be swapped with.
+fn expect_focus_in_sight(width: Int, height: Int) {
+  tab = open_tab("/")
+  tab.resize(width, height)
+  tab.press_in("Chamomile in Ruth’s bag", "enter")
+  for _ in 0..40 {
+    tab.press("tab")
+    expect not tab.bounding_box(css(".bags :focus")).overlaps(tab.bounding_box(css(".in-hand")))
+  }
+}
+
+test "the focus doesn't go behind the bar that shows what's in hand" {
+  set_time_limit(120s)
+  expect_focus_in_sight(1280, 800)
+}
