@@ -181,3 +181,9 @@ test "the focus doesn't go behind the bar that shows what's in hand" {
   set_time_limit(120s)
   expect_focus_in_sight(1280, 800)
 }
+
+test "the focus stays clear of that bar on a phone, a tablet and a short window too" {
+  set_time_limit(120s)
+  (width, height) = each((320, 640), (390, 800), (768, 1024), (1024, 600))
+  expect_focus_in_sight(width, height)
+}
