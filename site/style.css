@@ -71,7 +71,8 @@ h2 { font-size: 1.45rem; line-height: 1.2 }
 .panel .data-table td { white-space: normal }
 .panel .data-table .wrap { min-width: 6rem; overflow-wrap: anywhere }
 
-/* News stays clear of the bar that shows what's in hand. */
+/* News and the keyboard's focus stay clear of the bar that shows what's in hand. */
+html:has(.in-hand) { scroll-padding-bottom: 14rem }
 .toasts.raised { --toasts-inset: 1rem 1rem auto auto }
 
 .panel-top { display: flex; flex-wrap: wrap; align-items: center; justify-content: space-between; gap: 0.6rem 1rem }
