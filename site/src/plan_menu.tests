@@ -119,3 +119,12 @@ test "the page goes on working when the browser can't save" {
   expect money_figures(tab)[0] == "To buy $12.00" and tab.is_checked("Bob’s bag is packed")
   expect tab.screen().contains("save")
 }
+
+test "a file that says that an absurd number were bought is refused" {
+  tab = open_with(tea_party())
+  damaged = early_plan.replace(`"bought":0`, `"bought":9223372036854775807`)
+  tab.add_file("plan.json", "application/json", damaged.bytes)
+  choose(tab, "Open a saved copy")
+  tab.type(css("input[type=file]"), "plan.json")
+  expect tab.is_visible("That file isn’t a plan that was saved from this page.")
+}
