@@ -148,6 +148,10 @@ pub Plan is StandIn {
 
   fn from_stand_in(take saved: Saved) -> Plan? {
     if saved.setup.gifts.any((_, gift) => not saved.setup.kinds.has(gift.kind)) { return none }
+
+    // The page lists every thing that it saves. A larger number could use up all the memory.
+    listed = saved.layout.bags.flat_map(bag => bag.items) + saved.layout.spare
+    if saved.setup.gifts.any((id, gift) => gift.bought > copies(listed, id)) { return none }
     Plan(saved.setup, saved.layout)
   }
 }
