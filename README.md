@@ -21,11 +21,32 @@ someone else to open. There's no server. It's written in Stet, whose pages are e
     stet prove          # proves the claims
     stet release        # writes the site to site/dist
 
-## An open question
+## Open questions
 
-Should a new worth for a gift change what was spent on it? Today it does, and the form says so,
-since that's the only way to correct a guessed price from the receipt. So lowering the worth of
-something that's been bought frees that money for the shopping list.
+The first three can put something unwanted in a bag, so settle them before a release.
+
+1. **Should a word be found in the middle of another?** Today it isn't, so that "nuts" leaves
+   "Five-minute puzzles" alone. But it misses "Peanutbutter cups" too, with no warning if another
+   gift mentions nuts. So do other spellings, such as "Werthers" for "Werther's", and "not nut-free"
+   counts as free of nuts.
+2. **Should editing a gift warn that someone can now be given it?** Today, renaming Peanut brittle
+   to "Brittle" lets it go to someone who declines nuts, as the edit may be a correction.
+3. **Should an entry that ends in "free" be pointed out?** Today "sugar free" rules out just the
+   sugar-free gifts, which is the opposite of what someone who typed their diet would mean.
+4. **Should opening a saved plan say which packed bags have changed?** Today they only lose their
+   ticks, when a newer version of the page finds something declined in them.
+5. **Should a new worth for a gift change what was spent on it?** Today it does, and the form says
+   so, since that's the only way to correct a guessed price from the receipt. So lowering the worth
+   of something that's been bought frees that money for the shopping list.
+6. **Should a late donation go to a packed bag that needs it?** Today the list goes on buying socks
+   for that bag while donated ones lie spare, even once it's unticked, until they're moved by hand
+   or the bags are next shared out.
+7. **Should a pinned purchase give way when money is short?** Today dear socks that are pinned for
+   one person are bought even if that leaves another with none.
+8. **Should "Raise it to" work out the least budget that would do?** Today it prices the gaps as they
+   stand. Sharing out again may need less, or after swaps more, and then it makes another offer.
+9. **Should "Smith, Jo" alone be one name?** Today a single line is split at its commas, even one
+   that the page has handed back as a duplicate. In a list of several lines, it's one name.
 
 ## What someone declines
 
@@ -35,7 +56,10 @@ something that's been bought frees that money for the shopping list.
 - **A gift or kind that's chosen from the list is just that,** whatever its name. If it's removed,
   its whole name stays declined as one phrase.
 - **A word is looked for in a gift's name, its contents and its kind's name,** and no mark beside it
-  hides it, there or in the entry.
+  hides it, there or in the entry. It's found at either end of a longer word, and in the singular
+  or the plural. Odd plurals, such as "scarves", come from a short list in words.stet.
+- **A kind that was declined by a word stays declined when it's renamed.** If the word was its whole
+  name, or isn't in the new one, the kind itself is added to what that person declines.
 - **"Free" cancels the word before it** only when just a hyphen or spaces come between them. So
   "sugar" doesn't rule out "Sugar-free mints", but "nuts" does rule out "walnuts; free-range eggs".
 - **It errs toward caution.** "Salt and vinegar" rules out both. "Nuts" rules out "Peanut brittle",
@@ -83,6 +107,7 @@ unless they say so.
   shopping list exactly as it was. What comes off the list's total is added to what's been spent.
 - **Money that was spent stays spent** when a gift or a kind is added, changed or removed. The one
   exception is a new worth for a gift that was bought, which changes it by just the difference.
+- **Renaming a kind lets nothing into a bag** that was kept out of it, on the table or to buy.
 - **Ticking Packed moves nothing,** and nor does making a plan again from what it saves.
 
 **Checked on every call:** a thing to buy that's moved to another bag arrives there, or the move is
@@ -93,7 +118,8 @@ refused.
 
 - That everything somebody will take is given out, and that donations fill as many essentials as
   they can.
-- That sharing and shopping together fill the most gaps, against a search of every way to do it.
+- That sharing and shopping together fill the most gaps around what's pinned and packed, against a
+  search of every way to do it.
 - How even the bags are. The search isn't exhaustive. In a test of 200 small tables it has to find
   the most even split for at least 190, and come within $2 for the rest.
 - That extras never take a bag past the fullest.
@@ -119,8 +145,9 @@ refused.
 - Someone who declines a whole kind isn't missing it, and gets other things to make up the value. A
   word that's only part of the kind's name rules out its gifts, but the bag still shows it missing.
 - A gift that has been bought can't be removed, until it's marked **Not bought after all**.
-- A donation is held back only if no bag can take it, or a volunteer says so. If one large gift
-  unbalances the bags, the page offers to keep it spare.
+- A gift's form won't save or remove a gift that another window has changed since it was opened.
+- Sharing out holds a donation back only if no bag can take it, or a volunteer says so. If one large
+  gift unbalances the bags, the page offers to keep it spare.
 - Sharing gives up a little evenness for variety, and extras stop at six of one gift in a bag.
 - A swap works out the shopping list again. Changing the people, the gifts or the essentials, or a
   budget that's too small for them, shares out afresh whatever isn't pinned or packed.
@@ -136,7 +163,7 @@ It's all in site/src, with each file's tests and styles beside it.
 |-|-|
 | What's entered | setup, words, budget_text, roster, catalog, example |
 | The proved rules | bag, plan, stock, settled, shopping |
-| Their longer proofs | plan_proofs, moves_proofs |
+| Their longer proofs | plan_proofs, moves_proofs, catalog_proofs |
 | Proposing a good plan | filling, which runs essentials, evening and top_up on a board |
 | Changes by hand, and figures | moves, purchases, standout, tally, wording |
 | State | party, holding, screens |
