@@ -153,5 +153,4 @@ pub proof fn packed_bags_stay(setup: Setup, earlier: Layout, bags: [Bag], spare:
   }
 
   prove every id, _ in setup.gifts { is_enough_for_settled(setup, earlier, id) }
-  prove every at, bag in earlier.bags { bags[at].owner == bag.owner }
 }
