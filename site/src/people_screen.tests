@@ -205,3 +205,29 @@ test "names that haven't been added yet are still there after a look at another 
   for screen in ["Gifts", "People"] { go_to(tab, screen) }
   expect tab.value("Add names") == "Dee\nEd"
 }
+
+test "someone who declines nuts isn't given Peanutbutter cups" {
+  tab = open_tab("/")
+  go_to(tab, "Gifts")
+  tab.click("Add gifts")
+  add_gift(tab, "Peanutbutter cups", "🍬 Sweets", "8", "2")
+  tab.click("Close")
+  go_to(tab, "People")
+  expect remarks(tab, "Ruth") == ["Won’t get: Peanut brittle, Peanutbutter cups"]
+  go_to(tab, "Bags")
+  expect contents(tab, "Ruth").all(row => not row.contains("Peanutbutter"))
+
+  go_to(tab, "Gifts")
+  tab.click("Add gifts")
+  add_gift(tab, "Five-minute puzzles", "🧩 Puzzles", "1", "3")
+  add_gift(tab, "Nut-free flapjack", "🍬 Sweets", "1", "3")
+  tab.click("Close")
+  go_to(tab, "People")
+  expect remarks(tab, "Ruth")
+    == ["Won’t get: Peanut brittle, Peanutbutter cups, Five-minute puzzles"]
+}
+
+test "a single letter is found only at the ends of words" {
+  expect remarks(open_with_mei_declining("n/a"), "Mei")
+    == ["Won’t get: Earl Grey, Chamomile, Shortbread, Note cards"]
+}
