@@ -9,7 +9,7 @@ pub type Small = Int where 0 <= it <= 7
 
 // All that's written about a generated gift. Its name is a label and a number.
 const kind_names: List<Text> = ["Tea", "Socks", "Sweet treats"]
-const ingredients: List<Text> = ["nuts", "wool", "sugar", "(dark chocolate)"]
+const ingredients: List<Text> = ["nuts", "wool", "sugar", "(dark chocolate)", "peanutbutter"]
 
 const labels: List<Text> = [
   "Gift", "Peanut bar", "Wool and silk wrap", "Silk and wool mat", "Dark-chocolate tin",
@@ -19,7 +19,7 @@ const labels: List<Text> = [
 // What someone might type, with where it's found and the kind that it names, worked out by hand.
 pub table Word | typed: Str       | found_in: List<Text>                       | kind: Str {
   lilies       | "lilies"         | []                                         | ""
-  nuts         | "Nuts"           | ["nuts", "Peanut bar"]                     | ""
+  nuts         | "Nuts"           | ["nuts", "Peanut bar", "peanutbutter"]     | ""
   wool         | "wool"           | ["wool", "Wool and silk wrap", "Silk and wool mat"] | ""
   sugar        | "sugar"          | ["sugar"]                                  | ""
   chocolate    | "dark chocolate" | ["(dark chocolate)", "Dark-chocolate tin"] | ""
@@ -63,7 +63,7 @@ pub fn busy_sketch(seed: u32) -> Sketch {
     donated: Small(rng.below(5)),
     is_for_sale: rng.below(4) > 0,
     label: Small(rng.below(8)),
-    contains: List.filled_by(rng.below(2), _ => Small(rng.below(4))),
+    contains: List.filled_by(rng.below(2), _ => Small(rng.below(5))),
   })
 
   people = List.filled_by(3 + rng.below(4), _ => {
@@ -104,7 +104,7 @@ pub fn gift_from(sketch: GiftSketch, number: Int) -> Gift {
     value: Money.units(Int(sketch.half_dollars % 32) * 50),
     donated: sketch.donated,
     is_for_sale: sketch.is_for_sale,
-    contains: sketch.contains.first_items(2).map(pick => copy ingredients[pick % 4]),
+    contains: sketch.contains.first_items(2).map(pick => copy ingredients[pick % 5]),
   }
 }
 

@@ -94,7 +94,7 @@ const nouns: List<(Text, Text)> = [
   ("mango", "mangoes"), ("tomato", "tomatoes"), ("potato", "potatoes"), ("domino", "dominoes"),
   ("pistachio", "pistachios"), ("scarf", "scarves"), ("loaf", "loaves"), ("leaf", "leaves"),
   ("half", "halves"), ("knife", "knives"), ("glove", "gloves"), ("mouse", "mice"),
-  ("cactus", "cacti"),
+  ("cactus", "cacti"), ("fry", "fries"),
 ]
 
 test "a thing is declined in either number, even at the end of a longer word" (
@@ -110,9 +110,37 @@ test "a thing is declined in either number, even at the end of a longer word" (
   }
 }
 
-test "a plural isn't cut down to the start of some other word" (field: Field) {
+fn letters_from(picks: [u8], alphabet: Str) -> Text {
+  letters = alphabet.chars.map(c => "{c}")
+  picks.first_items(6).map(pick => copy letters[pick % letters.size]).join("")
+}
+
+fn Around.bury(self, word: Str, alphabet: Str = "abcdefghijklmnopqrstuvwxyzÉS7") -> Text {
+  "{letters_from(@before, alphabet)}{word}{letters_from(@after, alphabet)}"
+}
+
+test "a word of three letters or more keeps a gift out, wherever in a longer word it stands" (
+  field: Field,
+  around: Around,
+) {
+  for (one, many) in nouns + [("dark chocolate", "dark chocolates"), ("мёд", "мёд")] {
+    for (written, declined) in [(one, one), (one, many), (many, one), (many, many)] {
+      expect not is_given(field, "Big {around.bury(written)} box", declined)
+    }
+  }
+}
+
+test "a shorter word is found only at either end of a longer one" (field: Field, around: Around) {
+  is_inside = not around.before.is_empty() and not around.after.is_empty()
+  for (written, declined) in [("q", "q"), ("ox", "ox"), ("oxes", "ox"), ("яд", "яд")] {
+    expect is_given(field, around.bury(written, alphabet: "bcdz"), declined) == is_inside
+  }
+}
+
+test "a plural isn't cut down to a part of some other word" (field: Field) {
   expect is_given(field, "Shortbread", "shoes") and is_given(field, "Toffee", "toes")
   expect is_given(field, "Chiffon wrap", "chives") and is_given(field, "Cafe mug", "caves")
+  expect is_given(field, "Papyrus cards", "pies") and is_given(field, "Sugar mice", "gas")
 }
 
 test "no marks hide a phrase" (field: Field, written: Around, typed: Around) {
