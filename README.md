@@ -23,12 +23,8 @@ someone else to open. There's no server. It's written in Stet, whose pages are e
 
 ## Open questions
 
-The first three can put something unwanted in a bag, so settle them before a release.
+Questions 2 and 3 can put something unwanted in a bag, so settle them before a release.
 
-1. **Should a word be found in the middle of another?** Today it isn't, so that "nuts" leaves
-   "Five-minute puzzles" alone. But it misses "Peanutbutter cups" too, with no warning if another
-   gift mentions nuts. So do other spellings, such as "Werthers" for "Werther's", and "not nut-free"
-   counts as free of nuts.
 2. **Should editing a gift warn that someone can now be given it?** Today, renaming Peanut brittle
    to "Brittle" lets it go to someone who declines nuts, as the edit may be a correction.
 3. **Should an entry that ends in "free" be pointed out?** Today "sugar free" rules out just the
@@ -56,8 +52,12 @@ The first three can put something unwanted in a bag, so settle them before a rel
 - **A gift or kind that's chosen from the list is just that,** whatever its name. If it's removed,
   its whole name stays declined as one phrase.
 - **A word is looked for in a gift's name, its contents and its kind's name,** and no mark beside it
-  hides it, there or in the entry. It's found at either end of a longer word, and in the singular
-  or the plural. Odd plurals, such as "scarves", come from a short list in words.stet.
+  hides it, there or in the entry. It's found in the singular or the plural. Odd plurals, such as
+  "scarves", come from a short list in words.stet.
+- **A word of three letters or more is found anywhere in a longer word,** so "nuts" rules out
+  "Peanutbutter cups", and "Five-minute puzzles" too. So is a phrase. A shorter word is found only at
+  either end, as is a two-letter singular. A three-letter word is never taken for a plural, so "gas"
+  leaves sugar alone, and "CDs" doesn't find "CD".
 - **A kind that was declined by a word stays declined when it's renamed.** If the word was its whole
   name, or isn't in the new one, the kind itself is added to what that person declines.
 - **"Free" cancels the word before it** only when just a hyphen or spaces come between them. So
@@ -66,9 +66,11 @@ The first three can put something unwanted in a bag, so settle them before a rel
   "Doughnuts" too, and even "nuts-free" in the plural. A single letter, as in "M&M" or "n/a", rules
   out much more than was meant. The People screen lists what each person won't get.
 - **The page doesn't guess at other wording.** "Nut allergy" and "nuts + wool" are each one phrase,
-  and won't keep peanuts out of a bag. Whenever a declined word or phrase matches no gift, the People
-  screen says so, and so does that person's bag: Check by hand: no gift mentions “nut allergy”. That
-  line isn't printed.
+  and won't keep peanuts out of a bag. "Werthers" doesn't find "Werther's", and a gift that's "not
+  nut-free" counts as free of nuts.
+- **Whenever a declined word or phrase matches no gift,** the People screen says so, and so does that
+  person's bag: Check by hand: no gift mentions “nut allergy”. That line isn't printed, and a kind
+  that's chosen from the list never needs it.
 - **A saved plan follows these rules when it's opened.** What has to come out of a bag becomes spare,
   and that bag loses its Packed tick, without a notice.
 

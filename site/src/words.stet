@@ -4,6 +4,9 @@ import unicode
 
 const separators: List<Text> = ["and", "or", "&", "/", ",", ";"]
 
+// A word with fewer letters would turn up inside too many others.
+const min_letters_inside = 3
+
 // An ending, and what may take its place in the other number.
 const endings: List<(Text, Text)> = [("s", ""), ("ies", "y"), ("y", "ies")]
 
@@ -70,9 +73,9 @@ fn is_in_word(c: Char) -> Bool {
 }
 
 // Whether `text` speaks of `word`, in the singular or the plural, whatever the capitals, accents
-// and marks. The word may begin or end a longer one, as in "woolen" or "peanut", because keeping a
-// gift from someone by mistake does less harm than giving it by mistake. "Sugar-free" doesn't speak
-// of sugar.
+// and marks. The word may be anywhere in a longer one, as in "peanutbutter" or even "minute",
+// because keeping a gift from someone by mistake does less harm than giving it by mistake. A very
+// short word has to begin or end it. "Sugar-free" doesn't speak of sugar.
 pub fn mentions(text: Str, word: Str) -> Bool {
   // Nothing is found that isn't there. For a phrase, this only speaks of its first word.
   claim if result {
@@ -90,9 +93,12 @@ pub fn mentions(text: Str, word: Str) -> Bool {
     // This only saves time, as most gifts don't mention most things.
     if not folded.contains(form.cut(' ').0) { return false }
     rest = without_free(text, form)
+    if is_long(sought) and is_long(form) { return rest.contains(form) }
     rest.contains(" {form}") or rest.contains("{form} ") or rest.contains("{form}s ")
   })
 }
+
+fn is_long(word: Str) -> Bool { word.replace(" ", "").char_count() >= min_letters_inside }
 
 fn is_picture(c: Char) -> Bool { unicode.category(c) == :other_symbol }
 
@@ -153,7 +159,8 @@ fn forms_of(word: Str) -> List<Text> {
     if word.strip_suffix(many) is some(stem) { forms.push("{stem}{one}") }
   }
 
-  if word.size <= 3 { return forms }
+  // "Fry" has a plural, but "gas" isn't one.
+  if word.size < 3 or (word.size == 3 and not word.ends_with("y")) { return forms }
   for (ending, other) in endings {
     if word.strip_suffix(ending) is some(stem) { forms.push("{stem}{other}") }
   }
@@ -168,10 +175,10 @@ test "a word is found whatever its case, accents or number" {
   expect mentions("Peach jam", "peaches") and mentions("Dark-chocolate bar", "dark chocolate")
 }
 
-test "a word is found at either end of a longer one, but not in its middle" {
+test "a word is found at either end of a longer one, and in its middle" {
   expect mentions("Peanut brittle", "nuts") and mentions("Walnuts", "nut")
   expect mentions("Woolen socks", "wool")
-  expect not mentions("Five-minute puzzles", "nuts")
+  expect mentions("Five-minute puzzles", "nuts")
 }
 
 test "a gift that's free of something doesn't mention it" {
