@@ -231,3 +231,29 @@ test "a single letter is found only at the ends of words" {
   expect remarks(open_with_mei_declining("n/a"), "Mei")
     == ["Won’t get: Earl Grey, Chamomile, Shortbread, Note cards"]
 }
+
+test "someone whose diet is typed as a decline gets no sugar, and the page says what it took" {
+  tab = open_with_mei_declining(each("sugar free", "Sugar-free"))
+  expect remarks(tab, "Mei") == [
+    "Won’t get: Peanut brittle, Shortbread, Sugar-free mints",
+    "To keep out only sugar, enter just “sugar”.",
+  ]
+  go_to(tab, "Bags")
+  expect tab.texts(css("[aria-label=\"Mei’s bag\"] .gap b")) == ["Missing: Sweets"]
+}
+
+test "a diet that no gift is labeled with still keeps its ingredient out" {
+  expect remarks(open_with_mei_declining("gluten-free"), "Mei") == [
+    "Won’t get: Shortbread",
+    "No gift mentions “gluten-free” so far.",
+    "To keep out only gluten, enter just “gluten”.",
+  ]
+}
+
+test "a sugar-free gift that's chosen from the list is just that gift" {
+  tab = open_tab("/")
+  go_to(tab, "People")
+  tab.type("Mei would rather not get", "Sugar-free")
+  tab.click(role(:option, "Sugar-free mints"))
+  expect remarks(tab, "Mei") == ["Won’t get: Sugar-free mints"]
+}
