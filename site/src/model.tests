@@ -22,6 +22,7 @@ pub table Word | typed: Str       | found_in: List<Text>                       |
   nuts         | "Nuts"           | ["nuts", "Peanut bar", "peanutbutter"]     | ""
   wool         | "wool"           | ["wool", "Wool and silk wrap", "Silk and wool mat"] | ""
   sugar        | "sugar"          | ["sugar"]                                  | ""
+  sugar_free   | "sugar free"     | ["sugar", "Sugar-free mint"]               | ""
   chocolate    | "dark chocolate" | ["(dark chocolate)", "Dark-chocolate tin"] | ""
   allergy      | "nut allergy"    | []                                         | ""
   tea          | "tea"            | ["Tea", "Tea towel"]                       | "Tea"

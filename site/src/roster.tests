@@ -62,6 +62,56 @@ test "an entry declines each thing that it names, and nothing else" (parts: List
   expect (bag.items + bag.to_buy).all(item => not is_covered(parts, item.gift))
 }
 
+// What may come between a thing and "free", and after it.
+const diet_endings: List<Text> = [
+  "-free",
+  " free",
+  "  FREE",
+  "\u{2011}Free",
+  "\u{a0}free",
+  " - free",
+  "-free!",
+  " free).",
+]
+
+test "a diet anywhere in an entry counts as both its phrase and its thing" (
+  before: List<Part>,
+  diet: Part,
+  ending: u8,
+  after: List<Part>,
+) {
+  parts = before + [diet]
+  typed = "{entry_of(parts)}{diet_endings[ending % diet_endings.size]}, {entry_of(after)}"
+  var party = party_where_ann_declines([])
+  party.people[ann].declines = [:word(typed)]
+  for id in party.gifts.keys() { expect party.suits(ann, id) != is_covered(parts + after, id) }
+
+  party.gifts[mint_tea].contains = ["{diet.thing.typed}-free"]
+  expect not party.suits(ann, mint_tea)
+}
+
+test "“free” makes no diet inside a word, before another, or after any other mark" {
+  var party = small_party()
+  party.people[ann].declines = [
+    :word(each("nutfree", "nut-free bar", "free nuts", "nut.free", "nut\u{2014}free", "! free")),
+  ]
+  expect ruled_out(party, ann) == [] and unmatched_words(party, ann).size == 1
+}
+
+test "a gift or a kind from the list is no diet, even once it's removed" (ending: u8) {
+  var party = small_party()
+  suffix = diet_endings[ending % diet_endings.size]
+  party.gifts[mint_tea].name = "Nut{suffix}"
+  catalog.add_kind(edit party, "Wool{suffix}")
+  kind = party.kinds.key_at(3)
+  party.people[ann].declines = [:gift(mint_tea), :kind(kind)]
+  expect ruled_out(party, ann) == ["Nut{suffix}"]
+
+  expect catalog.remove_gift(edit party, mint_tea)
+  catalog.remove_kind(edit party, kind)
+  expect ruled_out(party, ann) == []
+}
+
 test "what an entry declines stays declined when the kinds are renamed" (parts: List<Part>) {
   var party = party_where_ann_declines(parts)
   for id in [tea, socks, sweets] { catalog.rename_kind(edit party, id, "Shelf {Int(id)}") }
