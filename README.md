@@ -23,12 +23,10 @@ someone else to open. There's no server. It's written in Stet, whose pages are e
 
 ## Open questions
 
-Questions 2 and 3 can put something unwanted in a bag, so settle them before a release.
+Question 2 can put something unwanted in a bag, so settle it before a release.
 
 2. **Should editing a gift warn that someone can now be given it?** Today, renaming Peanut brittle
    to "Brittle" lets it go to someone who declines nuts, as the edit may be a correction.
-3. **Should an entry that ends in "free" be pointed out?** Today "sugar free" rules out just the
-   sugar-free gifts, which is the opposite of what someone who typed their diet would mean.
 4. **Should opening a saved plan say which packed bags have changed?** Today they only lose their
    ticks, when a newer version of the page finds something declined in them.
 5. **Should a new worth for a gift change what was spent on it?** Today it does, and the form says
@@ -62,6 +60,9 @@ Questions 2 and 3 can put something unwanted in a bag, so settle them before a r
   name, or isn't in the new one, the kind itself is added to what that person declines.
 - **"Free" cancels the word before it** only when just a hyphen or spaces come between them. So
   "sugar" doesn't rule out "Sugar-free mints", but "nuts" does rule out "walnuts; free-range eggs".
+- **A typed thing that ends in "free",** after a hyphen or spaces, may be a diet or a dislike. So
+  "sugar free" counts as both "sugar free" and "sugar", and the People screen adds: To keep out only
+  sugar, enter just “sugar”. Either one that matches no gift is pointed out, as any word is.
 - **It errs toward caution.** "Salt and vinegar" rules out both. "Nuts" rules out "Peanut brittle",
   "Doughnuts" too, and even "nuts-free" in the plural. A single letter, as in "M&M" or "n/a", rules
   out much more than was meant. The People screen lists what each person won't get.

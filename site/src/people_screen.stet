@@ -137,6 +137,9 @@ view Declines(who: PersonId, person: Person) {
     for i, word in roster.unmatched_words(party.setup, who) key i {
       <small class="warning">"No gift mentions “{word}” so far."</small>
     }
+    for word in roster.diet_words(person) {
+      <small class="warning">"To keep out only {word}, enter just “{word}”."</small>
+    }
   </div>
 }
 

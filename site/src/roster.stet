@@ -56,6 +56,19 @@ pub fn ruled_out(setup: Setup, who: PersonId) -> List<Text> {
   setup.gifts.keys().filter(id => not setup.suits(who, id)).map(id => copy setup.gifts[id].name)
 }
 
+// The things that someone typed with "free" after them, which are now ruled out both ways.
+pub fn diet_words(person: Person) -> List<Text> {
+  var found = List<Text>()
+  for decline in person.declines {
+    :word(entry) = decline else continue
+    for word in words.avoided_in(unicode.lower(entry)) {
+      if not found.has(word) { found.push(word) }
+    }
+  }
+
+  found
+}
+
 // The words that someone has declined but that no gift answers to, which may be misspelled.
 pub fn unmatched_words(setup: Setup, who: PersonId) -> List<Text> {
   require setup.people.has(who)

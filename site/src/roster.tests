@@ -88,6 +88,12 @@ test "a diet anywhere in an entry counts as both its phrase and its thing" (
 
   party.gifts[mint_tea].contains = ["{diet.thing.typed}-free"]
   expect not party.suits(ann, mint_tea)
+  expect diet_words(party.people[ann]) == [diet.thing.typed.lower_ascii()]
+}
+
+test "each diet is pointed out once, without the marks around it" {
+  declines: List<Decline> = [:word("(Sugar free) and 🥜-free"), :word("sugar-free")]
+  expect diet_words(Person { name: "Ann", declines }) == ["sugar", "🥜"]
 }
 
 test "“free” makes no diet inside a word, before another, or after any other mark" {
@@ -109,7 +115,7 @@ test "a gift or a kind from the list is no diet, even once it's removed" (ending
 
   expect catalog.remove_gift(edit party, mint_tea)
   catalog.remove_kind(edit party, kind)
-  expect ruled_out(party, ann) == []
+  expect ruled_out(party, ann) == [] and diet_words(party.people[ann]) == []
 }
 
 test "what an entry declines stays declined when the kinds are renamed" (parts: List<Part>) {

@@ -19,11 +19,31 @@ const plurals: List<(Text, Text)> = [
   ("scarf", "scarves"), ("cactus", "cacti"), ("mouse", "mice"),
 ]
 
-// The things that one entry names, as they were typed: "nuts or no wool" names nuts and wool. An
-// entry that's nothing but separators stands for itself, so that it can be pointed out.
+// The things that one entry names, as they were typed: "nuts or no wool" names nuts and wool.
+// "Sugar free" may be a diet or a dislike, so it names both itself and sugar.
 pub fn things_in(entry: Str) -> List<Text> {
   claim not result.is_empty()
 
+  things = take_apart(entry)
+  things + things.filter_map(avoided_by)
+}
+
+// What the diets in an entry do without: "sugar", for "no nuts, sugar-free".
+pub fn avoided_in(entry: Str) -> List<Text> { take_apart(entry).filter_map(avoided_by) }
+
+// What comes before a final "free", if a hyphen or a space joins them.
+fn avoided_by(thing: Str) -> Text? {
+  (unmarked, _) = unicode.split_suffix_where(thing, c => not is_in_word(c))
+  (before, last) = unicode.split_suffix_where(unmarked, is_in_word)
+  if text_search.fold(last) != "free" { return none }
+
+  (joined, joint) = unicode.split_suffix_where(before, c => c.is_space() or is_hyphen(c))
+  avoided = unicode.trim_where(joined, c => not is_in_word(c) and not is_picture(c))
+  if joint.is_empty() or avoided.is_empty() { none } else { Text(avoided) }
+}
+
+// An entry that's nothing but separators stands for itself, so that it can be pointed out.
+fn take_apart(entry: Str) -> List<Text> {
   var pieces = List<Text>(), piece = ""
   for token in tokens_of(entry) {
     if separators.any(separator => token.equals_no_case_ascii(separator)) {
@@ -124,6 +144,8 @@ fn without_free(text: Str, form: Str) -> Text {
 
 // The figure, en and em dashes, the horizontal bar and the minus sign.
 fn is_dash(c: Char) -> Bool { c is '\u{2012}'..='\u{2015}' | '\u{2212}' }
+
+fn is_hyphen(c: Char) -> Bool { not is_dash(c) and text_search.fold("{c}") == "-" }
 
 // Whether `word` is the whole of `name`, in the singular or the plural.
 pub fn is_name_of(name: Str, word: Str) -> Bool {
