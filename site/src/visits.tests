@@ -1,6 +1,6 @@
 // Ways to open the page and read it back, for the page tests.
 import json
-import test_tabs { BrowserTab, css, open_blank_tab, role }
+import test_tabs { BrowserTab, css, open_blank_tab, open_tab, role }
 import ./filling
 import ./helpers { ann, bob, brittle, cy, earl_grey, mint_tea, small_party, wool_socks }
 import ./setup { Setup }
@@ -10,6 +10,14 @@ pub fn open_with(party: Setup) -> BrowserTab {
   tab.visit("/")
   tab.store(:local, "gift-bags", json.encode(filling.fill(party)))
   tab.reload()
+  tab
+}
+
+// A plan of our own that has these people, on the People screen.
+pub fn start_our_own(names: Str) -> BrowserTab {
+  tab = open_tab("/")
+  tab.click("Start our own")
+  enter(tab, "Add names", names)
   tab
 }
 
@@ -37,6 +45,11 @@ pub fn contents(tab: BrowserTab, name: Str) -> List<Text> {
 // What the People screen says under someone's field.
 pub fn remarks(tab: BrowserTab, name: Str) -> List<Text> {
   tab.texts(css("li:has([aria-label=\"Name of {name}\"]) small"))
+}
+
+// The warnings that are showing, without their buttons.
+pub fn warnings(tab: BrowserTab) -> List<Text> {
+  tab.texts(css(".toast[data-kind=warning]")).map(text => "{text.cut_last('.').0}.")
 }
 
 pub fn bag_values(tab: BrowserTab) -> List<Text> { tab.texts(css(".bag .value")) }

@@ -1,0 +1,55 @@
+import test_tabs { BrowserTab, css, open_tab, wait }
+import ./visits { add_gift, contents, enter, go_to, start_our_own, warnings }
+
+with test_tabs
+
+// Fills in some of a gift's fields, and saves it.
+fn change(tab: BrowserTab, name: Str, fields: [(Str, Str)]) {
+  go_to(tab, "Gifts")
+  tab.click("Change {name}")
+  for (field, typed) in fields { tab.type(field, typed) }
+  tab.click("Save")
+}
+
+test "a new name that lets a gift in is warned of, until it's undone" {
+  tab = start_our_own("Ann")
+  enter(tab, "Ann would rather not get", "nuts")
+  go_to(tab, "Gifts")
+  tab.click("Add gifts")
+  add_gift(tab, "Peanut brittle", "🍬 Sweets", "1", "4")
+  add_gift(tab, "Mixed nuts", "🍬 Sweets", "1", "3")
+  tab.click("Close")
+
+  change(tab, "Peanut brittle", [("What is it?", "Brittle")])
+  go_to(tab, "Bags")
+  expect contents(tab, "Ann") == ["Brittle $4.00"]
+  expect warnings(tab) == ["Brittle can now go to Ann."]
+  wait(1m)
+  expect warnings(tab) == ["Brittle can now go to Ann."]
+
+  tab.click("Undo")
+  expect tab.texts(css(".spare .name")) == ["Peanut brittle", "Mixed nuts"]
+  expect contents(tab, "Ann") == [] and warnings(tab) == []
+}
+
+fn warnings_after(name: Str, fields: [(Str, Str)]) -> List<Text> {
+  tab = open_tab("/")
+  change(tab, name, fields)
+  warnings(tab)
+}
+
+test "a change of contents or kind is warned of too, with everyone's name" {
+  match each(0..3) {
+    0 => expect warnings_after("Shortbread", [("Contains", "")])
+      == ["Shortbread can now go to Walter."]
+    1 => expect warnings_after("Jigsaw", [("Kind", "🎁 Other treats")])
+      == ["Jigsaw can now go to Harold."]
+    else => expect warnings_after("Peanut brittle", [("What is it?", "Brittle"), ("Contains", "")])
+      == ["Brittle can now go to Ruth, Walter."]
+  }
+}
+
+test "an edit that lets a gift go to nobody new has no warning" {
+  field = each(("What is it?", "Nut brittle"), ("Worth each ($)", "5"))
+  expect warnings_after("Peanut brittle", [field]) == []
+}
