@@ -1,5 +1,6 @@
 import test_tabs { BrowserTab, css, open_tab, wait }
-import ./visits { add_gift, contents, enter, go_to, start_our_own, warnings }
+import ./model { GiftSketch }
+import ./visits { add_gift, contents, enter, go_to, open_with, start_our_own, warnings }
 
 with test_tabs
 
@@ -52,4 +53,47 @@ test "a change of contents or kind is warned of too, with everyone's name" {
 test "an edit that lets a gift go to nobody new has no warning" {
   field = each(("What is it?", "Nut brittle"), ("Worth each ($)", "5"))
   expect warnings_after("Peanut brittle", [field]) == []
+}
+
+test "each edit names just those whom it lets the gift go to, for as long as it stands" (
+  seed: u32,
+  edits: List<(u8, GiftSketch)>,
+) {
+  set_time_limit(120s)
+  var party = model.party_from(model.busy_sketch(seed))
+  tab = open_with(party)
+
+  // What should be showing before the first edit, and after each.
+  var shown: List<List<Text>> = [[]]
+  for turn, (pick, sketch) in edits.first_items(3) {
+    (id, was) = (party.gifts.key_at(pick % party.gifts.size), copy party)
+    gift = model.gift_from(sketch, 100 + turn)
+    party.gifts[id] = gift
+    change(tab, was.gifts[id].name, [
+      ("What is it?", gift.name),
+      ("Kind", "🎁 {party.kinds[gift.kind].name}"),
+      ("Contains", gift.contains.join(", ")),
+    ])
+
+    names = party.people.keys()
+      .filter(who => model.is_declined(was, who, id) and not model.is_declined(party, who, id))
+      .map(who => copy party.people[who].name)
+    var expected = copy shown[turn]
+    if not names.is_empty() {
+      expected.push("{gift.name} can now go to {names.join(", ")}.")
+    }
+
+    expect warnings(tab) == expected
+    shown.push(expected)
+  }
+
+  for turn in reverse 1..shown.size {
+    tab.click("Undo")
+    expect warnings(tab) == shown[turn - 1]
+  }
+
+  for turn in 1..shown.size {
+    tab.click("Redo")
+    expect warnings(tab) == shown[turn]
+  }
 }
