@@ -23,10 +23,6 @@ someone else to open. There's no server. It's written in Stet, whose pages are e
 
 ## Open questions
 
-Question 2 can put something unwanted in a bag, so settle it before a release.
-
-2. **Should editing a gift warn that someone can now be given it?** Today, renaming Peanut brittle
-   to "Brittle" lets it go to someone who declines nuts, as the edit may be a correction.
 4. **Should opening a saved plan say which packed bags have changed?** Today they only lose their
    ticks, when a newer version of the page finds something declined in them.
 5. **Should a new worth for a gift change what was spent on it?** Today it does, and the form says
@@ -72,6 +68,11 @@ Question 2 can put something unwanted in a bag, so settle it before a release.
 - **Whenever a declined word or phrase matches no gift,** the People screen says so, and so does that
   person's bag: Check by hand: no gift mentions “nut allergy”. That line isn't printed, and a kind
   that's chosen from the list never needs it.
+- **An edit that lets a gift in is saved, with a warning,** since it may be a correction: "Brittle
+  can now go to Ruth, Walter." It names everyone whom a new name, contents or kind makes the gift
+  suit, in the People screen's order, whether or not they're given it. It stays, in every window and
+  after a reload, until it's dismissed or Undo takes that edit back. Redo shows it again. Undo itself
+  warns of nothing.
 - **A saved plan follows these rules when it's opened.** What has to come out of a bag becomes spare,
   and that bag loses its Packed tick, without a notice.
 
@@ -111,6 +112,8 @@ unless they say so.
 - **Money that was spent stays spent** when a gift or a kind is added, changed or removed. The one
   exception is a new worth for a gift that was bought, which changes it by just the difference.
 - **Renaming a kind lets nothing into a bag** that was kept out of it, on the table or to buy.
+- **Everyone whom an edit makes a gift suit is found,** and nobody else. Showing their names is only
+  tested.
 - **Ticking Packed moves nothing,** and nor does making a plan again from what it saves.
 
 **Checked on every call:** a thing to buy that's moved to another bag arrives there, or the move is
@@ -169,7 +172,7 @@ It's all in site/src, with each file's tests and styles beside it.
 | Their longer proofs | plan_proofs, moves_proofs, catalog_proofs |
 | Proposing a good plan | filling, which runs essentials, evening and top_up on a board |
 | Changes by hand, and figures | moves, purchases, standout, tally, wording |
-| State | party, holding, screens |
+| State | party, warnings, holding, screens |
 | Views | app, the five screens, and their parts |
 
 It uses Stet's look, tabs, dialogs, menus, toasts, MultiSelect, data tables, avatars, icons, file

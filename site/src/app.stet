@@ -12,6 +12,7 @@ import ./plan_menu { Notices, PlanMenu }
 import ./print_screen { PrintScreen }
 import ./screens { Screen }
 import ./shopping_screen { ShoppingScreen }
+import ./warnings { Warnings }
 
 view Page() {
   <div class="app" on.keydown.escape={holding.let_go()}>
@@ -52,6 +53,7 @@ view Page() {
       </tabs.Panel>
     </main>
     <toasts.ToastList class.raised={holding.held is not none}/>
+    <Warnings/>
     <dialog.ConfirmDialog/>
   </div>
 }

@@ -40,6 +40,23 @@ pub fn save_gift(edit setup: Setup, id: GiftId?, gift: Gift) {
   }
 }
 
+// The people whom a gift suits now, but didn't before it was changed, in the order of their list.
+pub fn newly_suited(was: Setup, now: Setup, id: GiftId) -> List<PersonId> {
+  claim every who in result { now.suits(who, id) and not was.suits(who, id) }
+
+  // Nobody is left out, if it's only the gifts that have changed.
+  claim if identical(now.people, was.people) and identical(now.kinds, was.kinds) {
+    every who: PersonId {
+      if was.gifts.has(id) and now.suits(who, id) and was.suits(who, id) returns did_suit {
+        did_suit or result.has(who)
+      }
+    }
+  }
+
+  if not was.gifts.has(id) or now.gifts.get(id) == was.gifts.get(id) { return [] }
+  now.people.keys().filter(who => now.suits(who, id) and not was.suits(who, id))
+}
+
 // Returns false if some have been bought. The gift then stays, or the money that went on it would
 // be offered again.
 pub fn remove_gift(edit setup: Setup, id: GiftId) -> Bool {

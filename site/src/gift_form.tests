@@ -1,5 +1,5 @@
 import test_tabs { BrowserTab, css, open_tab, wait }
-import ./model { GiftSketch }
+import ./model
 import ./visits { add_gift, contents, enter, go_to, open_with, start_our_own, warnings }
 
 with test_tabs
@@ -55,18 +55,16 @@ test "an edit that lets a gift go to nobody new has no warning" {
   expect warnings_after("Peanut brittle", [field]) == []
 }
 
-test "each edit names just those whom it lets the gift go to, for as long as it stands" (
-  seed: u32,
-  edits: List<(u8, GiftSketch)>,
-) {
+test "each edit names just those whom it lets the gift go to, for as long as it stands" {
   set_time_limit(120s)
+  seed = u32(each(0..12))
   var party = model.party_from(model.busy_sketch(seed))
   tab = open_with(party)
 
   // What should be showing before the first edit, and after each.
   var shown: List<List<Text>> = [[]]
-  for turn, (pick, sketch) in edits.first_items(3) {
-    (id, was) = (party.gifts.key_at(pick % party.gifts.size), copy party)
+  for turn, sketch in model.busy_sketch(seed + 100).gifts.first_items(3) {
+    (id, was) = (party.gifts.key_at(sketch.donated % party.gifts.size), copy party)
     gift = model.gift_from(sketch, 100 + turn)
     party.gifts[id] = gift
     change(tab, was.gifts[id].name, [
@@ -96,4 +94,31 @@ test "each edit names just those whom it lets the gift go to, for as long as it 
     tab.click("Redo")
     expect warnings(tab) == shown[turn]
   }
+}
+
+test "a warning outlasts other changes, their undoing and a reload, until it's dismissed" {
+  tab = open_tab("/")
+  change(tab, "Shortbread", [("Contains", "")])
+  change(tab, "Jigsaw", [("Kind", "🎁 Other treats")])
+  tab.click("More Tea")
+  tab.click("Undo")
+  tab.reload()
+  other = open_tab("/")
+  expect warnings(tab) == ["Shortbread can now go to Walter.", "Jigsaw can now go to Harold."]
+  expect warnings(other) == warnings(tab)
+
+  tab.click(css(".toast:last-child button", text: each("OK", "×")))
+  tab.reload()
+  expect warnings(tab) == ["Jigsaw can now go to Harold."] and warnings(other) == warnings(tab)
+}
+
+test "a warning is in sight after an edit at the foot of the list, and isn't printed" {
+  tab = open_tab("/")
+  tab.resize(390, 640)
+  change(tab, "Lavender soap", [("Contains", "")])
+  box = tab.bounding_box(css(".toast"))
+  expect 0.0 <= box.y and box.y + box.height <= 640.0
+  expect tab.is_visible("Lavender soap can now go to Pearl.")
+  tab.set_printing(true)
+  expect not tab.is_visible("Lavender soap can now go to Pearl.")
 }

@@ -1,14 +1,22 @@
 // The party that's being planned. It's saved in the browser, and each change can be undone.
+import page
 import storage
 import extra/undo
 import widgets/toasts
+import ./catalog
 import ./example
 import ./filling
 import ./moves
 import ./plan { Plan }
 import ./setup { Setup }
+import ./warnings { Warning }
+import ./wording { names_of }
 
-var history = undo.History<Plan>.new(max_steps: 100)
+// A plan, and the warnings about the change that led to it.
+data Version { plan: Plan, raised: List<Warning> }
+
+var history = undo.History<Version>.new(max_steps: 100)
+var last_raised = List<Warning>()
 
 // Undoing past another tab's change would erase it.
 live store = storage.slot(
@@ -32,7 +40,7 @@ pub fn change<E>(next: pure fn(Plan) -> Plan fails E) fails E {
 pub fn switch_to(other: Plan) {
   before = copy @plan
   @store.set(other)
-  @history.record(before)
+  record(before, [])
 }
 
 // Changes what has been entered, and fills the bags to match. Returns what `make_change` does.
@@ -48,24 +56,52 @@ pub fn enter<R: Owned>(make_change: pure fn(edit Setup) -> R) -> R {
 }
 
 fn remember(take before: Plan) {
-  names = moves.to_repack(before, @plan).map(who => copy @setup.people[who].name)
-  if not names.is_empty() {
+  owners = moves.to_repack(before, @plan)
+  if not owners.is_empty() {
     toasts.show(
-      "Packed bags have changed. Please repack for {names.join(", ")}.",
+      "Packed bags have changed. Please repack for {names_of(@setup, owners)}.",
       kind: :warning,
       duration: 10s,
     )
   }
 
-  if before != @plan { @history.record(before) }
+  if before == @plan { return }
+  raised = warnings_since(before.setup)
+  warnings.show(raised)
+  record(before, raised)
+}
+
+fn warnings_since(was: Setup) -> List<Warning> {
+  var raised = List<Warning>()
+  for id, gift in @setup.gifts {
+    people = catalog.newly_suited(was, @setup, id)
+    if people.is_empty() { continue }
+    raised.push(Warning { id: page.uuid(), text: "{gift.name} can now go to {names_of(@setup, people)}." })
+  }
+
+  raised
+}
+
+fn record(take before: Plan, take raised: List<Warning>) {
+  @history.record(Version { plan: before, raised: @last_raised })
+  @last_raised = raised
 }
 
 pub fn undo() {
-  var shown = copy @plan
-  if @history.undo(edit shown) { @store.set(shown) }
+  var shown = Version { plan: @plan, raised: @last_raised }
+  if not @history.undo(edit shown) { return }
+  warnings.take_away(@last_raised)
+  restore(shown)
 }
 
 pub fn redo() {
-  var shown = copy @plan
-  if @history.redo(edit shown) { @store.set(shown) }
+  var shown = Version { plan: @plan, raised: @last_raised }
+  if not @history.redo(edit shown) { return }
+  warnings.show(shown.raised)
+  restore(shown)
+}
+
+fn restore(version: Version) {
+  @store.set(version.plan)
+  @last_raised = version.raised
 }

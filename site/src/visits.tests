@@ -47,9 +47,9 @@ pub fn remarks(tab: BrowserTab, name: Str) -> List<Text> {
   tab.texts(css("li:has([aria-label=\"Name of {name}\"]) small"))
 }
 
-// The warnings that are showing, without their buttons.
+// The warnings that are showing, without their buttons, from the oldest to the newest.
 pub fn warnings(tab: BrowserTab) -> List<Text> {
-  tab.texts(css(".toast[data-kind=warning]")).map(text => "{text.cut_last('.').0}.")
+  tab.texts(css(".toast[data-kind=warning]")).reversed().map(text => "{text.cut_last('.').0}.")
 }
 
 pub fn bag_values(tab: BrowserTab) -> List<Text> { tab.texts(css(".bag .value")) }

@@ -1,5 +1,5 @@
 // Phrases that several screens use.
-import ./setup { Decline, GiftId, Money, Person, Setup }
+import ./setup { Decline, GiftId, Money, Person, PersonId, Setup }
 
 pub fn dollars(amount: Money) -> Text {
   "${(amount.units / 100).with_commas()}.{(amount.units % 100).zero_pad(2)}"
@@ -18,6 +18,10 @@ pub fn name_of(setup: Setup, decline: Decline) -> Text {
     :gift(id) => setup.gifts.get(id)?.name else ""
     :word(text) | :phrase(text) => text
   }
+}
+
+pub fn names_of(setup: Setup, people: [PersonId]) -> Text {
+  people.map(who => copy setup.people[who].name).join(", ")
 }
 
 pub fn declines_of(setup: Setup, person: Person) -> Text {
