@@ -1,6 +1,9 @@
 import test_tabs { BrowserTab, css, open_tab, role }
+import ./catalog
+import ./moves
+import ./setup { Gift, GiftId, KindId, PersonId }
 import ./visits {
-  bag_values, contents, enter, go_to, money_figures, open_with, set_budget, tea_party,
+  bag_values, contents, enter, go_to, money_figures, open_with, set_budget, tea_party, warnings,
 }
 
 with test_tabs
@@ -24,6 +27,25 @@ const early_plan = `{"setup":{"occasion":"","budget":0.00,"kinds":[`
 fn choose(tab: BrowserTab, item: Str) {
   tab.click("Plan")
   tab.click(role(:menuitem, item))
+}
+
+type Source = browser | file
+
+fn open_saved(text: Str, source: Source) -> BrowserTab {
+  tab = open_tab("/")
+  match source {
+    :browser => {
+      tab.store(:local, "gift-bags", text)
+      tab.reload()
+    }
+    :file => {
+      tab.add_file("plan.json", "application/json", text.bytes)
+      choose(tab, "Open a saved copy")
+      tab.type(css("input[type=file]"), "plan.json")
+    }
+  }
+
+  tab
 }
 
 test "a committee goes from the example to its own bags" {
@@ -75,19 +97,40 @@ test "a saved copy opens on another computer, with its swaps" {
 }
 
 test "a saved plan loses what's declined as it's opened, from the browser or from a file" {
-  tab = open_tab("/")
-  if each("browser", "file") == "browser" {
-    tab.store(:local, "gift-bags", early_plan)
-    tab.reload()
-  } else {
-    tab.add_file("plan.json", "application/json", early_plan.bytes)
-    choose(tab, "Open a saved copy")
-    tab.type(css("input[type=file]"), "plan.json")
-  }
-
+  tab = open_saved(early_plan, each(Source.browser, Source.file))
   expect contents(tab, "Ann") == [] and not tab.is_checked("Ann’s bag is packed")
   expect contents(tab, "Bob") == ["Peanut brittle $4.00"]
   expect tab.texts(css(".spare .name")) == ["Wool socks", "Peanut brittle"]
+}
+
+// The example with Peanutbutter cups, as it was saved when "nuts" only ruled out Peanut brittle.
+fn saved_with_cups(packed: [Str]) -> Text {
+  var party = example.winter_social()
+  cups = Gift { name: "Peanutbutter cups", kind: KindId(4), value: 2, donated: 8 }
+  catalog.save_gift(edit party, none, cups)
+  party.people[PersonId(1)].declines = [:gift(GiftId(8))]
+  var earlier = filling.fill(party)
+  for who, person in party.people {
+    earlier = moves.set_packed(earlier, who, packed.has(person.name))
+  }
+
+  json.encode(earlier).replace(`"declines":[{"gift":8}]`, `"declines":[{"word":"nuts"}]`)
+}
+
+test "opening a plan says whose packed bag has lost something" {
+  tab = open_saved(saved_with_cups(["Ruth", "Mei"]), each(Source.browser, Source.file))
+  expect warnings(tab) == ["Packed bags have changed. Please repack for Ruth."]
+  expect tab.texts(css(".spare .name")) == ["Peanutbutter cups"]
+  expect not tab.is_checked("Ruth’s bag is packed") and tab.is_checked("Mei’s bag is packed")
+  expect contents(tab, "Mei") == [
+    "Chamomile $3.50", "Slipper socks $5.00", "Word search $3.00", "Peanut brittle $4.00",
+    "Shortbread $5.50", "Lavender soap $3.50",
+  ]
+}
+
+test "a plan whose packed bags lose nothing opens with no notice" {
+  tab = open_saved(saved_with_cups(["Mei"]), each(Source.browser, Source.file))
+  expect tab.texts(css(".spare .name")) == ["Peanutbutter cups"] and warnings(tab) == []
 }
 
 test "the wrong file changes nothing" {
