@@ -143,6 +143,8 @@ spec fn is_going_without(setup: Setup, bag: Bag, id: GiftId) -> Bool {
 // a file that's been edited by hand can't break the rules either.
 pub data Saved { setup: Setup, layout: Layout }
 
+pub Saved is Json
+
 pub Plan is StandIn {
   fn stand_in(self) -> Saved { Saved { setup: @setup, layout: @layout() } }
 

@@ -1,6 +1,8 @@
 import test_tabs { BrowserTab, css, open_tab, role }
 import ./catalog
+import ./model
 import ./moves
+import ./plan { Saved }
 import ./setup { Gift, GiftId, KindId, PersonId }
 import ./visits {
   bag_values, contents, enter, go_to, money_figures, open_with, set_budget, tea_party, warnings,
@@ -29,7 +31,7 @@ fn choose(tab: BrowserTab, item: Str) {
   tab.click(role(:menuitem, item))
 }
 
-type Source = browser | file
+type Source = browser | other_window | file
 
 fn open_saved(text: Str, source: Source) -> BrowserTab {
   tab = open_tab("/")
@@ -38,6 +40,7 @@ fn open_saved(text: Str, source: Source) -> BrowserTab {
       tab.store(:local, "gift-bags", text)
       tab.reload()
     }
+    :other_window => tab.store(:local, "gift-bags", text)
     :file => {
       tab.add_file("plan.json", "application/json", text.bytes)
       choose(tab, "Open a saved copy")
@@ -108,13 +111,14 @@ fn saved_with_cups(packed: [Str]) -> Text {
   var party = example.winter_social()
   cups = Gift { name: "Peanutbutter cups", kind: KindId(4), value: 2, donated: 8 }
   catalog.save_gift(edit party, none, cups)
-  party.people[PersonId(1)].declines = [:gift(GiftId(8))]
-  var earlier = filling.fill(party)
+  var lax = copy party
+  lax.people[PersonId(1)].declines = [:gift(GiftId(8))]
+  var earlier = filling.fill(lax)
   for who, person in party.people {
     earlier = moves.set_packed(earlier, who, packed.has(person.name))
   }
 
-  json.encode(earlier).replace(`"declines":[{"gift":8}]`, `"declines":[{"word":"nuts"}]`)
+  json.encode(Saved { setup: party, layout: earlier.layout() })
 }
 
 test "opening a plan says whose packed bag has lost something" {
@@ -131,6 +135,36 @@ test "opening a plan says whose packed bag has lost something" {
 test "a plan whose packed bags lose nothing opens with no notice" {
   tab = open_saved(saved_with_cups(["Mei"]), each(Source.browser, Source.file))
   expect tab.texts(css(".spare .name")) == ["Peanutbutter cups"] and warnings(tab) == []
+}
+
+test "however a plan arrives, the notice names just the packed bags that have to change" {
+  set_time_limit(120s)
+  (seed, source) = (each(0..10), each(Source.browser, Source.other_window, Source.file))
+  party = model.party_from(model.busy_sketch(u32(seed)))
+
+  // The bags were filled by a page that missed what every other person declines.
+  var lax = copy party
+  for who in lax.people.keys() {
+    if Int(who) % 2 == seed % 2 { lax.people[who].declines = [] }
+  }
+
+  var earlier = filling.fill(lax)
+  for who in lax.people.keys() {
+    earlier = moves.set_packed(earlier, who, Int(who) != seed % 7)
+  }
+
+  tab = open_saved(json.encode(Saved { setup: party, layout: earlier.layout() }), source)
+
+  var names = List<Text>()
+  for bag in earlier.bags {
+    name = party.people[bag.owner].name
+    must_change = bag.items.any(item => model.is_declined(party, bag.owner, item.gift))
+    expect tab.is_checked("{name}’s bag is packed") == (bag.is_packed and not must_change)
+    if bag.is_packed and must_change { names.push(name) }
+  }
+
+  notice = "Packed bags have changed. Please repack for {names.join(", ")}."
+  expect warnings(tab) == if names.is_empty() { [] } else { [notice] }
 }
 
 test "the wrong file changes nothing" {
