@@ -23,8 +23,6 @@ someone else to open. There's no server. It's written in Stet, whose pages are e
 
 ## Open questions
 
-4. **Should opening a saved plan say which packed bags have changed?** Today they only lose their
-   ticks, when a newer version of the page finds something declined in them.
 5. **Should a new worth for a gift change what was spent on it?** Today it does, and the form says
    so, since that's the only way to correct a guessed price from the receipt. So lowering the worth
    of something that's been bought frees that money for the shopping list.
@@ -74,7 +72,9 @@ someone else to open. There's no server. It's written in Stet, whose pages are e
   after a reload, until it's dismissed or Undo takes that edit back. Redo shows it again. Undo itself
   warns of nothing.
 - **A saved plan follows these rules when it's opened.** What has to come out of a bag becomes spare,
-  and that bag loses its Packed tick, without a notice.
+  and a packed bag loses its tick, with the usual "Please repack" notice. That goes for a plan from
+  the browser, a file or another window. The browser's plan gives the notice again at each reload,
+  until something is changed.
 
 ## The rules, and what's proved
 
@@ -114,6 +114,8 @@ unless they say so.
 - **Renaming a kind lets nothing into a bag** that was kept out of it, on the table or to buy.
 - **Everyone whom an edit makes a gift suit is found,** and nobody else. Showing their names is only
   tested.
+- **Opening a plan leaves each packed bag as it was saved, or finds that it needs repacking.** Showing
+  the notice is only tested.
 - **Ticking Packed moves nothing,** and nor does making a plan again from what it saves.
 
 **Checked on every call:** a thing to buy that's moved to another bag arrives there, or the move is

@@ -2,7 +2,7 @@
 // shopping list is then worked out again to suit.
 import ./bag { Bag, Item, Layout, copies, differ_only_in_purchases, pins }
 import ./filling
-import ./plan { Plan }
+import ./plan { Plan, Saved }
 import ./setup { GiftId, PersonId, Setup }
 import ./stock
 
@@ -272,7 +272,7 @@ pub fn set_packed(plan: Plan, who: PersonId, is_packed: Bool) -> Plan {
 }
 
 // Whose bags were packed, and now need something taken out or put in.
-pub fn to_repack(before: Plan, after: Plan) -> List<PersonId> {
+pub fn to_repack(before: Layout, after: Plan) -> List<PersonId> {
   claim every who: PersonId {
     result.has(who) == any bag in after.bags {
       bag.owner == who and not bag.is_packed and any earlier in before.bags {
@@ -288,4 +288,14 @@ pub fn to_repack(before: Plan, after: Plan) -> List<PersonId> {
   })
 
   changed.map(bag => bag.owner)
+}
+
+// Opening a plan leaves each packed bag just as it was saved, or else names it to be repacked.
+pub proof fn opening_hides_no_change(saved: Saved) {
+  claim if Plan.from_stand_in(saved) returns some(opened) and to_repack(saved.layout, opened) returns named {
+    every bag in opened.bags {
+      was = saved.layout.bag_of(bag.owner)
+      if was.is_packed { named.has(bag.owner) or (bag.is_packed and bag.items == was.items) }
+    }
+  }
 }

@@ -1,16 +1,20 @@
 // The party that's being planned. It's saved in the browser, and each change can be undone.
+import json
 import page
 import storage
 import extra/undo
 import widgets/toasts
+import ./bag { Layout }
 import ./catalog
 import ./example
 import ./filling
 import ./moves
-import ./plan { Plan }
+import ./plan { Plan, Saved }
 import ./setup { Setup }
 import ./warnings { Warning }
 import ./wording { names_of }
+
+const slot_key = "gift-bags"
 
 // A plan, and the warnings about the change that led to it.
 data Version { plan: Plan, raised: List<Warning> }
@@ -18,11 +22,10 @@ data Version { plan: Plan, raised: List<Warning> }
 var history = undo.History<Version>.new(max_steps: 100)
 var last_raised = List<Warning>()
 
-// Undoing past another tab's change would erase it.
 live store = storage.slot(
-  "gift-bags",
+  slot_key,
   filling.fill(example.winter_social()),
-  on.outside_change: @history.clear(),
+  on.outside_change: take_in_other_tab(),
 )
 
 pub live plan = @store.value
@@ -30,6 +33,30 @@ pub live setup = @plan.setup
 pub live is_unreadable = @store.is_unreadable
 pub live can_undo = @history.can_undo()
 pub live can_redo = @history.can_redo()
+
+task check_at_start { check_stored() }
+
+fn take_in_other_tab() {
+  // Undoing past another tab's change would erase it.
+  @history.clear()
+  check_stored()
+}
+
+fn check_stored() {
+  if not @is_unreadable and Storage.get(:local, slot_key) is some(text) { check_opened(text) }
+}
+
+// Reading a plan takes out whatever breaks today's rules, so only its text says what was packed.
+fn check_opened(text: Str) {
+  if json.try_decode<Saved>(text) is some(saved) { ask_to_repack(saved.layout) }
+}
+
+// Puts a saved copy in this party's place. Returns false if the text isn't one.
+pub fn open(text: Str) -> Bool {
+  switch_to(json.try_decode<Plan>(text) else return false)
+  check_opened(text)
+  true
+}
 
 // Replaces the plan, as one step to undo.
 pub fn change<E>(next: pure fn(Plan) -> Plan fails E) fails E {
@@ -55,7 +82,7 @@ pub fn enter<R: Owned>(make_change: pure fn(edit Setup) -> R) -> R {
   answer
 }
 
-fn remember(take before: Plan) {
+fn ask_to_repack(before: Layout) {
   owners = moves.to_repack(before, @plan)
   if not owners.is_empty() {
     toasts.show(
@@ -64,7 +91,10 @@ fn remember(take before: Plan) {
       duration: 10s,
     )
   }
+}
 
+fn remember(take before: Plan) {
+  ask_to_repack(before.layout())
   if before == @plan { return }
   raised = warnings_since(before.setup)
   warnings.show(raised)

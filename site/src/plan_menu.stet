@@ -9,7 +9,6 @@ import widgets/toasts
 import ./example
 import ./filling
 import ./party
-import ./plan { Plan }
 import ./screens
 
 const example_people = example.winter_social().people
@@ -90,12 +89,11 @@ view OpenDialog(on.close) {
     skip if running
 
     text = (await Files.read_text(file)) else ""
-    opened = json.try_decode<Plan>(text) else {
+    if not party.open(text) {
       @is_wrong_file = true
       return
     }
 
-    party.switch_to(opened)
     screens.show(:bags)
     toasts.show("Opened {Files.name(file)}.", kind: :success)
     await on.close()

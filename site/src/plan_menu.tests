@@ -137,6 +137,12 @@ test "a plan whose packed bags lose nothing opens with no notice" {
   expect tab.texts(css(".spare .name")) == ["Peanutbutter cups"] and warnings(tab) == []
 }
 
+test "a saved plan that's refused asks nobody to repack" {
+  damaged = saved_with_cups(["Ruth"]).replace(`"kind":4,`, `"kind":44,`)
+  tab = open_saved(damaged, each(Source.browser, Source.file))
+  expect tab.screen().contains("plan that was saved") and warnings(tab) == []
+}
+
 test "however a plan arrives, the notice names just the packed bags that have to change" {
   set_time_limit(120s)
   (seed, source) = (each(0..10), each(Source.browser, Source.other_window, Source.file))

@@ -125,7 +125,7 @@ fn expect_ticks_true(before: Plan, after: Plan) {
   for bag in after.bags {
     earlier = before.layout().bag_of(bag.owner)
     if bag.is_packed { expect earlier.is_packed and bag.items == earlier.items }
-    expect moves.to_repack(before, after).has(bag.owner)
+    expect moves.to_repack(before.layout(), after).has(bag.owner)
       == (earlier.is_packed and not bag.is_packed)
   }
 }
