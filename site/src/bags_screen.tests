@@ -1,7 +1,8 @@
-import test_tabs { css, open_tab }
+import test_tabs { BrowserTab, css, open_tab }
 import ./helpers { ann }
 import ./visits {
-  bag_values, contents, enter, go_to, money_figures, open_with, remarks, set_budget, tea_party,
+  add_gift, bag_values, contents, enter, go_to, money_figures, offers, open_with, remarks,
+  set_budget, start_our_own, tea_party, warnings,
 }
 
 with test_tabs
@@ -164,6 +165,46 @@ test "the line about checking by hand isn't printed, from either screen" {
   tab.set_printing(false)
   go_to(tab, "Print")
   expect tab.screen().contains("nut allergy") and not tab.screen().contains("Check by hand")
+}
+
+// Ann's and Bob's bags are packed, with socks still to buy, and then two pairs are donated.
+fn open_with_late_socks() -> BrowserTab {
+  tab = start_our_own("Ann, Bob")
+  go_to(tab, "Gifts")
+  tab.click("Add gifts")
+  add_gift(tab, "Earl Grey", "🍵 Tea", "2", "4")
+  add_gift(tab, "Cotton socks", "🧦 Socks", "0", "5")
+  tab.click("Close")
+  go_to(tab, "Bags")
+  set_budget(tab, "20")
+  for name in ["Ann", "Bob"] { tab.click("{name}’s bag is packed") }
+  go_to(tab, "Gifts")
+  tab.click("Change Cotton socks")
+  enter(tab, "Number donated", "2")
+  go_to(tab, "Bags")
+  tab
+}
+
+test "socks that come after the bags were packed are offered, and move only when that's pressed" {
+  tab = open_with_late_socks()
+  for name in ["Ann", "Bob"] {
+    expect tab.is_checked("{name}’s bag is packed")
+    expect offers(tab, name) == ["Use spare Cotton socks"]
+  }
+
+  expect money_figures(tab)[0] == "To buy $10.00"
+  go_to(tab, "Shopping")
+  expect tab.has_text(css(".offers"), "A spare could fill a gap for Ann, Bob.")
+
+  tab.click("See the bags")
+  tab.click(css("[aria-label=\"Ann’s bag\"] .offer"))
+  expect contents(tab, "Ann") == ["Earl Grey $4.00", "Cotton socks $5.00"]
+  expect tab.count(css("[aria-label=\"Ann’s bag\"] .pin")) == 1
+  expect not tab.is_checked("Ann’s bag is packed") and tab.is_checked("Bob’s bag is packed")
+  expect warnings(tab) == ["Packed bags have changed. Please repack for Ann."]
+  expect money_figures(tab)[0] == "To buy $5.00"
+  expect tab.texts(css(".spare .name")) == ["Cotton socks"]
+  expect offers(tab, "Ann") == [] and offers(tab, "Bob") == ["Use spare Cotton socks"]
 }
 
 // Picks something up by keyboard, and tabs through all that it could be swapped with.

@@ -42,6 +42,11 @@ pub fn contents(tab: BrowserTab, name: Str) -> List<Text> {
   rows.map(row => Text(row.cut(' ').1 else row))
 }
 
+// The spares that someone's bag offers to use.
+pub fn offers(tab: BrowserTab, name: Str) -> List<Text> {
+  tab.texts(css("[aria-label=\"{name}’s bag\"] .offer"))
+}
+
 // What the People screen says under someone's field.
 pub fn remarks(tab: BrowserTab, name: Str) -> List<Text> {
   tab.texts(css("li:has([aria-label=\"Name of {name}\"]) small"))
