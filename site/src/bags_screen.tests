@@ -1,8 +1,11 @@
 import test_tabs { BrowserTab, css, open_tab }
+import ./filling
 import ./helpers { ann }
+import ./model
+import ./plan { Plan }
 import ./visits {
-  add_gift, bag_values, contents, enter, go_to, money_figures, offers, open_with, remarks,
-  set_budget, start_our_own, tea_party, warnings,
+  add_gift, bag_values, contents, enter, go_to, money_figures, offers, open_plan, open_with,
+  remarks, set_budget, start_our_own, tea_party, warnings,
 }
 
 with test_tabs
@@ -205,6 +208,49 @@ test "socks that come after the bags were packed are offered, and move only when
   expect money_figures(tab)[0] == "To buy $5.00"
   expect tab.texts(css(".spare .name")) == ["Cotton socks"]
   expect offers(tab, "Ann") == [] and offers(tab, "Bob") == ["Use spare Cotton socks"]
+}
+
+// Every bag is packed, and then more of each gift comes. One bag's purchases are pinned, and so are
+// the spares of one gift.
+fn plan_with_late_gifts(seed: u32) -> Plan {
+  var party = model.party_from(model.busy_sketch(seed))
+  var layout = filling.fill(party).layout()
+  for edit bag in layout.bags { bag.is_packed = true }
+  for edit item in layout.bags[0].to_buy { item.is_pinned = true }
+  for id in party.gifts.keys() { party.gifts[id].donated += 1 }
+
+  layout = Plan(party, layout).layout()
+  for edit item in layout.spare { item.is_pinned = item.gift == party.gifts.key_at(0) }
+  Plan(party, layout)
+}
+
+test "each bag offers just the spares that it could use, and an offer is a move by hand" {
+  set_time_limit(120s)
+  plan = plan_with_late_gifts(u32(each(0..16)))
+  tab = open_plan(plan)
+  var offered = List<(Text, Text)>(), names = List<Text>()
+  for bag in plan.bags {
+    name = plan.setup.people[bag.owner].name
+    gifts = model.spares_for(plan, bag).map(id => copy plan.setup.gifts[id].name)
+    expect offers(tab, name) == gifts.map(gift => "Use spare {gift}")
+    offered += gifts.map(gift => (name, gift))
+    if not gifts.is_empty() { names.push(name) }
+  }
+
+  go_to(tab, "Shopping")
+  (name, gift) = offered.last() else {
+    expect tab.count(css(".offers")) == 0
+    return
+  }
+
+  expect tab.has_text(css(".offers"), "for {names.join(", ")}.")
+  go_to(tab, "Bags")
+  tab.click(css("[aria-label=\"{name}’s bag\"] .offer", text: "Use spare {gift}"))
+  pressed = tab.stored(:local, "gift-bags")
+  tab.click("Undo")
+  tab.click(css(".spare .thing[aria-label^=\"{gift}\"]"))
+  tab.click("Put it in {name}’s bag")
+  expect tab.stored(:local, "gift-bags") == pressed
 }
 
 // Picks something up by keyboard, and tabs through all that it could be swapped with.

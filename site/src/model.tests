@@ -201,6 +201,25 @@ pub fn expect_no_essential_wasted(plan: Plan) {
   }
 }
 
+// What a bag should offer to use. For each essential that neither the table nor a pinned purchase
+// gives it, that's the first spare that would do.
+pub fn spares_for(plan: Plan, bag: Bag) -> List<GiftId> {
+  party = plan.setup
+  certain = Bag { ..bag, to_buy: bag.to_buy.filter(item => item.is_pinned) }
+  var found = List<GiftId>()
+  for kind in party.kinds.keys() {
+    usable = plan.spare.filter(item => {
+      not item.is_pinned
+        and party.gifts[item.gift].kind == kind
+        and not is_declined(party, bag.owner, item.gift)
+    })
+
+    if gaps(party, certain, kind) > 0 and usable.first() is some(item) { found.push(item.gift) }
+  }
+
+  found
+}
+
 // How many essentials the bags will be without.
 pub fn count_missing(party: Setup, bags: [Bag]) -> Int {
   bags.sum(bag => party.kinds.keys().sum(kind => gaps(party, bag, kind)))

@@ -3,12 +3,15 @@ import json
 import test_tabs { BrowserTab, css, open_blank_tab, open_tab, role }
 import ./filling
 import ./helpers { ann, bob, brittle, cy, earl_grey, mint_tea, small_party, wool_socks }
+import ./plan { Plan }
 import ./setup { Setup }
 
-pub fn open_with(party: Setup) -> BrowserTab {
+pub fn open_with(party: Setup) -> BrowserTab { open_plan(filling.fill(party)) }
+
+pub fn open_plan(plan: Plan) -> BrowserTab {
   tab = open_blank_tab()
   tab.visit("/")
-  tab.store(:local, "gift-bags", json.encode(filling.fill(party)))
+  tab.store(:local, "gift-bags", json.encode(plan))
   tab.reload()
   tab
 }
