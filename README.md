@@ -26,9 +26,6 @@ someone else to open. There's no server. It's written in Stet, whose pages are e
 5. **Should a new worth for a gift change what was spent on it?** Today it does, and the form says
    so, since that's the only way to correct a guessed price from the receipt. So lowering the worth
    of something that's been bought frees that money for the shopping list.
-6. **Should a late donation go to a packed bag that needs it?** Today the list goes on buying socks
-   for that bag while donated ones lie spare, even once it's unticked, until they're moved by hand
-   or the bags are next shared out.
 7. **Should a pinned purchase give way when money is short?** Today dear socks that are pinned for
    one person are bought even if that leaves another with none.
 8. **Should "Raise it to" work out the least budget that would do?** Today it prices the gaps as they
@@ -116,6 +113,9 @@ unless they say so.
   tested.
 - **Opening a plan leaves each packed bag as it was saved, or finds that it needs repacking.** Showing
   the notice is only tested.
+- **A spare is found for a bag exactly when it could use one:** it's unpinned, it would suit, and the
+  table and the pinned purchases leave the bag short of its kind. That it's the first such spare is
+  only tested.
 - **Ticking Packed moves nothing,** and nor does making a plan again from what it saves.
 
 **Checked on every call:** a thing to buy that's moved to another bag arrives there, or the move is
@@ -162,6 +162,11 @@ refused.
 - A packed bag may still have things bought for it. It loses its tick, with a notice, when they
   arrive or when something has to come out. If a changed entry is why, the rest of that bag is shared
   out again, apart from its pins.
+- A bag that lacks an essential on the table offers "Use spare Cotton socks" if an unpinned spare of
+  that kind would suit. It makes one offer for each such kind, naming the first on the spare list, and
+  none for a gap that a pinned purchase fills. Nothing moves until it's pressed, which is just like
+  moving that spare by hand. So if another of the same gift is pinned on the spare list, that pin
+  goes. The Shopping screen names the bags that have an offer, and neither is printed.
 
 ## The code
 

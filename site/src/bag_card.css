@@ -85,7 +85,7 @@ h3 { margin: 0; min-width: 0; color: inherit; font-size: 1.45rem; line-height: 1
 }
 .thing.to-buy { background: var(--to-buy-wash) padding-box; border: 2px dashed var(--to-buy-wash) }
 .thing:hover { border-color: #2d2019 }
-.thing:focus-visible, .drop:focus-visible { outline: 3px solid #fff; outline-offset: 0; box-shadow: 0 0 0 5px #2d2019 }
+.thing:focus-visible, .offer:focus-visible, .drop:focus-visible { outline: 3px solid #fff; outline-offset: 0; box-shadow: 0 0 0 5px #2d2019 }
 .thing[aria-pressed="true"] {
   position: relative;
   color: #fff;
@@ -116,6 +116,27 @@ h3 { margin: 0; min-width: 0; color: inherit; font-size: 1.45rem; line-height: 1
 }
 .gap :global(svg) { flex: none; color: #ffd66b }
 .gap small { display: block; color: inherit; font-size: 0.78rem }
+
+.offer {
+  display: flex;
+  align-items: center;
+  gap: 0.5rem;
+  min-height: 2.5rem;
+  margin-top: 0.45rem;
+  padding: 0.2rem 0.5rem;
+  color: #2d2019;
+  background: var(--tissue);
+  border: 2px solid #0000;
+  border-radius: 0.45rem;
+  font-size: 0.9rem;
+  font-weight: 700;
+  line-height: 1.15;
+  text-align: start;
+  overflow-wrap: anywhere;
+}
+.offer:hover { border-color: #2d2019 }
+.offer :global(svg) { flex: none }
+@media print { .offer { display: none } }
 
 /* The footer has one height whatever is in it, so that nothing shifts under a finger. */
 footer { display: grid; height: 2.9rem; margin-top: auto; padding-top: 0.5rem }

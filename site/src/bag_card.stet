@@ -14,6 +14,7 @@ pub view BagCard(bag: Bag, shade: Int) {
   live person = party.setup.people[bag.owner]
   live place = Place.bag(bag.owner)
   live missing = tally.missing_from(party.setup, bag)
+  live spares = tally.usable_spares(party.plan, bag)
   live unmatched = roster.unmatched_words(party.setup, bag.owner)
 
   <li
@@ -47,6 +48,11 @@ pub view BagCard(bag: Bag, shade: Int) {
         }
         for gap in @missing { <Gap gap={gap}/> }
       </ul>
+      for gift in @spares {
+        <button class="plain offer" on.click={holding.move(Pick { place: :spare, gift }, @place)}>
+          <Icon name={icons.lightbulb}/>"Use spare {party.setup.gifts[gift].name}"
+        </button>
+      }
       <footer>
         if holding.held is some(held) and held.place != @place {
           <button

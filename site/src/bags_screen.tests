@@ -210,6 +210,20 @@ test "socks that come after the bags were packed are offered, and move only when
   expect offers(tab, "Ann") == [] and offers(tab, "Bob") == ["Use spare Cotton socks"]
 }
 
+test "an offer isn't printed, from any screen" {
+  tab = open_with_late_socks()
+  for (screen, offer) in [("Bags", "Use spare"), ("Shopping", "A spare could")] {
+    go_to(tab, screen)
+    expect tab.screen().contains(offer)
+    tab.set_printing(true)
+    expect not tab.screen().contains(offer)
+    tab.set_printing(false)
+  }
+
+  go_to(tab, "Print")
+  expect not tab.screen().contains("Use spare") and not tab.screen().contains("A spare could")
+}
+
 // Every bag is packed, and then more of each gift comes. One bag's purchases are pinned, and so are
 // the spares of one gift.
 fn plan_with_late_gifts(seed: u32) -> Plan {

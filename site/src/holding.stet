@@ -36,8 +36,9 @@ pub fn tap(pick: Pick) {
   }
 }
 
-pub fn put(to: Place) {
-  pick = copy (@held else return)
+pub fn put(to: Place) { move(copy (@held else return), to) }
+
+pub fn move(pick: Pick, to: Place) {
   attempt("Moved {gift_name(pick)} to {place_name(to)}.", plan => moves.move(plan, pick, to))
 }
 

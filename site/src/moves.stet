@@ -292,10 +292,13 @@ pub fn to_repack(before: Layout, after: Plan) -> List<PersonId> {
 
 // Opening a plan leaves each packed bag just as it was saved, or else names it to be repacked.
 pub proof fn opening_hides_no_change(saved: Saved) {
-  claim if Plan.from_stand_in(saved) returns some(opened) and to_repack(saved.layout, opened) returns named {
+  claim if Plan.from_stand_in(saved) returns some(opened)
+      and to_repack(saved.layout, opened) returns named {
     every bag in opened.bags {
       was = saved.layout.bag_of(bag.owner)
-      if was.is_packed { named.has(bag.owner) or (bag.is_packed and bag.items == was.items) }
+      if was.is_packed {
+        named.has(bag.owner) or (bag.is_packed and bag.items == was.items)
+      }
     }
   }
 }

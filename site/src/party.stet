@@ -106,7 +106,10 @@ fn warnings_since(was: Setup) -> List<Warning> {
   for id, gift in @setup.gifts {
     people = catalog.newly_suited(was, @setup, id)
     if people.is_empty() { continue }
-    raised.push(Warning { id: page.uuid(), text: "{gift.name} can now go to {names_of(@setup, people)}." })
+    raised.push(Warning {
+      id: page.uuid(),
+      text: "{gift.name} can now go to {names_of(@setup, people)}.",
+    })
   }
 
   raised

@@ -233,6 +233,10 @@ fn sit_through(seed: u32, steps: [Step]) {
     after = take_step(plan, step, turn)
     model.expect_rules_kept(after)
     expect_money_remembered(plan, step, after)
+    for bag in after.bags {
+      expect tally.usable_spares(after, bag) == model.spares_for(after, bag)
+    }
+
     if step is not :pack(_, _) { expect_ticks_true(plan, after) }
     match step {
       :move(_, _) | :swap(_, _) => if after != plan {

@@ -7,9 +7,10 @@ import ./overview { BudgetField, Essentials }
 import ./party
 import ./plan { Plan }
 import ./purchases
+import ./screens
 import ./setup { GiftId, Money }
 import ./tally
-import ./wording { counted, dollars }
+import ./wording { counted, dollars, names_of }
 
 data Row {
   id: Int,
@@ -49,6 +50,7 @@ pub view ShoppingScreen() {
         "Tick things off as they’re bought, and they’ll join the rest on the table."
       </p>
     </div>
+    <Offers/>
     if @rows.is_empty() {
       <p class="empty">"There’s nothing on the shopping list."</p>
     } else {
@@ -67,6 +69,22 @@ pub view ShoppingScreen() {
     </section>
     if party.setup.gifts.any((_, gift) => gift.bought > 0) { <Bought/> }
   </div>
+}
+
+view Offers() {
+  live owners = party.plan.bags
+    .filter(bag => not tally.usable_spares(party.plan, bag).is_empty())
+    .map(bag => bag.owner)
+
+  if not @owners.is_empty() {
+    <p class="offers warning">
+      <Icon name={icons.lightbulb}/>
+      <span>
+        "A spare could fill a gap for {names_of(party.setup, @owners)}. "
+        <button class="link" on.click={screens.show(:bags)}>"See the bags"</button>
+      </span>
+    </p>
+  }
 }
 
 view ShoppingTable(rows: List<Row>) {

@@ -1,5 +1,5 @@
 // The lists and figures that the page shows about a plan.
-import ./bag { Bag, Item, copies }
+import ./bag { Bag, Item, copies, count_of_kind, pinned }
 import ./plan { Plan }
 import ./setup { GiftId, KindId, Money, Setup }
 import ./shopping
@@ -58,6 +58,43 @@ fn cheapest(setup: Setup, bag: Bag, kind: KindId) -> Money? {
       none
     })
     .min()
+}
+
+// For each essential that a bag lacks, the first spare that would do. A purchase counts as filling
+// the gap only if a volunteer chose it.
+pub fn usable_spares(plan: Plan, bag: Bag) -> List<GiftId> {
+  claim every id in result { could_use(plan, bag, id) }
+  claim every id, gift in plan.setup.gifts {
+    if could_use(plan, bag, id) returns true {
+      any offered in result { plan.setup.gifts[offered].kind == gift.kind }
+    }
+  }
+
+  loose = plan.setup.gifts.keys().filter(id => plan.spare.has(Item { gift: id }))
+  certain = Bag { ..bag, to_buy: pinned(bag.to_buy) }
+  var found = List<GiftId>()
+  for kind, _ in plan.setup.kinds {
+    invariant every id in found { could_use(plan, bag, id) }
+    invariant every id, gift in plan.setup.gifts {
+      if not _rest.has(gift.kind) and could_use(plan, bag, id) returns true {
+        any offered in found { plan.setup.gifts[offered].kind == gift.kind }
+      }
+    }
+
+    of_kind = loose.filter(id => plan.setup.is_of_kind(id, kind))
+    if of_kind.is_empty() or certain.shortfall(plan.setup, kind) <= 0 { continue }
+    if of_kind.first_where(id => plan.setup.suits(bag.owner, id)) is some(id) { found.push(id) }
+  }
+
+  found
+}
+
+spec fn could_use(plan: Plan, bag: Bag, id: GiftId) -> Bool {
+  kind = plan.setup.gifts.get(id)?.kind else return false
+  held = count_of_kind(plan.setup, bag.items + bag.to_buy.filter(item => item.is_pinned), kind)
+  (any item in plan.spare { item.gift == id and not item.is_pinned })
+    and held < plan.setup.needed(bag.owner, kind)
+    and plan.setup.suits(bag.owner, id)
 }
 
 pub data Summary {

@@ -9,6 +9,18 @@ test "lines count the copies, and keep a kind together" {
   expect found.map(line => (line.gift, line.count)) == [(mint_tea, 1), (earl_grey, 1), (brittle, 2)]
 }
 
+test "the first spare is offered for each gap that no pinned purchase fills" {
+  var party = Setup { ..small_party(), budget: 99 }
+  party.kinds[tea].per_bag = 2
+  party.people[bob].declines = [:word("caffeine")]
+  for id in party.gifts.keys() { party.gifts[id].donated = 1 }
+  to_buy = [mint_tea, cotton_socks].map(gift => Item { gift, is_pinned: true })
+  spare: List<Item> = [Item { gift: wool_socks, is_pinned: true }]
+  plan = Plan(party, Layout { bags: [Bag { owner: helpers.ann, to_buy }], spare })
+  expect plan.bags.map(bag => usable_spares(plan, bag))
+    == [[earl_grey], [mint_tea, cotton_socks], [earl_grey, cotton_socks]]
+}
+
 test "a missing essential is put down to the budget only if money would help" {
   var party = Setup { ..small_party(), budget: 4 }
   party.people[bob].declines = [:gift(cotton_socks)]

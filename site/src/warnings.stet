@@ -15,7 +15,9 @@ pub fn show(raised: [Warning]) {
 }
 
 pub fn take_away(gone: [Warning]) {
-  if not gone.is_empty() { @standing.change(all => all.retain(warning => not gone.has(warning))) }
+  if not gone.is_empty() {
+    @standing.change(all => all.retain(warning => not gone.has(warning)))
+  }
 }
 
 pub view Warnings() {
