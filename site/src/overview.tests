@@ -1,7 +1,10 @@
 import test_tabs { css, open_blank_tab, open_tab }
 import ./helpers { cotton_socks, socks, wool_socks }
 import ./setup { Setup }
-import ./visits { bag_values, contents, go_to, money_figures, open_with, set_budget, tea_party }
+import ./visits {
+  add_gift, bag_values, contents, enter, go_to, money_figures, open_with, set_budget, start_our_own,
+  tea_party,
+}
 
 with test_tabs
 
@@ -151,4 +154,27 @@ test "what's missing is counted, and the budget that's offered covers what was s
     == ["The budget leaves 4 essentials missing. Raise it to $25.00"]
   expect tab.texts(css(".gap b")).sorted()
     == ["Missing: Socks", "Missing: Socks", "Missing: Socks × 2"]
+}
+
+test "the budget that's offered is enough, though sharing out again moves a donation" {
+  tab = start_our_own("Ann, Bob, Cy")
+  enter(tab, "Ann would rather not get", "cotton")
+  go_to(tab, "Gifts")
+  tab.click("Add gifts")
+  add_gift(tab, "Cotton socks", "🧦 Socks", "0", "5")
+  tab.click("We could buy more at this price")
+  add_gift(tab, "Wool socks", "🧦 Socks", "2", "9")
+  tab.click("Close")
+  go_to(tab, "Bags")
+  expect tab.texts(css(".verdict.warning button")) == ["Raise it to $5.00"]
+
+  tab.click("Wool socks in Ann’s bag")
+  tab.click("Make it spare")
+  expect tab.count(css(".offer")) == 0
+  expect tab.texts(css(".verdict.warning button")) == ["Raise it to $10.00"]
+
+  tab.click("Raise it to $10.00")
+  expect contents(tab, "Ann") == ["Wool socks $9.00"]
+  for name in ["Bob", "Cy"] { expect contents(tab, name) == ["Cotton socks to buy $5.00"] }
+  expect money_figures(tab)[0] == "To buy $10.00" and not tab.screen().contains("Raise it to")
 }
