@@ -201,6 +201,14 @@ pub fn expect_no_essential_wasted(plan: Plan) {
   }
 }
 
+// Whether some bag is missing an essential that more money would buy.
+pub fn wants_money(plan: Plan) -> Bool {
+  party = plan.setup
+  plan.bags.any(bag => party.gifts.any((id, gift) => {
+    gift.is_for_sale and not is_declined(party, bag.owner, id) and surplus(party, bag, id) < 0
+  }))
+}
+
 // What a bag should offer to use. For each essential that neither the table nor a pinned purchase
 // gives it, that's the first spare that would do.
 pub fn spares_for(plan: Plan, bag: Bag) -> List<GiftId> {

@@ -5,7 +5,7 @@ import random
 import ./bag { Bag, Item, pinned }
 import ./catalog
 import ./filling
-import ./model { GiftSketch, PersonSketch, Small }
+import ./model { GiftSketch, PersonSketch, Sketch, Small }
 import ./moves { Pick, Place }
 import ./plan { Plan }
 import ./purchases
@@ -227,6 +227,13 @@ fn expect_best_around_settled(earlier: Plan, party: Setup) {
     == model.fewest_missing(party, bags, free.map(item => item.gift))
 }
 
+// One press of "Raise it to" leaves no essential missing that money could buy.
+fn expect_raise_enough(plan: Plan) {
+  if not model.wants_money(plan) { return }
+  offered = tally.summary(plan).budget_needed
+  expect not model.wants_money(filling.refill(plan, Setup { ..plan.setup, budget: offered }))
+}
+
 fn sit_through(seed: u32, steps: [Step]) {
   var plan = filling.fill(model.party_from(model.busy_sketch(seed)))
   for turn, step in steps {
@@ -251,6 +258,7 @@ fn sit_through(seed: u32, steps: [Step]) {
   }
 
   expect_best_around_settled(plan, plan.setup)
+  expect_raise_enough(plan)
 }
 
 // Some pins, ticks and purchases, so that the steps that follow have something to disturb.
@@ -268,6 +276,20 @@ test "no sitting breaks a rule, or forgets what was spent, packed or pinned" (
 ) {
   set_time_limit(120s)
   sit_through(seed, warm_up(seed) + steps.first_items(10))
+}
+
+test "the budget that's offered is enough, whatever has been moved, packed or bought" (
+  seed: u32,
+  dollars: u8,
+  steps: List<Step>,
+) {
+  set_time_limit(120s)
+  var plan =
+    filling.fill(model.party_from(Sketch { ..model.busy_sketch(seed), dollars: dollars % 16 }))
+  for turn, step in warm_up(seed) + steps.first_items(4) {
+    plan = take_step(plan, step, turn)
+    expect_raise_enough(plan)
+  }
 }
 
 test "the most gaps are filled when packed bags have to be opened" (seed: u32, pick: u8) {
