@@ -28,8 +28,6 @@ someone else to open. There's no server. It's written in Stet, whose pages are e
    of something that's been bought frees that money for the shopping list.
 7. **Should a pinned purchase give way when money is short?** Today dear socks that are pinned for
    one person are bought even if that leaves another with none.
-8. **Should "Raise it to" work out the least budget that would do?** Today it prices the gaps as they
-   stand. Sharing out again may need less, or after swaps more, and then it makes another offer.
 9. **Should "Smith, Jo" alone be one name?** Today a single line is split at its commas, even one
    that the page has handed back as a duplicate. In a list of several lines, it's one name.
 
@@ -118,8 +116,11 @@ unless they say so.
   only tested.
 - **Ticking Packed moves nothing,** and nor does making a plan again from what it saves.
 
-**Checked on every call:** a thing to buy that's moved to another bag arrives there, or the move is
-refused.
+**Checked on every call:**
+
+- A thing to buy that's moved to another bag arrives there, or the move is refused.
+- One press of **Raise it to** leaves no essential missing that money could buy. The page tries each
+  figure before it offers it. That it finds one, and no higher than it should, is only tested.
 
 **Only tested.** Most of these are checked against a separate, plain statement of the rules
 (model.tests), on generated parties and on whole sittings of changes (sessions.tests).
@@ -150,6 +151,10 @@ refused.
   The cheapest essentials are bought first. Donations go round all the bags before any gets a second
   of a kind, unless more gaps can be filled if they don't. A swap or a pinned purchase is followed
   even if that leaves more gaps.
+- **Raise it to** offers the price of the gaps as they stand, if that's enough once the bags are
+  shared out again, and otherwise a higher figure that is. It may not be the least that would do.
+  There's no offer above $999,999.99. While the offer is showing, each change takes an extra sharing
+  to work it out.
 - Someone who declines a whole kind isn't missing it, and gets other things to make up the value. A
   word that's only part of the kind's name rules out its gifts, but the bag still shows it missing.
 - A gift that has been bought can't be removed, until it's marked **Not bought after all**.

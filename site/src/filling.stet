@@ -3,9 +3,10 @@ import ./bag { Bag, Layout, differ_only_in_purchases, pinned, pins }
 import ./essentials
 import ./evening
 import ./plan { Plan }
-import ./setup { Gift, GiftId, PersonId, Setup }
+import ./setup { Budget, Gift, GiftId, PersonId, Setup }
 import ./shopping
 import ./stock
+import ./tally
 import ./top_up
 
 // Fills the bags afresh, except that what's pinned or packed in `earlier` stays where it is, if it
@@ -39,10 +40,9 @@ pub fn refill(plan: Plan, setup: Setup) -> Plan {
   prove stock.fits(setup, layout)
 
   is_same_budget = setup.budget == plan.setup.budget
+  if not is_same_budget and is_short_of_money(plan) { return fill(setup, layout) }
   unmoved = if is_same_budget { Plan(setup, layout) } else { shop_again(setup, layout) }
-  if not is_same_budget and (is_short_of_money(plan) or is_short_of_money(unmoved)) {
-    return fill(setup, layout)
-  }
+  if not is_same_budget and is_short_of_money(unmoved) { return fill(setup, layout) }
 
   proof stock.unmoved_is_kept(setup, layout, unmoved.bags, unmoved.spare)
   unmoved
@@ -63,6 +63,24 @@ pub fn shop_again(setup: Setup, layout: Layout) -> Plan {
 
   proof stock.purchases_take_no_stock(setup, kept, layout)
   top_up.top_up(Plan(setup, kept))
+}
+
+// A budget that would leave no essential missing for want of money, or none if the one that's found
+// is too large to enter. Raising the budget shares the bags out again, which may open dearer gaps
+// than there are now, so each figure is tried first. One that falls short gives a higher one.
+pub fn budget_to_offer(plan: Plan) -> Budget? {
+  claim if result is some(budget) {
+    raised = refill(plan, Setup { ..plan.setup, budget })
+    every id, _ in raised.setup.gifts { shopping.no_gap_for(raised.setup, raised.bags, id) }
+  }
+
+  var setup = copy plan.setup, needed = tally.summary(plan).budget_needed
+  loop {
+    setup.budget = try Budget.of(needed)
+    raised = refill(plan, setup)
+    if not is_short_of_money(raised) { return setup.budget }
+    needed = tally.summary(raised).budget_needed
+  }
 }
 
 fn is_short_of_money(plan: Plan) -> Bool {

@@ -94,8 +94,18 @@ test "the bought socks go with the dear tea, and the donated ones with the cheap
 
 test "the budget that's offered does buy every essential that's for sale" (sketch: Sketch) {
   plan = fill(model.party_from(Sketch { ..sketch, dollars: sketch.dollars % 16 }))
-  raised = refill(plan, Setup { ..plan.setup, budget: tally.summary(plan).budget_needed })
+  budget = budget_to_offer(plan) else panic("no generated party needs a million")
+  raised = refill(plan, Setup { ..plan.setup, budget })
   expect tally.summary(raised).missing == tally.summary(raised).not_for_sale
+}
+
+test "no budget is offered if what's needed is too large to enter" {
+  var party = small_party()
+  for id in party.gifts.keys() { party.gifts[id].value = 9_999.99 }
+  for at in 4..=50 { party.people[PersonId(at)] = Person { name: "Person {at}" } }
+  expect budget_to_offer(fill(party)) == 999_999.00
+  party.people[PersonId(51)] = Person { name: "Person 51" }
+  expect budget_to_offer(fill(party)) is none
 }
 
 // Each needs two pairs of socks, and two of Wool socks at $5 have been donated. Bob won't have the

@@ -3,8 +3,9 @@ import browser
 import icons { Icon }
 import ./bag { Bag, worth }
 import ./budget_text
+import ./filling
 import ./party
-import ./setup { Budget, Money }
+import ./setup { Money }
 import ./standout { Standout }
 import ./tally { Summary }
 import ./wording { dollars }
@@ -44,11 +45,7 @@ pub view Essentials(summary: Summary) {
       <Icon name={icons.triangle_alert}/>
       <span>
         "The budget leaves {@over_budget.with_noun("essential", "essentials")} missing. "
-        if Budget.of(summary.budget_needed) is some(enough) {
-          <button class="link" on.click={party.enter(setup => setup.budget = enough)}>
-            "Raise it to {dollars(enough)}"
-          </button>
-        }
+        <RaiseButton/>
       </span>
     </p>
   }
@@ -57,6 +54,16 @@ pub view Essentials(summary: Summary) {
       <Icon name={icons.triangle_alert}/>
       "There’s nothing suitable to buy for {summary.not_for_sale.with_noun("missing essential", "missing essentials")}."
     </p>
+  }
+}
+
+view RaiseButton() {
+  live offered = filling.budget_to_offer(party.plan)
+
+  if @offered is some(enough) {
+    <button class="link" on.click={party.enter(setup => setup.budget = enough)}>
+      "Raise it to {dollars(enough)}"
+    </button>
   }
 }
 

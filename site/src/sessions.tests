@@ -10,7 +10,7 @@ import ./moves { Pick, Place }
 import ./plan { Plan }
 import ./purchases
 import ./roster
-import ./setup { GiftId, KindId, Money, PersonId, Setup }
+import ./setup { Budget, GiftId, KindId, Money, PersonId, Setup }
 import ./tally
 
 // A number picks one of the things, people or gifts that there are by then.
@@ -230,8 +230,16 @@ fn expect_best_around_settled(earlier: Plan, party: Setup) {
 // One press of "Raise it to" leaves no essential missing that money could buy.
 fn expect_raise_enough(plan: Plan) {
   if not model.wants_money(plan) { return }
-  offered = tally.summary(plan).budget_needed
-  expect not model.wants_money(filling.refill(plan, Setup { ..plan.setup, budget: offered }))
+  offered = filling.budget_to_offer(plan) else panic("no generated party needs a million")
+  expect is_enough(plan, offered)
+
+  // It's no more than the price of the gaps as they stand, if that would do.
+  priced = tally.summary(plan).budget_needed
+  expect offered <= priced or not is_enough(plan, priced)
+}
+
+fn is_enough(plan: Plan, budget: Budget) -> Bool {
+  not model.wants_money(filling.refill(plan, Setup { ..plan.setup, budget }))
 }
 
 fn sit_through(seed: u32, steps: [Step]) {

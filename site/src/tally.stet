@@ -102,7 +102,7 @@ pub data Summary {
   fullest: Money,
   missing: Int,          // How many essentials are missing, from all the bags together.
   not_for_sale: Int,     // How many of those no budget would buy.
-  budget_needed: Money,  // The budget that would buy the others too.
+  budget_needed: Money,  // The budget that would buy the others too, if nothing were moved.
 }
 
 pub fn summary(plan: Plan) -> Summary {
