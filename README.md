@@ -21,34 +21,26 @@ someone else to open. There's no server. It's written in Stet, whose pages are e
     stet prove          # proves the claims
     stet release        # writes the site to site/dist
 
-## Open questions
-
-5. **Should a new worth for a gift change what was spent on it?** Today it does, and the form says
-   so, since that's the only way to correct a guessed price from the receipt. So lowering the worth
-   of something that's been bought frees that money for the shopping list.
-7. **Should a pinned purchase give way when money is short?** Today dear socks that are pinned for
-   one person are bought even if that leaves another with none.
-9. **Should "Smith, Jo" alone be one name?** Today a single line is split at its commas, even one
-   that the page has handed back as a duplicate. In a list of several lines, it's one name.
-
 ## What someone declines
 
 - **One entry can name several things.** The whole words "and" and "or", the marks & and /, commas
   and semicolons all separate them. Each is declined as if it had been entered alone, without its
   leading "no". Words with only spaces between them stay one phrase, as in "wool socks".
 - **A gift or kind that's chosen from the list is just that,** whatever its name. If it's removed,
-  its whole name stays declined as one phrase.
+  its whole name stays declined as one phrase. An older page kept some such names as if they had
+  been typed, so one of those that ends in "free" counts both ways, as below.
 - **A word is looked for in a gift's name, its contents and its kind's name,** and no mark beside it
   hides it, there or in the entry. It's found in the singular or the plural. Odd plurals, such as
   "scarves", come from a short list in words.stet.
 - **A word of three letters or more is found anywhere in a longer word,** so "nuts" rules out
-  "Peanutbutter cups", and "Five-minute puzzles" too. So is a phrase. A shorter word is found only at
-  either end, as is a two-letter singular. A three-letter word is never taken for a plural, so "gas"
-  leaves sugar alone, and "CDs" doesn't find "CD".
+  "Peanutbutter cups", and "Five-minute puzzles" too. A phrase may begin and end inside words. A
+  shorter word is found only at either end, as is a two-letter singular. A three-letter word is never
+  taken for a plural, so "gas" leaves sugar alone, and "CDs" doesn't find "CD".
 - **A kind that was declined by a word stays declined when it's renamed.** If the word was its whole
   name, or isn't in the new one, the kind itself is added to what that person declines.
 - **"Free" cancels the word before it** only when just a hyphen or spaces come between them. So
   "sugar" doesn't rule out "Sugar-free mints", but "nuts" does rule out "walnuts; free-range eggs".
+  It cancels only the end of a longer word, so "nuts" rules out "Peanutbutter-free" too.
 - **A typed thing that ends in "free",** after a hyphen or spaces, may be a diet or a dislike. So
   "sugar free" counts as both "sugar free" and "sugar", and the People screen adds: To keep out only
   sugar, enter just “sugar”. Either one that matches no gift is pointed out, as any word is.
@@ -58,18 +50,18 @@ someone else to open. There's no server. It's written in Stet, whose pages are e
 - **The page doesn't guess at other wording.** "Nut allergy" and "nuts + wool" are each one phrase,
   and won't keep peanuts out of a bag. "Werthers" doesn't find "Werther's", and a gift that's "not
   nut-free" counts as free of nuts.
-- **Whenever a declined word or phrase matches no gift,** the People screen says so, and so does that
-  person's bag: Check by hand: no gift mentions “nut allergy”. That line isn't printed, and a kind
-  that's chosen from the list never needs it.
+- **Whenever a declined word or phrase matches no gift,** the People screen says so, and so does
+  that person's bag: Check by hand: no gift mentions “nut allergy”. That line isn't printed, and a
+  kind that's chosen from the list never needs it.
 - **An edit that lets a gift in is saved, with a warning,** since it may be a correction: "Brittle
   can now go to Ruth, Walter." It names everyone whom a new name, contents or kind makes the gift
   suit, in the People screen's order, whether or not they're given it. It stays, in every window and
-  after a reload, until it's dismissed or Undo takes that edit back. Redo shows it again. Undo itself
-  warns of nothing.
-- **A saved plan follows these rules when it's opened.** What has to come out of a bag becomes spare,
-  and a packed bag loses its tick, with the usual "Please repack" notice. That goes for a plan from
-  the browser, a file or another window. The browser's plan gives the notice again at each reload,
-  until something is changed.
+  after a reload, until it's dismissed or Undo takes that edit back. Redo shows it again. Undo
+  itself warns of nothing.
+- **A saved plan follows these rules when it's opened.** What has to come out of a bag becomes
+  spare, and a packed bag loses its tick, with the usual "Please repack" notice. That goes for a
+  plan from the browser, a file or another window. The browser's plan gives the notice again at each
+  reload, until something is changed.
 
 ## The rules, and what's proved
 
@@ -79,8 +71,8 @@ ends.
 
 - **Nobody's bag contains something they have declined,** whether it's donated or still to buy. For
   a typed entry, that's any gift that was found to mention one of its things. Taking an entry apart
-  and finding a word in text are only tested, on generated entries and marks, and the page can't
-  know of an ingredient that nobody entered.
+  and finding a word in text, even inside a longer one, are only tested, on generated entries and
+  marks. The page can't know of an ingredient that nobody entered.
 - **Nothing else is ruled out.** A word rules out only the gifts that it was found in, so "lilies"
   rules out nothing if no gift mentions it. An essential is dropped only for someone who declined
   its kind, from the list or by name, and never while a gift of that kind would suit them.
@@ -109,12 +101,13 @@ unless they say so.
 - **Renaming a kind lets nothing into a bag** that was kept out of it, on the table or to buy.
 - **Everyone whom an edit makes a gift suit is found,** and nobody else. Showing their names is only
   tested.
-- **Opening a plan leaves each packed bag as it was saved, or finds that it needs repacking.** Showing
-  the notice is only tested.
-- **A spare is found for a bag exactly when it could use one:** it's unpinned, it would suit, and the
-  table and the pinned purchases leave the bag short of its kind. That it's the first such spare is
-  only tested.
+- **Opening a plan leaves each packed bag as it was saved, or finds that it needs repacking.**
+  Showing the notice is only tested.
 - **Ticking Packed moves nothing,** and nor does making a plan again from what it saves.
+
+It's also proved that **a spare of a kind is found for a bag exactly when it could use one:** the
+spare is unpinned and would suit, and the table and the pinned purchases leave the bag short of that
+kind. That just the first such spare is offered is only tested.
 
 **Checked on every call:**
 
@@ -150,14 +143,19 @@ unless they say so.
 - When money is short, sharing out fills the most gaps that it can around what's pinned and packed.
   The cheapest essentials are bought first. Donations go round all the bags before any gets a second
   of a kind, unless more gaps can be filled if they don't. A swap or a pinned purchase is followed
-  even if that leaves more gaps.
+  even if that leaves more gaps. So dear socks that are pinned for one person are bought even when
+  money is short, and another goes without.
 - **Raise it to** offers the price of the gaps as they stand, if that's enough once the bags are
   shared out again, and otherwise a higher figure that is. It may not be the least that would do.
   There's no offer above $999,999.99. While the offer is showing, each change takes an extra sharing
   to work it out.
 - Someone who declines a whole kind isn't missing it, and gets other things to make up the value. A
   word that's only part of the kind's name rules out its gifts, but the bag still shows it missing.
+- A new worth for a gift that has been bought changes what was spent, and the form says so. That's
+  how a guessed price is corrected from the receipt.
 - A gift that has been bought can't be removed, until it's marked **Not bought after all**.
+- A single line of names is split at its commas, so "Smith, Jo" alone is two people. In a list of
+  several lines, it's one.
 - A gift's form won't save or remove a gift that another window has changed since it was opened.
 - Sharing out holds a donation back only if no bag can take it, or a volunteer says so. If one large
   gift unbalances the bags, the page offers to keep it spare.
@@ -165,13 +163,13 @@ unless they say so.
 - A swap works out the shopping list again. Changing the people, the gifts or the essentials, or a
   budget that's too small for them, shares out afresh whatever isn't pinned or packed.
 - A packed bag may still have things bought for it. It loses its tick, with a notice, when they
-  arrive or when something has to come out. If a changed entry is why, the rest of that bag is shared
-  out again, apart from its pins.
+  arrive or when something has to come out. If a changed entry is why, the rest of that bag is
+  shared out again, apart from its pins.
 - A bag that lacks an essential on the table offers "Use spare Cotton socks" if an unpinned spare of
-  that kind would suit. It makes one offer for each such kind, naming the first on the spare list, and
-  none for a gap that a pinned purchase fills. Nothing moves until it's pressed, which is just like
-  moving that spare by hand. So if another of the same gift is pinned on the spare list, that pin
-  goes. The Shopping screen names the bags that have an offer, and neither is printed.
+  that kind would suit. It makes one offer for each such kind, naming the first on the spare list,
+  and none for a gap that a pinned purchase fills. Nothing moves until it's pressed, which is just
+  like moving that spare by hand. So if another of the same gift is pinned on the spare list, that
+  pin goes. The Shopping screen names the bags that have an offer, and neither is printed.
 
 ## The code
 

@@ -206,6 +206,7 @@ test "a word is found at either end of a longer one, and in its middle" {
 test "a gift that's free of something doesn't mention it" {
   expect not mentions("Sugar-free mints", "sugar") and not mentions("Nut free bar", "nuts")
   expect mentions("Sugar-free mints", "mints") and mentions("Nut-free sugar mice", "sugar")
+  expect not mentions("Peanut-free bar", "nuts") and mentions("Peanutbutter-free bar", "nuts")
 }
 
 test "a plural before “free” still counts, since it's more likely to be in a list" {
