@@ -10,8 +10,9 @@ lists what to buy to bring the thinner bags up to the rest. It opens on an examp
    contain. Those are the essentials.
 3. **Bags.** Set the budget. Tap one thing and then another to swap them. What you move is pinned
    there. Tick **Packed**, and later changes won't reshuffle that bag.
-4. **Shopping.** Tick things off as they're bought.
-5. **Print** large packing slips and the shopping total.
+4. **Shopping.** Tick things off as they're bought, or record what was really bought, what it cost
+   and who paid.
+5. **Print** large packing slips and the shopping total, or the treasurer's spending report.
 
 The plan is saved in the browser, changes can be undone, and the **Plan** menu saves it as a file for
 someone else to open. There's no server. It's written in Stet, whose pages are experimental.
@@ -63,6 +64,40 @@ someone else to open. There's no server. It's written in Stet, whose pages are e
   plan from the browser, a file or another window. The browser's plan gives the notice again at each
   reload, until something is changed.
 
+## What was really bought
+
+- **Record a purchase** takes any gift that's been entered, a count from 1 to 999, the total paid
+  and who paid. The total is typed and limited as the budget is, and a blank payer is "Committee".
+  Overspending is recorded and shown. **Tick off** records a whole row, however long, at its listed
+  cost, paid by Committee.
+- **Spent is the sum of what was paid.** Bags are valued, and the list is priced, by worth.
+- **What's bought goes round the bags** in the People screen's order, one thing at a time. It goes
+  first to those that list it as an essential, then to those that list it to even out, and then to
+  those that it suits and that lack an essential of its kind on the table. The rest are spare.
+- **In that third round it replaces what was listed for the gap,** and skips a gap that a pinned
+  purchase fills. If a bag has several gaps of the kind, one that has nothing listed is filled
+  first, and then the one with the dearest purchase.
+- **Nothing on the table moves, and nothing is newly pinned.** A pinned purchase arrives with its
+  pin. A packed bag that receives something loses its tick, with the usual notice.
+- **Sold out** marks a gift as one that we can't buy more of. Its gaps get the cheapest other gift
+  that suits, or show as missing. A bag that lists another gift of that kind to even out has no gap,
+  as that one becomes its essential.
+- **Recording and Sold out leave the rest of the list as it was,** and add no extras. But money
+  that's saved goes to missing essentials, and if money runs short, just what has to go is dropped.
+  A notice says what was added or dropped.
+- **Extras are dropped first, and then essentials,** as the list labels them. Within each, pinned
+  purchases are kept longest, then the cheapest, and then those for the thinnest bags. No extra
+  stays while an essential is missing for want of money. An essential that's listed is never dropped
+  to pay for one that isn't.
+- **A purchase's amount and payer can be corrected.** A new amount works out the list again, as a
+  swap does, with the same notice. A new payer changes nothing else. The form won't correct a
+  purchase that another window has changed since it was opened.
+- **Not bought after all** removes one purchase, and shares out afresh whatever isn't pinned or
+  packed. A gift that has any purchase can't be removed, even if it cost nothing.
+- **Each payer has a total,** in order of first purchase. Names that differ only in capitals or
+  surrounding spaces are one payer, who is shown everywhere as the oldest purchase spells it.
+- **In an older plan,** each gift that was bought becomes one purchase by Committee, at its worth.
+
 ## The rules, and what's proved
 
 The page only ever shows a `Plan` (site/src/plan.stet), and these are proved of every one, whether
@@ -96,8 +131,7 @@ unless they say so.
   holds just what it did. **Unpin and even out** leaves packed bags packed, with the same gifts.
 - **Ticking off a gift** puts each one in the bag that it was for, and leaves the rest of the
   shopping list exactly as it was. What comes off the list's total is added to what's been spent.
-- **Money that was spent stays spent** when a gift or a kind is added, changed or removed. The one
-  exception is a new worth for a gift that was bought, which changes it by just the difference.
+- **Money that was spent stays spent** when a gift or a kind is added, changed or removed.
 - **Renaming a kind lets nothing into a bag** that was kept out of it, on the table or to buy.
 - **Everyone whom an edit makes a gift suit is found,** and nobody else. Showing their names is only
   tested.
@@ -135,7 +169,7 @@ kind. That just the first such spare is offered is only tested.
 
 ## What the brief left open
 
-- A gift's value is also its price. Anything can be bought again unless you say otherwise, and
+- A gift's value is also its price on the list. Anything can be bought again unless you say otherwise, and
   something that only a shop has is entered with 0 donated. Amounts are in dollars, and may be
   typed with the sign.
 - If an essential is too dear for what's left, that money stays unspent. But an essential that can't
@@ -151,9 +185,6 @@ kind. That just the first such spare is offered is only tested.
   to work it out.
 - Someone who declines a whole kind isn't missing it, and gets other things to make up the value. A
   word that's only part of the kind's name rules out its gifts, but the bag still shows it missing.
-- A new worth for a gift that has been bought changes what was spent, and the form says so. That's
-  how a guessed price is corrected from the receipt.
-- A gift that has been bought can't be removed, until it's marked **Not bought after all**.
 - A single line of names is split at its commas, so "Smith, Jo" alone is two people. In a list of
   several lines, it's one.
 - A gift's form won't save or remove a gift that another window has changed since it was opened.
