@@ -1,7 +1,7 @@
 import test_tabs { css, open_tab }
 import ./example
 import ./helpers { ann, cotton_socks, earl_grey, socks }
-import ./setup { Setup }
+import ./setup { Receipt, Setup }
 import ./visits { contents, go_to, open_with, tea_party }
 
 with test_tabs
@@ -51,7 +51,7 @@ test "no table is cut off at any width, even with long names and large figures" 
   long.kinds[socks].name = "Socks, slippers and other warm things"
   long.gifts[cotton_socks].name = "Extraordinarilycomfortable non-slip bed socks"
   long.gifts[cotton_socks].value = 9_999.99
-  long.gifts[earl_grey].bought = 12
+  long.add_receipt(Receipt { gift: earl_grey, count: 12, paid: 48 })
 
   var cut_off = List<Text>()
   for party in [example.winter_social(), long] {

@@ -13,30 +13,25 @@ pub fn is_gift_name_taken(setup: Setup, name: Str, except: GiftId?) -> Bool {
 pub fn has_changed(setup: Setup, id: GiftId?, seen: Gift?) -> Bool {
   earlier = seen else return false
   gift = setup.gifts.get(id else return false) else return false
-  gift != Gift { ..earlier, bought: gift.bought }
+  gift != earlier
 }
 
 // Adds a gift, or replaces the one that has this id. What has been bought stays bought.
 pub fn save_gift(edit setup: Setup, id: GiftId?, gift: Gift) {
   claim setup.budget == (old setup).budget and identical(setup.people, (old setup).people)
   claim every other, earlier in (old setup).gifts {
-    setup.gifts.get(other)
-      == if other == id { Gift { ..gift, bought: earlier.bought } } else { earlier }
+    setup.gifts.get(other) == if other == id { gift } else { earlier }
   }
 
-  // Only correcting the price of something that was bought changes what has been spent.
-  claim setup.cents_spent() - (old setup).cents_spent()
-    == if id is some(known) and (old setup).gifts.get(known) is some(earlier) {
-      (gift.value.units - earlier.value.units) * earlier.bought
-    } else {
-      0
-    }
+  // Not even a new worth changes what has been spent.
+  claim identical(setup.receipts, (old setup).receipts)
+  claim setup.cents_spent() == (old setup).cents_spent()
 
-  if id is some(known) and setup.gifts.get(known) is some(earlier) {
-    setup.gifts[known] = Gift { ..gift, bought: earlier.bought }
+  if id is some(known) and setup.gifts.has(known) {
+    setup.gifts[known] = gift
   } else {
     last = setup.gifts.map((other, _) => Int(other)).max() else 0
-    setup.gifts[GiftId(last + 1)] = Gift { ..gift, bought: 0 }
+    setup.gifts[GiftId(last + 1)] = gift
   }
 }
 
@@ -60,7 +55,10 @@ pub fn newly_suited(was: Setup, now: Setup, id: GiftId) -> List<PersonId> {
 // Returns false if some have been bought. The gift then stays, or the money that went on it would
 // be offered again.
 pub fn remove_gift(edit setup: Setup, id: GiftId) -> Bool {
-  claim result == (((old setup).gifts.get(id)?.bought else 0) == 0)
+  claim result
+    == not ((old setup).gifts.has(id)
+      and any _, receipt in (old setup).receipts { receipt.gift == id })
+  claim identical(setup.receipts, (old setup).receipts)
   claim if result { not setup.gifts.has(id) } else { identical(setup, old setup) }
   claim every other: GiftId {
     other == id or setup.gifts.get(other) == (old setup).gifts.get(other)
@@ -70,14 +68,16 @@ pub fn remove_gift(edit setup: Setup, id: GiftId) -> Bool {
   claim setup.cents_spent() == (old setup).cents_spent()
 
   gift = copy (setup.gifts.get(id) else return true)
-  if gift.bought > 0 { return false }
+  if setup.bought(id) > 0 { return false }
   keep_as_word(edit setup, :gift(id), gift.name)
   setup.gifts.retain((other, _) => other != id)
   true
 }
 
-pub spec fn has_same_gifts_and_budget(after: Setup, before: Setup) -> Bool {
-  identical(after.gifts, before.gifts) and after.budget == before.budget
+pub spec fn has_same_gifts_and_money(after: Setup, before: Setup) -> Bool {
+  identical(after.gifts, before.gifts)
+    and identical(after.receipts, before.receipts)
+    and after.budget == before.budget
 }
 
 pub fn is_kind_name_taken(setup: Setup, name: Str, except: KindId?) -> Bool {
@@ -85,7 +85,7 @@ pub fn is_kind_name_taken(setup: Setup, name: Str, except: KindId?) -> Bool {
 }
 
 pub fn add_kind(edit setup: Setup, name: Str) {
-  claim has_same_gifts_and_budget(setup, old setup)
+  claim has_same_gifts_and_money(setup, old setup)
 
   last = setup.kinds.map((id, _) => Int(id)).max() else 0
   setup.kinds[KindId(last + 1)] = Kind { name }
@@ -94,7 +94,7 @@ pub fn add_kind(edit setup: Setup, name: Str) {
 // Someone who declined the kind by its old name, or by a word that the new one drops, goes on
 // declining it.
 pub fn rename_kind(edit setup: Setup, id: KindId, name: Str) {
-  claim has_same_gifts_and_budget(setup, old setup)
+  claim has_same_gifts_and_money(setup, old setup)
   claim if (old setup).kinds.has(id) { setup.kinds[id].name == name }
 
   // A new name lets nothing into a bag that was kept out of it.
@@ -145,7 +145,7 @@ pub fn has_gifts(setup: Setup, id: KindId) -> Bool { setup.gifts.any((_, gift) =
 
 // A kind that still has gifts stays.
 pub fn remove_kind(edit setup: Setup, id: KindId) {
-  claim has_same_gifts_and_budget(setup, old setup)
+  claim has_same_gifts_and_money(setup, old setup)
 
   name = copy (setup.kinds.get(id)?.name else return)
   if has_gifts(setup, id) { return }
@@ -155,7 +155,7 @@ pub fn remove_kind(edit setup: Setup, id: KindId) {
 
 // Someone who declined a thing still doesn't want it if it's removed and then entered again.
 fn keep_as_word(edit setup: Setup, removed: Decline, name: Str) {
-  claim has_same_gifts_and_budget(setup, old setup)
+  claim has_same_gifts_and_money(setup, old setup)
 
   // As a typed entry, "Tea and biscuits" would rule out all the tea.
   kept: Decline = if words.things_in(name) == [name] { :word(name) } else { :phrase(name) }

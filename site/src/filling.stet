@@ -95,7 +95,7 @@ fn have_same_facts(was: Setup, now: Setup) -> Bool {
     now.people.keys() == was.people.keys() and every id, gift in now.gifts {
       was.gifts.has(id)
         and was.gifts[id].donated == gift.donated
-        and was.gifts[id].bought == gift.bought
+        and was.bought(id) == now.bought(id)
     }
   }
 
@@ -112,6 +112,7 @@ fn have_same_facts(was: Setup, now: Setup) -> Bool {
     and gifts == was.gifts.keys()
     and kinds == was.kinds.keys()
     and gifts.all(id => without_words(now.gifts[id]) == without_words(was.gifts[id]))
+    and gifts.all(id => now.bought(id) == was.bought(id))
     and people.all(who => {
       gifts.all(id => now.suits(who, id) == was.suits(who, id))
         and kinds.all(id => now.needed(who, id) == was.needed(who, id))

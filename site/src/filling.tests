@@ -139,7 +139,7 @@ test "each bag gets one donation, if giving both to one would fill no more gaps"
 fn expect_most_gaps_filled(plan: Plan) {
   party = plan.setup
   empty = plan.bags.map(bag => Bag { owner: bag.owner, to_buy: pinned(bag.to_buy) })
-  table = party.gifts.keys().flat_map(id => List.filled(party.gifts[id].stock(), id))
+  table = party.gifts.keys().flat_map(id => List.filled(party.stock(id), id))
   expect model.count_missing(party, plan.bags) == model.fewest_missing(party, empty, table)
 }
 

@@ -128,8 +128,10 @@ pub view GiftForm(id: GiftId?, on.close) {
     <form on.submit={submit()}>
       <h2>{@title}</h2>
       <Fields draft={edit @draft}/>
-      if id is some(known) and party.setup.gifts.get(known) is some(gift) and gift.bought > 0 {
-        <p class="muted">"{gift.bought} bought so far, so a new worth changes what was spent."</p>
+      if id is some(known) and party.setup.bought(known) > 0 {
+        <p class="muted">
+          "{party.setup.bought(known)} bought so far. A new worth won’t change what was spent."
+        </p>
       }
       if @problem is some(message) { <p class="danger" role="alert">{message}</p> }
       if @last_added is some(name) {

@@ -30,7 +30,7 @@ fn rows_of(setup: Setup) -> List<Row> {
     emoji: setup.kinds[gift.kind].emoji,
     contains: gift.contains.join(", "),
     donated: gift.donated,
-    bought: gift.bought,
+    bought: setup.bought(id),
     value: gift.value,
     is_for_sale: gift.is_for_sale,
   })

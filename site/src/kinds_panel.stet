@@ -79,7 +79,9 @@ view KindRow(id: KindId, kind: Kind) {
 }
 
 fn supply(entered: Setup, id: KindId) -> Text {
-  stock = entered.gifts.values().filter(gift => gift.kind == id).sum(gift => gift.stock())
+  stock = entered.gifts.keys()
+    .filter(gift => entered.is_of_kind(gift, id))
+    .sum(gift => entered.stock(gift))
   needed = entered.people.keys().sum(who => entered.needed(who, id))
   if needed == 0 { "{stock} on the table" } else { "{stock} on the table, {needed} needed" }
 }

@@ -163,11 +163,17 @@ fn surplus(party: Setup, bag: Bag, id: GiftId) -> Int {
     - needs(party, bag.owner, kind)
 }
 
+// How many of a gift have been donated and bought.
+pub fn stock(party: Setup, id: GiftId) -> Int {
+  bought = party.receipts.values().filter(receipt => receipt.gift == id)
+  party.gifts[id].donated + bought.sum(receipt => receipt.count)
+}
+
 pub fn expect_rules_kept(plan: Plan) {
   party = plan.setup
   on_hand = plan.bags.flat_map(bag => copy bag.items) + plan.spare
   cost = plan.bags.sum(bag => bag.to_buy.sum(item => party.gifts[item.gift].value.units))
-  spent = party.gifts.values().sum(gift => gift.value.units * gift.bought)
+  spent = party.receipts.values().sum(receipt => receipt.paid.units)
   left = max(party.budget.units - spent, 0) - cost
   buys_extras = plan.bags.any(bag => bag.to_buy.any(item => surplus(party, bag, item.gift) > 0))
 
@@ -175,7 +181,7 @@ pub fn expect_rules_kept(plan: Plan) {
   expect plan.bags.map(bag => bag.owner) == party.people.keys()
   expect plan.bags.all(bag => bag.to_buy.all(item => party.gifts[item.gift].is_for_sale))
   for id, gift in party.gifts {
-    expect on_hand.count(item => item.gift == id) == gift.donated + gift.bought
+    expect on_hand.count(item => item.gift == id) == stock(party, id)
     for bag in plan.bags {
       if is_declined(party, bag.owner, id) {
         expect (bag.items + bag.to_buy).all(item => item.gift != id)
@@ -244,7 +250,7 @@ data Way { used: List<GiftId>, filled: Int }
 // The fewest essentials that could be missing if `bags` were added to, by trying every donation and
 // every purchase in every gap. `free` is what's left on the table.
 pub fn fewest_missing(party: Setup, bags: [Bag], free: [GiftId]) -> Int {
-  spent = party.gifts.values().sum(gift => gift.value.units * gift.bought)
+  spent = party.receipts.values().sum(receipt => receipt.paid.units)
   promised = bags.sum(bag => bag.to_buy.sum(item => party.gifts[item.gift].value.units))
   money = max(party.budget.units - spent, 0) - promised
   var costs = Map.of_pairs([(Way { used: [], filled: 0 }, 0)])

@@ -108,7 +108,9 @@ pub view BudgetField() {
       </span>
     </label>
     <dl>
-      if @spent > 0 { <div><dt>"Spent"</dt><dd>{dollars(@spent)}</dd></div> }
+      if not party.setup.receipts.is_empty() {
+        <div><dt>"Spent"</dt><dd>{dollars(@spent)}</dd></div>
+      }
       <div><dt>"To buy"</dt><dd>{dollars(party.plan.cost())}</dd></div>
       if @spent > party.setup.budget {
         <div class="danger">

@@ -1,6 +1,6 @@
 import test_tabs { css, open_blank_tab, open_tab }
 import ./helpers { cotton_socks, socks, wool_socks }
-import ./setup { Setup }
+import ./setup { Receipt, Setup }
 import ./visits {
   add_gift, bag_values, contents, enter, go_to, money_figures, open_with, set_budget, start_our_own,
   tea_party,
@@ -145,7 +145,7 @@ test "two tabs show the same plan, and one can't undo the other's work" {
 
 test "what's missing is counted, and the budget that's offered covers what was spent" {
   var party = Setup { ..tea_party(), budget: 5 }
-  party.gifts[cotton_socks].bought = 1
+  party.add_receipt(Receipt { gift: cotton_socks, count: 1, paid: 5 })
   party.kinds[socks].per_bag = 2
   tab = open_with(party)
 

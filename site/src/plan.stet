@@ -4,7 +4,7 @@ import json { Json }
 import ./bag {
   Bag, Item, Layout, cents_in, copies, count_of_kind, differ_only_in_purchases, pins, worth,
 }
-import ./setup { GiftId, KindId, Money, PersonId, Setup, needs_what_suits }
+import ./setup { GiftId, KindId, Money, PersonId, Receipt, Setup, max_budget, needs_what_suits }
 import ./shopping
 import ./stock
 
@@ -51,19 +51,22 @@ pub fn Plan.with_purchases(self, wished: Layout) -> Plan {
   Plan { setup: @setup, bags: shopping.shop(@setup, bags, wished), spare: @spare }
 }
 
-// Ticks one gift off the shopping list.
+// Ticks one gift off the shopping list, as one purchase by the committee at its listed cost.
 pub fn Plan.with_bought(self, id: GiftId) -> Plan {
   require @setup.gifts.has(id)
   claim result.bags == @bags.map(bag => bag.with_bought(id)) and result.spare == @spare
 
   // What comes off the list is just what's added to the money spent.
-  claim @setup.differs_only_in_bought(result.setup) and result.setup.budget == @setup.budget
+  claim @setup.differs_only_in_receipts(result.setup)
   claim result.setup.cents_spent() + shopping.cents_of(result.setup, result.bags)
     == @setup.cents_spent() + shopping.cents_of(@setup, @bags)
 
   var setup = copy @setup
   count = @bags.sum(bag => copies(bag.to_buy, id))
-  setup.gifts[id].bought += count
+  if count > 0 {
+    setup.add_receipt(Receipt { gift: id, count, paid: @setup.gifts[id].value * count })
+  }
+
   bags = @bags.map(bag => bag.with_bought(id))
   prove setup.cents_spent() == @setup.cents_spent() + @setup.gifts[id].value.units * count
   proof buying_keeps_the_rules(self, setup, bags, id)
@@ -143,22 +146,32 @@ spec fn is_going_without(setup: Setup, bag: Bag, id: GiftId) -> Bool {
 // a file that's been edited by hand can't break the rules either.
 pub data Saved { setup: Setup, layout: Layout }
 
-pub Saved is Json
+pub Saved is Json { is_saved = true }
 
 pub Plan is StandIn {
   fn stand_in(self) -> Saved { Saved { setup: @setup, layout: @layout() } }
 
   fn from_stand_in(take saved: Saved) -> Plan? {
     if saved.setup.gifts.any((_, gift) => not saved.setup.kinds.has(gift.kind)) { return none }
-
-    // The page lists every thing that it saves. A larger number could use up all the memory.
-    listed = saved.layout.bags.flat_map(bag => bag.items) + saved.layout.spare
-    if saved.setup.gifts.any((id, gift) => gift.bought > copies(listed, id)) { return none }
+    if not has_possible_receipts(saved) { return none }
     Plan(saved.setup, saved.layout)
   }
 }
 
-pub Plan is Json
+// The page lists every thing that it saves, and none of them cost more than the largest budget.
+// Larger numbers could use up all the memory, or be too much to add up.
+fn has_possible_receipts(saved: Saved) -> Bool {
+  listed = saved.layout.bags.flat_map(bag => bag.items) + saved.layout.spare
+  are_in_range = saved.setup.receipts.all((_, receipt) => {
+    saved.setup.gifts.has(receipt.gift)
+      and receipt.count <= listed.size
+      and receipt.paid <= max_budget * receipt.count
+  })
+
+  are_in_range and saved.setup.gifts.all((id, _) => saved.setup.bought(id) <= copies(listed, id))
+}
+
+pub Plan is Json { is_saved = true }
 
 // Opening a saved plan moves nothing, and takes out no pin and no tick.
 pub proof fn reopens_as_it_was(plan: Plan) {

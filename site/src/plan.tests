@@ -1,6 +1,8 @@
 import ./filling
+import ./helpers { cotton_socks }
 import ./model
 import ./purchases
+import ./visits { tea_party }
 
 test "a saved plan is read only if it lists as many things as it says were bought" (
   seed: u32,
@@ -12,7 +14,36 @@ test "a saved plan is read only if it lists as many things as it says were bough
   expect json.try_decode<Plan>(json.encode(plan)) == plan
 
   var saved = plan.stand_in()
-  edit gift = saved.setup.gifts[GiftId(pick % plan.setup.gifts.size)]
-  gift.bought = gift.stock() + 1 + surplus
+  gift = GiftId(pick % plan.setup.gifts.size)
+  count = plan.setup.gifts[gift].donated + 1 + surplus
+  saved.setup.add_receipt(Receipt { gift, count, paid: 0 })
   expect Plan.from_stand_in(saved) is none
+}
+
+test "a saved plan with a purchase that the page couldn't have made is refused" {
+  text = json.encode(filling.fill(tea_party()).with_bought(cotton_socks))
+  made = `"gift":4,"count":2,"paid":10.00`
+  expect text.contains(made) and json.try_decode<Plan>(text) is not none
+
+  damaged = each(
+    `"gift":44,"count":2,"paid":10.00`,
+    `"gift":4,"count":0,"paid":0.00`,
+    `"gift":4,"count":9223372036854775807,"paid":10.00`,
+    `"gift":4,"count":2,"paid":-1.00`,
+    `"gift":4,"count":2,"paid":92233720368547758.07`,
+  )
+  expect json.try_decode<Plan>(text.replace(made, damaged)) is none
+}
+
+test "an older plan may have bought more, and spent more, than can be typed" {
+  spare = List.filled(1200, `{"gift":1}`).join(",")
+  text = `{"setup":{"kinds":[[1,{"name":"Tea"}]],`
+    + `"gifts":[[1,{"name":"Rare tea","kind":1,"value":9999.99,"bought":1200}]]},`
+    + `"layout":{"spare":[`
+    + spare
+    + `]}}`
+  plan = json.decode<Plan>(text)
+  expect plan.setup.receipts.values()
+    == [Receipt { gift: GiftId(1), count: 1200, paid: 11_999_988, payer: "Committee" }]
+  expect plan.spare.size == 1200 and json.try_decode<Plan>(json.encode(plan)) == plan
 }

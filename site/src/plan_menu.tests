@@ -2,10 +2,11 @@ import test_tabs { BrowserTab, css, open_tab, role }
 import ./catalog
 import ./model
 import ./moves
-import ./plan { Saved }
+import ./plan { Plan, Saved }
 import ./setup { Gift, GiftId, KindId, PersonId }
 import ./visits {
-  bag_values, contents, enter, go_to, money_figures, open_with, set_budget, tea_party, warnings,
+  bag_values, bought, contents, enter, go_to, money_figures, open_with, set_budget, tea_party,
+  warnings,
 }
 
 with test_tabs
@@ -25,6 +26,9 @@ const early_plan = `{"setup":{"occasion":"","budget":0.00,"kinds":[`
   + `"to_buy":[],"is_packed":true},`
   + `{"owner":2,"items":[{"gift":1,"is_pinned":false}],"to_buy":[],"is_packed":false}],`
   + `"spare":[]}}`
+
+// The example with Slipper socks ticked off, as it was saved before purchases were recorded.
+const socks_ticked_off: Str = embed "socks_ticked_off.json"
 
 fn choose(tab: BrowserTab, item: Str) {
   tab.click("Plan")
@@ -104,6 +108,19 @@ test "a saved plan loses what's declined as it's opened, from the browser or fro
   expect contents(tab, "Ann") == [] and not tab.is_checked("Ann’s bag is packed")
   expect contents(tab, "Bob") == ["Peanut brittle $4.00"]
   expect tab.texts(css(".spare .name")) == ["Wool socks", "Peanut brittle"]
+}
+
+test "what an older plan had bought becomes one purchase, and nothing else changes" {
+  tab = open_saved(socks_ticked_off, each(Source.browser, Source.other_window, Source.file))
+  expect contents(tab, "Dolores")
+    == ["Chamomile $3.50", "Slipper socks $5.00", "Jigsaw $11.00", "Peanut brittle $4.00"]
+  go_to(tab, "Shopping")
+  expect bought(tab) == ["Slipper socks × 2 $10.00, paid by Committee"]
+  expect money_figures(tab) == ["Spent $10.00", "To buy $12.00", "Left over $28.00"]
+
+  opened = json.decode<Plan>(socks_ticked_off)
+  expect opened.layout() == json.decode<Saved>(socks_ticked_off).layout
+  expect opened == filling.fill(example.winter_social()).with_bought(GiftId(4))
 }
 
 // The example with Peanutbutter cups, as it was saved when "nuts" only ruled out Peanut brittle.

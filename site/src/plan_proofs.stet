@@ -5,9 +5,9 @@ proof fn buying_keeps_the_rules(plan: Plan, now: Setup, bags: [Bag], id: GiftId)
   spec was = plan.setup
   spec count = plan.bags.sum(bag => copies(bag.to_buy, id))
 
-  require was.gifts.has(id) and was.differs_only_in_bought(now) and now.budget == was.budget
-  require every other, gift in was.gifts {
-    now.gifts[other].bought == gift.bought + if other == id { count } else { 0 }
+  require was.gifts.has(id) and was.differs_only_in_receipts(now)
+  require every other: GiftId {
+    now.bought(other) == was.bought(other) + if other == id { count } else { 0 }
   }
 
   require now.cents_spent() == was.cents_spent() + was.gifts[id].value.units * count
@@ -37,7 +37,7 @@ proof fn buying_keeps_the_rules(plan: Plan, now: Setup, bags: [Bag], id: GiftId)
 }
 
 proof fn essentials_stay_first(was: Setup, now: Setup, before: [Bag], after: [Bag]) {
-  require was.differs_only_in_bought(now)
+  require was.differs_only_in_receipts(now)
   require every bag in before {
     every item in bag.to_buy { was.gifts.has(item.gift) }
   }
@@ -108,7 +108,7 @@ proof fn splits_the_count(was: Setup, now: Setup, items: [Item], id: GiftId, kin
 }
 
 proof fn lacks_the_same(was: Setup, now: Setup, before: Bag, after: Bag, id: GiftId, kind: KindId) {
-  require was.differs_only_in_bought(now) and has_arrived(before, after, id)
+  require was.differs_only_in_receipts(now) and has_arrived(before, after, id)
   claim if after.shortfall(now, kind) returns count {
     before.shortfall(was, kind) returns _ and before.shortfall(was, kind) == count
   }
@@ -120,7 +120,7 @@ proof fn lacks_the_same(was: Setup, now: Setup, before: Bag, after: Bag, id: Gif
 }
 
 proof fn opens_no_gap(was: Setup, now: Setup, before: Bag, after: Bag, id: GiftId, other: GiftId) {
-  require was.differs_only_in_bought(now) and has_arrived(before, after, id)
+  require was.differs_only_in_receipts(now) and has_arrived(before, after, id)
   require shopping.would_fill_gap(now, after, other)
   claim shopping.would_fill_gap(was, before, other) returns _
     and shopping.would_fill_gap(was, before, other)
@@ -130,7 +130,7 @@ proof fn opens_no_gap(was: Setup, now: Setup, before: Bag, after: Bag, id: GiftI
 }
 
 proof fn makes_no_extra(was: Setup, now: Setup, before: Bag, after: Bag, id: GiftId) {
-  require was.differs_only_in_bought(now) and has_arrived(before, after, id)
+  require was.differs_only_in_receipts(now) and has_arrived(before, after, id)
   require every item in before.to_buy { was.gifts.has(item.gift) }
   require shopping.has_no_extras(was, before)
   claim shopping.has_no_extras(now, after)
@@ -148,7 +148,7 @@ spec fn are_no_worse_off(was: Setup, now: Setup, before: [Bag], after: [Bag]) ->
 }
 
 proof fn bags_keep_the_rules(was: Setup, now: Setup, before: [Bag], after: [Bag], id: GiftId) {
-  require was.differs_only_in_bought(now) and have_arrived(before, after, id)
+  require was.differs_only_in_receipts(now) and have_arrived(before, after, id)
   require shopping.can_all_be_bought(was, before)
   require suit_their_owners(was, before)
   claim shopping.can_all_be_bought(now, after)

@@ -28,7 +28,7 @@ type Entry =
   | add_gift(GiftSketch)
   | change_gift(gift: u8, to: GiftSketch)
   | remove_gift(gift: u8)
-  | not_bought(gift: u8)
+  | not_bought(receipt: u8)
   | add_person
   | remove_person(who: u8)
   | decline(who: u8, what: PersonSketch)
@@ -46,7 +46,7 @@ fn make_entry(edit party: Setup, entry: Entry, turn: Int) {
     :change_gift(pick, gift) =>
       catalog.save_gift(edit party, one_of(gifts, pick), model.gift_from(gift, 100 + turn))
     :remove_gift(pick) => _ = catalog.remove_gift(edit party, one_of(gifts, pick) else return)
-    :not_bought(pick) => party.gifts[one_of(gifts, pick) else return].bought = 0
+    :not_bought(pick) => party.remove_receipt(one_of(party.receipts.keys(), pick) else return)
     :add_person => _ = roster.add_people(edit party, ["Guest {turn}"])
     :remove_person(pick) => party.people.retain((who, _) => who != one_of(people, pick))
     :decline(pick, what) =>
@@ -104,16 +104,11 @@ fn take_step(plan: Plan, step: Step, turn: Int) -> Plan {
   }
 }
 
-// Money is spent by ticking off, and comes back only if someone says that it was never spent, or
-// corrects the price.
+// Money is spent by ticking off, and comes back only if someone says that it was never spent.
 fn expect_money_remembered(before: Plan, step: Step, after: Plan) {
-  gifts = before.setup.gifts
   change = match step {
     :tick_off(pick) => one_of(purchases.list(before), pick)?.total.units else 0
-    :enter(:not_bought(pick)) if one_of(gifts.keys(), pick) is some(id) =>
-      -gifts[id].value.units * gifts[id].bought
-    :enter(:change_gift(pick, to)) if one_of(gifts.keys(), pick) is some(id) =>
-      (model.gift_from(to, 0).value - gifts[id].value).units * gifts[id].bought
+    :enter(:not_bought(pick)) => -(one_of(before.setup.receipts.values(), pick)?.paid.units else 0)
     else => 0
   }
 
@@ -139,9 +134,8 @@ fn expect_settled_kept(before: Plan, after: Plan) {
   party = after.setup
   set_aside = before.spare.filter(item => item.is_pinned)
   all = before.bags.flat_map(settled) + set_aside
-  enough = party.gifts.keys().filter(id => {
-    all.count(item => item.gift == id) <= party.gifts[id].donated + party.gifts[id].bought
-  })
+  enough = party.gifts.keys()
+    .filter(id => { all.count(item => item.gift == id) <= model.stock(party, id) })
 
   for item in set_aside {
     if enough.has(item.gift) { expect count(after.spare, item) == count(set_aside, item) }

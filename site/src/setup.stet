@@ -1,8 +1,14 @@
-// What the committee enters: the kinds of gift, the gifts, the people and the budget.
+// What the committee enters: the kinds of gift, the gifts, the people, the budget and what they
+// have bought.
+import json { Json }
 import ./words
+
+part setup_v1
 
 pub const max_count = 999
 pub const max_per_bag = 9
+pub const max_budget: Money = 999_999.99
+pub const committee = "Committee"
 
 pub type Money = Decimal(2)
 pub type Price = Money where 0 <= it <= 9_999.99, "Enter an amount from 0 to 9,999.99."
@@ -13,6 +19,7 @@ pub type PerBag = Int where 0 <= it <= max_per_bag
 pub type KindId = distinct Int
 pub type GiftId = distinct Int
 pub type PersonId = distinct Int
+pub type ReceiptId = distinct Int
 
 // A sort of gift, such as tea. It's an essential if every bag should have one or more.
 pub data Kind { name: Text, emoji: Text = "🎁", per_bag: PerBag = 0 }
@@ -20,15 +27,16 @@ pub data Kind { name: Text, emoji: Text = "🎁", per_bag: PerBag = 0 }
 pub data Gift {
   name: Text,
   kind: KindId,
-  value: Price,  // What one is worth, which is also what another would cost.
+  value: Price,  // What one is worth, which is also its price on the shopping list.
   donated: Count = 0,
-  bought: Int = 0,
   is_for_sale: Bool = true,
   contains: List<Text> = [],  // Things that someone might decline, such as nuts or wool.
-} where bought >= 0
+}
 
-// How many there are on the table.
-pub fn Gift.stock(self) -> Int { @donated + @bought }
+// A purchase that was really made, and what was paid for all of it. It may be larger than anyone
+// can type, if it's a whole row that was ticked off or comes from an older plan.
+pub data Receipt { gift: GiftId, count: Int, paid: Money, payer: Text = committee }
+  where count >= 1 and paid >= 0
 
 pub type Decline =
   | kind(KindId)
@@ -76,6 +84,12 @@ pub data Setup {
   kinds: Map<KindId, Kind> = Map(),
   gifts: Map<GiftId, Gift> = Map(),
   people: Map<PersonId, Person> = Map(),
+  receipts: Map<ReceiptId, Receipt> = Map(),  // From the oldest to the newest.
+}
+
+pub Setup is Json {
+  version = 2
+  fn upgrade(take old: SetupV1) -> Setup { with_receipts(old) }
 }
 
 // Whether someone who declines this wants nothing at all of a kind.
@@ -181,9 +195,37 @@ pub fn Setup.is_of_kind(self, id: GiftId, kind: KindId) -> Bool {
   @gifts.get(id)?.kind == kind
 }
 
-pub spec fn Setup.cents_spent(self) -> Int {
-  @gifts.values().sum(gift => gift.value.units * gift.bought)
+pub fn Setup.bought(self, id: GiftId) -> Int {
+  claim result >= 0 and (result > 0) == any _, receipt in @receipts { receipt.gift == id }
+
+  @receipts.values().sum(receipt => if receipt.gift == id { receipt.count } else { 0 })
 }
+
+// How many of a gift there are on the table.
+pub fn Setup.stock(self, id: GiftId) -> Int { @gifts[id].donated + @bought(id) }
+
+pub fn Setup.add_receipt(edit self, receipt: Receipt) {
+  claim @differs_only_in_receipts(old self)
+  claim @receipts.values() == (old @receipts).values() + [receipt]
+  claim @cents_spent() == (old self).cents_spent() + receipt.paid.units
+  claim every id: GiftId {
+    @bought(id) == (old self).bought(id) + if id == receipt.gift { receipt.count } else { 0 }
+  }
+
+  last = @receipts.map((id, _) => Int(id)).max() else 0
+  @receipts[ReceiptId(last + 1)] = receipt
+}
+
+pub fn Setup.remove_receipt(edit self, id: ReceiptId) {
+  claim @differs_only_in_receipts(old self)
+  claim every other: ReceiptId {
+    @receipts.get(other) == if other == id { none } else { (old @receipts).get(other) }
+  }
+
+  @receipts.retain((other, _) => other != id)
+}
+
+pub spec fn Setup.cents_spent(self) -> Int { @receipts.values().sum(receipt => receipt.paid.units) }
 
 pub spec fn Setup.cents_allowed(self) -> Int { max(@budget.units - @cents_spent(), 0) }
 
@@ -192,7 +234,7 @@ pub fn Setup.spent(self) -> Money {
   claim result.units == @cents_spent() and result >= 0
 
   var total: Money = 0
-  for gift in @gifts.values() { total += gift.value * gift.bought }
+  for receipt in @receipts.values() { total += receipt.paid }
   total
 }
 
@@ -204,17 +246,13 @@ pub fn Setup.allowance(self) -> Money {
   max(@budget - @spent(), 0)
 }
 
-pub spec fn Setup.differs_only_in_bought(self, other: Setup) -> Bool {
-  identical(@people, other.people) and identical(@kinds, other.kinds) and every id: GiftId {
-    @gifts.has(id) == other.gifts.has(id)
-      and (not @gifts.has(id)
-        or other.gifts[id] == Gift { ..@gifts[id], bought: other.gifts[id].bought })
-  }
+pub spec fn Setup.differs_only_in_receipts(self, other: Setup) -> Bool {
+  identical(self, Setup { ..other, receipts: @receipts })
 }
 
 // Buying something changes nothing about who would take it.
 pub proof fn buying_changes_no_taste(was: Setup, now: Setup, who: PersonId, id: GiftId) {
-  require was.differs_only_in_bought(now)
+  require was.differs_only_in_receipts(now)
   claim if was.suits(who, id) returns _ { now.suits(who, id) returns _ }
   claim if now.suits(who, id) returns _ { was.suits(who, id) returns _ }
   claim if now.suits(who, id) returns answer { was.suits(who, id) == answer }

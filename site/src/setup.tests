@@ -41,9 +41,9 @@ test "an entry that's like a kind's name, but withholds none of its gifts, leave
 test "what's been bought comes out of the budget" {
   var party = small_party()
   party.budget = 20
-  party.gifts[cotton_socks].bought = 3
+  party.add_receipt(Receipt { gift: cotton_socks, count: 3, paid: 15 })
   expect party.spent() == 15 and party.allowance() == 5
-  party.gifts[wool_socks].bought = 1
+  party.add_receipt(Receipt { gift: wool_socks, count: 1, paid: 8 })
   expect party.spent() == 23 and party.allowance() == 0
 }
 

@@ -3,6 +3,7 @@ import fields
 import icons { Icon }
 import extra/data_table
 import widgets/toasts
+import ./bought_panel { BoughtPanel }
 import ./overview { BudgetField, Essentials }
 import ./party
 import ./plan { Plan }
@@ -67,7 +68,7 @@ pub view ShoppingScreen() {
         "Essentials are bought first. What’s left brings the thinner bags up toward the fullest."
       </p>
     </section>
-    if party.setup.gifts.any((_, gift) => gift.bought > 0) { <Bought/> }
+    if not party.setup.receipts.is_empty() { <BoughtPanel/> }
   </div>
 }
 
@@ -120,34 +121,7 @@ view ShoppingTable(rows: List<Row>) {
   if @table.page_count > 1 { <data_table.Footer table={@table}/> }
 }
 
-view Bought() {
-  <section class="panel" tabindex="-1">
-    <h2>"Already bought"</h2>
-    <ul class="list bought">
-      for id, gift in party.setup.gifts key id {
-        if gift.bought == 0 { continue }
-        <li>
-          <div>
-            {counted(gift.name, gift.bought)}<small>{dollars(gift.value * gift.bought)}</small>
-          </div>
-          <button
-            class="small"
-            aria-label="{gift.name} wasn’t bought"
-            on.click={mark_not_bought(id)}
-          >
-            "Not bought after all"
-          </button>
-        </li>
-      }
-    </ul>
-  </section>
-}
-
 fn mark_bought(id: GiftId, name: Str) {
   toasts.show("Ticked off {name}.", kind: :success, duration: 2s)
   party.change(plan => purchases.mark_bought(plan, id))
-}
-
-fn mark_not_bought(id: GiftId) {
-  party.enter(setup => if edit setup.gifts.get(id) is some(gift) { gift.bought = 0 })
 }

@@ -22,7 +22,8 @@ test "what's ticked off goes into its bags, and counts as spent until it's taken
   go_to(tab, "Shopping")
   tab.click("Tick off Cotton socks")
   expect money_figures(tab) == ["Spent $10.00", "To buy $4.00", "Left over $6.00"]
-  expect tab.texts(css(".bought li")) == ["Cotton socks × 2 $10.00 Not bought after all"]
+  expect tab.texts(css(".bought li"))
+    == ["Cotton socks × 2 $10.00, paid by Committee Not bought after all"]
 
   go_to(tab, "Bags")
   expect contents(tab, "Bob").has("Cotton socks $5.00")
@@ -36,18 +37,18 @@ test "what's ticked off goes into its bags, and counts as spent until it's taken
   expect money_figures(tab) == ["To buy $14.00", "Left over $6.00"]
 }
 
-test "correcting a price keeps what was bought, and changes what was spent" {
+test "a new worth keeps what was bought, and what was spent" {
   tab = open_with(tea_party())
   go_to(tab, "Shopping")
   tab.click("Tick off Cotton socks")
   go_to(tab, "Gifts")
   tab.click("Change Cotton socks")
-  expect tab.is_visible("2 bought so far, so a new worth changes what was spent.")
+  expect tab.is_visible("2 bought so far. A new worth won’t change what was spent.")
   tab.type("Worth each ($)", "6")
   tab.click("Save")
   expect tab.count(css("td", text: "0 (+2 bought)")) == 1
   go_to(tab, "Shopping")
-  expect money_figures(tab)[0] == "Spent $12.00"
+  expect money_figures(tab)[0] == "Spent $10.00"
 }
 
 test "a gift that was bought can be removed only once that's been taken back" {

@@ -1,9 +1,10 @@
 import ./helpers { ann, bob, brittle, cy, earl_grey, gifts_in, loose, mint_tea, small_party }
+import ./setup { Receipt }
 
 test "what nobody was given is spare" {
   var party = small_party()
   party.gifts[mint_tea].donated = 2
-  party.gifts[mint_tea].bought = 1
+  party.add_receipt(Receipt { gift: mint_tea, count: 1, paid: 3 })
   layout = hand_out(party, Layout { bags: [Bag { owner: bob, items: loose([mint_tea]) }] })
   expect layout.bags.map(bag => (bag.owner, bag.items.size)) == [(ann, 0), (bob, 1), (cy, 0)]
   expect gifts_in(layout.spare) == [mint_tea, mint_tea]

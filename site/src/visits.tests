@@ -64,6 +64,9 @@ pub fn bag_values(tab: BrowserTab) -> List<Text> { tab.texts(css(".bag .value"))
 
 pub fn money_figures(tab: BrowserTab) -> List<Text> { tab.texts(css(".budget dl div")) }
 
+// Each purchase under "Already bought", without its buttons.
+pub fn bought(tab: BrowserTab) -> List<Text> { tab.texts(css(".bought li > div:first-child")) }
+
 pub fn set_budget(tab: BrowserTab, amount: Str) { enter(tab, "Budget", amount) }
 
 pub fn go_to(tab: BrowserTab, screen: Str) { tab.click(role(:tab, screen)) }
