@@ -1,9 +1,12 @@
-// The purchases that have been made, from the oldest to the newest.
+// The purchases that have been made, from the oldest to the newest, and who paid for them.
 import ./party
+import ./payers
 import ./setup { ReceiptId }
 import ./wording { counted, dollars }
 
 pub view BoughtPanel() {
+  live totals = payers.totals(party.setup)
+
   <section class="panel" tabindex="-1">
     <h2>"Already bought"</h2>
     <ul class="list bought">
@@ -12,7 +15,7 @@ pub view BoughtPanel() {
         <li>
           <div>
             {counted(name, receipt.count)}
-            <small>"{dollars(receipt.paid)}, paid by {receipt.payer}"</small>
+            <small>"{dollars(receipt.paid)}, paid by {payers.name_in(@totals, receipt)}"</small>
           </div>
           <button class="small" aria-label="{name} wasn’t bought" on.click={mark_not_bought(id)}>
             "Not bought after all"
@@ -20,6 +23,14 @@ pub view BoughtPanel() {
         </li>
       }
     </ul>
+  </section>
+  <section class="panel">
+    <h2>"Who paid"</h2>
+    <dl class="payers">
+      for name, payer in @totals key name {
+        <div><dt>{payer.name}</dt><dd>{dollars(payer.paid)}</dd></div>
+      }
+    </dl>
   </section>
 }
 

@@ -67,6 +67,8 @@ pub fn money_figures(tab: BrowserTab) -> List<Text> { tab.texts(css(".budget dl 
 // Each purchase under "Already bought", without its buttons.
 pub fn bought(tab: BrowserTab) -> List<Text> { tab.texts(css(".bought li > div:first-child")) }
 
+pub fn payer_totals(tab: BrowserTab) -> List<Text> { tab.texts(css(".payers div")) }
+
 pub fn set_budget(tab: BrowserTab, amount: Str) { enter(tab, "Budget", amount) }
 
 pub fn go_to(tab: BrowserTab, screen: Str) { tab.click(role(:tab, screen)) }
