@@ -104,3 +104,17 @@ pub fn Bag.shortfall(self, setup: Setup, kind: KindId) -> Int {
 
   setup.needed(@owner, kind) - @held(setup, kind)
 }
+
+// What's to buy for a bag, by the reason for it.
+pub data Reasons { essentials: List<Item>, extras: List<Item> }
+
+// The essentials are what the bag can't do without. Of two that would do, that's the cheaper.
+pub fn Bag.reasons(self, setup: Setup) -> Reasons {
+  var so_far = Bag { ..self, to_buy: [] }, extras = List<Item>()
+  for item in @to_buy.sorted_by(item => setup.value_of(item.gift)) {
+    is_needed = so_far.shortfall(setup, setup.gifts[item.gift].kind) > 0
+    if is_needed { so_far.to_buy.push(item) } else { extras.push(item) }
+  }
+
+  Reasons { essentials: so_far.to_buy, extras }
+}

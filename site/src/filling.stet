@@ -95,7 +95,7 @@ fn have_same_facts(was: Setup, now: Setup) -> Bool {
     now.people.keys() == was.people.keys() and every id, gift in now.gifts {
       was.gifts.has(id)
         and was.gifts[id].donated == gift.donated
-        and was.bought(id) == now.bought(id)
+        and was.count_bought(id) == now.count_bought(id)
     }
   }
 

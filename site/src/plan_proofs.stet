@@ -7,7 +7,7 @@ proof fn buying_keeps_the_rules(plan: Plan, now: Setup, bags: [Bag], id: GiftId)
 
   require was.gifts.has(id) and was.differs_only_in_receipts(now)
   require every other: GiftId {
-    now.bought(other) == was.bought(other) + if other == id { count } else { 0 }
+    now.count_bought(other) == was.count_bought(other) + if other == id { count } else { 0 }
   }
 
   require now.cents_spent() == was.cents_spent() + was.gifts[id].value.units * count

@@ -1,7 +1,7 @@
 // The shopping list as the shopper sees it, and ticking things off it.
-import ./bag { Bag, copies }
+import ./bag { copies }
 import ./plan { Plan }
-import ./setup { GiftId, Money, PersonId, Setup }
+import ./setup { GiftId, Money, PersonId }
 
 pub data Purchase {
   key gift: GiftId,
@@ -19,27 +19,17 @@ pub fn Purchase.reason(self) -> Text {
 
 // One row for each gift to buy, with the essentials at the top.
 pub fn list(plan: Plan) -> List<Purchase> {
-  essentials = plan.bags.flat_map(bag => essentials_for(plan.setup, bag))
+  essentials = plan.bags.flat_map(bag => bag.reasons(plan.setup).essentials)
   var rows = List<Purchase>()
   for id, gift in plan.setup.gifts {
     shares = plan.bags.map(bag => (bag.owner, copies(bag.to_buy, id))).filter(share => share.1 > 0)
     count = shares.sum(share => share.1)
     if count == 0 { continue }
-    essential = essentials.count(other => other == id)
+    essential = copies(essentials, id)
     rows.push(Purchase { gift: id, count, essential, total: gift.value * count, shares })
   }
 
   rows.sorted_by(row => row.essential == 0)
-}
-
-// The purchases that a bag can't do without. Of two that would do, that's the cheaper.
-fn essentials_for(setup: Setup, bag: Bag) -> List<GiftId> {
-  var so_far = Bag { ..bag, to_buy: [] }
-  for item in bag.to_buy.sorted_by(item => setup.value_of(item.gift)) {
-    if so_far.shortfall(setup, setup.gifts[item.gift].kind) > 0 { so_far.to_buy.push(item) }
-  }
-
-  so_far.to_buy.map(item => item.gift)
 }
 
 // Each one goes into the bag that it was bought for, and the rest of the list stays as it is.

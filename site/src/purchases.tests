@@ -1,7 +1,8 @@
-import ./bag { Layout }
+import ./bag { Bag, Layout }
 import ./filling
 import ./helpers { bob, brittle, cotton_socks, cy, earl_grey, loose, small_party, tea }
 import ./model { Sketch }
+import ./setup { Setup }
 import ./visits { tea_party }
 
 test "the list says how many to buy, why, and for whom" {

@@ -12,7 +12,7 @@ fn settled_in(bag: Bag, id: GiftId) -> Int {
 
 spec fn is_enough_for_settled(setup: Setup, earlier: Layout, id: GiftId) -> Bool {
   setup.gifts.get(id) is some(gift)
-    and settled_count(earlier, id) <= gift.donated + setup.bought(id)
+    and settled_count(earlier, id) <= gift.donated + setup.count_bought(id)
 }
 
 // A pin comes out, or a packed bag is opened, only for a gift that's now declined, or of which
@@ -93,7 +93,7 @@ pub fn share_around(setup: Setup, start: Layout, wished: Layout) -> Layout {
     invariant every id, gift in setup.gifts {
       left.has(id)
         and in_bags(bags, id) + left[id] + settled_count(start, id)
-          == gift.donated + setup.bought(id) + start.bags[..at].sum(done => settled_in(done, id))
+          == gift.donated + setup.count_bought(id) + start.bags[..at].sum(done => settled_in(done, id))
     }
 
     bags.push(add_to(setup, bag, wished.bag_of(bag.owner), edit left))
@@ -105,7 +105,7 @@ pub fn share_around(setup: Setup, start: Layout, wished: Layout) -> Layout {
 fn loose_stock(setup: Setup, start: Layout) -> Map<GiftId, Size> {
   proved require fits(setup, start)
   claim every id, gift in setup.gifts {
-    result.has(id) and result[id] == gift.donated + setup.bought(id) - settled_count(start, id)
+    result.has(id) and result[id] == gift.donated + setup.count_bought(id) - settled_count(start, id)
   }
 
   var loose = Map<GiftId, Size>()

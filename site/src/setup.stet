@@ -195,7 +195,12 @@ pub fn Setup.is_of_kind(self, id: GiftId, kind: KindId) -> Bool {
   @gifts.get(id)?.kind == kind
 }
 
+pub spec fn Setup.count_bought(self, id: GiftId) -> Int {
+  @receipts.values().sum(receipt => if receipt.gift == id { receipt.count } else { 0 })
+}
+
 pub fn Setup.bought(self, id: GiftId) -> Int {
+  claim result == @count_bought(id)
   claim result >= 0 and (result > 0) == any _, receipt in @receipts { receipt.gift == id }
 
   @receipts.values().sum(receipt => if receipt.gift == id { receipt.count } else { 0 })
@@ -209,7 +214,7 @@ pub fn Setup.add_receipt(edit self, receipt: Receipt) {
   claim @receipts.values() == (old @receipts).values() + [receipt]
   claim @cents_spent() == (old self).cents_spent() + receipt.paid.units
   claim every id: GiftId {
-    @bought(id) == (old self).bought(id) + if id == receipt.gift { receipt.count } else { 0 }
+    @count_bought(id) == (old self).count_bought(id) + if id == receipt.gift { receipt.count } else { 0 }
   }
 
   last = @receipts.map((id, _) => Int(id)).max() else 0

@@ -1,6 +1,6 @@
 // The shopping list. Whatever purchases are asked for, missing essentials come first, and the list
 // stays within the budget.
-import ./bag { Bag, Item, Layout, differ_only_in_purchases }
+import ./bag { Bag, Item, Layout, differ_only_in_purchases, pinned }
 import ./setup { GiftId, KindId, Money, PersonId, Setup }
 
 pub fn can_buy(setup: Setup, owner: PersonId, id: GiftId) -> Bool {
@@ -59,7 +59,21 @@ pub fn shop(setup: Setup, bags: [Bag], wished: Layout) -> List<Bag> {
   var cart = Cart { setup, start: bags, bags: copy bags, money: setup.allowance() }
   extras = cart.buy_wished_essentials(wished)
   cart.buy_other_essentials()
-  if not cart.has_gaps() { cart.buy_extras(extras) }
+  if not cart.has_gaps() { cart.buy_each(extras) }
+  cart.bags
+}
+
+// Keeps to the list that the bags have, except that missing essentials are added if there's the
+// money, and that what there isn't the money for is dropped, starting with the extras.
+pub fn keep_to_list(setup: Setup, listed: [Bag]) -> List<Bag> {
+  claim differ_only_in_purchases(result, listed)
+
+  bags = listed.map(bag => Bag { ..bag, to_buy: [] })
+  reasons = listed.map(bag => bag.reasons(setup))
+  var cart = Cart { setup, start: bags, bags: copy bags, money: setup.allowance() }
+  cart.buy_listed(reasons.map(of_bag => copy of_bag.essentials))
+  cart.buy_other_essentials()
+  if not cart.has_gaps() { cart.buy_listed(reasons.map(of_bag => copy of_bag.extras)) }
   cart.bags
 }
 
@@ -111,7 +125,7 @@ fn Cart.buy_other_essentials(edit self) {
   claim @only_filled_gaps_since(old self)
   claim every id, _ in @setup.gifts { @is_done_with(id) }
 
-  by_price = @setup.gifts.keys().sorted_by(id => @setup.value_of(id))
+  by_price = @cheapest_first()
   for done, id in by_price {
     invariant every earlier in by_price[..done] { @is_done_with(earlier) }
 
@@ -128,10 +142,28 @@ fn Cart.fill_gaps_with(edit self, id: GiftId) {
   }
 }
 
-fn Cart.buy_extras(edit self, orders: [Order]) {
+fn Cart.buy_each(edit self, orders: [Order]) {
   claim @follows(old self)
 
   for order in orders { _ = @buy(order) }
+}
+
+// Buys what it can of each bag's list, in the order that a new list is made: what's pinned, and
+// then the cheapest, going round from the thinnest bag.
+fn Cart.buy_listed(edit self, lists: [List<Item>]) {
+  claim @follows(old self)
+
+  for at, list in lists {
+    for item in pinned(list) { _ = @buy(Order { at, item }) }
+  }
+
+  for id in @cheapest_first() {
+    item = Item { gift: id }
+    counts = lists.map(list => list.count(other => other == item))
+    for round in 0..(counts.max() else 0) {
+      @buy_each(@thinnest_first().filter(at => round < counts[at]).map(at => Order { at, item }))
+    }
+  }
 }
 
 fn Cart.buy_if_essential(edit self, order: Order) -> Bool {
@@ -169,6 +201,10 @@ fn Cart.buy(edit self, order: Order) -> Bool {
 fn Cart.has_gap_for(self, id: GiftId) -> Bool { @bags.any(bag => would_fill_gap(@setup, bag, id)) }
 
 fn Cart.has_gaps(self) -> Bool { @setup.gifts.any((id, _) => @has_gap_for(id)) }
+
+fn Cart.cheapest_first(self) -> List<GiftId> {
+  @setup.gifts.keys().sorted_by(id => @setup.value_of(id))
+}
 
 fn Cart.thinnest_first(self) -> List<Int> {
   values = @bags.map(bag => bag.value(@setup))

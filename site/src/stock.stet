@@ -17,7 +17,7 @@ pub spec fn in_bags(bags: [Bag], id: GiftId) -> Int { bags.sum(bag => copies(bag
 
 pub spec fn is_accounted_for(setup: Setup, bags: [Bag], spare: [Item]) -> Bool {
   is_all_there = every id, gift in setup.gifts {
-    in_bags(bags, id) + copies(spare, id) == gift.donated + setup.bought(id)
+    in_bags(bags, id) + copies(spare, id) == gift.donated + setup.count_bought(id)
   }
 
   is_all_there and every item in spare { setup.gifts.has(item.gift) }
@@ -26,7 +26,7 @@ pub spec fn is_accounted_for(setup: Setup, bags: [Bag], spare: [Item]) -> Bool {
 // Whether there's enough of a gift for all the bags that ask for it, and for the spare list's pins.
 pub spec fn is_enough(setup: Setup, wished: Layout, id: GiftId) -> Bool {
   setup.gifts.get(id) is some(gift)
-    and in_bags(wished.bags, id) + pins(wished.spare, id) <= gift.donated + setup.bought(id)
+    and in_bags(wished.bags, id) + pins(wished.spare, id) <= gift.donated + setup.count_bought(id)
 }
 
 // A wish is turned down only if the gift is declined, or there are too few. A bag keeps its tick
@@ -77,7 +77,7 @@ pub fn hand_out(setup: Setup, wished: Layout) -> Layout {
     }
 
     invariant every id, gift in setup.gifts {
-      left.has(id) and in_bags(bags, id) + left[id] == gift.donated + setup.bought(id)
+      left.has(id) and in_bags(bags, id) + left[id] == gift.donated + setup.count_bought(id)
     }
 
     spec done = bags.map(bag => bag.owner)
@@ -100,7 +100,7 @@ pub fn hand_out(setup: Setup, wished: Layout) -> Layout {
 
 fn stock_of(setup: Setup) -> Map<GiftId, Size> {
   claim every id: GiftId { result.has(id) == setup.gifts.has(id) }
-  claim every id, gift in setup.gifts { result[id] == gift.donated + setup.bought(id) }
+  claim every id, gift in setup.gifts { result[id] == gift.donated + setup.count_bought(id) }
 
   var stock = Map<GiftId, Size>()
   for id, _ in setup.gifts { stock[id] = setup.stock(id) }
