@@ -10,7 +10,9 @@ import ./moves { Pick, Place }
 import ./plan { Plan }
 import ./purchases
 import ./roster
-import ./setup { Budget, GiftId, KindId, Money, PersonId, Setup }
+import ./setup { Budget, GiftId, KindId, Money, PersonId, Receipt, Setup }
+import ./spending
+import ./spending_model
 import ./tally
 
 // A number picks one of the things, people or gifts that there are by then.
@@ -19,6 +21,7 @@ type Step =
   | swap(first: u8, second: u8)
   | pack(who: u8, is_packed: Bool)
   | tick_off(gift: u8)
+  | record(gift: u8, count: Small, quarters: u8)
   | reopen
   | enter(Entry)
 
@@ -84,6 +87,12 @@ fn trips_of(plan: Plan, step: Step) -> List<(Pick, Place)> {
   }
 }
 
+fn receipt_of(plan: Plan, step: Step) -> Receipt? {
+  :record(pick, count, quarters) = step else return none
+  gift = try one_of(plan.setup.gifts.keys(), pick)
+  Receipt { gift, count: 1 + count, paid: Money.units(Int(quarters) * 25) }
+}
+
 fn take_step(plan: Plan, step: Step, turn: Int) -> Plan {
   match step {
     :move(_, _) | :swap(_, _) => match trips_of(plan, step) {
@@ -95,6 +104,7 @@ fn take_step(plan: Plan, step: Step, turn: Int) -> Plan {
       moves.set_packed(plan, one_of(plan.setup.people.keys(), pick) else return plan, is_packed)
     :tick_off(pick) =>
       purchases.mark_bought(plan, one_of(purchases.list(plan), pick)?.gift else return plan)
+    :record(_, _, _) => spending.record(plan, receipt_of(plan, step) else return plan).plan
     :reopen => json.try_decode<Plan>(json.encode(plan)) else panic("a saved plan can be read")
     :enter(entry) => {
       var party = copy plan.setup
@@ -104,10 +114,12 @@ fn take_step(plan: Plan, step: Step, turn: Int) -> Plan {
   }
 }
 
-// Money is spent by ticking off, and comes back only if someone says that it was never spent.
+// Money is spent by ticking off or recording, and comes back only if someone says that it was never
+// spent.
 fn expect_money_remembered(before: Plan, step: Step, after: Plan) {
   change = match step {
     :tick_off(pick) => one_of(purchases.list(before), pick)?.total.units else 0
+    :record(_, _, _) => receipt_of(before, step)?.paid.units else 0
     :enter(:not_bought(pick)) => -(one_of(before.setup.receipts.values(), pick)?.paid.units else 0)
     else => 0
   }
@@ -253,6 +265,11 @@ fn sit_through(seed: u32, steps: [Step]) {
       }
       :pack(_, _) | :reopen => expect_same_things(plan, after)
       :enter(_) => expect_settled_kept(plan, after)
+      :record(_, _, _) => if receipt_of(plan, step) is some(receipt) {
+        listed = spending_model.delivered(plan, receipt.gift, receipt.count)
+        spending_model.expect_list_kept(listed, after)
+        expect pinned(after.spare) == pinned(plan.spare)
+      }
       :tick_off(_) => expect after.setup.spent() + after.cost() == plan.setup.spent() + plan.cost()
     }
 
@@ -278,6 +295,20 @@ test "no sitting breaks a rule, or forgets what was spent, packed or pinned" (
 ) {
   set_time_limit(120s)
   sit_through(seed, warm_up(seed) + steps.first_items(10))
+}
+
+test "no trip to the shop moves a thing, or changes more of the list than it has to" (
+  seed: u32,
+  dollars: u8,
+) {
+  set_time_limit(120s)
+  var rng = random.new(seed)
+  trip = List.filled_by(6, _ => {
+    (pick, count, quarters) = (u8(rng.below(256)), Small(rng.below(4)), u8(rng.below(40)))
+    [Step.record(pick, count, quarters), Step.reopen][rng.below(2)]
+  })
+
+  sit_through(seed, [Step.enter(:budget(dollars))] + warm_up(seed).first_items(3) + trip)
 }
 
 test "the budget that's offered is enough, whatever has been moved, packed or bought" (

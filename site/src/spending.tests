@@ -1,0 +1,30 @@
+import ./filling
+import ./model
+import ./purchases
+import ./setup { Money }
+
+test "recording a whole row at its listed cost is just like ticking it off" (seed: u32) {
+  plan = filling.fill(model.party_from(model.busy_sketch(seed)))
+  for row in purchases.list(plan) {
+    ticked = purchases.mark_bought(plan, row.gift)
+    recorded = record(plan, Receipt { gift: row.gift, count: row.count, paid: row.total }).plan
+    expect recorded.setup == ticked.setup and recorded.spare == ticked.spare
+    expect recorded.bags.map(bag => copy bag.items) == ticked.bags.map(bag => copy bag.items)
+    expect purchases.list(recorded) == purchases.list(ticked)
+  }
+}
+
+fn essentials_of(plan: Plan) -> List<List<GiftId>> {
+  plan.bags.map(bag => bag.reasons(plan.setup).essentials.map(item => item.gift).sorted())
+}
+
+test "when the money runs short, the essentials that stay are those that a swap would keep" (
+  seed: u32,
+  cents: u16,
+) {
+  party = Setup { ..model.party_from(model.busy_sketch(seed)), budget: 600 }
+  plan = filling.shop_again(party, filling.fill(party).layout())
+  left = Money.units(Int(cents) % (plan.cost().units + 1))
+  after = record(plan, Receipt { gift: GiftId(0), count: 1, paid: max(600 - left, 0) }).plan
+  expect essentials_of(after) == essentials_of(filling.shop_again(after.setup, after.layout()))
+}
