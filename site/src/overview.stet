@@ -129,7 +129,7 @@ pub view BudgetField() {
 }
 
 // This goes by the browser's language, where `locale` would go by the page's.
-fn has_decimal_comma() -> Bool {
+pub fn has_decimal_comma() -> Bool {
   // Chromium can say "en-US@posix", which its own NumberFormat refuses.
   NumberFormat(navigator.language.cut('@').0).format(0.5).has(',')
 }

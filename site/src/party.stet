@@ -11,6 +11,7 @@ import ./filling
 import ./moves
 import ./plan { Plan, Saved }
 import ./setup { Setup }
+import ./spending { Outcome }
 import ./warnings { Warning }
 import ./wording { names_of }
 
@@ -61,6 +62,17 @@ pub fn open(text: Str) -> Bool {
 // Replaces the plan, as one step to undo.
 pub fn change<E>(next: pure fn(Plan) -> Plan fails E) fails E {
   remember(@store.change(plan => replace(edit plan, next(plan))))
+}
+
+// The same, and says if the shopping list has had to change too.
+pub fn spend<E>(next: pure fn(Plan) -> Outcome fails E) fails E {
+  (before, news) = @store.change(plan => {
+    outcome = next(plan)
+    (replace(edit plan, outcome.plan), outcome.news())
+  })
+
+  remember(before)
+  if news is some(text) { toasts.show(text, kind: :warning, duration: 10s) }
 }
 
 // Puts another party in this one's place.

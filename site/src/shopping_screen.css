@@ -7,3 +7,5 @@
 .offers > :global(svg) { flex: none; margin-top: 0.2em }
 .offers button { font: inherit; font-weight: 700; text-decoration: underline }
 @media print { .offers { display: none } }
+
+.choices { display: grid; gap: 0.25rem; padding-block: 0.35rem }

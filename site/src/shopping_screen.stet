@@ -8,6 +8,7 @@ import ./overview { BudgetField, Essentials }
 import ./party
 import ./plan { Plan }
 import ./purchases
+import ./receipt_form { RecordForm }
 import ./screens
 import ./setup { GiftId, Money }
 import ./tally
@@ -41,21 +42,28 @@ fn rows_of(plan: Plan) -> List<Row> {
   })
 }
 
+type Recording = nothing | anything | row(GiftId)
+
 pub view ShoppingScreen() {
+  var recording = Recording.nothing
   live rows = rows_of(party.plan)
 
   <section class="panel" tabindex="-1">
-    <div>
+    <header class="panel-top">
       <h2>"Shopping list"</h2>
-      <p class="muted">
-        "Tick things off as they’re bought, and they’ll join the rest on the table."
-      </p>
-    </div>
+      <button class="primary" on.click={@recording = :anything}>
+        <Icon name={icons.receipt}/>"Record a purchase"
+      </button>
+    </header>
+    <p class="muted">
+      "Tick things off as they’re bought, and they’ll join the rest on the table. "
+      "If the number, the price or the payer is different, record that instead."
+    </p>
     <Offers/>
     if @rows.is_empty() {
       <p class="empty">"There’s nothing on the shopping list."</p>
     } else {
-      <ShoppingTable rows={@rows}/>
+      <ShoppingTable rows={@rows} on.record={@recording = :row(value)}/>
       <p class="total">"Total " <b>{dollars(party.plan.cost())}</b></p>
     }
   </section>
@@ -70,6 +78,11 @@ pub view ShoppingScreen() {
     </section>
     if not party.setup.receipts.is_empty() { <BoughtPanel/> }
   </div>
+  match @recording {
+    :nothing => {}
+    :anything => <RecordForm listed={none} on.close={@recording = :nothing}/>
+    :row(id) => <RecordForm key={id} listed={id} on.close={@recording = :nothing}/>
+  }
 }
 
 view Offers() {
@@ -88,7 +101,7 @@ view Offers() {
   }
 }
 
-view ShoppingTable(rows: List<Row>) {
+view ShoppingTable(rows: List<Row>, on.record: GiftId) {
   live columns = [
     data_table.column("name", "Gift", cell_class: "wrap"),
     data_table.column("count", "How many"),
@@ -109,12 +122,18 @@ view ShoppingTable(rows: List<Row>) {
         "count" => "{row.count}"
         "each" => "{dollars(row.each)}"
         "total" => "{dollars(row.total)}"
-        else => <button
-          aria-label="Tick off {row.name}"
-          on.click={mark_bought(GiftId(row.id), row.name)}
-        >
-          <Icon name={icons.check}/>"Tick off"
-        </button>
+        else => <div class="choices">
+          <button aria-label="Tick off {row.name}" on.click={mark_bought(GiftId(row.id), row.name)}>
+            <Icon name={icons.check}/>"Tick off"
+          </button>
+          <button
+            class="small ghost"
+            aria-label="Record {row.name}"
+            on.click={on.record(GiftId(row.id))}
+          >
+            "Record…"
+          </button>
+        </div>
       }
     }
   </data_table.Table>

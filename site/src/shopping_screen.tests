@@ -7,8 +7,8 @@ test "the list has the essentials first, and adds up" {
   tab = open_with(tea_party())
   go_to(tab, "Shopping")
   expect tab.texts(css("tbody tr")) == [
-    "Cotton socks Essential For Bob, Cy 2 $5.00 $10.00 Tick off",
-    "Peanut brittle To even out For Bob, Cy 2 $2.00 $4.00 Tick off",
+    "Cotton socks Essential For Bob, Cy 2 $5.00 $10.00 Tick off Record…",
+    "Peanut brittle To even out For Bob, Cy 2 $2.00 $4.00 Tick off Record…",
   ]
   expect tab.texts(css(".total b")) == ["$14.00"]
 

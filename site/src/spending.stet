@@ -2,12 +2,46 @@
 import ./arrival
 import ./bag { Bag, Layout, copies, differ_only_in_purchases, pins }
 import ./plan { Plan }
-import ./setup { GiftId, Receipt, Setup }
+import ./setup { GiftId, PersonId, Receipt, Setup }
 import ./shopping
 import ./stock
+import ./wording { counted, names_of }
 
 // The plan after a change, and the bags as they'd be if the rest of the list had been left alone.
 pub data Outcome { plan: Plan, left_alone: List<Bag> }
+
+// Says what was added to the list and what was dropped from it, if anything was.
+pub fn Outcome.news(self) -> Text? {
+  added = listed_only_in(@plan.setup, @plan.bags, @left_alone)
+  dropped = listed_only_in(@plan.setup, @left_alone, @plan.bags)
+  var sentences = List<Text>()
+  if not added.is_empty() { sentences.push("Added to the list: {added.join("; ")}.") }
+  if not dropped.is_empty() { sentences.push("Dropped from the list: {dropped.join("; ")}.") }
+  if sentences.is_empty() { none } else { sentences.join(" ") }
+}
+
+// More names than this would hide the gifts in a notice.
+const max_named = 6
+
+// Such as "Lip balm × 2 for Ruth, Walter", for each gift.
+fn listed_only_in(setup: Setup, bags: [Bag], others: [Bag]) -> List<Text> {
+  var found = List<Text>()
+  for id, gift in setup.gifts {
+    var count = 0, owners = List<PersonId>()
+    for at, bag in bags {
+      more = copies(bag.to_buy, id) - copies(others[at].to_buy, id)
+      if more <= 0 { continue }
+      count += more
+      owners.push(bag.owner)
+    }
+
+    if count == 0 { continue }
+    whom = if owners.size > max_named { "{owners.size} bags" } else { names_of(setup, owners) }
+    found.push("{counted(gift.name, count)} for {whom}")
+  }
+
+  found
+}
 
 pub fn record(plan: Plan, receipt: Receipt) -> Outcome {
   require plan.setup.gifts.has(receipt.gift)

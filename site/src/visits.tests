@@ -87,3 +87,33 @@ pub fn enter(tab: BrowserTab, field: Str, text: Str) {
   tab.type(field, text)
   tab.press("enter")
 }
+
+// Each row of the shopping list, without its buttons.
+pub fn listed(tab: BrowserTab) -> List<Text> {
+  tab.texts(css("tbody tr")).map(row => Text(row.cut_text(" Tick off").0))
+}
+
+// What's on the table, in each bag and then spare, from the Bags screen.
+pub fn on_table(tab: BrowserTab) -> List<List<Text>> {
+  go_to(tab, "Bags")
+  bags = tab.texts(css(".bag h3")).map(name => contents(tab, name).filter(row => not row.contains("to buy")))
+  spare = tab.texts(css(".spare .name"))
+  go_to(tab, "Shopping")
+  bags + [spare]
+}
+
+pub fn shop_in_example() -> BrowserTab {
+  tab = open_tab("/")
+  go_to(tab, "Shopping")
+  tab
+}
+
+// The Shopping screen has to be showing.
+pub fn record(tab: BrowserTab, gift: Str, count: Str, paid: Str, payer: Str = "") {
+  tab.click("Record a purchase")
+  tab.type("What was bought", gift)
+  tab.type("How many", count)
+  tab.type("Total paid ($)", paid)
+  tab.type("Who paid", payer)
+  tab.click("Record")
+}

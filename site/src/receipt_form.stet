@@ -1,0 +1,113 @@
+// The form for recording a purchase.
+import widgets/dialog
+import widgets/toasts
+import ./budget_text
+import ./overview { has_decimal_comma }
+import ./party
+import ./payers
+import ./purchases
+import ./setup { GiftId, Money, Receipt, committee, max_count }
+import ./spending
+import ./wording { counted, dollars }
+
+// The form's fields, as they were typed.
+data Draft { gift: Text = "", count: Text = "1", paid: Text = "", payer: Text = "" }
+
+// What's wrong with a draft, and the id of the field to mend.
+data Problem { field: Text, message: Text }
+
+fn no_gift() -> Problem {
+  Problem { field: "receipt-gift", message: "Choose what was bought." }
+}
+
+fn read_draft(draft: Draft) -> Receipt {
+  gift = party.setup.gifts.keys().first_where(id => "{Int(id)}" == draft.gift) else fail no_gift()
+  count = read_count(draft.count) else fail Problem {
+    field: "receipt-count",
+    message: "Enter how many, as a whole number from 1 to 999.",
+  }
+
+  Receipt { gift, count, paid: read_paid(draft.paid), payer: payers.read(draft.payer) }
+}
+
+fn read_count(text: Str) -> Int? {
+  count = try text.trim().to_int()
+  if 1 <= count <= max_count { count } else { none }
+}
+
+fn read_paid(text: Str) -> Money {
+  budget_text.read(text, has_decimal_comma()) else fail Problem {
+    field: "receipt-paid",
+    message: "Enter the total paid in dollars, such as 12 or 12.98, up to 999999.99.",
+  }
+}
+
+fn save(draft: Draft) {
+  receipt = read_draft(draft)
+  bought = counted(party.setup.gifts[receipt.gift].name, receipt.count)
+  party.spend(plan => {
+    // Another tab may have just removed it.
+    if not plan.setup.gifts.has(receipt.gift) { fail no_gift() }
+    spending.record(plan, receipt)
+  })
+
+  toasts.show("Recorded {bought} for {dollars(receipt.paid)}.", kind: :success, duration: 2s)
+}
+
+fn draft_for(listed: GiftId?) -> Draft {
+  rows = purchases.list(party.plan)
+  row = rows.first_where(other => other.gift == listed) else return Draft {}
+  Draft { gift: "{Int(row.gift)}", count: "{row.count}", paid: "{row.total}" }
+}
+
+// For a gift on the shopping list, it starts filled in from that row.
+pub view RecordForm(listed: GiftId?, on.close) {
+  var draft = draft_for(listed)
+  var problem: Text? = none
+
+  fn submit() {
+    save(@draft) catch mistake {
+      @problem = mistake.message
+      Window.focus(mistake.field)
+      return
+    }
+
+    on.close()
+  }
+
+  // A stray tap outside shouldn't lose a half-filled form, as it would with a plain Dialog.
+  <dialog.AlertDialog aria-label="Record a purchase" on.close={on.close()}>
+    <form on.submit={submit()}>
+      <h2>"Record a purchase"</h2>
+      <label>
+        "What was bought"
+        <select id="receipt-gift" autofocus value={edit @draft.gift}>
+          <option value="">"Choose…"</option>
+          for id, gift in party.setup.gifts key id {
+            <option value="{Int(id)}">{gift.name}</option>
+          }
+        </select>
+      </label>
+      <label>
+        "How many"
+        <input id="receipt-count" inputmode="numeric" autocomplete="off" value={edit @draft.count}/>
+      </label>
+      <Payment draft={edit @draft}/>
+      if @problem is some(message) { <p class="danger" role="alert">{message}</p> }
+      <footer>
+        <button type="button" on.click={on.close()}>"Cancel"</button>
+        <button class="primary">"Record"</button>
+      </footer>
+    </form>
+  </dialog.AlertDialog>
+}
+
+view Payment(edit draft: Draft) {
+  <label>
+    "Total paid ($)"
+    <input id="receipt-paid" inputmode="decimal" autocomplete="off" value={edit @draft.paid}/>
+  </label>
+  <label>
+    "Who paid" <input placeholder={committee} autocomplete="off" value={edit @draft.payer}/>
+  </label>
+}
