@@ -22,6 +22,7 @@ type Step =
   | pack(who: u8, is_packed: Bool)
   | tick_off(gift: u8)
   | record(gift: u8, count: Small, quarters: u8)
+  | sell_out(row: u8)
   | reopen
   | enter(Entry)
 
@@ -105,6 +106,8 @@ fn take_step(plan: Plan, step: Step, turn: Int) -> Plan {
     :tick_off(pick) =>
       purchases.mark_bought(plan, one_of(purchases.list(plan), pick)?.gift else return plan)
     :record(_, _, _) => spending.record(plan, receipt_of(plan, step) else return plan).plan
+    :sell_out(pick) =>
+      spending.sell_out(plan, one_of(purchases.list(plan), pick)?.gift else return plan).plan
     :reopen => json.try_decode<Plan>(json.encode(plan)) else panic("a saved plan can be read")
     :enter(entry) => {
       var party = copy plan.setup
@@ -270,6 +273,10 @@ fn sit_through(seed: u32, steps: [Step]) {
         spending_model.expect_list_kept(listed, after)
         expect pinned(after.spare) == pinned(plan.spare)
       }
+      :sell_out(pick) => if one_of(purchases.list(plan), pick) is some(row) {
+        spending_model.expect_list_kept(spending_model.sold_out(plan, row.gift), after)
+        expect after.spare == plan.spare and not after.setup.gifts[row.gift].is_for_sale
+      }
       :tick_off(_) => expect after.setup.spent() + after.cost() == plan.setup.spent() + plan.cost()
     }
 
@@ -305,7 +312,7 @@ test "no trip to the shop moves a thing, or changes more of the list than it has
   var rng = random.new(seed)
   trip = List.filled_by(6, _ => {
     (pick, count, quarters) = (u8(rng.below(256)), Small(rng.below(4)), u8(rng.below(40)))
-    [Step.record(pick, count, quarters), Step.reopen][rng.below(2)]
+    [Step.record(pick, count, quarters), Step.sell_out(pick), Step.reopen][rng.below(3)]
   })
 
   sit_through(seed, [Step.enter(:budget(dollars))] + warm_up(seed).first_items(3) + trip)

@@ -11,6 +11,7 @@ import ./purchases
 import ./receipt_form { RecordForm }
 import ./screens
 import ./setup { GiftId, Money }
+import ./spending
 import ./tally
 import ./wording { counted, dollars, names_of }
 
@@ -133,6 +134,13 @@ view ShoppingTable(rows: List<Row>, on.record: GiftId) {
           >
             "Record…"
           </button>
+          <button
+            class="small ghost"
+            aria-label="Sold out of {row.name}"
+            on.click={mark_sold_out(GiftId(row.id), row.name)}
+          >
+            "Sold out"
+          </button>
         </div>
       }
     }
@@ -143,4 +151,9 @@ view ShoppingTable(rows: List<Row>, on.record: GiftId) {
 fn mark_bought(id: GiftId, name: Str) {
   toasts.show("Ticked off {name}.", kind: :success, duration: 2s)
   party.change(plan => purchases.mark_bought(plan, id))
+}
+
+fn mark_sold_out(id: GiftId, name: Str) {
+  toasts.show("Marked {name} as sold out.", duration: 2s)
+  party.spend(plan => spending.sell_out(plan, id))
 }

@@ -1,5 +1,8 @@
 import test_tabs { css, open_tab }
-import ./visits { bag_values, contents, go_to, money_figures, open_with, set_budget, tea_party }
+import ./visits {
+  bag_values, contents, go_to, listed, money_figures, on_table, open_with, record, set_budget,
+  shop_in_example, tea_party, warnings,
+}
 
 with test_tabs
 
@@ -7,8 +10,8 @@ test "the list has the essentials first, and adds up" {
   tab = open_with(tea_party())
   go_to(tab, "Shopping")
   expect tab.texts(css("tbody tr")) == [
-    "Cotton socks Essential For Bob, Cy 2 $5.00 $10.00 Tick off Record…",
-    "Peanut brittle To even out For Bob, Cy 2 $2.00 $4.00 Tick off Record…",
+    "Cotton socks Essential For Bob, Cy 2 $5.00 $10.00 Tick off Record… Sold out",
+    "Peanut brittle To even out For Bob, Cy 2 $2.00 $4.00 Tick off Record… Sold out",
   ]
   expect tab.texts(css(".total b")) == ["$14.00"]
 
@@ -90,4 +93,48 @@ test "a double click ticks off one row, and not the next one too" {
   tab.double_click("Tick off Cotton socks")
   expect tab.bounding_box("Tick off Peanut brittle").overlaps(place)
   expect money_figures(tab) == ["Spent $10.00", "To buy $4.00", "Left over $6.00"]
+}
+
+test "when they only had one, the other gap gets the cheapest other gift that suits" {
+  tab = shop_in_example()
+  others = listed(tab)[1..].list()
+  record(tab, "Chamomile", "1", "3")
+  expect listed(tab) == ["Chamomile Essential For Ignacio 1 $3.50 $3.50"] + others
+  expect money_figures(tab)[1] == "To buy $18.50" and warnings(tab) == []
+  things = on_table(tab)
+  expect things[3].has("Chamomile $3.50")
+
+  tab.click("Sold out of Chamomile")
+  expect listed(tab) == ["Earl Grey Essential For Ignacio 1 $4.50 $4.50"] + others
+  expect warnings(tab) == ["Added to the list: Earl Grey for Ignacio."]
+  expect money_figures(tab) == ["Spent $3.00", "To buy $19.50", "Left over $27.50"]
+  expect on_table(tab) == things
+
+  go_to(tab, "Gifts")
+  tab.click("Change Chamomile")
+  expect not tab.is_checked("We could buy more at this price")
+  tab.click("Cancel")
+  go_to(tab, "Shopping")
+  tab.click("Undo")
+  expect listed(tab) == ["Chamomile Essential For Ignacio 1 $3.50 $3.50"] + others
+}
+
+test "what's sold out leaves a gap if nothing else would do, and brings no extras" {
+  tab = shop_in_example()
+  rows = listed(tab)
+  tab.click("Sold out of Lip balm")
+  expect listed(tab) == rows[..3]
+  tab.click("Sold out of Slipper socks")
+  expect listed(tab) == [rows[0], rows[2]] and warnings(tab) == []
+  expect tab.texts(css(".verdict")) == ["There’s nothing suitable to buy for 2 missing essentials."]
+}
+
+test "a dearer gift in place of one that's sold out may cost an extra" {
+  tab = shop_in_example()
+  set_budget(tab, "22.50")
+  tab.click("Sold out of Chamomile")
+  expect warnings(tab) == [
+    "Added to the list: Earl Grey × 2 for Harold, Ignacio. Dropped from the list: Lip balm for Walter.",
+  ]
+  expect money_figures(tab) == ["To buy $22.50", "Left over $0.00"]
 }

@@ -2,7 +2,7 @@
 import ./arrival
 import ./bag { Bag, Layout, copies, differ_only_in_purchases, pins }
 import ./plan { Plan }
-import ./setup { GiftId, PersonId, Receipt, Setup }
+import ./setup { Gift, GiftId, PersonId, Receipt, Setup }
 import ./shopping
 import ./stock
 import ./wording { counted, names_of }
@@ -16,7 +16,10 @@ pub fn Outcome.news(self) -> Text? {
   dropped = listed_only_in(@plan.setup, @left_alone, @plan.bags)
   var sentences = List<Text>()
   if not added.is_empty() { sentences.push("Added to the list: {added.join("; ")}.") }
-  if not dropped.is_empty() { sentences.push("Dropped from the list: {dropped.join("; ")}.") }
+  if not dropped.is_empty() {
+    sentences.push("Dropped from the list: {dropped.join("; ")}.")
+  }
+
   if sentences.is_empty() { none } else { sentences.join(" ") }
 }
 
@@ -58,6 +61,30 @@ pub fn record(plan: Plan, receipt: Receipt) -> Outcome {
   setup.add_receipt(receipt)
   bags = arrival.deliver(setup, plan.bags, receipt.gift, receipt.count)
   keep_to_list(setup, Layout { bags, spare: plan.spare })
+}
+
+// Marks a gift as one that we can't buy more of, and takes it off the list.
+pub fn sell_out(plan: Plan, id: GiftId) -> Outcome {
+  claim identical(result.plan.setup, Setup { ..plan.setup, gifts: result.plan.setup.gifts })
+  claim every other, gift in plan.setup.gifts {
+    result.plan.setup.gifts.get(other)
+      == if other == id { Gift { ..gift, is_for_sale: false } } else { gift }
+  }
+
+  claim has_same_table(result.plan, plan)
+
+  var setup = copy plan.setup
+  if edit setup.gifts.get(id) is some(gift) { gift.is_for_sale = false }
+  bags = plan.bags.map(bag => Bag { ..bag, to_buy: bag.to_buy.filter(item => item.gift != id) })
+  keep_to_list(setup, Layout { bags, spare: plan.spare })
+}
+
+// Whether every bag has the same things and the same tick, and the spare list has the same things.
+spec fn has_same_table(after: Plan, before: Plan) -> Bool {
+  differ_only_in_purchases(after.bags, before.bags) and every id, _ in before.setup.gifts {
+    copies(after.spare, id) == copies(before.spare, id)
+      and pins(after.spare, id) == pins(before.spare, id)
+  }
 }
 
 fn keep_to_list(setup: Setup, layout: Layout) -> Outcome {

@@ -1,6 +1,8 @@
 import ./filling
+import ./helpers { cotton_socks, small_party }
 import ./model
 import ./purchases
+import ./roster
 import ./setup { Money }
 
 test "recording a whole row at its listed cost is just like ticking it off" (seed: u32) {
@@ -27,4 +29,11 @@ test "when the money runs short, the essentials that stay are those that a swap 
   left = Money.units(Int(cents) % (plan.cost().units + 1))
   after = record(plan, Receipt { gift: GiftId(0), count: 1, paid: max(600 - left, 0) }).plan
   expect essentials_of(after) == essentials_of(filling.shop_again(after.setup, after.layout()))
+}
+
+test "a notice counts the bags when there are too many to name" {
+  var party = Setup { ..small_party(), budget: 999 }
+  _ = roster.add_people(edit party, ["Dee", "Eve", "Flo", "Gus"])
+  expect sell_out(filling.fill(party), cotton_socks).news()
+    == "Added to the list: Wool socks × 7 for 7 bags."
 }

@@ -74,6 +74,12 @@ pub fn delivered(plan: Plan, id: GiftId, count: Int) -> List<Bag> {
   bags
 }
 
+pub fn sold_out(plan: Plan, id: GiftId) -> List<Bag> {
+  var bags = copy plan.bags
+  for edit bag in bags { bag.to_buy.retain(item => item.gift != id) }
+  bags
+}
+
 // The plan has the things of `listed`, and its list too, but for what the money forces.
 pub fn expect_list_kept(listed: [Bag], plan: Plan) {
   party = plan.setup
