@@ -5,8 +5,8 @@ import ./moves
 import ./plan { Plan, Saved }
 import ./setup { Gift, GiftId, KindId, PersonId }
 import ./visits {
-  bag_values, bought, contents, enter, go_to, money_figures, open_with, set_budget, tea_party,
-  warnings,
+  bag_values, bought, contents, enter, go_to, listed, money_figures, on_table, open_with,
+  payer_totals, set_budget, tea_party, warnings,
 }
 
 with test_tabs
@@ -117,6 +117,11 @@ test "what an older plan had bought becomes one purchase, and nothing else chang
   go_to(tab, "Shopping")
   expect bought(tab) == ["Slipper socks × 2 $10.00, paid by Committee"]
   expect money_figures(tab) == ["Spent $10.00", "To buy $12.00", "Left over $28.00"]
+
+  (things, rows) = (on_table(tab), listed(tab))
+  tab.click("Correct Slipper socks")
+  enter(tab, "Who paid", "Joan")
+  expect payer_totals(tab) == ["Joan $10.00"] and (on_table(tab), listed(tab)) == (things, rows)
 
   opened = json.decode<Plan>(socks_ticked_off)
   expect opened.layout() == json.decode<Saved>(socks_ticked_off).layout

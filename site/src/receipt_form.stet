@@ -1,4 +1,4 @@
-// The form for recording a purchase.
+// The forms for recording a purchase and for correcting one.
 import widgets/dialog
 import widgets/toasts
 import ./budget_text
@@ -6,7 +6,7 @@ import ./overview { has_decimal_comma }
 import ./party
 import ./payers
 import ./purchases
-import ./setup { GiftId, Money, Receipt, committee, max_count }
+import ./setup { GiftId, Money, Receipt, ReceiptId, committee, max_count }
 import ./spending
 import ./wording { counted, dollars }
 
@@ -97,6 +97,52 @@ pub view RecordForm(listed: GiftId?, on.close) {
       <footer>
         <button type="button" on.click={on.close()}>"Cancel"</button>
         <button class="primary">"Record"</button>
+      </footer>
+    </form>
+  </dialog.AlertDialog>
+}
+
+fn save_correction(id: ReceiptId, seen: Receipt, draft: Draft) {
+  // An older plan's amount may be more than can be typed, and its payer can still be corrected.
+  paid = if draft.paid == "{seen.paid}" { seen.paid } else { read_paid(draft.paid) }
+  payer = payers.read(draft.payer)
+  party.spend(plan => {
+    if plan.setup.receipts.get(id) != seen {
+      fail Problem {
+        field: "receipt-paid",
+        message: "This purchase has been changed in another window. Cancel, and open it again.",
+      }
+    }
+
+    spending.correct(plan, id, paid, payer)
+  })
+}
+
+// `seen` is the purchase as it was when the form was opened.
+pub view CorrectionForm(id: ReceiptId, seen: Receipt, on.close) {
+  var bought = counted(party.setup.gifts[seen.gift].name, seen.count)
+  var draft = Draft { paid: "{seen.paid}", payer: seen.payer }
+  var problem: Text? = none
+
+  fn submit() {
+    save_correction(id, seen, @draft) catch mistake {
+      @problem = mistake.message
+      Window.focus(mistake.field)
+      return
+    }
+
+    on.close()
+  }
+
+  <dialog.AlertDialog aria-label="Correct this purchase" on.close={on.close()}>
+    <form on.submit={submit()}>
+      <h2>"Correct this purchase"</h2>
+      <p>{@bought}</p>
+      <Payment draft={edit @draft}/>
+      if @problem is some(message) { <p class="danger" role="alert">{message}</p> }
+      <footer>
+        <button type="button" on.click={on.close()}>"Cancel"</button>
+        <button class="primary">"Save"</button>
       </footer>
     </form>
   </dialog.AlertDialog>

@@ -23,6 +23,7 @@ type Step =
   | tick_off(gift: u8)
   | record(gift: u8, count: Small, quarters: u8)
   | sell_out(row: u8)
+  | correct(receipt: u8, quarters: u8?)  // With none, it's only the payer that's new.
   | reopen
   | enter(Entry)
 
@@ -91,8 +92,10 @@ fn trips_of(plan: Plan, step: Step) -> List<(Pick, Place)> {
 fn receipt_of(plan: Plan, step: Step) -> Receipt? {
   :record(pick, count, quarters) = step else return none
   gift = try one_of(plan.setup.gifts.keys(), pick)
-  Receipt { gift, count: 1 + count, paid: Money.units(Int(quarters) * 25) }
+  Receipt { gift, count: 1 + count, paid: in_quarters(quarters) }
 }
+
+fn in_quarters(count: u8) -> Money { Money.units(Int(count) * 25) }
 
 fn take_step(plan: Plan, step: Step, turn: Int) -> Plan {
   match step {
@@ -108,6 +111,11 @@ fn take_step(plan: Plan, step: Step, turn: Int) -> Plan {
     :record(_, _, _) => spending.record(plan, receipt_of(plan, step) else return plan).plan
     :sell_out(pick) =>
       spending.sell_out(plan, one_of(purchases.list(plan), pick)?.gift else return plan).plan
+    :correct(pick, quarters) => {
+      id = one_of(plan.setup.receipts.keys(), pick) else return plan
+      paid = quarters.map(in_quarters) else plan.setup.receipts[id].paid
+      spending.correct(plan, id, paid, "Payer {turn}").plan
+    }
     :reopen => json.try_decode<Plan>(json.encode(plan)) else panic("a saved plan can be read")
     :enter(entry) => {
       var party = copy plan.setup
@@ -117,12 +125,14 @@ fn take_step(plan: Plan, step: Step, turn: Int) -> Plan {
   }
 }
 
-// Money is spent by ticking off or recording, and comes back only if someone says that it was never
-// spent.
+// Money is spent by ticking off or recording, and changes only if someone says that it was never
+// spent, or corrects the amount.
 fn expect_money_remembered(before: Plan, step: Step, after: Plan) {
   change = match step {
     :tick_off(pick) => one_of(purchases.list(before), pick)?.total.units else 0
     :record(_, _, _) => receipt_of(before, step)?.paid.units else 0
+    :correct(pick, some(quarters)) if one_of(before.setup.receipts.values(), pick) is some(was) =>
+      (in_quarters(quarters) - was.paid).units
     :enter(:not_bought(pick)) => -(one_of(before.setup.receipts.values(), pick)?.paid.units else 0)
     else => 0
   }
@@ -216,7 +226,7 @@ fn expect_only_carried(before: Plan, trips: [(Pick, Place)], after: Plan) {
 }
 
 fn expect_same_things(before: Plan, after: Plan) {
-  expect after.setup == before.setup and after.spare == before.spare
+  expect after.spare == before.spare
   for at, bag in after.bags {
     expect bag.items == before.bags[at].items
     expect sorted(bag.to_buy) == sorted(before.bags[at].to_buy)
@@ -266,7 +276,10 @@ fn sit_through(seed: u32, steps: [Step]) {
       :move(_, _) | :swap(_, _) => if after != plan {
         expect_only_carried(plan, trips_of(plan, step), after)
       }
-      :pack(_, _) | :reopen => expect_same_things(plan, after)
+      :pack(_, _) | :reopen => {
+        expect after.setup == plan.setup
+        expect_same_things(plan, after)
+      }
       :enter(_) => expect_settled_kept(plan, after)
       :record(_, _, _) => if receipt_of(plan, step) is some(receipt) {
         listed = spending_model.delivered(plan, receipt.gift, receipt.count)
@@ -276,6 +289,11 @@ fn sit_through(seed: u32, steps: [Step]) {
       :sell_out(pick) => if one_of(purchases.list(plan), pick) is some(row) {
         spending_model.expect_list_kept(spending_model.sold_out(plan, row.gift), after)
         expect after.spare == plan.spare and not after.setup.gifts[row.gift].is_for_sale
+      }
+      :correct(_, _) => if after.setup.spent() == plan.setup.spent() {
+        expect_same_things(plan, after)
+      } else {
+        expect_only_carried(plan, [], after)
       }
       :tick_off(_) => expect after.setup.spent() + after.cost() == plan.setup.spent() + plan.cost()
     }
@@ -310,9 +328,15 @@ test "no trip to the shop moves a thing, or changes more of the list than it has
 ) {
   set_time_limit(120s)
   var rng = random.new(seed)
-  trip = List.filled_by(6, _ => {
+  trip = List.filled_by(8, _ => {
     (pick, count, quarters) = (u8(rng.below(256)), Small(rng.below(4)), u8(rng.below(40)))
-    [Step.record(pick, count, quarters), Step.sell_out(pick), Step.reopen][rng.below(3)]
+    match rng.below(8) {
+      0 | 1 => Step.sell_out(pick)
+      2 => Step.correct(pick, quarters)
+      3 => Step.correct(pick, none)
+      4 => Step.reopen
+      else => Step.record(pick, count, quarters)
+    }
   })
 
   sit_through(seed, [Step.enter(:budget(dollars))] + warm_up(seed).first_items(3) + trip)

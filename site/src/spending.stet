@@ -1,8 +1,9 @@
 // What really happened at the shop. Nothing here moves anything that's already on the table.
 import ./arrival
 import ./bag { Bag, Layout, copies, differ_only_in_purchases, pins }
+import ./filling
 import ./plan { Plan }
-import ./setup { Gift, GiftId, PersonId, Receipt, Setup }
+import ./setup { Gift, GiftId, Money, PersonId, Receipt, ReceiptId, Setup }
 import ./shopping
 import ./stock
 import ./wording { counted, names_of }
@@ -77,6 +78,28 @@ pub fn sell_out(plan: Plan, id: GiftId) -> Outcome {
   if edit setup.gifts.get(id) is some(gift) { gift.is_for_sale = false }
   bags = plan.bags.map(bag => Bag { ..bag, to_buy: bag.to_buy.filter(item => item.gift != id) })
   keep_to_list(setup, Layout { bags, spare: plan.spare })
+}
+
+// A new amount works out the list again, as a swap does. A new payer leaves it alone.
+pub fn correct(plan: Plan, id: ReceiptId, paid: Money, payer: Text) -> Outcome {
+  require plan.setup.receipts.has(id) and paid >= 0
+  claim result.plan.setup.differs_only_in_receipts(plan.setup)
+  claim result.plan.setup.receipts.keys() == plan.setup.receipts.keys()
+  claim every other, was in plan.setup.receipts {
+    result.plan.setup.receipts[other]
+      == if other == id { Receipt { ..was, paid, payer } } else { was }
+  }
+
+  claim result.plan.setup.cents_spent()
+    == plan.setup.cents_spent() - plan.setup.receipts[id].paid.units + paid.units
+  claim has_same_table(result.plan, plan)
+
+  var setup = copy plan.setup
+  earlier = plan.setup.receipts[id]
+  setup.receipts[id] = Receipt { ..earlier, paid, payer }
+  layout = plan.layout()
+  after = if paid == earlier.paid { Plan(setup, layout) } else { filling.shop_again(setup, layout) }
+  Outcome { plan: after, left_alone: plan.bags }
 }
 
 // Whether every bag has the same things and the same tick, and the spare list has the same things.

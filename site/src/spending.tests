@@ -1,9 +1,7 @@
-import ./filling
 import ./helpers { cotton_socks, small_party }
 import ./model
 import ./purchases
 import ./roster
-import ./setup { Money }
 
 test "recording a whole row at its listed cost is just like ticking it off" (seed: u32) {
   plan = filling.fill(model.party_from(model.busy_sketch(seed)))
