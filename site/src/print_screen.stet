@@ -1,12 +1,13 @@
 // Choosing what to print, above a preview of it.
 import icons { Icon }
 import ./party
-import ./sheets { ShoppingSheet, Slip }
+import ./sheets { ShoppingSheet, Slip, SpendingReport }
 
 table Sheets | label: Str {
   everything | "Slips and shopping list"
   slips      | "Packing slips only"
   shopping   | "Shopping list only"
+  spending   | "Spending report"
 }
 
 var chosen = Sheets.everything
@@ -38,8 +39,9 @@ pub view PrintScreen() {
     <p class="muted">"The slips show no prices, so they can stay with the bags."</p>
   </section>
   <div class="sheets" class.one-to-a-page={@is_one_to_a_page}>
-    if @chosen != :slips { <ShoppingSheet/> }
-    if @chosen != :shopping {
+    if @chosen == :spending { <SpendingReport/> }
+    if @chosen is :everything | :shopping { <ShoppingSheet/> }
+    if @chosen is :everything | :slips {
       for at, bag in party.plan.bags { <Slip bag={bag} number={at + 1}/> }
     }
   </div>

@@ -13,21 +13,25 @@ header { display: flex; flex-wrap: wrap; align-items: end; justify-content: spac
 h3 { margin: 0; color: inherit; font-size: 2.1em; line-height: 1.1 }
 header p { display: grid; margin: 0 0 0 auto; font-size: 0.7em; text-align: end }
 
-.ticks { margin: 0.5em 0; padding: 0; list-style: none }
-.ticks li { display: flex; gap: 0.55em; padding-block: 0.2em; break-inside: avoid }
+.ticks, .sums { margin: 0.5em 0; padding: 0; list-style: none }
+:is(.ticks, .sums) li { display: flex; gap: 0.55em; padding-block: 0.2em; break-inside: avoid }
 .ticks li::before { content: ""; flex: none; width: 0.95em; height: 0.95em; margin-top: 0.12em; border: 2px solid #000; border-radius: 0.15em }
 .ticks em { font-size: 0.8em }
-.ticks small { display: block; font-size: 0.7em }
+:is(.ticks, .sums) small { display: block; font-size: 0.7em }
 .amount { margin-left: auto; white-space: nowrap }
 
 .total { display: flex; justify-content: space-between; gap: 1em; margin: 0; padding-top: 0.4em; border-top: 3px solid #000; font-size: 1.25em; font-weight: 700 }
 .note { margin: 0.4em 0 0; font-size: 0.8em }
+
+h4 { margin: 0.7em 0 0; color: inherit; font-size: 1.15em; break-after: avoid }
+.balance { padding-top: 0.3em; border-top: 3px solid #000; font-weight: 700; break-inside: avoid }
 
 @media print {
   .sheet { font-size: 20pt }
 
   /* Two slips of the usual length fit on a sheet of Letter or A4. */
   .slip { min-height: 118mm; margin-bottom: 4mm; padding-block: 0.8em; break-inside: avoid }
-  .shopping { border: 0 }
+  .shopping, .report { border: 0 }
+  .report { font-size: 16pt }
   .shopping:not(:last-child) { break-after: page }
 }

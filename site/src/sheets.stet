@@ -1,7 +1,9 @@
-// What goes on paper: a packing slip for each bag, and the shopping list.
+// What goes on paper: a packing slip for each bag, the shopping list, and the spending report.
 import ./bag { Bag }
 import ./party
+import ./payers
 import ./purchases
+import ./setup { Money }
 import ./tally { Line }
 import ./wording { counted, dollars }
 
@@ -67,4 +69,47 @@ pub view ShoppingSheet() {
       <p class="note"><b>"Spare: "</b>{@spare.map(line_text).join(", ")}</p>
     }
   </article>
+}
+
+pub view SpendingReport() {
+  live totals = payers.totals(party.setup)
+  live spent = party.setup.spent()
+  live budget = party.setup.budget
+
+  <article class="sheet report" aria-label="Spending report">
+    <header>
+      <h3>"Spending report"</h3>
+      <p>{party.setup.occasion}</p>
+    </header>
+    if party.setup.receipts.is_empty() {
+      <p>"Nothing has been bought yet."</p>
+    } else {
+      <h4>"Purchases"</h4>
+      <ul class="sums purchases">
+        for id, receipt in party.setup.receipts key id {
+          <Sum amount={receipt.paid}>
+            "{receipt.count} × {party.setup.gifts[receipt.gift].name}"
+            <small>"Paid by {payers.name_in(@totals, receipt)}"</small>
+          </Sum>
+        }
+      </ul>
+      <h4>"Who paid"</h4>
+      <ul class="sums payers">
+        for name, payer in @totals key name { <Sum amount={payer.paid}>{payer.name}</Sum> }
+      </ul>
+    }
+    <ul class="sums balance">
+      <Sum amount={@spent}>"Spent"</Sum>
+      <Sum amount={@budget}>"Budget"</Sum>
+      if @spent > @budget {
+        <Sum amount={@spent - @budget}>"Overspent"</Sum>
+      } else {
+        <Sum amount={@budget - @spent}>"Unspent"</Sum>
+      }
+    </ul>
+  </article>
+}
+
+view Sum(amount: Money, children: view()) {
+  <li><span>children()</span><span class="amount">{dollars(amount)}</span></li>
 }
