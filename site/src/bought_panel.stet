@@ -36,14 +36,6 @@ pub view BoughtPanel() {
       }
     </ul>
   </section>
-  <section class="panel">
-    <h2>"Who paid"</h2>
-    <dl class="payers">
-      for name, payer in @totals key name {
-        <div><dt>{payer.name}</dt><dd>{dollars(payer.paid)}</dd></div>
-      }
-    </dl>
-  </section>
   if @correcting is some((id, seen)) {
     <CorrectionForm key={id} id={id} seen={seen} on.close={@correcting = none}/>
   }
@@ -62,3 +54,14 @@ fn labels_of(setup: Setup) -> Map<ReceiptId, Text> {
 }
 
 fn mark_not_bought(id: ReceiptId) { party.enter(setup => setup.remove_receipt(id)) }
+
+pub view PayersPanel() {
+  <section class="panel">
+    <h2>"Who paid"</h2>
+    <dl class="payers">
+      for name, payer in payers.totals(party.setup) key name {
+        <div><dt>{payer.name}</dt><dd>{dollars(payer.paid)}</dd></div>
+      }
+    </dl>
+  </section>
+}

@@ -1,4 +1,4 @@
-import test_tabs { BrowserTab, css }
+import test_tabs { BrowserTab, css, wait }
 import ./helpers { brittle, mint_tea }
 import ./visits {
   bought, enter, go_to, listed, money_figures, on_table, open_with, payer_totals, record,
@@ -113,4 +113,24 @@ test "a double click takes back one purchase, and not the next one too" {
   for paid in ["3", "4"] { record(tab, "Chamomile", "1", paid) }
   tab.double_click("Chamomile wasn’t bought")
   expect bought(tab) == ["Chamomile $4.00, paid by Committee"]
+}
+
+test "a budget that's refused doesn't move a purchase's buttons from under a press" {
+  tab = shop_in_example()
+  tab.resize(each(390, 1300), 900)
+  tab.click("Tick off Chamomile")
+  wait(5s)
+  tab.type("Budget", "lots")
+  tab.click("Correct Chamomile")
+  expect tab.value("Total paid ($)") == "7.00"
+}
+
+test "long names and large amounts fit a phone" {
+  tab = shop_in_example()
+  tab.resize(360, 740)
+  record(tab, "Sugar-free mints", "999", "999999.99", payer: "Featherstonehaugh".repeat(3))
+  expect not tab.overflows_horizontally(css("html"))
+  go_to(tab, "Print")
+  tab.type("What to print", "Spending report")
+  expect not tab.overflows_horizontally(css("html"))
 }

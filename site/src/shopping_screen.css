@@ -8,4 +8,4 @@
 .offers button { font: inherit; font-weight: 700; text-decoration: underline }
 @media print { .offers { display: none } }
 
-.choices { display: grid; gap: 0.25rem; padding-block: 0.35rem }
+.choices { display: grid; gap: 0.35rem; padding-block: 0.45rem }

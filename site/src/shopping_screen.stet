@@ -3,7 +3,7 @@ import fields
 import icons { Icon }
 import extra/data_table
 import widgets/toasts
-import ./bought_panel { BoughtPanel }
+import ./bought_panel { BoughtPanel, PayersPanel }
 import ./overview { BudgetField, Essentials }
 import ./party
 import ./plan { Plan }
@@ -49,25 +49,30 @@ pub view ShoppingScreen() {
   var recording = Recording.nothing
   live rows = rows_of(party.plan)
 
-  <section class="panel" tabindex="-1">
-    <header class="panel-top">
-      <h2>"Shopping list"</h2>
-      <button class="primary" on.click={@recording = :anything}>
-        <Icon name={icons.receipt}/>"Record a purchase"
-      </button>
-    </header>
-    <p class="muted">
-      "Tick things off as they’re bought, and they’ll join the rest on the table. "
-      "If the number, the price or the payer is different, record that instead."
-    </p>
-    <Offers/>
-    if @rows.is_empty() {
-      <p class="empty">"There’s nothing on the shopping list."</p>
-    } else {
-      <ShoppingTable rows={@rows} on.record={@recording = :row(value)}/>
-      <p class="total">"Total " <b>{dollars(party.plan.cost())}</b></p>
-    }
-  </section>
+  // What was bought isn't under the budget, whose message would push its buttons from under a
+  // press.
+  <div class="stack">
+    <section class="panel" tabindex="-1">
+      <header class="panel-top">
+        <h2>"Shopping list"</h2>
+        <button class="primary" on.click={@recording = :anything}>
+          <Icon name={icons.receipt}/>"Record a purchase"
+        </button>
+      </header>
+      <p class="muted">
+        "Tick things off as they’re bought, and they’ll join the rest on the table. "
+        "If the number, the price or the payer is different, record that instead."
+      </p>
+      <Offers/>
+      if @rows.is_empty() {
+        <p class="empty">"There’s nothing on the shopping list."</p>
+      } else {
+        <ShoppingTable rows={@rows} on.record={@recording = :row(value)}/>
+        <p class="total">"Total " <b>{dollars(party.plan.cost())}</b></p>
+      }
+    </section>
+    if not party.setup.receipts.is_empty() { <BoughtPanel/> }
+  </div>
   <div class="stack">
     <section class="panel">
       <h2>"Money"</h2>
@@ -77,7 +82,7 @@ pub view ShoppingScreen() {
         "Essentials are bought first. What’s left brings the thinner bags up toward the fullest."
       </p>
     </section>
-    if not party.setup.receipts.is_empty() { <BoughtPanel/> }
+    if not party.setup.receipts.is_empty() { <PayersPanel/> }
   </div>
   match @recording {
     :nothing => {}
@@ -127,15 +132,11 @@ view ShoppingTable(rows: List<Row>, on.record: GiftId) {
           <button aria-label="Tick off {row.name}" on.click={mark_bought(GiftId(row.id), row.name)}>
             <Icon name={icons.check}/>"Tick off"
           </button>
-          <button
-            class="small ghost"
-            aria-label="Record {row.name}"
-            on.click={on.record(GiftId(row.id))}
-          >
+          <button class="small" aria-label="Record {row.name}" on.click={on.record(GiftId(row.id))}>
             "Record…"
           </button>
           <button
-            class="small ghost"
+            class="small"
             aria-label="Sold out of {row.name}"
             on.click={mark_sold_out(GiftId(row.id), row.name)}
           >

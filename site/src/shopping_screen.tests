@@ -26,7 +26,7 @@ test "what's ticked off goes into its bags, and counts as spent until it's taken
   tab.click("Tick off Cotton socks")
   expect money_figures(tab) == ["Spent $10.00", "To buy $4.00", "Left over $6.00"]
   expect tab.texts(css(".bought li"))
-    == ["Cotton socks × 2 $10.00, paid by Committee Not bought after all"]
+    == ["Cotton socks × 2 $10.00, paid by Committee Correct Not bought after all"]
 
   go_to(tab, "Bags")
   expect contents(tab, "Bob").has("Cotton socks $5.00")
