@@ -15,8 +15,14 @@ pub fn deliver(setup: Setup, start: [Bag], id: GiftId, count: Size) -> List<Bag>
 
   var bags = start.list(), left = count
   for need in Need.all {
+    invariant is_under_way(setup, start, bags, id, count - left)
+
     while left > 0 and bags.any(bag => would_take(setup, bag, id, need)) {
+      invariant is_under_way(setup, start, bags, id, count - left)
+
       for at in 0..bags.size {
+        invariant is_under_way(setup, start, bags, id, count - left)
+
         if left > 0 and would_take(setup, bags[at], id, need) {
           bags[at] = with_one_more(setup, bags[at], id)
           left -= 1
@@ -46,7 +52,8 @@ fn with_one_more(setup: Setup, bag: Bag, id: GiftId) -> Bag {
   claim result.owner == bag.owner and not result.is_packed
   claim result.items.size == bag.items.size + 1 and result.items[bag.items.size].gift == id
   claim result.items == bag.items + [result.items[bag.items.size]]
-  claim pins(result.items + result.to_buy, id) <= pins(bag.items + bag.to_buy, id)
+  claim copies(result.items, id) == copies(bag.items, id) + 1
+  claim pins_in(result, id) <= pins_in(bag, id)
 
   var to_buy = copy bag.to_buy, item = Item { gift: id }
   if to_buy.find_where(listed => listed.gift == id) is some(at) {
@@ -83,5 +90,13 @@ pub spec fn has_only_gained(setup: Setup, before: Bag, after: Bag, id: GiftId) -
     and after.items[..had] == before.items
     and (every item in after.items[had..] { item.gift == id and setup.suits(after.owner, id) })
     and after.is_packed == (before.is_packed and after.items.size == had)
-    and pins(after.items, id) <= pins(before.items + before.to_buy, id)
+    and pins(after.items, id) <= pins_in(before, id)
+}
+
+spec fn pins_in(bag: Bag, id: GiftId) -> Int { pins(bag.items, id) + pins(bag.to_buy, id) }
+
+spec fn is_under_way(setup: Setup, start: [Bag], bags: [Bag], id: GiftId, given: Int) -> Bool {
+  have_only_gained(setup, start, bags, id)
+    and (every at, bag in start { pins_in(bags[at], id) <= pins_in(bag, id) })
+    and stock.in_bags(bags, id) == stock.in_bags(start, id) + given
 }

@@ -22,7 +22,12 @@ pub fn totals(setup: Setup) -> Map<Text, Payer> {
   }
 
   var found = Map<Text, Payer>()
-  for receipt in setup.receipts.values() {
+  receipts = setup.receipts.values()
+  for at, receipt in receipts {
+    invariant every name: Text {
+      (found.get(name)?.paid.units else 0) == cents_paid_by(receipts[..at], name)
+    }
+
     edit payer = found.get_or_insert(key_of(receipt), Payer { name: receipt.payer, paid: 0 })
     payer.paid += receipt.paid
   }

@@ -93,7 +93,9 @@ pub fn share_around(setup: Setup, start: Layout, wished: Layout) -> Layout {
     invariant every id, gift in setup.gifts {
       left.has(id)
         and in_bags(bags, id) + left[id] + settled_count(start, id)
-          == gift.donated + setup.count_bought(id) + start.bags[..at].sum(done => settled_in(done, id))
+          == gift.donated
+            + setup.count_bought(id)
+            + start.bags[..at].sum(done => settled_in(done, id))
     }
 
     bags.push(add_to(setup, bag, wished.bag_of(bag.owner), edit left))
@@ -105,7 +107,8 @@ pub fn share_around(setup: Setup, start: Layout, wished: Layout) -> Layout {
 fn loose_stock(setup: Setup, start: Layout) -> Map<GiftId, Size> {
   proved require fits(setup, start)
   claim every id, gift in setup.gifts {
-    result.has(id) and result[id] == gift.donated + setup.count_bought(id) - settled_count(start, id)
+    result.has(id)
+      and result[id] == gift.donated + setup.count_bought(id) - settled_count(start, id)
   }
 
   var loose = Map<GiftId, Size>()

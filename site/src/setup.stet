@@ -214,7 +214,8 @@ pub fn Setup.add_receipt(edit self, receipt: Receipt) {
   claim @receipts.values() == (old @receipts).values() + [receipt]
   claim @cents_spent() == (old self).cents_spent() + receipt.paid.units
   claim every id: GiftId {
-    @count_bought(id) == (old self).count_bought(id) + if id == receipt.gift { receipt.count } else { 0 }
+    @count_bought(id)
+      == (old self).count_bought(id) + if id == receipt.gift { receipt.count } else { 0 }
   }
 
   last = @receipts.map((id, _) => Int(id)).max() else 0

@@ -8,6 +8,8 @@ import ./shopping
 import ./stock
 import ./wording { counted, names_of }
 
+part spending_proofs
+
 // The plan after a change, and the bags as they'd be if the rest of the list had been left alone.
 pub data Outcome { plan: Plan, left_alone: List<Bag> }
 
@@ -61,7 +63,11 @@ pub fn record(plan: Plan, receipt: Receipt) -> Outcome {
   var setup = copy plan.setup
   setup.add_receipt(receipt)
   bags = arrival.deliver(setup, plan.bags, receipt.gift, receipt.count)
-  keep_to_list(setup, Layout { bags, spare: plan.spare })
+  layout = Layout { bags, spare: plan.spare }
+  proof still_fits(plan, setup, layout, receipt.gift)
+  outcome = keep_to_list(setup, layout)
+  proof only_gains(plan, layout, outcome.plan, receipt.gift)
+  outcome
 }
 
 // Marks a gift as one that we can't buy more of, and takes it off the list.
@@ -77,7 +83,11 @@ pub fn sell_out(plan: Plan, id: GiftId) -> Outcome {
   var setup = copy plan.setup
   if edit setup.gifts.get(id) is some(gift) { gift.is_for_sale = false }
   bags = plan.bags.map(bag => Bag { ..bag, to_buy: bag.to_buy.filter(item => item.gift != id) })
-  keep_to_list(setup, Layout { bags, spare: plan.spare })
+  layout = Layout { bags, spare: plan.spare }
+  proof same_table_fits(plan, setup, layout)
+  outcome = keep_to_list(setup, layout)
+  proof table_is_the_same(plan, outcome.plan)
+  outcome
 }
 
 // A new amount works out the list again, as a swap does. A new payer leaves it alone.

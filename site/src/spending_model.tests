@@ -112,4 +112,6 @@ pub fn expect_list_kept(listed: [Bag], plan: Plan) {
   }
 }
 
-fn cents(party: Setup, items: [Item]) -> Int { items.sum(item => party.gifts[item.gift].value.units) }
+fn cents(party: Setup, items: [Item]) -> Int {
+  items.sum(item => party.gifts[item.gift].value.units)
+}

@@ -96,7 +96,8 @@ pub fn listed(tab: BrowserTab) -> List<Text> {
 // What's on the table, in each bag and then spare, from the Bags screen.
 pub fn on_table(tab: BrowserTab) -> List<List<Text>> {
   go_to(tab, "Bags")
-  bags = tab.texts(css(".bag h3")).map(name => contents(tab, name).filter(row => not row.contains("to buy")))
+  bags = tab.texts(css(".bag h3"))
+    .map(name => contents(tab, name).filter(row => not row.contains("to buy")))
   spare = tab.texts(css(".spare .name"))
   go_to(tab, "Shopping")
   bags + [spare]
