@@ -68,7 +68,6 @@ pub fn Plan.with_bought(self, id: GiftId) -> Plan {
   }
 
   bags = @bags.map(bag => bag.with_bought(id))
-  prove setup.cents_spent() == @setup.cents_spent() + @setup.gifts[id].value.units * count
   proof buying_keeps_the_rules(self, setup, bags, id)
   Plan { setup, bags, spare: @spare }
 }

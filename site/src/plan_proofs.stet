@@ -51,8 +51,6 @@ proof fn essentials_stay_first(was: Setup, now: Setup, before: [Bag], after: [Ba
     == shopping.cents_of(was, before) - was.cents_allowed()
   require shopping.puts_essentials_first(was, before)
   claim shopping.puts_essentials_first(now, after)
-
-  prove every id, gift in now.gifts { was.gifts.has(id) and was.gifts[id].value == gift.value }
 }
 
 spec fn suit_their_owners(setup: Setup, bags: [Bag]) -> Bool {

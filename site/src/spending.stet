@@ -128,6 +128,5 @@ fn keep_to_list(setup: Setup, layout: Layout) -> Outcome {
   }
 
   kept = Layout { ..layout, bags: shopping.keep_to_list(setup, layout.bags) }
-  proof stock.purchases_take_no_stock(setup, kept, layout)
   Outcome { plan: Plan(setup, kept), left_alone: layout.bags }
 }

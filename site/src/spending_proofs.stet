@@ -29,8 +29,6 @@ proof fn still_suit(was: Setup, now: Setup, before: Bag, after: Bag, id: GiftId)
   require now.differs_only_in_receipts(was) and arrival.has_only_gained(now, before, after, id)
   require stock.all_suit(was, before.owner, before.items)
   claim stock.all_suit(now, before.owner, after.items)
-
-  prove after.items == before.items + after.items[before.items.size..]
 }
 
 proof fn gains_no_other(now: Setup, before: Bag, after: Bag, id: GiftId, other: GiftId) {
@@ -79,10 +77,6 @@ proof fn table_is_the_same(plan: Plan, after: Plan) {
   require differs_only_in_sale(after.setup, plan.setup)
   require differ_only_in_purchases(after.bags, plan.bags)
   claim every id, _ in plan.setup.gifts { copies(after.spare, id) == copies(plan.spare, id) }
-
-  prove every id: GiftId {
-    stock.in_bags(after.bags, id) == stock.in_bags(plan.bags, id)
-  }
 }
 
 spec fn differs_only_in_sale(now: Setup, was: Setup) -> Bool {
