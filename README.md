@@ -84,9 +84,9 @@ someone else to open. There's no server. It's written in Stet, whose pages are e
   as that one becomes its essential.
 - **Recording and Sold out leave the rest of the list as it was,** and add no extras. But money
   that's saved goes to missing essentials, and if money runs short, just what has to go is dropped.
-  A notice says what was added or dropped.
-- **Extras are dropped first, and then essentials,** as the list labels them. Within each, pinned
-  purchases are kept longest, then the cheapest, and then those for the thinnest bags. No extra
+  A notice says what was added or dropped, and for whom, or for how many bags if that's over six.
+- **Extras are dropped first, and then essentials,** as the list labels them. Within each, the
+  money goes first to pinned purchases, and then to the cheapest, from the thinnest bag. No extra
   stays while an essential is missing for want of money. An essential that's listed is never dropped
   to pay for one that isn't.
 - **A purchase's amount and payer can be corrected.** A new amount works out the list again, as a
@@ -97,6 +97,7 @@ someone else to open. There's no server. It's written in Stet, whose pages are e
 - **Each payer has a total,** in order of first purchase. Names that differ only in capitals or
   surrounding spaces are one payer, who is shown everywhere as the oldest purchase spells it.
 - **In an older plan,** each gift that was bought becomes one purchase by Committee, at its worth.
+  Older versions of the page can't read the purchases in a plan that this one has saved.
 
 ## The rules, and what's proved
 
@@ -118,7 +119,7 @@ ends.
   bag is missing an essential that's for sale and would suit. Such an essential goes unbought only
   if it costs more than the money that remains. What a bag holds, lacks and is worth is proved from
   the gifts as they were entered.
-- **Suggested purchases stay within the budget,** less what has been spent already.
+- **Suggested purchases stay within the budget,** less what was really paid.
 
 These are proved of each change. They speak of things on the table, and not of things still to buy,
 unless they say so.
@@ -131,7 +132,15 @@ unless they say so.
   holds just what it did. **Unpin and even out** leaves packed bags packed, with the same gifts.
 - **Ticking off a gift** puts each one in the bag that it was for, and leaves the rest of the
   shopping list exactly as it was. What comes off the list's total is added to what's been spent.
-- **Money that was spent stays spent** when a gift or a kind is added, changed or removed.
+- **Spent is the sum of what was paid, and of the payers' totals,** to the cent. Each total is the
+  sum of that payer's purchases. Which names are one payer, and their order and spelling, are only
+  tested.
+- **Recording, correcting or removing a purchase changes that one and no other.** Adding, changing
+  or removing a gift or a kind changes none, and a gift that has a purchase can't be removed.
+- **Recording a purchase moves nothing that was on the table.** Each bag keeps what it had, gains
+  only that gift, and loses its tick just if it gains. It gets no pin that its list didn't have. The
+  spare list loses nothing, and keeps its pins. Which bags gain is only tested.
+- **Correcting a purchase, or Sold out, changes no bag's things or tick,** nor what's spare.
 - **Renaming a kind lets nothing into a bag** that was kept out of it, on the table or to buy.
 - **Everyone whom an edit makes a gift suit is found,** and nobody else. Showing their names is only
   tested.
@@ -150,7 +159,8 @@ kind. That just the first such spare is offered is only tested.
   figure before it offers it. That it finds one, and no higher than it should, is only tested.
 
 **Only tested.** Most of these are checked against a separate, plain statement of the rules
-(model.tests), on generated parties and on whole sittings of changes (sessions.tests).
+(model.tests and spending_model.tests), on generated parties and on whole sittings of changes
+(sessions.tests).
 
 - That everything somebody will take is given out, and that donations fill as many essentials as
   they can.
@@ -161,17 +171,19 @@ kind. That just the first such spare is offered is only tested.
 - That extras never take a bag past the fullest.
 - That a pinned purchase outlasts a changed entry while the rules allow it, and that ticking Packed
   or opening a saved plan leaves the shopping list as it was.
+- That recording and Sold out leave the rest of the list alone, add no extras and drop only what has
+  to go, and what their notice says. That a new payer leaves the list alone.
 - That changing the people leaves what was spent alone.
-- Reading a budget as it was typed.
+- Reading a budget or a purchase as it was typed, and turning an older plan's counts into purchases.
 - That each control calls the right rule, all that's drawn or printed, and saving, undo and files.
   The tests check the sheets under print styles, but not that the Print button opens the browser's
   dialog.
 
 ## What the brief left open
 
-- A gift's value is also its price on the list. Anything can be bought again unless you say otherwise, and
-  something that only a shop has is entered with 0 donated. Amounts are in dollars, and may be
-  typed with the sign.
+- A gift's value is also its price on the list. Anything can be bought again unless you say
+  otherwise, and something that only a shop has is entered with 0 donated. Amounts are in dollars,
+  and may be typed with the sign.
 - If an essential is too dear for what's left, that money stays unspent. But an essential that can't
   be bought at all doesn't hold up the extras. Both are shown on the bag and its slip.
 - When money is short, sharing out fills the most gaps that it can around what's pinned and packed.
@@ -208,10 +220,11 @@ It's all in site/src, with each file's tests and styles beside it.
 
 | For | Files |
 |-|-|
-| What's entered | setup, words, budget_text, roster, catalog, example |
+| What's entered | setup, setup_v1, words, budget_text, roster, catalog, example |
 | The proved rules | bag, plan, stock, settled, shopping |
-| Their longer proofs | plan_proofs, moves_proofs, catalog_proofs |
+| Their longer proofs | plan_proofs, moves_proofs, catalog_proofs, spending_proofs |
 | Proposing a good plan | filling, which runs essentials, evening and top_up on a board |
+| What was really bought | spending, arrival, payers |
 | Changes by hand, and figures | moves, purchases, standout, tally, wording |
 | State | party, warnings, holding, screens |
 | Views | app, the five screens, and their parts |
@@ -219,4 +232,5 @@ It's all in site/src, with each file's tests and styles beside it.
 It uses Stet's look, tabs, dialogs, menus, toasts, MultiSelect, data tables, avatars, icons, file
 button and undo. It leaves out extra/sortable, since the brief asks for swaps by tapping and the
 order within a bag means nothing. The lists of people and kinds aren't data tables, as each row is a
-small form, and nor is the printed shopping list, which is a checklist that mustn't be paged.
+small form, and nor is the printed shopping list, which is a checklist that mustn't be paged. Nor
+are the purchases and the payers' totals, which have to stay whole and oldest first.
