@@ -8,8 +8,9 @@ lists what to buy to bring the thinner bags up to the rest. It opens on an examp
    gift, one gift, or a word such as "nuts".
 2. **Gifts.** Enter what there is and its rough value, and how many of each kind every bag should
    contain. Those are the essentials.
-3. **Bags.** Set the budget. Tap one thing and then another to swap them. What you move is pinned
-   there. Tick **Packed**, and later changes won't reshuffle that bag.
+3. **Bags.** Set the budget, and **Stop at** if a bag need only be worth so much. Tap one thing and
+   then another to swap them. What you move is pinned there. Tick **Packed**, and later changes
+   won't reshuffle that bag.
 4. **Shopping.** Tick things off as they're bought, or record what was really bought, what it cost
    and who paid.
 5. **Print** large packing slips and the shopping total, or the treasurer's spending report.
@@ -21,6 +22,13 @@ someone else to open. There's no server. It's written in Stet, whose pages are e
     stet test           # runs the tests, some of them in Chromium
     stet prove          # proves the claims
     stet release        # writes the site to site/dist
+
+## Open question
+
+**Should Stop at hold back an essential?** Its ticket says to list nothing that takes a bag past the
+amount, and doesn't mention essentials. But it's a standing rule that they're bought first, and go
+unbought only for want of money. Where the two clash the page keeps that rule, so the cheapest gift
+that fills the gap is still listed, and the bag says that it's over.
 
 ## What someone declines
 
@@ -98,6 +106,23 @@ someone else to open. There's no server. It's written in Stet, whose pages are e
   surrounding spaces are one payer, who is shown everywhere as the oldest purchase spells it.
 - **In an older plan,** each gift that was bought becomes one purchase by Committee, at its worth.
   Older versions of the page can't read the purchases in a plan that this one has saved.
+
+## When a bag is worth enough
+
+- **Stop at** is one amount for all the bags, typed, limited and refused as the budget is. Blank
+  means none, and the example, a new plan and older plans begin that way. It's saved with the plan.
+  An older version of the page ignores it, and loses it if it saves.
+- **When the list is worked out, no extra takes a bag past it,** counting what's on the table and
+  what's to buy, by worth. Reaching it exactly is fine, and money that isn't needed is left over.
+- **A missing essential is still bought,** even past the amount. It's the cheapest that suits.
+- **It's never a reason to buy more.** The list never costs more than it would with a blank, and an
+  amount that no bag would pass gives the very same list.
+- **Setting, changing or clearing it works out the list again,** as a swap does, and is one step to
+  undo. It moves nothing on the table, even when money is short. Entering the same amount again
+  changes nothing.
+- **It doesn't limit what's on the table, or a pinned purchase.** Recording, ticking off and Sold out
+  still leave the rest of the list alone, even in a bag that's then over.
+- **A bag that's worth more says so** on the Bags screen, as in "Over $23.50". That isn't printed.
 
 ## The rules, and what's proved
 
