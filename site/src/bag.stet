@@ -19,6 +19,11 @@ pub fn Layout.bag_of(self, owner: PersonId) -> Bag {
   @bags.first_where(bag => bag.owner == owner) else Bag { owner }
 }
 
+// The same things in the same places, with only the purchases that a volunteer chose.
+pub fn Layout.with_only_pinned_purchases(self) -> Layout {
+  Layout { ..self, bags: @bags.map(bag => Bag { ..bag, to_buy: pinned(bag.to_buy) }) }
+}
+
 // Whether two lists of bags are the same, apart from what's still to buy.
 pub spec fn differ_only_in_purchases(after: [Bag], before: [Bag]) -> Bool {
   after.size == before.size and every at in 0..after.size {
@@ -87,6 +92,14 @@ pub fn Bag.value(self, setup: Setup) -> Money {
   claim result.units == cents_in(setup, @items + @to_buy)
 
   worth(setup, @items) + worth(setup, @to_buy)
+}
+
+// Whether it will be worth more than the amount to stop at.
+pub fn Bag.is_over(self, setup: Setup) -> Bool {
+  claim result
+    == (setup.stop_at is some(amount) and cents_in(setup, @items + @to_buy) > amount.units)
+
+  setup.stop_at is some(amount) and @value(setup) > amount
 }
 
 // How many of a kind the bag will hold once the shopping is done.

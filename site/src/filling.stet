@@ -5,6 +5,7 @@ import ./evening
 import ./plan { Plan }
 import ./setup { Budget, Gift, GiftId, PersonId, Setup }
 import ./shopping
+import ./spending
 import ./stock
 import ./tally
 import ./top_up
@@ -56,13 +57,19 @@ pub fn shop_again(setup: Setup, layout: Layout) -> Plan {
       and every id, _ in setup.gifts { pins(result.spare, id) == pins(layout.spare, id) }
   }
 
-  kept = Layout {
-    ..layout,
-    bags: layout.bags.map(bag => Bag { ..bag, to_buy: pinned(bag.to_buy) }),
-  }
-
+  kept = layout.with_only_pinned_purchases()
   proof stock.purchases_take_no_stock(setup, kept, layout)
   top_up.top_up(Plan(setup, kept))
+}
+
+// Unlike a new budget, this never shares the bags out again, even when money is short.
+pub fn set_stop_at(plan: Plan, amount: Budget?) -> Plan {
+  claim identical(result.setup, Setup { ..plan.setup, stop_at: amount })
+  claim result.setup.cents_spent() == plan.setup.cents_spent()
+  claim spending.has_same_table(result, plan)
+
+  if amount == plan.setup.stop_at { return plan }
+  shop_again(Setup { ..plan.setup, stop_at: amount }, plan.layout())
 }
 
 // A budget that would leave no essential missing for want of money, or none if the one that's found
@@ -89,7 +96,7 @@ fn is_short_of_money(plan: Plan) -> Bool {
   )
 }
 
-// Whether two setups agree on all that filling the bags depends on, apart from the budget.
+// Whether two setups agree on all that sharing out the table depends on, apart from the budget.
 fn have_same_facts(was: Setup, now: Setup) -> Bool {
   claim if result {
     now.people.keys() == was.people.keys() and every id, gift in now.gifts {

@@ -1,5 +1,6 @@
 import random
 import ./bag { Bag, Item }
+import ./example
 import ./helpers {
   ann, bob, brittle, cotton_socks, cy, earl_grey, gifts_in, loose, mint_tea, small_party, socks,
   tea, wool_socks,
@@ -259,4 +260,35 @@ test "a pinned purchase that's now declined doesn't send its bag to the back of 
     expect_most_gaps_filled(fill(tight_party(49, dollars), alone))
     expect_most_gaps_filled(fill(tight_party(33, dollars), with_another))
   }
+}
+
+test "an amount to stop at holds back the extras, and does nothing else" (seed: u32, dollars: u8) {
+  set_time_limit(120s)
+  party = model.party_from(Sketch { ..model.busy_sketch(seed), dollars })
+  blank = fill(party)
+  fullest = tally.summary(blank).fullest
+  for less in [-1, 0, 50, 150, 400, 900, fullest.units] {
+    stop_at = Budget.of(fullest - Money.units(less)) else continue
+    filled = fill(Setup { ..party, stop_at })
+    model.expect_no_more_than(blank, filled)
+
+    set = set_stop_at(blank, stop_at)
+    model.expect_no_more_than(set_stop_at(set, none), set)
+    for plan in [filled, set] {
+      model.expect_rules_kept(plan)
+      model.expect_stopped(plan)
+    }
+  }
+}
+
+test "the cheapest essentials are bought even past the amount to stop at" {
+  plan = fill(Setup { ..small_party(), budget: 99, stop_at: each(0, 7.99) })
+  expect contents(plan) == List.filled(3, [mint_tea, cotton_socks].list())
+}
+
+test "an amount to stop at moves nothing even when money is short, as a new budget would" {
+  var party = Setup { ..small_party(), budget: 3 }
+  party.gifts[brittle].donated = 2
+  plan = Plan(party, Layout { bags: [Bag { owner: cy, items: loose([brittle, brittle]) }] })
+  expect set_stop_at(plan, 2).bags.map(bag => bag.items.size) == [0, 0, 2]
 }

@@ -207,6 +207,41 @@ pub fn expect_no_essential_wasted(plan: Plan) {
   }
 }
 
+// In a bag that's past the amount to stop at, the page has listed only what the bag can't do
+// without, and nothing cheaper would have done.
+pub fn expect_stopped(plan: Plan) {
+  party = plan.setup
+  amount = party.stop_at else return
+  for bag in plan.bags {
+    cents = (bag.items + bag.to_buy).sum(item => party.gifts[item.gift].value.units)
+    if cents <= amount.units { continue }
+    for item in bag.to_buy.filter(item => not item.is_pinned) {
+      gift = party.gifts[item.gift]
+      expect surplus(party, bag, item.gift) <= 0
+      expect not party.gifts.any((id, other) => {
+        other.kind == gift.kind
+          and other.is_for_sale
+          and other.value < gift.value
+          and not is_declined(party, bag.owner, id)
+      })
+    }
+  }
+}
+
+// An amount to stop at makes no difference to the table or to how many gaps are filled. It never
+// makes the list cost more, and it changes nothing if it's above the fullest bag.
+pub fn expect_no_more_than(blank: Plan, plan: Plan) {
+  party = plan.setup
+  expect plan.spare == blank.spare
+  expect plan.bags.map(bag => Bag { ..bag, to_buy: [] })
+    == blank.bags.map(bag => Bag { ..bag, to_buy: [] })
+  expect count_missing(party, plan.bags) == count_missing(party, blank.bags)
+  expect plan.cost() <= blank.cost()
+
+  values = blank.bags.map(bag => (bag.items + bag.to_buy).sum(item => party.gifts[item.gift].value))
+  if values.all(value => value <= (party.stop_at else value)) { expect plan.bags == blank.bags }
+}
+
 // Whether some bag is missing an essential that more money would buy.
 pub fn wants_money(plan: Plan) -> Bool {
   party = plan.setup

@@ -81,6 +81,7 @@ pub data Person { name: Text, declines: List<Decline> = [] }
 pub data Setup {
   occasion: Text = "",
   budget: Budget = 0,
+  stop_at: Budget? = none,  // The worth past which no extras are bought for a bag.
   kinds: Map<KindId, Kind> = Map(),
   gifts: Map<GiftId, Gift> = Map(),
   people: Map<PersonId, Person> = Map(),

@@ -113,7 +113,7 @@ pub fn correct(plan: Plan, id: ReceiptId, paid: Money, payer: Text) -> Outcome {
 }
 
 // Whether every bag has the same things and the same tick, and the spare list has the same things.
-spec fn has_same_table(after: Plan, before: Plan) -> Bool {
+pub spec fn has_same_table(after: Plan, before: Plan) -> Bool {
   differ_only_in_purchases(after.bags, before.bags) and every id, _ in before.setup.gifts {
     copies(after.spare, id) == copies(before.spare, id)
       and pins(after.spare, id) == pins(before.spare, id)

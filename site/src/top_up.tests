@@ -1,7 +1,7 @@
 import ./bag { Bag, Layout }
 import ./helpers { ann, bob, brittle, cotton_socks, earl_grey, gifts_in, loose, mint_tea }
 import ./helpers { small_party, wool_socks }
-import ./setup { Budget, GiftId, Setup }
+import ./setup { Budget, GiftId, Person, PersonId, Setup }
 
 // Nothing is essential, and only these gifts are for sale.
 fn party_selling(for_sale: [GiftId], budget: Budget) -> Setup {
@@ -40,4 +40,37 @@ test "nothing that's free is bought, and only a few of anything that's very chea
   party.gifts[mint_tea].value = 0
   party.gifts[earl_grey].value = 0.01
   expect topped_up(party)[2] == List.filled(6, earl_grey)
+}
+
+test "extras stop at the amount, and may reach it exactly" {
+  party = party_selling([brittle], 500)
+  amounts: List<Budget> = [0, 3.99, 4, 8, 100]
+  counts = amounts.map(stop_at => topped_up(Setup { ..party, stop_at }).map(gifts => gifts.size))
+  expect counts == [[0, 0, 0], [0, 0, 1], [0, 1, 2], [0, 3, 4], [0, 3, 4]]
+}
+
+test "the gifts are chosen to fit the amount, and not just cut short at it" {
+  party = Setup { ..party_selling([earl_grey, mint_tea], 500), stop_at: 6 }
+  expect topped_up(party) == [[], [earl_grey], [mint_tea, mint_tea]]
+}
+
+test "money that the amount saves on one bag doesn't become a dearer list for the others" {
+  var party = party_selling([cotton_socks, mint_tea], 6)
+  party.people[bob].declines = [:gift(mint_tea)]
+  party.people[PersonId(4)] = Person { name: "Dee" }
+  layout = Layout { bags: [Bag { owner: ann, items: loose([wool_socks]) }] }
+  expect top_up(Plan(party, layout)).cost() == 5
+
+  // Bob's socks are now too much, and tea for both Cy and Dee would be $6.
+  party.stop_at = 4
+  expect top_up(Plan(party, layout)).bags.map(bag => gifts_in(bag.to_buy))
+    == [[], [], [mint_tea], []]
+}
+
+test "a dear essential gives way to a cheaper one, if it would take the bag past the amount" {
+  (stop_at, expected) = each((Budget(11), wool_socks), (Budget(10), cotton_socks))
+  var party = Setup { ..small_party(), budget: 11, stop_at }
+  party.people.retain((who, _) => who == ann)
+  layout = Layout { bags: [Bag { owner: ann, to_buy: loose([mint_tea, wool_socks]) }] }
+  expect gifts_in(top_up(Plan(party, layout)).bags[0].to_buy) == [mint_tea, expected]
 }
