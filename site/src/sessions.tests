@@ -24,6 +24,7 @@ type Step =
   | record(gift: u8, count: Small, quarters: u8)
   | sell_out(row: u8)
   | correct(receipt: u8, quarters: u8?)  // With none, it's only the payer that's new.
+  | stop_at(quarters: u8?)
   | reopen
   | enter(Entry)
 
@@ -97,6 +98,8 @@ fn receipt_of(plan: Plan, step: Step) -> Receipt? {
 
 fn in_quarters(count: u8) -> Money { Money.units(Int(count) * 25) }
 
+fn amount_of(quarters: u8?) -> Budget? { Budget(in_quarters(try quarters)) }
+
 fn take_step(plan: Plan, step: Step, turn: Int) -> Plan {
   match step {
     :move(_, _) | :swap(_, _) => match trips_of(plan, step) {
@@ -116,6 +119,7 @@ fn take_step(plan: Plan, step: Step, turn: Int) -> Plan {
       paid = quarters.map(in_quarters) else plan.setup.receipts[id].paid
       spending.correct(plan, id, paid, "Payer {turn}").plan
     }
+    :stop_at(quarters) => filling.set_stop_at(plan, amount_of(quarters))
     :reopen => json.try_decode<Plan>(json.encode(plan)) else panic("a saved plan can be read")
     :enter(entry) => {
       var party = copy plan.setup
@@ -261,12 +265,35 @@ fn is_enough(plan: Plan, budget: Budget) -> Bool {
   not model.wants_money(filling.refill(plan, Setup { ..plan.setup, budget }))
 }
 
+// The step is taken again with no amount to stop at, to see just what difference that makes.
+fn expect_amount_followed(before: Plan, step: Step, turn: Int, after: Plan) {
+  expect after.setup.stop_at
+    == if step is :stop_at(quarters) { amount_of(quarters) } else { before.setup.stop_at }
+  if after.setup.stop_at is none or after == before { return }
+  if step is :stop_at(_) { return model.expect_stopped(after) }
+
+  blank = take_step(Plan(Setup { ..before.setup, stop_at: none }, before.layout()), step, turn)
+  model.expect_no_more_than(blank, after)
+  match step {
+    :move(_, _) | :swap(_, _) => model.expect_stopped(after)
+    :correct(_, _) if after.setup.spent() != before.setup.spent() => model.expect_stopped(after)
+    :enter(_) => if lists_of(after) != lists_of(before) { model.expect_stopped(after) }
+    else => expect after.bags == blank.bags
+  }
+
+  expect after.bags.map(bag => sorted(pinned(bag.to_buy)))
+    == blank.bags.map(bag => sorted(pinned(bag.to_buy)))
+}
+
+fn lists_of(plan: Plan) -> List<List<Item>> { plan.bags.map(bag => sorted(bag.to_buy)) }
+
 fn sit_through(seed: u32, steps: [Step]) {
   var plan = filling.fill(model.party_from(model.busy_sketch(seed)))
   for turn, step in steps {
     after = take_step(plan, step, turn)
     model.expect_rules_kept(after)
     expect_money_remembered(plan, step, after)
+    expect_amount_followed(plan, step, turn, after)
     for bag in after.bags {
       expect tally.usable_spares(after, bag) == model.spares_for(after, bag)
     }
@@ -281,6 +308,10 @@ fn sit_through(seed: u32, steps: [Step]) {
         expect_same_things(plan, after)
       }
       :enter(_) => expect_settled_kept(plan, after)
+      :stop_at(_) => {
+        expect_only_carried(plan, [], after)
+        expect_settled_kept(plan, after)
+      }
       :record(_, _, _) => if receipt_of(plan, step) is some(receipt) {
         listed = spending_model.delivered(plan, receipt.gift, receipt.count)
         spending_model.expect_list_kept(listed, after)
@@ -320,6 +351,16 @@ test "no sitting breaks a rule, or forgets what was spent, packed or pinned" (
 ) {
   set_time_limit(120s)
   sit_through(seed, warm_up(seed) + steps.first_items(10))
+}
+
+test "every step of a sitting keeps to an amount to stop at" (
+  seed: u32,
+  quarters: u8,
+  steps: List<Step>,
+) {
+  set_time_limit(120s)
+  start: List<Step> = [:enter(:budget(63)), :stop_at(quarters % 100)]
+  sit_through(seed, start + warm_up(seed) + steps.first_items(6))
 }
 
 test "no trip to the shop moves a thing, or changes more of the list than it has to" (
