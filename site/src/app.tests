@@ -92,6 +92,8 @@ test "what's typed in any screen's field is still there after a look at the othe
     ("Gifts", "Another kind", "Books"),
     ("Bags", "Budget", "31.00"),
     ("Shopping", "Budget", "32.00"),
+    ("Bags", "Stop at", "9.00"),
+    ("Shopping", "Stop at", "10.00"),
     ("Print", "Occasion", "May Day"),
   )
 

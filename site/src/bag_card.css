@@ -50,6 +50,9 @@ h3 { margin: 0; min-width: 0; color: inherit; font-size: 1.45rem; line-height: 1
 .declines { min-height: 1.4rem; margin: 0 0.2rem 0.45rem; font-size: 0.85rem; overflow-wrap: anywhere }
 .declines :global(svg) { margin-right: 0.3rem }
 
+.over { align-self: start; margin: 0 0 0.45rem; padding: 0.1rem 0.6rem; color: #2d2019; background: var(--tissue); border-radius: 1rem; font-size: 0.9rem; font-weight: 700 }
+@media print { .over { display: none } }
+
 .by-hand {
   display: flex;
   align-items: center;

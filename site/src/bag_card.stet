@@ -35,6 +35,9 @@ pub view BagCard(bag: Bag, shade: Int) {
           "No {wording.declines_of(party.setup, @person)}"
         }
       </p>
+      if party.setup.stop_at is some(amount) and bag.is_over(party.setup) {
+        <p class="over">"Over {dollars(amount)}"</p>
+      }
       for word in @unmatched {
         <p class="by-hand">
           <Icon name={icons.search}/>

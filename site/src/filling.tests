@@ -1,6 +1,5 @@
 import random
 import ./bag { Bag, Item }
-import ./example
 import ./helpers {
   ann, bob, brittle, cotton_socks, cy, earl_grey, gifts_in, loose, mint_tea, small_party, socks,
   tea, wool_socks,

@@ -1,11 +1,12 @@
 // How well the bags match, and the budget that decides it.
 import browser
 import icons { Icon }
+import unicode
 import ./bag { Bag, worth }
 import ./budget_text
 import ./filling
 import ./party
-import ./setup { Money }
+import ./setup { Budget, Money }
 import ./standout { Standout }
 import ./tally { Summary }
 import ./wording { dollars }
@@ -86,6 +87,7 @@ fn set_aside(found: Standout) {
 
 pub view BudgetField() {
   var is_refused = false
+  var is_stop_refused = false
   live spent = party.setup.spent()
 
   fn set_budget(typed: Str) {
@@ -94,19 +96,15 @@ pub view BudgetField() {
     if budget is some(amount) { party.enter(setup => setup.budget = amount) }
   }
 
+  fn set_stop_at(typed: Str) {
+    amount = budget_text.read(typed, has_decimal_comma())
+    @is_stop_refused = amount is none and not unicode.trim(typed).is_empty()
+    if not @is_stop_refused { party.change(plan => filling.set_stop_at(plan, amount)) }
+  }
+
   <div class="budget">
-    <label>
-      "Budget"
-      <span class="input">
-        <span aria-hidden="true">"$"</span>
-        <input
-          inputmode="decimal"
-          aria-label="Budget"
-          value="{party.setup.budget}"
-          on.change={set_budget(value)}
-        />
-      </span>
-    </label>
+    <AmountField label="Budget" amount={party.setup.budget} on.change={set_budget(value)}/>
+    <AmountField label="Stop at" amount={party.setup.stop_at} on.change={set_stop_at(value)}/>
     <dl>
       if not party.setup.receipts.is_empty() {
         <div><dt>"Spent"</dt><dd>{dollars(@spent)}</dd></div>
@@ -125,7 +123,27 @@ pub view BudgetField() {
         "Enter the budget in dollars, such as 75 or 75.50, up to 999999.99."
       </p>
     }
+    if @is_stop_refused {
+      <p class="danger" role="alert">
+        "Enter what a bag should stop at in dollars, such as 25 or 23.50, up to 999999.99, or leave it blank."
+      </p>
+    }
   </div>
+}
+
+view AmountField(label: Str, amount: Budget?, on.change: Text) {
+  <label>
+    {label}
+    <span class="input">
+      <span aria-hidden="true">"$"</span>
+      <input
+        inputmode="decimal"
+        aria-label={label}
+        value={if amount is some(given) { "{given}" } else { "" }}
+        on.change={on.change(value)}
+      />
+    </span>
+  </label>
 }
 
 // This goes by the browser's language, where `locale` would go by the page's.

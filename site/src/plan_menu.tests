@@ -6,7 +6,7 @@ import ./plan { Plan, Saved }
 import ./setup { Gift, GiftId, KindId, PersonId }
 import ./visits {
   bag_values, bought, contents, enter, go_to, listed, money_figures, on_table, open_with,
-  payer_totals, set_budget, tea_party, warnings,
+  payer_totals, set_budget, stop_at, tea_party, warnings,
 }
 
 with test_tabs
@@ -29,6 +29,9 @@ const early_plan = `{"setup":{"occasion":"","budget":0.00,"kinds":[`
 
 // The example with Slipper socks ticked off, as it was saved before purchases were recorded.
 const socks_ticked_off: Str = embed "socks_ticked_off.json"
+
+// The example with 2 Slipper socks recorded, as it was saved before there was an amount to stop at.
+const socks_recorded: Str = embed "socks_recorded.json"
 
 fn choose(tab: BrowserTab, item: Str) {
   tab.click("Plan")
@@ -126,6 +129,35 @@ test "what an older plan had bought becomes one purchase, and nothing else chang
   opened = json.decode<Plan>(socks_ticked_off)
   expect opened.layout() == json.decode<Saved>(socks_ticked_off).layout
   expect opened == filling.fill(example.winter_social()).with_bought(GiftId(4))
+}
+
+test "an older plan opens with Stop at blank, and with all that was saved" {
+  tab = open_saved(socks_recorded, each(Source.browser, Source.other_window, Source.file))
+  expect tab.value("Stop at") == "" and tab.count(css(".over")) == 0
+  expect bag_values(tab)
+    == ["$23.50", "$23.50", "$22.50", "$22.50", "$23.50", "$22.50", "$23.00", "$23.50"]
+  go_to(tab, "Shopping")
+  expect bought(tab) == ["Slipper socks × 2 $12.98, paid by Joan"]
+  expect money_figures(tab) == ["Spent $12.98", "To buy $12.00", "Left over $25.02"]
+  expect json.decode<Plan>(socks_recorded).layout() == json.decode<Saved>(socks_recorded).layout
+}
+
+test "a saved copy has the amount to stop at, and a new plan or the example has none" {
+  tab = open_with(tea_party())
+  stop_at(tab, "10")
+  choose(tab, "Save a copy as a file")
+  other = open_tab("/", browser: "library")
+  other.add_file("plan.json", "application/json", tab.downloads()[0].body)
+  choose(other, "Open a saved copy")
+  other.type(css("input[type=file]"), "plan.json")
+  expect other.value("Stop at") == "10.00" and bag_values(other) == ["$12.00", "$10.00", "$10.00"]
+  expect ["Ann", "Bob", "Cy"].all(name => contents(other, name) == contents(tab, name))
+
+  item = each("Start a new plan", "Show the example")
+  choose(tab, item)
+  tab.click(role(:button, item))
+  go_to(tab, "Shopping")
+  expect tab.value("Stop at") == ""
 }
 
 // The example with Peanutbutter cups, as it was saved when "nuts" only ruled out Peanut brittle.

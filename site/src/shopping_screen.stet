@@ -80,6 +80,9 @@ pub view ShoppingScreen() {
       <Essentials summary={tally.summary(party.plan)}/>
       <p class="muted">
         "Essentials are bought first. What’s left brings the thinner bags up toward the fullest."
+        if party.setup.stop_at is some(amount) {
+          " Extras stop at {dollars(amount)} a bag, but a missing essential is still bought."
+        }
       </p>
     </section>
     if not party.setup.receipts.is_empty() { <PayersPanel/> }

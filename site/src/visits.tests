@@ -71,6 +71,8 @@ pub fn payer_totals(tab: BrowserTab) -> List<Text> { tab.texts(css(".payers div"
 
 pub fn set_budget(tab: BrowserTab, amount: Str) { enter(tab, "Budget", amount) }
 
+pub fn stop_at(tab: BrowserTab, amount: Str) { enter(tab, "Stop at", amount) }
+
 pub fn go_to(tab: BrowserTab, screen: Str) { tab.click(role(:tab, screen)) }
 
 // The form has to be open.
