@@ -272,17 +272,19 @@ fn expect_amount_followed(before: Plan, step: Step, turn: Int, after: Plan) {
   if after.setup.stop_at is none or after == before { return }
   if step is :stop_at(_) { return model.expect_stopped(after) }
 
+  // Making a plan again may reorder a bag's list, and so change what a step picks. So both are.
+  limited = take_step(Plan(before.setup, before.layout()), step, turn)
   blank = take_step(Plan(Setup { ..before.setup, stop_at: none }, before.layout()), step, turn)
-  model.expect_no_more_than(blank, after)
+  model.expect_no_more_than(blank, limited)
+  expect limited.bags.map(bag => sorted(pinned(bag.to_buy)))
+    == blank.bags.map(bag => sorted(pinned(bag.to_buy)))
+
   match step {
     :move(_, _) | :swap(_, _) => model.expect_stopped(after)
     :correct(_, _) if after.setup.spent() != before.setup.spent() => model.expect_stopped(after)
     :enter(_) => if lists_of(after) != lists_of(before) { model.expect_stopped(after) }
-    else => expect after.bags == blank.bags
+    else => expect limited.bags == blank.bags
   }
-
-  expect after.bags.map(bag => sorted(pinned(bag.to_buy)))
-    == blank.bags.map(bag => sorted(pinned(bag.to_buy)))
 }
 
 fn lists_of(plan: Plan) -> List<List<Item>> { plan.bags.map(bag => sorted(bag.to_buy)) }
