@@ -120,8 +120,8 @@ that fills the gap is still listed, and the bag says that it's over.
 - **Setting, changing or clearing it works out the list again,** as a swap does, and is one step to
   undo. It moves nothing on the table, even when money is short. Entering the same amount again
   changes nothing.
-- **It doesn't limit what's on the table, or a pinned purchase.** Recording, ticking off and Sold out
-  still leave the rest of the list alone, even in a bag that's then over.
+- **It doesn't limit what's on the table, or a pinned purchase.** Recording, ticking off and Sold
+  out still leave the rest of the list alone, even in a bag that's then over.
 - **A bag that's worth more says so** on the Bags screen, as in "Over $23.50". That isn't printed.
 
 ## The rules, and what's proved
@@ -142,8 +142,8 @@ ends.
   bags and the spare list together hold just as many as were donated and bought.
 - **Missing essentials are bought first.** Nothing that only evens out value is suggested while a
   bag is missing an essential that's for sale and would suit. Such an essential goes unbought only
-  if it costs more than the money that remains. What a bag holds, lacks and is worth is proved from
-  the gifts as they were entered.
+  if it costs more than the money that remains, whatever Stop at is. What a bag holds, lacks and is
+  worth, and whether that's over the amount, is proved from the gifts as they were entered.
 - **Suggested purchases stay within the budget,** less what was really paid.
 
 These are proved of each change. They speak of things on the table, and not of things still to buy,
@@ -166,6 +166,8 @@ unless they say so.
   only that gift, and loses its tick just if it gains. It gets no pin that its list didn't have. The
   spare list loses nothing, and keeps its pins. Which bags gain is only tested.
 - **Correcting a purchase, or Sold out, changes no bag's things or tick,** nor what's spare.
+- **Setting, changing or clearing Stop at changes no bag's things or tick,** nor what's spare, nor
+  Spent, nor anything else that was entered.
 - **Renaming a kind lets nothing into a bag** that was kept out of it, on the table or to buy.
 - **Everyone whom an edit makes a gift suit is found,** and nobody else. Showing their names is only
   tested.
@@ -193,13 +195,17 @@ kind. That just the first such spare is offered is only tested.
   search of every way to do it.
 - How even the bags are. The search isn't exhaustive. In a test of 200 small tables it has to find
   the most even split for at least 190, and come within $2 for the rest.
-- That extras never take a bag past the fullest.
+- That extras never take a bag past the fullest, or past Stop at, and that an essential which does
+  pass that amount is the cheapest.
+- That Stop at makes no difference to how the table is shared out, to the pinned purchases or to how
+  many gaps are filled, and never makes the list cost more. Each is compared with a blank.
 - That a pinned purchase outlasts a changed entry while the rules allow it, and that ticking Packed
   or opening a saved plan leaves the shopping list as it was.
 - That recording and Sold out leave the rest of the list alone, add no extras and drop only what has
   to go, and what their notice says. That a new payer leaves the list alone.
 - That changing the people leaves what was spent alone.
-- Reading a budget or a purchase as it was typed, and turning an older plan's counts into purchases.
+- Reading a budget, Stop at or a purchase as it was typed, and turning an older plan's counts into
+  purchases.
 - That each control calls the right rule, all that's drawn or printed, and saving, undo and files.
   The tests check the sheets under print styles, but not that the Print button opens the browser's
   dialog.
