@@ -108,7 +108,13 @@ pub fn correct(plan: Plan, id: ReceiptId, paid: Money, payer: Text) -> Outcome {
   earlier = plan.setup.receipts[id]
   setup.receipts[id] = Receipt { ..earlier, paid, payer }
   layout = plan.layout()
+  prove every gift: GiftId { setup.count_bought(gift) == plan.setup.count_bought(gift) }
+  prove stock.fits(setup, layout)
   after = if paid == earlier.paid { Plan(setup, layout) } else { filling.shop_again(setup, layout) }
+  prove every gift: GiftId {
+    stock.in_bags(after.bags, gift) == stock.in_bags(plan.bags, gift)
+  }
+
   Outcome { plan: after, left_alone: plan.bags }
 }
 
