@@ -130,14 +130,18 @@ The page only ever shows a `Plan` (site/src/plan.stet), and these are proved of 
 it came from the page's own sharing, a swap or a file. No proof speaks of a call that panics or never
 ends.
 
-- **Nobody's bag contains something they have declined,** whether it's donated or still to buy. For
-  a typed entry, that's any gift that was found to mention one of its things. Taking an entry apart
-  and finding a word in text, even inside a longer one, are only tested, on generated entries and
-  marks. The page can't know of an ingredient that nobody entered.
-- **Nothing else is ruled out.** A word rules out only the gifts that it was found in, so "lilies"
-  rules out nothing if no gift mentions it. An essential is dropped only for someone who declined
-  its kind, from the list or by name, and never while a gift of that kind would suit them.
-- **Every thing in an entry either keeps a gift out of that bag, or is listed to check by hand.**
+The rules about typed words share one gap. They're proved of whatever the page's word search finds,
+but **the search itself is only tested,** and so is splitting an entry into words. The search can
+miss a gift that's worded differently, and can find a word that isn't there (see REVIEWS.md).
+
+- **Nobody's bag contains something they have declined,** whether it's donated or still to buy. The
+  page can't know of an ingredient that nobody entered.
+- **Nothing else is ruled out.** A gift is kept from someone only if they declined it or its kind,
+  or the search found one of their words in it.
+- **A bag is excused an essential only if its owner declines that whole kind,** and never while a
+  gift of that kind would suit them. Renaming a kind can add it to what they decline.
+- **Each declined word or phrase keeps at least one gift out of that bag, or is listed to check by
+  hand.** Once it matches one gift, nothing warns of another that it missed.
 - **Every donated or bought item is in exactly one bag or on the spare list.** For each gift, the
   bags and the spare list together hold just as many as were donated and bought.
 - **Missing essentials are bought first.** Nothing that only evens out value is suggested while a
@@ -146,8 +150,8 @@ ends.
   worth, and whether that's over the amount, is proved from the gifts as they were entered.
 - **Suggested purchases stay within the budget,** less what was really paid.
 
-These are proved of each change. They speak of things on the table, and not of things still to buy,
-unless they say so.
+These are proved of each change. Unless they say otherwise, they're about things on the table, which
+means donated or already bought, and not about things still to buy.
 
 - **A swap or a move carries just the things that were tapped, and pins them.** A bag that something
   leaves or enters loses its Packed tick, and every other keeps its things and its tick. It's never
@@ -169,15 +173,16 @@ unless they say so.
 - **Setting, changing or clearing Stop at changes no bag's things or tick,** nor what's spare, nor
   Spent, nor anything else that was entered.
 - **Renaming a kind lets nothing into a bag** that was kept out of it, on the table or to buy.
-- **Everyone whom an edit makes a gift suit is found,** and nobody else. Showing their names is only
-  tested.
+- **When a gift is edited, the page finds everyone it can newly go to,** and nobody else. Showing
+  their names is only tested.
 - **Opening a plan leaves each packed bag as it was saved, or finds that it needs repacking.**
   Showing the notice is only tested.
-- **Ticking Packed moves nothing,** and nor does making a plan again from what it saves.
+- **Ticking Packed moves nothing,** and nor does reopening a plan that this version of the page
+  saved. Writing and reading the saved text are only tested.
 
-It's also proved that **a spare of a kind is found for a bag exactly when it could use one:** the
-spare is unpinned and would suit, and the table and the pinned purchases leave the bag short of that
-kind. That just the first such spare is offered is only tested.
+It's also proved that **the page finds a spare for a bag exactly when one would fill a gap.** The
+spare has to be unpinned and suit that person. A gap is an essential that's neither in the bag nor
+pinned to buy for it. That just the first such spare is offered is only tested.
 
 **Checked on every call:**
 
@@ -194,7 +199,9 @@ kind. That just the first such spare is offered is only tested.
 - That sharing and shopping together fill the most gaps around what's pinned and packed, against a
   search of every way to do it.
 - How even the bags are. The search isn't exhaustive. In a test of 200 small tables it has to find
-  the most even split for at least 190, and come within $2 for the rest.
+  the most even split for at least 190, and come within $2 for the rest. A larger party can be left
+  far from even (see REVIEWS.md).
+- That what someone declined stays declined when a gift or a kind is removed.
 - That extras never take a bag past the fullest, or past Stop at, and that an essential which does
   pass that amount is the cheapest.
 - That Stop at makes no difference to how the table is shared out, to the pinned purchases or to how
