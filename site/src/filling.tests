@@ -1,5 +1,6 @@
 import random
 import ./bag { Bag, Item }
+import ./example
 import ./helpers {
   ann, bob, brittle, cotton_socks, cy, earl_grey, gifts_in, loose, mint_tea, small_party, socks,
   tea, wool_socks,
@@ -223,6 +224,25 @@ test "a party of 150 keeps the rules, and its bags come within two dollars of ea
   model.expect_rules_kept(plan)
   summary = tally.summary(plan)
   expect summary.missing == 0 and summary.fullest - summary.thinnest <= 2
+}
+
+test "a small and a large gift of each kind make equal bags, for up to 300 people" {
+  set_time_limit(120s)
+  people = each(80, 120, 300)
+  var party = Setup { ..example.blank(), budget: 500 }
+  for at in 0..people { party.people[PersonId(at)] = Person { name: "Person {at}" } }
+  for at in 0..8 {
+    party.gifts[GiftId(at)] = Gift {
+      name: "Gift {at}",
+      kind: party.kinds.key_at(at / 2),
+      value: if at % 2 == 0 { 3 } else { 9 },
+      donated: people / 2,
+    }
+  }
+
+  plan = fill(party)
+  expect Set.of(plan.bags.map(bag => bag.value(party))) == Set.of([Money(24)])
+  expect plan.cost() == 0 and tally.summary(plan).missing == 0
 }
 
 test "a packed bag that has to be opened gives up its second tea to someone who has none" {
