@@ -15,9 +15,34 @@ test "any party's bags keep the rules, and waste nothing" (sketch: Sketch, seed:
     plan = fill(party)
     model.expect_rules_kept(plan)
     model.expect_no_essential_wasted(plan)
+    model.expect_even(plan)
     for item in plan.spare {
       expect party.people.all((who, _) => model.is_declined(party, who, item.gift))
     }
+  }
+}
+
+fn expect_shared_well(party: Setup) {
+  plan = fill(party)
+  model.expect_rules_kept(plan)
+  model.expect_even(plan)
+}
+
+test "no move or swap would even out a crowded party's bags" (seed: u32, people: u8) {
+  set_time_limit(120s)
+  expect_shared_well(model.crowded_party(seed, 1 + people % 40))
+}
+
+test "no move or swap would even out 300 bags" {
+  set_time_limit(120s)
+  expect_shared_well(model.crowded_party(each(1, 2, 3), 300))
+}
+
+test "no move or swap would even out the bags, whatever the budget and the amount to stop at" {
+  set_time_limit(120s)
+  for seed in 0..400 {
+    party = model.party_from(model.busy_sketch(u32(seed)))
+    model.expect_even(fill(Setup { ..party, stop_at: Money.units(seed % 20 * 100) }))
   }
 }
 

@@ -1,7 +1,7 @@
 // Generated parties, and the brief's rules in the plainest form, to check any plan against. This
 // shares no code with the rules that it checks.
 import random
-import ./bag { Bag }
+import ./bag { Bag, Item }
 import ./plan { Plan }
 import ./setup { Decline, Gift, GiftId, Kind, KindId, Money, Person, PersonId, Setup }
 
@@ -82,6 +82,24 @@ pub fn busy_sketch(seed: u32) -> Sketch {
 
   per_bag = (Small(rng.below(3)), Small(1 + rng.below(2)), Small(rng.below(3)))
   Sketch { per_bag, gifts, people, dollars: u8(rng.below(60)) }
+}
+
+// A busy party with this many people, and piles of donations. Some are worth only a few cents.
+pub fn crowded_party(seed: u32, people: Int) -> Setup {
+  var rng = random.new(seed), party = party_from(busy_sketch(seed))
+  tastes = party.people.values()
+  for at in 0..people {
+    party.people[PersonId(at)] = Person { ..tastes[at % tastes.size], name: "Person {at}" }
+  }
+
+  party.budget = Money.units(rng.below(400 * people))
+  for id in party.gifts.keys() {
+    is_cheap = rng.below(3) == 0
+    party.gifts[id].value = Money.units(rng.below(if is_cheap { 40 } else { 1200 }))
+    party.gifts[id].donated = rng.below(if is_cheap { 300 } else { people + 1 })
+  }
+
+  party
 }
 
 pub fn party_from(sketch: Sketch) -> Setup {
@@ -203,6 +221,53 @@ pub fn expect_no_essential_wasted(plan: Plan) {
     for bag in plan.bags {
       expect is_declined(party, bag.owner, item.gift)
         or surplus(party, Bag { ..bag, to_buy: [] }, item.gift) >= 0
+    }
+  }
+}
+
+fn cents_in(party: Setup, items: [Item]) -> Int {
+  items.sum(item => party.gifts[item.gift].value.units)
+}
+
+// A bag without the extras that the page chose for it.
+fn before_extras(party: Setup, bag: Bag) -> Bag {
+  var bare = Bag { ..bag, to_buy: bag.to_buy.filter(item => item.is_pinned) }
+  for item in bag.to_buy.sorted_by(item => party.gifts[item.gift].value) {
+    if not item.is_pinned and surplus(party, bare, item.gift) < 0 { bare.to_buy.push(item) }
+  }
+
+  bare
+}
+
+// Each gift on the table that could leave a bag, and whether it could go without another of its
+// kind in return.
+fn movable(party: Setup, bag: Bag) -> List<(GiftId, Bool)> {
+  party.gifts.keys()
+    .filter(id => not bag.is_packed and bag.items.has(Item { gift: id }))
+    .map(id => (id, surplus(party, bag, id) > 0))
+}
+
+// No move or swap that's allowed would bring closer two bags that are over a dollar apart.
+pub fn expect_even(plan: Plan) {
+  party = plan.setup
+  bags = plan.bags.map(bag => before_extras(party, bag)).filter(bag => not bag.is_packed)
+  cents = bags.map(bag => cents_in(party, bag.items + bag.to_buy))
+  offers = bags.map(bag => movable(party, bag))
+  liked = bags.map(bag => party.gifts.keys().filter(id => not is_declined(party, bag.owner, id)))
+  for full in 0..bags.size {
+    for thin in 0..bags.size {
+      gap = cents[full] - cents[thin]
+      if gap <= 100 { continue }
+      for (id, can_go) in offers[full].filter(offer => liked[thin].has(offer.0)) {
+        given = party.gifts[id]
+        if can_go { expect (gap - 2 * given.value.units).abs() >= gap }
+        for (other, can_come) in offers[thin].filter(offer => liked[full].has(offer.0)) {
+          taken = party.gifts[other]
+          if taken.kind == given.kind or (can_go and can_come) {
+            expect (gap - 2 * (given.value - taken.value).units).abs() >= gap
+          }
+        }
+      }
     }
   }
 }

@@ -239,9 +239,11 @@ fn expect_same_things(before: Plan, after: Plan) {
 
 fn sorted(items: [Item]) -> List<Item> { items.sorted_by(item => (item.gift, item.is_pinned)) }
 
-// Sharing out afresh fills the most gaps that it can around what's pinned and packed.
+// Sharing out afresh fills the most gaps that it can around what's pinned and packed, and leaves
+// nothing that a move or a swap would even out.
 fn expect_best_around_settled(earlier: Plan, party: Setup) {
   plan = filling.fill(party, earlier.layout())
+  model.expect_even(plan)
   bags = plan.bags.map(bag => Bag { ..bag, items: settled(bag), to_buy: pinned(bag.to_buy) })
   free = (
     plan.bags.filter(bag => not bag.is_packed).flat_map(bag => bag.items) + plan.spare
