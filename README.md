@@ -72,6 +72,13 @@ that fills the gap is still listed, and the bag says that it's over.
   plan from the browser, a file or another window. The browser's plan gives the notice again at each
   reload, until something is changed.
 
+## How well the bags match
+
+- **Sharing out leaves no two bags over $1.00 apart if one move or swap would bring them closer.**
+  That means moving one thing on the table, or swapping one for one. Declines, essentials, pins and
+  packed bags come first, and variety comes after. A bag is valued with its essentials and pinned
+  purchases, and before the page lists any extras.
+
 ## What was really bought
 
 - **Record a purchase** takes any gift that's been entered, a count from 1 to 999, the total paid
@@ -198,9 +205,9 @@ pinned to buy for it. That just the first such spare is offered is only tested.
   they can.
 - That sharing and shopping together fill the most gaps around what's pinned and packed, against a
   search of every way to do it.
-- How even the bags are. The search isn't exhaustive. In a test of 200 small tables it has to find
-  the most even split for at least 190, and come within $2 for the rest. A larger party can be left
-  far from even (see REVIEWS.md).
+- That no move or swap would bring closer two bags that are over $1.00 apart, with up to 300 people.
+  A longer chain of trades still might. In a test of 200 small tables, sharing has to find the most
+  even split for at least 190, and come within $2 for the rest.
 - That what someone declined stays declined when a gift or a kind is removed.
 - That extras never take a bag past the fullest, or past Stop at, and that an essential which does
   pass that amount is the cheapest.
@@ -240,7 +247,7 @@ pinned to buy for it. That just the first such spare is offered is only tested.
 - A gift's form won't save or remove a gift that another window has changed since it was opened.
 - Sharing out holds a donation back only if no bag can take it, or a volunteer says so. If one large
   gift unbalances the bags, the page offers to keep it spare.
-- Sharing gives up a little evenness for variety, and extras stop at six of one gift in a bag.
+- Extras stop at six of one gift in a bag.
 - A swap works out the shopping list again. Changing the people, the gifts or the essentials, or a
   budget that's too small for them, shares out afresh whatever isn't pinned or packed.
 - A packed bag may still have things bought for it. It loses its tick, with a notice, when they

@@ -3,6 +3,9 @@
 import ./bag { Bag, Item, Layout, pinned }
 import ./setup { GiftId, Setup }
 
+// A bag that's within this many cents of its mark is near enough, and only then does variety count.
+pub const near_enough = 100
+
 pub data Thing { id: GiftId, at: Size, kind: Size, cents: Int, is_to_buy: Bool = false }
 
 // One bag.

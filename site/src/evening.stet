@@ -1,14 +1,16 @@
 // Sharing out the donations so that the bags are worth about the same. Finding the most even split
-// is a hard problem, so this deals the things out and then trades between bags while that helps.
+// is a hard problem, so this deals the things out and then trades between bags while that helps:
+// first for evenness and variety together, and then for evenness alone.
 import ./bag { Layout }
-import ./board { Board, Hand, Thing }
+import ./board { Board, Hand, Thing, near_enough }
 import ./setup { Setup }
 
 // Two things of one kind in a bag count as much against it as a gap of this many cents, and two of
 // the very same gift count double. Without that, someone might get nothing but crosswords.
 const repeat_cents = 50
 
-// Trading stops after this many trades have been weighed, so that a large party stays quick.
+// Trading for variety stops after this many trades have been weighed, so that a large party stays
+// quick.
 const max_trades_weighed = 400_000
 
 // Gives out every spare thing that isn't pinned and that someone will take. No bag loses an
@@ -19,6 +21,7 @@ pub fn even_out(setup: Setup, layout: Layout) -> Layout {
 
   var effort = max_trades_weighed
   while effort > 0 and trade_all_round(edit board, edit effort) {}
+  close_gaps(edit board)
   board.layout()
 }
 
@@ -92,6 +95,65 @@ fn handfuls(giver: Hand, taker: Hand) -> List<Handful> {
   }
 
   found
+}
+
+// Goes on until no move or swap of one thing on the table would bring closer two bags that aren't
+// near enough. Each trade lowers the sum of the squares of the bags' values, so it comes to an end.
+fn close_gaps(edit board: Board) {
+  var offers = board.hands.map(singles)
+
+  // Two bags have no such trade unless one of them is waiting.
+  var waiting = board.positions()
+  while not waiting.is_empty() {
+    (full, thin, trade) = find_closer_trade(board, offers, waiting.remove(0)) else continue
+    for thing in trade.given { board.pass(thing, full, thin) }
+    for thing in trade.taken { board.pass(thing, thin, full) }
+    for at in [full, thin] {
+      offers[at] = singles(board.hands[at])
+      if not waiting.has(at) { waiting.push(at) }
+    }
+  }
+}
+
+// Nothing at all, and each different thing on the table that a bag could give, from the cheapest.
+fn singles(hand: Hand) -> List<Handful> {
+  things = hand.loose_counts().map(((thing, _)) => thing).filter(thing => not thing.is_to_buy)
+  [Handful { things: [], cents: 0 }]
+    + things.sorted_by(thing => thing.cents).map(thing => Handful { things: [thing], cents: thing.cents })
+}
+
+// The fuller bag, the thinner one and their trade, for the furthest bag that has one with this bag.
+fn find_closer_trade(board: Board, offers: [List<Handful>], at: Size) -> (Size, Size, Trade)? {
+  gaps = board.hands.map(hand => hand.cents - board.hands[at].cents)
+  far = board.positions().filter(other => gaps[other].abs() > near_enough)
+  for other in far.sorted_by(other => -gaps[other].abs()) {
+    (full, thin) = if gaps[other] > 0 { (other, at) } else { (at, other) }
+    trade = closest_trade(board.hands[full], board.hands[thin], offers[full], offers[thin])
+    if trade is some(found) { return (full, thin, found) }
+  }
+
+  none
+}
+
+// The trade that leaves the smallest gap, if any narrows it. Variety only breaks a tie.
+fn closest_trade(full: Hand, thin: Hand, offers: [Handful], returns: [Handful]) -> Trade? {
+  gap = full.cents - thin.cents
+  var best: Trade? = none, lowest = (gap, 0)
+  for given in offers {
+    if not given.things.all(thing => thin.takes(thing)) { continue }
+    for taken in returns[returns.partition_point(taken => taken.cents <= given.cents - gap)..] {
+      if taken.cents >= given.cents { break }
+      new_gap = (gap - 2 * (given.cents - taken.cents)).abs()
+      if new_gap > lowest.0 or not taken.things.all(thing => full.takes(thing)) { continue }
+      repeats = (added_repeats(full, given.things, taken.things) else continue)
+        + (added_repeats(thin, taken.things, given.things) else continue)
+      if (new_gap, repeats) < lowest {
+        (best, lowest) = (Trade { given: given.things, taken: taken.things }, (new_gap, repeats))
+      }
+    }
+  }
+
+  best
 }
 
 // How many more pairs of like things a bag would hold, or none if it would lose an essential.
