@@ -77,7 +77,8 @@ that fills the gap is still listed, and the bag says that it's over.
 - **Sharing out leaves no two bags over $1.00 apart if one move or swap would bring them closer.**
   That means moving one thing on the table, or swapping one for one. Declines, essentials, pins and
   packed bags come first, and variety comes after. A bag is valued with its essentials and pinned
-  purchases, and before the page lists any extras.
+  purchases, and before the page lists any extras. An essential that the page lists is always the
+  cheapest that suits that bag.
 
 ## What was really bought
 

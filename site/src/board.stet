@@ -21,6 +21,7 @@ pub type Hand {
 
 pub data Board {
   things: List<Thing>,
+  for_sale: List<Thing>,
   pile: List<Int>,  // How many of each thing are still to be given out.
   hands: List<Hand>,
   set_aside: List<Item>,
@@ -36,6 +37,9 @@ pub fn Board.new(setup: Setup, layout: Layout) -> Board {
 
   Board {
     things,
+    for_sale: things
+      .filter(thing => setup.gifts[thing.id].is_for_sale)
+      .map(thing => Thing { ..thing, is_to_buy: true }),
     pile: things.map(thing => layout.spare.count(item => item == Item { gift: thing.id })),
     hands: layout.bags.map(bag => Hand(setup, things, bag)),
     set_aside: pinned(layout.spare),
@@ -111,7 +115,7 @@ pub fn Hand.add(edit self, thing: Thing) {
   @tally(thing, 1)
 }
 
-fn Hand.remove(edit self, thing: Thing) {
+pub fn Hand.remove(edit self, thing: Thing) {
   _ = @loose.remove(@loose.find_last(thing) else panic("only a loose thing can be moved"))
   @tally(thing, -1)
 }

@@ -21,6 +21,7 @@ pub fn even_out(setup: Setup, layout: Layout) -> Layout {
 
   var effort = max_trades_weighed
   while effort > 0 and trade_all_round(edit board, edit effort) {}
+  buy_the_cheapest(edit board)
   close_gaps(edit board)
   board.layout()
 }
@@ -97,6 +98,20 @@ fn handfuls(giver: Hand, taker: Hand) -> List<Handful> {
   found
 }
 
+// A bag may have been traded a dearer essential to buy than it needs.
+fn buy_the_cheapest(edit board: Board) {
+  for edit hand in board.hands {
+    for thing in hand.loose.filter(thing => thing.is_to_buy) {
+      cheaper = board.for_sale.filter(other => {
+        other.kind == thing.kind and other.cents < thing.cents and hand.takes(other)
+      })
+
+      hand.add(cheaper.min_by(other => other.cents) else continue)
+      hand.remove(thing)
+    }
+  }
+}
+
 // Goes on until no move or swap of one thing on the table would bring closer two bags that aren't
 // near enough. Each trade lowers the sum of the squares of the bags' values, so it comes to an end.
 fn close_gaps(edit board: Board) {
@@ -118,8 +133,9 @@ fn close_gaps(edit board: Board) {
 // Nothing at all, and each different thing on the table that a bag could give, from the cheapest.
 fn singles(hand: Hand) -> List<Handful> {
   things = hand.loose_counts().map(((thing, _)) => thing).filter(thing => not thing.is_to_buy)
-  [Handful { things: [], cents: 0 }]
-    + things.sorted_by(thing => thing.cents).map(thing => Handful { things: [thing], cents: thing.cents })
+  [Handful { things: [], cents: 0 }] + things
+    .sorted_by(thing => thing.cents)
+    .map(thing => Handful { things: [thing], cents: thing.cents })
 }
 
 // The fuller bag, the thinner one and their trade, for the furthest bag that has one with this bag.

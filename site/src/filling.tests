@@ -162,6 +162,18 @@ test "each bag gets one donation, if giving both to one would fill no more gaps"
   expect contents(fill(socks_party(3))) == [[wool_socks, cotton_socks], [wool_socks]]
 }
 
+test "a dear essential that's traded gives way to a cheaper one, whatever the amount to stop at" {
+  var party = Setup { ..socks_party(8), stop_at: each(none, Budget(17), Budget(18)) }
+  slippers = GiftId(6)
+  party.gifts[slippers] = Gift { name: "Slippers", kind: socks, value: 9, donated: 2 }
+  party.gifts[wool_socks].donated = 0
+  party.gifts[brittle] = Gift { ..party.gifts[brittle], value: 10, donated: 1 }
+  party.people[bob].declines.push(:gift(brittle))
+
+  // Ann trades her Slippers for the Wool socks that were to buy for Bob.
+  expect contents(fill(party)) == [[cotton_socks, cotton_socks, brittle], [slippers, slippers]]
+}
+
 fn expect_most_gaps_filled(plan: Plan) {
   party = plan.setup
   empty = plan.bags.map(bag => Bag { owner: bag.owner, to_buy: pinned(bag.to_buy) })

@@ -19,13 +19,11 @@ pub fn top_up(plan: Plan) -> Plan {
   unlimited = add_extras(plan, plan.money_left(), none)
   if not unlimited.bags.any(bag => bag.is_over(plan.setup)) { return unlimited }
 
-  // Evening out may have traded a bag a dearer essential than it needs, so they're chosen again.
-  bare = plan.with_purchases(plan.layout().with_only_pinned_purchases())
-  limited = add_extras(bare, bare.money_left(), plan.setup.stop_at)
+  limited = add_extras(plan, plan.money_left(), plan.setup.stop_at)
   if limited.cost() <= unlimited.cost() { return limited }
 
   // Other gifts happen to fit the lower mark better, and would spend more.
-  add_extras(bare, unlimited.cost() - bare.cost(), plan.setup.stop_at)
+  add_extras(plan, unlimited.cost() - plan.cost(), plan.setup.stop_at)
 }
 
 // No bag is taken past `stop_at`, nor past the fullest, since that would only open a new gap.
@@ -34,9 +32,7 @@ fn add_extras(plan: Plan, allowance: Money, stop_at: Budget?) -> Plan {
   claim differ_only_in_purchases(result.bags, plan.bags)
 
   var board = Board(plan.setup, plan.layout()), money = allowance.units
-  for_sale = board.things
-    .filter(thing => thing.cents > 0 and plan.setup.gifts[thing.id].is_for_sale)
-    .map(thing => Thing { ..thing, is_to_buy: true })
+  for_sale = board.for_sale.filter(thing => thing.cents > 0)
   fullest = board.hands.map(hand => hand.cents).max() else return plan
   ceiling = if stop_at is some(amount) { min(amount.units, fullest) } else { fullest }
   level = reachable_level(board.hands, money, ceiling)

@@ -66,11 +66,3 @@ test "money that the amount saves on one bag doesn't become a dearer list for th
   expect top_up(Plan(party, layout)).bags.map(bag => gifts_in(bag.to_buy))
     == [[], [], [mint_tea], []]
 }
-
-test "a dear essential gives way to a cheaper one, if it would take the bag past the amount" {
-  (stop_at, expected) = each((Budget(11), wool_socks), (Budget(10), cotton_socks))
-  var party = Setup { ..small_party(), budget: 11, stop_at }
-  party.people.retain((who, _) => who == ann)
-  layout = Layout { bags: [Bag { owner: ann, to_buy: loose([mint_tea, wool_socks]) }] }
-  expect gifts_in(top_up(Plan(party, layout)).bags[0].to_buy) == [mint_tea, expected]
-}
