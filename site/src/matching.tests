@@ -2,7 +2,8 @@
 import test_tabs { BrowserTab, css }
 import ./setup { Money }
 import ./visits {
-  add_gift, bag_values, contents, enter, go_to, money_figures, set_budget, start_our_own,
+  add_gift, bag_values, contents, enter, go_to, listed, money_figures, set_budget, start_our_own,
+  stop_at,
 }
 
 with test_tabs
@@ -58,4 +59,39 @@ test "two people with two hundred cheap things come within a dollar" {
   enter(tab, "Ann would rather not get", "sweets")
   add_gifts(tab, [("Tea bag", "🍵 Tea", "100", "0.25"), ("Toffee", "🍬 Sweets", "100", "0.20")])
   expect values(tab).map(value => 22 <= value <= 23) == [true, true]
+}
+
+// Ann has two pairs of socks at $9, and Bob has one.
+fn socks_and_bookmarks() -> BrowserTab {
+  tab = start_our_own("Ann, Bob")
+  add_gifts(tab, [("Wool socks", "🧦 Socks", "3", "9")])
+  set_budget(tab, "100")
+  add_gifts(tab, [("Bookmark", "🎁 Other treats", "0", "0.50")])
+  tab
+}
+
+test "a cheap gift for sale doesn't keep the list from closing a gap" {
+  tab = socks_and_bookmarks()
+  expect bag_values(tab) == ["$18.00", "$18.00"] and money_figures(tab)[0] == "To buy $9.00"
+  expect contents(tab, "Bob") == ["Wool socks $9.00", "Wool socks to buy $9.00"]
+}
+
+test "the cheap gift is bought when the dear one would pass Stop at or the budget" {
+  tab = socks_and_bookmarks()
+  if each(true, false) { stop_at(tab, "15") } else { set_budget(tab, "5") }
+  expect contents(tab, "Bob") == ["Wool socks $9.00", "Bookmark × 6 to buy $3.00"]
+  expect money_figures(tab)[0] == "To buy $3.00"
+}
+
+test "three bags each get the socks that close their gap, and no bookmarks" {
+  tab = start_our_own("Ann, Bob, Cy, Dee")
+  add_gifts(tab, [
+    ("Wool socks", "🧦 Socks", "5", "9"),
+    ("Bookmark", "🎁 Other treats", "0", "0.25"),
+  ])
+  set_budget(tab, "100")
+  expect bag_values(tab) == ["$18.00", "$18.00", "$18.00", "$18.00"]
+  expect money_figures(tab) == ["To buy $27.00", "Left over $73.00"]
+  go_to(tab, "Shopping")
+  expect listed(tab) == ["Wool socks To even out For Bob, Cy, Dee 3 $9.00 $27.00"]
 }
