@@ -26,6 +26,7 @@ fn expect_shared_well(party: Setup) {
   plan = fill(party)
   model.expect_rules_kept(plan)
   model.expect_even(plan)
+  model.expect_topped_up(plan)
 }
 
 test "no move or swap would even out a crowded party's bags" (seed: u32, people: u8) {
@@ -333,6 +334,7 @@ test "an amount to stop at holds back the extras, and does nothing else" (seed: 
     for plan in [filled, set] {
       model.expect_rules_kept(plan)
       model.expect_stopped(plan)
+      model.expect_topped_up(plan)
     }
   }
 }

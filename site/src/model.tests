@@ -272,6 +272,50 @@ pub fn expect_even(plan: Plan) {
   }
 }
 
+// The most that extras could add to a bag without adding more than `room`, by trying every list.
+fn most_to_add(party: Setup, bag: Bag, room: Int) -> Int {
+  var totals = Set.of([0])
+  for id, gift in party.gifts {
+    if not gift.is_for_sale or is_declined(party, bag.owner, id) { continue }
+    allowed = 6 - bag.to_buy.count(item => item == Item { gift: id })
+    for total in copy totals {
+      for count in 1..=allowed {
+        if total + count * gift.value.units <= room { totals.add(total + count * gift.value.units) }
+      }
+    }
+  }
+
+  var most = 0
+  for total in totals { most = max(most, total) }
+  most
+}
+
+// Extras pass neither the mark nor six of a gift. If there's the money to bring every bag up to the
+// mark, a bag that's up to $100 short gets within a dollar of the most that it could.
+pub fn expect_topped_up(plan: Plan) {
+  party = plan.setup
+  bare = plan.bags.map(bag => before_extras(party, bag))
+  cents = bare.map(bag => cents_in(party, bag.items + bag.to_buy))
+  fullest = cents.max() else return
+  rooms = cents.map(held => max(min(fullest, party.stop_at?.units else fullest) - held, 0))
+  spent = party.receipts.values().sum(receipt => receipt.paid.units)
+  money = max(party.budget.units - spent, 0) - bare.sum(bag => cents_in(party, bag.to_buy))
+  is_enough = rooms.sum() <= money and not wants_money(plan)
+  for at, bag in plan.bags {
+    added = cents_in(party, bag.items + bag.to_buy) - cents[at]
+    expect added <= rooms[at]
+    for id, _ in party.gifts {
+      item = Item { gift: id }
+      expect bag.to_buy.count(other => other == item)
+        <= max(6, bare[at].to_buy.count(other => other == item))
+    }
+
+    if is_enough and rooms[at] <= 100_00 {
+      expect added >= most_to_add(party, bare[at], rooms[at]) - 100
+    }
+  }
+}
+
 // In a bag that's past the amount to stop at, the page has listed only what the bag can't do
 // without, and nothing cheaper would have done.
 pub fn expect_stopped(plan: Plan) {

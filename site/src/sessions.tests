@@ -244,6 +244,7 @@ fn sorted(items: [Item]) -> List<Item> { items.sorted_by(item => (item.gift, ite
 fn expect_best_around_settled(earlier: Plan, party: Setup) {
   plan = filling.fill(party, earlier.layout())
   model.expect_even(plan)
+  model.expect_topped_up(plan)
   bags = plan.bags.map(bag => Bag { ..bag, items: settled(bag), to_buy: pinned(bag.to_buy) })
   free = (
     plan.bags.filter(bag => not bag.is_packed).flat_map(bag => bag.items) + plan.spare
@@ -306,6 +307,7 @@ fn sit_through(seed: u32, steps: [Step]) {
     match step {
       :move(_, _) | :swap(_, _) => if after != plan {
         expect_only_carried(plan, trips_of(plan, step), after)
+        model.expect_topped_up(after)
       }
       :pack(_, _) | :reopen => {
         expect after.setup == plan.setup

@@ -1,7 +1,9 @@
+import random
 import ./bag { Bag, Layout }
 import ./helpers { ann, bob, brittle, cotton_socks, earl_grey, gifts_in, loose, mint_tea }
-import ./helpers { small_party, wool_socks }
-import ./setup { Budget, GiftId, Person, PersonId, Setup }
+import ./helpers { small_party, sweets, wool_socks }
+import ./model
+import ./setup { Budget, Gift, GiftId, Person, PersonId, Setup }
 
 // Nothing is essential, and only these gifts are for sale.
 fn party_selling(for_sale: [GiftId], budget: Budget) -> Setup {
@@ -65,4 +67,53 @@ test "money that the amount saves on one bag doesn't become a dearer list for th
   party.stop_at = 4
   expect top_up(Plan(party, layout)).bags.map(bag => gifts_in(bag.to_buy))
     == [[], [], [mint_tea], []]
+}
+
+// Each bag holds one donation of up to `most` cents. The shop has cheap gifts and dear ones, and
+// each person declines one of them or none.
+fn uneven_bags(seed: u32, most: Int) -> (Setup, Layout) {
+  var rng = random.new(seed), party = party_selling([], 0), layout = Layout {}
+  party.gifts.clear()
+  for at in 0..1 + rng.below(4) {
+    value = Money.units(rng.below([100, most / 4, most][rng.below(3)]))
+    party.gifts[GiftId(at)] = Gift { name: "Gift {at}", kind: sweets, value }
+  }
+
+  for at, owner in party.people.keys() {
+    id = GiftId(10 + at)
+    value = Money.units(rng.below(most))
+    party.gifts[id] = Gift {
+      name: "Gift {at}",
+      kind: sweets,
+      value,
+      donated: 1,
+      is_for_sale: false,
+    }
+
+    party.people[owner].declines = [:gift(GiftId(rng.below(8)))]
+    layout.bags.push(Bag { owner, items: loose([id]) })
+  }
+
+  (party, layout)
+}
+
+test "with just enough money or more, each bag gets near the most it could, at no extra cost" (
+  seed: u32,
+) {
+  set_time_limit(120s)
+  for most in [10_00, 30_00, 100_00, 250_00] {
+    (party, layout) = uneven_bags(seed, most)
+    values = layout.bags.map(bag => bag.value(party).units)
+    for mark in most / 8..=most by most / 8 {
+      needed = values.sum(value => max(min(mark, values.max() else 0) - value, 0))
+      for more in [0, most / 10, 3 * most] {
+        funded = Setup { ..party, budget: Money.units(needed + more) }
+        blank = top_up(Plan(funded, layout))
+        limited = top_up(Plan(Setup { ..funded, stop_at: Money.units(mark) }, layout))
+        model.expect_topped_up(blank)
+        model.expect_topped_up(limited)
+        model.expect_no_more_than(blank, limited)
+      }
+    }
+  }
 }
