@@ -79,6 +79,12 @@ that fills the gap is still listed, and the bag says that it's over.
   packed bags come first, and variety comes after. A bag is valued with its essentials and pinned
   purchases, and before the page lists any extras. An essential that the page lists is always the
   cheapest that suits that bag.
+- **With money enough, each bag comes within $1.00 of the most that extras could make it** without
+  passing the mark, which is the fullest bag, or Stop at if that's lower. The money is enough if it
+  covers the essentials and every bag's gap to the mark. This holds for a gap of up to $100. With
+  less money, the page aims in the same way for the highest mark that it can afford for all.
+- **Extras stop at six of one gift in a bag.** One that the page lists as an essential counts toward
+  the six, and a pinned one doesn't.
 
 ## What was really bought
 
@@ -212,6 +218,8 @@ pinned to buy for it. That just the first such spare is offered is only tested.
 - That what someone declined stays declined when a gift or a kind is removed.
 - That extras never take a bag past the fullest, or past Stop at, and that an essential which does
   pass that amount is the cheapest.
+- That with money enough, each bag is within $1.00 of the most that extras could make it, against a
+  search of every list.
 - That Stop at makes no difference to how the table is shared out, to the pinned purchases or to how
   many gaps are filled, and never makes the list cost more. Each is compared with a blank.
 - That a pinned purchase outlasts a changed entry while the rules allow it, and that ticking Packed
@@ -248,7 +256,6 @@ pinned to buy for it. That just the first such spare is offered is only tested.
 - A gift's form won't save or remove a gift that another window has changed since it was opened.
 - Sharing out holds a donation back only if no bag can take it, or a volunteer says so. If one large
   gift unbalances the bags, the page offers to keep it spare.
-- Extras stop at six of one gift in a bag.
 - A swap works out the shopping list again. Changing the people, the gifts or the essentials, or a
   budget that's too small for them, shares out afresh whatever isn't pinned or packed.
 - A packed bag may still have things bought for it. It loses its tick, with a notice, when they

@@ -1,6 +1,6 @@
 // Choosing extras to buy, which bring the thinner bags up toward the fullest.
-import ./bag { differ_only_in_purchases }
-import ./board { Board, Hand, Thing }
+import ./bag { Layout, differ_only_in_purchases }
+import ./board { Board, Hand, Thing, near_enough }
 import ./plan { Plan }
 import ./setup { Budget, Money }
 
@@ -9,6 +9,9 @@ const max_bought_alike = 6
 
 // Having a like thing already counts against a gift as much as missing the mark by this much.
 const repeat_cents = 50
+
+// Every total of extras up to this many cents is searched for a bag that's left short.
+const max_searched = 100_00
 
 // Adds to the shopping list with the money that's left, up to any amount to stop at. That amount
 // holds back only extras, since essentials come first, and it never makes the list cost more.
@@ -22,8 +25,23 @@ pub fn top_up(plan: Plan) -> Plan {
   limited = add_extras(plan, plan.money_left(), plan.setup.stop_at)
   if limited.cost() <= unlimited.cost() { return limited }
 
-  // Other gifts happen to fit the lower mark better, and would spend more.
+  // Other gifts happen to fit the lower mark better, and would spend more. If there's the money to
+  // reach that mark, both lists are near enough for every bag, so each gets the cheaper of its two.
+  if can_reach_stop(plan) {
+    var bags = copy limited.bags
+    for at, bag in unlimited.bags {
+      if bag.value(plan.setup) < bags[at].value(plan.setup) { bags[at] = bag }
+    }
+
+    return plan.with_purchases(Layout { bags })
+  }
+
   add_extras(plan, unlimited.cost() - plan.cost(), plan.setup.stop_at)
+}
+
+fn can_reach_stop(plan: Plan) -> Bool {
+  amount = plan.setup.stop_at else return false
+  plan.bags.sum(bag => max(amount - bag.value(plan.setup), 0)) <= plan.money_left()
 }
 
 // No bag is taken past `stop_at`, nor past the fullest, since that would only open a new gap.
@@ -38,10 +56,9 @@ fn add_extras(plan: Plan, allowance: Money, stop_at: Budget?) -> Plan {
   level = reachable_level(board.hands, money, ceiling)
 
   for edit hand in board.hands {
-    while best_fit(hand, for_sale, level - hand.cents) is some(thing) {
-      hand.add(thing)
-      money -= thing.cents
-    }
+    before = hand.cents
+    bring_up(edit hand, for_sale, level)
+    money -= hand.cents - before
   }
 
   spend_the_change(edit board, for_sale, money, ceiling)
@@ -67,6 +84,60 @@ fn choices(hand: Hand, for_sale: [Thing], room: Int) -> List<Thing> {
   for_sale.filter(thing => {
     thing.cents <= room and hand.takes(thing) and hand.bought(thing) < max_bought_alike
   })
+}
+
+// Choosing one gift at a time gives the most variety, but cheap ones may take the room that a dear
+// one needed. That's mended even when money is short, or a blank could cost less than an amount to
+// stop at has to.
+fn bring_up(edit hand: Hand, for_sale: [Thing], level: Int) {
+  bare = copy hand
+  add_best_fits(edit hand, for_sale, level)
+  room = min(level - bare.cents, max_searched)
+  better = list_above(bare, for_sale, hand.cents - bare.cents + near_enough, room) else return
+
+  hand = bare
+  for thing in better { hand.add(thing) }
+  add_best_fits(edit hand, for_sale, level)
+}
+
+// A list that costs more than `floor`, if there's one that fits the room. It's near enough to the
+// dearest that does.
+fn list_above(hand: Hand, for_sale: [Thing], floor: Int, room: Int) -> List<Thing>? {
+  if floor >= room { return none }
+
+  // For variety, each gift is tried once before any is tried again.
+  fitting = choices(hand, for_sale, room).sorted_by(thing => hand.likes(thing))
+  var candidates = List<Thing>()
+  for count in 1..=max_bought_alike {
+    candidates += fitting.filter(thing => {
+      count * thing.cents <= room and hand.bought(thing) + count <= max_bought_alike
+    })
+  }
+
+  // Each total that can be made, and the last thing in the first list that made it.
+  var totals: List<Int> = [0], last = List<Thing?>.filled(room + 1, none), best = 0
+  for thing in candidates {
+    if best > floor and room - best <= near_enough { break }
+    for at in 0..totals.size {
+      total = totals[at] + thing.cents
+      if total > room or last[total] is not none { continue }
+      totals.push(total)
+      (last[total], best) = (thing, max(best, total))
+    }
+  }
+
+  if best <= floor { return none }
+  var list = List<Thing>()
+  while last[best] is some(thing) {
+    list.push(thing)
+    best -= thing.cents
+  }
+
+  list
+}
+
+fn add_best_fits(edit hand: Hand, for_sale: [Thing], level: Int) {
+  while best_fit(hand, for_sale, level - hand.cents) is some(thing) { hand.add(thing) }
 }
 
 // Looks one gift ahead, so that $6 of room gets two at $3 and not one at $4.

@@ -97,10 +97,7 @@ fn uneven_bags(seed: u32, most: Int) -> (Setup, Layout) {
   (party, layout)
 }
 
-test "with just enough money or more, each bag gets near the most it could, at no extra cost" (
-  seed: u32,
-) {
-  set_time_limit(120s)
+fn expect_near_the_most(seed: u32) {
   for most in [10_00, 30_00, 100_00, 250_00] {
     (party, layout) = uneven_bags(seed, most)
     values = layout.bags.map(bag => bag.value(party).units)
@@ -116,4 +113,23 @@ test "with just enough money or more, each bag gets near the most it could, at n
       }
     }
   }
+}
+
+test "with just enough money or more, each bag gets near the most it could, at no extra cost" (
+  seed: u32,
+) {
+  set_time_limit(120s)
+  expect_near_the_most(seed)
+}
+
+test "that holds when the gifts that fit the amount best would cost more than a blank's" {
+  expect_near_the_most(655860)
+}
+
+test "a bag that's more than $100 short gets at least what a gap of $100 would" {
+  var party = party_selling([brittle, cotton_socks], 500)
+  party.gifts[wool_socks].value = 150
+  party.gifts[cotton_socks].value = 100
+  party.gifts[brittle].value = 10
+  expect topped_up(party)[2] == [cotton_socks] + List.filled(5, brittle)
 }
