@@ -1,5 +1,5 @@
 // Filling the bags, from start to finish.
-import ./bag { Bag, Layout, differ_only_in_purchases, pinned, pins }
+import ./bag { Bag, Layout, count_of_kind, differ_only_in_purchases, pinned, pins }
 import ./essentials
 import ./evening
 import ./plan { Plan }
@@ -35,6 +35,9 @@ pub fn fill(setup: Setup, earlier: Layout = Layout {}) -> Plan {
 pub fn refill(plan: Plan, setup: Setup) -> Plan {
   claim identical(result.setup, setup)
   claim stock.keeps_settled(setup, plan.layout(), result.bags, result.spare)
+  claim if needs_no_shop(plan) and differ_only_in_shop(plan.setup, setup) {
+    spending.has_same_table(result, plan)
+  }
 
   layout = plan.layout()
   if not have_same_facts(plan.setup, setup) { return fill(setup, layout) }
@@ -47,6 +50,30 @@ pub fn refill(plan: Plan, setup: Setup) -> Plan {
 
   proof stock.unmoved_is_kept(setup, layout, unmoved.bags, unmoved.spare)
   unmoved
+}
+
+// Whether every bag has its essentials on the table.
+spec fn needs_no_shop(plan: Plan) -> Bool {
+  every bag in plan.bags {
+    every id, _ in plan.setup.kinds {
+      count_of_kind(plan.setup, bag.items, id) >= plan.setup.needed(bag.owner, id)
+    }
+  }
+}
+
+// Whether all that's new is which gifts are for sale, and gifts that only a shop has.
+spec fn differ_only_in_shop(was: Setup, now: Setup) -> Bool {
+  identical(now, Setup { ..was, gifts: now.gifts }) and every id: GiftId {
+    if is_on_table(was, id) or is_on_table(now, id) {
+      was.gifts.has(id)
+        and now.gifts.has(id)
+        and now.gifts[id] == Gift { ..was.gifts[id], is_for_sale: now.gifts[id].is_for_sale }
+    }
+  }
+}
+
+spec fn is_on_table(setup: Setup, id: GiftId) -> Bool {
+  setup.gifts.get(id) is some(gift) and gift.donated + setup.count_bought(id) > 0
 }
 
 // Leaves the things on the table where they are, and works out the shopping list afresh.

@@ -10,7 +10,7 @@ import ./moves { Pick, Place }
 import ./plan { Plan }
 import ./purchases
 import ./roster
-import ./setup { Budget, GiftId, KindId, Money, PersonId, Receipt, Setup }
+import ./setup { Budget, Gift, GiftId, KindId, Money, PersonId, Receipt, Setup }
 import ./spending
 import ./spending_model
 import ./tally
@@ -415,4 +415,90 @@ test "the most gaps are filled when packed bags have to be opened" (seed: u32, p
     for turn, change in [Entry.add_person, entry] { make_entry(edit party, change, turn) }
     expect_best_around_settled(plan, party)
   }
+}
+
+// A sitting that ends by ticking off the whole list. The shop has a plain gift of each kind.
+fn finished_plan(seed: u32) -> Plan {
+  var party = model.party_from(Sketch { ..model.busy_sketch(seed), dollars: 200 })
+  for id in party.kinds.keys() {
+    party.gifts[GiftId(50 + Int(id))] = Gift { name: "Gift #05{Int(id)}", kind: id, value: 2 }
+  }
+
+  var plan = filling.fill(party)
+  for turn, step in warm_up(seed) { plan = take_step(plan, step, turn) }
+  for row in purchases.list(plan) { plan = purchases.mark_bought(plan, row.gift) }
+  plan
+}
+
+test "an empty kind that isn't essential changes nothing, at any point in a sitting" (
+  seed: u32,
+  steps: List<Step>,
+) {
+  set_time_limit(120s)
+  var plan = filling.fill(model.party_from(model.busy_sketch(seed)))
+  for turn, step in warm_up(seed) + steps.first_items(4) {
+    plan = take_step(plan, step, turn)
+    var party = copy plan.setup
+    catalog.add_kind(edit party, "Books")
+    added = filling.refill(plan, party)
+    catalog.remove_kind(edit party, party.kinds.key_at(3))
+    for after in [added, filling.refill(added, party)] {
+      expect_same_things(plan, after)
+      expect_only_carried(plan, [], after)
+    }
+  }
+}
+
+// A change to what's for sale. All but the first are to gifts that only a shop has.
+type ShopChange =
+  | flip(gift: u8)
+  | add(GiftSketch)
+  | change(gift: u8, to: GiftSketch)
+  | remove(gift: u8)
+
+fn change_shop(edit party: Setup, change: ShopChange, turn: Int) {
+  unstocked = party.gifts.keys().filter(id => model.stock(party, id) == 0)
+  match change {
+    :flip(pick) => {
+      edit gift = party.gifts[one_of(party.gifts.keys(), pick) else return]
+      gift.is_for_sale = not gift.is_for_sale
+    }
+    :add(gift) => catalog.save_gift(edit party, none, shop_gift(gift, turn))
+    :change(pick, gift) =>
+      catalog.save_gift(edit party, one_of(unstocked, pick), shop_gift(gift, turn))
+    :remove(pick) => _ = catalog.remove_gift(edit party, one_of(unstocked, pick) else return)
+  }
+}
+
+fn shop_gift(sketch: GiftSketch, turn: Int) -> Gift {
+  Gift { ..model.gift_from(sketch, 100 + turn), donated: 0 }
+}
+
+test "with the essentials on the table, what's for sale changes only the list, as a swap does" (
+  seed: u32,
+  changes: List<ShopChange>,
+) {
+  set_time_limit(120s)
+  var plan = finished_plan(seed)
+  if model.count_missing(plan.setup, plan.bags) > 0 { return }
+  for turn, change in changes.first_items(6) {
+    var party = copy plan.setup
+    change_shop(edit party, change, turn)
+    after = filling.refill(plan, party)
+    model.expect_rules_kept(after)
+    expect_only_carried(plan, [], after)
+    expect_settled_kept(plan, after)
+
+    // A new name alone leaves the list as it was.
+    if lists_of(after) != lists_of(plan) or (change is not :change(_, _) and party != plan.setup) {
+      expect lists_of(after) == lists_of(filling.shop_again(party, plan.layout()))
+    }
+
+    plan = after
+  }
+}
+
+test "most finished plans do have their essentials on the table" {
+  plans = List.filled_by(100, seed => finished_plan(u32(seed)))
+  expect plans.count(plan => model.count_missing(plan.setup, plan.bags) == 0) > 50
 }
