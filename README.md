@@ -86,6 +86,18 @@ that fills the gap is still listed, and the bag says that it's over.
 - **Extras stop at six of one gift in a bag.** One that the page lists as an essential counts toward
   the six, and a pinned one doesn't.
 
+## What leaves the bags alone
+
+- **Adding or removing a kind that has no gifts and isn't essential** changes neither the bags nor
+  the list.
+- **Once every bag has its essentials on the table, what's for sale moves nothing,** and only works
+  out the list again, as a swap does. That means changing just whether we could buy more of a gift,
+  or adding, changing or removing one of which none was donated or bought. A new name or contents
+  that changes nobody's declines leaves the list alone too.
+- **Declines come before both.** Someone who declined a gift or a kind goes on declining its name
+  once it's removed. If that name is found in something in their own bag, the bags are shared out
+  afresh. If it's only in something to buy for them, that comes off the list.
+
 ## What was really bought
 
 - **Record a purchase** takes any gift that's been entered, a count from 1 to 999, the total paid
@@ -186,6 +198,9 @@ means donated or already bought, and not about things still to buy.
 - **Correcting a purchase, or Sold out, changes no bag's things or tick,** nor what's spare.
 - **Setting, changing or clearing Stop at changes no bag's things or tick,** nor what's spare, nor
   Spent, nor anything else that was entered.
+- **Once every bag has its essentials on the table, changing only what's for sale changes no bag's
+  things or tick,** nor what's spare. Removing a gift that someone declined from the list rewords
+  their decline too, so that case is only tested.
 - **Renaming a kind lets nothing into a bag** that was kept out of it, on the table or to buy.
 - **When a gift is edited, the page finds everyone it can newly go to,** and nobody else. Showing
   their names is only tested.
@@ -226,6 +241,8 @@ pinned to buy for it. That just the first such spare is offered is only tested.
   or opening a saved plan leaves the shopping list as it was.
 - That recording and Sold out leave the rest of the list alone, add no extras and drop only what has
   to go, and what their notice says. That a new payer leaves the list alone.
+- That an empty kind changes neither the bags nor the list, and that a change to what's for sale
+  gives the list that a swap would.
 - That changing the people leaves what was spent alone.
 - Reading a budget, Stop at or a purchase as it was typed, and turning an older plan's counts into
   purchases.
@@ -257,7 +274,8 @@ pinned to buy for it. That just the first such spare is offered is only tested.
 - Sharing out holds a donation back only if no bag can take it, or a volunteer says so. If one large
   gift unbalances the bags, the page offers to keep it spare.
 - A swap works out the shopping list again. Changing the people, the gifts or the essentials, or a
-  budget that's too small for them, shares out afresh whatever isn't pinned or packed.
+  budget that's too small for them, shares out afresh whatever isn't pinned or packed, apart from
+  the changes under "What leaves the bags alone".
 - A packed bag may still have things bought for it. It loses its tick, with a notice, when they
   arrive or when something has to come out. If a changed entry is why, the rest of that bag is
   shared out again, apart from its pins.
@@ -275,7 +293,7 @@ It's all in site/src, with each file's tests and styles beside it.
 |-|-|
 | What's entered | setup, setup_v1, words, budget_text, roster, catalog, example |
 | The proved rules | bag, plan, stock, settled, shopping |
-| Their longer proofs | plan_proofs, moves_proofs, catalog_proofs, spending_proofs |
+| Their longer proofs | plan_proofs, moves_proofs, catalog_proofs, spending_proofs, filling_proofs |
 | Proposing a good plan | filling, which runs essentials, evening and top_up on a board |
 | What was really bought | spending, arrival, payers |
 | Changes by hand, and figures | moves, purchases, standout, tally, wording |

@@ -1,5 +1,5 @@
 // Filling the bags, from start to finish.
-import ./bag { Bag, Layout, count_of_kind, differ_only_in_purchases, pinned, pins }
+import ./bag { Bag, Layout, copies, count_of_kind, differ_only_in_purchases, pinned, pins }
 import ./essentials
 import ./evening
 import ./plan { Plan }
@@ -9,6 +9,8 @@ import ./spending
 import ./stock
 import ./tally
 import ./top_up
+
+part filling_proofs
 
 // Fills the bags afresh, except that what's pinned or packed in `earlier` stays where it is, if it
 // still can.
@@ -40,7 +42,7 @@ pub fn refill(plan: Plan, setup: Setup) -> Plan {
   }
 
   layout = plan.layout()
-  if not have_same_facts(plan.setup, setup) { return fill(setup, layout) }
+  if not have_same_facts(plan.setup, setup) { return follow_new_facts(plan, setup) }
   prove stock.fits(setup, layout)
 
   is_same_budget = setup.budget == plan.setup.budget
@@ -52,28 +54,85 @@ pub fn refill(plan: Plan, setup: Setup) -> Plan {
   unmoved
 }
 
-// Whether every bag has its essentials on the table.
-spec fn needs_no_shop(plan: Plan) -> Bool {
-  every bag in plan.bags {
-    every id, _ in plan.setup.kinds {
-      count_of_kind(plan.setup, bag.items, id) >= plan.setup.needed(bag.owner, id)
-    }
+// A kind that's empty and isn't essential makes no difference to the bags. Nor does what's for sale
+// make any to the table, once no bag depends on the shop for an essential.
+fn follow_new_facts(plan: Plan, setup: Setup) -> Plan {
+  claim identical(result.setup, setup)
+  claim stock.keeps_settled(setup, plan.layout(), result.bags, result.spare)
+  claim if needs_no_shop(plan) and differ_only_in_shop(plan.setup, setup) {
+    spending.has_same_table(result, plan)
   }
+
+  layout = plan.layout()
+  is_idle_kind = differ_in_idle_kinds(plan.setup, setup)
+  is_shop = setup.kinds == plan.setup.kinds and has_essentials_on_table(plan)
+  if not (is_idle_kind or is_shop) or not can_table_stay(plan, setup) { return fill(setup, layout) }
+
+  prove stock.fits(setup, layout)
+  unmoved = if is_shop { shop_again(setup, layout) } else { Plan(setup, layout) }
+  proof stock.unmoved_is_kept(setup, layout, unmoved.bags, unmoved.spare)
+  proof accounts_for_every_id(plan)
+  proof accounts_for_every_id(unmoved)
+  unmoved
 }
 
-// Whether all that's new is which gifts are for sale, and gifts that only a shop has.
-spec fn differ_only_in_shop(was: Setup, now: Setup) -> Bool {
-  identical(now, Setup { ..was, gifts: now.gifts }) and every id: GiftId {
-    if is_on_table(was, id) or is_on_table(now, id) {
-      was.gifts.has(id)
-        and now.gifts.has(id)
-        and now.gifts[id] == Gift { ..was.gifts[id], is_for_sale: now.gifts[id].is_for_sale }
-    }
-  }
+// Whether kinds have come or gone, but no gift and no essential has.
+fn differ_in_idle_kinds(was: Setup, now: Setup) -> Bool {
+  now.kinds.size != was.kinds.size
+    and now.gifts == was.gifts
+    and now.kinds.filter((_, kind) => kind.per_bag > 0)
+      == was.kinds.filter((_, kind) => kind.per_bag > 0)
 }
 
-spec fn is_on_table(setup: Setup, id: GiftId) -> Bool {
-  setup.gifts.get(id) is some(gift) and gift.donated + setup.count_bought(id) > 0
+fn has_essentials_on_table(plan: Plan) -> Bool {
+  claim if needs_no_shop(plan) { result }
+
+  plan.bags.all(bag => {
+    on_hand = Bag { ..bag, to_buy: [] }
+    plan.setup.kinds.all((id, _) => on_hand.shortfall(plan.setup, id) <= 0)
+  })
+}
+
+// Whether the same things are on the table, for the same people and with the same money.
+fn can_table_stay(plan: Plan, now: Setup) -> Bool {
+  claim if result {
+    stock.fits(now, plan.layout()) and has_same_stock(plan.setup, now)
+  }
+
+  claim if differ_only_in_shop(plan.setup, now) { result }
+
+  was = plan.setup
+  proof accounts_for_every_id(plan)
+  proof shop_changes_no_taste(plan, now)
+
+  // Someone who declined a gift or a kind declines its name once it's removed. That's no reason to
+  // share out again, unless the name is found in their own bag.
+  is_removal = now.gifts.size < was.gifts.size or now.kinds.size < was.kinds.size
+  now.budget == was.budget
+    and now.people.keys() == was.people.keys()
+    and (is_removal or now.people == was.people)
+    and is_stock_in(was, now)
+    and is_stock_in(now, was)
+    and plan.bags.all(bag => bag.items.all(item => now.suits(bag.owner, item.gift)))
+}
+
+// Whether `other` has just as many of each gift that's on the table, the same but for being for
+// sale.
+fn is_stock_in(setup: Setup, other: Setup) -> Bool {
+  claim result == every id: GiftId {
+    if is_on_table(setup, id) {
+      other.gifts.has(id)
+        and other.gifts[id] == Gift { ..setup.gifts[id], is_for_sale: other.gifts[id].is_for_sale }
+        and other.count_bought(id) == setup.count_bought(id)
+    }
+  }
+
+  setup.gifts.all((id, gift) => {
+    setup.stock(id) == 0
+      or (other.gifts.get(id) is some(same)
+        and same == Gift { ..gift, is_for_sale: same.is_for_sale }
+        and other.bought(id) == setup.bought(id))
+  })
 }
 
 // Leaves the things on the table where they are, and works out the shopping list afresh.
