@@ -1,6 +1,6 @@
 import test_tabs { BrowserTab, css, open_tab, role }
 import ./helpers
-import ./visits { add_gift, contents, enter, go_to, open_with, remarks, tea_party }
+import ./visits { add_gift, contents, enter, go_to, open_with, remarks, start_our_own, tea_party }
 
 with test_tabs
 
@@ -256,4 +256,42 @@ test "a sugar-free gift that's chosen from the list is just that gift" {
   tab.type("Mei would rather not get", "Sugar-free")
   tab.click(role(:option, "Sugar-free mints"))
   expect remarks(tab, "Mei") == ["Won’t get: Sugar-free mints"]
+}
+
+test "“chess” and “ties” rule out chess and ties, and not peaches or specialty tea" {
+  set_time_limit(120s)
+  tab = start_our_own("Ann, Bob")
+  enter(tab, "Ann would rather not get", "chess")
+  enter(tab, "Bob would rather not get", "ties")
+  go_to(tab, "Gifts")
+  tab.click("Add gifts")
+  add_gift(tab, "Specialty tea", "🍵 Tea", "2", "4")
+  add_gift(tab, "Dried peaches", "🍬 Sweets", "2", "3")
+  tab.click("Close")
+  go_to(tab, "Bags")
+  for (name, word) in [("Ann", "chess"), ("Bob", "ties")] {
+    expect contents(tab, name) == ["Specialty tea $4.00", "Dried peaches $3.00"]
+    expect tab.has_text(css(".bag", showing: name), "Check by hand: no gift mentions “{word}”")
+  }
+
+  go_to(tab, "People")
+  enter(tab, "Add names", "Cy, Dee")
+  enter(tab, "Cy would rather not get", "pies")
+  enter(tab, "Dee would rather not get", "candies")
+  go_to(tab, "Gifts")
+  tab.click("Add gifts")
+  for name in [
+    "Chess set", "Chestnuts", "Bow tie", "Party mix", "Mince pie", "Puppy calendar", "Candy canes",
+  ] {
+    add_gift(tab, name, "🎁 Other treats", "1", "3")
+  }
+
+  tab.click("Close")
+  go_to(tab, "People")
+  expect ["Ann", "Bob", "Cy", "Dee"].flat_map(name => remarks(tab, name)) == [
+    "Won’t get: Chess set",
+    "Won’t get: Bow tie",
+    "Won’t get: Mince pie",
+    "Won’t get: Candy canes",
+  ]
 }
