@@ -143,6 +143,43 @@ test "a plural isn't cut down to a part of some other word" (field: Field) {
   expect is_given(field, "Papyrus cards", "pies") and is_given(field, "Sugar mice", "gas")
 }
 
+// Letters that are in none of the endings, nor in anything else that's written about the mint tea.
+const stem_letters = "bdgjlpvwя"
+
+fn stem_from(first: u8, others: [u8]) -> Text { letters_from([first] + others, stem_letters) }
+
+test "a word that ends in “ss” is never a plural, whether it's declined or written" (
+  field: Field,
+  first: u8,
+  others: List<u8>,
+  around: Around,
+) {
+  stem = stem_from(first, others)
+  opening = each("", "red ")
+  declined = "{opening}{stem}ess"
+  expect is_given(field, around.bury("{opening}{stem}es", alphabet: stem_letters), declined)
+  expect not is_given(field, declined, declined) and not is_given(field, "{declined}es", declined)
+
+  // A short word is found at the end of a longer one's plural, which this isn't.
+  expect is_given(field, "o{stem_from(first, [])}ss", "{stem_from(first, [])}s")
+}
+
+test "a word that ends in “ies” is the plural of one in “y”, unless it has just four letters" (
+  field: Field,
+  first: u8,
+  others: List<u8>,
+  around: Around,
+) {
+  stem = stem_from(first, others)
+  opening = each("", "red ", "red-")
+  declined = "{opening}{stem}ies"
+  for written in ["{opening}{stem}y", "o{opening}{stem}y"] {
+    expect is_given(field, around.put(written), declined) == others.is_empty()
+  }
+
+  expect not is_given(field, around.put("{opening}{stem}ie"), declined)
+}
+
 test "no marks hide a phrase" (field: Field, written: Around, typed: Around) {
   phrase = "{written.put("Dark")} {written.put("chocolate")}"
   expect not is_given(field, phrase, typed.put("dark chocolate"))
