@@ -41,6 +41,10 @@ that fills the gap is still listed, and the bag says that it's over.
 - **A word is looked for in a gift's name, its contents and its kind's name,** and no mark beside it
   hides it, there or in the entry. It's found in the singular or the plural. Odd plurals, such as
   "scarves", come from a short list in words.stet.
+- **A singular or plural is a guess, and can rule out too much.** "News" rules out "New Year cards".
+  But a word that ends in "ss" is never a plural, and a four-letter word that ends in "ies" loses
+  only its "s", even at the end of a phrase. So "chess" leaves peaches alone, and "ties" finds "Bow
+  tie" but not "Party mix".
 - **A word of three letters or more is found anywhere in a longer word,** so "nuts" rules out
   "Peanutbutter cups", and "Five-minute puzzles" too. A phrase may begin and end inside words. A
   shorter word is found only at either end, as is a two-letter singular. A three-letter word is never
@@ -70,7 +74,8 @@ that fills the gap is still listed, and the bag says that it's over.
 - **A saved plan follows these rules when it's opened.** What has to come out of a bag becomes
   spare, and a packed bag loses its tick, with the usual "Please repack" notice. That goes for a
   plan from the browser, a file or another window. The browser's plan gives the notice again at each
-  reload, until something is changed.
+  reload, until something is changed. A gift that an older page ruled out by mistake stays where it
+  was, but an essential that can now be bought is listed.
 
 ## How well the bags match
 
@@ -158,7 +163,7 @@ ends.
 
 The rules about typed words share one gap. They're proved of whatever the page's word search finds,
 but **the search itself is only tested,** and so is splitting an entry into words. The search can
-miss a gift that's worded differently, and can find a word that isn't there (see REVIEWS.md).
+miss a gift that's worded differently, and a guess at a singular or plural can find too much.
 
 - **Nobody's bag contains something they have declined,** whether it's donated or still to buy. The
   page can't know of an ingredient that nobody entered.

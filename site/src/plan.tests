@@ -1,5 +1,5 @@
 import ./filling
-import ./helpers { cotton_socks }
+import ./helpers { ann, bob, cotton_socks, loose, mint_tea, small_party, socks }
 import ./model
 import ./purchases
 import ./visits { tea_party }
@@ -46,4 +46,20 @@ test "an older plan may have bought more, and spent more, than can be typed" {
   expect plan.setup.receipts.values()
     == [Receipt { gift: GiftId(1), count: 1200, paid: 11_999_988, payer: "Committee" }]
   expect plan.spare.size == 1200 and json.try_decode<Plan>(json.encode(plan)) == plan
+}
+
+test "a plan that was saved when a word ruled out too much opens with nothing moved" {
+  (budget, listed) = each((0, 0), (3, 1))
+  var party = Setup { ..small_party(), budget: Money.units(budget * 100) }
+  party.people.retain((who, _) => who == ann or who == bob)
+  party.people[bob].declines = [:word("ties"), :word("caffeine")]
+  party.kinds[socks].per_bag = 0
+  party.gifts[mint_tea].name = "Specialty tea"
+  party.gifts[mint_tea].donated = 2
+  packed = Bag { owner: ann, items: loose([mint_tea, mint_tea]), is_packed: true }
+  saved = Saved { setup: party, layout: Layout { bags: [packed, Bag { owner: bob }] } }
+
+  // Bob's essential can now be bought, so it has to be listed if there's the money.
+  plan = json.decode<Plan>(json.encode(saved))
+  expect plan.bags == [packed, Bag { owner: bob, to_buy: loose(List.filled(listed, mint_tea)) }]
 }

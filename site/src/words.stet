@@ -114,7 +114,9 @@ pub fn mentions(text: Str, word: Str) -> Bool {
     if not folded.contains(form.cut(' ').0) { return false }
     rest = without_free(text, form)
     if is_long(sought) and is_long(form) { return rest.contains(form) }
-    rest.contains(" {form}") or rest.contains("{form} ") or rest.contains("{form}s ")
+    rest.contains(" {form}")
+      or rest.contains("{form} ")
+      or (not form.ends_with("s") and rest.contains("{form}s "))
   })
 }
 
@@ -173,7 +175,7 @@ fn plain_name(name: Str) -> Text {
   kept.join(" ")
 }
 
-// The word, and guesses at its other number. A wrong guess, such as "cooky", finds nothing.
+// The word, and guesses at its other number. A wrong guess, such as "cooky", seldom finds anything.
 fn forms_of(word: Str) -> List<Text> {
   var forms: List<Text> = [word]
   for (one, many) in plurals {
@@ -183,8 +185,13 @@ fn forms_of(word: Str) -> List<Text> {
 
   // "Fry" has a plural, but "gas" isn't one.
   if word.size < 3 or (word.size == 3 and not word.ends_with("y")) { return forms }
+
+  // Nor is "chess", and "ties" isn't the plural of "ty".
+  if word.ends_with("ss") { return forms }
   for (ending, other) in endings {
-    if word.strip_suffix(ending) is some(stem) { forms.push("{stem}{other}") }
+    stem = word.strip_suffix(ending) else continue
+    (_, last) = unicode.split_suffix_where(stem, c => c != ' ')
+    if ending == "s" or last.char_count() != 1 { forms.push("{stem}{other}") }
   }
 
   forms
