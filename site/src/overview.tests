@@ -1,4 +1,4 @@
-import test_tabs { css, open_blank_tab, open_tab }
+import test_tabs { BrowserTab, css, open_blank_tab, open_tab }
 import ./helpers { cotton_socks, socks, wool_socks }
 import ./setup { Receipt, Setup }
 import ./visits {
@@ -75,6 +75,27 @@ test "a budget that's refused says what to enter, until one is taken" {
   expect tab.value("Budget") == "50.00" and tab.is_disabled("Undo")
   set_budget(tab, "60")
   expect tab.count(css(".budget [role=alert]")) == 0
+}
+
+fn refusals(tab: BrowserTab) -> Int { tab.count(css(".budget [role=alert]")) }
+
+test "Undo takes away the refusal of an amount to stop at" {
+  tab = open_tab("/")
+  for typed in ["22", "abc"] { enter(tab, "Stop at", typed) }
+  expect refusals(tab) == 1
+  tab.click("Undo")
+  expect tab.value("Stop at") == "" and refusals(tab) == 0
+}
+
+test "Undo and Redo take away the refusal of a budget" {
+  tab = open_tab("/")
+  for typed in ["60", "abc"] { set_budget(tab, typed) }
+  tab.click("Undo")
+  expect tab.value("Budget") == "50.00" and refusals(tab) == 0
+  set_budget(tab, "abc")
+  expect refusals(tab) == 1
+  tab.click("Redo")
+  expect tab.value("Budget") == "60.00" and refusals(tab) == 0
 }
 
 // What a budget comes to in a browser that's set to a language, with or without a dollar sign.
