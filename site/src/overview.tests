@@ -98,6 +98,33 @@ test "Undo and Redo take away the refusal of a budget" {
   expect tab.value("Budget") == "60.00" and refusals(tab) == 0
 }
 
+// What may follow a refusal.
+type Sequel = undo | undo_and_redo | other_window | other_field | tick | retyping | enter_again
+
+test "a refusal goes when the plan changes in any way, or the amount is entered again" {
+  set_time_limit(120s)
+  (field, other) = each(("Budget", "Stop at"), ("Stop at", "Budget"))
+  tab = open_with(tea_party())
+  enter(tab, field, "30")
+  for sequel in Sequel.all {
+    // The last change isn't to this field, so taking it back leaves the amount as it is.
+    tab.click("Ann’s bag is packed")
+    enter(tab, field, "abc")
+    expect refusals(tab) == 1
+    match sequel {
+      :undo => tab.click("Undo")
+      :undo_and_redo => for button in ["Undo", "Redo"] { tab.click(button) }
+      :other_window => enter(open_tab("/"), field, "31")
+      :other_field => enter(tab, other, "40")
+      :tick => tab.click("Bob’s bag is packed")
+      :retyping => enter(tab, field, tab.value(field))
+      :enter_again => tab.press("enter")
+    }
+
+    expect (sequel, refusals(tab)) == (sequel, 0)
+  }
+}
+
 // What a budget comes to in a browser that's set to a language, with or without a dollar sign.
 fn expect_read_as(language: Str, spellings: [(Str, Str)]) {
   sign = each("", "$", " $ ")
