@@ -25,10 +25,11 @@ someone else to open. There's no server. It's written in Stet, whose pages are e
 
 ## Open question
 
-**Should Stop at hold back an essential?** Its ticket says to list nothing that takes a bag past the
-amount, and doesn't mention essentials. But it's a standing rule that they're bought first, and go
-unbought only for want of money. Where the two clash the page keeps that rule, so the cheapest gift
-that fills the gap is still listed, and the bag says that it's over.
+**Should a refused amount stay in its field?** The owner asks that a refusal go once its field shows
+the plan's amount again. But Budget and Stop at have always put that amount back the moment that
+they refuse something, so taken to the letter, no refusal would ever be seen. The page still puts it
+back, and shows the refusal until the plan changes in any way, as by Undo, Redo or another window,
+or until Enter is pressed in that field again.
 
 ## What someone declines
 
@@ -145,7 +146,7 @@ that fills the gap is still listed, and the bag says that it's over.
   An older version of the page ignores it, and loses it if it saves.
 - **When the list is worked out, no extra takes a bag past it,** counting what's on the table and
   what's to buy, by worth. Reaching it exactly is fine, and money that isn't needed is left over.
-- **A missing essential is still bought,** even past the amount. It's the cheapest that suits.
+- **It never holds back an essential.** The cheapest that suits is listed, even past the amount.
 - **It's never a reason to buy more.** The list never costs more than it would with a blank, and an
   amount that no bag would pass gives the very same list.
 - **Setting, changing or clearing it works out the list again,** as a swap does, and is one step to

@@ -90,6 +90,13 @@ pub view BudgetField() {
   var is_stop_refused = false
   live spent = party.setup.spent()
 
+  // A refusal is about the last entry, and is out of date once anything else has happened.
+  task forget_refusals {
+    restart on party.plan
+
+    (@is_refused, @is_stop_refused) = (false, false)
+  }
+
   fn set_budget(typed: Str) {
     budget = budget_text.read(typed, has_decimal_comma())
     @is_refused = budget is none
@@ -103,8 +110,18 @@ pub view BudgetField() {
   }
 
   <div class="budget">
-    <AmountField label="Budget" amount={party.setup.budget} on.change={set_budget(value)}/>
-    <AmountField label="Stop at" amount={party.setup.stop_at} on.change={set_stop_at(value)}/>
+    <AmountField
+      label="Budget"
+      amount={party.setup.budget}
+      on.change={set_budget(value)}
+      on.enter={@is_refused = false}
+    />
+    <AmountField
+      label="Stop at"
+      amount={party.setup.stop_at}
+      on.change={set_stop_at(value)}
+      on.enter={@is_stop_refused = false}
+    />
     <dl>
       if not party.setup.receipts.is_empty() {
         <div><dt>"Spent"</dt><dd>{dollars(@spent)}</dd></div>
@@ -131,7 +148,9 @@ pub view BudgetField() {
   </div>
 }
 
-view AmountField(label: Str, amount: Budget?, on.change: Text) {
+// A refused entry is put back to `amount`. Entering that again is no change, so `on.enter` says
+// when Enter is pressed, before any change is sent.
+view AmountField(label: Str, amount: Budget?, on.change: Text, on.enter) {
   <label>
     {label}
     <span class="input">
@@ -141,6 +160,7 @@ view AmountField(label: Str, amount: Budget?, on.change: Text) {
         aria-label={label}
         value={if amount is some(given) { "{given}" } else { "" }}
         on.change={on.change(value)}
+        on.keydown.enter={on.enter()}
       />
     </span>
   </label>
