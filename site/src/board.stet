@@ -15,6 +15,7 @@ pub type Hand {
   pub readonly cents: Int = 0,
   suitable: List<Bool>,
   needs: List<Int>,
+  movable: List<Int>,  // How many of each gift are loose and on the table.
   by_gift: List<Int>,
   by_kind: List<Int>,
 }
@@ -76,6 +77,7 @@ fn Hand.new(setup: Setup, things: [Thing], bag: Bag) -> Hand {
     fixed: Bag { ..bag, items: bag.settled_items(), to_buy: pinned(bag.to_buy) },
     suitable: things.map(thing => setup.suits(bag.owner, thing.id)),
     needs: setup.kinds.keys().map(kind => setup.needed(bag.owner, kind)),
+    movable: List.filled(things.size, 0),
     by_gift: List.filled(things.size, 0),
     by_kind: List.filled(setup.kinds.size, 0),
   }
@@ -102,6 +104,8 @@ pub fn Hand.bought(self, thing: Thing) -> Int {
   @loose.count(other => other.is_to_buy and other.at == thing.at)
 }
 
+pub fn Hand.can_give(self, thing: Thing) -> Bool { @movable[thing.at] > 0 }
+
 // Each different thing that may be moved, and how many of it.
 pub fn Hand.loose_counts(self) -> List<(Thing, Int)> {
   @loose.group_by(thing => (thing.at, thing.is_to_buy)).map((_, same) => (same[0], same.size))
@@ -112,11 +116,13 @@ pub fn Hand.surplus(self, kind: Size) -> Int { @by_kind[kind] - @needs[kind] }
 
 pub fn Hand.add(edit self, thing: Thing) {
   @loose.push(thing)
+  if not thing.is_to_buy { @movable[thing.at] += 1 }
   @tally(thing, 1)
 }
 
 pub fn Hand.remove(edit self, thing: Thing) {
   _ = @loose.remove(@loose.find_last(thing) else panic("only a loose thing can be moved"))
+  if not thing.is_to_buy { @movable[thing.at] -= 1 }
   @tally(thing, -1)
 }
 

@@ -115,7 +115,8 @@ fn buy_the_cheapest(edit board: Board) {
 // Goes on until no move or swap of one thing on the table would bring closer two bags that aren't
 // near enough. Each trade lowers the sum of the squares of the bags' values, so it comes to an end.
 fn close_gaps(edit board: Board) {
-  var offers = board.hands.map(singles)
+  by_price = board.things.sorted_by(thing => thing.cents)
+  var offers = board.hands.map(hand => singles(hand, by_price))
 
   // Two bags have no such trade unless one of them is waiting.
   var waiting = board.positions()
@@ -124,18 +125,20 @@ fn close_gaps(edit board: Board) {
     for thing in trade.given { board.pass(thing, full, thin) }
     for thing in trade.taken { board.pass(thing, thin, full) }
     for at in [full, thin] {
-      offers[at] = singles(board.hands[at])
+      offers[at] = singles(board.hands[at], by_price)
       if not waiting.has(at) { waiting.push(at) }
     }
   }
 }
 
-// Nothing at all, and each different thing on the table that a bag could give, from the cheapest.
-fn singles(hand: Hand) -> List<Handful> {
-  things = hand.loose_counts().map(((thing, _)) => thing).filter(thing => not thing.is_to_buy)
-  [Handful { things: [], cents: 0 }] + things
-    .sorted_by(thing => thing.cents)
-    .map(thing => Handful { things: [thing], cents: thing.cents })
+// Nothing at all, and then each of `things` that a bag could give from the table.
+fn singles(hand: Hand, things: [Thing]) -> List<Handful> {
+  var found: List<Handful> = [Handful { things: [], cents: 0 }]
+  for thing in things {
+    if hand.can_give(thing) { found.push(Handful { things: [thing], cents: thing.cents }) }
+  }
+
+  found
 }
 
 // The fuller bag, the thinner one and their trade, for the furthest bag that has one with this bag.
@@ -151,7 +154,8 @@ fn find_closer_trade(board: Board, offers: [List<Handful>], at: Size) -> (Size, 
   none
 }
 
-// The trade that leaves the smallest gap, if any narrows it. Variety only breaks a tie.
+// The trade that leaves the smallest gap, if any narrows it. Variety only breaks a tie. `returns`
+// has to be in order of price.
 fn closest_trade(full: Hand, thin: Hand, offers: [Handful], returns: [Handful]) -> Trade? {
   gap = full.cents - thin.cents
   var best: Trade? = none, lowest = (gap, 0)
