@@ -86,9 +86,10 @@ or until Enter is pressed in that field again.
   purchases, and before the page lists any extras. An essential that the page lists is always the
   cheapest that suits that bag.
 - **With money enough, each bag comes within $1.00 of the most that extras could make it** without
-  passing the mark, which is the fullest bag, or Stop at if that's lower. The money is enough if it
-  covers the essentials and every bag's gap to the mark. This holds for a gap of up to $100. With
-  less money, the page aims in the same way for the highest mark that it can afford for all.
+  passing the mark, whenever the list is worked out. The mark is the fullest bag, or Stop at if
+  that's lower. The money is enough if it covers the essentials and every bag's gap to the mark.
+  This holds for a gap of up to $100. With less money, the page aims in the same way for the highest
+  mark that it can afford for all.
 - **Extras stop at six of one gift in a bag.** One that the page lists as an essential counts toward
   the six, and a pinned one doesn't.
 
@@ -252,9 +253,9 @@ pinned to buy for it. That just the first such spare is offered is only tested.
 - That changing the people leaves what was spent alone.
 - Reading a budget, Stop at or a purchase as it was typed, and turning an older plan's counts into
   purchases.
-- That each control calls the right rule, all that's drawn or printed, and saving, undo and files.
-  The tests check the sheets under print styles, but not that the Print button opens the browser's
-  dialog.
+- That each control calls the right rule, when a refusal goes, all that's drawn or printed, and
+  saving, undo and files. The tests check the sheets under print styles, but not that the Print
+  button opens the browser's dialog.
 
 ## What the brief left open
 
@@ -290,6 +291,30 @@ pinned to buy for it. That just the first such spare is offered is only tested.
   and none for a gap that a pinned purchase fills. Nothing moves until it's pressed, which is just
   like moving that spare by hand. So if another of the same gift is pinned on the spare list, that
   pin goes. The Shopping screen names the bags that have an offer, and neither is printed.
+
+## Limits
+
+The owner knows of these, and has chosen to leave them.
+
+- **A declined food can go in with no warning.** "Peanut butter" doesn't find "Peanutbutter cups",
+  and if it finds some other gift, the bag doesn't say to check by hand.
+- **The list may buy extras of a gift that's lying spare.** Only a spare essential is offered.
+- **Renaming a kind and renaming it back can take away an essential.** Once Sweets has been "Sweets
+  and nuts", someone who declined nuts may go on declining all Sweets, with no notice.
+- **Removing a gift can make someone decline its whole kind,** with no notice, if they declined that
+  gift and it had the kind's name, such as "Tea".
+- **Not bought after all may take the thing from the wrong bag,** since a bought one and a donated
+  one are alike. If both bags are packed, the page may ask to repack the one that had the donation.
+- **A late donation can pass by a packed bag that needs it.** Unticking Packed doesn't share out
+  again, and the page doesn't point to another bag's second one.
+- **Following the advice to add an initial can add two people,** as "Smith, Jo B" on a line by
+  itself is split at its comma.
+- **The list may cost more than it has to,** since every bag is brought up to the fullest. The
+  example needs $22.00, but with three times its people, gifts and budget, the list is $124.50.
+- **A long slip runs onto a second sheet,** even with a whole page for each. The name is only at its
+  top, and "Please leave out" only at its end.
+- **A change fails if it would put one bag some $40 million ahead of another,** and can from about
+  $30 million. The plan stays as it was.
 
 ## The code
 
