@@ -83,7 +83,7 @@ or until Enter is pressed in that field again.
 - **Sharing out leaves no two bags over $1.00 apart if one move or swap would bring them closer.**
   That means moving one thing on the table, or swapping one for one. Declines, essentials, pins and
   packed bags come first, and variety comes after. A bag is valued with its essentials and pinned
-  purchases, and before the page lists any extras. An essential that the page lists is always the
+  purchases, and before the page lists any extras. Each essential that sharing out lists is the
   cheapest that suits that bag.
 - **With money enough, each bag comes within $1.00 of the most that extras could make it** without
   passing the mark, whenever the list is worked out. The mark is the fullest bag, or Stop at if

@@ -51,6 +51,9 @@ pub fn refill(plan: Plan, setup: Setup) -> Plan {
   if not is_same_budget and is_short_of_money(unmoved) { return fill(setup, layout) }
 
   proof stock.unmoved_is_kept(setup, layout, unmoved.bags, unmoved.spare)
+  proof accounts_for_every_id(plan)
+  proof accounts_for_every_id(unmoved)
+  prove has_same_stock(plan.setup, setup)
   unmoved
 }
 
