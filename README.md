@@ -23,14 +23,6 @@ someone else to open. There's no server. It's written in Stet, whose pages are e
     stet prove          # proves the claims
     stet release        # writes the site to site/dist
 
-## Open question
-
-**Should a refused amount stay in its field?** The owner asks that a refusal go once its field shows
-the plan's amount again. But Budget and Stop at have always put that amount back the moment that
-they refuse something, so taken to the letter, no refusal would ever be seen. The page still puts it
-back, and shows the refusal until the plan changes in any way, as by Undo, Redo or another window,
-or until Enter is pressed in that field again.
-
 ## What someone declines
 
 - **One entry can name several things.** The whole words "and" and "or", the marks & and /, commas
@@ -62,8 +54,8 @@ or until Enter is pressed in that field again.
   "Doughnuts" too, and even "nuts-free" in the plural. A single letter, as in "M&M" or "n/a", rules
   out much more than was meant. The People screen lists what each person won't get.
 - **The page doesn't guess at other wording.** "Nut allergy" and "nuts + wool" are each one phrase,
-  and won't keep peanuts out of a bag. "Werthers" doesn't find "Werther's", and a gift that's "not
-  nut-free" counts as free of nuts.
+  and won't keep peanuts out of a bag. "Werther's" doesn't find "Werthers", though "Werthers" finds
+  both. A gift that's "not nut-free" counts as free of nuts.
 - **Whenever a declined word or phrase matches no gift,** the People screen says so, and so does
   that person's bag: Check by hand: no gift mentions “nut allergy”. That line isn't printed, and a
   kind that's chosen from the list never needs it.
@@ -145,6 +137,8 @@ or until Enter is pressed in that field again.
 - **Stop at** is one amount for all the bags, typed, limited and refused as the budget is. Blank
   means none, and the example, a new plan and older plans begin that way. It's saved with the plan.
   An older version of the page ignores it, and loses it if it saves.
+- **A budget or Stop at that's refused is put back** to the plan's amount. The refusal shows until
+  the plan changes in any way, or until Enter is pressed in that field again.
 - **When the list is worked out, no extra takes a bag past it,** counting what's on the table and
   what's to buy, by worth. Reaching it exactly is fine, and money that isn't needed is left over.
 - **It never holds back an essential.** The cheapest that suits is listed, even past the amount.
