@@ -4,7 +4,7 @@ import ./helpers { ann }
 import ./model
 import ./plan { Plan }
 import ./visits {
-  add_gift, bag_values, contents, enter, go_to, money_figures, offers, open_plan, open_with,
+  add_gifts, bag_values, contents, enter, go_to, money_figures, offers, open_plan, open_with,
   remarks, set_budget, start_our_own, tea_party, warnings,
 }
 
@@ -173,11 +173,7 @@ test "the line about checking by hand isn't printed, from either screen" {
 // Ann's and Bob's bags are packed, with socks still to buy, and then two pairs are donated.
 fn open_with_late_socks() -> BrowserTab {
   tab = start_our_own("Ann, Bob")
-  go_to(tab, "Gifts")
-  tab.click("Add gifts")
-  add_gift(tab, "Earl Grey", "🍵 Tea", "2", "4")
-  add_gift(tab, "Cotton socks", "🧦 Socks", "0", "5")
-  tab.click("Close")
+  add_gifts(tab, [("Earl Grey", "🍵 Tea", "2", "4"), ("Cotton socks", "🧦 Socks", "0", "5")])
   go_to(tab, "Bags")
   set_budget(tab, "20")
   for name in ["Ann", "Bob"] { tab.click("{name}’s bag is packed") }

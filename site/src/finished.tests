@@ -1,7 +1,7 @@
 // Changes that are made once the shopping is done, from the page.
 import test_tabs { BrowserTab, css, open_tab, wait }
 import ./visits {
-  add_gift, bag_values, contents, enter, go_to, listed, money_figures, on_table, shop_in_example,
+  add_gifts, bag_values, contents, enter, go_to, listed, money_figures, on_table, shop_in_example,
 }
 
 with test_tabs
@@ -61,10 +61,7 @@ test "a finished plan stays as it is when a gift can no longer be bought" {
 test "a gift that only a shop has changes just the list of a finished plan" {
   tab = finished_example()
   (before, things) = (bags(tab), on_table(tab))
-  go_to(tab, "Gifts")
-  tab.click("Add gifts")
-  add_gift(tab, "Bookmark", "🎁 Other treats", "0", "0.50")
-  tab.click("Close")
+  add_gifts(tab, [("Bookmark", "🎁 Other treats", "0", "0.50")])
   expect on_table(tab) == things
   expect listed(tab).map(row => row.starts_with("Bookmark") and row.ends_with(" 7 $0.50 $3.50"))
     == [true]

@@ -1,6 +1,6 @@
 import test_tabs { BrowserTab, css, open_tab, wait }
 import ./model
-import ./visits { add_gift, contents, enter, go_to, open_with, start_our_own, warnings }
+import ./visits { add_gifts, contents, enter, go_to, open_with, start_our_own, warnings }
 
 with test_tabs
 
@@ -15,11 +15,7 @@ fn change(tab: BrowserTab, name: Str, fields: [(Str, Str)]) {
 test "a new name that lets a gift in is warned of, until it's undone" {
   tab = start_our_own("Ann")
   enter(tab, "Ann would rather not get", "nuts")
-  go_to(tab, "Gifts")
-  tab.click("Add gifts")
-  add_gift(tab, "Peanut brittle", "🍬 Sweets", "1", "4")
-  add_gift(tab, "Mixed nuts", "🍬 Sweets", "1", "3")
-  tab.click("Close")
+  add_gifts(tab, [("Peanut brittle", "🍬 Sweets", "1", "4"), ("Mixed nuts", "🍬 Sweets", "1", "3")])
 
   change(tab, "Peanut brittle", [("What is it?", "Brittle")])
   go_to(tab, "Bags")

@@ -1,25 +1,22 @@
-import test_tabs { BrowserTab, css, open_tab }
+import test_tabs { css, open_tab }
 import ./helpers
-import ./visits { add_gift, contents, enter, go_to, open_with, remarks, tea_party }
+import ./visits {
+  add_gift, add_gifts, contents, enter, go_to, open_gift_form, open_tea_party, open_with, remarks,
+  tea_party,
+}
 
 with test_tabs
 
-fn open_gifts() -> BrowserTab {
-  tab = open_with(tea_party())
-  go_to(tab, "Gifts")
-  tab
-}
-
 test "the table lists what was entered, and adds it up" {
-  tab = open_gifts()
+  tab = open_tea_party("Gifts")
   expect tab.texts(css(".total")) == ["6 things donated, worth about $22.00."]
   expect tab.texts(css("tbody tr", showing: "Earl Grey"))
     == ["Earl Grey with caffeine 🎁 Tea 1 $4.00 Yes"]
 }
 
 test "several gifts can be added in a row, and what they contain is respected" {
-  tab = open_gifts()
-  tab.click("Add gifts")
+  tab = open_tea_party("Gifts")
+  open_gift_form(tab)
   tab.type("Contains", "sugar, Nuts,")
   add_gift(tab, "Fudge", "🎁 Sweets", "2", " $1.50")
   expect tab.value("Contains") == "" and tab.is_focused("What is it?")
@@ -33,8 +30,8 @@ test "several gifts can be added in a row, and what they contain is respected" {
 
 test "each mistake in the form is named, and nothing is added" {
   set_time_limit(120s)
-  tab = open_gifts()
-  tab.click("Add gifts")
+  tab = open_tea_party("Gifts")
+  open_gift_form(tab)
   for (name, kind, count, value, field) in [
     (" ", "🎁 Tea", "1", "2", "What is it?"),
     ("mint TEA", "🎁 Tea", "1", "2", "What is it?"),
@@ -53,7 +50,7 @@ test "each mistake in the form is named, and nothing is added" {
 }
 
 test "a change to a gift reaches the bags, unless it's canceled" {
-  tab = open_gifts()
+  tab = open_tea_party("Gifts")
   tab.click("Change Wool socks")
   tab.type("Number donated", "9")
   tab.click("Cancel")
@@ -75,10 +72,7 @@ test "a declined gift stays declined when it's renamed, or removed and entered a
   tab.click("Save")
   tab.click("Change Toffee")
   tab.click("Remove")
-  tab.click("Add gifts")
-  add_gift(tab, "Fudge", "🎁 Sweets", "1", "1")
-  add_gift(tab, "Toffee", "🎁 Sweets", "9", "1")
-  tab.click("Close")
+  add_gifts(tab, [("Fudge", "🎁 Sweets", "1", "1"), ("Toffee", "🎁 Sweets", "9", "1")])
   go_to(tab, "People")
   expect tab.is_visible("Won’t get: Toffee")
 }
@@ -108,7 +102,7 @@ test "the pencils are whole in a window 1280 pixels wide" {
 }
 
 test "a form that was left open doesn't erase the nuts that another tab has entered" {
-  first = open_gifts()
+  first = open_tea_party("Gifts")
   first.click("Change Wool socks")
   second = open_tab("/")
   go_to(second, "Gifts")
@@ -121,7 +115,7 @@ test "a form that was left open doesn't erase the nuts that another tab has ente
 
 test "whatever one tab does to a gift outlasts a form that was left open in another" {
   set_time_limit(120s)
-  first = open_gifts()
+  first = open_tea_party("Gifts")
   first.click("Change Peanut brittle")
   second = open_tab("/")
   go_to(second, "Gifts")
@@ -136,7 +130,7 @@ test "whatever one tab does to a gift outlasts a form that was left open in anot
     else => {
       // The next gift to be added gets the removed one's id.
       second.click("Remove")
-      second.click("Add gifts")
+      open_gift_form(second)
       second.type("What is it?", "Fudge")
       second.type("Kind", "🎁 Sweets")
       second.type("Worth each ($)", "1")

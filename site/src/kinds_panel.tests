@@ -1,17 +1,11 @@
-import test_tabs { BrowserTab, css }
+import test_tabs { css }
 import ./helpers
-import ./visits { contents, enter, go_to, open_with, remarks, tea_party }
+import ./visits { contents, enter, go_to, open_tea_party, open_with, remarks, tea_party }
 
 with test_tabs
 
-fn open_kinds() -> BrowserTab {
-  tab = open_with(tea_party())
-  go_to(tab, "Gifts")
-  tab
-}
-
 test "asking for more of a kind changes what's needed, and what's bought" {
-  tab = open_kinds()
+  tab = open_tea_party("Gifts")
   expect tab.texts(css(".supply"))
     == ["3 on the table, 3 needed", "1 on the table, 3 needed", "2 on the table"]
   expect tab.is_disabled("Fewer Sweets")
@@ -27,7 +21,7 @@ test "asking for more of a kind changes what's needed, and what's bought" {
 }
 
 test "a kind can be added once, and removed only while it has no gifts" {
-  tab = open_kinds()
+  tab = open_tea_party("Gifts")
   for name in ["Books", "books ", " "] { enter(tab, "Another kind", name) }
   expect tab.count(css(".supply")) == 4
   expect tab.is_visible("Remove Books") and not tab.is_visible("Remove Tea")

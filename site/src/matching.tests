@@ -2,22 +2,13 @@
 import test_tabs { BrowserTab, css }
 import ./setup { Money }
 import ./visits {
-  add_gift, bag_values, contents, enter, go_to, listed, money_figures, set_budget, start_our_own,
+  add_gifts, bag_values, contents, enter, go_to, listed, money_figures, set_budget, start_our_own,
   stop_at,
 }
 
 with test_tabs
 
 fn names(count: Int) -> List<Text> { List.filled_by(count, at => "Guest {at + 1}") }
-
-// Each is a name, a kind, a count and a worth. This ends on the Bags screen.
-fn add_gifts(tab: BrowserTab, gifts: [(Text, Text, Text, Text)]) {
-  go_to(tab, "Gifts")
-  tab.click("Add gifts")
-  for (name, kind, count, worth) in gifts { add_gift(tab, name, kind, count, worth) }
-  tab.click("Close")
-  go_to(tab, "Bags")
-}
 
 fn values(tab: BrowserTab) -> List<Money> {
   bag_values(tab)
@@ -34,6 +25,7 @@ test "eighty bags that can match exactly do, and nothing is bought for them" {
     [("Small {name}", kind, "40", "3"), ("Large {name}", kind, "40", "9")]
   }))
 
+  go_to(tab, "Bags")
   expect tab.texts(css(".overview h2")) == ["80 bags, each worth $24.00"]
   expect tab.texts(css(".verdict")) == ["No essential is missing."]
   set_budget(tab, "500")
@@ -45,6 +37,7 @@ test "someone who declines sweets is made up with tea bags, however many that ta
   tab = start_our_own((["Walter"] + names(7)).join(", "))
   enter(tab, "Walter would rather not get", "sweets")
   add_gifts(tab, [("Tea bag", "🍵 Tea", "200", "0.25"), ("Toffee", "🍬 Sweets", "400", "0.20")])
+  go_to(tab, "Bags")
   expect values(tab)[7] - values(tab)[0] <= 1
   expect contents(tab, "Walter").map(row => Text(row.cut_text(" ×").0)) == ["Tea bag"]
   for name in names(7) {
@@ -58,6 +51,7 @@ test "two people with two hundred cheap things come within a dollar" {
   tab = start_our_own("Ann, Bob")
   enter(tab, "Ann would rather not get", "sweets")
   add_gifts(tab, [("Tea bag", "🍵 Tea", "100", "0.25"), ("Toffee", "🍬 Sweets", "100", "0.20")])
+  go_to(tab, "Bags")
   expect values(tab).map(value => 22 <= value <= 23) == [true, true]
 }
 
@@ -65,8 +59,10 @@ test "two people with two hundred cheap things come within a dollar" {
 fn socks_and_bookmarks() -> BrowserTab {
   tab = start_our_own("Ann, Bob")
   add_gifts(tab, [("Wool socks", "🧦 Socks", "3", "9")])
+  go_to(tab, "Bags")
   set_budget(tab, "100")
   add_gifts(tab, [("Bookmark", "🎁 Other treats", "0", "0.50")])
+  go_to(tab, "Bags")
   tab
 }
 
@@ -89,6 +85,7 @@ test "three bags each get the socks that close their gap, and no bookmarks" {
     ("Wool socks", "🧦 Socks", "5", "9"),
     ("Bookmark", "🎁 Other treats", "0", "0.25"),
   ])
+  go_to(tab, "Bags")
   set_budget(tab, "100")
   expect bag_values(tab) == ["$18.00", "$18.00", "$18.00", "$18.00"]
   expect money_figures(tab) == ["To buy $27.00", "Left over $73.00"]

@@ -2,8 +2,8 @@ import test_tabs { BrowserTab, css, open_blank_tab, open_tab }
 import ./helpers { cotton_socks, socks, wool_socks }
 import ./setup { Receipt, Setup }
 import ./visits {
-  add_gift, bag_values, contents, enter, go_to, money_figures, open_with, set_budget, start_our_own,
-  tea_party,
+  add_gift, bag_values, contents, enter, go_to, money_figures, open_gift_form, open_with,
+  set_budget, start_our_own, tea_party,
 }
 
 with test_tabs
@@ -207,8 +207,7 @@ test "what's missing is counted, and the budget that's offered covers what was s
 test "the budget that's offered is enough, though sharing out again moves a donation" {
   tab = start_our_own("Ann, Bob, Cy")
   enter(tab, "Ann would rather not get", "cotton")
-  go_to(tab, "Gifts")
-  tab.click("Add gifts")
+  open_gift_form(tab)
   add_gift(tab, "Cotton socks", "🧦 Socks", "0", "5")
   tab.click("We could buy more at this price")
   add_gift(tab, "Wool socks", "🧦 Socks", "2", "9")

@@ -1,14 +1,10 @@
 import test_tabs { BrowserTab, css, open_tab, role }
 import ./helpers
-import ./visits { add_gift, contents, enter, go_to, open_with, remarks, start_our_own, tea_party }
+import ./visits {
+  add_gifts, contents, enter, go_to, open_tea_party, open_with, remarks, start_our_own, tea_party,
+}
 
 with test_tabs
-
-fn open_people() -> BrowserTab {
-  tab = open_with(tea_party())
-  go_to(tab, "People")
-  tab
-}
 
 // The example, in which Mei now declines something.
 fn open_with_mei_declining(entry: Str) -> BrowserTab {
@@ -34,7 +30,7 @@ fn bag_names(tab: BrowserTab) -> List<Text> {
 }
 
 test "a pasted list adds everyone, apart from a name that's already there" {
-  tab = open_people()
+  tab = open_tea_party("People")
   tab.click("Add")
   expect tab.is_visible("Type a name first.")
   enter(tab, "Add names", "Dee\nANN\n\nEd\ndee")
@@ -44,7 +40,7 @@ test "a pasted list adds everyone, apart from a name that's already there" {
 }
 
 test "a name can be corrected, but not to a blank or to someone else's" {
-  tab = open_people()
+  tab = open_tea_party("People")
   for name in [" ", "bob"] {
     enter(tab, "Name of Ann", name)
     expect tab.value("Name of Ann") == "Ann"
@@ -55,7 +51,7 @@ test "a name can be corrected, but not to a blank or to someone else's" {
 }
 
 test "someone's gifts are shared out again when they're removed" {
-  tab = open_people()
+  tab = open_tea_party("People")
   tab.click("Remove Ann")
   expect bag_names(tab) == ["Bob", "Cy"]
   expect tab.texts(css(".spare .name")) == ["Earl Grey"]
@@ -79,7 +75,7 @@ test "a word that's declined takes the gift out of the bag, even if it was pinne
 }
 
 test "a whole kind can be picked from the list, and is then not missed" {
-  tab = open_people()
+  tab = open_tea_party("People")
   tab.type("Bob would rather not get", "sock")
   expect tab.texts(role(:option))
     == ["Anything with “sock”", "Socks (any)", "Wool socks", "Cotton socks"]
@@ -91,7 +87,7 @@ test "a whole kind can be picked from the list, and is then not missed" {
 }
 
 test "a word that's typed and left still counts, and one that matches nothing is pointed out" {
-  tab = open_people()
+  tab = open_tea_party("People")
   enter(tab, "Ann would rather not get", "woool")
   expect tab.is_visible("No gift mentions “woool” so far.")
   tab.type("Ann would rather not get", "wool")
@@ -105,11 +101,7 @@ test "two things in one entry both stay out of the bag, and off its slip" {
   enter(tab, "Add names", "Ann, Bob")
   enter(tab, "Ann would rather not get", "nuts or wool")
   enter(tab, "Bob would rather not get", "wool")
-  go_to(tab, "Gifts")
-  tab.click("Add gifts")
-  add_gift(tab, "Peanut brittle", "🍬 Sweets", "2", "4")
-  add_gift(tab, "Wool socks", "🧦 Socks", "1", "9")
-  tab.click("Close")
+  add_gifts(tab, [("Peanut brittle", "🍬 Sweets", "2", "4"), ("Wool socks", "🧦 Socks", "1", "9")])
 
   go_to(tab, "Bags")
   expect contents(tab, "Ann") == [] and contents(tab, "Bob") == ["Peanut brittle × 2 $8.00"]
@@ -163,7 +155,7 @@ test "someone who declines scarves isn't given the scarf" {
 }
 
 test "Enter after a comma declines what was typed, and not the tea too" {
-  tab = open_people()
+  tab = open_tea_party("People")
   enter(tab, "Ann would rather not get", "wool,")
   expect remarks(tab, "Ann") == ["Won’t get: Wool socks, Peanut brittle"]
 }
@@ -172,7 +164,7 @@ test "someone declines just what was typed, once each, however it's ended or rep
   entries: List<(u8, u8, Bool)>,
 ) {
   set_time_limit(120s)
-  tab = open_people()
+  tab = open_tea_party("People")
   var declined: List<Text> = ["caffeine"]
   for (pick, ending, is_entered) in entries.first_items(4) {
     typed = ["wool", "no wool", "mint", "caffeine", "No caffeine", ""][pick % 6]
@@ -200,7 +192,7 @@ test "a word that's opened for correction can be kept, changed or emptied" {
 }
 
 test "names that haven't been added yet are still there after a look at another screen" {
-  tab = open_people()
+  tab = open_tea_party("People")
   tab.type("Add names", "Dee\nEd")
   for screen in ["Gifts", "People"] { go_to(tab, screen) }
   expect tab.value("Add names") == "Dee\nEd"
@@ -208,20 +200,16 @@ test "names that haven't been added yet are still there after a look at another 
 
 test "someone who declines nuts isn't given Peanutbutter cups" {
   tab = open_tab("/")
-  go_to(tab, "Gifts")
-  tab.click("Add gifts")
-  add_gift(tab, "Peanutbutter cups", "🍬 Sweets", "8", "2")
-  tab.click("Close")
+  add_gifts(tab, [("Peanutbutter cups", "🍬 Sweets", "8", "2")])
   go_to(tab, "People")
   expect remarks(tab, "Ruth") == ["Won’t get: Peanut brittle, Peanutbutter cups"]
   go_to(tab, "Bags")
   expect contents(tab, "Ruth").all(row => not row.contains("Peanutbutter"))
 
-  go_to(tab, "Gifts")
-  tab.click("Add gifts")
-  add_gift(tab, "Five-minute puzzles", "🧩 Puzzles", "1", "3")
-  add_gift(tab, "Nut-free flapjack", "🍬 Sweets", "1", "3")
-  tab.click("Close")
+  add_gifts(tab, [
+    ("Five-minute puzzles", "🧩 Puzzles", "1", "3"),
+    ("Nut-free flapjack", "🍬 Sweets", "1", "3"),
+  ])
   go_to(tab, "People")
   expect remarks(tab, "Ruth")
     == ["Won’t get: Peanut brittle, Peanutbutter cups, Five-minute puzzles"]
@@ -263,11 +251,10 @@ test "“chess” and “ties” rule out chess and ties, and not peaches or spe
   tab = start_our_own("Ann, Bob")
   enter(tab, "Ann would rather not get", "chess")
   enter(tab, "Bob would rather not get", "ties")
-  go_to(tab, "Gifts")
-  tab.click("Add gifts")
-  add_gift(tab, "Specialty tea", "🍵 Tea", "2", "4")
-  add_gift(tab, "Dried peaches", "🍬 Sweets", "2", "3")
-  tab.click("Close")
+  add_gifts(tab, [
+    ("Specialty tea", "🍵 Tea", "2", "4"),
+    ("Dried peaches", "🍬 Sweets", "2", "3"),
+  ])
   go_to(tab, "Bags")
   for (name, word) in [("Ann", "chess"), ("Bob", "ties")] {
     expect contents(tab, name) == ["Specialty tea $4.00", "Dried peaches $3.00"]
@@ -278,15 +265,10 @@ test "“chess” and “ties” rule out chess and ties, and not peaches or spe
   enter(tab, "Add names", "Cy, Dee")
   enter(tab, "Cy would rather not get", "pies")
   enter(tab, "Dee would rather not get", "candies")
-  go_to(tab, "Gifts")
-  tab.click("Add gifts")
-  for name in [
+  treats: List<Text> = [
     "Chess set", "Chestnuts", "Bow tie", "Party mix", "Mince pie", "Puppy calendar", "Candy canes",
-  ] {
-    add_gift(tab, name, "🎁 Other treats", "1", "3")
-  }
-
-  tab.click("Close")
+  ]
+  add_gifts(tab, treats.map(name => (name, "🎁 Other treats", "1", "3")))
   go_to(tab, "People")
   expect ["Ann", "Bob", "Cy", "Dee"].flat_map(name => remarks(tab, name)) == [
     "Won’t get: Chess set",

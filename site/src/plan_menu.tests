@@ -5,8 +5,8 @@ import ./moves
 import ./plan { Plan, Saved }
 import ./setup { Gift, GiftId, KindId, PersonId }
 import ./visits {
-  bag_values, bought, contents, enter, go_to, listed, money_figures, on_table, open_with,
-  payer_totals, set_budget, stop_at, tea_party, warnings,
+  bag_values, bought, choose, contents, enter, go_to, listed, money_figures, on_table, open_file,
+  open_gift_form, open_with, payer_totals, pick_file, set_budget, stop_at, tea_party, warnings,
 }
 
 with test_tabs
@@ -33,11 +33,6 @@ const socks_ticked_off: Str = embed "socks_ticked_off.json"
 // The example with 2 Slipper socks recorded, as it was saved before there was an amount to stop at.
 const socks_recorded: Str = embed "socks_recorded.json"
 
-fn choose(tab: BrowserTab, item: Str) {
-  tab.click("Plan")
-  tab.click(role(:menuitem, item))
-}
-
 type Source = browser | other_window | file
 
 fn open_saved(text: Str, source: Source) -> BrowserTab {
@@ -48,11 +43,7 @@ fn open_saved(text: Str, source: Source) -> BrowserTab {
       tab.reload()
     }
     :other_window => tab.store(:local, "gift-bags", text)
-    :file => {
-      tab.add_file("plan.json", "application/json", text.bytes)
-      choose(tab, "Open a saved copy")
-      tab.type(css("input[type=file]"), "plan.json")
-    }
+    :file => open_file(tab, text.bytes)
   }
 
   tab
@@ -67,7 +58,8 @@ test "a committee goes from the example to its own bags" {
   enter(tab, "Add names", "Ida, Joe")
   go_to(tab, "Bags")
   tab.click("Enter the gifts")
-  tab.click("Add gifts")
+  expect tab.is_visible("What’s on the table?")
+  open_gift_form(tab)
   tab.type("What is it?", "Rooibos")
   tab.type("Kind", "🍵 Tea")
   enter(tab, "Worth each ($)", "3")
@@ -99,9 +91,7 @@ test "a saved copy opens on another computer, with its swaps" {
   expect file.name == "Tea Party gift bags.json"
 
   other = open_tab("/", browser: "library")
-  other.add_file("plan.json", "application/json", file.body)
-  choose(other, "Open a saved copy")
-  other.type(css("input[type=file]"), "plan.json")
+  open_file(other, file.body)
   expect ["Ann", "Bob", "Cy"].all(name => contents(other, name) == contents(tab, name))
   expect other.count(css(".pin")) == 1 and other.count(css("dialog")) == 0
 }
@@ -147,9 +137,7 @@ test "a saved copy has the amount to stop at, and a new plan or the example has 
   stop_at(tab, "10")
   choose(tab, "Save a copy as a file")
   other = open_tab("/", browser: "library")
-  other.add_file("plan.json", "application/json", tab.downloads()[0].body)
-  choose(other, "Open a saved copy")
-  other.type(css("input[type=file]"), "plan.json")
+  open_file(other, tab.downloads()[0].body)
   expect other.value("Stop at") == "10.00" and bag_values(other) == ["$12.00", "$10.00", "$10.00"]
   expect ["Ann", "Bob", "Cy"].all(name => contents(other, name) == contents(tab, name))
 
@@ -232,8 +220,7 @@ test "the wrong file changes nothing" {
   choose(tab, "Open a saved copy")
   no_kind = `{"setup":{"gifts":[[1,{"name":"Tea","kind":7,"value":1}]]},"layout":{}}`
   for at, text in ["hello", "\{}", no_kind] {
-    tab.add_file("{at}.json", "application/json", text.bytes)
-    tab.type(css("input[type=file]"), "{at}.json")
+    pick_file(tab, "{at}.json", text.bytes)
     expect tab.is_visible("That file isn’t a plan that was saved from this page.")
   }
 
@@ -260,8 +247,6 @@ test "the page goes on working when the browser can't save" {
 test "a file that says that an absurd number were bought is refused" {
   tab = open_with(tea_party())
   damaged = early_plan.replace(`"bought":0`, `"bought":9223372036854775807`)
-  tab.add_file("plan.json", "application/json", damaged.bytes)
-  choose(tab, "Open a saved copy")
-  tab.type(css("input[type=file]"), "plan.json")
+  open_file(tab, damaged.bytes)
   expect tab.is_visible("That file isn’t a plan that was saved from this page.")
 }

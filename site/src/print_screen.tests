@@ -1,14 +1,13 @@
-import test_tabs { BrowserTab, css, open_tab, role }
+import test_tabs { BrowserTab, css, open_tab }
 import ./visits {
-  bought, enter, go_to, money_figures, on_table, open_with, payer_totals, record, set_budget,
-  shop_in_example, tea_party,
+  bought, choose, enter, go_to, money_figures, on_table, open_file, open_tea_party, open_with,
+  payer_totals, record, set_budget, shop_in_example, tea_party,
 }
 
 with test_tabs
 
 test "each slip lists its bag without prices, and the shopping list has its total" {
-  tab = open_with(tea_party())
-  go_to(tab, "Print")
+  tab = open_tea_party("Print")
   enter(tab, "Occasion", "May Day")
   expect tab.texts(css(".slip")) == [
     "Ann May Day Bag 1 of 3 Earl Grey Wool socks Please leave out: nuts",
@@ -33,8 +32,7 @@ test "the paper follows a change by hand, and says what's spare and what's missi
 }
 
 test "either part can be printed alone, and the controls stay off the paper" {
-  tab = open_with(tea_party())
-  go_to(tab, "Print")
+  tab = open_tea_party("Print")
   expect tab.count(css(".sheet")) == 4
   tab.type("What to print", "Shopping list only")
   expect (tab.count(css(".shopping")), tab.count(css(".slip"))) == (1, 0)
@@ -49,8 +47,7 @@ test "either part can be printed alone, and the controls stay off the paper" {
 }
 
 test "after some of the shopping, the paper lists the rest and says what was spent" {
-  tab = open_with(tea_party())
-  go_to(tab, "Shopping")
+  tab = open_tea_party("Shopping")
   tab.click("Tick off Cotton socks")
   go_to(tab, "Print")
   expect tab.texts(css(".shopping .total")) == ["Shopping total $4.00"]
@@ -78,12 +75,8 @@ fn shopped() -> BrowserTab {
 test "the treasurer's figures are the same after a reload, and in a saved copy" {
   tab = shopped()
   other = open_tab("/", browser: "library")
-  tab.click("Plan")
-  tab.click(role(:menuitem, "Save a copy as a file"))
-  other.add_file("plan.json", "application/json", tab.downloads()[0].body)
-  other.click("Plan")
-  other.click(role(:menuitem, "Open a saved copy"))
-  other.type(css("input[type=file]"), "plan.json")
+  choose(tab, "Save a copy as a file")
+  open_file(other, tab.downloads()[0].body)
   if each(false, true) { tab.reload() }
 
   for window in [tab, other] {

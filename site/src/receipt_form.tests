@@ -1,19 +1,16 @@
 import test_tabs { BrowserTab, css, open_blank_tab, open_tab }
 import ./visits {
-  add_gift, bag_values, bought, contents, enter, go_to, listed, money_figures, on_table, record,
-  set_budget, shop_in_example, start_our_own, warnings,
+  TypedGift, add_gifts, bag_values, bought, contents, enter, go_to, listed, money_figures, on_table,
+  record, set_budget, shop_in_example, start_our_own, warnings,
 }
 
 with test_tabs
 
-// A plan of our own, on the Shopping screen. Each gift is a name, a kind, a count and a worth.
-fn own_plan(declines: [(Str, Str)], gifts: [(Str, Str, Str, Str)], budget: Str) -> BrowserTab {
+// A plan of our own, on the Shopping screen.
+fn own_plan(declines: [(Str, Str)], gifts: [TypedGift], budget: Str) -> BrowserTab {
   tab = start_our_own("Ann, Bob, Cy")
   for (name, entry) in declines { enter(tab, "{name} would rather not get", entry) }
-  go_to(tab, "Gifts")
-  tab.click("Add gifts")
-  for (name, kind, count, value) in gifts { add_gift(tab, name, kind, count, value) }
-  tab.click("Close")
+  add_gifts(tab, gifts)
   go_to(tab, "Shopping")
   set_budget(tab, budget)
   tab

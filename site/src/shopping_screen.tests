@@ -1,14 +1,13 @@
 import test_tabs { css, open_tab }
 import ./visits {
-  bag_values, contents, go_to, listed, money_figures, on_table, open_with, record, set_budget,
-  shop_in_example, tea_party, warnings,
+  bag_values, contents, go_to, listed, money_figures, on_table, open_tea_party, open_with, record,
+  set_budget, shop_in_example, tea_party, warnings,
 }
 
 with test_tabs
 
 test "the list has the essentials first, and adds up" {
-  tab = open_with(tea_party())
-  go_to(tab, "Shopping")
+  tab = open_tea_party("Shopping")
   expect tab.texts(css("tbody tr")) == [
     "Cotton socks Essential For Bob, Cy 2 $5.00 $10.00 Tick off Record… Sold out",
     "Peanut brittle To even out For Bob, Cy 2 $2.00 $4.00 Tick off Record… Sold out",
@@ -21,8 +20,7 @@ test "the list has the essentials first, and adds up" {
 }
 
 test "what's ticked off goes into its bags, and counts as spent until it's taken back" {
-  tab = open_with(tea_party())
-  go_to(tab, "Shopping")
+  tab = open_tea_party("Shopping")
   tab.click("Tick off Cotton socks")
   expect money_figures(tab) == ["Spent $10.00", "To buy $4.00", "Left over $6.00"]
   expect tab.texts(css(".bought li"))
@@ -41,8 +39,7 @@ test "what's ticked off goes into its bags, and counts as spent until it's taken
 }
 
 test "a new worth keeps what was bought, and what was spent" {
-  tab = open_with(tea_party())
-  go_to(tab, "Shopping")
+  tab = open_tea_party("Shopping")
   tab.click("Tick off Cotton socks")
   go_to(tab, "Gifts")
   tab.click("Change Cotton socks")
@@ -55,8 +52,7 @@ test "a new worth keeps what was bought, and what was spent" {
 }
 
 test "a gift that was bought can be removed only once that's been taken back" {
-  tab = open_with(tea_party())
-  go_to(tab, "Shopping")
+  tab = open_tea_party("Shopping")
   tab.click("Tick off Cotton socks")
   go_to(tab, "Gifts")
   tab.click("Change Cotton socks")
@@ -87,8 +83,7 @@ test "what one tab ticks off stays spent, whatever another does with a form that
 }
 
 test "a double click ticks off one row, and not the next one too" {
-  tab = open_with(tea_party())
-  go_to(tab, "Shopping")
+  tab = open_tea_party("Shopping")
   place = tab.bounding_box("Tick off Cotton socks")
   tab.double_click("Tick off Cotton socks")
   expect tab.bounding_box("Tick off Peanut brittle").overlaps(place)

@@ -1,7 +1,7 @@
 // "Stop at", from the page.
 import test_tabs { BrowserTab, css, open_tab }
 import ./visits {
-  add_gift, bag_values, contents, enter, go_to, listed, money_figures, on_table, open_with, record,
+  add_gifts, bag_values, contents, enter, go_to, listed, money_figures, on_table, open_with, record,
   set_budget, start_our_own, stop_at, tea_party,
 }
 
@@ -11,11 +11,10 @@ with test_tabs
 fn scarf_party() -> BrowserTab {
   tab = start_our_own("Ann, Bob, Cy")
   for name in ["Bob", "Cy"] { enter(tab, "{name} would rather not get", "scarf") }
-  go_to(tab, "Gifts")
-  tab.click("Add gifts")
-  add_gift(tab, "Scarf", "🎁 Other treats", "1", "12")
-  add_gift(tab, "Note cards", "🎁 Other treats", "0", "3")
-  tab.click("Close")
+  add_gifts(tab, [
+    ("Scarf", "🎁 Other treats", "1", "12"),
+    ("Note cards", "🎁 Other treats", "0", "3"),
+  ])
   go_to(tab, "Bags")
   set_budget(tab, "50")
   expect tab.value("Stop at") == "" and money_figures(tab)[0] == "To buy $24.00"

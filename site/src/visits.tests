@@ -16,6 +16,12 @@ pub fn open_plan(plan: Plan) -> BrowserTab {
   tab
 }
 
+pub fn open_tea_party(screen: Str) -> BrowserTab {
+  tab = open_with(tea_party())
+  go_to(tab, screen)
+  tab
+}
+
 // A plan of our own that has these people, on the People screen.
 pub fn start_our_own(names: Str) -> BrowserTab {
   tab = open_tab("/")
@@ -74,6 +80,38 @@ pub fn set_budget(tab: BrowserTab, amount: Str) { enter(tab, "Budget", amount) }
 pub fn stop_at(tab: BrowserTab, amount: Str) { enter(tab, "Stop at", amount) }
 
 pub fn go_to(tab: BrowserTab, screen: Str) { tab.click(role(:tab, screen)) }
+
+// Picks from the Plan menu.
+pub fn choose(tab: BrowserTab, item: Str) {
+  tab.click("Plan")
+  tab.click(role(:menuitem, item))
+}
+
+pub fn open_file(tab: BrowserTab, saved: [u8]) {
+  choose(tab, "Open a saved copy")
+  pick_file(tab, "plan.json", saved)
+}
+
+// "Open a saved copy" has to be showing.
+pub fn pick_file(tab: BrowserTab, name: Str, saved: [u8]) {
+  tab.add_file(name, "application/json", saved)
+  tab.type(css("input[type=file]"), name)
+}
+
+// A gift's name, kind, number donated and worth, as they're typed.
+pub type TypedGift = (Text, Text, Text, Text)
+
+// This ends on the Gifts screen, with the form closed.
+pub fn add_gifts(tab: BrowserTab, gifts: [TypedGift]) {
+  open_gift_form(tab)
+  for (name, kind, count, value) in gifts { add_gift(tab, name, kind, count, value) }
+  tab.click("Close")
+}
+
+pub fn open_gift_form(tab: BrowserTab) {
+  go_to(tab, "Gifts")
+  tab.click("Add gifts")
+}
 
 // The form has to be open.
 pub fn add_gift(tab: BrowserTab, name: Str, kind: Str, count: Str, value: Str) {
