@@ -1,8 +1,8 @@
 import test_tabs { css, open_tab }
 import ./example
-import ./helpers { ann, cotton_socks, earl_grey, socks }
+import ./helpers { ann, cotton_socks, earl_grey, socks, tea_party }
 import ./setup { Receipt, Setup }
-import ./visits { contents, go_to, open_with, tea_party }
+import ./visits { contents, go_to, open_with }
 
 with test_tabs
 

@@ -1,11 +1,11 @@
 import test_tabs { BrowserTab, css, open_tab }
 import ./filling
-import ./helpers { ann }
+import ./helpers { ann, tea_party }
 import ./model
 import ./plan { Plan }
 import ./visits {
   add_gifts, bag_values, contents, enter, go_to, money_figures, offers, open_plan, open_with,
-  remarks, set_budget, start_our_own, tea_party, warnings,
+  remarks, set_budget, start_our_own, warnings,
 }
 
 with test_tabs

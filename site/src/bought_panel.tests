@@ -1,8 +1,8 @@
 import test_tabs { BrowserTab, css, wait }
-import ./helpers { brittle, mint_tea }
+import ./helpers { brittle, mint_tea, tea_party }
 import ./visits {
   bought, enter, go_to, listed, money_figures, on_table, open_with, payer_totals, record,
-  shop_in_example, tea_party, warnings,
+  shop_in_example, warnings,
 }
 
 with test_tabs

@@ -1,7 +1,6 @@
 import ./filling
-import ./helpers { brittle, cotton_socks, sweets }
+import ./helpers { brittle, cotton_socks, sweets, tea_party }
 import ./purchases
-import ./visits { tea_party }
 
 test "a gift that has been bought can't be removed, so its money isn't spent twice" {
   plan = purchases.mark_bought(filling.fill(tea_party()), cotton_socks)

@@ -1,15 +1,15 @@
 import random
 import ./bag { Bag, Item }
 import ./catalog
-import ./example
 import ./helpers {
-  ann, bob, brittle, cotton_socks, cy, earl_grey, gifts_in, loose, mint_tea, small_party, socks,
-  tea, wool_socks,
+  ann, bob, brittle, cotton_socks, cy, earl_grey, gifts_by_bag, gifts_in, loose, mint_tea,
+  small_party, socks, tea, wool_socks,
 }
 import ./model { Sketch }
 import ./purchases
 import ./setup { Budget, Decline, Money, Person }
 import ./tally
+import ./example
 
 test "any party's bags keep the rules, and waste nothing" (sketch: Sketch, seed: u32) {
   for party in [sketch, model.busy_sketch(seed)].map(model.party_from) {
@@ -198,19 +198,15 @@ fn socks_party(budget: Budget) -> Setup {
   party
 }
 
-fn contents(plan: Plan) -> List<List<GiftId>> {
-  plan.bags.map(bag => gifts_in(bag.items + bag.to_buy).sorted())
-}
-
 test "one bag gets both donations, if that's how the money fills every gap" {
   both: List<List<GiftId>> = [[cotton_socks, cotton_socks], [wool_socks, wool_socks]]
-  expect contents(fill(socks_party(6))) == both
-  expect contents(refill(fill(socks_party(each(0, 8, 99))), socks_party(6))) == both
+  expect gifts_by_bag(fill(socks_party(6))) == both
+  expect gifts_by_bag(refill(fill(socks_party(each(0, 8, 99))), socks_party(6))) == both
 }
 
 test "each bag gets one donation, if giving both to one would fill no more gaps" {
-  expect contents(fill(socks_party(0))) == [[wool_socks], [wool_socks]]
-  expect contents(fill(socks_party(3))) == [[wool_socks, cotton_socks], [wool_socks]]
+  expect gifts_by_bag(fill(socks_party(0))) == [[wool_socks], [wool_socks]]
+  expect gifts_by_bag(fill(socks_party(3))) == [[wool_socks, cotton_socks], [wool_socks]]
 }
 
 test "a dear essential that's traded gives way to a cheaper one, whatever the amount to stop at" {
@@ -222,7 +218,7 @@ test "a dear essential that's traded gives way to a cheaper one, whatever the am
   party.people[bob].declines.push(:gift(brittle))
 
   // Ann trades her Slippers for the Wool socks that were to buy for Bob.
-  expect contents(fill(party)) == [[cotton_socks, cotton_socks, brittle], [slippers, slippers]]
+  expect gifts_by_bag(fill(party)) == [[cotton_socks, cotton_socks, brittle], [slippers, slippers]]
 }
 
 fn expect_most_gaps_filled(plan: Plan) {
@@ -351,7 +347,7 @@ test "a pinned purchase counts at its own price when the donations are shared" {
   party.kinds[tea].per_bag = 1
   party.gifts[earl_grey].value = 6
   chosen = Bag { owner: ann, to_buy: [Item { gift: earl_grey, is_pinned: true }] }
-  expect contents(fill(party, Layout { bags: [chosen] }))
+  expect gifts_by_bag(fill(party, Layout { bags: [chosen] }))
     == [[earl_grey, cotton_socks, cotton_socks], [mint_tea, wool_socks, wool_socks]]
 }
 
@@ -391,7 +387,7 @@ test "an amount to stop at holds back the extras, and does nothing else" (seed: 
 
 test "the cheapest essentials are bought even past the amount to stop at" {
   plan = fill(Setup { ..small_party(), budget: 99, stop_at: each(0, 7.99) })
-  expect contents(plan) == List.filled(3, [mint_tea, cotton_socks].list())
+  expect gifts_by_bag(plan) == List.filled(3, [mint_tea, cotton_socks].list())
 }
 
 test "an amount to stop at moves nothing even when money is short, as a new budget would" {

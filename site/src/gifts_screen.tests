@@ -1,8 +1,7 @@
 import test_tabs { css, open_tab }
-import ./helpers
+import ./helpers { tea_party }
 import ./visits {
   add_gift, add_gifts, contents, enter, go_to, open_gift_form, open_tea_party, open_with, remarks,
-  tea_party,
 }
 
 with test_tabs

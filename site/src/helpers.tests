@@ -1,5 +1,7 @@
-// A small party that the rules' tests build on.
+// Small parties that the tests build on, and ways to read a plan back.
 import ./bag { Item }
+import ./moves { Pick }
+import ./plan { Plan }
 import ./setup { Gift, GiftId, Kind, KindId, Person, PersonId, Setup }
 
 pub const tea = KindId(1)
@@ -39,6 +41,38 @@ pub fn small_party() -> Setup {
   }
 }
 
+// Worked out by hand, the bags come to this, with $14 of the $20 on the shopping list.
+//   Ann  Earl Grey $4, Wool socks $8                                          $12
+//   Bob  Mint tea $3, Peanut brittle $2, and to buy Cotton socks $5, brittle  $12
+//   Cy   Mint tea $3, Peanut brittle $2, and to buy Cotton socks $5, brittle  $12
+pub fn tea_party() -> Setup {
+  var party = Setup { ..small_party(), occasion: "Tea Party", budget: 20 }
+  party.people[ann].declines = [:word("nuts")]
+  for who in [bob, cy] { party.people[who].declines = [:word("caffeine")] }
+  party.gifts[earl_grey].donated = 1
+  party.gifts[mint_tea].donated = 2
+  party.gifts[wool_socks].donated = 1
+  party.gifts[brittle].donated = 2
+  party
+}
+
 pub fn loose(gifts: [GiftId]) -> List<Item> { gifts.map(gift => Item { gift }) }
 
 pub fn gifts_in(items: [Item]) -> List<GiftId> { items.map(item => item.gift) }
+
+// Each bag's gifts, whether they're on the table or to buy.
+pub fn gifts_by_bag(plan: Plan) -> List<List<GiftId>> {
+  plan.bags.map(bag => gifts_in(bag.items + bag.to_buy).sorted())
+}
+
+// Each thing that could be tapped.
+pub fn picks_in(plan: Plan) -> List<Pick> {
+  var picks = plan.spare.map(item => Pick { place: :spare, gift: item.gift })
+  for bag in plan.bags {
+    for at, item in bag.items + bag.to_buy {
+      picks.push(Pick { place: :bag(bag.owner), gift: item.gift, is_to_buy: at >= bag.items.size })
+    }
+  }
+
+  picks
+}

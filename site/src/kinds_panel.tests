@@ -1,6 +1,6 @@
 import test_tabs { css }
-import ./helpers
-import ./visits { contents, enter, go_to, open_tea_party, open_with, remarks, tea_party }
+import ./helpers { tea_party }
+import ./visits { contents, enter, go_to, open_tea_party, open_with, remarks }
 
 with test_tabs
 

@@ -1,7 +1,9 @@
-import ./helpers { ann, bob, brittle, cotton_socks, cy, earl_grey, gifts_in, mint_tea, wool_socks }
+import ./helpers {
+  ann, bob, brittle, cotton_socks, cy, earl_grey, gifts_in, mint_tea, picks_in, tea_party,
+  wool_socks,
+}
 import ./model { Sketch }
 import ./setup { Person }
-import ./visits { tea_party }
 
 fn on_hand(plan: Plan) -> List<List<GiftId>> { plan.bags.map(bag => gifts_in(bag.items).sorted()) }
 
@@ -44,16 +46,6 @@ test "something that isn't there can't be moved" {
   expect move(plan, Pick { place: :spare, gift: wool_socks, is_to_buy: true }, :bag(cy)) fails :gone
 }
 
-fn all_picks(plan: Plan) -> List<Pick> {
-  var picks = plan.spare.map(item => Pick { place: :spare, gift: item.gift })
-  for bag in plan.bags {
-    picks += bag.items.map(item => from(bag.owner, item.gift))
-    picks += bag.to_buy.map(item => to_buy(bag.owner, item.gift))
-  }
-
-  picks
-}
-
 fn count_of(picks: [Pick], pick: Pick) -> Int { picks.count(other => other == pick) }
 
 test "a swap exchanges just those two things, and keeps the rules" (
@@ -62,7 +54,7 @@ test "a swap exchanges just those two things, and keeps the rules" (
 ) {
   var plan = filling.fill(model.party_from(sketch))
   for (first_tap, second_tap) in taps.first_items(6) {
-    var expected = all_picks(plan)
+    var expected = picks_in(plan)
     if expected.is_empty() { return }
     (a, b) = (Int(first_tap) % expected.size, Int(second_tap) % expected.size)
     (first, second) = (copy expected[a], copy expected[b])
@@ -79,7 +71,7 @@ test "a swap exchanges just those two things, and keeps the rules" (
 
     expected[a].place = second.place
     expected[b].place = first.place
-    found = all_picks(plan)
+    found = picks_in(plan)
     for pick in found + expected {
       expect pick.is_to_buy or count_of(found, pick) == count_of(expected, pick)
     }

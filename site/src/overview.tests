@@ -1,9 +1,9 @@
 import test_tabs { BrowserTab, css, open_blank_tab, open_tab }
-import ./helpers { cotton_socks, socks, wool_socks }
+import ./helpers { cotton_socks, socks, tea_party, wool_socks }
 import ./setup { Receipt, Setup }
 import ./visits {
   add_gift, bag_values, contents, enter, go_to, money_figures, open_gift_form, open_with,
-  set_budget, start_our_own, tea_party,
+  set_budget, start_our_own,
 }
 
 with test_tabs

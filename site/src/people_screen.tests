@@ -1,7 +1,7 @@
 import test_tabs { BrowserTab, css, open_tab, role }
-import ./helpers
+import ./helpers { tea_party }
 import ./visits {
-  add_gifts, contents, enter, go_to, open_tea_party, open_with, remarks, start_our_own, tea_party,
+  add_gifts, contents, enter, go_to, open_tea_party, open_with, remarks, start_our_own,
 }
 
 with test_tabs

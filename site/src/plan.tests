@@ -1,8 +1,7 @@
 import ./filling
-import ./helpers { ann, bob, cotton_socks, loose, mint_tea, small_party, socks }
+import ./helpers { ann, bob, cotton_socks, loose, mint_tea, small_party, socks, tea_party }
 import ./model
 import ./purchases
-import ./visits { tea_party }
 
 test "a saved plan is read only if it lists as many things as it says were bought" (
   seed: u32,

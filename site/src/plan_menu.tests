@@ -1,12 +1,13 @@
 import test_tabs { BrowserTab, css, open_tab, role }
 import ./catalog
+import ./helpers { tea_party }
 import ./model
 import ./moves
 import ./plan { Plan, Saved }
 import ./setup { Gift, GiftId, KindId, PersonId }
 import ./visits {
   bag_values, bought, choose, contents, enter, go_to, listed, money_figures, on_table, open_file,
-  open_gift_form, open_with, payer_totals, pick_file, set_budget, stop_at, tea_party, warnings,
+  open_gift_form, open_with, payer_totals, pick_file, set_budget, stop_at, warnings,
 }
 
 with test_tabs

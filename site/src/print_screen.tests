@@ -1,7 +1,8 @@
 import test_tabs { BrowserTab, css, open_tab }
+import ./helpers { tea_party }
 import ./visits {
   bought, choose, enter, go_to, money_figures, on_table, open_file, open_tea_party, open_with,
-  payer_totals, record, set_budget, shop_in_example, tea_party,
+  payer_totals, record, set_budget, shop_in_example,
 }
 
 with test_tabs

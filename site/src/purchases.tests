@@ -1,9 +1,10 @@
 import ./bag { Bag, Layout }
 import ./filling
-import ./helpers { bob, brittle, cotton_socks, cy, earl_grey, loose, small_party, tea }
+import ./helpers {
+  bob, brittle, cotton_socks, cy, earl_grey, gifts_by_bag, loose, small_party, tea, tea_party,
+}
 import ./model { Sketch }
 import ./setup { Setup }
-import ./visits { tea_party }
 
 test "the list says how many to buy, why, and for whom" {
   expect list(filling.fill(tea_party())) == [
@@ -12,16 +13,12 @@ test "the list says how many to buy, why, and for whom" {
   ]
 }
 
-fn contents(plan: Plan) -> List<List<GiftId>> {
-  plan.bags.map(bag => (bag.items + bag.to_buy).map(item => item.gift).sorted())
-}
-
 test "ticking off a row, in any order, changes no bag and no other row" (
   sketch: Sketch,
   ticks: List<u8>,
 ) {
   var plan = filling.fill(model.party_from(sketch))
-  (planned, cost) = (contents(plan), plan.cost())
+  (planned, cost) = (gifts_by_bag(plan), plan.cost())
   for tick in ticks {
     var rows = list(plan)
     expect rows.sum(row => row.total) == plan.cost()
@@ -30,7 +27,7 @@ test "ticking off a row, in any order, changes no bag and no other row" (
     plan = mark_bought(plan, rows.remove(Int(tick) % rows.size).gift)
     expect Set.of(list(plan).map(row => (row.gift, row.count)))
       == Set.of(rows.map(row => (row.gift, row.count)))
-    expect contents(plan) == planned and plan.setup.spent() + plan.cost() == cost
+    expect gifts_by_bag(plan) == planned and plan.setup.spent() + plan.cost() == cost
     model.expect_rules_kept(plan)
   }
 }

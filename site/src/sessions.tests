@@ -5,6 +5,7 @@ import random
 import ./bag { Bag, Item, pinned }
 import ./catalog
 import ./filling
+import ./helpers { picks_in }
 import ./model { GiftSketch, PersonSketch, Sketch, Small }
 import ./moves { Pick, Place }
 import ./plan { Plan }
@@ -58,17 +59,6 @@ fn make_entry(edit party: Setup, entry: Entry, turn: Int) {
     :decline(pick, what) =>
       party.people[one_of(people, pick) else return].declines = model.declines_from(what)
   }
-}
-
-fn picks_in(plan: Plan) -> List<Pick> {
-  var picks = plan.spare.map(item => Pick { place: :spare, gift: item.gift })
-  for bag in plan.bags {
-    for at, item in bag.items + bag.to_buy {
-      picks.push(Pick { place: :bag(bag.owner), gift: item.gift, is_to_buy: at >= bag.items.size })
-    }
-  }
-
-  picks
 }
 
 // What's picked up in a step, and where it goes.

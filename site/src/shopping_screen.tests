@@ -1,7 +1,8 @@
 import test_tabs { css, open_tab }
+import ./helpers { tea_party }
 import ./visits {
   bag_values, contents, go_to, listed, money_figures, on_table, open_tea_party, open_with, record,
-  set_budget, shop_in_example, tea_party, warnings,
+  set_budget, shop_in_example, warnings,
 }
 
 with test_tabs

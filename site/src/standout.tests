@@ -1,7 +1,7 @@
 import test_tabs { css }
-import ./helpers { ann, bob, sweets, wool_socks }
+import ./helpers { ann, bob, sweets, tea_party, wool_socks }
 import ./setup { Gift, Setup }
-import ./visits { bag_values, open_with, tea_party }
+import ./visits { bag_values, open_with }
 
 fn with_hamper() -> Setup {
   var party = Setup { ..tea_party(), budget: 10 }

@@ -1,8 +1,9 @@
 // "Stop at", from the page.
 import test_tabs { BrowserTab, css, open_tab }
+import ./helpers { tea_party }
 import ./visits {
   add_gifts, bag_values, contents, enter, go_to, listed, money_figures, on_table, open_with, record,
-  set_budget, start_our_own, stop_at, tea_party,
+  set_budget, start_our_own, stop_at,
 }
 
 with test_tabs

@@ -2,7 +2,7 @@
 import json
 import test_tabs { BrowserTab, css, open_blank_tab, open_tab, role }
 import ./filling
-import ./helpers { ann, bob, brittle, cy, earl_grey, mint_tea, small_party, wool_socks }
+import ./helpers { tea_party }
 import ./plan { Plan }
 import ./setup { Setup }
 
@@ -28,21 +28,6 @@ pub fn start_our_own(names: Str) -> BrowserTab {
   tab.click("Start our own")
   enter(tab, "Add names", names)
   tab
-}
-
-// Worked out by hand, the bags come to this, with $14 of the $20 on the shopping list.
-//   Ann  Earl Grey $4, Wool socks $8                                          $12
-//   Bob  Mint tea $3, Peanut brittle $2, and to buy Cotton socks $5, brittle  $12
-//   Cy   Mint tea $3, Peanut brittle $2, and to buy Cotton socks $5, brittle  $12
-pub fn tea_party() -> Setup {
-  var party = Setup { ..small_party(), occasion: "Tea Party", budget: 20 }
-  party.people[ann].declines = [:word("nuts")]
-  for who in [bob, cy] { party.people[who].declines = [:word("caffeine")] }
-  party.gifts[earl_grey].donated = 1
-  party.gifts[mint_tea].donated = 2
-  party.gifts[wool_socks].donated = 1
-  party.gifts[brittle].donated = 2
-  party
 }
 
 // Each row of someone's bag, without its picture.
