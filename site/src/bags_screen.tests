@@ -3,6 +3,7 @@ import ./filling
 import ./helpers { ann, tea_party }
 import ./model
 import ./plan { Plan }
+import ./sketches { busy_sketch, party_from }
 import ./visits {
   add_gifts, bag_values, contents, enter, go_to, money_figures, offers, open_plan, open_with,
   remarks, set_budget, start_our_own, warnings,
@@ -223,7 +224,7 @@ test "an offer isn't printed, from any screen" {
 // Every bag is packed, and then more of each gift comes. One bag's purchases are pinned, and so are
 // the spares of one gift.
 fn plan_with_late_gifts(seed: u32) -> Plan {
-  var party = model.party_from(model.busy_sketch(seed))
+  var party = party_from(busy_sketch(seed))
   var layout = filling.fill(party).layout()
   for edit bag in layout.bags { bag.is_packed = true }
   for edit item in layout.bags[0].to_buy { item.is_pinned = true }

@@ -5,14 +5,15 @@ import ./helpers {
   ann, bob, brittle, cotton_socks, cy, earl_grey, gifts_by_bag, gifts_in, loose, mint_tea,
   small_party, socks, tea, wool_socks,
 }
-import ./model { Sketch }
+import ./model
 import ./purchases
 import ./setup { Budget, Decline, Money, Person }
+import ./sketches { Sketch, busy_sketch, crowded_party, party_from }
 import ./tally
 import ./example
 
 test "any party's bags keep the rules, and waste nothing" (sketch: Sketch, seed: u32) {
-  for party in [sketch, model.busy_sketch(seed)].map(model.party_from) {
+  for party in [sketch, busy_sketch(seed)].map(party_from) {
     plan = fill(party)
     model.expect_rules_kept(plan)
     model.expect_no_essential_wasted(plan)
@@ -32,24 +33,24 @@ fn expect_shared_well(party: Setup) {
 
 test "no move or swap would even out a crowded party's bags" (seed: u32, people: u8) {
   set_time_limit(120s)
-  expect_shared_well(model.crowded_party(seed, 1 + people % 40))
+  expect_shared_well(crowded_party(seed, 1 + people % 40))
 }
 
 test "no move or swap would even out 300 bags" {
   set_time_limit(120s)
-  expect_shared_well(model.crowded_party(each(1, 2, 3), 300))
+  expect_shared_well(crowded_party(each(1, 2, 3), 300))
 }
 
 test "no move or swap would even out the bags, whatever the budget and the amount to stop at" {
   set_time_limit(120s)
   for seed in 0..400 {
-    party = model.party_from(model.busy_sketch(u32(seed)))
+    party = party_from(busy_sketch(u32(seed)))
     model.expect_even(fill(Setup { ..party, stop_at: Money.units(seed % 20 * 100) }))
   }
 }
 
 test "busy parties have declines of every sort, extras to buy, and too little money" {
-  plans = List.filled_by(100, seed => fill(model.party_from(model.busy_sketch(u32(seed)))))
+  plans = List.filled_by(100, seed => fill(party_from(busy_sketch(u32(seed)))))
   declines = plans.flat_map(plan => plan.setup.people.values()).flat_map(person => person.declines)
   expect declines.count(decline => decline is :phrase(_)) >= 50
   expect declines.count(decline => decline.things().size > 1) >= 50
@@ -58,12 +59,12 @@ test "busy parties have declines of every sort, extras to buy, and too little mo
 }
 
 test "a plan is made again exactly from its own layout" (sketch: Sketch) {
-  plan = fill(model.party_from(sketch))
+  plan = fill(party_from(sketch))
   expect Plan(plan.setup, plan.layout()) == plan
 }
 
 test "extras never take a bag past the fullest" (sketch: Sketch) {
-  plan = fill(model.party_from(sketch))
+  plan = fill(party_from(sketch))
   fullest = plan.bags.map(bag => bag.value(plan.setup)).max() else return
   expect plan.bags.any(bag => {
     bag.value(plan.setup) == fullest
@@ -170,7 +171,7 @@ test "the bought socks go with the dear tea, and the donated ones with the cheap
 }
 
 test "the budget that's offered does buy every essential that's for sale" (sketch: Sketch) {
-  plan = fill(model.party_from(Sketch { ..sketch, dollars: sketch.dollars % 16 }))
+  plan = fill(party_from(Sketch { ..sketch, dollars: sketch.dollars % 16 }))
   budget = budget_to_offer(plan) else panic("no generated party needs a million")
   raised = refill(plan, Setup { ..plan.setup, budget })
   expect tally.summary(raised).missing == tally.summary(raised).not_for_sale
@@ -232,7 +233,7 @@ test "no way of sharing and shopping fills more gaps, before or after the budget
   seed: u32,
   dollars: u8,
 ) {
-  plan = fill(model.party_from(model.busy_sketch(seed)))
+  plan = fill(party_from(busy_sketch(seed)))
   expect_most_gaps_filled(plan)
   budget = Money.units(Int(dollars % 32) * 100)
   expect_most_gaps_filled(refill(plan, Setup { ..plan.setup, budget }))
@@ -367,7 +368,7 @@ test "a pinned purchase that's now declined doesn't send its bag to the back of 
 
 test "an amount to stop at holds back the extras, and does nothing else" (seed: u32, dollars: u8) {
   set_time_limit(120s)
-  party = model.party_from(Sketch { ..model.busy_sketch(seed), dollars })
+  party = party_from(Sketch { ..busy_sketch(seed), dollars })
   blank = fill(party)
   fullest = tally.summary(blank).fullest
   for less in [-1, 0, 50, 150, 400, 900, fullest.units] {

@@ -1,5 +1,6 @@
 import test_tabs { BrowserTab, css, open_tab, wait }
 import ./model
+import ./sketches { busy_sketch, gift_from, party_from }
 import ./visits { add_gifts, contents, enter, go_to, open_with, start_our_own, warnings }
 
 with test_tabs
@@ -54,14 +55,14 @@ test "an edit that lets a gift go to nobody new has no warning" {
 test "each edit names just those whom it lets the gift go to, for as long as it stands" {
   set_time_limit(120s)
   seed = u32(each(0..12))
-  var party = model.party_from(model.busy_sketch(seed))
+  var party = party_from(busy_sketch(seed))
   tab = open_with(party)
 
   // What should be showing before the first edit, and after each.
   var shown: List<List<Text>> = [[]]
-  for turn, sketch in model.busy_sketch(seed + 100).gifts.first_items(3) {
+  for turn, sketch in busy_sketch(seed + 100).gifts.first_items(3) {
     (id, was) = (party.gifts.key_at(sketch.donated % party.gifts.size), copy party)
-    gift = model.gift_from(sketch, 100 + turn)
+    gift = gift_from(sketch, 100 + turn)
     party.gifts[id] = gift
     change(tab, was.gifts[id].name, [
       ("What is it?", gift.name),

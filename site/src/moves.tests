@@ -2,8 +2,9 @@ import ./helpers {
   ann, bob, brittle, cotton_socks, cy, earl_grey, gifts_in, mint_tea, picks_in, tea_party,
   wool_socks,
 }
-import ./model { Sketch }
+import ./model
 import ./setup { Person }
+import ./sketches { Sketch, party_from }
 
 fn on_hand(plan: Plan) -> List<List<GiftId>> { plan.bags.map(bag => gifts_in(bag.items).sorted()) }
 
@@ -52,7 +53,7 @@ test "a swap exchanges just those two things, and keeps the rules" (
   sketch: Sketch,
   taps: List<(u8, u8)>,
 ) {
-  var plan = filling.fill(model.party_from(sketch))
+  var plan = filling.fill(party_from(sketch))
   for (first_tap, second_tap) in taps.first_items(6) {
     var expected = picks_in(plan)
     if expected.is_empty() { return }
@@ -83,7 +84,7 @@ test "a swap exchanges just those two things, and keeps the rules" (
 test "a packed bag keeps its things when another person joins, and when the pins come out" (
   sketch: Sketch,
 ) {
-  plan = filling.fill(model.party_from(sketch))
+  plan = filling.fill(party_from(sketch))
   bag = plan.bags.last() else return
   var larger = copy plan.setup
   larger.people[PersonId(99)] = Person { name: "Newcomer" }

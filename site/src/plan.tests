@@ -1,14 +1,14 @@
 import ./filling
 import ./helpers { ann, bob, cotton_socks, loose, mint_tea, small_party, socks, tea_party }
-import ./model
 import ./purchases
+import ./sketches { busy_sketch, party_from }
 
 test "a saved plan is read only if it lists as many things as it says were bought" (
   seed: u32,
   pick: u8,
   surplus: u8,
 ) {
-  var plan = filling.fill(model.party_from(model.busy_sketch(seed)))
+  var plan = filling.fill(party_from(busy_sketch(seed)))
   for row in purchases.list(plan) { plan = plan.with_bought(row.gift) }
   expect json.try_decode<Plan>(json.encode(plan)) == plan
 

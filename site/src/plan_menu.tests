@@ -5,6 +5,7 @@ import ./model
 import ./moves
 import ./plan { Plan, Saved }
 import ./setup { Gift, GiftId, KindId, PersonId }
+import ./sketches { busy_sketch, party_from }
 import ./visits {
   bag_values, bought, choose, contents, enter, go_to, listed, money_figures, on_table, open_file,
   open_gift_form, open_with, payer_totals, pick_file, set_budget, stop_at, warnings,
@@ -189,7 +190,7 @@ test "a saved plan that's refused asks nobody to repack" {
 test "however a plan arrives, the notice names just the packed bags that have to change" {
   set_time_limit(120s)
   (seed, source) = (each(0..10), each(Source.browser, Source.other_window, Source.file))
-  party = model.party_from(model.busy_sketch(u32(seed)))
+  party = party_from(busy_sketch(u32(seed)))
 
   // The bags were filled by a page that missed what every other person declines.
   var lax = copy party

@@ -3,8 +3,9 @@ import ./filling
 import ./helpers {
   bob, brittle, cotton_socks, cy, earl_grey, gifts_by_bag, loose, small_party, tea, tea_party,
 }
-import ./model { Sketch }
+import ./model
 import ./setup { Setup }
+import ./sketches { Sketch, party_from }
 
 test "the list says how many to buy, why, and for whom" {
   expect list(filling.fill(tea_party())) == [
@@ -17,7 +18,7 @@ test "ticking off a row, in any order, changes no bag and no other row" (
   sketch: Sketch,
   ticks: List<u8>,
 ) {
-  var plan = filling.fill(model.party_from(sketch))
+  var plan = filling.fill(party_from(sketch))
   (planned, cost) = (gifts_by_bag(plan), plan.cost())
   for tick in ticks {
     var rows = list(plan)

@@ -6,12 +6,15 @@ import ./bag { Bag, Item, pinned }
 import ./catalog
 import ./filling
 import ./helpers { picks_in }
-import ./model { GiftSketch, PersonSketch, Sketch, Small }
+import ./model
 import ./moves { Pick, Place }
 import ./plan { Plan }
 import ./purchases
 import ./roster
 import ./setup { Budget, Gift, GiftId, KindId, Money, PersonId, Receipt, Setup }
+import ./sketches {
+  GiftSketch, PersonSketch, Sketch, Small, busy_sketch, declines_from, gift_from, party_from,
+}
 import ./spending
 import ./spending_model
 import ./tally
@@ -49,15 +52,15 @@ fn make_entry(edit party: Setup, entry: Entry, turn: Int) {
   match entry {
     :budget(dollars) => party.budget = Money.units(Int(dollars % 64) * 100)
     :per_bag(kind, count) => party.kinds[KindId(kind % 3)].per_bag = count % 3
-    :add_gift(gift) => catalog.save_gift(edit party, none, model.gift_from(gift, 100 + turn))
+    :add_gift(gift) => catalog.save_gift(edit party, none, gift_from(gift, 100 + turn))
     :change_gift(pick, gift) =>
-      catalog.save_gift(edit party, one_of(gifts, pick), model.gift_from(gift, 100 + turn))
+      catalog.save_gift(edit party, one_of(gifts, pick), gift_from(gift, 100 + turn))
     :remove_gift(pick) => _ = catalog.remove_gift(edit party, one_of(gifts, pick) else return)
     :not_bought(pick) => party.remove_receipt(one_of(party.receipts.keys(), pick) else return)
     :add_person => _ = roster.add_people(edit party, ["Guest {turn}"])
     :remove_person(pick) => party.people.retain((who, _) => who != one_of(people, pick))
     :decline(pick, what) =>
-      party.people[one_of(people, pick) else return].declines = model.declines_from(what)
+      party.people[one_of(people, pick) else return].declines = declines_from(what)
   }
 }
 
@@ -283,7 +286,7 @@ fn expect_amount_followed(before: Plan, step: Step, turn: Int, after: Plan) {
 fn lists_of(plan: Plan) -> List<List<Item>> { plan.bags.map(bag => sorted(bag.to_buy)) }
 
 fn sit_through(seed: u32, steps: [Step]) {
-  var plan = filling.fill(model.party_from(model.busy_sketch(seed)))
+  var plan = filling.fill(party_from(busy_sketch(seed)))
   for turn, step in steps {
     after = take_step(plan, step, turn)
     model.expect_rules_kept(after)
@@ -385,8 +388,7 @@ test "the budget that's offered is enough, whatever has been moved, packed or bo
   steps: List<Step>,
 ) {
   set_time_limit(120s)
-  var plan =
-    filling.fill(model.party_from(Sketch { ..model.busy_sketch(seed), dollars: dollars % 16 }))
+  var plan = filling.fill(party_from(Sketch { ..busy_sketch(seed), dollars: dollars % 16 }))
   for turn, step in warm_up(seed) + steps.first_items(4) {
     plan = take_step(plan, step, turn)
     expect_raise_enough(plan)
@@ -395,7 +397,7 @@ test "the budget that's offered is enough, whatever has been moved, packed or bo
 
 test "the most gaps are filled when packed bags have to be opened" (seed: u32, pick: u8) {
   set_time_limit(120s)
-  var plan = filling.fill(model.party_from(model.busy_sketch(seed)))
+  var plan = filling.fill(party_from(busy_sketch(seed)))
   for who in plan.setup.people.keys() { plan = moves.set_packed(plan, who, true) }
 
   // A newcomer lacks everything, and so has a use for whatever comes free.
@@ -409,7 +411,7 @@ test "the most gaps are filled when packed bags have to be opened" (seed: u32, p
 
 // A sitting that ends by ticking off the whole list. The shop has a plain gift of each kind.
 fn finished_plan(seed: u32) -> Plan {
-  var party = model.party_from(Sketch { ..model.busy_sketch(seed), dollars: 200 })
+  var party = party_from(Sketch { ..busy_sketch(seed), dollars: 200 })
   for id in party.kinds.keys() {
     party.gifts[GiftId(50 + Int(id))] = Gift { name: "Gift #05{Int(id)}", kind: id, value: 2 }
   }
@@ -425,7 +427,7 @@ test "an empty kind that isn't essential changes nothing, at any point in a sitt
   steps: List<Step>,
 ) {
   set_time_limit(120s)
-  var plan = filling.fill(model.party_from(model.busy_sketch(seed)))
+  var plan = filling.fill(party_from(busy_sketch(seed)))
   for turn, step in warm_up(seed) + steps.first_items(4) {
     plan = take_step(plan, step, turn)
     var party = copy plan.setup
@@ -461,7 +463,7 @@ fn change_shop(edit party: Setup, change: ShopChange, turn: Int) {
 }
 
 fn shop_gift(sketch: GiftSketch, turn: Int) -> Gift {
-  Gift { ..model.gift_from(sketch, 100 + turn), donated: 0 }
+  Gift { ..gift_from(sketch, 100 + turn), donated: 0 }
 }
 
 test "with the essentials on the table, what's for sale changes only the list, as a swap does" (

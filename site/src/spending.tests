@@ -1,10 +1,10 @@
 import ./helpers { cotton_socks, small_party }
-import ./model
 import ./purchases
 import ./roster
+import ./sketches { busy_sketch, party_from }
 
 test "recording a whole row at its listed cost is just like ticking it off" (seed: u32) {
-  plan = filling.fill(model.party_from(model.busy_sketch(seed)))
+  plan = filling.fill(party_from(busy_sketch(seed)))
   for row in purchases.list(plan) {
     ticked = purchases.mark_bought(plan, row.gift)
     recorded = record(plan, Receipt { gift: row.gift, count: row.count, paid: row.total }).plan
@@ -22,7 +22,7 @@ test "when the money runs short, the essentials that stay are those that a swap 
   seed: u32,
   cents: u16,
 ) {
-  party = Setup { ..model.party_from(model.busy_sketch(seed)), budget: 600 }
+  party = Setup { ..party_from(busy_sketch(seed)), budget: 600 }
   plan = filling.shop_again(party, filling.fill(party).layout())
   left = Money.units(Int(cents) % (plan.cost().units + 1))
   after = record(plan, Receipt { gift: GiftId(0), count: 1, paid: max(600 - left, 0) }).plan
