@@ -2,7 +2,7 @@
 // shares no code with the rules that it checks.
 import ./bag { Bag, Item }
 import ./plan { Plan }
-import ./setup { GiftId, KindId, PersonId, Setup }
+import ./setup { Gift, GiftId, KindId, PersonId, Setup }
 import ./sketches {
   EntrySketch, GiftSketch, PersonSketch, Sketch, Small, Word, joints, labels, party_from,
 }
@@ -50,12 +50,30 @@ pub fn stock(party: Setup, id: GiftId) -> Int {
   party.gifts[id].donated + bought.sum(receipt => receipt.count)
 }
 
+pub fn cents_in(party: Setup, items: [Item]) -> Int {
+  items.sum(item => party.gifts[item.gift].value.units)
+}
+
+// The cents that the budget leaves, after what was spent and what these bags have to buy.
+pub fn cents_left(party: Setup, bags: [Bag]) -> Int {
+  spent = party.receipts.values().sum(receipt => receipt.paid.units)
+  max(party.budget.units - spent, 0) - bags.sum(bag => cents_in(party, bag.to_buy))
+}
+
+// Whether nothing of this gift's kind that's for sale, and would suit, costs less.
+pub fn is_cheapest(party: Setup, who: PersonId, gift: Gift) -> Bool {
+  not party.gifts.any((id, other) => {
+    other.kind == gift.kind
+      and other.is_for_sale
+      and other.value < gift.value
+      and not is_declined(party, who, id)
+  })
+}
+
 pub fn expect_rules_kept(plan: Plan) {
   party = plan.setup
   on_hand = plan.bags.flat_map(bag => copy bag.items) + plan.spare
-  cost = plan.bags.sum(bag => bag.to_buy.sum(item => party.gifts[item.gift].value.units))
-  spent = party.receipts.values().sum(receipt => receipt.paid.units)
-  left = max(party.budget.units - spent, 0) - cost
+  left = cents_left(party, plan.bags)
   buys_extras = plan.bags.any(bag => bag.to_buy.any(item => surplus(party, bag, item.gift) > 0))
 
   expect left >= 0
@@ -86,10 +104,6 @@ pub fn expect_no_essential_wasted(plan: Plan) {
         or surplus(party, Bag { ..bag, to_buy: [] }, item.gift) >= 0
     }
   }
-}
-
-fn cents_in(party: Setup, items: [Item]) -> Int {
-  items.sum(item => party.gifts[item.gift].value.units)
 }
 
 // A bag without the extras that the page chose for it.
@@ -161,9 +175,7 @@ pub fn expect_topped_up(plan: Plan) {
   cents = bare.map(bag => cents_in(party, bag.items + bag.to_buy))
   fullest = cents.max() else return
   rooms = cents.map(held => max(min(fullest, party.stop_at?.units else fullest) - held, 0))
-  spent = party.receipts.values().sum(receipt => receipt.paid.units)
-  money = max(party.budget.units - spent, 0) - bare.sum(bag => cents_in(party, bag.to_buy))
-  is_enough = rooms.sum() <= money and not wants_money(plan)
+  is_enough = rooms.sum() <= cents_left(party, bare) and not wants_money(plan)
   for at, bag in plan.bags {
     added = cents_in(party, bag.items + bag.to_buy) - cents[at]
     expect added <= rooms[at]
@@ -185,17 +197,10 @@ pub fn expect_stopped(plan: Plan) {
   party = plan.setup
   amount = party.stop_at else return
   for bag in plan.bags {
-    cents = (bag.items + bag.to_buy).sum(item => party.gifts[item.gift].value.units)
-    if cents <= amount.units { continue }
+    if cents_in(party, bag.items + bag.to_buy) <= amount.units { continue }
     for item in bag.to_buy.filter(item => not item.is_pinned) {
-      gift = party.gifts[item.gift]
       expect surplus(party, bag, item.gift) <= 0
-      expect not party.gifts.any((id, other) => {
-        other.kind == gift.kind
-          and other.is_for_sale
-          and other.value < gift.value
-          and not is_declined(party, bag.owner, id)
-      })
+      expect is_cheapest(party, bag.owner, party.gifts[item.gift])
     }
   }
 }
@@ -257,9 +262,7 @@ data Way { used: List<GiftId>, filled: Int }
 // The fewest essentials that could be missing if `bags` were added to, by trying every donation and
 // every purchase in every gap. `free` is what's left on the table.
 pub fn fewest_missing(party: Setup, bags: [Bag], free: [GiftId]) -> Int {
-  spent = party.receipts.values().sum(receipt => receipt.paid.units)
-  promised = bags.sum(bag => bag.to_buy.sum(item => party.gifts[item.gift].value.units))
-  money = max(party.budget.units - spent, 0) - promised
+  money = cents_left(party, bags)
   var costs = Map.of_pairs([(Way { used: [], filled: 0 }, 0)])
   for kind in party.kinds.keys() {
     for bag in bags {

@@ -30,13 +30,16 @@ fn without(items: [Item], others: [Item]) -> List<Item> {
   rest
 }
 
-// How many of a gift a bag could take in one of the ticket's first three steps.
-fn room(party: Setup, bag: Bag, id: GiftId, step: Int) -> Int {
+// Who gets what's bought, from first to last.
+type Takers = listing_as_essential | listing_to_even_out | lacking_its_kind
+
+// How many of a gift a bag could take as one of these takers, once those before have had theirs.
+fn room(party: Setup, bag: Bag, id: GiftId, takers: Takers) -> Int {
   kind = party.gifts[id].kind
-  match step {
-    1 => essentials(party, bag).count(item => item.gift == id)
-    2 => bag.to_buy.count(item => item.gift == id)
-    else => if model.is_declined(party, bag.owner, id) {
+  match takers {
+    :listing_as_essential => essentials(party, bag).count(item => item.gift == id)
+    :listing_to_even_out => bag.to_buy.count(item => item.gift == id)
+    :lacking_its_kind => if model.is_declined(party, bag.owner, id) {
       0
     } else {
       lacking(party, bag, kind) - of_kind(party, bag.to_buy, kind).count(item => item.is_pinned)
@@ -48,17 +51,17 @@ fn room(party: Setup, bag: Bag, id: GiftId, step: Int) -> Int {
 pub fn delivered(plan: Plan, id: GiftId, count: Int) -> List<Bag> {
   (party, kind) = (plan.setup, plan.setup.gifts[id].kind)
   var bags = copy plan.bags, left = count
-  for step in 1..=3 {
+  for takers in Takers.all {
     var turns = List<(Int, Int)>()
     for at, bag in bags {
-      for round in 0..max(room(party, bag, id, step), 0) { turns.push((round, at)) }
+      for round in 0..max(room(party, bag, id, takers), 0) { turns.push((round, at)) }
     }
 
     for (_, at) in turns.sorted().first_items(left) {
       edit bag = bags[at]
       listed = bag.to_buy.filter(item => item.gift == id).first_items(1).list()
       for_gaps = of_kind(party, essentials(party, bag), kind)
-      replaced = if step == 3 and for_gaps.size == lacking(party, bag, kind) {
+      replaced = if takers == :lacking_its_kind and for_gaps.size == lacking(party, bag, kind) {
         for_gaps.filter(item => not item.is_pinned).reversed().first_items(1).list()
       } else {
         listed
@@ -83,10 +86,9 @@ pub fn sold_out(plan: Plan, id: GiftId) -> List<Bag> {
 // The plan has the things of `listed`, and its list too, but for what the money forces.
 pub fn expect_list_kept(listed: [Bag], plan: Plan) {
   party = plan.setup
-  spent = party.receipts.values().sum(receipt => receipt.paid.units)
-  money = max(party.budget.units - spent, 0)
-  left = money - plan.bags.sum(bag => cents(party, bag.to_buy))
-  do_essentials_fit = listed.sum(bag => cents(party, essentials(party, bag))) <= money
+  left = model.cents_left(party, plan.bags)
+  only_essentials = listed.map(bag => Bag { ..bag, to_buy: essentials(party, bag) })
+  do_essentials_fit = model.cents_left(party, only_essentials) >= 0
   for at, was in listed {
     bag = plan.bags[at]
     expect (bag.items, bag.is_packed) == (was.items, was.is_packed)
@@ -96,12 +98,7 @@ pub fn expect_list_kept(listed: [Bag], plan: Plan) {
       gift = party.gifts[item.gift]
       expect not item.is_pinned
       expect of_kind(party, bag.to_buy, gift.kind).size <= lacking(party, bag, gift.kind)
-      expect not party.gifts.any((id, other) => {
-        other.kind == gift.kind
-          and other.is_for_sale
-          and other.value < gift.value
-          and not model.is_declined(party, bag.owner, id)
-      })
+      expect model.is_cheapest(party, bag.owner, gift)
     }
 
     // Nothing is dropped that could have stayed, and no essential while an extra would do.
@@ -110,8 +107,4 @@ pub fn expect_list_kept(listed: [Bag], plan: Plan) {
       expect party.gifts[item.gift].value.units > left or model.wants_money(plan)
     }
   }
-}
-
-fn cents(party: Setup, items: [Item]) -> Int {
-  items.sum(item => party.gifts[item.gift].value.units)
 }
