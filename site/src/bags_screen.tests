@@ -6,7 +6,7 @@ import ./plan { Plan }
 import ./sketches { busy_sketch, party_from }
 import ./visits {
   add_gifts, bag_values, contents, enter, go_to, money_figures, offers, open_plan, open_with,
-  remarks, set_budget, start_our_own, warnings,
+  remarks, set_budget, start_our_own, swap_socks, warnings,
 }
 
 with test_tabs
@@ -27,6 +27,27 @@ test "two taps swap two things, and the shopping follows" {
 
   tab.click("Unpin and even out")
   expect bag_values(tab) == ["$12.00", "$12.00", "$12.00"] and tab.count(css(".pin")) == 0
+}
+
+test "a swap says what it did and what the shopping now costs, and counts its pins" {
+  tab = open_tab("/")
+  swap_socks(tab)
+  expect tab.is_visible(
+    "Swapped Wool socks in Ruth’s bag with Slipper socks in Mei’s bag. The shopping is now $49.50."
+  )
+  expect tab.texts(css(".hint p")).last() == "2 pinned by hand Unpin and even out"
+  expect bag_values(tab) == List.filled(8, Text("$26.50"))
+}
+
+test "a thing to buy stays in hand if it would become an extra while an essential is missing" {
+  tab = open_tab("/")
+  set_budget(tab, "19")
+  tab.click("Slipper socks to buy for Dolores’s bag")
+  tab.click("Put it in Ruth’s bag")
+  expect tab.texts(css(".in-hand strong")) == ["Slipper socks to buy for Dolores’s bag"]
+  expect tab.texts(css(".problem"))
+    == ["Slipper socks couldn’t be bought for that bag. The budget goes on essentials first."]
+  expect money_figures(tab)[0] == "To buy $19.00"
 }
 
 test "a declined thing is marked, refused with a reason, and stays in hand" {

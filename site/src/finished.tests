@@ -2,6 +2,7 @@
 import test_tabs { BrowserTab, css, open_tab, wait }
 import ./visits {
   add_gifts, bag_values, contents, enter, go_to, listed, money_figures, on_table, shop_in_example,
+  swap_socks,
 }
 
 with test_tabs
@@ -43,8 +44,7 @@ test "an empty kind comes and goes without changing a finished plan" {
 
 test "an empty kind comes and goes without changing the bags or the list after a swap" {
   tab = open_tab("/")
-  tab.click("Wool socks in Ruth’s bag")
-  tab.click("Slipper socks in Mei’s bag")
+  swap_socks(tab)
   expect_books_change_nothing(tab)
 }
 
@@ -72,4 +72,17 @@ test "a gift that only a shop has changes just the list of a finished plan" {
   tab.click("Change Bookmark")
   tab.click("Remove")
   expect bags(tab) == before and money_figures(tab)[1] == "To buy $0.00"
+}
+
+test "a new worth for a gift that only a shop has changes just the list of a finished plan" {
+  tab = finished_example()
+  things = on_table(tab)
+  add_gifts(tab, [("Bookmark", "🎁 Other treats", "0", "0.50")])
+  tab.click("Change Bookmark")
+  enter(tab, "Worth each ($)", "1")
+  expect on_table(tab) == things
+  expect listed(tab) == ["Bookmark To even out For Mei, Harold, Amos 3 $1.00 $3.00"]
+  expect money_figures(tab) == ["Spent $22.00", "To buy $3.00", "Left over $25.00"]
+  go_to(tab, "Bags")
+  expect bag_values(tab).sorted() == [Text("$23.00")] + List.filled(7, Text("$23.50"))
 }

@@ -1,7 +1,10 @@
 import test_tabs { BrowserTab, css, open_tab, wait }
 import ./model
 import ./sketches { busy_sketch, gift_from, party_from }
-import ./visits { add_gifts, contents, enter, go_to, open_with, start_our_own, warnings }
+import ./visits {
+  add_gift, add_gifts, contents, enter, go_to, open_gift_form, open_with, set_budget, start_our_own,
+  warnings,
+}
 
 with test_tabs
 
@@ -118,4 +121,23 @@ test "a warning is in sight after an edit at the foot of the list, and isn't pri
   expect tab.is_visible("Lavender soap can now go to Pearl.")
   tab.set_printing(true)
   expect not tab.is_visible("Lavender soap can now go to Pearl.")
+}
+
+test "a worth may have a third decimal of 0 but no commas, and a budget the other way round" {
+  tab = start_our_own("Ann")
+  add_gifts(tab, [("Hamper", "🍵 Tea", "1", "9999.99"), ("Cocoa", "🍵 Tea", "1", "4.500")])
+  open_gift_form(tab)
+  for worth in ["1,000", "10000", "4.999"] {
+    add_gift(tab, "Chai", "🍵 Tea", "1", worth)
+    expect tab.texts(css("form [role=alert]"))
+      == ["Enter what one is worth, such as 4.50, up to 9999.99."]
+  }
+
+  tab.click("Close")
+  go_to(tab, "Bags")
+  expect contents(tab, "Ann") == ["Hamper $9,999.99", "Cocoa $4.50"]
+  for (typed, refusals) in [("1,000", 0), ("4.500", 1)] {
+    set_budget(tab, typed)
+    expect tab.value("Budget") == "1000.00" and tab.count(css(".budget [role=alert]")) == refusals
+  }
 }

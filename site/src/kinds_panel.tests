@@ -1,6 +1,6 @@
-import test_tabs { css }
+import test_tabs { css, open_tab }
 import ./helpers { tea_party }
-import ./visits { contents, enter, go_to, open_tea_party, open_with, remarks }
+import ./visits { contents, enter, go_to, open_tea_party, open_with, remarks, warnings }
 
 with test_tabs
 
@@ -50,4 +50,22 @@ test "a kind that was declined by part of its name stays declined under a new na
   enter(tab, "Name of Nuts and seeds", "Snacks")
   go_to(tab, "People")
   expect remarks(tab, "Ann").has("Won’t get: Almonds")
+}
+
+test "a kind's name is refused if it's blank, or like another's" {
+  tab = open_tab("/")
+  go_to(tab, "Gifts")
+  for name in ["", "other-treats"] { enter(tab, "Another kind", name) }
+  expect warnings(tab) == ["A kind needs a name.", "There’s already a kind called other-treats."]
+}
+
+test "a bag can be asked to hold nine of a kind, and no more" {
+  tab = open_tab("/")
+  go_to(tab, "Gifts")
+  for _ in 0..8 { tab.click("More Tea") }
+  expect tab.texts(css("output"))[0] == "9" and tab.is_disabled("More Tea")
+  expect tab.texts(css(".supply"))[0] == "6 on the table, 72 needed"
+  go_to(tab, "Bags")
+  expect tab.texts(css(".verdict"))
+    == ["The budget leaves 55 essentials missing. Raise it to $243.00"]
 }

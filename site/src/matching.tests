@@ -2,13 +2,11 @@
 import test_tabs { BrowserTab, css }
 import ./setup { Money }
 import ./visits {
-  add_gifts, bag_values, contents, enter, go_to, listed, money_figures, set_budget, start_our_own,
-  stop_at,
+  add_gifts, bag_values, contents, enter, go_to, guests, listed, money_figures, set_budget,
+  start_our_own, stop_at,
 }
 
 with test_tabs
-
-fn names(count: Int) -> List<Text> { List.filled_by(count, at => "Guest {at + 1}") }
 
 fn values(tab: BrowserTab) -> List<Money> {
   bag_values(tab)
@@ -18,7 +16,7 @@ fn values(tab: BrowserTab) -> List<Money> {
 
 test "eighty bags that can match exactly do, and nothing is bought for them" {
   set_time_limit(120s)
-  tab = start_our_own(names(80).join("\n"))
+  tab = start_our_own(guests(80).join("\n"))
   kinds: List<Text> = ["🍵 Tea", "🧦 Socks", "🧩 Puzzles", "🍬 Sweets"]
   add_gifts(tab, kinds.flat_map(kind => {
     name = kind.cut(' ').1 else kind
@@ -34,13 +32,13 @@ test "eighty bags that can match exactly do, and nothing is bought for them" {
 
 test "someone who declines sweets is made up with tea bags, however many that takes" {
   set_time_limit(120s)
-  tab = start_our_own((["Walter"] + names(7)).join(", "))
+  tab = start_our_own((["Walter"] + guests(7)).join(", "))
   enter(tab, "Walter would rather not get", "sweets")
   add_gifts(tab, [("Tea bag", "🍵 Tea", "200", "0.25"), ("Toffee", "🍬 Sweets", "400", "0.20")])
   go_to(tab, "Bags")
   expect values(tab)[7] - values(tab)[0] <= 1
   expect contents(tab, "Walter").map(row => Text(row.cut_text(" ×").0)) == ["Tea bag"]
-  for name in names(7) {
+  for name in guests(7) {
     expect contents(tab, name).map(row => Text(row.cut_text(" ×").0)) == ["Tea bag", "Toffee"]
   }
 

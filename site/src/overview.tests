@@ -2,8 +2,8 @@ import test_tabs { BrowserTab, css, open_blank_tab, open_tab }
 import ./helpers { cotton_socks, socks, tea_party, wool_socks }
 import ./setup { Receipt, Setup }
 import ./visits {
-  add_gift, bag_values, contents, enter, go_to, money_figures, open_gift_form, open_with,
-  set_budget, start_our_own,
+  add_gift, add_gifts, bag_values, contents, enter, go_to, guests, money_figures, open_gift_form,
+  open_with, set_budget, start_our_own,
 }
 
 with test_tabs
@@ -27,6 +27,19 @@ test "the bags, the figures and the chart agree with a sum done by hand" {
     tab.attribute(css(".column:nth-child(2) .to-buy"), "style"),
   )
   expect height == ("height: 41.6%;", "height: 58.3%;")
+}
+
+test "the chart has names under its columns for up to sixteen bags" {
+  tab = start_our_own(guests(16).join("\n"))
+  add_gifts(tab, [("Cocoa", "🍵 Tea", "17", "3")])
+  go_to(tab, "Bags")
+  expect tab.texts(css(".column span")) == guests(16)
+
+  go_to(tab, "People")
+  enter(tab, "Add names", "Ann")
+  go_to(tab, "Bags")
+  expect tab.count(css(".column")) == 17 and not tab.is_visible(css(".column span"))
+  expect tab.texts(css(".overview h2")) == ["17 bags, each worth $3.00"]
 }
 
 test "a budget that's too small names what's missing, and what would be enough" {
@@ -78,6 +91,15 @@ test "a budget that's refused says what to enter, until one is taken" {
 }
 
 fn refusals(tab: BrowserTab) -> Int { tab.count(css(".budget [role=alert]")) }
+
+test "the two fields' refusals show together, the budget's first, and Enter takes away just one" {
+  tab = open_tab("/")
+  for field in ["Stop at", "Budget"] { enter(tab, field, "abc") }
+  expect tab.texts(css(".budget [role=alert]")).map(text => Text(text.cut_text(" in dollars").0))
+    == ["Enter the budget", "Enter what a bag should stop at"]
+  tab.press("enter")
+  expect refusals(tab) == 1 and tab.has_text(css(".budget [role=alert]"), "or leave it blank.")
+}
 
 test "Undo takes away the refusal of an amount to stop at" {
   tab = open_tab("/")

@@ -277,3 +277,19 @@ test "“chess” and “ties” rule out chess and ties, and not peaches or spe
     "Won’t get: Candy canes",
   ]
 }
+
+test "a guess at a singular may find too much, and an apostrophe or a short plural too little" {
+  set_time_limit(120s)
+  tab = start_our_own("Ann, Bob, Cy, Dee")
+  for (name, entry) in [("Ann", "news"), ("Bob", "Werthers"), ("Cy", "Werther's"), ("Dee", "CDs")] {
+    enter(tab, "{name} would rather not get", entry)
+  }
+
+  treats: List<Text> = ["New Year cards", "Werther's toffee", "Werthers mints", "Music CD"]
+  add_gifts(tab, treats.map(name => (name, "🎁 Other treats", "1", "3")))
+  go_to(tab, "People")
+  expect remarks(tab, "Ann") == ["Won’t get: New Year cards"]
+  expect remarks(tab, "Bob") == ["Won’t get: Werther's toffee, Werthers mints"]
+  expect remarks(tab, "Cy") == ["Won’t get: Werther's toffee"]
+  expect remarks(tab, "Dee") == ["No gift mentions “CDs” so far."]
+}

@@ -7,8 +7,9 @@ import ./plan { Plan, Saved }
 import ./setup { Gift, GiftId, KindId, PersonId }
 import ./sketches { busy_sketch, party_from }
 import ./visits {
-  bag_values, bought, choose, contents, enter, go_to, listed, money_figures, on_table, open_file,
-  open_gift_form, open_with, payer_totals, pick_file, set_budget, stop_at, warnings,
+  add_gifts, bag_values, bought, choose, contents, enter, go_to, listed, money_figures, on_table,
+  open_file, open_gift_form, open_with, payer_totals, pick_file, set_budget, start_our_own, stop_at,
+  warnings,
 }
 
 with test_tabs
@@ -96,6 +97,15 @@ test "a saved copy opens on another computer, with its swaps" {
   open_file(other, file.body)
   expect ["Ann", "Bob", "Cy"].all(name => contents(other, name) == contents(tab, name))
   expect other.count(css(".pin")) == 1 and other.count(css("dialog")) == 0
+}
+
+test "a plan with one bag and no occasion has a headline, and a name for its copy" {
+  tab = start_our_own("Ann")
+  add_gifts(tab, [("Cocoa", "🍵 Tea", "2", "3")])
+  go_to(tab, "Bags")
+  expect tab.texts(css(".overview h2")) == ["1 bag, worth $6.00"]
+  choose(tab, "Save a copy as a file")
+  expect tab.downloads()[0].name == "Gift bags.json"
 }
 
 test "a saved plan loses what's declined as it's opened, from the browser or from a file" {

@@ -3,7 +3,7 @@ import test_tabs { BrowserTab, css, open_tab }
 import ./helpers { tea_party }
 import ./visits {
   add_gifts, bag_values, contents, enter, go_to, listed, money_figures, on_table, open_with, record,
-  set_budget, start_our_own, stop_at,
+  set_budget, start_our_own, stop_at, swap_socks,
 }
 
 with test_tabs
@@ -20,11 +20,6 @@ fn scarf_party() -> BrowserTab {
   set_budget(tab, "50")
   expect tab.value("Stop at") == "" and money_figures(tab)[0] == "To buy $24.00"
   tab
-}
-
-fn swap_socks(tab: BrowserTab) {
-  tab.click("Wool socks in Ruth’s bag")
-  tab.click("Slipper socks in Mei’s bag")
 }
 
 // Such as "Mei: Over $23.50", for each bag that says so.

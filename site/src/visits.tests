@@ -22,6 +22,8 @@ pub fn open_tea_party(screen: Str) -> BrowserTab {
   tab
 }
 
+pub fn guests(count: Int) -> List<Text> { List.filled_by(count, at => "Guest {at + 1}") }
+
 // A plan of our own that has these people, on the People screen.
 pub fn start_our_own(names: Str) -> BrowserTab {
   tab = open_tab("/")
@@ -126,6 +128,12 @@ pub fn on_table(tab: BrowserTab) -> List<List<Text>> {
   spare = tab.texts(css(".spare .name"))
   go_to(tab, "Shopping")
   bags + [spare]
+}
+
+// The example has to be showing, on the Bags screen.
+pub fn swap_socks(tab: BrowserTab) {
+  tab.click("Wool socks in Ruth’s bag")
+  tab.click("Slipper socks in Mei’s bag")
 }
 
 pub fn shop_in_example() -> BrowserTab {
