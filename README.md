@@ -321,7 +321,7 @@ It's all in site/src, with each file's tests and styles beside it.
 | Their longer proofs | plan_proofs, moves_proofs, catalog_proofs, spending_proofs, filling_proofs |
 | Proposing a good plan | filling, which runs essentials, evening and top_up on a board |
 | What was really bought | spending, arrival, payers |
-| Changes by hand, and figures | moves, purchases, standout, tally, wording |
+| Changes by hand, and figures | moves, shopping_list, standout, tally, wording |
 | State | party, warnings, holding, screens |
 | Views | app, the five screens, and their parts |
 

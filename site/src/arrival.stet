@@ -65,7 +65,7 @@ fn with_one_more(setup: Setup, bag: Bag, id: GiftId) -> Bag {
   Bag { owner: bag.owner, items: bag.items + [item], to_buy, is_packed: false }
 }
 
-// Where in a bag's list the purchase is that another gift of its kind would replace. A gap that has
+// Where in a bag's list the thing is that another gift of its kind would replace. A gap that has
 // nothing listed is filled first, and then the one that would cost most.
 fn listed_for_gap(setup: Setup, bag: Bag, id: GiftId) -> Size? {
   kind = setup.gifts[id].kind

@@ -36,13 +36,13 @@ test "a gap with nothing listed is filled first, then the dearest, and extras st
   expect after([full], chai, 3) == [([chai, chai], [earl_grey])]
 }
 
-test "a gap with a pinned purchase is skipped, and so is a bag that the gift doesn't suit" {
+test "a gap with a pinned thing to buy is skipped, and so is a bag that the gift doesn't suit" {
   chosen = Item { gift: chai, is_pinned: true }
   bags = [Bag { owner: ann, to_buy: [chosen] + loose([mint_tea]) }, Bag { owner: cy }]
   expect after(bags, earl_grey, 9) == [([earl_grey], [chai]), ([], [])]
 }
 
-test "a pinned purchase arrives with its pin, and only a bag that gains loses its tick" {
+test "a pinned thing to buy arrives with its pin, and only a bag that gains loses its tick" {
   chosen = Item { gift: mint_tea, is_pinned: true }
   bags = [
     Bag { owner: ann, to_buy: [chosen], is_packed: true },

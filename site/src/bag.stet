@@ -19,13 +19,13 @@ pub fn Layout.bag_of(self, owner: PersonId) -> Bag {
   @bags.first_where(bag => bag.owner == owner) else Bag { owner }
 }
 
-// The same things in the same places, with only the purchases that a volunteer chose.
-pub fn Layout.with_only_pinned_purchases(self) -> Layout {
+// The same things in the same places, and nothing to buy but what a volunteer chose.
+pub fn Layout.with_only_pinned_to_buy(self) -> Layout {
   Layout { ..self, bags: @bags.map(bag => Bag { ..bag, to_buy: pinned(bag.to_buy) }) }
 }
 
 // Whether two lists of bags are the same, apart from what's still to buy.
-pub spec fn differ_only_in_purchases(after: [Bag], before: [Bag]) -> Bool {
+pub spec fn differ_only_in_lists(after: [Bag], before: [Bag]) -> Bool {
   after.size == before.size and every at in 0..after.size {
     after[at].owner == before[at].owner
       and after[at].items == before[at].items

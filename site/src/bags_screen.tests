@@ -242,8 +242,8 @@ test "an offer isn't printed, from any screen" {
   expect not tab.screen().contains("Use spare") and not tab.screen().contains("A spare could")
 }
 
-// Every bag is packed, and then more of each gift comes. One bag's purchases are pinned, and so are
-// the spares of one gift.
+// Every bag is packed, and then more of each gift comes. One bag's list is pinned, and so are the
+// spares of one gift.
 fn plan_with_late_gifts(seed: u32) -> Plan {
   var party = party_from(busy_sketch(seed))
   var layout = filling.fill(party).layout()

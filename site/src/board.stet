@@ -100,7 +100,7 @@ pub fn Hand.takes(self, thing: Thing) -> Bool {
 // How much of the same a thing would be. Each of its kind counts once, and each copy of it twice.
 pub fn Hand.likes(self, thing: Thing) -> Int { @by_kind[thing.kind] + @by_gift[thing.at] }
 
-pub fn Hand.bought(self, thing: Thing) -> Int {
+pub fn Hand.listed(self, thing: Thing) -> Int {
   @loose.count(other => other.is_to_buy and other.at == thing.at)
 }
 

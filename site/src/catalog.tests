@@ -1,9 +1,9 @@
 import ./filling
 import ./helpers { brittle, cotton_socks, sweets, tea_party }
-import ./purchases
+import ./shopping_list
 
 test "a gift that has been bought can't be removed, so its money isn't spent twice" {
-  plan = purchases.mark_bought(filling.fill(tea_party()), cotton_socks)
+  plan = shopping_list.tick_off(filling.fill(tea_party()), cotton_socks)
   var party = copy plan.setup
   expect not remove_gift(edit party, cotton_socks)
   after = filling.refill(plan, party)
@@ -11,7 +11,7 @@ test "a gift that has been bought can't be removed, so its money isn't spent twi
 }
 
 test "a gift that's only on the shopping list can be removed" {
-  var party = purchases.mark_bought(filling.fill(tea_party()), cotton_socks).setup
+  var party = shopping_list.tick_off(filling.fill(tea_party()), cotton_socks).setup
   expect remove_gift(edit party, brittle)
   expect not party.gifts.has(brittle) and party.spent() == 10
 }

@@ -22,13 +22,13 @@ type Aim =
 // Fills what gaps it can from the spare things that aren't pinned, and shops for the rest. They go
 // round all the bags, unless the money would fill more gaps if they didn't.
 pub fn give_essentials(setup: Setup, layout: Layout) -> Plan {
-  // A purchase may turn out not to be affordable, so here it doesn't count as being in the bag.
+  // What's to buy may turn out not to be affordable, so here it doesn't count as being in the bag.
   board = Board(setup, Layout { ..layout, bags: layout.bags.map(bag => Bag { ..bag, to_buy: [] }) })
   fair = shop_for(setup, share(setup, board, layout, :go_round), layout)
   short = tally.summary(fair)
   if short.missing == short.not_for_sale { return fair }
 
-  // A pinned purchase that was turned down leaves a gap like any other.
+  // A pinned thing to buy that was turned down leaves a gap like any other.
   var granted = copy layout
   for at, bag in fair.bags { granted.bags[at].to_buy = pinned(bag.to_buy) }
   thrifty = shop_for(setup, share(setup, board, granted, :save_money), layout)

@@ -14,7 +14,7 @@ const repeat_cents = 50
 const max_trades_weighed = 400_000
 
 // Gives out every spare thing that isn't pinned and that someone will take. No bag loses an
-// essential, and the purchases in `layout` are traded like anything else.
+// essential, and what's to buy in `layout` is traded like anything else.
 pub fn even_out(setup: Setup, layout: Layout) -> Layout {
   var board = Board(setup, layout)
   deal_the_pile(edit board)

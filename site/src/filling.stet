@@ -1,5 +1,5 @@
 // Filling the bags, from start to finish.
-import ./bag { Bag, Layout, copies, count_of_kind, differ_only_in_purchases, pinned, pins }
+import ./bag { Bag, Layout, copies, count_of_kind, differ_only_in_lists, pinned, pins }
 import ./essentials
 import ./evening
 import ./plan { Plan }
@@ -142,12 +142,12 @@ fn is_stock_in(setup: Setup, other: Setup) -> Bool {
 pub fn shop_again(setup: Setup, layout: Layout) -> Plan {
   claim identical(result.setup, setup)
   claim if stock.fits(setup, layout) {
-    differ_only_in_purchases(result.bags, layout.bags)
+    differ_only_in_lists(result.bags, layout.bags)
       and every id, _ in setup.gifts { pins(result.spare, id) == pins(layout.spare, id) }
   }
 
-  kept = layout.with_only_pinned_purchases()
-  proof stock.purchases_take_no_stock(setup, kept, layout)
+  kept = layout.with_only_pinned_to_buy()
+  proof stock.lists_take_no_stock(setup, kept, layout)
   top_up.top_up(Plan(setup, kept))
 }
 

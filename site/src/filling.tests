@@ -1,16 +1,16 @@
 import random
 import ./bag { Bag, Item }
 import ./catalog
+import ./example
 import ./helpers {
   ann, bob, brittle, cotton_socks, cy, earl_grey, gifts_by_bag, gifts_in, loose, mint_tea,
   small_party, socks, tea, wool_socks,
 }
 import ./model
-import ./purchases
 import ./setup { Budget, Decline, Money, Person }
+import ./shopping_list
 import ./sketches { Sketch, busy_sketch, crowded_party, party_from }
 import ./tally
-import ./example
 
 test "any party's bags keep the rules, and waste nothing" (sketch: Sketch, seed: u32) {
   for party in [sketch, busy_sketch(seed)].map(party_from) {
@@ -55,7 +55,7 @@ test "busy parties have declines of every sort, extras to buy, and too little mo
   expect declines.count(decline => decline is :phrase(_)) >= 50
   expect declines.count(decline => decline.things().size > 1) >= 50
   expect plans.count(is_short_of_money) >= 15
-  expect plans.count(plan => purchases.list(plan).any(row => row.essential < row.count)) >= 15
+  expect plans.count(plan => shopping_list.rows(plan).any(row => row.essential < row.count)) >= 15
 }
 
 test "a plan is made again exactly from its own layout" (sketch: Sketch) {
@@ -270,7 +270,7 @@ test "the most gaps are filled for any three people and three gifts of a kind" {
   }
 }
 
-test "the most gaps are filled around whatever purchases are pinned" (
+test "the most gaps are filled around whatever is pinned to buy" (
   tastes: u16,
   picks: List<(u8, u8)>,
 ) {
@@ -343,7 +343,7 @@ test "a packed bag that has to be opened gives up its second tea to someone who 
   expect refill(plan, party).bags.all(bag => gifts_in(bag.items).has(mint_tea))
 }
 
-test "a pinned purchase counts at its own price when the donations are shared" {
+test "a pinned thing to buy counts at its own price when the donations are shared" {
   var party = socks_party(15)
   party.kinds[tea].per_bag = 1
   party.gifts[earl_grey].value = 6
@@ -352,7 +352,7 @@ test "a pinned purchase counts at its own price when the donations are shared" {
     == [[earl_grey, cotton_socks, cotton_socks], [mint_tea, wool_socks, wool_socks]]
 }
 
-test "a pinned purchase that's now declined doesn't send its bag to the back of the queue" {
+test "a pinned thing to buy that's now declined doesn't send its bag to the back of the queue" {
   (cheap, middling) =
     (Item { gift: brittle, is_pinned: true }, Item { gift: cotton_socks, is_pinned: true })
   alone = Layout { bags: [Bag { owner: cy, to_buy: [cheap] }] }

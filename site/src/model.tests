@@ -227,8 +227,8 @@ pub fn wants_money(plan: Plan) -> Bool {
   }))
 }
 
-// What a bag should offer to use. For each essential that neither the table nor a pinned purchase
-// gives it, that's the first spare that would do.
+// What a bag should offer to use. For each essential that's neither on the table nor pinned to buy
+// for it, that's the first spare that would do.
 pub fn spares_for(plan: Plan, bag: Bag) -> List<GiftId> {
   party = plan.setup
   certain = Bag { ..bag, to_buy: bag.to_buy.filter(item => item.is_pinned) }
@@ -260,7 +260,7 @@ fn gaps(party: Setup, bag: Bag, kind: KindId) -> Int {
 data Way { used: List<GiftId>, filled: Int }
 
 // The fewest essentials that could be missing if `bags` were added to, by trying every donation and
-// every purchase in every gap. `free` is what's left on the table.
+// every gift for sale in every gap. `free` is what's left on the table.
 pub fn fewest_missing(party: Setup, bags: [Bag], free: [GiftId]) -> Int {
   money = cents_left(party, bags)
   var costs = Map.of_pairs([(Way { used: [], filled: 0 }, 0)])

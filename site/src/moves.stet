@@ -1,6 +1,6 @@
 // A volunteer's changes: moving one thing, or swapping two. What's moved is pinned, and the
 // shopping list is then worked out again to suit.
-import ./bag { Bag, Item, Layout, copies, differ_only_in_purchases, pins }
+import ./bag { Bag, Item, Layout, copies, differ_only_in_lists, pins }
 import ./filling
 import ./plan { Plan, Saved }
 import ./setup { GiftId, PersonId, Setup }
@@ -32,7 +32,7 @@ pub fn move(plan: Plan, pick: Pick, to: Place) -> Plan {
   carry(plan, [(pick, to)])
 }
 
-// A purchase that's swapped for a spare thing just comes off the shopping list.
+// A thing to buy that's swapped for a spare thing just comes off the shopping list.
 pub fn swap(plan: Plan, first: Pick, second: Pick) -> Plan {
   claim if succeeds {
     has_carried(plan, [(first, second.place), (second, first.place)], result)
@@ -63,7 +63,7 @@ fn carry(plan: Plan, trips: [Trip]) -> Plan {
   after = filling.shop_again(plan.setup, layout)
   proof spare_list_follows(plan, layout, after)
 
-  // Only a purchase can be turned down now.
+  // Only a thing to buy can be turned down now.
   for (pick, to) in trips {
     arrived = Pick { ..pick, place: to }
     if pick.is_to_buy and pinned_count(after.layout(), arrived) < pinned_count(layout, arrived) {

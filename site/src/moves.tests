@@ -19,7 +19,7 @@ test "a swap is refused if either person has declined what they'd get" {
   expect move(plan, to_buy(bob, brittle), :bag(ann)) fails :declined(ann, brittle)
 }
 
-test "a purchase can be swapped for a donation" {
+test "a thing to buy can be swapped for a donation" {
   plan = swap(filling.fill(tea_party()), from(ann, wool_socks), to_buy(bob, cotton_socks))
   expect on_hand(plan) == [[earl_grey], [mint_tea, wool_socks, brittle], [mint_tea, brittle]]
   expect plan.bags[0].to_buy[0] == Item { gift: cotton_socks, is_pinned: true }
@@ -33,7 +33,7 @@ test "an essential that's taken out goes on the shopping list, ahead of the extr
     == [[], [cotton_socks], [mint_tea, cotton_socks]]
 }
 
-test "a purchase can't be spare, or become an extra while an essential goes without" {
+test "a thing to buy can't be spare, or become an extra while an essential goes without" {
   plan = filling.fill(Setup { ..tea_party(), budget: 14 })
   expect move(plan, to_buy(bob, cotton_socks), :spare) fails :not_bought_yet(cotton_socks)
   expect move(plan, to_buy(bob, cotton_socks), :bag(ann)) fails :essentials_first(cotton_socks)

@@ -108,7 +108,7 @@ proof fn still_suit(setup: Setup, trips: [Trip], before: Bag, after: Bag) {
 }
 
 proof fn spare_list_follows(plan: Plan, layout: Layout, after: Plan) {
-  require identical(after.setup, plan.setup) and differ_only_in_purchases(after.bags, layout.bags)
+  require identical(after.setup, plan.setup) and differ_only_in_lists(after.bags, layout.bags)
   require every id: GiftId {
     total(layout, id) == total(Layout { bags: plan.bags, spare: plan.spare }, id)
   }

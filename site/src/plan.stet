@@ -2,7 +2,7 @@
 // evens out the bags, a volunteer's swap and a saved file can all only make suggestions.
 import json { Json }
 import ./bag {
-  Bag, Item, Layout, cents_in, copies, count_of_kind, differ_only_in_purchases, pins, worth,
+  Bag, Item, Layout, cents_in, copies, count_of_kind, differ_only_in_lists, pins, worth,
 }
 import ./setup { GiftId, KindId, Money, PersonId, Receipt, Setup, max_budget, needs_what_suits }
 import ./shopping
@@ -23,14 +23,14 @@ pub type Plan {
   claim stock.is_accounted_for(@setup, @bags, @spare)
   // Missing essentials are bought before anything that only evens out value.
   claim shopping.puts_essentials_first(@setup, @bags)
-  // Suggested purchases stay within the budget.
+  // The shopping list stays within the budget.
   claim shopping.cents_of(@setup, @bags) <= @setup.cents_allowed()
 
 // Follows `wished` as far as the rules allow.
 pub fn Plan.new(setup: Setup, wished: Layout) -> Plan {
   claim identical(result.setup, setup)
   claim stock.grants(setup, wished, result.bags, result.spare)
-  claim if stock.fits(setup, wished) { differ_only_in_purchases(result.bags, wished.bags) }
+  claim if stock.fits(setup, wished) { differ_only_in_lists(result.bags, wished.bags) }
 
   Layout { bags, spare } = stock.hand_out(setup, wished)
   Plan { setup, bags: shopping.shop(setup, bags, wished), spare }
@@ -42,10 +42,10 @@ pub fn Plan.layout(self) -> Layout {
   Layout { bags: @bags, spare: @spare }
 }
 
-// Works out the shopping list from the purchases in `wished`, and moves nothing.
-pub fn Plan.with_purchases(self, wished: Layout) -> Plan {
+// Works out the shopping list from what's to buy in `wished`, and moves nothing.
+pub fn Plan.with_list(self, wished: Layout) -> Plan {
   claim identical(result.setup, @setup) and result.spare == @spare
-  claim differ_only_in_purchases(result.bags, @bags)
+  claim differ_only_in_lists(result.bags, @bags)
 
   bags = @bags.map(bag => Bag { ..bag, to_buy: [] })
   Plan { setup: @setup, bags: shopping.shop(@setup, bags, wished), spare: @spare }
@@ -96,7 +96,7 @@ pub proof fn essentials_come_first(plan: Plan, short: Bag, id: GiftId) {
   require setup.suits(short.owner, id) returns _
     and shopping.would_fill_gap(setup, short, id) returns _
 
-  // No purchase takes any bag past what every bag should contain.
+  // Nothing to buy takes any bag past what every bag should contain.
   claim every bag in plan.bags {
     every item in bag.to_buy {
       kind = setup.gifts[item.gift].kind
@@ -175,7 +175,7 @@ pub Plan is Json { is_saved = true }
 // Opening a saved plan moves nothing, and takes out no pin and no tick.
 pub proof fn reopens_as_it_was(plan: Plan) {
   claim if Plan.new(plan.setup, plan.layout()) returns reopened {
-    differ_only_in_purchases(reopened.bags, plan.bags)
+    differ_only_in_lists(reopened.bags, plan.bags)
       and every id, _ in plan.setup.gifts { pins(reopened.spare, id) == pins(plan.spare, id) }
   }
 }

@@ -1,6 +1,6 @@
 import ./filling
 import ./helpers { ann, bob, cotton_socks, loose, mint_tea, small_party, socks, tea_party }
-import ./purchases
+import ./shopping_list
 import ./sketches { busy_sketch, party_from }
 
 test "a saved plan is read only if it lists as many things as it says were bought" (
@@ -9,7 +9,7 @@ test "a saved plan is read only if it lists as many things as it says were bough
   surplus: u8,
 ) {
   var plan = filling.fill(party_from(busy_sketch(seed)))
-  for row in purchases.list(plan) { plan = plan.with_bought(row.gift) }
+  for row in shopping_list.rows(plan) { plan = plan.with_bought(row.gift) }
   expect json.try_decode<Plan>(json.encode(plan)) == plan
 
   var saved = plan.stand_in()

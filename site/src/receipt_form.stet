@@ -5,8 +5,8 @@ import ./budget_text
 import ./overview { has_decimal_comma }
 import ./party
 import ./payers
-import ./purchases
 import ./setup { GiftId, Money, Receipt, ReceiptId, committee, max_count }
+import ./shopping_list
 import ./spending
 import ./wording { counted, dollars }
 
@@ -55,7 +55,7 @@ fn save(draft: Draft) {
 }
 
 fn draft_for(listed: GiftId?) -> Draft {
-  rows = purchases.list(party.plan)
+  rows = shopping_list.rows(party.plan)
   row = rows.first_where(other => other.gift == listed) else return Draft {}
   Draft { gift: "{Int(row.gift)}", count: "{row.count}", paid: "{row.total}" }
 }

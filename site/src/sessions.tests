@@ -9,9 +9,9 @@ import ./helpers { picks_in }
 import ./model
 import ./moves { Pick, Place }
 import ./plan { Plan }
-import ./purchases
 import ./roster
 import ./setup { Budget, Gift, GiftId, KindId, Money, PersonId, Receipt, Setup }
+import ./shopping_list
 import ./sketches {
   GiftSketch, PersonSketch, Sketch, Small, busy_sketch, declines_from, gift_from, party_from,
 }
@@ -103,10 +103,10 @@ fn take_step(plan: Plan, step: Step, turn: Int) -> Plan {
     :pack(pick, is_packed) =>
       moves.set_packed(plan, one_of(plan.setup.people.keys(), pick) else return plan, is_packed)
     :tick_off(pick) =>
-      purchases.mark_bought(plan, one_of(purchases.list(plan), pick)?.gift else return plan)
+      shopping_list.tick_off(plan, one_of(shopping_list.rows(plan), pick)?.gift else return plan)
     :record(_, _, _) => spending.record(plan, receipt_of(plan, step) else return plan).plan
     :sell_out(pick) =>
-      spending.sell_out(plan, one_of(purchases.list(plan), pick)?.gift else return plan).plan
+      spending.sell_out(plan, one_of(shopping_list.rows(plan), pick)?.gift else return plan).plan
     :correct(pick, quarters) => {
       id = one_of(plan.setup.receipts.keys(), pick) else return plan
       paid = quarters.map(in_quarters) else plan.setup.receipts[id].paid
@@ -126,7 +126,7 @@ fn take_step(plan: Plan, step: Step, turn: Int) -> Plan {
 // spent, or corrects the amount.
 fn expect_money_remembered(before: Plan, step: Step, after: Plan) {
   change = match step {
-    :tick_off(pick) => one_of(purchases.list(before), pick)?.total.units else 0
+    :tick_off(pick) => one_of(shopping_list.rows(before), pick)?.total.units else 0
     :record(_, _, _) => receipt_of(before, step)?.paid.units else 0
     :correct(pick, some(quarters)) if one_of(before.setup.receipts.values(), pick) is some(was) =>
       (in_quarters(quarters) - was.paid).units
@@ -183,7 +183,7 @@ fn expect_settled_kept(before: Plan, after: Plan) {
   }
 }
 
-// Whether a purchase would break a rule, even if the page gave up the extras that it chose itself.
+// Whether listing a gift would break a rule, even if the page gave up the extras that it chose.
 fn is_out_of_reach(plan: Plan, who: PersonId, id: GiftId) -> Bool {
   party = plan.setup
   gift = party.gifts.get(id) else return true
@@ -193,10 +193,10 @@ fn is_out_of_reach(plan: Plan, who: PersonId, id: GiftId) -> Bool {
   not gift.is_for_sale
     or model.is_declined(party, who, id)
     or gift.value > without_extras.money_left()
-    or purchases_wait(plan)
+    or essentials_wait(plan)
 }
 
-fn purchases_wait(plan: Plan) -> Bool {
+fn essentials_wait(plan: Plan) -> Bool {
   summary = tally.summary(plan)
   summary.missing > summary.not_for_sale
 }
@@ -316,7 +316,7 @@ fn sit_through(seed: u32, steps: [Step]) {
         spending_model.expect_list_kept(listed, after)
         expect pinned(after.spare) == pinned(plan.spare)
       }
-      :sell_out(pick) => if one_of(purchases.list(plan), pick) is some(row) {
+      :sell_out(pick) => if one_of(shopping_list.rows(plan), pick) is some(row) {
         spending_model.expect_list_kept(spending_model.sold_out(plan, row.gift), after)
         expect after.spare == plan.spare and not after.setup.gifts[row.gift].is_for_sale
       }
@@ -418,7 +418,7 @@ fn finished_plan(seed: u32) -> Plan {
 
   var plan = filling.fill(party)
   for turn, step in warm_up(seed) { plan = take_step(plan, step, turn) }
-  for row in purchases.list(plan) { plan = purchases.mark_bought(plan, row.gift) }
+  for row in shopping_list.rows(plan) { plan = shopping_list.tick_off(plan, row.gift) }
   plan
 }
 

@@ -141,7 +141,7 @@ pub proof fn stays_kept(setup: Setup, earlier: Layout, start: Layout, bags: [Bag
 }
 
 pub proof fn unmoved_is_kept(setup: Setup, earlier: Layout, bags: [Bag], spare: [Item]) {
-  require has_a_bag_each(setup, earlier.bags) and differ_only_in_purchases(bags, earlier.bags)
+  require has_a_bag_each(setup, earlier.bags) and differ_only_in_lists(bags, earlier.bags)
   require every id, _ in setup.gifts { pins(spare, id) == pins(earlier.spare, id) }
   claim keeps_settled(setup, earlier, bags, spare)
 }

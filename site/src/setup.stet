@@ -33,8 +33,9 @@ pub data Gift {
   contains: List<Text> = [],  // Things that someone might decline, such as nuts or wool.
 }
 
-// A purchase that was really made, and what was paid for all of it. It may be larger than anyone
-// can type, if it's a whole row that was ticked off or comes from an older plan.
+// What the page calls a purchase: something that was really bought, and what was paid for all of
+// it. It may be larger than anyone can type, if it's a whole row that was ticked off or comes from
+// an older plan.
 pub data Receipt { gift: GiftId, count: Int, paid: Money, payer: Text = committee }
   where count >= 1 and paid >= 0
 

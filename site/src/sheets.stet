@@ -2,8 +2,8 @@
 import ./bag { Bag }
 import ./party
 import ./payers
-import ./purchases
 import ./setup { Money }
+import ./shopping_list
 import ./tally { Line }
 import ./wording { counted, dollars }
 
@@ -39,7 +39,7 @@ pub view Slip(bag: Bag, number: Int) {
 fn line_text(line: Line) -> Text { counted(party.setup.gifts[line.gift].name, line.count) }
 
 pub view ShoppingSheet() {
-  live rows = purchases.list(party.plan)
+  live rows = shopping_list.rows(party.plan)
   live spare = tally.lines(party.setup, party.plan.spare)
   live spent = party.setup.spent()
 

@@ -1,6 +1,6 @@
-// The shopping list. Whatever purchases are asked for, missing essentials come first, and the list
-// stays within the budget.
-import ./bag { Bag, Item, Layout, differ_only_in_purchases, pinned }
+// Deciding what's to buy. Whatever is asked for, missing essentials come first, and the list stays
+// within the budget.
+import ./bag { Bag, Item, Layout, differ_only_in_lists, pinned }
 import ./setup { GiftId, KindId, Money, PersonId, Setup }
 
 pub fn can_buy(setup: Setup, owner: PersonId, id: GiftId) -> Bool {
@@ -48,10 +48,10 @@ pub spec fn puts_essentials_first(setup: Setup, bags: [Bag]) -> Bool {
   }
 }
 
-// Adds purchases to bags that have none. Those in `wished` are made if the rules allow them.
+// Lists what to buy for bags that have nothing listed. It follows `wished` if the rules allow.
 pub fn shop(setup: Setup, bags: [Bag], wished: Layout) -> List<Bag> {
   proved require every bag in bags { bag.to_buy.is_empty() }
-  claim differ_only_in_purchases(result, bags)
+  claim differ_only_in_lists(result, bags)
   claim can_all_be_bought(setup, result)
   claim cents_of(setup, result) <= setup.cents_allowed()
   claim puts_essentials_first(setup, result)
@@ -66,7 +66,7 @@ pub fn shop(setup: Setup, bags: [Bag], wished: Layout) -> List<Bag> {
 // Keeps to the list that the bags have, except that missing essentials are added if there's the
 // money, and that what there isn't the money for is dropped, starting with the extras.
 pub fn keep_to_list(setup: Setup, listed: [Bag]) -> List<Bag> {
-  claim differ_only_in_purchases(result, listed)
+  claim differ_only_in_lists(result, listed)
 
   bags = listed.map(bag => Bag { ..bag, to_buy: [] })
   reasons = listed.map(bag => bag.reasons(setup))
@@ -82,7 +82,7 @@ data Order { at: Size, item: Item }
 
 // A shopping trip that's under way.
 type Cart { setup: read Setup, start: [Bag], bags: List<Bag>, money: Money }
-  claim differ_only_in_purchases(@bags, @start)
+  claim differ_only_in_lists(@bags, @start)
   claim can_all_be_bought(@setup, @bags)
   claim @money >= 0 and cents_of(@setup, @bags) + @money.units == @setup.cents_allowed()
 

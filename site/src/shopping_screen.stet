@@ -7,10 +7,10 @@ import ./bought_panel { BoughtPanel, PayersPanel }
 import ./overview { BudgetField, Essentials }
 import ./party
 import ./plan { Plan }
-import ./purchases
 import ./receipt_form { RecordForm }
 import ./screens
 import ./setup { GiftId, Money }
+import ./shopping_list
 import ./spending
 import ./tally
 import ./wording { counted, dollars, names_of }
@@ -29,17 +29,17 @@ data Row {
 Row is fields.Fields
 
 fn rows_of(plan: Plan) -> List<Row> {
-  purchases.list(plan).map(purchase => Row {
-    id: Int(purchase.gift),
-    name: plan.setup.gifts[purchase.gift].name,
-    people: purchase.shares
+  shopping_list.rows(plan).map(listed => Row {
+    id: Int(listed.gift),
+    name: plan.setup.gifts[listed.gift].name,
+    people: listed.shares
       .map(((who, count)) => counted(plan.setup.people[who].name, count))
       .join(", "),
-    reason: purchase.reason(),
-    is_essential: purchase.essential > 0,
-    count: purchase.count,
-    each: plan.setup.value_of(purchase.gift),
-    total: purchase.total,
+    reason: listed.reason(),
+    is_essential: listed.essential > 0,
+    count: listed.count,
+    each: plan.setup.value_of(listed.gift),
+    total: listed.total,
   })
 }
 
@@ -132,7 +132,7 @@ view ShoppingTable(rows: List<Row>, on.record: GiftId) {
         "each" => "{dollars(row.each)}"
         "total" => "{dollars(row.total)}"
         else => <div class="choices">
-          <button aria-label="Tick off {row.name}" on.click={mark_bought(GiftId(row.id), row.name)}>
+          <button aria-label="Tick off {row.name}" on.click={tick_off(GiftId(row.id), row.name)}>
             <Icon name={icons.check}/>"Tick off"
           </button>
           <button class="small" aria-label="Record {row.name}" on.click={on.record(GiftId(row.id))}>
@@ -152,9 +152,9 @@ view ShoppingTable(rows: List<Row>, on.record: GiftId) {
   if @table.page_count > 1 { <data_table.Footer table={@table}/> }
 }
 
-fn mark_bought(id: GiftId, name: Str) {
+fn tick_off(id: GiftId, name: Str) {
   toasts.show("Ticked off {name}.", kind: :success, duration: 2s)
-  party.change(plan => purchases.mark_bought(plan, id))
+  party.change(plan => shopping_list.tick_off(plan, id))
 }
 
 fn mark_sold_out(id: GiftId, name: Str) {

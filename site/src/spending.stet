@@ -1,6 +1,6 @@
 // What really happened at the shop. Nothing here moves anything that's already on the table.
 import ./arrival
-import ./bag { Bag, Layout, copies, differ_only_in_purchases, pins }
+import ./bag { Bag, Layout, copies, differ_only_in_lists, pins }
 import ./filling
 import ./plan { Plan }
 import ./setup { Gift, GiftId, Money, PersonId, Receipt, ReceiptId, Setup }
@@ -120,7 +120,7 @@ pub fn correct(plan: Plan, id: ReceiptId, paid: Money, payer: Text) -> Outcome {
 
 // Whether every bag has the same things and the same tick, and the spare list has the same things.
 pub spec fn has_same_table(after: Plan, before: Plan) -> Bool {
-  differ_only_in_purchases(after.bags, before.bags) and every id, _ in before.setup.gifts {
+  differ_only_in_lists(after.bags, before.bags) and every id, _ in before.setup.gifts {
     copies(after.spare, id) == copies(before.spare, id)
       and pins(after.spare, id) == pins(before.spare, id)
   }
@@ -129,7 +129,7 @@ pub spec fn has_same_table(after: Plan, before: Plan) -> Bool {
 fn keep_to_list(setup: Setup, layout: Layout) -> Outcome {
   claim identical(result.plan.setup, setup)
   claim if stock.fits(setup, layout) {
-    differ_only_in_purchases(result.plan.bags, layout.bags)
+    differ_only_in_lists(result.plan.bags, layout.bags)
       and every id, _ in setup.gifts { pins(result.plan.spare, id) == pins(layout.spare, id) }
   }
 

@@ -1,16 +1,16 @@
 import ./helpers { cotton_socks, small_party }
-import ./purchases
 import ./roster
+import ./shopping_list
 import ./sketches { busy_sketch, party_from }
 
 test "recording a whole row at its listed cost is just like ticking it off" (seed: u32) {
   plan = filling.fill(party_from(busy_sketch(seed)))
-  for row in purchases.list(plan) {
-    ticked = purchases.mark_bought(plan, row.gift)
+  for row in shopping_list.rows(plan) {
+    ticked = shopping_list.tick_off(plan, row.gift)
     recorded = record(plan, Receipt { gift: row.gift, count: row.count, paid: row.total }).plan
     expect recorded.setup == ticked.setup and recorded.spare == ticked.spare
     expect recorded.bags.map(bag => copy bag.items) == ticked.bags.map(bag => copy bag.items)
-    expect purchases.list(recorded) == purchases.list(ticked)
+    expect shopping_list.rows(recorded) == shopping_list.rows(ticked)
   }
 }
 

@@ -40,7 +40,7 @@ proof fn gains_no_other(now: Setup, before: Bag, after: Bag, id: GiftId, other: 
 
 proof fn only_gains(plan: Plan, layout: Layout, after: Plan, id: GiftId) {
   require after.setup.differs_only_in_receipts(plan.setup)
-  require differ_only_in_purchases(after.bags, layout.bags)
+  require differ_only_in_lists(after.bags, layout.bags)
   require arrival.have_only_gained(after.setup, plan.bags, layout.bags, id)
   require every other: GiftId {
     stock.in_bags(layout.bags, other) - stock.in_bags(plan.bags, other)
@@ -59,7 +59,7 @@ proof fn only_gains(plan: Plan, layout: Layout, after: Plan, id: GiftId) {
 
 proof fn same_table_fits(plan: Plan, now: Setup, layout: Layout) {
   require differs_only_in_sale(now, plan.setup)
-  require differ_only_in_purchases(layout.bags, plan.bags) and layout.spare == plan.spare
+  require differ_only_in_lists(layout.bags, plan.bags) and layout.spare == plan.spare
   claim stock.fits(now, layout)
 
   prove every id: GiftId {
@@ -75,7 +75,7 @@ proof fn same_table_fits(plan: Plan, now: Setup, layout: Layout) {
 
 proof fn table_is_the_same(plan: Plan, after: Plan) {
   require differs_only_in_sale(after.setup, plan.setup)
-  require differ_only_in_purchases(after.bags, plan.bags)
+  require differ_only_in_lists(after.bags, plan.bags)
   claim every id, _ in plan.setup.gifts { copies(after.spare, id) == copies(plan.spare, id) }
 }
 

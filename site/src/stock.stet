@@ -1,6 +1,6 @@
 // Handing out what's on the table. Whatever layout is asked for, nobody gets something that they've
 // declined, and nothing is lost or handed out twice.
-import ./bag { Bag, Item, Layout, copies, differ_only_in_purchases, pinned, pins }
+import ./bag { Bag, Item, Layout, copies, differ_only_in_lists, pinned, pins }
 import ./setup { GiftId, PersonId, Setup }
 
 part settled
@@ -225,8 +225,8 @@ pub proof fn finds_each_bag(setup: Setup, layout: Layout) {
   claim every bag in layout.bags { layout.bag_of(bag.owner) == bag }
 }
 
-pub proof fn purchases_take_no_stock(setup: Setup, after: Layout, before: Layout) {
-  require differ_only_in_purchases(after.bags, before.bags) and after.spare == before.spare
+pub proof fn lists_take_no_stock(setup: Setup, after: Layout, before: Layout) {
+  require differ_only_in_lists(after.bags, before.bags) and after.spare == before.spare
   claim every id: GiftId { in_bags(after.bags, id) == in_bags(before.bags, id) }
   claim if fits(setup, before) { fits(setup, after) }
 }

@@ -60,8 +60,8 @@ fn cheapest(setup: Setup, bag: Bag, kind: KindId) -> Money? {
     .min()
 }
 
-// For each essential that a bag lacks, the first spare that would do. A purchase counts as filling
-// the gap only if a volunteer chose it.
+// For each essential that a bag lacks, the first spare that would do. A thing to buy counts as
+// filling the gap only if a volunteer chose it.
 pub fn usable_spares(plan: Plan, bag: Bag) -> List<GiftId> {
   claim every id in result { could_use(plan, bag, id) }
   claim every id, gift in plan.setup.gifts {

@@ -9,7 +9,7 @@ test "lines count the copies, and keep a kind together" {
   expect found.map(line => (line.gift, line.count)) == [(mint_tea, 1), (earl_grey, 1), (brittle, 2)]
 }
 
-test "the first spare is offered for each gap that no pinned purchase fills" {
+test "the first spare is offered for each gap that nothing pinned to buy fills" {
   var party = Setup { ..small_party(), budget: 99 }
   party.kinds[tea].per_bag = 2
   party.people[bob].declines = [:word("caffeine")]

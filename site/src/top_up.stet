@@ -1,11 +1,11 @@
 // Choosing extras to buy, which bring the thinner bags up toward the fullest.
-import ./bag { Layout, differ_only_in_purchases }
+import ./bag { Layout, differ_only_in_lists }
 import ./board { Board, Hand, Thing, near_enough }
 import ./plan { Plan }
 import ./setup { Budget, Money }
 
 // If the only thing for sale is a ten-cent mint, a hundred of them won't make a fair bag.
-const max_bought_alike = 6
+const max_listed_alike = 6
 
 // Having a like thing already counts against a gift as much as missing the mark by this much.
 const repeat_cents = 50
@@ -17,7 +17,7 @@ const max_searched = 100_00
 // holds back only extras, since essentials come first, and it never makes the list cost more.
 pub fn top_up(plan: Plan) -> Plan {
   claim identical(result.setup, plan.setup) and result.spare == plan.spare
-  claim differ_only_in_purchases(result.bags, plan.bags)
+  claim differ_only_in_lists(result.bags, plan.bags)
 
   unlimited = add_extras(plan, plan.money_left(), none)
   if not unlimited.bags.any(bag => bag.is_over(plan.setup)) { return unlimited }
@@ -33,7 +33,7 @@ pub fn top_up(plan: Plan) -> Plan {
       if bag.value(plan.setup) < bags[at].value(plan.setup) { bags[at] = bag }
     }
 
-    return plan.with_purchases(Layout { bags })
+    return plan.with_list(Layout { bags })
   }
 
   add_extras(plan, unlimited.cost() - plan.cost(), plan.setup.stop_at)
@@ -47,7 +47,7 @@ fn can_reach_stop(plan: Plan) -> Bool {
 // No bag is taken past `stop_at`, nor past the fullest, since that would only open a new gap.
 fn add_extras(plan: Plan, allowance: Money, stop_at: Budget?) -> Plan {
   claim identical(result.setup, plan.setup) and result.spare == plan.spare
-  claim differ_only_in_purchases(result.bags, plan.bags)
+  claim differ_only_in_lists(result.bags, plan.bags)
 
   var board = Board(plan.setup, plan.layout()), money = allowance.units
   for_sale = board.for_sale.filter(thing => thing.cents > 0)
@@ -62,7 +62,7 @@ fn add_extras(plan: Plan, allowance: Money, stop_at: Budget?) -> Plan {
   }
 
   spend_the_change(edit board, for_sale, money, ceiling)
-  plan.with_purchases(board.layout())
+  plan.with_list(board.layout())
 }
 
 // The highest value that the money could bring every bag up to, if gifts came at every price.
@@ -82,7 +82,7 @@ fn reachable_level(hands: [Hand], money: Int, ceiling: Int) -> Int {
 
 fn choices(hand: Hand, for_sale: [Thing], room: Int) -> List<Thing> {
   for_sale.filter(thing => {
-    thing.cents <= room and hand.takes(thing) and hand.bought(thing) < max_bought_alike
+    thing.cents <= room and hand.takes(thing) and hand.listed(thing) < max_listed_alike
   })
 }
 
@@ -108,9 +108,9 @@ fn list_above(hand: Hand, for_sale: [Thing], floor: Int, room: Int) -> List<Thin
   // For variety, each gift is tried once before any is tried again.
   fitting = choices(hand, for_sale, room).sorted_by(thing => hand.likes(thing))
   var candidates = List<Thing>()
-  for count in 1..=max_bought_alike {
+  for count in 1..=max_listed_alike {
     candidates += fitting.filter(thing => {
-      count * thing.cents <= room and hand.bought(thing) + count <= max_bought_alike
+      count * thing.cents <= room and hand.listed(thing) + count <= max_listed_alike
     })
   }
 
