@@ -316,7 +316,7 @@ It's all in site/src, with each file's tests and styles beside it.
 
 | For | Files |
 |-|-|
-| What's entered | setup, setup_v1, words, budget_text, roster, catalog, example |
+| What's entered | setup, setup_v1, words, amount_text, roster, catalog, example |
 | The proved rules | bag, plan, stock, settled, shopping |
 | Their longer proofs | plan_proofs, moves_proofs, catalog_proofs, spending_proofs, filling_proofs |
 | Proposing a good plan | filling, which runs essentials, evening and top_up on a board |

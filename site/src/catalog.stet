@@ -69,7 +69,7 @@ pub fn remove_gift(edit setup: Setup, id: GiftId) -> Bool {
 
   gift = copy (setup.gifts.get(id) else return true)
   if setup.bought(id) > 0 { return false }
-  keep_as_word(edit setup, :gift(id), gift.name)
+  keep_declined_by_name(edit setup, :gift(id), gift.name)
   setup.gifts.retain((other, _) => other != id)
   true
 }
@@ -149,12 +149,12 @@ pub fn remove_kind(edit setup: Setup, id: KindId) {
 
   name = copy (setup.kinds.get(id)?.name else return)
   if has_gifts(setup, id) { return }
-  keep_as_word(edit setup, :kind(id), name)
+  keep_declined_by_name(edit setup, :kind(id), name)
   setup.kinds.retain((other, _) => other != id)
 }
 
 // Someone who declined a thing still doesn't want it if it's removed and then entered again.
-fn keep_as_word(edit setup: Setup, removed: Decline, name: Str) {
+fn keep_declined_by_name(edit setup: Setup, removed: Decline, name: Str) {
   claim has_same_gifts_and_money(setup, old setup)
 
   // As a typed entry, "Tea and biscuits" would rule out all the tea.

@@ -2,8 +2,8 @@
 import browser
 import icons { Icon }
 import unicode
+import ./amount_text
 import ./bag { Bag, worth }
-import ./budget_text
 import ./filling
 import ./party
 import ./setup { Budget, Money }
@@ -98,13 +98,13 @@ pub view BudgetField() {
   }
 
   fn set_budget(typed: Str) {
-    budget = budget_text.read(typed, has_decimal_comma())
+    budget = amount_text.read(typed, has_decimal_comma())
     @is_refused = budget is none
     if budget is some(amount) { party.enter(setup => setup.budget = amount) }
   }
 
   fn set_stop_at(typed: Str) {
-    amount = budget_text.read(typed, has_decimal_comma())
+    amount = amount_text.read(typed, has_decimal_comma())
     @is_stop_refused = amount is none and not unicode.trim(typed).is_empty()
     if not @is_stop_refused { party.change(plan => filling.set_stop_at(plan, amount)) }
   }

@@ -1,7 +1,7 @@
 // The forms for recording a purchase and for correcting one.
 import widgets/dialog
 import widgets/toasts
-import ./budget_text
+import ./amount_text
 import ./overview { has_decimal_comma }
 import ./party
 import ./payers
@@ -36,7 +36,7 @@ fn read_count(text: Str) -> Int? {
 }
 
 fn read_paid(text: Str) -> Money {
-  budget_text.read(text, has_decimal_comma()) else fail Problem {
+  amount_text.read(text, has_decimal_comma()) else fail Problem {
     field: "receipt-paid",
     message: "Enter the total paid in dollars, such as 12 or 12.98, up to 999999.99.",
   }

@@ -65,7 +65,7 @@ pub fn record(plan: Plan, receipt: Receipt) -> Outcome {
   bags = arrival.deliver(setup, plan.bags, receipt.gift, receipt.count)
   layout = Layout { bags, spare: plan.spare }
   proof still_fits(plan, setup, layout, receipt.gift)
-  outcome = keep_to_list(setup, layout)
+  outcome = outcome_of(setup, layout)
   proof only_gains(plan, layout, outcome.plan, receipt.gift)
   outcome
 }
@@ -85,7 +85,7 @@ pub fn sell_out(plan: Plan, id: GiftId) -> Outcome {
   bags = plan.bags.map(bag => Bag { ..bag, to_buy: bag.to_buy.filter(item => item.gift != id) })
   layout = Layout { bags, spare: plan.spare }
   proof same_table_fits(plan, setup, layout)
-  outcome = keep_to_list(setup, layout)
+  outcome = outcome_of(setup, layout)
   proof table_is_the_same(plan, outcome.plan)
   outcome
 }
@@ -126,7 +126,8 @@ pub spec fn has_same_table(after: Plan, before: Plan) -> Bool {
   }
 }
 
-fn keep_to_list(setup: Setup, layout: Layout) -> Outcome {
+// Makes a plan of `layout`, changing its list only as far as the money calls for.
+fn outcome_of(setup: Setup, layout: Layout) -> Outcome {
   claim identical(result.plan.setup, setup)
   claim if stock.fits(setup, layout) {
     differ_only_in_lists(result.plan.bags, layout.bags)

@@ -1,4 +1,5 @@
-// Reading a budget as someone typed it. A number field does all of this but the dollar sign.
+// Reading the budget, Stop at or a total paid as someone typed it. Each is limited as a budget is.
+// A number field does all of this but the dollar sign.
 import unicode
 import ./setup { Budget, Money }
 import ./wording
