@@ -318,8 +318,9 @@ It's all in site/src, with each file's tests and styles beside it.
 |-|-|
 | What's entered | setup, setup_v1, words, amount_text, roster, catalog, example |
 | The proved rules | bag, plan, stock, settled, shopping |
-| Their longer proofs | plan_proofs, moves_proofs, catalog_proofs, spending_proofs, filling_proofs |
+| Their longer proofs | plan_proofs, moves_proofs, catalog_proofs, spending_proofs, refilling_proofs |
 | Proposing a good plan | filling, which runs essentials, evening and top_up on a board |
+| Following a change | refilling, budgeting |
 | What was really bought | spending, arrival, payers |
 | Changes by hand, and figures | moves, shopping_list, standout, tally, wording |
 | State | party, warnings, holding, screens |

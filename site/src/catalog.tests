@@ -1,12 +1,13 @@
 import ./filling
 import ./helpers { brittle, cotton_socks, sweets, tea_party }
+import ./refilling
 import ./shopping_list
 
 test "a gift that has been bought can't be removed, so its money isn't spent twice" {
   plan = shopping_list.tick_off(filling.fill(tea_party()), cotton_socks)
   var party = copy plan.setup
   expect not remove_gift(edit party, cotton_socks)
-  after = filling.refill(plan, party)
+  after = refilling.refill(plan, party)
   expect after.setup.spent() == 10 and after.cost() == 4 and after == plan
 }
 

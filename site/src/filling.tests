@@ -1,13 +1,13 @@
 import random
 import ./bag { Bag, Item }
-import ./catalog
 import ./example
 import ./helpers {
   ann, bob, brittle, cotton_socks, cy, earl_grey, gifts_by_bag, gifts_in, loose, mint_tea,
   small_party, socks, tea, wool_socks,
 }
 import ./model
-import ./setup { Budget, Decline, Money, Person }
+import ./refilling { refill }
+import ./setup { Budget, Decline, Gift, GiftId, Money, Person, PersonId }
 import ./shopping_list
 import ./sketches { Sketch, busy_sketch, crowded_party, party_from }
 import ./tally
@@ -54,7 +54,7 @@ test "busy parties have declines of every sort, extras to buy, and too little mo
   declines = plans.flat_map(plan => plan.setup.people.values()).flat_map(person => person.declines)
   expect declines.count(decline => decline is :phrase(_)) >= 50
   expect declines.count(decline => decline.things().size > 1) >= 50
-  expect plans.count(is_short_of_money) >= 15
+  expect plans.count(plan => plan.is_short_of_money()) >= 15
   expect plans.count(plan => shopping_list.rows(plan).any(row => row.essential < row.count)) >= 15
 }
 
@@ -97,68 +97,6 @@ test "what's pinned stays, until it's declined" {
     == [(ann, 1), (bob, 1), (cy, 0)]
 }
 
-test "a new name or a larger budget leaves the things on the table where they are" {
-  var party = Setup { ..small_party(), budget: 30 }
-  party.gifts[brittle].donated = 2
-  plan = Plan(party, Layout { bags: [Bag { owner: cy, items: loose([brittle, brittle]) }] })
-
-  party.people[ann].name = "Anne"
-  expect refill(plan, party).layout() == plan.layout()
-  party.budget = 40
-  expect refill(plan, party).bags.map(bag => bag.items.size) == [0, 0, 2]
-  party.gifts[brittle].donated = 3
-  expect refill(plan, party).bags.map(bag => bag.items.size) == [1, 1, 1]
-}
-
-// Nothing is essential. Cy has both of the brittle, which a fresh sharing would split.
-fn lopsided(edit party: Setup) -> Plan {
-  for id in party.kinds.keys() { party.kinds[id].per_bag = 0 }
-  party.gifts[brittle].donated = 2
-  Plan(party, Layout { bags: [Bag { owner: cy, items: loose([brittle, brittle]) }] })
-}
-
-test "removing what someone declined moves nothing, unless its name is in their own bag" {
-  (who, sizes) = each((ann, [0, 0, 2]), (cy, [1, 1, 0]))
-  var party = small_party()
-  if each(true, false) {
-    catalog.add_kind(edit party, "Nuts")
-    party.people[who].declines = [:kind(party.kinds.key_at(3))]
-  } else {
-    party.gifts[mint_tea].name = "Nuts"
-    party.people[who].declines = [:gift(mint_tea)]
-  }
-
-  plan = lopsided(edit party)
-  match party.people[who].declines[0] {
-    :kind(id) => catalog.remove_kind(edit party, id)
-    else => expect catalog.remove_gift(edit party, mint_tea)
-  }
-
-  expect refill(plan, party).bags.map(bag => bag.items.size) == sizes
-}
-
-test "any other change to the gifts, the essentials or a decline still shares out afresh" {
-  var party = small_party()
-  plan = lopsided(edit party)
-  var changes = List.filled(4, party)
-  changes[0].gifts[brittle].value = 3
-  changes[1].gifts[mint_tea] = Gift { ..plan.setup.gifts[mint_tea], value: 0, donated: 1 }
-  changes[2].kinds[tea].per_bag = 1
-  changes[3].people[ann].declines = [:gift(mint_tea)]
-  for changed in changes {
-    expect copies(refill(plan, changed).bags[2].items, brittle) < 2
-  }
-}
-
-test "what's for sale still shares out afresh while an essential isn't on the table" {
-  var party = Setup { ..small_party(), budget: each(0, 99) }
-  plan = lopsided(edit party)
-  party.kinds[tea].per_bag = 1
-  lacking = Plan(party, plan.layout())
-  party.gifts[mint_tea].is_for_sale = false
-  expect refill(lacking, party).bags.map(bag => bag.items.size) == [1, 1, 0]
-}
-
 test "the bought socks go with the dear tea, and the donated ones with the cheap tea" {
   var party = Setup { ..small_party(), budget: 5 }
   party.people.retain((who, _) => who != cy)
@@ -168,22 +106,6 @@ test "the bought socks go with the dear tea, and the donated ones with the cheap
   plan = fill(party)
   expect plan.bags.map(bag => bag.value(party)) == [11, 11]
   expect plan.bags.map(bag => gifts_in(bag.to_buy)) == [[cotton_socks], []]
-}
-
-test "the budget that's offered does buy every essential that's for sale" (sketch: Sketch) {
-  plan = fill(party_from(Sketch { ..sketch, dollars: sketch.dollars % 16 }))
-  budget = budget_to_offer(plan) else panic("no generated party needs a million")
-  raised = refill(plan, Setup { ..plan.setup, budget })
-  expect tally.summary(raised).missing == tally.summary(raised).not_for_sale
-}
-
-test "no budget is offered if what's needed is too large to enter" {
-  var party = small_party()
-  for id in party.gifts.keys() { party.gifts[id].value = 9_999.99 }
-  for at in 4..=50 { party.people[PersonId(at)] = Person { name: "Person {at}" } }
-  expect budget_to_offer(fill(party)) == 999_999.00
-  party.people[PersonId(51)] = Person { name: "Person 51" }
-  expect budget_to_offer(fill(party)) is none
 }
 
 // Each needs two pairs of socks, and two of Wool socks at $5 have been donated. Bob won't have the
@@ -366,34 +288,7 @@ test "a pinned thing to buy that's now declined doesn't send its bag to the back
   }
 }
 
-test "an amount to stop at holds back the extras, and does nothing else" (seed: u32, dollars: u8) {
-  set_time_limit(120s)
-  party = party_from(Sketch { ..busy_sketch(seed), dollars })
-  blank = fill(party)
-  fullest = tally.summary(blank).fullest
-  for less in [-1, 0, 50, 150, 400, 900, fullest.units] {
-    stop_at = Budget.of(fullest - Money.units(less)) else continue
-    filled = fill(Setup { ..party, stop_at })
-    model.expect_no_more_than(blank, filled)
-
-    set = set_stop_at(blank, stop_at)
-    model.expect_no_more_than(set_stop_at(set, none), set)
-    for plan in [filled, set] {
-      model.expect_rules_kept(plan)
-      model.expect_stopped(plan)
-      model.expect_topped_up(plan)
-    }
-  }
-}
-
 test "the cheapest essentials are bought even past the amount to stop at" {
   plan = fill(Setup { ..small_party(), budget: 99, stop_at: each(0, 7.99) })
   expect gifts_by_bag(plan) == List.filled(3, [mint_tea, cotton_socks].list())
-}
-
-test "an amount to stop at moves nothing even when money is short, as a new budget would" {
-  var party = Setup { ..small_party(), budget: 3 }
-  party.gifts[brittle].donated = 2
-  plan = Plan(party, Layout { bags: [Bag { owner: cy, items: loose([brittle, brittle]) }] })
-  expect set_stop_at(plan, 2).bags.map(bag => bag.items.size) == [0, 0, 2]
 }

@@ -3,6 +3,7 @@ import ./helpers {
   wool_socks,
 }
 import ./model
+import ./refilling
 import ./setup { Person }
 import ./sketches { Sketch, party_from }
 
@@ -88,7 +89,7 @@ test "a packed bag keeps its things when another person joins, and when the pins
   bag = plan.bags.last() else return
   var larger = copy plan.setup
   larger.people[PersonId(99)] = Person { name: "Newcomer" }
-  after = unpin_all(filling.refill(set_packed(plan, bag.owner, true), larger))
+  after = unpin_all(refilling.refill(set_packed(plan, bag.owner, true), larger))
   expect after.layout().bag_of(bag.owner).items == bag.items
   expect after.layout().bag_of(bag.owner).is_packed
   model.expect_rules_kept(after)

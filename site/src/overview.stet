@@ -4,7 +4,7 @@ import icons { Icon }
 import unicode
 import ./amount_text
 import ./bag { Bag, worth }
-import ./filling
+import ./budgeting
 import ./party
 import ./setup { Budget, Money }
 import ./standout { Standout }
@@ -59,7 +59,7 @@ pub view Essentials(summary: Summary) {
 }
 
 view RaiseButton() {
-  live offered = filling.budget_to_offer(party.plan)
+  live offered = budgeting.budget_to_offer(party.plan)
 
   if @offered is some(enough) {
     <button class="link" on.click={party.enter(setup => setup.budget = enough)}>
@@ -106,7 +106,7 @@ pub view BudgetField() {
   fn set_stop_at(typed: Str) {
     amount = amount_text.read(typed, has_decimal_comma())
     @is_stop_refused = amount is none and not unicode.trim(typed).is_empty()
-    if not @is_stop_refused { party.change(plan => filling.set_stop_at(plan, amount)) }
+    if not @is_stop_refused { party.change(plan => budgeting.set_stop_at(plan, amount)) }
   }
 
   <div class="budget">

@@ -10,6 +10,7 @@ import ./example
 import ./filling
 import ./moves
 import ./plan { Plan, Saved }
+import ./refilling
 import ./setup { Setup }
 import ./spending { Outcome }
 import ./warnings { Warning }
@@ -87,7 +88,7 @@ pub fn enter<R: Owned>(make_change: pure fn(edit Setup) -> R) -> R {
   (before, answer) = @store.change(plan => {
     var entered = copy plan.setup
     outcome = make_change(edit entered)
-    (replace(edit plan, filling.refill(plan, entered)), outcome)
+    (replace(edit plan, refilling.refill(plan, entered)), outcome)
   })
 
   remember(before)

@@ -87,6 +87,11 @@ pub fn Plan.money_left(self) -> Money {
   @setup.allowance() - @cost()
 }
 
+// Whether some bag is missing an essential that more money would buy.
+pub fn Plan.is_short_of_money(self) -> Bool {
+  @setup.gifts.any((id, _) => @bags.any(bag => shopping.would_fill_gap(@setup, bag, id)))
+}
+
 // The two rules about money again, in terms of what was entered, so that they don't rest on what
 // `needed`, `shortfall` or `worth` say. `returns _` only supposes that memory doesn't run out.
 pub proof fn essentials_come_first(plan: Plan, short: Bag, id: GiftId) {

@@ -3,12 +3,14 @@
 import json
 import random
 import ./bag { Bag, Item, pinned }
+import ./budgeting
 import ./catalog
 import ./filling
 import ./helpers { picks_in }
 import ./model
 import ./moves { Pick, Place }
 import ./plan { Plan }
+import ./refilling
 import ./roster
 import ./setup { Budget, Gift, GiftId, KindId, Money, PersonId, Receipt, Setup }
 import ./shopping_list
@@ -112,12 +114,12 @@ fn take_step(plan: Plan, step: Step, turn: Int) -> Plan {
       paid = quarters.map(in_quarters) else plan.setup.receipts[id].paid
       spending.correct(plan, id, paid, "Payer {turn}").plan
     }
-    :stop_at(quarters) => filling.set_stop_at(plan, amount_of(quarters))
+    :stop_at(quarters) => budgeting.set_stop_at(plan, amount_of(quarters))
     :reopen => json.try_decode<Plan>(json.encode(plan)) else panic("a saved plan can be read")
     :enter(entry) => {
       var party = copy plan.setup
       make_entry(edit party, entry, turn)
-      filling.refill(plan, party)
+      refilling.refill(plan, party)
     }
   }
 }
@@ -249,7 +251,7 @@ fn expect_best_around_settled(earlier: Plan, party: Setup) {
 // One press of "Raise it to" leaves no essential missing that money could buy.
 fn expect_raise_enough(plan: Plan) {
   if not model.wants_money(plan) { return }
-  offered = filling.budget_to_offer(plan) else panic("no generated party needs a million")
+  offered = budgeting.budget_to_offer(plan) else panic("no generated party needs a million")
   expect is_enough(plan, offered)
 
   // It's no more than the price of the gaps as they stand, if that would do.
@@ -258,7 +260,7 @@ fn expect_raise_enough(plan: Plan) {
 }
 
 fn is_enough(plan: Plan, budget: Budget) -> Bool {
-  not model.wants_money(filling.refill(plan, Setup { ..plan.setup, budget }))
+  not model.wants_money(refilling.refill(plan, Setup { ..plan.setup, budget }))
 }
 
 // The step is taken again with no amount to stop at, to see just what difference that makes.
@@ -432,9 +434,9 @@ test "an empty kind that isn't essential changes nothing, at any point in a sitt
     plan = take_step(plan, step, turn)
     var party = copy plan.setup
     catalog.add_kind(edit party, "Books")
-    added = filling.refill(plan, party)
+    added = refilling.refill(plan, party)
     catalog.remove_kind(edit party, party.kinds.key_at(3))
-    for after in [added, filling.refill(added, party)] {
+    for after in [added, refilling.refill(added, party)] {
       expect_same_things(plan, after)
       expect_only_carried(plan, [], after)
     }
@@ -476,7 +478,7 @@ test "with the essentials on the table, what's for sale changes only the list, a
   for turn, change in changes.first_items(6) {
     var party = copy plan.setup
     change_shop(edit party, change, turn)
-    after = filling.refill(plan, party)
+    after = refilling.refill(plan, party)
     model.expect_rules_kept(after)
     expect_only_carried(plan, [], after)
     expect_settled_kept(plan, after)

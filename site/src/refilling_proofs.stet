@@ -1,5 +1,5 @@
 // Why a change to what's for sale moves nothing, once the essentials are on the table.
-part of filling
+part of refilling
 
 // Whether every bag has its essentials on the table.
 spec fn needs_no_shop(plan: Plan) -> Bool {
