@@ -8,6 +8,18 @@ import ./stock
 
 part refilling_proofs
 
+// Each control makes just one change. So if a gift or a kind has come, gone or changed, any new
+// decline is only the name of what was removed, and doesn't count as a second change.
+type Change =
+  // Such as a name, so long as everyone would take and need just what they did.
+  | words
+  // A kind that has no gifts and isn't essential has come or gone.
+  | idle_kinds
+  | budget
+  // What's for sale, which includes any gift of which there's none on the table.
+  | shop
+  | other
+
 // The plan after something that was entered has changed. Slips may have been printed by now, so the
 // things on the table are moved only if the change could make a difference to them.
 pub fn refill(plan: Plan, setup: Setup) -> Plan {
@@ -17,50 +29,32 @@ pub fn refill(plan: Plan, setup: Setup) -> Plan {
     spending.has_same_table(result, plan)
   }
 
-  layout = plan.layout()
-  if not have_same_facts(plan.setup, setup) { return follow_new_facts(plan, setup) }
-  prove stock.fits(setup, layout)
-
-  is_same_budget = setup.budget == plan.setup.budget
-  if not is_same_budget and plan.is_short_of_money() { return fill(setup, layout) }
-  unmoved = if is_same_budget { Plan(setup, layout) } else { shop_again(setup, layout) }
-  if not is_same_budget and unmoved.is_short_of_money() { return fill(setup, layout) }
-
-  proof stock.unmoved_is_kept(setup, layout, unmoved.bags, unmoved.spare)
-  proof accounts_for_every_id(plan)
-  proof accounts_for_every_id(unmoved)
-  prove has_same_stock(plan.setup, setup)
-  unmoved
-}
-
-// A kind that's empty and isn't essential makes no difference to the bags. Nor does what's for sale
-// make any to the table, once no bag depends on the shop for an essential.
-fn follow_new_facts(plan: Plan, setup: Setup) -> Plan {
-  claim identical(result.setup, setup)
-  claim stock.keeps_settled(setup, plan.layout(), result.bags, result.spare)
-  claim if needs_no_shop(plan) and differ_only_in_shop(plan.setup, setup) {
-    spending.has_same_table(result, plan)
+  (change, layout) = (change_between(plan.setup, setup), plan.layout())
+  unmoved = match change {
+    :words => Plan(setup, layout)
+    :idle_kinds if still_suit(plan, setup) => Plan(setup, layout)
+    :budget if not plan.is_short_of_money() => shop_again(setup, layout)
+    :shop if has_essentials_on_table(plan) and still_suit(plan, setup) => shop_again(setup, layout)
+    else => return fill(setup, layout)
   }
 
-  layout = plan.layout()
-  is_idle_kind = differ_in_idle_kinds(plan.setup, setup)
-  is_shop = setup.kinds == plan.setup.kinds and has_essentials_on_table(plan)
-  if not (is_idle_kind or is_shop) or not can_table_stay(plan, setup) { return fill(setup, layout) }
+  // Only the new list shows whether a new budget is too small.
+  if change == :budget and unmoved.is_short_of_money() { return fill(setup, layout) }
 
-  prove stock.fits(setup, layout)
-  unmoved = if is_shop { shop_again(setup, layout) } else { Plan(setup, layout) }
-  proof stock.unmoved_is_kept(setup, layout, unmoved.bags, unmoved.spare)
   proof accounts_for_every_id(plan)
   proof accounts_for_every_id(unmoved)
+  prove stock.fits(setup, layout)
+  proof stock.unmoved_is_kept(setup, layout, unmoved.bags, unmoved.spare)
   unmoved
 }
 
-// Whether kinds have come or gone, but no gift and no essential has.
-fn differ_in_idle_kinds(was: Setup, now: Setup) -> Bool {
-  now.kinds.size != was.kinds.size
-    and now.gifts == was.gifts
-    and now.kinds.filter((_, kind) => kind.per_bag > 0)
-      == was.kinds.filter((_, kind) => kind.per_bag > 0)
+// Someone who declined a gift or a kind declines its name once it's removed, and that name may be
+// found in their own bag.
+fn still_suit(plan: Plan, now: Setup) -> Bool {
+  claim if differ_only_in_shop(plan.setup, now) { result }
+
+  proof shop_changes_no_taste(plan, now)
+  plan.bags.all(bag => bag.items.all(item => now.suits(bag.owner, item.gift)))
 }
 
 fn has_essentials_on_table(plan: Plan) -> Bool {
@@ -72,69 +66,32 @@ fn has_essentials_on_table(plan: Plan) -> Bool {
   })
 }
 
-// Whether the same things are on the table, for the same people and with the same money.
-fn can_table_stay(plan: Plan, now: Setup) -> Bool {
-  claim if result {
-    stock.fits(now, plan.layout()) and has_same_stock(plan.setup, now)
+fn change_between(was: Setup, now: Setup) -> Change {
+  claim if result != :other {
+    now.people.keys() == was.people.keys() and has_same_stock(was, now)
   }
 
-  claim if differ_only_in_shop(plan.setup, now) { result }
+  claim if result is :words | :budget { rules_out_no_more(was, now) }
+  claim if differ_only_in_shop(was, now) { result is :words | :shop }
 
-  was = plan.setup
-  proof accounts_for_every_id(plan)
-  proof shop_changes_no_taste(plan, now)
+  if now.people.keys() != was.people.keys() { return :other }
+  if are_shared_alike(was, now) {
+    return if now.budget == was.budget { :words } else { :budget }
+  }
 
-  // Someone who declined a gift or a kind declines its name once it's removed. That's no reason to
-  // share out again, unless the name is found in their own bag.
-  is_removal = now.gifts.size < was.gifts.size or now.kinds.size < was.kinds.size
-  now.budget == was.budget
-    and now.people.keys() == was.people.keys()
-    and (is_removal or now.people == was.people)
-    and is_stock_in(was, now)
-    and is_stock_in(now, was)
-    and plan.bags.all(bag => bag.items.all(item => now.suits(bag.owner, item.gift)))
+  if now.budget != was.budget or not are_stocked_alike(was, now) { return :other }
+
+  has_same_gifts = now.gifts.keys() == was.gifts.keys() and now.gifts == was.gifts
+  if not has_same_gifts and now.kinds == was.kinds { return :shop }
+  if has_same_gifts and differ_in_idle_kinds(was, now) { return :idle_kinds }
+  :other
 }
 
-// Whether `other` has just as many of each gift that's on the table, the same but for being for
-// sale.
-fn is_stock_in(setup: Setup, other: Setup) -> Bool {
-  claim result == every id: GiftId {
-    if is_on_table(setup, id) {
-      other.gifts.has(id)
-        and other.gifts[id] == Gift { ..setup.gifts[id], is_for_sale: other.gifts[id].is_for_sale }
-        and other.count_bought(id) == setup.count_bought(id)
-    }
-  }
-
-  setup.gifts.all((id, gift) => {
-    setup.stock(id) == 0
-      or (other.gifts.get(id) is some(same)
-        and same == Gift { ..gift, is_for_sale: same.is_for_sale }
-        and other.bought(id) == setup.bought(id))
-  })
-}
-
-// Whether two setups agree on all that sharing out the table depends on, apart from the budget.
-fn have_same_facts(was: Setup, now: Setup) -> Bool {
-  claim if result {
-    now.people.keys() == was.people.keys() and every id, gift in now.gifts {
-      was.gifts.has(id)
-        and was.gifts[id].donated == gift.donated
-        and was.count_bought(id) == now.count_bought(id)
-    }
-  }
-
-  claim if result {
-    every who: PersonId {
-      every id: GiftId {
-        if was.suits(who, id) { now.suits(who, id) returns _ and now.suits(who, id) }
-      }
-    }
-  }
-
+// Whether there are the same gifts and kinds but for their wording, and each person would take and
+// need the same of them.
+fn are_shared_alike(was: Setup, now: Setup) -> Bool {
   (people, gifts, kinds) = (now.people.keys(), now.gifts.keys(), now.kinds.keys())
-  people == was.people.keys()
-    and gifts == was.gifts.keys()
+  gifts == was.gifts.keys()
     and kinds == was.kinds.keys()
     and gifts.all(id => without_words(now.gifts[id]) == without_words(was.gifts[id]))
     and gifts.all(id => now.bought(id) == was.bought(id))
@@ -145,3 +102,24 @@ fn have_same_facts(was: Setup, now: Setup) -> Bool {
 }
 
 fn without_words(gift: Gift) -> Gift { Gift { ..gift, name: "", contains: [] } }
+
+// Whether the same things are on the table, whether or not more of them could be bought.
+fn are_stocked_alike(was: Setup, now: Setup) -> Bool {
+  claim if result { has_same_stock(was, now) }
+  claim if differ_only_in_shop(was, now) { result }
+
+  (was.gifts.keys() + now.gifts.keys()).all(id => stocked(now, id) == stocked(was, id))
+}
+
+// A gift that's on the table, and how many of it there are.
+fn stocked(setup: Setup, id: GiftId) -> (Gift, Int)? {
+  gift = try setup.gifts.get(id)
+  count = setup.stock(id)
+  if count == 0 { none } else { (Gift { ..gift, is_for_sale: false }, count) }
+}
+
+fn differ_in_idle_kinds(was: Setup, now: Setup) -> Bool {
+  now.kinds.size != was.kinds.size
+    and now.kinds.filter((_, kind) => kind.per_bag > 0)
+      == was.kinds.filter((_, kind) => kind.per_bag > 0)
+}

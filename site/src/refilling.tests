@@ -45,11 +45,12 @@ test "removing what someone declined moves nothing, unless its name is in their 
 test "any other change to the gifts, the essentials or a decline still shares out afresh" {
   var party = small_party()
   plan = lopsided(edit party)
-  var changes = List.filled(4, party)
+  var changes = List.filled(5, party)
   changes[0].gifts[brittle].value = 3
   changes[1].gifts[mint_tea] = Gift { ..plan.setup.gifts[mint_tea], value: 0, donated: 1 }
   changes[2].kinds[tea].per_bag = 1
   changes[3].people[ann].declines = [:gift(mint_tea)]
+  changes[4].gifts[brittle] = Gift { ..party.gifts[brittle], name: "Toffee", is_for_sale: false }
   for changed in changes {
     expect copies(refill(plan, changed).bags[2].items, brittle) < 2
   }

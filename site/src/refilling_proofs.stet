@@ -31,6 +31,14 @@ spec fn has_same_stock(was: Setup, now: Setup) -> Bool {
   every id: GiftId { count_on_table(now, id) == count_on_table(was, id) }
 }
 
+spec fn rules_out_no_more(was: Setup, now: Setup) -> Bool {
+  every who: PersonId {
+    every id: GiftId {
+      if was.suits(who, id) { now.suits(who, id) returns _ and now.suits(who, id) }
+    }
+  }
+}
+
 proof fn accounts_for_every_id(plan: Plan) {
   claim every id: GiftId {
     stock.in_bags(plan.bags, id) + copies(plan.spare, id) == count_on_table(plan.setup, id)
