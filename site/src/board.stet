@@ -1,12 +1,13 @@
-// A layout in a form that's quick to try things on. Gifts and kinds go by their positions here, and
-// what suits whom is worked out once.
+// A layout in a form that's quick to try things on. Gifts, kinds and bags go by their positions
+// here, as `gift_at`, `kind_at` and `bag_at`, and what suits whom is worked out once.
 import ./bag { Bag, Item, Layout, pinned }
 import ./setup { GiftId, Setup }
 
-// A bag that's within this many cents of its mark is near enough, and only then does variety count.
+// A gap of this many cents or less isn't worth giving up variety for. The last round of trades
+// leaves two such bags alone, and extras that come this near to the best list are kept.
 pub const near_enough = 100
 
-pub data Thing { id: GiftId, at: Size, kind: Size, cents: Int, is_to_buy: Bool = false }
+pub data Thing { id: GiftId, gift_at: Size, kind_at: Size, cents: Int, is_to_buy: Bool = false }
 
 // One bag.
 pub type Hand {
@@ -32,8 +33,8 @@ pub data Board {
 pub fn Board.new(setup: Setup, layout: Layout) -> Board {
   var things = List<Thing>()
   for id, gift in setup.gifts {
-    kind = setup.kinds.position(gift.kind) else panic("every gift has a kind")
-    things.push(Thing { id, at: things.size, kind, cents: gift.value.units })
+    kind_at = setup.kinds.position(gift.kind) else panic("every gift has a kind")
+    things.push(Thing { id, gift_at: things.size, kind_at, cents: gift.value.units })
   }
 
   Board {
@@ -58,11 +59,11 @@ pub fn Board.layout(self) -> Layout {
   Layout { bags, spare: @set_aside }
 }
 
-pub fn Board.positions(self) -> List<Size> { List.filled_by(@hands.size, at => at) }
+pub fn Board.bag_positions(self) -> List<Size> { List.filled_by(@hands.size, bag_at => bag_at) }
 
 // Gives a bag one thing from the pile.
 pub fn Board.deal(edit self, thing: Thing, to: Size) {
-  @pile[thing.at] -= 1
+  @pile[thing.gift_at] -= 1
   @hands[to].add(thing)
 }
 
@@ -82,9 +83,9 @@ fn Hand.new(setup: Setup, things: [Thing], bag: Bag) -> Hand {
     by_kind: List.filled(setup.kinds.size, 0),
   }
 
-  for at, item in bag.items + bag.to_buy {
-    position = setup.gifts.position(item.gift) else panic("every item is a gift")
-    thing = Thing { ..things[position], is_to_buy: at >= bag.items.size }
+  for index, item in bag.items + bag.to_buy {
+    gift_at = setup.gifts.position(item.gift) else panic("every item is a gift")
+    thing = Thing { ..things[gift_at], is_to_buy: index >= bag.items.size }
     is_settled = item.is_pinned or (bag.is_packed and not thing.is_to_buy)
     if is_settled { hand.tally(thing, 1) } else { hand.add(thing) }
   }
@@ -94,40 +95,42 @@ fn Hand.new(setup: Setup, things: [Thing], bag: Bag) -> Hand {
 
 // A packed bag takes nothing more from the table, but things may still be bought for it.
 pub fn Hand.takes(self, thing: Thing) -> Bool {
-  @suitable[thing.at] and (thing.is_to_buy or not @fixed.is_packed)
+  @suitable[thing.gift_at] and (thing.is_to_buy or not @fixed.is_packed)
 }
 
-// How much of the same a thing would be. Each of its kind counts once, and each copy of it twice.
-pub fn Hand.likes(self, thing: Thing) -> Int { @by_kind[thing.kind] + @by_gift[thing.at] }
+// How much a thing would repeat what's in the bag. Each other gift of its kind counts once, and
+// each copy of it twice.
+pub fn Hand.repeats(self, thing: Thing) -> Int { @by_kind[thing.kind_at] + @by_gift[thing.gift_at] }
 
+// How many of a gift the page itself has listed to buy for the bag.
 pub fn Hand.listed(self, thing: Thing) -> Int {
-  @loose.count(other => other.is_to_buy and other.at == thing.at)
+  @loose.count(other => other.is_to_buy and other.gift_at == thing.gift_at)
 }
 
-pub fn Hand.can_give(self, thing: Thing) -> Bool { @movable[thing.at] > 0 }
+pub fn Hand.can_give(self, thing: Thing) -> Bool { @movable[thing.gift_at] > 0 }
 
 // Each different thing that may be moved, and how many of it.
 pub fn Hand.loose_counts(self) -> List<(Thing, Int)> {
-  @loose.group_by(thing => (thing.at, thing.is_to_buy)).map((_, same) => (same[0], same.size))
+  @loose.group_by(thing => (thing.gift_at, thing.is_to_buy)).map((_, same) => (same[0], same.size))
 }
 
 // How many of a kind the bag could lose and still have its essentials.
-pub fn Hand.surplus(self, kind: Size) -> Int { @by_kind[kind] - @needs[kind] }
+pub fn Hand.surplus(self, kind_at: Size) -> Int { @by_kind[kind_at] - @needs[kind_at] }
 
 pub fn Hand.add(edit self, thing: Thing) {
   @loose.push(thing)
-  if not thing.is_to_buy { @movable[thing.at] += 1 }
+  if not thing.is_to_buy { @movable[thing.gift_at] += 1 }
   @tally(thing, 1)
 }
 
 pub fn Hand.remove(edit self, thing: Thing) {
   _ = @loose.remove(@loose.find_last(thing) else panic("only a loose thing can be moved"))
-  if not thing.is_to_buy { @movable[thing.at] -= 1 }
+  if not thing.is_to_buy { @movable[thing.gift_at] -= 1 }
   @tally(thing, -1)
 }
 
 fn Hand.tally(edit self, thing: Thing, change: Int) {
-  @by_gift[thing.at] += change
-  @by_kind[thing.kind] += change
+  @by_gift[thing.gift_at] += change
+  @by_kind[thing.kind_at] += change
   @cents += change * thing.cents
 }

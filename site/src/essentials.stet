@@ -8,7 +8,7 @@ import ./tally
 
 // One essential that the bag at a position is missing.
 data Gap {
-  at: Size,
+  bag_at: Size,
   held: Int,        // How many of the kind the bag has before this one.
   cents: Int?,      // The least that it could be bought for.
   is_chosen: Bool,  // Whether a volunteer has chosen to buy it.
@@ -30,29 +30,29 @@ pub fn give_essentials(setup: Setup, layout: Layout) -> Plan {
 
   // A pinned thing to buy that was turned down leaves a gap like any other.
   var granted = copy layout
-  for at, bag in fair.bags { granted.bags[at].to_buy = pinned(bag.to_buy) }
+  for bag_at, bag in fair.bags { granted.bags[bag_at].to_buy = pinned(bag.to_buy) }
   thrifty = shop_for(setup, share(setup, board, granted, :save_money), layout)
   if tally.summary(thrifty).missing < short.missing { thrifty } else { fair }
 }
 
 fn shop_for(setup: Setup, take given: Layout, wished: Layout) -> Plan {
-  for at, bag in wished.bags { given.bags[at].to_buy = bag.to_buy }
+  for bag_at, bag in wished.bags { given.bags[bag_at].to_buy = bag.to_buy }
   Plan(setup, given)
 }
 
 fn share(setup: Setup, take board: Board, layout: Layout, aim: Aim) -> Layout {
   var misses = List.filled(board.hands.size, 0)
-  for kind, id in setup.kinds.keys() {
+  for kind_at, id in setup.kinds.keys() {
     gaps = gaps_in(setup, layout, id)
-    things = board.things.filter(thing => thing.kind == kind)
+    things = board.things.filter(thing => thing.kind_at == kind_at)
 
     // What a failed search couldn't free, no later one can.
     var used_up = Set<Size>()
-    for gap in gaps.sorted_by(gap => urgency(gap, aim, misses[gap.at])) {
+    for gap in gaps.sorted_by(gap => urgency(gap, aim, misses[gap.bag_at])) {
       var tried = copy used_up
-      if not find_one(edit board, gap.at, things, edit tried) {
+      if not find_one(edit board, gap.bag_at, things, edit tried) {
         used_up = tried
-        misses[gap.at] += 1
+        misses[gap.bag_at] += 1
       }
     }
   }
@@ -63,13 +63,13 @@ fn share(setup: Setup, take board: Board, layout: Layout, aim: Aim) -> Layout {
 fn gaps_in(setup: Setup, layout: Layout, kind: KindId) -> List<Gap> {
   gifts = setup.gifts.keys().filter(id => setup.is_of_kind(id, kind))
   var gaps = List<Gap>()
-  for at, bag in layout.bags {
+  for bag_at, bag in layout.bags {
     on_hand = bag.items.count(item => setup.is_of_kind(item.gift, kind))
     for_sale = gifts.filter(id => shopping.can_buy(setup, bag.owner, id))
     cents = for_sale.map(id => setup.value_of(id).units).min()
     chosen = bag.to_buy.count(item => for_sale.has(item.gift))
     for held in on_hand..max(on_hand, setup.needed(bag.owner, kind)) {
-      gaps.push(Gap { at, held, cents, is_chosen: held < on_hand + chosen })
+      gaps.push(Gap { bag_at, held, cents, is_chosen: held < on_hand + chosen })
     }
   }
 
@@ -90,19 +90,20 @@ fn urgency(gap: Gap, aim: Aim, misses: Int) -> (Int, Int, Int, Int) {
 // Gives a bag one of `things`. If none that suits it is left, it takes one from a bag that can be
 // given another instead. This is the augmenting path of a bipartite matching, so a gap stays open
 // only if filling it would open an earlier one.
-fn find_one(edit board: Board, at: Size, things: [Thing], edit tried: Set<Size>) -> Bool {
-  suitable = things.filter(thing => board.hands[at].takes(thing) and not tried.has(thing.at))
-  in_pile = suitable.filter(thing => board.pile[thing.at] > 0)
-  if in_pile.min_by(thing => (board.hands[at].likes(thing), -thing.cents)) is some(thing) {
-    board.deal(thing, at)
+fn find_one(edit board: Board, bag_at: Size, things: [Thing], edit tried: Set<Size>) -> Bool {
+  suitable =
+    things.filter(thing => board.hands[bag_at].takes(thing) and not tried.has(thing.gift_at))
+  in_pile = suitable.filter(thing => board.pile[thing.gift_at] > 0)
+  if in_pile.min_by(thing => (board.hands[bag_at].repeats(thing), -thing.cents)) is some(thing) {
+    board.deal(thing, bag_at)
     return true
   }
 
-  for thing in suitable { tried.add(thing.at) }
+  for thing in suitable { tried.add(thing.gift_at) }
   for thing in suitable {
     for holder in 0..board.hands.size {
       if board.hands[holder].loose.has(thing) and find_one(edit board, holder, things, edit tried) {
-        board.pass(thing, holder, at)
+        board.pass(thing, holder, bag_at)
         return true
       }
     }

@@ -7,7 +7,7 @@ import ./setup { Setup }
 
 // Two things of one kind in a bag count as much against it as a gap of this many cents, and two of
 // the very same gift count double. Without that, someone might get nothing but crosswords.
-const repeat_cents = 50
+const gap_per_repeat = 50
 
 // Trading for variety stops after this many trades have been weighed, so that a large party stays
 // quick.
@@ -21,7 +21,7 @@ pub fn even_out(setup: Setup, layout: Layout) -> Layout {
 
   var effort = max_trades_weighed
   while effort > 0 and trade_all_round(edit board, edit effort) {}
-  buy_the_cheapest(edit board)
+  list_the_cheapest(edit board)
   close_gaps(edit board)
   board.layout()
 }
@@ -29,17 +29,19 @@ pub fn even_out(setup: Setup, layout: Layout) -> Layout {
 // The dearest things go first, which leaves the small ones to make up the differences.
 fn deal_the_pile(edit board: Board) {
   for thing in board.things.sorted_by(thing => -thing.cents) {
-    takers = board.positions().filter(at => board.hands[at].takes(thing))
-    while board.pile[thing.at] > 0 {
-      at = takers.min_by(at => (board.hands[at].cents, board.hands[at].likes(thing))) else break
-      board.deal(thing, at)
+    takers = board.bag_positions().filter(bag_at => board.hands[bag_at].takes(thing))
+    while board.pile[thing.gift_at] > 0 {
+      bag_at = takers.min_by(
+        bag_at => (board.hands[bag_at].cents, board.hands[bag_at].repeats(thing))
+      ) else break
+      board.deal(thing, bag_at)
     }
   }
 }
 
 // Tries each pair of bags, starting with the fullest and the thinnest. Returns whether any traded.
 fn trade_all_round(edit board: Board, edit effort: Int) -> Bool {
-  order = board.positions().sorted_by(at => board.hands[at].cents)
+  order = board.bag_positions().sorted_by(bag_at => board.hands[bag_at].cents)
   var has_traded = false
   for distance in reverse 1..max(order.size, 1) {
     for low in 0..order.size - distance {
@@ -72,7 +74,7 @@ fn best_trade(first: Hand, second: Hand, edit effort: Int) -> Trade? {
       if new_gap.abs() > gap.abs() { continue }
       repeats = (added_repeats(first, given.things, taken.things) else continue)
         + (added_repeats(second, taken.things, given.things) else continue)
-      cost = new_gap * new_gap + repeats * repeat_cents * repeat_cents
+      cost = new_gap * new_gap + repeats * gap_per_repeat * gap_per_repeat
       if cost < lowest {
         (best, lowest) = (Trade { given: given.things, taken: taken.things }, cost)
       }
@@ -88,9 +90,9 @@ data Handful { things: List<Thing>, cents: Int }
 fn handfuls(giver: Hand, taker: Hand) -> List<Handful> {
   choices = giver.loose_counts().filter(((thing, _)) => taker.takes(thing))
   var found: List<Handful> = [Handful { things: [], cents: 0 }]
-  for at, (thing, count) in choices {
+  for index, (thing, count) in choices {
     found.push(Handful { things: [thing], cents: thing.cents })
-    for (other, _) in choices[..if count > 1 { at + 1 } else { at }] {
+    for (other, _) in choices[..if count > 1 { index + 1 } else { index }] {
       found.push(Handful { things: [other, thing], cents: other.cents + thing.cents })
     }
   }
@@ -99,11 +101,11 @@ fn handfuls(giver: Hand, taker: Hand) -> List<Handful> {
 }
 
 // A bag may have been traded a dearer essential to buy than it needs.
-fn buy_the_cheapest(edit board: Board) {
+fn list_the_cheapest(edit board: Board) {
   for edit hand in board.hands {
     for thing in hand.loose.filter(thing => thing.is_to_buy) {
       cheaper = board.for_sale.filter(other => {
-        other.kind == thing.kind and other.cents < thing.cents and hand.takes(other)
+        other.kind_at == thing.kind_at and other.cents < thing.cents and hand.takes(other)
       })
 
       hand.add(cheaper.min_by(other => other.cents) else continue)
@@ -119,14 +121,14 @@ fn close_gaps(edit board: Board) {
   var offers = board.hands.map(hand => singles(hand, by_price))
 
   // Two bags have no such trade unless one of them is waiting.
-  var waiting = board.positions()
+  var waiting = board.bag_positions()
   while not waiting.is_empty() {
     (full, thin, trade) = find_closer_trade(board, offers, waiting.remove(0)) else continue
     for thing in trade.given { board.pass(thing, full, thin) }
     for thing in trade.taken { board.pass(thing, thin, full) }
-    for at in [full, thin] {
-      offers[at] = singles(board.hands[at], by_price)
-      if not waiting.has(at) { waiting.push(at) }
+    for bag_at in [full, thin] {
+      offers[bag_at] = singles(board.hands[bag_at], by_price)
+      if not waiting.has(bag_at) { waiting.push(bag_at) }
     }
   }
 }
@@ -142,11 +144,11 @@ fn singles(hand: Hand, things: [Thing]) -> List<Handful> {
 }
 
 // The fuller bag, the thinner one and their trade, for the furthest bag that has one with this bag.
-fn find_closer_trade(board: Board, offers: [List<Handful>], at: Size) -> (Size, Size, Trade)? {
-  gaps = board.hands.map(hand => hand.cents - board.hands[at].cents)
-  far = board.positions().filter(other => gaps[other].abs() > near_enough)
+fn find_closer_trade(board: Board, offers: [List<Handful>], bag_at: Size) -> (Size, Size, Trade)? {
+  gaps = board.hands.map(hand => hand.cents - board.hands[bag_at].cents)
+  far = board.bag_positions().filter(other => gaps[other].abs() > near_enough)
   for other in far.sorted_by(other => -gaps[other].abs()) {
-    (full, thin) = if gaps[other] > 0 { (other, at) } else { (at, other) }
+    (full, thin) = if gaps[other] > 0 { (other, bag_at) } else { (bag_at, other) }
     trade = closest_trade(board.hands[full], board.hands[thin], offers[full], offers[thin])
     if trade is some(found) { return (full, thin, found) }
   }
@@ -179,23 +181,25 @@ fn closest_trade(full: Hand, thin: Hand, offers: [Handful], returns: [Handful]) 
 // How many more pairs of like things a bag would hold, or none if it would lose an essential.
 fn added_repeats(hand: Hand, lost: [Thing], gained: [Thing]) -> Int? {
   var repeats = 0
-  for at, thing in lost {
+  for index, thing in lost {
     leaving = count_kind(lost, thing) - count_kind(gained, thing)
-    if leaving > 0 and leaving > hand.surplus(thing.kind) { return none }
-    repeats -= hand.likes(thing) - likes(lost[..=at], thing)
+    if leaving > 0 and leaving > hand.surplus(thing.kind_at) { return none }
+    repeats -= hand.repeats(thing) - repeats_among(lost[..=index], thing)
   }
 
-  for at, thing in gained {
-    repeats += hand.likes(thing) - likes(lost, thing) + likes(gained[..at], thing)
+  for index, thing in gained {
+    repeats += hand.repeats(thing)
+      - repeats_among(lost, thing)
+      + repeats_among(gained[..index], thing)
   }
 
   repeats
 }
 
 fn count_kind(things: [Thing], like: Thing) -> Int {
-  things.count(thing => thing.kind == like.kind)
+  things.count(thing => thing.kind_at == like.kind_at)
 }
 
-fn likes(things: [Thing], like: Thing) -> Int {
-  count_kind(things, like) + things.count(thing => thing.at == like.at)
+fn repeats_among(things: [Thing], like: Thing) -> Int {
+  count_kind(things, like) + things.count(thing => thing.gift_at == like.gift_at)
 }

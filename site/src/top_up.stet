@@ -7,8 +7,8 @@ import ./setup { Budget, Money }
 // If the only thing for sale is a ten-cent mint, a hundred of them won't make a fair bag.
 const max_listed_alike = 6
 
-// Having a like thing already counts against a gift as much as missing the mark by this much.
-const repeat_cents = 50
+// Each repeat counts against an extra as much as missing the mark by this many cents.
+const miss_per_repeat = 50
 
 // Every total of extras up to this many cents is searched for a bag that's left short.
 const max_searched = 100_00
@@ -29,8 +29,8 @@ pub fn top_up(plan: Plan) -> Plan {
   // reach that mark, both lists are near enough for every bag, so each gets the cheaper of its two.
   if can_reach_stop(plan) {
     var bags = copy limited.bags
-    for at, bag in unlimited.bags {
-      if bag.value(plan.setup) < bags[at].value(plan.setup) { bags[at] = bag }
+    for bag_at, bag in unlimited.bags {
+      if bag.value(plan.setup) < bags[bag_at].value(plan.setup) { bags[bag_at] = bag }
     }
 
     return plan.with_list(Layout { bags })
@@ -106,7 +106,7 @@ fn list_above(hand: Hand, for_sale: [Thing], floor: Int, room: Int) -> List<Thin
   if floor >= room { return none }
 
   // For variety, each gift is tried once before any is tried again.
-  fitting = choices(hand, for_sale, room).sorted_by(thing => hand.likes(thing))
+  fitting = choices(hand, for_sale, room).sorted_by(thing => hand.repeats(thing))
   var candidates = List<Thing>()
   for count in 1..=max_listed_alike {
     candidates += fitting.filter(thing => {
@@ -118,8 +118,8 @@ fn list_above(hand: Hand, for_sale: [Thing], floor: Int, room: Int) -> List<Thin
   var totals: List<Int> = [0], last = List<Thing?>.filled(room + 1, none), best = 0
   for thing in candidates {
     if best > floor and room - best <= near_enough { break }
-    for at in 0..totals.size {
-      total = totals[at] + thing.cents
+    for index in 0..totals.size {
+      total = totals[index] + thing.cents
       if total > room or last[total] is not none { continue }
       totals.push(total)
       (last[total], best) = (thing, max(best, total))
@@ -145,17 +145,17 @@ fn best_fit(hand: Hand, for_sale: [Thing], room: Int) -> Thing? {
   fitting = choices(hand, for_sale, room)
   fitting.min_by(thing => {
     unfilled = fitting.map(next => (room - thing.cents) % next.cents).min() else 0
-    (unfilled + repeat_cents * hand.likes(thing), -thing.cents)
+    (unfilled + miss_per_repeat * hand.repeats(thing), -thing.cents)
   })
 }
 
 // Prices seldom add up to the level exactly. What's left goes to the thinnest bags, a little each.
 fn spend_the_change(edit board: Board, for_sale: [Thing], change: Int, ceiling: Int) {
-  var money = change, waiting = board.positions()
-  while waiting.find_min_by(at => board.hands[at].cents) is some(turn) {
+  var money = change, waiting = board.bag_positions()
+  while waiting.find_min_by(bag_at => board.hands[bag_at].cents) is some(turn) {
     edit hand = board.hands[waiting[turn]]
     fitting = choices(hand, for_sale, min(money, ceiling - hand.cents))
-    if fitting.min_by(thing => thing.cents + repeat_cents * hand.likes(thing)) is some(thing) {
+    if fitting.min_by(thing => thing.cents + miss_per_repeat * hand.repeats(thing)) is some(thing) {
       hand.add(thing)
       money -= thing.cents
     } else {
