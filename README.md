@@ -320,6 +320,7 @@ It's all in site/src, with each file's tests and styles beside it.
 | The proved rules | bag, plan, stock, settled, shopping |
 | Their longer proofs | plan_proofs, moves_proofs, catalog_proofs, spending_proofs, refilling_proofs |
 | Proposing a good plan | filling, which runs essentials, evening and top_up on a board |
+| Evening out | evening, whose two rounds of trades are mixing and narrowing |
 | Following a change | refilling, budgeting |
 | What was really bought | spending, arrival, payers |
 | Changes by hand, and figures | moves, shopping_list, standout, tally, wording |
