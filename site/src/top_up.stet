@@ -20,23 +20,33 @@ pub fn top_up(plan: Plan) -> Plan {
   claim differ_only_in_lists(result.bags, plan.bags)
 
   unlimited = add_extras(plan, plan.money_left(), none)
-  if not unlimited.bags.any(bag => bag.is_over(plan.setup)) { return unlimited }
+  is_any_over = unlimited.bags.any(bag => bag.is_over(plan.setup))
+  if is_any_over { top_up_to_stop(plan, unlimited) } else { unlimited }
+}
 
+// Keeps to the amount to stop at, and spends no more than `unlimited`, which ignored it. Different
+// gifts fit a lower mark, so the first list that's tried may cost more than that one.
+fn top_up_to_stop(plan: Plan, unlimited: Plan) -> Plan {
   limited = add_extras(plan, plan.money_left(), plan.setup.stop_at)
   if limited.cost() <= unlimited.cost() { return limited }
 
-  // Other gifts happen to fit the lower mark better, and would spend more. If there's the money to
-  // reach that mark, both lists are near enough for every bag, so each gets the cheaper of its two.
+  // With the money to reach the amount, either list leaves every bag near enough to it.
   if can_reach_stop(plan) {
-    var bags = copy limited.bags
-    for bag_at, bag in unlimited.bags {
-      if bag.value(plan.setup) < bags[bag_at].value(plan.setup) { bags[bag_at] = bag }
-    }
-
-    return plan.with_list(Layout { bags })
+    return plan.with_list(cheaper_for_each_bag(limited, unlimited))
   }
 
+  // Without it, no bag is sure to get near, so the list is made again for what `unlimited` spent.
   add_extras(plan, unlimited.cost() - plan.cost(), plan.setup.stop_at)
+}
+
+// The two plans have to differ only in their lists. A tie goes to the first.
+fn cheaper_for_each_bag(first: Plan, second: Plan) -> Layout {
+  var bags = copy first.bags
+  for bag_at, bag in second.bags {
+    if bag.value(first.setup) < bags[bag_at].value(first.setup) { bags[bag_at] = bag }
+  }
+
+  Layout { bags }
 }
 
 fn can_reach_stop(plan: Plan) -> Bool {
@@ -86,12 +96,15 @@ fn choices(hand: Hand, for_sale: [Thing], room: Int) -> List<Thing> {
   })
 }
 
-// Choosing one gift at a time gives the most variety, but cheap ones may take the room that a dear
-// one needed. That's mended even when money is short, or a blank could cost less than an amount to
-// stop at has to.
+// Adds extras to one bag, up to `level`. Choosing them one at a time gives the most variety, but
+// cheap ones may take the room that a dear one needed. So if a search finds a list that does more
+// than `near_enough` better, the bag starts again from that.
 fn bring_up(edit hand: Hand, for_sale: [Thing], level: Int) {
   bare = copy hand
   add_best_fits(edit hand, for_sale, level)
+
+  // The search runs even when money is short. Otherwise a blank Stop at could leave a bag thinner
+  // than an amount is allowed to, and setting one would make the list cost more.
   room = min(level - bare.cents, max_searched)
   better = list_above(bare, for_sale, hand.cents - bare.cents + near_enough, room) else return
 
