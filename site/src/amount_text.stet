@@ -1,11 +1,20 @@
 // Reading the budget, Stop at or a total paid as someone typed it. Each is limited as a budget is.
 // A number field does all of this but the dollar sign.
+import browser
 import unicode
 import ./setup { Budget, Money }
 import ./wording
 
+pub fn read(typed: Str) -> Budget? { parse(typed, browser_has_decimal_comma()) }
+
+// This goes by the browser's language, where `locale` would go by the page's.
+fn browser_has_decimal_comma() -> Bool {
+  // Chromium can say "en-US@posix", which its own NumberFormat refuses.
+  NumberFormat(navigator.language.cut('@').0).format(0.5).has(',')
+}
+
 // Takes "75", "$75.50" and "1,000", or "75,50" in a language that has a decimal comma.
-pub fn read(typed: Str, has_decimal_comma: Bool) -> Budget? {
+fn parse(typed: Str, has_decimal_comma: Bool) -> Budget? {
   plain = typed.chars.map(in_ascii).join("")
   number = unicode.trim(unicode.trim(plain).strip_prefix("$") else plain)
   pointed = if has_decimal_comma { number.replace(",", ".") } else { Text(number) }
@@ -41,9 +50,9 @@ fn is_grouped(whole: Str) -> Bool {
 }
 
 test "any budget reads back, as the page shows it and as the field does" (budget: Budget) {
-  expect read(wording.dollars(budget), false) == budget
-  expect read("{budget}", each(false, true)) == budget
+  expect parse(wording.dollars(budget), false) == budget
+  expect parse("{budget}", each(false, true)) == budget
 }
 
-expect read("\u{200e}$75", false) == 75 and read("1,000e1", false) == 10_000
-expect read("$$75", false) is none and read("75.5,0", false) is none
+expect parse("\u{200e}$75", false) == 75 and parse("1,000e1", false) == 10_000
+expect parse("$$75", false) is none and parse("75.5,0", false) is none

@@ -2,7 +2,6 @@
 import widgets/dialog
 import widgets/toasts
 import ./amount_text
-import ./overview { has_decimal_comma }
 import ./party
 import ./payers
 import ./setup { GiftId, Money, Receipt, ReceiptId, committee, max_count }
@@ -36,7 +35,7 @@ fn read_count(text: Str) -> Int? {
 }
 
 fn read_paid(text: Str) -> Money {
-  amount_text.read(text, has_decimal_comma()) else fail Problem {
+  amount_text.read(text) else fail Problem {
     field: "receipt-paid",
     message: "Enter the total paid in dollars, such as 12 or 12.98, up to 999999.99.",
   }

@@ -4,7 +4,7 @@ import icons { Icon }
 import extra/data_table
 import widgets/toasts
 import ./bought_panel { BoughtPanel, PayersPanel }
-import ./overview { BudgetField, Essentials }
+import ./money_controls { MoneyControls }
 import ./party
 import ./plan { Plan }
 import ./receipt_form { RecordForm }
@@ -13,6 +13,7 @@ import ./setup { GiftId, Money }
 import ./shopping_list
 import ./spending
 import ./tally
+import ./verdicts { Essentials }
 import ./wording { counted, dollars, names_of }
 
 data Row {
@@ -76,7 +77,7 @@ pub view ShoppingScreen() {
   <div class="stack">
     <section class="panel">
       <h2>"Money"</h2>
-      <BudgetField/>
+      <MoneyControls/>
       <Essentials summary={tally.summary(party.plan)}/>
       <p class="muted">
         "Essentials are bought first. What’s left brings the thinner bags up toward the fullest."
