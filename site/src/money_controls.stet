@@ -6,65 +6,59 @@ import ./party
 import ./setup { Budget }
 import ./wording { dollars }
 
+table Field | label: Str | refusal: Str {
+  budget    | "Budget"   | "Enter the budget in dollars, such as 75 or 75.50, up to 999999.99."
+  stop_at   | "Stop at"  | "Enter what a bag should stop at in dollars, such as 25 or 23.50, up to 999999.99, or leave it blank."
+}
+
+fn amount_in(field: Field) -> Budget? {
+  match field {
+    :budget => party.setup.budget
+    :stop_at => party.setup.stop_at
+  }
+}
+
+// Returns false if what was typed is refused.
+fn set_amount(field: Field, typed: Str) -> Bool {
+  amount = amount_text.read(typed)
+  match field {
+    :budget => {
+      budget = amount else return false
+      party.enter(setup => setup.budget = budget)
+    }
+    :stop_at => {
+      if amount is none and not unicode.trim(typed).is_empty() { return false }
+      party.change(plan => budgeting.set_stop_at(plan, amount))
+    }
+  }
+
+  true
+}
+
 pub view MoneyControls() {
-  var is_refused = false
-  var is_stop_refused = false
-  live spent = party.setup.spent()
+  var refused = Set<Field>()
 
   // A refusal is about the last entry, and is out of date once anything else has happened.
   task forget_refusals {
     restart on party.plan
 
-    (@is_refused, @is_stop_refused) = (false, false)
+    @refused.clear()
   }
 
-  fn set_budget(typed: Str) {
-    budget = amount_text.read(typed)
-    @is_refused = budget is none
-    if budget is some(amount) { party.enter(setup => setup.budget = amount) }
-  }
-
-  fn set_stop_at(typed: Str) {
-    amount = amount_text.read(typed)
-    @is_stop_refused = amount is none and not unicode.trim(typed).is_empty()
-    if not @is_stop_refused { party.change(plan => budgeting.set_stop_at(plan, amount)) }
-  }
+  fn forget(field: Field) { _ = @refused.swap_remove(field) }
 
   <div class="budget">
-    <AmountField
-      label="Budget"
-      amount={party.setup.budget}
-      on.change={set_budget(value)}
-      on.enter={@is_refused = false}
-    />
-    <AmountField
-      label="Stop at"
-      amount={party.setup.stop_at}
-      on.change={set_stop_at(value)}
-      on.enter={@is_stop_refused = false}
-    />
-    <dl>
-      if not party.setup.receipts.is_empty() {
-        <div><dt>"Spent"</dt><dd>{dollars(@spent)}</dd></div>
-      }
-      <div><dt>"To buy"</dt><dd>{dollars(party.plan.cost())}</dd></div>
-      if @spent > party.setup.budget {
-        <div class="danger">
-          <dt>"Overspent"</dt><dd>{dollars(@spent - party.setup.budget)}</dd>
-        </div>
-      } else {
-        <div><dt>"Left over"</dt><dd>{dollars(party.plan.money_left())}</dd></div>
-      }
-    </dl>
-    if @is_refused {
-      <p class="danger" role="alert">
-        "Enter the budget in dollars, such as 75 or 75.50, up to 999999.99."
-      </p>
+    for field in Field.all {
+      <AmountField
+        label={field.label}
+        amount={amount_in(field)}
+        on.change={if set_amount(field, value) { forget(field) } else { @refused.add(field) }}
+        on.enter={forget(field)}
+      />
     }
-    if @is_stop_refused {
-      <p class="danger" role="alert">
-        "Enter what a bag should stop at in dollars, such as 25 or 23.50, up to 999999.99, or leave it blank."
-      </p>
+    <Figures/>
+    for field in Field.all {
+      if @refused.has(field) { <p class="danger" role="alert">{field.refusal}</p> }
     }
   </div>
 }
@@ -85,4 +79,22 @@ view AmountField(label: Str, amount: Budget?, on.change: Text, on.enter) {
       />
     </span>
   </label>
+}
+
+view Figures() {
+  live spent = party.setup.spent()
+
+  <dl>
+    if not party.setup.receipts.is_empty() {
+      <div><dt>"Spent"</dt><dd>{dollars(@spent)}</dd></div>
+    }
+    <div><dt>"To buy"</dt><dd>{dollars(party.plan.cost())}</dd></div>
+    if @spent > party.setup.budget {
+      <div class="danger">
+        <dt>"Overspent"</dt><dd>{dollars(@spent - party.setup.budget)}</dd>
+      </div>
+    } else {
+      <div><dt>"Left over"</dt><dd>{dollars(party.plan.money_left())}</dd></div>
+    }
+  </dl>
 }
