@@ -1,8 +1,8 @@
 // The form for adding a gift or changing one.
 import unicode
-import widgets/dialog
 import widgets/toasts
 import ./catalog
+import ./forms { FormDialog, Problem, problems }
 import ./party
 import ./setup { Count, Gift, GiftId, KindId, Money, Price }
 
@@ -15,9 +15,6 @@ data Draft {
   contains: Text = "",
   is_for_sale: Bool = true,
 }
-
-// What's wrong with a draft, and the id of the field to mend.
-data Problem { field: Text, message: Text }
 
 fn draft_of(gift: Gift) -> Draft {
   Draft {
@@ -75,81 +72,74 @@ fn read_price(text: Str) -> Price? {
 
 const changed_elsewhere = "This gift has been changed in another window. Cancel, and open it again."
 
-// Returns why not, if it wasn't saved.
-fn save(id: GiftId?, seen: Gift?, gift: Gift) -> Text? {
-  party.enter(entered => {
+fn save(id: GiftId?, seen: Gift?, gift: Gift) {
+  refusal: Text? = party.enter(entered => {
     if catalog.has_changed(entered, id, seen) { return some(Text(changed_elsewhere)) }
     catalog.save_gift(edit entered, id, gift)
     none
   })
+
+  if refusal is some(message) { fail Problem { message } }
 }
 
-// Returns why not, if it wasn't removed.
-fn remove_gift(id: GiftId, seen: Gift?) -> Text? {
-  party.enter(entered => {
+fn remove_gift(id: GiftId, seen: Gift?) {
+  refusal: Text? = party.enter(entered => {
     if catalog.has_changed(entered, id, seen) { return some(Text(changed_elsewhere)) }
     if catalog.remove_gift(edit entered, id) { return none }
     "Money has been spent on this, so it stays. If it wasn’t bought after all, say so "
       + "on the Shopping screen first."
   })
+
+  if refusal is some(message) { fail Problem { message } }
 }
 
 // With no `id`, it adds a gift, and then stays open for the next.
 pub view GiftForm(id: GiftId?, on.close) {
   var seen: Gift? = if id is some(known) { party.setup.gifts.get(known) } else { none }
   var draft = @seen.map(draft_of) else Draft {}
-  var problem: Text? = none
   var last_added: Text? = none
-  live title = if id is none { "Add gifts" } else { "Change this gift" }
+  live form = problems()
 
   fn submit() {
-    gift = read_draft(@draft, id) catch mistake {
-      (@problem, @last_added) = (mistake.message, none)
-      Window.focus(mistake.field)
-      return
-    }
-
-    @problem = save(id, @seen, gift)
-    if @problem is not none { return }
+    @last_added = none
+    gift = read_draft(@draft, id)
+    save(id, @seen, gift)
     if id is not none { return on.close() }
     (@draft, @last_added) = (Draft {}, gift.name)
     Window.focus("gift-name")
   }
 
   fn remove(known: GiftId) {
-    @problem = remove_gift(known, @seen)
-    if @problem is not none { return }
+    remove_gift(known, @seen)
     toasts.show("Removed the gift. Undo will bring it back.")
     on.close()
   }
 
-  // A stray tap outside shouldn't lose a half-filled form, as it would with a plain Dialog.
-  <dialog.AlertDialog aria-label={@title} on.close={on.close()}>
-    <form on.submit={submit()}>
-      <h2>{@title}</h2>
-      <Fields draft={edit @draft}/>
-      if id is some(known) and party.setup.bought(known) > 0 {
-        <p class="muted">
-          "{party.setup.bought(known)} bought so far. A new worth won’t change what was spent."
-        </p>
-      }
-      if @problem is some(message) { <p class="danger" role="alert">{message}</p> }
-      if @last_added is some(name) {
-        <p class="success" role="status">"Added {name}. What’s next?"</p>
-      }
-      <footer>
-        if id is some(known) {
-          <button type="button" class="ghost remove" on.click={remove(known)}>"Remove"</button>
-        }
-        <button type="button" on.click={on.close()}>
-          if id is none { "Close" } else { "Cancel" }
+  <FormDialog
+    title={if id is none { "Add gifts" } else { "Change this gift" }}
+    problem={@form.shown}
+    submit_label={if id is none { "Add this gift" } else { "Save" }}
+    close_label={if id is none { "Close" } else { "Cancel" }}
+    on.submit={@form.attempt(() => submit())}
+    on.close={on.close()}
+  >
+    view other_buttons() {
+      if id is some(known) {
+        <button type="button" class="ghost remove" on.click={@form.attempt(() => remove(known))}>
+          "Remove"
         </button>
-        <button class="primary">
-          if id is none { "Add this gift" } else { "Save" }
-        </button>
-      </footer>
-    </form>
-  </dialog.AlertDialog>
+      }
+    }
+    <Fields draft={edit @draft}/>
+    if id is some(known) and party.setup.bought(known) > 0 {
+      <p class="muted">
+        "{party.setup.bought(known)} bought so far. A new worth won’t change what was spent."
+      </p>
+    }
+    if @last_added is some(name) {
+      <p class="success" role="status">"Added {name}. What’s next?"</p>
+    }
+  </FormDialog>
 }
 
 view Fields(edit draft: Draft) {

@@ -1,7 +1,7 @@
 // The forms for recording a purchase and for correcting one.
-import widgets/dialog
 import widgets/toasts
 import ./amount_text
+import ./forms { FormDialog, Problem, problems }
 import ./party
 import ./payers
 import ./setup { GiftId, Money, Receipt, ReceiptId, committee, max_count }
@@ -11,9 +11,6 @@ import ./wording { counted, dollars }
 
 // The form's fields, as they were typed.
 data Draft { gift: Text = "", count: Text = "1", paid: Text = "", payer: Text = "" }
-
-// What's wrong with a draft, and the id of the field to mend.
-data Problem { field: Text, message: Text }
 
 fn no_gift() -> Problem {
   Problem { field: "receipt-gift", message: "Choose what was bought." }
@@ -62,43 +59,33 @@ fn draft_for(listed: GiftId?) -> Draft {
 // For a gift on the shopping list, it starts filled in from that row.
 pub view RecordForm(listed: GiftId?, on.close) {
   var draft = draft_for(listed)
-  var problem: Text? = none
+  live form = problems()
 
   fn submit() {
-    save(@draft) catch mistake {
-      @problem = mistake.message
-      Window.focus(mistake.field)
-      return
-    }
-
+    save(@draft)
     on.close()
   }
 
-  // A stray tap outside shouldn't lose a half-filled form, as it would with a plain Dialog.
-  <dialog.AlertDialog aria-label="Record a purchase" on.close={on.close()}>
-    <form on.submit={submit()}>
-      <h2>"Record a purchase"</h2>
-      <label>
-        "What was bought"
-        <select id="receipt-gift" autofocus value={edit @draft.gift}>
-          <option value="">"Choose…"</option>
-          for id, gift in party.setup.gifts key id {
-            <option value="{Int(id)}">{gift.name}</option>
-          }
-        </select>
-      </label>
-      <label>
-        "How many"
-        <input id="receipt-count" inputmode="numeric" autocomplete="off" value={edit @draft.count}/>
-      </label>
-      <Payment draft={edit @draft}/>
-      if @problem is some(message) { <p class="danger" role="alert">{message}</p> }
-      <footer>
-        <button type="button" on.click={on.close()}>"Cancel"</button>
-        <button class="primary">"Record"</button>
-      </footer>
-    </form>
-  </dialog.AlertDialog>
+  <FormDialog
+    title="Record a purchase"
+    problem={@form.shown}
+    submit_label="Record"
+    on.submit={@form.attempt(() => submit())}
+    on.close={on.close()}
+  >
+    <label>
+      "What was bought"
+      <select id="receipt-gift" autofocus value={edit @draft.gift}>
+        <option value="">"Choose…"</option>
+        for id, gift in party.setup.gifts key id { <option value="{Int(id)}">{gift.name}</option> }
+      </select>
+    </label>
+    <label>
+      "How many"
+      <input id="receipt-count" inputmode="numeric" autocomplete="off" value={edit @draft.count}/>
+    </label>
+    <Payment draft={edit @draft}/>
+  </FormDialog>
 }
 
 fn save_correction(id: ReceiptId, seen: Receipt, draft: Draft) {
@@ -121,30 +108,23 @@ fn save_correction(id: ReceiptId, seen: Receipt, draft: Draft) {
 pub view CorrectionForm(id: ReceiptId, seen: Receipt, on.close) {
   var bought = counted(party.setup.gifts[seen.gift].name, seen.count)
   var draft = Draft { paid: "{seen.paid}", payer: seen.payer }
-  var problem: Text? = none
+  live form = problems()
 
   fn submit() {
-    save_correction(id, seen, @draft) catch mistake {
-      @problem = mistake.message
-      Window.focus(mistake.field)
-      return
-    }
-
+    save_correction(id, seen, @draft)
     on.close()
   }
 
-  <dialog.AlertDialog aria-label="Correct this purchase" on.close={on.close()}>
-    <form on.submit={submit()}>
-      <h2>"Correct this purchase"</h2>
-      <p>{@bought}</p>
-      <Payment draft={edit @draft}/>
-      if @problem is some(message) { <p class="danger" role="alert">{message}</p> }
-      <footer>
-        <button type="button" on.click={on.close()}>"Cancel"</button>
-        <button class="primary">"Save"</button>
-      </footer>
-    </form>
-  </dialog.AlertDialog>
+  <FormDialog
+    title="Correct this purchase"
+    problem={@form.shown}
+    submit_label="Save"
+    on.submit={@form.attempt(() => submit())}
+    on.close={on.close()}
+  >
+    <p>{@bought}</p>
+    <Payment draft={edit @draft}/>
+  </FormDialog>
 }
 
 view Payment(edit draft: Draft) {
