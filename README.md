@@ -33,7 +33,7 @@ someone else to open. There's no server. It's written in Stet, whose pages are e
   been typed, so one of those that ends in "free" counts both ways, as below.
 - **A word is looked for in a gift's name, its contents and its kind's name,** and no mark beside it
   hides it, there or in the entry. It's found in the singular or the plural. Odd plurals, such as
-  "scarves", come from a short list in words.stet.
+  "scarves", come from a short list in plurals.stet.
 - **A singular or plural is a guess, and can rule out too much.** "News" rules out "New Year cards".
   But a word that ends in "ss" is never a plural, and a four-letter word that ends in "ies" loses
   only its "s", even at the end of a phrase. So "chess" leaves peaches alone, and "ties" finds "Bow
@@ -316,7 +316,8 @@ It's all in site/src, with each file's tests and styles beside it.
 
 | For | Files |
 |-|-|
-| What's entered | setup, setup_v1, words, amount_text, roster, catalog, example |
+| What's entered | setup, setup_v1, amount_text, roster, catalog, example |
+| Reading words | words, entries, search, plurals, naming |
 | The proved rules | bag, plan, stock, settled, shopping |
 | Their longer proofs | plan_proofs, moves_proofs, catalog_proofs, spending_proofs, refilling_proofs |
 | Proposing a good plan | filling, which runs essentials, evening and top_up on a board |

@@ -1,11 +1,13 @@
 // Adding, changing and removing gifts and their kinds.
+import ./entries
+import ./naming
+import ./search
 import ./setup { Decline, Gift, GiftId, Kind, KindId, Person, PersonId, Setup }
-import ./words
 
 part catalog_proofs
 
 pub fn is_gift_name_taken(setup: Setup, name: Str, except: GiftId?) -> Bool {
-  setup.gifts.any((id, gift) => id != except and words.are_alike(gift.name, name))
+  setup.gifts.any((id, gift) => id != except and naming.are_alike(gift.name, name))
 }
 
 // Whether the gift with this id was entered differently when it was seen. It may even be another
@@ -81,7 +83,7 @@ pub spec fn has_same_gifts_and_money(after: Setup, before: Setup) -> Bool {
 }
 
 pub fn is_kind_name_taken(setup: Setup, name: Str, except: KindId?) -> Bool {
-  setup.kinds.any((id, kind) => id != except and words.are_alike(kind.name, name))
+  setup.kinds.any((id, kind) => id != except and naming.are_alike(kind.name, name))
 }
 
 pub fn add_kind(edit setup: Setup, name: Str) {
@@ -137,7 +139,7 @@ pub fn rename_kind(edit setup: Setup, id: KindId, name: Str) {
 
 fn rests_on_name(decline: Decline, kind: Kind, new_name: Str) -> Bool {
   decline.names(kind) or decline.things().any(thing => {
-    words.mentions(kind.name, thing) and not words.mentions(new_name, thing)
+    search.mentions(kind.name, thing) and not search.mentions(new_name, thing)
   })
 }
 
@@ -158,7 +160,7 @@ fn keep_declined_by_name(edit setup: Setup, removed: Decline, name: Str) {
   claim has_same_gifts_and_money(setup, old setup)
 
   // As a typed entry, "Tea and biscuits" would rule out all the tea.
-  kept: Decline = if words.things_in(name) == [name] { :word(name) } else { :phrase(name) }
+  kept: Decline = if entries.things_in(name) == [name] { :word(name) } else { :phrase(name) }
   for who in setup.people.keys() {
     edit declines = setup.people[who].declines
     if not declines.has(removed) { continue }

@@ -1,7 +1,8 @@
 // Adding people, and what they can choose to decline.
 import unicode
+import ./entries
+import ./naming
 import ./setup { Decline, Person, PersonId, Setup }
-import ./words
 
 // A pasted list has a name on each line, where "Smith, Jo" is one name. A single line may have
 // several, with commas between them.
@@ -13,7 +14,7 @@ pub fn names_in(typed: Str) -> List<Text> {
 
 // Two people can't have one name, or their packing slips couldn't be told apart.
 pub fn is_taken(setup: Setup, name: Str, except: PersonId? = none) -> Bool {
-  setup.people.any((who, person) => who != except and words.are_alike(person.name, name))
+  setup.people.any((who, person) => who != except and naming.are_alike(person.name, name))
 }
 
 // Returns the names that were left out because someone has them already.
@@ -36,7 +37,7 @@ pub fn possible_declines(setup: Setup) -> List<Decline> {
   var parts = List<Text>()
   for _, gift in setup.gifts {
     for part in gift.contains {
-      if not parts.any(other => words.are_alike(other, part)) { parts.push(part) }
+      if not parts.any(other => naming.are_alike(other, part)) { parts.push(part) }
     }
   }
 
@@ -61,7 +62,7 @@ pub fn diet_words(person: Person) -> List<Text> {
   var found = List<Text>()
   for decline in person.declines {
     :word(entry) = decline else continue
-    for word in words.avoided_in(unicode.lower(entry)) {
+    for word in entries.avoided_in(unicode.lower(entry)) {
       if not found.has(word) { found.push(word) }
     }
   }

@@ -1,7 +1,9 @@
 // What the committee enters: the kinds of gift, the gifts, the people, the budget and what they
 // have bought.
 import json { Json }
-import ./words
+import ./entries
+import ./naming
+import ./search
 
 part setup_v1
 
@@ -49,32 +51,32 @@ pub type Decline =
 pub fn Decline.things(self) -> List<Text> {
   claim match self {
     :kind(_) | :gift(_) => result.is_empty()
-    :word(entry) => result == words.things_in(entry) and not result.is_empty()
+    :word(entry) => result == entries.things_in(entry) and not result.is_empty()
     :phrase(name) => result == [name]
   }
 
   match self {
     :kind(_) | :gift(_) => []
-    :word(entry) => words.things_in(entry)
+    :word(entry) => entries.things_in(entry)
     :phrase(name) => [name]
   }
 }
 
 // Whether this spells out a kind's name, as a whole or as one of its things.
 pub fn Decline.names(self, kind: Kind) -> Bool {
-  claim if any thing in @things() { words.is_name_of(kind.name, thing) } { result }
+  claim if any thing in @things() { naming.is_name_of(kind.name, thing) } { result }
   claim if result {
-    (self is :word(entry) and words.is_name_of(kind.name, entry))
-      or any thing in @things() { words.is_name_of(kind.name, thing) }
+    (self is :word(entry) and naming.is_name_of(kind.name, entry))
+      or any thing in @things() { naming.is_name_of(kind.name, thing) }
   }
 
   things = @things()
-  if things.any(thing => words.is_name_of(kind.name, thing)) { return true }
+  if things.any(thing => naming.is_name_of(kind.name, thing)) { return true }
 
   // Gifts are withheld for an entry's things, so one of those has to be found in the name too.
   self is :word(entry)
-    and words.is_name_of(kind.name, entry)
-    and things.any(thing => words.mentions(kind.name, thing))
+    and naming.is_name_of(kind.name, entry)
+    and things.any(thing => search.mentions(kind.name, thing))
 }
 
 pub data Person { name: Text, declines: List<Decline> = [] }
@@ -103,10 +105,10 @@ fn Setup.rules_out_kind(self, decline: Decline, id: KindId) -> Bool {
 pub fn Setup.mentions(self, gift: Gift, thing: Str) -> Bool {
   claim result == @is_written_of(gift, thing)
 
-  words.mentions(gift.name, thing)
-    or gift.contains.any(part => words.mentions(part, thing))
+  search.mentions(gift.name, thing)
+    or gift.contains.any(part => search.mentions(part, thing))
     or (@kinds.get(gift.kind) is some(kind)
-      and (words.mentions(kind.name, thing) or words.is_name_of(kind.name, thing)))
+      and (search.mentions(kind.name, thing) or naming.is_name_of(kind.name, thing)))
 }
 
 fn Setup.has_declined(self, person: Person, id: GiftId, gift: Gift) -> Bool {
@@ -128,10 +130,10 @@ pub spec fn Setup.covers(self, decline: Decline, id: GiftId) -> Bool {
 }
 
 pub spec fn Setup.is_written_of(self, gift: Gift, thing: Str) -> Bool {
-  if words.mentions(gift.name, thing) { return true }
-  if any part in gift.contains { words.mentions(part, thing) } { return true }
+  if search.mentions(gift.name, thing) { return true }
+  if any part in gift.contains { search.mentions(part, thing) } { return true }
   kind = @kinds.get(gift.kind) else return false
-  words.mentions(kind.name, thing) or words.is_name_of(kind.name, thing)
+  search.mentions(kind.name, thing) or naming.is_name_of(kind.name, thing)
 }
 
 // Whether a gift may go in someone's bag.
@@ -144,8 +146,8 @@ pub fn Setup.suits(self, who: PersonId, id: GiftId) -> Bool {
         :gift(gift) => gift != id
         :word(_) | :phrase(_) => every thing in decline.things() {
           not @mentions(@gifts[id], thing)
-            and not words.mentions(@gifts[id].name, thing)
-            and every part in @gifts[id].contains { not words.mentions(part, thing) }
+            and not search.mentions(@gifts[id].name, thing)
+            and every part in @gifts[id].contains { not search.mentions(part, thing) }
         }
       }
     }
