@@ -1,7 +1,7 @@
 // Finding a word that someone has declined, such as "nuts", in what's written about a gift.
 import text_search
 import unicode
-import ./plurals { forms_of }
+import ./plurals { forms_of, takes_s }
 import ./words { is_dash, is_in_word, is_picture, plain_words, tokens_of }
 
 // A word with fewer letters would turn up inside too many others.
@@ -28,11 +28,15 @@ pub fn mentions(text: Str, word: Str) -> Bool {
     // This only saves time, as most gifts don't mention most things.
     if not folded.contains(form.cut(' ').0) { return false }
     rest = without_free(text, form)
-    if is_long(sought) and is_long(form) { return rest.contains(form) }
-    rest.contains(" {form}")
-      or rest.contains("{form} ")
-      or (not form.ends_with("s") and rest.contains("{form}s "))
+    if is_long(sought) and is_long(form) { rest.contains(form) } else { is_at_an_end(rest, form) }
   })
+}
+
+// Whether one of the `padded` words begins or ends with `form`, or ends with its plural in "s".
+fn is_at_an_end(padded: Str, form: Str) -> Bool {
+  padded.contains(" {form}")
+    or padded.contains("{form} ")
+    or (takes_s(form) and padded.contains("{form}s "))
 }
 
 fn is_long(word: Str) -> Bool { word.replace(" ", "").char_count() >= min_letters_inside }
