@@ -105,8 +105,14 @@ fn without_words(gift: Gift) -> Gift { Gift { ..gift, name: "", contains: [] } }
 
 // Whether the same things are on the table, whether or not more of them could be bought.
 fn are_stocked_alike(was: Setup, now: Setup) -> Bool {
-  claim if result { has_same_stock(was, now) }
-  claim if differ_only_in_shop(was, now) { result }
+  claim result == every id: GiftId {
+    if is_on_table(was, id) or is_on_table(now, id) {
+      was.gifts.has(id)
+        and now.gifts.has(id)
+        and now.gifts[id] == Gift { ..was.gifts[id], is_for_sale: now.gifts[id].is_for_sale }
+        and now.count_bought(id) == was.count_bought(id)
+    }
+  }
 
   (was.gifts.keys() + now.gifts.keys()).all(id => stocked(now, id) == stocked(was, id))
 }
