@@ -1,8 +1,10 @@
-import test_tabs { css, open_tab }
+import test_tabs { css, open_tab, wait }
 import ./example
 import ./helpers { ann, cotton_socks, earl_grey, socks, tea_party }
 import ./setup { Receipt, Setup }
-import ./visits { contents, go_to, open_with }
+import ./visits {
+  add_gifts, contents, enter, go_to, money_figures, open_with, set_budget, start_our_own,
+}
 
 with test_tabs
 
@@ -29,6 +31,36 @@ test "the example's bags hold what they always have" {
     "Earl Grey, Wool socks, Crossword book, Shortbread",
     "Jigsaw, Peanut brittle, Chamomile to buy, Slipper socks to buy",
   ]
+}
+
+test "the README's first party comes out as it says" {
+  tab = start_our_own("Ann, Bob, Cy")
+  enter(tab, "Ann would rather not get", "nuts")
+  go_to(tab, "Gifts")
+  for kind in ["Puzzles", "Sweets"] { tab.click("Fewer {kind}") }
+  add_gifts(tab, [
+    ("Earl Grey", "🍵 Tea", "3", "4"),
+    ("Wool socks", "🧦 Socks", "2", "6"),
+    ("Peanut brittle", "🍬 Sweets", "2", "3"),
+    ("Note cards", "🎁 Other treats", "0", "3"),
+  ])
+  go_to(tab, "Bags")
+  set_budget(tab, "20")
+  expect tab.texts(css(".overview h2")) == ["3 bags, each worth $13.00"]
+  expect money_figures(tab) == ["To buy $9.00", "Left over $11.00"]
+  expect ["Ann", "Bob", "Cy"].map(name => contents(tab, name)) == [
+    ["Earl Grey $4.00", "Wool socks $6.00", "Note cards to buy $3.00"],
+    ["Earl Grey $4.00", "Wool socks $6.00", "Peanut brittle $3.00"],
+    ["Earl Grey $4.00", "Peanut brittle $3.00", "Wool socks to buy $6.00"],
+  ]
+
+  go_to(tab, "Shopping")
+  for name in ["Wool socks", "Note cards"] {
+    tab.click("Tick off {name}")
+    wait(1s)
+  }
+
+  expect money_figures(tab) == ["Spent $9.00", "To buy $0.00", "Left over $11.00"]
 }
 
 test "every screen fits a phone, even with long names" {
